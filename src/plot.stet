@@ -1,0 +1,21 @@
+// What a plotter file holds, once its pen movements have been followed.
+
+// HP-GL's range. A plotter unit is 0.025 mm of paper, and y grows upward.
+pub type Coordinate = Int where -8_388_607 <= it <= 8_388_607
+pub type Pen = Int where 1 <= it <= 8_388_607
+
+pub data Point { x: Coordinate, y: Coordinate }
+
+pub type Points = List<Point> where it.size > 0
+
+// All that the pen drew without being lifted or changed. A single point is a dot.
+pub data Stroke { points: Points, pen: Pen = 1, is_dashed: Bool = false }
+
+pub const end_of_label: u8 = 3
+
+// A label is bytes, since the files don't say how their text is encoded.
+pub type LabelText = List<u8> where not it.has(end_of_label)
+
+pub data Label { at: Point, text: LabelText }
+
+pub data Drawing { strokes: List<Stroke> = [], labels: List<Label> = [] }
