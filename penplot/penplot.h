@@ -36,4 +36,28 @@ void penplot_label(PenRecorder *recorder, PenPoint at, const uint8_t *text, size
 // Lifts the pen and puts it away.
 void penplot_end(PenRecorder *recorder);
 
+typedef enum {
+  PENPLOT_OK,
+  PENPLOT_NOT_AN_INSTRUCTION,
+  PENPLOT_UNSUPPORTED,
+  PENPLOT_BAD_NUMBERS,
+  PENPLOT_OUT_OF_RANGE,
+  PENPLOT_LOST_POSITION,
+  PENPLOT_CUT_SHORT,
+} PenStatus;
+
+// What the reader calls as it follows the pen. `draw_to` continues the latest stroke, and
+// `add_text` the latest label.
+typedef struct {
+  void (*start_stroke)(void *context, PenPoint start, PenStyle style);
+  void (*draw_to)(void *context, PenPoint point);
+  void (*start_label)(void *context, PenPoint at);
+  void (*add_text)(void *context, const uint8_t *text, size_t size);
+  void *context;
+} PenListener;
+
+// Reads a whole file. If it's damaged, this stops, and sets `offset` to where the instruction
+// at fault begins.
+PenStatus penplot_read(const uint8_t *file, size_t size, PenListener listener, size_t *offset);
+
 #endif

@@ -1,6 +1,6 @@
 // The C side of legacy.stet. It only converts between Stet's types and penplot's.
 // files: penplot
-// cc: -Ipenplot penplot/record.c
+// cc: -Ipenplot penplot/record.c penplot/read.c
 #include "penplot.h"
 #include "stet.h"
 
@@ -29,4 +29,41 @@ static Bytes legacy_record(Drawing drawing) {
   }
   penplot_end(&recorder);
   return file;
+}
+
+static void draw_to(void *context, PenPoint point) {
+  StrokeList strokes = ((Drawing *)context)->strokes;
+  stet_push(&strokes.data[strokes.size - 1].points, (Point){point.x, point.y});
+}
+
+static void start_stroke(void *context, PenPoint start, PenStyle style) {
+  Drawing *drawing = context;
+  stet_push(&drawing->strokes, (Stroke){.pen = style.pen, .is_dashed = style.is_dashed});
+  draw_to(context, start);
+}
+
+static void start_label(void *context, PenPoint at) {
+  Drawing *drawing = context;
+  stet_push(&drawing->labels, (Label){.at = {at.x, at.y}});
+}
+
+static void add_text(void *context, const uint8_t *text, size_t size) {
+  LabelList labels = ((Drawing *)context)->labels;
+  append_bytes(&labels.data[labels.size - 1].text, text, size);
+}
+
+static StetOutcome legacy_read(Bytes file, StetOutcome ok(Drawing result)) {
+  static const Damage damages[] = {
+    [PENPLOT_NOT_AN_INSTRUCTION] = Damage_not_an_instruction,
+    [PENPLOT_UNSUPPORTED] = Damage_unsupported,
+    [PENPLOT_BAD_NUMBERS] = Damage_bad_numbers,
+    [PENPLOT_OUT_OF_RANGE] = Damage_out_of_range,
+    [PENPLOT_LOST_POSITION] = Damage_lost_position,
+    [PENPLOT_CUT_SHORT] = Damage_cut_short,
+  };
+  Drawing drawing = {0};
+  PenListener listener = {start_stroke, draw_to, start_label, add_text, &drawing};
+  size_t offset;
+  PenStatus status = penplot_read(file.data, file.size, listener, &offset);
+  return status == PENPLOT_OK ? ok(drawing) : fail_with_Damaged((Damaged){(int64_t)offset, damages[status]});
 }

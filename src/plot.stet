@@ -19,3 +19,15 @@ pub type LabelText = List<u8> where not it.has(end_of_label)
 pub data Label { at: Point, text: LabelText }
 
 pub data Drawing { strokes: List<Stroke> = [], labels: List<Label> = [] }
+
+pub table Damage     | message: Str {
+  not_an_instruction | "expected a two-letter instruction"
+  unsupported        | "this instruction isn't supported"
+  bad_numbers        | "this instruction's numbers are malformed"
+  out_of_range       | "a number is outside the plotter's range"
+  lost_position      | "after a label, the pen must be lifted and moved to an absolute position"
+  cut_short          | "the file ends inside this instruction"
+}
+
+// `offset` is the byte, counted from 0, where the instruction at fault begins.
+pub data Damaged { offset: Size, damage: Damage }
