@@ -20,6 +20,10 @@ pub data Label { at: Point, text: LabelText }
 
 pub data Drawing { strokes: List<Stroke> = [], labels: List<Label> = [] }
 
+pub fn Drawing.contents(self) -> Text {
+  "{@strokes.size.with_noun("stroke", "strokes")} and {@labels.size.with_noun("label", "labels")}"
+}
+
 pub table Damage     | message: Str {
   not_an_instruction | "expected a two-letter instruction"
   unsupported        | "this instruction isn't supported"
@@ -31,3 +35,5 @@ pub table Damage     | message: Str {
 
 // `offset` is the byte, counted from 0, where the instruction at fault begins.
 pub data Damaged { offset: Size, damage: Damage }
+
+pub fn Damaged.explanation(self) -> Text { "byte {@offset}: {@damage.message}" }
