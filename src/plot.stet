@@ -5,6 +5,7 @@ pub type Coordinate = Int where -8_388_607 <= it <= 8_388_607
 pub type Pen = Int where 1 <= it <= 8_388_607
 
 pub data Point { x: Coordinate, y: Coordinate }
+pub Point is Ordered
 
 pub type Points = List<Point> where it.size > 0
 
@@ -17,6 +18,7 @@ pub const end_of_label: u8 = 3
 pub type LabelText = List<u8> where not it.has(end_of_label)
 
 pub data Label { at: Point, text: LabelText }
+pub Label is Ordered
 
 pub data Drawing { strokes: List<Stroke> = [], labels: List<Label> = [] }
 

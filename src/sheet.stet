@@ -1,0 +1,76 @@
+// What ends up on the paper, with no trace of the order or the direction that it was drawn in.
+// Everything is measured from a Sheet, so neither can change a measurement.
+import ./plot { Drawing, Label, Points, Stroke }
+
+// A stroke, without its pen, and running from its lesser end.
+pub data Line { points: Points, is_dashed: Bool = false }
+
+pub Line is Ordered
+
+// Both lists are sorted. A stroke that was drawn several times is one line.
+pub type Sheet { pub readonly lines: List<Line>, pub readonly labels: List<Label> }
+
+pub fn line_of(stroke: Stroke) -> Line {
+  backward = stroke.points.reversed()
+  points = if backward < stroke.points { backward } else { stroke.points }
+  Line { points, is_dashed: stroke.is_dashed }
+}
+
+fn without_repeats(take lines: List<Line>) -> List<Line> {
+  lines.dedup()
+  lines
+}
+
+pub fn Sheet.new(drawing: Drawing) -> Sheet {
+  lines = drawing.strokes.map(line_of).sorted()
+  Sheet { lines: without_repeats(lines), labels: drawing.labels.sorted() }
+}
+
+// Returns the index of the line that one of the drawing's strokes left.
+pub fn Sheet.index_of(self, stroke: Stroke) -> Size {
+  line = line_of(stroke)
+  @lines.partition_point(other => other < line)
+}
+
+spec fn is_same_either_way(a: Stroke, b: Stroke) -> Bool {
+  a.is_dashed == b.is_dashed and (a.points == b.points or a.points == b.points.reversed())
+}
+
+// Whether `redrawn` has the strokes of `original` in the order of `shuffled`, each in either
+// direction and with any pen, and the same labels in any order.
+pub spec fn is_redrawing(redrawn: Drawing, original: Drawing, shuffled: [Stroke]) -> Bool {
+  is_permutation(shuffled, original.strokes)
+    and redrawn.strokes.size == shuffled.size
+    and (every i in 0..shuffled.size { is_same_either_way(redrawn.strokes[i], shuffled[i]) })
+    and is_permutation(redrawn.labels, original.labels)
+}
+
+proof fn direction_is_ignored(a: Stroke, b: Stroke) {
+  require is_same_either_way(a, b)
+  claim identical(line_of(a), line_of(b))
+  prove b.points.reversed().reversed() == b.points
+}
+
+proof fn lines_sort_alike(a: [Line], b: [Line]) {
+  require is_permutation(a, b)
+  claim identical(a.sorted(), b.sorted())
+  permutation_sorted(a.sorted(), b.sorted(), (x, y) => x < y)
+}
+
+proof fn labels_sort_alike(a: [Label], b: [Label]) {
+  require is_permutation(a, b)
+  claim identical(a.sorted(), b.sorted())
+  permutation_sorted(a.sorted(), b.sorted(), (x, y) => x < y)
+}
+
+pub proof fn redrawing_gives_same_sheet(redrawn: Drawing, original: Drawing, shuffled: [Stroke]) {
+  require is_redrawing(redrawn, original, shuffled)
+  claim identical(Sheet(redrawn), Sheet(original))
+  prove every i in 0..shuffled.size { identical(line_of(redrawn.strokes[i]), line_of(shuffled[i])) } by {
+    direction_is_ignored(redrawn.strokes[i], shuffled[i])
+  }
+  prove identical(redrawn.strokes.map(line_of), shuffled.map(line_of))
+  permutation_map(shuffled, original.strokes, line_of)
+  lines_sort_alike(redrawn.strokes.map(line_of), original.strokes.map(line_of))
+  labels_sort_alike(redrawn.labels, original.labels)
+}
