@@ -54,22 +54,28 @@ proof fn direction_is_ignored(a: Stroke, b: Stroke) {
 proof fn lines_sort_alike(a: [Line], b: [Line]) {
   require is_permutation(a, b)
   claim identical(a.sorted(), b.sorted())
+
   permutation_sorted(a.sorted(), b.sorted(), (x, y) => x < y)
 }
 
 proof fn labels_sort_alike(a: [Label], b: [Label]) {
   require is_permutation(a, b)
   claim identical(a.sorted(), b.sorted())
+
   permutation_sorted(a.sorted(), b.sorted(), (x, y) => x < y)
 }
 
 pub proof fn redrawing_gives_same_sheet(redrawn: Drawing, original: Drawing, shuffled: [Stroke]) {
   require is_redrawing(redrawn, original, shuffled)
   claim identical(Sheet(redrawn), Sheet(original))
-  prove every i in 0..shuffled.size { identical(line_of(redrawn.strokes[i]), line_of(shuffled[i])) } by {
+  prove every i in 0..shuffled.size {
+    identical(line_of(redrawn.strokes[i]), line_of(shuffled[i]))
+  } by {
     direction_is_ignored(redrawn.strokes[i], shuffled[i])
   }
+
   prove identical(redrawn.strokes.map(line_of), shuffled.map(line_of))
+
   permutation_map(shuffled, original.strokes, line_of)
   lines_sort_alike(redrawn.strokes.map(line_of), original.strokes.map(line_of))
   labels_sort_alike(redrawn.labels, original.labels)

@@ -1,0 +1,36 @@
+// Finds the center line, which may be one stroke or a column of dashes and dots.
+import ./geometry { Box, max_gap, touch }
+import ./marks { Mark }
+import ./plot { Coordinate }
+
+pub data CenterLine { x: Coordinate, box: Box, lines: List<Size> }
+
+fn of_column(column: [Mark]) -> CenterLine {
+  longest = column.max_by(mark => mark.box.height()) else panic("a group has a mark")
+  x = (longest.first().x + longest.last().x).floor_div(2)
+  CenterLine { x, box: marks.box_around(column), lines: column.map(mark => mark.line) }
+}
+
+// The walls of a straight-sided pot are about as tall as its center line, which is the one midway
+// between them. Where there's no such line, only one that's plainly the tallest will do.
+fn choose(candidates: [CenterLine]) -> CenterLine? {
+  tallest = try candidates.max_by(line => line.box.height())
+  height = tallest.box.height()
+  rivals = candidates.filter(line => 10 * line.box.height() >= 9 * height).sorted_by(line => line.x)
+  if rivals is [left, _, .., right] {
+    midway = rivals.filter(line => (left.x + right.x - 2 * line.x).abs() <= 2 * touch)
+    if midway is [only] { return only }
+  }
+
+  if rivals.count(line => line.box.height() >= height - touch) == 1 { tallest } else { none }
+}
+
+pub fn find(all: [Mark]) -> CenterLine? {
+  uprights = all.filter(mark => mark.box.is_upright())
+  columns = marks.groups(uprights, box => box.grown(touch / 2, max_gap), (_, _) => true)
+  found = try choose(columns.map(column => of_column(column)).filter(line => line.box.is_upright()))
+
+  // A center line runs the height of its pot, unlike a tick or a stroke of the ornament.
+  height = found.box.height()
+  if height > touch and all.all(mark => 3 * mark.box.height() <= 4 * height) { found } else { none }
+}

@@ -1,0 +1,80 @@
+// Plane geometry, in plotter units.
+import ./plot { Point }
+
+pub const units_per_mm = 40
+
+// Ink that's this close, about a pen's width, counts as touching.
+pub const touch = 12
+
+// The longest break in a line that's read as the gap between two dashes.
+pub const max_gap = 3 * units_per_mm
+
+pub data Box { left: Int, right: Int, bottom: Int, top: Int }
+
+pub fn Box.at(point: Point) -> Box {
+  Box { left: point.x, right: point.x, bottom: point.y, top: point.y }
+}
+
+pub fn Box.around(points: [Point]) -> Box {
+  require points.size > 0
+
+  var box = Box.at(points[0])
+  for point in points { box = box.joined(Box.at(point)) }
+  box
+}
+
+pub fn Box.joined(self, other: Box) -> Box {
+  Box {
+    left: min(@left, other.left),
+    right: max(@right, other.right),
+    bottom: min(@bottom, other.bottom),
+    top: max(@top, other.top),
+  }
+}
+
+pub fn Box.grown(self, x: Int, y: Int) -> Box {
+  Box { left: @left - x, right: @right + x, bottom: @bottom - y, top: @top + y }
+}
+
+pub fn Box.width(self) -> Int { @right - @left }
+pub fn Box.height(self) -> Int { @top - @bottom }
+
+pub fn Box.holds(self, point: Point) -> Bool {
+  @left <= point.x <= @right and @bottom <= point.y <= @top
+}
+
+pub fn Box.is_upright(self) -> Bool { @width() <= touch and 10 * @width() <= @height() }
+
+const column_width = 64
+
+// Finds the points in a box without looking at them all.
+pub type PointIndex { columns: List<Column> }
+type Column { number: Int, entries: List<Entry> }  // The entries are sorted by height.
+type Entry { point: Point, index: Size }
+
+fn column_of(x: Int) -> Int { x.floor_div(column_width) }
+
+pub fn PointIndex.new(points: [Point]) -> PointIndex {
+  var entries = List.filled_by(points.size, index => Entry { point: points[index], index })
+  entries.sort_by(entry => (column_of(entry.point.x), entry.point.y))
+  runs = entries.chunks_by(entry => column_of(entry.point.x))
+  PointIndex {
+    columns: runs.map(run => Column { number: column_of(run[0].point.x), entries: run }),
+  }
+}
+
+// Returns the indexes that the points in the box had in the list that was given to `new`.
+pub fn PointIndex.inside(self, box: Box) -> List<Size> {
+  var found = List<Size>()
+  first = @columns.partition_point(column => column.number < column_of(box.left))
+  for column in @columns[first..] {
+    if column.number > column_of(box.right) { break }
+    lowest = column.entries.partition_point(entry => entry.point.y < box.bottom)
+    for entry in column.entries[lowest..] {
+      if entry.point.y > box.top { break }
+      if box.holds(entry.point) { found.push(entry.index) }
+    }
+  }
+
+  found
+}

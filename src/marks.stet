@@ -1,0 +1,78 @@
+// A sheet's lines, in the form that the searches for each part of a drawing use.
+import graph
+import ./geometry { Box, PointIndex, touch }
+import ./plot { Point, Points }
+import ./sheet { Line }
+
+// `line` is its index on the sheet. No point is the same as the one before it.
+pub data Mark { line: Size, points: Points, is_dashed: Bool, box: Box }
+
+pub fn of_lines(lines: [Line]) -> List<Mark> {
+  List.filled_by(lines.size, line => {
+    var points: List<Point> = copy lines[line].points
+    points.dedup()
+    Mark { line, points, is_dashed: lines[line].is_dashed, box: Box.around(points) }
+  })
+}
+
+pub fn Mark.first(self) -> Point { @points[0] }
+pub fn Mark.last(self) -> Point { @points[@points.size - 1] }
+
+// Whether `test` holds for the box around each straight piece of the mark.
+pub fn Mark.all_segments(self, test: fn(Box) -> Bool) -> Bool {
+  for at in 1..@points.size {
+    if not test(Box.around(@points[at - 1..at + 1])) { return false }
+  }
+
+  true
+}
+
+pub fn box_around(marks: [Mark]) -> Box {
+  require marks.size > 0
+
+  var box = marks[0].box
+  for mark in marks { box = box.joined(mark.box) }
+  box
+}
+
+// The ends of the mark at index n are numbered 2n and 2n + 1.
+pub fn index_ends(marks: [Mark]) -> PointIndex {
+  PointIndex(marks.flat_map(mark => [mark.first(), mark.last()]))
+}
+
+// Sorts marks into groups. Two are linked if one ends in the other's `reach`, and `may_link`
+// agrees.
+pub fn groups(
+  marks: [Mark],
+  reach: fn(Box) -> Box,
+  may_link: fn(Mark, Mark) -> Bool,
+) -> List<List<Mark>> {
+  ends = index_ends(marks)
+  var sets = graph.UnionFind.new()
+  for index, mark in marks {
+    for end in ends.inside(reach(mark.box)) {
+      if may_link(mark, marks[end / 2]) { _ = sets.union(index, end / 2) }
+    }
+  }
+
+  var by_root = Map<Size, List<Mark>>()
+  for index, mark in marks { by_root.get_or_insert(sets.find(index), []).push(mark) }
+  by_root.values()
+}
+
+// Leaves out a border that's ruled around the whole drawing, clear of everything else.
+pub fn without_frame(take marks: List<Mark>) -> List<Mark> {
+  if marks.is_empty() { return marks }
+  inside = box_around(marks).grown(-touch, -touch)
+  framed = marks.filter(
+    mark => not mark.all_segments(segment => {
+      segment.right < inside.left
+        or segment.left > inside.right
+        or segment.top < inside.bottom
+        or segment.bottom > inside.top
+    }) or (mark.points.size == 1 and inside.holds(mark.first()))
+  )
+
+  is_clear = framed.all(mark => mark.points.all(point => inside.holds(point)))
+  if is_clear and not framed.is_empty() { framed } else { marks }
+}

@@ -1,0 +1,23 @@
+// Helpers for writing small drawings in tests.
+import ./marks { Mark }
+import ./plot { Point, Stroke }
+import ./sheet { Line }
+
+// Reads points that are written as in "0,0 40,-5".
+pub fn points(text: Str) -> List<Point> {
+  text.words().map(word => {
+    (x, some(y)) = word.cut(',') else panic("a point has a comma")
+    Point { x: x.to_int() else panic("x is a number"), y: y.to_int() else panic("y is a number") }
+  })
+}
+
+// A stroke that begins with "dashed" has a dashed line type.
+pub fn stroke(text: Str) -> Stroke {
+  Stroke { points: points(text.trim_prefix("dashed")), is_dashed: text.starts_with("dashed") }
+}
+
+// Each mark's `line` is its place in `strokes`.
+pub fn marks_of(strokes: [Str]) -> List<Mark> {
+  lines = strokes.map(stroke).map(each => Line { points: each.points, is_dashed: each.is_dashed })
+  marks.of_lines(lines)
+}
