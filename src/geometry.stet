@@ -9,6 +9,28 @@ pub const touch = 12
 // The longest break in a line that's read as the gap between two dashes.
 pub const max_gap = 3 * units_per_mm
 
+pub data Arrow { x: F64, y: F64 }
+pub Arrow is vector
+
+pub fn arrow(from: Point, to: Point) -> Arrow {
+  Arrow { x: F64(to.x - from.x), y: F64(to.y - from.y) }
+}
+
+pub fn Arrow.dot(self, other: Arrow) -> F64 { @x * other.x + @y * other.y }
+
+// This is positive if `other` points to the left of this arrow.
+pub fn Arrow.cross(self, other: Arrow) -> F64 { @x * other.y - @y * other.x }
+
+pub fn Arrow.length(self) -> F64 { @dot(self).sqrt() }
+
+pub fn Arrow.unit(self) -> Arrow {
+  require @x != 0.0 or @y != 0.0
+
+  self / @length()
+}
+
+pub fn distance(a: Point, b: Point) -> F64 { arrow(a, b).length() }
+
 pub data Box { left: Int, right: Int, bottom: Int, top: Int }
 
 pub fn Box.at(point: Point) -> Box {

@@ -6,17 +6,23 @@ import io
 import system
 import ./compare
 import ./plot
+import ./reader
+import ./report
 
 // Recovers a pot's profile and capacity from a pen plotter (HP-GL) file.
 data Options { command: Command }
 
 type Command =
-  | compare(file: cli.File)  // check that the new reader and the C reader find the same strokes
+  | classify(file: cli.File)  // say what each stroke is
+  | compare(file: cli.File)   // check that the new reader and the C reader find the same strokes
 
 Options is cli.Cli { command as "COMMAND" }
 
+fn load(file: cli.File) -> plot.Drawing { reader.read(io.read(file.path())) }
+
 fn output_of(command: Command) -> List<u8> {
   match command {
+    :classify(file) => report.strokes(load(file)).into_bytes()
     :compare(file) => {
       drawing = compare.read_with_both(io.read(file.path()))
       "Both readers found the same {drawing.contents()}.\n".into_bytes()
