@@ -66,6 +66,7 @@ pub fn Box.holds(self, point: Point) -> Bool {
 }
 
 pub fn Box.is_upright(self) -> Bool { @width() <= touch and 10 * @width() <= @height() }
+pub fn Box.is_level(self) -> Bool { @height() <= touch and 10 * @height() <= @width() }
 
 const column_width = 64
 

@@ -2,10 +2,15 @@
 import ./center_line
 import ./hatching
 import ./marks { Mark }
+import ./network
 import ./plot { Drawing }
+import ./section { Section }
 import ./sheet { Sheet }
 
 pub table Kind | title: Str {
+  inner_wall   | "inner wall"
+  outer_wall   | "outer wall"
+  both_walls   | "inner and outer wall"
   center_line  | "center line"
   hatching     | "hatching"
   unknown      | "unknown"
@@ -20,17 +25,25 @@ fn Survey.claim_lines(edit self, lines: [Size], kind: Kind) {
   @unclaimed.retain(mark => @kinds[mark.line] == :unknown)
 }
 
+fn Survey.claim_section(edit self, found: Section) {
+  inner = Set.of(found.inner.map(step => step.line))
+  outer = Set.of(found.outer.map(step => step.line))
+  @claim_lines(inner.difference(outer).keys(), :inner_wall)
+  @claim_lines(outer.difference(inner).keys(), :outer_wall)
+  @claim_lines(inner.intersection(outer).keys(), :both_walls)
+}
+
 fn Survey.new(paper: Sheet) -> Survey {
   var survey = Survey {
     kinds: List.filled(paper.lines.size, Kind.unknown),
     unclaimed: marks.without_frame(marks.of_lines(paper.lines)),
   }
 
-  if center_line.find(survey.unclaimed) is some(center) {
-    survey.claim_lines(center.lines, :center_line)
-  }
-
   survey.claim_lines(hatching.find(survey.unclaimed).keys(), :hatching)
+  center = center_line.find(survey.unclaimed) else return survey
+  survey.claim_lines(center.lines, :center_line)
+  segments = survey.unclaimed.flat_map(mark => network.segments_of(mark, center))
+  if section.find(segments, center) is some(found) { survey.claim_section(found) }
   survey
 }
 

@@ -1,0 +1,92 @@
+// Traces the pot's cut section: out from the center line along the floor, up the inner wall, over
+// the rim, and down the outer wall to the center line again. The side that shows the pot's surface
+// has no such path, since it has only one outline.
+import math { pi }
+import ./center_line { CenterLine }
+import ./geometry { Arrow, touch }
+import ./network { Network, Segment, Side }
+import ./plot { Coordinate, Point }
+
+// `inner` runs from the center of the floor to the rim, and `outer` goes on from there.
+pub data Section { center_x: Coordinate, side: Side, inner: List<Segment>, outer: List<Segment> }
+  where inner.size > 0
+
+pub fn Section.rim(self) -> Point { @inner[@inner.size - 1].to }
+
+pub fn Section.radius(self, point: Point) -> Int { (point.x - @center_x).abs() }
+
+// This is negative if the path went up the outside and down the inside.
+fn Section.area(self) -> F64 {
+  var area = 0.0
+  for step in @inner + @outer {
+    area -= F64(@radius(step.from) + @radius(step.to)) * step.span().y / 2.0
+  }
+
+  area
+}
+
+// How sharply a step turns away from the clay. Doubling back is the last resort.
+fn turn(heading: Arrow, step: Segment, side: Side) -> F64 {
+  (across, along) = (F64(side.sign) * heading.cross(step.span()), heading.dot(step.span()))
+  if across == 0.0 and along < 0.0 { -pi } else { across.atan2(along) }
+}
+
+// Returns the steps that leave a point, with the one to try first at the end. Keeping to the edge
+// of the clay passes by hatching and the broken edges of sherds.
+fn choices(steps: [Segment], heading: Arrow, floor: Point, side: Side) -> List<Segment> {
+  // Above the floor, a ruled line marks the rim or a ridge. Below it, one may be the base, but it's
+  // only the ground if there's a foot ring to follow.
+  steps.filter(step => not (step.is_ruled and step.from.y > floor.y + touch)).sorted_by(step => {
+    may_be_ground = step.is_ruled and step.from.y < floor.y - touch
+    (not may_be_ground, turn(heading, step, side), not step.is_dashed)
+  })
+}
+
+// Searches depth first for a path from one foot on the center line to a lower one.
+fn trace(paths: Network, floor: Point, feet: [Point], side: Side) -> List<Segment>? {
+  outward = Arrow { x: F64(side.sign), y: 0.0 }
+  var path = List<Segment>(), seen = Set<Point>()
+  var untried: List<List<Segment>> = [choices(paths.leaving(floor), outward, floor, side)]
+  while not untried.is_empty() {
+    step = untried[untried.size - 1].pop() else {
+      _ = untried.pop()
+      _ = path.pop()
+      continue
+    }
+
+    if step.to.x == floor.x {
+      if step.to.y < floor.y and feet.has(step.to) { return path + [step] }
+    } else if not seen.has(step.to) {
+      seen.add(step.to)
+      path.push(step)
+      untried.push(choices(paths.leaving(step.to), step.span(), floor, side))
+    }
+  }
+
+  none
+}
+
+// The rim is where the path first reaches its highest.
+fn split_at_rim(path: [Segment], center_x: Coordinate, side: Side) -> Section? {
+  top = try path.map(step => step.to.y).max()
+  if top <= path[0].from.y + touch { return none }
+  end = 1 + (try path.find_where(step => step.to.y == top))
+  Section { center_x, side, inner: path[..end], outer: path[end..] }
+}
+
+pub fn find(segments: [Segment], center: CenterLine) -> Section? {
+  var found = List<Section>()
+  for side in Side.all {
+    paths = Network(segments, center.x, side)
+    feet = paths.feet(center)
+    for floor in feet {
+      path = trace(paths, floor, feet, side) else continue
+      section = split_at_rim(path, center.x, side) else continue
+      if section.area() > 0.0 { found.push(section) }
+    }
+  }
+
+  // A path that starts along a ridge line reaches the rim too, but encloses air as well as clay.
+  top = try found.map(section => section.rim().y).max()
+  found.filter(section => section.rim().y >= top - touch).min_by(section => section.area())
+}
