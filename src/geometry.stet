@@ -31,6 +31,18 @@ pub fn Arrow.unit(self) -> Arrow {
 
 pub fn distance(a: Point, b: Point) -> F64 { arrow(a, b).length() }
 
+// Returns the point of a segment that's closest to `point`, to the nearest plotter unit.
+pub fn closest_on(from: Point, to: Point, point: Point) -> Point {
+  if from == to { return from }
+  span = arrow(from, to)
+  shift = span * (span.dot(arrow(from, point)) / span.dot(span)).clamp(0.0, 1.0)
+  (some(x), some(y)) = (shift.x.round().to_int(), shift.y.round().to_int()) else {
+    panic("the shift is no longer than the segment")
+  }
+
+  Point { x: from.x + x, y: from.y + y }
+}
+
 pub data Box { left: Int, right: Int, bottom: Int, top: Int }
 
 pub fn Box.at(point: Point) -> Box {

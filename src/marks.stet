@@ -7,13 +7,17 @@ import ./sheet { Line }
 // `line` is its index on the sheet. No point is the same as the one before it.
 pub data Mark { line: Size, points: Points, is_dashed: Bool, box: Box }
 
-pub fn of_lines(lines: [Line]) -> List<Mark> {
-  List.filled_by(lines.size, line => {
-    var points: List<Point> = copy lines[line].points
-    points.dedup()
-    Mark { line, points, is_dashed: lines[line].is_dashed, box: Box.around(points) }
-  })
+fn Mark.new(line: Size, take points: List<Point>, is_dashed: Bool) -> Mark {
+  points.dedup()
+  box = Box.around(points)
+  Mark { line, points, is_dashed, box }
 }
+
+pub fn of_lines(lines: [Line]) -> List<Mark> {
+  List.filled_by(lines.size, line => Mark(line, lines[line].points, lines[line].is_dashed))
+}
+
+pub fn Mark.through(self, points: [Point]) -> Mark { Mark(@line, points, @is_dashed) }
 
 pub fn Mark.first(self) -> Point { @points[0] }
 pub fn Mark.last(self) -> Point { @points[@points.size - 1] }

@@ -1,6 +1,7 @@
 // Works out what each stroke of a drawing is.
 import ./center_line
 import ./hatching
+import ./joints
 import ./marks { Mark }
 import ./network
 import ./plot { Drawing }
@@ -42,7 +43,8 @@ fn Survey.new(paper: Sheet) -> Survey {
   survey.claim_lines(hatching.find(survey.unclaimed).keys(), :hatching)
   center = center_line.find(survey.unclaimed) else return survey
   survey.claim_lines(center.lines, :center_line)
-  segments = survey.unclaimed.flat_map(mark => network.segments_of(mark, center))
+  segments =
+    joints.weld(survey.unclaimed, center.x).flat_map(mark => network.segments_of(mark, center))
   if section.find(segments, center) is some(found) { survey.claim_section(found) }
   survey
 }

@@ -20,3 +20,13 @@ test "the section's strokes are told apart" {
 test "any drawing's strokes each get one kind" (drawing: Drawing) {
   expect classify(drawing).size == drawing.strokes.size
 }
+
+test "a section is found though none of its strokes quite meet" {
+  expect_kinds([
+    (:center_line, "0,0 0,1000"),
+    (:inner_wall, "7,60 500,60 700,500"),
+    (:inner_wall, "704,495 800,750 900,1000"),
+    (:outer_wall, "905,996 960,990 560,0 -6,0"),
+    (:unknown, "792,751 866,750"),
+  ])
+}

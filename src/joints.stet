@@ -1,0 +1,148 @@
+// Makes strokes that touch share a point, since a hand-digitized stroke seldom ends exactly where
+// the next begins. It moves points and adds no links, as a link back from a stroke that overshoots
+// would look like a turn in the wall.
+import ./geometry { Box, PointIndex, arrow, closest_on, distance, touch }
+import ./marks { Mark }
+import ./plot { Coordinate, Point }
+
+// The cosine of the widest angle that counts as a corner, about 135 degrees.
+const corner_cosine = -0.7
+
+// For each point, the points that are one segment away.
+pub fn neighbors_in(all: [Mark]) -> Map<Point, Set<Point>> {
+  var neighbors = Map<Point, Set<Point>>()
+  for mark in all {
+    for at in 1..mark.points.size {
+      (from, to) = (mark.points[at - 1], mark.points[at])
+      neighbors.get_or_insert(from, Set()).add(to)
+      neighbors.get_or_insert(to, Set()).add(from)
+    }
+  }
+
+  neighbors
+}
+
+fn is_corner(point: Point, neighbors: [Point]) -> Bool {
+  [before, after] = neighbors else return neighbors.size > 2
+  (back, on) = (arrow(point, before), arrow(point, after))
+  min(back.length(), on.length()) > F64(touch) and back.unit().dot(on.unit()) > corner_cosine
+}
+
+// An end that's moved back along a finely drawn stroke mustn't leave a hook.
+fn unhooked(points: [Point], destinations: Set<Point>) -> [Point] {
+  var end = points.size
+  last = points[end - 1]
+  while end > 2
+      and not destinations.has(points[end - 2])
+      and distance(points[end - 2], last) <= F64(touch) {
+    end -= 1
+  }
+
+  points[..end - 1]
+}
+
+fn moved(all: [Mark], moves: Map<Point, Point>) -> List<Mark> {
+  destinations = Set.of(moves.values())
+  all.map(mark => {
+    var points = mark.points.map(point => moves.get(point) else point)
+    for end in [mark.last(), mark.first()] {
+      if moves.get(end) is some(to) { points = unhooked(points, destinations) + [to] }
+      points.reverse()
+    }
+
+    mark.through(points)
+  })
+}
+
+// Moves each loose end or corner onto the nearest other one that it touches. A point that has been
+// joined stays put, so nothing moves further than `touch`.
+fn join_ends_and_corners(all: [Mark]) -> List<Mark> {
+  neighbors = neighbors_in(all)
+  ends = neighbors.filter_map((point, others) => if others.size == 1 { point } else { none })
+  corners = neighbors.filter_map((point, others) => if is_corner(point, others.keys()) {
+    point
+  } else {
+    none
+  })
+
+  points = ends + corners
+  index = PointIndex(points)
+  var moves = Map<Point, Point>(), joined = Set<Point>()
+  for point in points {
+    if joined.has(point) { continue }
+    nearby = index.inside(Box.at(point).grown(touch, touch)).map(at => points[at])
+    others = nearby.filter(
+      other => other != point and not moves.has(other) and distance(point, other) <= F64(touch)
+    )
+    target = others.min_by(other => (not joined.has(other), distance(point, other))) else continue
+    moves[point] = target
+    joined.add(target)
+  }
+
+  moved(all, moves)
+}
+
+// A place on the segment that ends at point number `segment` of mark number `mark`.
+type Landing { mark: Size, segment: Size, point: Point }
+
+// Returns, for each end that touches the middle of another mark, the nearest such place.
+fn landings(all: [Mark]) -> Map<Point, Landing> {
+  neighbors = neighbors_in(all)
+  inner_points = Set.of(all.flat_map(mark => mark.points[1..mark.points.size - 1]))
+  var owners = Map<Point, List<Size>>()
+  for number, mark in all {
+    for end in [mark.first(), mark.last()] {
+      around = neighbors.get(end) else panic("a mark with two points has a segment")
+      if not inner_points.has(end) and (around.size == 1 or is_corner(end, around.keys())) {
+        owners.get_or_insert(end, []).push(number)
+      }
+    }
+  }
+
+  ends = owners.entry_list()
+  index = PointIndex(ends.map(end => end.key))
+  var found = Map<Point, Landing>()
+  for number, mark in all {
+    for segment in 1..mark.points.size {
+      (from, to) = (mark.points[segment - 1], mark.points[segment])
+      for at in index.inside(Box.around([from, to]).grown(touch, touch)) {
+        end = ends[at].key
+        point = closest_on(from, to, end)
+        if distance(end, point) > F64(touch) or ends[at].value.has(number) { continue }
+        if found.get(end) is some(best) and distance(end, best.point) <= distance(end, point) {
+          continue
+        }
+
+        found[end] = Landing { mark: number, segment, point }
+      }
+    }
+  }
+
+  found
+}
+
+fn join_ends_to_middles(all: [Mark]) -> List<Mark> {
+  found = landings(all)
+  var points: List<List<Point>> = all.map(mark => mark.points)
+
+  // Going backward along each mark keeps the earlier segments' numbers right.
+  in_order = found.values().sorted_by(landing => {
+    (landing.segment, distance(all[landing.mark].points[landing.segment - 1], landing.point))
+  })
+
+  for _, landing in reverse in_order { points[landing.mark].insert(landing.segment, landing.point) }
+
+  split = List.filled_by(all.size, number => all[number].through(points[number]))
+  moved(split, Map.of(found.entry_list(), entry => (entry.key, entry.value.point)))
+}
+
+fn without_dots(all: [Mark]) -> List<Mark> { all.filter(mark => mark.points.size > 1) }
+
+// Dots are left out, as they join nothing.
+pub fn weld(all: [Mark], center_x: Coordinate) -> List<Mark> {
+  centered = all.map(mark => mark.through(mark.points.map(point => {
+    if (point.x - center_x).abs() <= touch { Point { x: center_x, y: point.y } } else { point }
+  })))
+
+  without_dots(join_ends_to_middles(without_dots(join_ends_and_corners(centered))))
+}
