@@ -28,6 +28,14 @@ fn is_corner(point: Point, neighbors: [Point]) -> Bool {
   min(back.length(), on.length()) > F64(touch) and back.unit().dot(on.unit()) > corner_cosine
 }
 
+pub fn corners(neighbors: Map<Point, Set<Point>>) -> List<Point> {
+  neighbors.filter_map((point, others) => if is_corner(point, others.keys()) {
+    point
+  } else {
+    none
+  })
+}
+
 // An end that's moved back along a finely drawn stroke mustn't leave a hook.
 fn unhooked(points: [Point], destinations: Set<Point>) -> [Point] {
   var end = points.size
@@ -59,13 +67,7 @@ fn moved(all: [Mark], moves: Map<Point, Point>) -> List<Mark> {
 fn join_ends_and_corners(all: [Mark]) -> List<Mark> {
   neighbors = neighbors_in(all)
   ends = neighbors.filter_map((point, others) => if others.size == 1 { point } else { none })
-  corners = neighbors.filter_map((point, others) => if is_corner(point, others.keys()) {
-    point
-  } else {
-    none
-  })
-
-  points = ends + corners
+  points = ends + corners(neighbors)
   index = PointIndex(points)
   var moves = Map<Point, Point>(), joined = Set<Point>()
   for point in points {

@@ -12,12 +12,18 @@ pub table Side | sign: Int {
 pub data Segment {
   from: Point,
   to: Point,
-  line: Size,
+  line: Size?,  // This is none for a gap in a dashed line.
   is_dashed: Bool,
   is_ruled: Bool,  // It's on a level stroke from the center line, such as the rim line.
 }
 
 pub fn Segment.span(self) -> Arrow { arrow(@from, @to) }
+
+pub fn length(path: [Segment]) -> F64 {
+  var total = 0.0
+  for step in path { total += step.span().length() }
+  total
+}
 
 pub fn segments_of(mark: Mark, center: CenterLine) -> List<Segment> {
   is_ruled = mark.box.is_level() and mark.box.left - max_gap <= center.x <= mark.box.right + max_gap

@@ -3,7 +3,10 @@
 // has no such path, since it has only one outline.
 import math { pi }
 import ./center_line { CenterLine }
+import ./gaps
 import ./geometry { Arrow, touch }
+import ./joints
+import ./marks { Mark }
 import ./network { Network, Segment, Side }
 import ./plot { Coordinate, Point }
 
@@ -74,14 +77,17 @@ fn split_at_rim(path: [Segment], center_x: Coordinate, side: Side) -> Section? {
   Section { center_x, side, inner: path[..end], outer: path[end..] }
 }
 
-pub fn find(segments: [Segment], center: CenterLine) -> Section? {
+pub fn find(all: [Mark], center: CenterLine) -> Section? {
+  welded = joints.weld(all, center.x)
+  segments =
+    welded.flat_map(mark => network.segments_of(mark, center)) + gaps.bridges(welded, center)
   var found = List<Section>()
   for side in Side.all {
     paths = Network(segments, center.x, side)
     feet = paths.feet(center)
     for floor in feet {
       path = trace(paths, floor, feet, side) else continue
-      section = split_at_rim(path, center.x, side) else continue
+      section = split_at_rim(gaps.with_dashes_marked(path), center.x, side) else continue
       if section.area() > 0.0 { found.push(section) }
     }
   }

@@ -1,13 +1,17 @@
 import ./center_line
 import ./sketch
 
-// Returns the points of the inner wall, in a drawing that has a center line at x = 0.
+// Returns the points of the inner wall, in a drawing that has a center line at x = 0. A ~ comes
+// before the end of each dashed step.
 fn inner_wall(strokes: [Str]) -> Text? {
-  drawn = sketch.marks_of(strokes + ["0,-200 0,1100"])
-  center = center_line.find(drawn) else panic("the center line is there")
-  section = try find(drawn.flat_map(mark => network.segments_of(mark, center)), center)
-  points = [section.inner[0].from] + section.inner.map(step => step.to)
-  points.map(point => "{point.x},{point.y}").join(" ")
+  center = center_line.find(sketch.marks_of(["0,-200 0,1100"])) else panic("it's a center line")
+  section = try find(sketch.marks_of(strokes), center)
+  var text = "{section.inner[0].from.x},{section.inner[0].from.y}"
+  for step in section.inner {
+    text.add(" {if step.is_dashed { "~" } else { "" }}{step.to.x},{step.to.y}")
+  }
+
+  text
 }
 
 const inner = "0,60 500,60 700,500 900,1000"
@@ -51,4 +55,30 @@ test "there's no section without both faces of the wall" {
   expect inner_wall([each(inner, outer)]) is none
   expect inner_wall([outer, "0,1000 900,1000", "0,500 760,500"]) is none
   expect inner_wall([outer, "0,60 500,60", "700,500 900,1000"]) is none
+}
+
+test "a dashed line type is dashed, unless a solid stroke covers it" {
+  strokes: List<Str> = ["0,60 500,60 700,500", "dashed 700,500 900,1000", outer]
+  expect inner_wall(strokes) == "0,60 500,60 700,500 ~900,1000"
+  expect inner_wall(strokes + [inner]) == inner
+}
+
+test "rows of dashes join two sherds without crossing a thin wall" {
+  sherds = ["0,60 500,60 500,400 525,400 525,0 0,0", "500,800 500,1200 525,1200 525,800 500,800"]
+  inside = ["500,400 500,470", "500,570 500,700"]
+  outside = ["525,440 525,480", "525,510 525,600", "525,660 525,740"]
+  expect inner_wall(sherds[..] + inside + outside)
+    == "0,60 500,60 500,400 ~500,470 ~500,570 ~500,700 ~500,800 500,1200"
+}
+
+test "a dashed floor may stop short of the center line" {
+  dashes = ["50,60 100,60", "100,60 150,60", "150,60 200,60", "60,0 200,0"]
+  expect inner_wall(dashes + ["280,60 500,60 900,1000 560,0 280,0"])
+    == "0,60 ~50,60 ~100,60 ~150,60 ~200,60 ~280,60 500,60 900,1000"
+}
+
+test "a gap over 3 mm isn't bridged, and nor is the open top of a wall" {
+  expect inner_wall([outer, "0,60 380,60", "500,60 700,500 900,1000"]) is not none
+  expect inner_wall([outer, "0,60 379,60", "500,60 700,500 900,1000"]) is none
+  expect inner_wall(["0,60 500,60 500,1000", "0,0 560,0 560,1000"]) is none
 }

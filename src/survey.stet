@@ -1,9 +1,7 @@
 // Works out what each stroke of a drawing is.
 import ./center_line
 import ./hatching
-import ./joints
 import ./marks { Mark }
-import ./network
 import ./plot { Drawing }
 import ./section { Section }
 import ./sheet { Sheet }
@@ -27,8 +25,8 @@ fn Survey.claim_lines(edit self, lines: [Size], kind: Kind) {
 }
 
 fn Survey.claim_section(edit self, found: Section) {
-  inner = Set.of(found.inner.map(step => step.line))
-  outer = Set.of(found.outer.map(step => step.line))
+  inner = Set.of(found.inner.filter_map(step => step.line))
+  outer = Set.of(found.outer.filter_map(step => step.line))
   @claim_lines(inner.difference(outer).keys(), :inner_wall)
   @claim_lines(outer.difference(inner).keys(), :outer_wall)
   @claim_lines(inner.intersection(outer).keys(), :both_walls)
@@ -43,9 +41,7 @@ fn Survey.new(paper: Sheet) -> Survey {
   survey.claim_lines(hatching.find(survey.unclaimed).keys(), :hatching)
   center = center_line.find(survey.unclaimed) else return survey
   survey.claim_lines(center.lines, :center_line)
-  segments =
-    joints.weld(survey.unclaimed, center.x).flat_map(mark => network.segments_of(mark, center))
-  if section.find(segments, center) is some(found) { survey.claim_section(found) }
+  if section.find(survey.unclaimed, center) is some(found) { survey.claim_section(found) }
   survey
 }
 
