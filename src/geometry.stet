@@ -77,6 +77,10 @@ pub fn Box.holds(self, point: Point) -> Bool {
   @left <= point.x <= @right and @bottom <= point.y <= @top
 }
 
+pub fn Box.overlaps(self, other: Box) -> Bool {
+  @left <= other.right and other.left <= @right and @bottom <= other.top and other.bottom <= @top
+}
+
 pub fn Box.is_upright(self) -> Bool { @width() <= touch and 10 * @width() <= @height() }
 pub fn Box.is_level(self) -> Bool { @height() <= touch and 10 * @height() <= @width() }
 

@@ -8,11 +8,13 @@ import ./compare
 import ./plot
 import ./reader
 import ./report
+import ./survey
 
 // Recovers a pot's profile and capacity from a pen plotter (HP-GL) file.
 data Options { command: Command }
 
 type Command =
+  | measure(file: cli.File)   // give the rim width, depth and capacity
   | classify(file: cli.File)  // say what each stroke is
   | compare(file: cli.File)   // check that the new reader and the C reader find the same strokes
 
@@ -20,8 +22,16 @@ Options is cli.Cli { command as "COMMAND" }
 
 fn load(file: cli.File) -> plot.Drawing { reader.read(io.read(file.path())) }
 
+fn measured(file: cli.File) -> survey.Measurement {
+  match survey.measure(load(file)) {
+    :measured(measurement) => measurement
+    :refused(reason) => fail reason
+  }
+}
+
 fn output_of(command: Command) -> List<u8> {
   match command {
+    :measure(file) => report.measurements(measured(file)).into_bytes()
     :classify(file) => report.strokes(load(file)).into_bytes()
     :compare(file) => {
       drawing = compare.read_with_both(io.read(file.path()))
@@ -38,6 +48,7 @@ fn main() -> u8 {
   options = cli.read<Options>("potplot") catch e { return cli.report(e) }
   output = output_of(options.command) catch e {
     return match e {
+      survey.NoProfile(reason) => report_error(1, reason.message)
       compare.ReadersDiffer(differ) => report_error(1, "the readers differ: {differ.how}")
       plot.Damaged(damaged) => report_error(2, damaged.explanation())
       io.Error(error) => report_error(2, "{error}")

@@ -4,7 +4,7 @@
 import math { pi }
 import ./center_line { CenterLine }
 import ./gaps
-import ./geometry { Arrow, touch }
+import ./geometry { Arrow, Box, touch }
 import ./joints
 import ./marks { Mark }
 import ./network { Network, Segment, Side }
@@ -17,6 +17,12 @@ pub data Section { center_x: Coordinate, side: Side, inner: List<Segment>, outer
 pub fn Section.rim(self) -> Point { @inner[@inner.size - 1].to }
 
 pub fn Section.radius(self, point: Point) -> Int { (point.x - @center_x).abs() }
+
+// The box around the whole pot, on both sides of the center line.
+pub fn Section.box(self) -> Box {
+  half = Box.around([@inner[0].from] + (@inner + @outer).map(step => step.to))
+  Box { ..half, left: @center_x - half.width(), right: @center_x + half.width() }
+}
 
 // This is negative if the path went up the outside and down the inside.
 fn Section.area(self) -> F64 {
