@@ -22,13 +22,10 @@ pub fn Mark.through(self, points: [Point]) -> Mark { Mark(@line, points, @is_das
 pub fn Mark.first(self) -> Point { @points[0] }
 pub fn Mark.last(self) -> Point { @points[@points.size - 1] }
 
-// Whether `test` holds for the box around each straight piece of the mark.
-pub fn Mark.all_segments(self, test: fn(Box) -> Bool) -> Bool {
-  for at in 1..@points.size {
-    if not test(Box.around(@points[at - 1..at + 1])) { return false }
-  }
-
-  true
+// The box around each straight piece of the mark. A dot is one piece.
+pub fn Mark.segment_boxes(self) -> List<Box> {
+  if @points.size == 1 { return [@box] }
+  List.filled_by(@points.size - 1, at => Box.around(@points[at..at + 2]))
 }
 
 pub fn box_around(marks: [Mark]) -> Box {
@@ -68,15 +65,7 @@ pub fn groups(
 pub fn without_frame(take marks: List<Mark>) -> List<Mark> {
   if marks.is_empty() { return marks }
   inside = box_around(marks).grown(-touch, -touch)
-  framed = marks.filter(
-    mark => not mark.all_segments(segment => {
-      segment.right < inside.left
-        or segment.left > inside.right
-        or segment.top < inside.bottom
-        or segment.bottom > inside.top
-    }) or (mark.points.size == 1 and inside.holds(mark.first()))
-  )
-
+  framed = marks.filter(mark => mark.segment_boxes().any(piece => piece.overlaps(inside)))
   is_clear = framed.all(mark => mark.points.all(point => inside.holds(point)))
   if is_clear and not framed.is_empty() { framed } else { marks }
 }

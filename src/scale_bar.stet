@@ -1,0 +1,96 @@
+// Finds the scale bar, and reads its length from its labels.
+import ./geometry { Box, touch, units_per_mm }
+import ./marks { Mark }
+import ./plot { Label }
+
+const min_width = 10 * units_per_mm
+const max_height = 5 * units_per_mm
+const label_reach = 10 * units_per_mm
+
+pub type Micrometers = Int where it > 0
+
+// A length in the real world.
+pub data Length { micrometers: Micrometers }
+
+table micrometers_in(unit: Str) -> F64? {
+  "mm" => 1e3
+  "cm" => 1e4
+  "m"  => 1e6
+  else => none
+}
+
+const number_bytes = ascii_set("0123456789.")
+
+// Splits text such as "2.5 cm" into its number and what follows.
+fn number_and_unit(text: Str) -> (F64, Text)? {
+  trimmed = text.trim()
+  end = trimmed.skip(0, number_bytes)
+  (try trimmed[..end].to_float(), trimmed[end..].trim().lower_ascii())
+}
+
+pub fn Length.parse(text: Str) -> Length? {
+  (number, unit) = try number_and_unit(text)
+  micrometers = try (number * (try micrometers_in(unit))).round().to_int()
+  Length { micrometers: try Micrometers.of(micrometers) }
+}
+
+// `width` is in plotter units, from the first tick to the last.
+pub data ScaleBar { lines: List<Size>, width: Int, labeled: Length? }
+  where lines.size > 0 and width > 0
+
+// Whether a label is a number with or without a unit, as those along a bar are.
+fn is_numeral(text: Str) -> Bool {
+  number_and_unit(text) is some((_, unit)) and (unit.is_empty() or micrometers_in(unit) is not none)
+}
+
+// One label gives the whole bar's length. Several have to run from a zero at the left end to a
+// length at the right end, since a bar may go on past either.
+fn labeled_length(bar: Box, labels: [Label]) -> Length? {
+  reach = bar.grown(label_reach, label_reach)
+  numerals = labels
+    .filter_map(label => {
+      text = try label.text.utf8()
+      if reach.holds(label.at) and is_numeral(text) { (label.at.x, copy text) } else { none }
+    })
+    .sorted()
+
+  if numerals is [(_, only)] { return Length.parse(only) }
+  [(first_x, first), .., (last_x, last)] = numerals else return none
+  starts_at_zero = number_and_unit(first) is some((number, _)) and number == 0.0
+  is_at_ends = first_x <= bar.left + 2 * units_per_mm
+    and last_x >= bar.right - min(bar.width() / 4, label_reach)
+  if starts_at_zero and is_at_ends { Length.parse(last) } else { none }
+}
+
+// A bar is long and low, with a tick or a box's side at each end.
+fn bar_of(group: [Mark], labels: [Label]) -> ScaleBar? {
+  box = marks.box_around(group)
+  if box.width() < min_width or box.height() > max_height { return none }
+  pieces = group.flat_map(mark => mark.segment_boxes())
+  ticks = pieces.filter(piece => piece.is_upright() and piece.height() > touch)
+  middles = ticks.map(tick => (tick.left + tick.right).floor_div(2))
+  (first, last) = (try middles.min(), try middles.max())
+  if first > box.left + touch or last < box.right - touch { return none }
+  ScaleBar {
+    lines: group.map(mark => mark.line),
+    width: last - first,
+    labeled: labeled_length(box, labels),
+  }
+}
+
+// Returns the one bar among these marks, or else the one that's labeled.
+pub fn find(all: [Mark], labels: [Label]) -> ScaleBar? {
+  ruled = all.filter(mark => {
+    mark.box.height() <= max_height
+      and mark.segment_boxes().all(piece => piece.is_level() or piece.is_upright())
+  })
+
+  groups = marks.groups(
+    ruled,
+    box => box.grown(touch, max_height),
+    (a, b) => a.box.grown(touch, touch).overlaps(b.box),
+  )
+  bars = groups.filter_map(group => bar_of(group, labels))
+  likely = if bars.size > 1 { bars.filter(bar => bar.labeled is not none) } else { bars }
+  if likely is [only] { only } else { none }
+}

@@ -1,0 +1,49 @@
+import ./plot { Point }
+import ./sketch
+
+// Each label is given by its x and its text, and sits just above y = 0.
+fn bar_in(strokes: [Str], labels: [(plot.Coordinate, Str)] = []) -> ScaleBar? {
+  find(
+    sketch.marks_of(strokes),
+    labels.map(((x, text)) => Label { at: Point { x, y: 90 }, text: copy text.bytes }),
+  )
+}
+
+const comb = "0,50 0,0 1000,0 1000,50"
+
+test "a bar may be a line with ticks, one stroke or a row of boxes" {
+  ticked = ["-5,0 1008,0", "0,-40 0,40", "500,0 500,30", "1000,-40 1000,40", "0,900 700,900"]
+  expect bar_in(ticked) == ScaleBar { lines: [0, 1, 2, 3], width: 1000, labeled: none }
+  expect bar_in([comb])?.width == 1000
+  expect bar_in(["0,0 500,0 500,60 0,60 0,0", "500,0 1000,0 1000,60 500,60 500,0"])?.width == 1000
+}
+
+test "a plain line, a half-ticked one, a letter and a title box aren't bars" {
+  expect bar_in(["0,0 1000,0"]) is none
+  expect bar_in(["0,50 0,0 1000,0", "500,0 500,50"]) is none
+  expect bar_in(["0,90 0,0 70,0 70,90"]) is none
+  expect bar_in(["0,0 1000,0 1000,300 0,300 0,0"]) is none
+}
+
+test "of two bars, only a labeled one is trusted" {
+  other = "0,950 0,900 500,900 500,950"
+  expect bar_in([comb, other]) is none
+  expect bar_in([comb, other], [(950, "5cm")])?.lines == [0]
+}
+
+fn length_from(labels: [(plot.Coordinate, Str)]) -> Int? {
+  bar_in([comb], labels)?.labeled?.micrometers
+}
+
+test "the length is read from the labels" {
+  expect length_from([(400, " 2.5 CM")]) == 25_000
+  expect length_from([(-20, "0"), (480, "5cm"), (900, "10cm"), (1100, "(1:4)")]) == 100_000
+}
+
+test "labels that leave the length in doubt give none" {
+  expect length_from([(900, each("10", "0cm", "-5cm", "1.2.3cm", "3 sun"))]) is none
+  expect length_from([(2000, "10cm")]) is none
+  expect length_from([(-20, "0"), (480, "5cm")]) is none
+  expect length_from([(160, "0"), (900, "10cm")]) is none
+  expect length_from([(-20, "2"), (160, "0"), (900, "10cm")]) is none
+}
