@@ -8,22 +8,28 @@ import ./compare
 import ./plot
 import ./reader
 import ./report
+import ./scale_bar { Length }
 import ./survey
 
 // Recovers a pot's profile and capacity from a pen plotter (HP-GL) file.
 data Options { command: Command }
 
 type Command =
-  | measure(file: cli.File)   // give the rim width, depth and capacity
+  | measure(file: cli.File, Measure)  // give the rim width, depth and capacity
   | classify(file: cli.File)  // say what each stroke is
-  | compare(file: cli.File)   // check that the new reader and the C reader find the same strokes
+  | compare(file: cli.File)  // check that the new reader and the C reader find the same strokes
+
+data Measure {
+  bar_length: Length?,  // the scale bar's real length, such as 10cm, in place of its label
+}
 
 Options is cli.Cli { command as "COMMAND" }
+Measure is cli.Cli { bar_length as "--bar-length LENGTH" }
 
 fn load(file: cli.File) -> plot.Drawing { reader.read(io.read(file.path())) }
 
-fn measured(file: cli.File) -> survey.Measurement {
-  match survey.measure(load(file)) {
+fn measured(file: cli.File, bar_length: Length?) -> survey.Measurement {
+  match survey.measure(load(file), bar_length) {
     :measured(measurement) => measurement
     :refused(reason) => fail reason
   }
@@ -31,7 +37,7 @@ fn measured(file: cli.File) -> survey.Measurement {
 
 fn output_of(command: Command) -> List<u8> {
   match command {
-    :measure(file) => report.measurements(measured(file)).into_bytes()
+    :measure(file, options) => report.measurements(measured(file, options.bar_length)).into_bytes()
     :classify(file) => report.strokes(load(file)).into_bytes()
     :compare(file) => {
       drawing = compare.read_with_both(io.read(file.path()))

@@ -50,18 +50,19 @@ const beaker =
 
 test "measure reports the dashed part separately" with scenarios {
   stdout = """
-    Rim width        800 plotter units (reconstructed)
-    Depth            1000 plotter units (reconstructed)
-    Capacity         502654825 cubic plotter units
-      surviving      376991118 cubic plotter units
-      reconstructed  125663706 cubic plotter units
-    Inner wall       1400 plotter units
-      reconstructed  250 plotter units, from 750 plotter units to 1000 plotter units above the floor
+    Scale            none, so sizes are in plotter units: no scale bar was identified
+    Rim width        800 units (reconstructed)
+    Depth            1000 units (reconstructed)
+    Capacity         502654825 cubic units
+      surviving      376991118 cubic units
+      reconstructed  125663706 cubic units
+    Inner wall       1400 units
+      reconstructed  250 units, from 750 units to 1000 units above the floor
 
     """
   expect_result("measure in", beaker, CommandResult { stdout })
-  warning =
-    "Warning          strokes rise 60 plotter units above this rim, so the wall may be incomplete\n"
+  expect_result("measure in --bar-length 10cm", beaker, CommandResult { stdout })
+  warning = "Warning          strokes rise 60 units above this rim, so the wall may be incomplete\n"
   expect_result("measure in", "{beaker}PU-450,900;PD-400,1110;", CommandResult {
     stdout: stdout + warning,
   })
@@ -78,4 +79,53 @@ test "a wall that can't be joined gets a reason and no measurements" with scenar
     two_sherds,
     refusal(1, "the wall can only be joined to well below the top of the pot"),
   )
+}
+
+const bar = "PU0,-450;PD0,-500,1000,-500,1000,-450;"
+
+fn measure_output(options: Str, file: Str) -> Text {
+  var output = ""
+  scenarios.run(main, autostart: false, () => {
+    write_file("in", file)
+    output = run_command("measure in {options}").stdout
+  })
+
+  output
+}
+
+test "a labeled scale bar gives real units" with scenarios {
+  stdout = """
+    Scale            1:4.00, from a bar of 10 cm as labeled
+    Rim width        8.0 cm (reconstructed)
+    Depth            10.0 cm (reconstructed)
+    Capacity         502.7 mL
+      surviving      377.0 mL
+      reconstructed  125.7 mL
+    Inner wall       14.0 cm
+      reconstructed  2.5 cm, from 7.5 cm to 10.0 cm above the floor
+
+    """
+  expect_result("measure in", "{beaker}{bar}PU;LB10cm\u{3}", CommandResult { stdout })
+}
+
+test "a given length overrides the label" with scenarios {
+  output = measure_output("--bar-length 200mm", beaker + bar + each("", "PU;LB10cm\u{3}"))
+  expect output.starts_with("Scale            1:8.00, from a bar of 20 cm as given\n")
+  expect output.contains("Capacity         4021.2 mL\n")
+}
+
+test "there are no real units from a bar alone, a label alone or ornament" with scenarios {
+  label = "PU-100,400;LB10cm\u{3}"
+  ornament = "PU-440,350;PD-440,300,-30,300,-30,350;"
+  output = measure_output("", beaker + each(bar, label, ornament + label))
+  expect output.contains("Capacity         502654825 cubic units\n")
+  expect not output.contains("cm") and not output.contains("mL")
+}
+
+test "a length needs a unit, and has to be above zero" with scenarios {
+  length = each("10", "0cm", "99999999999999999999m")
+  scenarios.run(main, autostart: false, files: [("in", beaker)], () => {
+    refused = run_command("measure in --bar-length {length}")
+    expect refused.exit_code == 2 and refused.stderr.contains("must be a length such as 10cm")
+  })
 }

@@ -1,7 +1,7 @@
 // The text that the commands print.
-import ./geometry { touch }
+import ./geometry { touch, units_per_mm }
 import ./plot { Drawing }
-import ./survey { Measurement }
+import ./survey { Measurement, Ratio, Scale }
 
 // A table with tabs between its columns, and a row for each stroke.
 pub fn strokes(drawing: Drawing) -> Text {
@@ -15,28 +15,59 @@ pub fn strokes(drawing: Drawing) -> Text {
   text
 }
 
-fn length(units: F64) -> Text { "{units.to_fixed(0)} plotter units" }
-fn volume(cubic_units: F64) -> Text { "{cubic_units.to_fixed(0)} cubic plotter units" }
+fn cm_per_unit(ratio: Ratio) -> F64 { F64(ratio.length.micrometers) / 1e4 / F64(ratio.bar_width) }
+
+fn length(units: F64, scale: Scale) -> Text {
+  match scale {
+    :known(ratio) => "{(units * cm_per_unit(ratio)).to_fixed(1)} cm"
+    :no_bar | :no_length => "{units.to_fixed(0)} units"
+  }
+}
+
+fn volume(cubic_units: F64, scale: Scale) -> Text {
+  match scale {
+    :known(ratio) => "{(cubic_units * cm_per_unit(ratio).powi(3)).to_fixed(1)} mL"
+    :no_bar | :no_length => "{cubic_units.to_fixed(0)} cubic units"
+  }
+}
+
+fn origin_of(scale: Scale) -> Text {
+  match scale {
+    :known(ratio) => {
+      source = if ratio.is_from_label { "as labeled" } else { "as given" }
+      reduction = cm_per_unit(ratio) * 10.0 * F64(units_per_mm)
+      "1:{reduction.to_fixed(2)}, from a bar of {ratio.length} {source}"
+    }
+    :no_bar => "none, so sizes are in plotter units: no scale bar was identified"
+    :no_length => "none, so sizes are in plotter units: give the bar's length with --bar-length"
+  }
+}
 
 fn row(title: Str, value: Str, is_reconstructed: Bool = false) -> Text {
   "{title.pad_end(17)}{value}{if is_reconstructed { " (reconstructed)" } else { "" }}\n"
 }
 
 pub fn measurements(measured: Measurement) -> Text {
-  vessel = measured.vessel
-  var text = row("Rim width", length(F64(vessel.rim_width)), vessel.is_rim_dashed)
-  text += row("Depth", length(F64(vessel.depth)), vessel.is_rim_dashed or vessel.is_floor_dashed)
-  text += row("Capacity", volume(vessel.capacity.total()))
-  text += row("  surviving", volume(vessel.capacity.surviving))
-  text += row("  reconstructed", volume(vessel.capacity.reconstructed))
-  text += row("Inner wall", length(vessel.wall_length))
+  (vessel, scale) = (measured.vessel, measured.scale)
+  is_depth_dashed = vessel.is_rim_dashed or vessel.is_floor_dashed
+  var text = row("Scale", origin_of(scale))
+  text += row("Rim width", length(F64(vessel.rim_width), scale), vessel.is_rim_dashed)
+  text += row("Depth", length(F64(vessel.depth), scale), is_depth_dashed)
+  text += row("Capacity", volume(vessel.capacity.total(), scale))
+  text += row("  surviving", volume(vessel.capacity.surviving, scale))
+  text += row("  reconstructed", volume(vessel.capacity.reconstructed, scale))
+  text += row("Inner wall", length(vessel.wall_length, scale))
   for portion in vessel.portions {
-    (low, high) = (length(F64(portion.heights.low)), length(F64(portion.heights.high)))
-    text += row("  reconstructed", "{length(portion.length)}, from {low} to {high} above the floor")
+    low = length(F64(portion.heights.low), scale)
+    high = length(F64(portion.heights.high), scale)
+    text += row(
+      "  reconstructed",
+      "{length(portion.length, scale)}, from {low} to {high} above the floor",
+    )
   }
 
   if measured.profile.headroom > touch {
-    rise = length(F64(measured.profile.headroom))
+    rise = length(F64(measured.profile.headroom), scale)
     text += row("Warning", "strokes rise {rise} above this rim, so the wall may be incomplete")
   }
 

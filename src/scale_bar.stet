@@ -34,6 +34,15 @@ pub fn Length.parse(text: Str) -> Length? {
   Length { micrometers: try Micrometers.of(micrometers) }
 }
 
+pub Length is Shown {
+  fn text(self) -> Text { "{F64(@micrometers) / 1e4} cm" }
+}
+
+pub Length is FromText {
+  misfit = "must be a length such as 10cm, in mm, cm or m"
+  fn read(text: Str) -> Length? { Length.parse(text) }
+}
+
 // `width` is in plotter units, from the first tick to the last.
 pub data ScaleBar { lines: List<Size>, width: Int, labeled: Length? }
   where lines.size > 0 and width > 0

@@ -3,7 +3,8 @@ import ./center_line { CenterLine }
 import ./geometry { Box, max_gap, touch }
 import ./hatching
 import ./marks { Mark }
-import ./plot { Drawing, Stroke }
+import ./plot { Drawing, Label, Stroke }
+import ./scale_bar { Length, ScaleBar }
 import ./section { Section }
 import ./sheet { Sheet }
 import ./spin { Vessel }
@@ -13,6 +14,7 @@ pub table Kind | title: Str {
   outer_wall   | "outer wall"
   both_walls   | "inner and outer wall"
   center_line  | "center line"
+  scale_bar    | "scale bar"
   hatching     | "hatching"
   unknown      | "unknown"
 }
@@ -27,7 +29,7 @@ pub table NoProfile | message: Str {
 pub data Profile { cut: Section, headroom: Int }
 
 // What was found on a sheet. `kinds` has an entry for each of its lines.
-type Survey { kinds: List<Kind>, unclaimed: List<Mark>, wall: Wall }
+type Survey { kinds: List<Kind>, unclaimed: List<Mark>, wall: Wall, bar: ScaleBar? = none }
 type Wall = found(Profile) | missing(NoProfile)
 
 // A line that's been claimed is hidden from the searches that follow.
@@ -65,7 +67,23 @@ fn Survey.find_wall(edit self) -> Wall {
   :found(Profile { cut, headroom })
 }
 
+// Ornament can look like a scale bar, so nothing that overlaps the pot counts as one.
+fn Survey.find_bar(edit self, labels: [Label]) {
+  outside = match @wall {
+    :found(profile) => {
+      pot = profile.cut.box()
+      @unclaimed.filter(mark => not mark.box.overlaps(pot))
+    }
+    :missing(_) => @unclaimed
+  }
+
+  @bar = scale_bar.find(outside, labels)
+  if @bar is some(bar) { @claim_lines(bar.lines, :scale_bar) }
+}
+
 fn Survey.new(paper: Sheet) -> Survey {
+  claim if result.bar is not none { result.kinds.has(:scale_bar) }
+
   var survey = Survey {
     kinds: List.filled(paper.lines.size, Kind.unknown),
     unclaimed: marks.without_frame(marks.of_lines(paper.lines)),
@@ -74,6 +92,7 @@ fn Survey.new(paper: Sheet) -> Survey {
 
   survey.claim_lines(hatching.find(survey.unclaimed).keys(), :hatching)
   survey.wall = survey.find_wall()
+  survey.find_bar(paper.labels)
   survey
 }
 
@@ -86,28 +105,51 @@ pub fn classify(drawing: Drawing) -> List<Kind> {
   drawing.strokes.map(stroke => survey.kinds[paper.index_of(stroke)])
 }
 
-pub data Measurement { profile: Profile, vessel: Vessel }
+// `bar_width` plotter units stand for `length`.
+pub data Ratio { bar_width: Int, length: Length, is_from_label: Bool }
+
+pub type Scale = known(Ratio) | no_bar | no_length
+
+// A length that the user gives overrides the bar's label, but can't stand in for the bar.
+fn scale_of(bar: ScaleBar?, given: Length?) -> Scale {
+  found = bar else return :no_bar
+  length = given else found.labeled else return :no_length
+  :known(Ratio { bar_width: found.width, length, is_from_label: given is none })
+}
+
+pub data Measurement { profile: Profile, vessel: Vessel, scale: Scale }
 
 pub type Outcome = measured(Measurement) | refused(NoProfile)
 
-fn measure_sheet(paper: Sheet) -> Outcome {
+fn measure_sheet(paper: Sheet, bar_length: Length?) -> Outcome {
   survey = Survey(paper)
   match survey.wall {
-    :found(profile) => :measured(Measurement { profile, vessel: spin.vessel_of(profile.cut) })
+    :found(profile) => {
+      scale = scale_of(survey.bar, bar_length)
+      :measured(Measurement { profile, vessel: spin.vessel_of(profile.cut), scale })
+    }
     :missing(reason) => :refused(reason)
   }
 }
 
-pub fn measure(drawing: Drawing) -> Outcome { measure_sheet(Sheet(drawing)) }
+pub fn measure(drawing: Drawing, bar_length: Length? = none) -> Outcome {
+  // There are no real units unless some line is classified as the scale bar.
+  claim if result is :measured(measured) and measured.scale is :known(_) {
+    Survey(Sheet(drawing)).kinds.has(:scale_bar)
+  }
+
+  measure_sheet(Sheet(drawing), bar_length)
+}
 
 pub proof fn redrawing_changes_no_measurement(
   redrawn: Drawing,
   original: Drawing,
   shuffled: [Stroke],
+  bar_length: Length?,
 ) {
   require sheet.is_redrawing(redrawn, original, shuffled)
-  claim if measure(original) returns before {
-    if measure(redrawn) returns after { identical(after, before) }
+  claim if measure(original, bar_length) returns before {
+    if measure(redrawn, bar_length) returns after { identical(after, before) }
   }
 
   sheet.redrawing_gives_same_sheet(redrawn, original, shuffled)
