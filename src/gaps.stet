@@ -1,24 +1,25 @@
 // Bridges the gaps in lines that were dashed by lifting the pen.
 import ./center_line { CenterLine }
-import ./geometry { Arrow, Box, PointIndex, arrow, distance, max_gap, touch, units_per_mm }
+import ./geometry { Arrow, Box, PointIndex, arrow, max_gap, touch, units_per_mm }
 import ./joints
 import ./marks { Mark }
 import ./network { Segment }
 import ./plot { Point }
 
-const max_dash = 8 * units_per_mm
+// A stroke with a gap at only one end is likelier to be the last piece of a solid line.
+table max_dash(gaps_beside: Int) -> Int {
+  2    => 8 * units_per_mm
+  1    => 4 * units_per_mm
+  else => 0
+}
 
 // The end of a stroke that touches nothing. `heading` points on past it.
 type LooseEnd { point: Point, heading: Arrow, line: Size }
 
-type Bridge { from: Point, to: Point, cost: F64 }
+type Bridge { to: Point, cost: F64 }
 
-// The heading is taken over a pen's width, since a shorter step is mostly rounding.
-fn loose_end(points: [Point], line: Size) -> LooseEnd {
-  point = points[0]
-  behind = points.first_where(other => distance(other, point) > F64(touch)) else points[1]
-  LooseEnd { point, heading: arrow(behind, point).unit(), line }
-}
+// A dash that's little more than a dot has no heading to go by.
+fn is_speck(mark: Mark) -> Bool { max(mark.box.width(), mark.box.height()) <= 2 * touch }
 
 fn is_gap(span: Arrow) -> Bool { 0.0 < span.length() <= F64(max_gap) }
 
@@ -30,56 +31,96 @@ fn between_ends(a: LooseEnd, b: LooseEnd) -> Bridge? {
   if a_facing + b_facing < 0.5 or min(a_facing, b_facing) < -0.2 { return none }
   (a_miss, b_miss) = (a.heading.cross(span), b.heading.cross(span))
   (curve, sidestep) = ((a_miss + b_miss).abs(), (a_miss - b_miss).abs())
-  Bridge { from: a.point, to: b.point, cost: span.length() + curve + 5.0 * sidestep }
+  Bridge { to: b.point, cost: 3.0 * span.length() + 3.0 * curve + 5.0 * sidestep }
 }
 
-// A dashed line may also stop short of a sherd's corner or the center line, if it points there.
+// A dashed line may also stop short of a dot, a corner or the center line, if it points there.
 fn to_anchor(end: LooseEnd, anchor: Point) -> Bridge? {
   span = arrow(end.point, anchor)
   if not is_gap(span) or end.heading.dot(span.unit()) < 0.8 { return none }
-  Bridge { from: end.point, to: anchor, cost: span.length() + 10.0 * end.heading.cross(span).abs() }
+  Bridge { to: anchor, cost: 3.0 * span.length() + 10.0 * end.heading.cross(span).abs() }
 }
 
-fn candidates(ends: [LooseEnd], anchors: [Point], center_x: plot.Coordinate) -> List<Bridge> {
-  end_index = PointIndex(ends.map(end => end.point))
-  anchor_index = PointIndex(anchors)
-  var found = List<Bridge>()
-  for end in ends {
-    reach = Box.at(end.point).grown(max_gap, max_gap)
-    found.append(end_index.inside(reach).filter_map(at => between_ends(end, ends[at])))
-    found.append(anchor_index.inside(reach).filter_map(at => to_anchor(end, anchors[at])))
-    if to_anchor(end, Point { x: center_x, y: end.point.y }) is some(bridge) { found.push(bridge) }
-  }
-
-  found
+// All that a gap can lead to.
+type Targets {
+  ends: List<LooseEnd>,
+  end_index: PointIndex,
+  anchors: List<Point>,
+  anchor_index: PointIndex,
 }
 
-// Returns a segment for each gap. A loose end gets one at most, and the smoothest are chosen first.
-pub fn bridges(welded: [Mark], center: CenterLine) -> List<Segment> {
-  neighbors = joints.neighbors_in(welded)
-  var ends = List<LooseEnd>(), anchors = joints.corners(neighbors)
+fn may_be_ridge(mark: Mark, center: CenterLine) -> Bool {
+  network.is_ruled(mark, center) and mark.box.width() > max_dash(2)
+}
+
+fn Targets.new(welded: [Mark], center: CenterLine) -> Targets {
+  // A ridge line that happens to touch a dash neither ties up its end nor makes a corner of it.
+  with_ridges = joints.neighbors_in(welded)
+  without_ridges = joints.neighbors_in(welded.filter(mark => not may_be_ridge(mark, center)))
+  var ends = List<LooseEnd>(), anchors = joints.corners(without_ridges)
   for mark in welded {
-    for end in [loose_end(mark.points, mark.line), loose_end(mark.points.reversed(), mark.line)] {
-      is_loose = end.point.x != center.x and neighbors.get(end.point)?.size == 1
-      if is_loose { ends.push(end) } else { anchors.push(end.point) }
+    is_loose = [mark.first(), mark.last()].map(point => {
+      neighbors = if may_be_ridge(mark, center) {
+        with_ridges.get(point)
+      } else {
+        without_ridges.get(point)
+      }
+
+      point.x != center.x and neighbors?.size == 1
+    })
+
+    if is_speck(mark) { anchors.extend([mark.first(), mark.last()]) }
+    if mark.is_dot() or (is_speck(mark) and is_loose == [true, true]) { continue }
+    for end in 0..2 {
+      (point, heading) = mark.tip(is_last: end == 1)
+      if is_loose[end] {
+        ends.push(LooseEnd { point, heading, line: mark.line })
+      } else if not may_be_ridge(mark, center) {
+        anchors.push(point)
+      }
     }
   }
 
-  loose = Set.of(ends.map(end => end.point))
-  var bridged = Set<Point>(), chosen = List<Segment>()
-  for bridge in candidates(ends, anchors, center.x).sorted_by(bridge => bridge.cost) {
-    if bridged.has(bridge.from) or bridged.has(bridge.to) { continue }
-    bridged.extend([bridge.from, bridge.to].filter(point => loose.has(point)))
-    chosen.push(Segment {
-      from: bridge.from,
-      to: bridge.to,
-      line: none,
-      is_dashed: true,
-      is_ruled: false,
-    })
+  end_index = PointIndex(ends.map(end => end.point))
+  anchor_index = PointIndex(anchors)
+  Targets { ends, end_index, anchors, anchor_index }
+}
+
+fn Targets.best_from(self, end: LooseEnd, center: CenterLine) -> Point? {
+  reach = Box.at(end.point).grown(max_gap, max_gap)
+  anchors =
+    @anchor_index.inside(reach).map(at => @anchors[at]) + [Point { x: center.x, y: end.point.y }]
+  options = @end_index.inside(reach).filter_map(at => between_ends(end, @ends[at]))
+    + anchors.filter_map(anchor => to_anchor(end, anchor))
+  options.min_by(bridge => bridge.cost)?.to
+}
+
+// Returns a segment across the gap at each loose end. Ends choose independently, so that a ridge
+// line that stops beside a dash can't take the place of the next dash.
+pub fn bridges(welded: [Mark], center: CenterLine) -> List<Segment> {
+  var beyond_speck = Map<Point, (Point, Size)>()
+  for mark in welded.filter(is_speck) {
+    beyond_speck[mark.first()] = (mark.last(), mark.line)
+    beyond_speck[mark.last()] = (mark.first(), mark.line)
   }
 
-  chosen
+  targets = Targets(welded, center)
+  var waiting = copy targets.ends, found = List<Segment>(), crossed = Set<(Point, Point)>()
+  while waiting.pop() is some(end) {
+    to = targets.best_from(end, center) else continue
+    if crossed.has((end.point, to)) { continue }
+    crossed.add((end.point, to))
+    found.push(Segment { from: end.point, to, line: none, is_dashed: true, is_ruled: false })
+
+    // A line that arrives at a speck carries on the same way.
+    if beyond_speck.get(to) is some((other_end, line)) {
+      heading = arrow(end.point, to).unit()
+      point = if heading.dot(arrow(to, other_end)) > 0.0 { other_end } else { to }
+      waiting.push(LooseEnd { point, heading, line })
+    }
+  }
+
+  found
 }
 
 // Marks as dashed each short run of steps with the same key, if there's a gap next to it.
@@ -87,9 +128,13 @@ fn mark_short_runs<K: Equal>(path: [Segment], key: fn(Segment) -> K) -> List<Seg
   runs = path.chunks_by(key)
   var marked = List<Segment>()
   for at, run in runs {
-    is_by_gap =
-      [at - 1, at + 1].any(other => runs.get(other) is some(steps) and steps[0].line is none)
-    is_dash = is_by_gap and network.length(run) <= F64(max_dash)
+    beside = [at - 1, at + 1].filter_map(other => runs.get(other))
+    gaps_beside = beside.count(steps => steps[0].line is none)
+
+    // Where a solid line is made of short strokes, its last one isn't a dash.
+    is_chopped =
+      beside.any(steps => not steps[0].is_dashed and network.length(steps) <= F64(max_dash(1)))
+    is_dash = not is_chopped and network.length(run) <= F64(max_dash(gaps_beside))
     marked.append(run.map(step => Segment { ..step, is_dashed: step.is_dashed or is_dash }))
   }
 

@@ -2,6 +2,7 @@
 // since the faces of a straight wall do that.
 import ./geometry { Arrow, Box, PointIndex, arrow, touch, units_per_mm }
 import ./marks { Mark }
+import ./plot { Point }
 
 const min_spacing = 4.0
 const max_spacing = 5 * units_per_mm
@@ -13,16 +14,33 @@ fn span(mark: Mark) -> Arrow { arrow(mark.first(), mark.last()) }
 
 fn is_straight_and_slanted(mark: Mark) -> Bool {
   (width, height) = (span(mark).x.abs(), span(mark).y.abs())
+  if span(mark).length() <= F64(touch) { return false }
   if 10.0 * min(width, height) <= max(width, height) { return false }
   direction = span(mark).unit()
   mark.points.all(point => direction.cross(arrow(mark.first(), point)).abs() <= wobble)
 }
 
-// A piece of an outline is joined end to end with others, even where it's parallel to the hatching.
-fn is_link_in_chain(all: [Mark], ends: PointIndex, mark: Mark) -> Bool {
-  [mark.first(), mark.last()].all(point => {
-    ends.inside(Box.at(point).grown(touch, touch)).any(end => all[end / 2].line != mark.line)
+// Returns the ends of other marks that touch one end of `mark`.
+fn partners(mark: Mark, is_last: Bool, all: [Mark], ends: PointIndex) -> List<(Point, Arrow)> {
+  ends.inside(Box.at(mark.tip(is_last).0).grown(touch, touch)).filter_map(end => {
+    other = all[end / 2]
+    if other.line == mark.line or other.is_dot() { none } else { other.tip(is_last: end % 2 == 1) }
   })
+}
+
+// A piece of an outline has a joint at each end, even where it's parallel to the hatching. Hatching
+// may end near joints by chance, but isn't carried on from the very same point or in the same line.
+fn is_link_in_chain(all: [Mark], ends: PointIndex, mark: Mark) -> Bool {
+  (start, end) = (partners(mark, false, all, ends), partners(mark, true, all, ends))
+  if start.is_empty() or end.is_empty() { return false }
+  if start.any(other => other.0 == mark.first()) or end.any(other => other.0 == mark.last()) {
+    return true
+  }
+
+  direction = span(mark).unit()
+  span(mark).length() > 2.0 * F64(touch)
+    and start.any(other => direction.dot(other.1) > 0.9)
+    and end.any(other => direction.dot(other.1) < -0.9)
 }
 
 fn are_parallel(a: Arrow, b: Arrow) -> Bool {
@@ -41,29 +59,56 @@ fn offset_beside(mark: Mark, other: Mark) -> F64? {
   if min_spacing <= offset.abs() <= F64(max_spacing) { offset } else { none }
 }
 
-// Returns the lines that are hatching.
-pub fn find(all: [Mark]) -> Set<Size> {
-  all_ends = marks.index_ends(all)
-  slants =
-    all.filter(mark => is_straight_and_slanted(mark) and not is_link_in_chain(all, all_ends, mark))
+// Neighbors end on the same outline, so their ends are close however long they are.
+fn near(mark: Mark, ends: PointIndex) -> List<Size> {
+  found = [mark.first(), mark.last()].flat_map(point => {
+    ends.inside(Box.at(point).grown(2 * max_spacing, 2 * max_spacing))
+  })
+
+  found.map(end => end / 2)
+}
+
+fn side_by_side(slants: [Mark]) -> Set<Size> {
   ends = marks.index_ends(slants)
   var found = Set<Size>()
   for mark in slants {
-    // Neighbors end on the same outline, so their ends are close however long they are.
-    nearby = [mark.first(), mark.last()].flat_map(point => {
-      ends.inside(Box.at(point).grown(2 * max_spacing, 2 * max_spacing))
-    })
-
-    beside = nearby.filter_map(end => {
-      other = slants[end / 2]
-      (try offset_beside(mark, other), other.line)
-    })
-
+    beside =
+      near(mark, ends).filter_map(at => (try offset_beside(mark, slants[at]), slants[at].line))
     if beside.filter(each => each.0 > 0.0).min_by(each => each.0) is some(left)
         and beside.filter(each => each.0 < 0.0).max_by(each => each.0) is some(right) {
       found.extend([left.1, mark.line, right.1])
     }
   }
 
+  found
+}
+
+// Where the wall runs the same way as its hatching, a stroke may have no neighbor beside it. Unlike
+// a dash of that wall, it has both ends on other ink.
+fn stragglers(all: [Mark], hatched: [Mark], others: [Mark]) -> List<Size> {
+  ends = marks.index_ends(hatched)
+  alike =
+    others.filter(mark => near(mark, ends).any(at => are_parallel(span(mark), span(hatched[at]))))
+  var is_on_ink = List.filled(2 * alike.size, false)
+  marks.each_contact(all, alike.flat_map(mark => [mark.first(), mark.last()]), touch, contact => {
+    if all[contact.mark].line != alike[contact.of / 2].line { is_on_ink[contact.of] = true }
+  })
+
+  var found = List<Size>()
+  for at, mark in alike {
+    if is_on_ink[2 * at] and is_on_ink[2 * at + 1] { found.push(mark.line) }
+  }
+
+  found
+}
+
+// Returns the lines that are hatching.
+pub fn find(all: [Mark]) -> Set<Size> {
+  ends = marks.index_ends(all)
+  slants =
+    all.filter(mark => is_straight_and_slanted(mark) and not is_link_in_chain(all, ends, mark))
+  var found = side_by_side(slants)
+  hatched = slants.filter(mark => found.has(mark.line))
+  found.extend(stragglers(all, hatched, slants.filter(mark => not found.has(mark.line))))
   found
 }

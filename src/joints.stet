@@ -1,8 +1,8 @@
 // Makes strokes that touch share a point, since a hand-digitized stroke seldom ends exactly where
 // the next begins. It moves points and adds no links, as a link back from a stroke that overshoots
 // would look like a turn in the wall.
-import ./geometry { Box, PointIndex, arrow, closest_on, distance, touch }
-import ./marks { Mark }
+import ./geometry { Box, PointIndex, arrow, distance, touch }
+import ./marks { Contact, Mark }
 import ./plot { Coordinate, Point }
 
 // The cosine of the widest angle that counts as a corner, about 135 degrees.
@@ -62,8 +62,8 @@ fn moved(all: [Mark], moves: Map<Point, Point>) -> List<Mark> {
   })
 }
 
-// Moves each loose end or corner onto the nearest other one that it touches. A point that has been
-// joined stays put, so nothing moves further than `touch`.
+// Moves each loose end or corner onto the nearest other one that it touches, or to where that one
+// went. A point that others have moved onto stays put, so a row of them can't shrink to a point.
 fn join_ends_and_corners(all: [Mark]) -> List<Mark> {
   neighbors = neighbors_in(all)
   ends = neighbors.filter_map((point, others) => if others.size == 1 { point } else { none })
@@ -73,10 +73,11 @@ fn join_ends_and_corners(all: [Mark]) -> List<Mark> {
   for point in points {
     if joined.has(point) { continue }
     nearby = index.inside(Box.at(point).grown(touch, touch)).map(at => points[at])
-    others = nearby.filter(
-      other => other != point and not moves.has(other) and distance(point, other) <= F64(touch)
-    )
-    target = others.min_by(other => (not joined.has(other), distance(point, other))) else continue
+    touching = nearby.filter(other => other != point and distance(point, other) <= F64(touch))
+    places = touching
+      .map(other => moves.get(other) else other)
+      .filter(place => distance(point, place) <= 2.0 * F64(touch))
+    target = places.min_by(place => (not joined.has(place), distance(point, place))) else continue
     moves[point] = target
     joined.add(target)
   }
@@ -84,11 +85,8 @@ fn join_ends_and_corners(all: [Mark]) -> List<Mark> {
   moved(all, moves)
 }
 
-// A place on the segment that ends at point number `segment` of mark number `mark`.
-type Landing { mark: Size, segment: Size, point: Point }
-
 // Returns, for each end that touches the middle of another mark, the nearest such place.
-fn landings(all: [Mark]) -> Map<Point, Landing> {
+fn landings(all: [Mark]) -> Map<Point, Contact> {
   neighbors = neighbors_in(all)
   inner_points = Set.of(all.flat_map(mark => mark.points[1..mark.points.size - 1]))
   var owners = Map<Point, List<Size>>()
@@ -102,23 +100,13 @@ fn landings(all: [Mark]) -> Map<Point, Landing> {
   }
 
   ends = owners.entry_list()
-  index = PointIndex(ends.map(end => end.key))
-  var found = Map<Point, Landing>()
-  for number, mark in all {
-    for segment in 1..mark.points.size {
-      (from, to) = (mark.points[segment - 1], mark.points[segment])
-      for at in index.inside(Box.around([from, to]).grown(touch, touch)) {
-        end = ends[at].key
-        point = closest_on(from, to, end)
-        if distance(end, point) > F64(touch) or ends[at].value.has(number) { continue }
-        if found.get(end) is some(best) and distance(end, best.point) <= distance(end, point) {
-          continue
-        }
-
-        found[end] = Landing { mark: number, segment, point }
-      }
-    }
-  }
+  var found = Map<Point, Contact>()
+  marks.each_contact(all, ends.map(end => end.key), touch, contact => {
+    end = ends[contact.of].key
+    is_beaten =
+      found.get(end) is some(best) and distance(end, best.place) <= distance(end, contact.place)
+    if not is_beaten and not ends[contact.of].value.has(contact.mark) { found[end] = contact }
+  })
 
   found
 }
@@ -129,22 +117,30 @@ fn join_ends_to_middles(all: [Mark]) -> List<Mark> {
 
   // Going backward along each mark keeps the earlier segments' numbers right.
   in_order = found.values().sorted_by(landing => {
-    (landing.segment, distance(all[landing.mark].points[landing.segment - 1], landing.point))
+    (landing.segment, distance(all[landing.mark].points[landing.segment - 1], landing.place))
   })
 
-  for _, landing in reverse in_order { points[landing.mark].insert(landing.segment, landing.point) }
+  for _, landing in reverse in_order { points[landing.mark].insert(landing.segment, landing.place) }
 
   split = List.filled_by(all.size, number => all[number].through(points[number]))
-  moved(split, Map.of(found.entry_list(), entry => (entry.key, entry.value.point)))
+  moved(split, Map.of(found.entry_list(), entry => (entry.key, entry.value.place)))
 }
 
-fn without_dots(all: [Mark]) -> List<Mark> { all.filter(mark => mark.points.size > 1) }
+// Steps shorter than a pen's width would let strokes cross each other inside a joint.
+fn with_plain_ends(mark: Mark) -> Mark {
+  ahead = unhooked(mark.points, Set()) + [mark.last()]
+  mark.through((unhooked(ahead.reversed(), Set()) + [mark.first()]).reversed())
+}
 
-// Dots are left out, as they join nothing.
-pub fn weld(all: [Mark], center_x: Coordinate) -> List<Mark> {
-  centered = all.map(mark => mark.through(mark.points.map(point => {
+fn centered(mark: Mark, center_x: Coordinate) -> Mark {
+  mark.through(mark.points.map(point => {
     if (point.x - center_x).abs() <= touch { Point { x: center_x, y: point.y } } else { point }
-  })))
+  }))
+}
 
-  without_dots(join_ends_to_middles(without_dots(join_ends_and_corners(centered))))
+pub fn weld(all: [Mark], center_x: Coordinate) -> List<Mark> {
+  prepared = all.map(mark => centered(with_plain_ends(mark), center_x))
+  joined = join_ends_and_corners(prepared)
+  join_ends_to_middles(joined.filter(mark => not mark.is_dot()))
+    + joined.filter(mark => mark.is_dot())
 }

@@ -35,3 +35,8 @@ test "a line of tiny strokes doesn't shrink to a point" {
   tiny = List.filled_by(100, n => "{100 + 5 * n},0 {105 + 5 * n},0")
   expect welded(tiny.map(text => text[..])).size >= 96
 }
+
+test "an end follows the one that it touched to a joint" {
+  expect welded(["100,0 200,0", "190,4 190,90", "210,0 300,0"])
+    == ["100,0 210,0", "210,0 190,90", "210,0 300,0"]
+}

@@ -1,6 +1,6 @@
 // A sheet's lines, in the form that the searches for each part of a drawing use.
 import graph
-import ./geometry { Box, PointIndex, touch }
+import ./geometry { Arrow, Box, PointIndex, arrow, closest_on, distance, touch, units_per_mm }
 import ./plot { Point, Points }
 import ./sheet { Line }
 
@@ -19,12 +19,24 @@ pub fn of_lines(lines: [Line]) -> List<Mark> {
 
 pub fn Mark.through(self, points: [Point]) -> Mark { Mark(@line, points, @is_dashed) }
 
+pub fn Mark.is_dot(self) -> Bool { @points.size == 1 }
 pub fn Mark.first(self) -> Point { @points[0] }
 pub fn Mark.last(self) -> Point { @points[@points.size - 1] }
 
+// Returns an end of a mark that isn't a dot, and the direction on past it. That's taken over a
+// millimeter, since a shorter step is mostly the shake of the hand.
+pub fn Mark.tip(self, is_last: Bool) -> (Point, Arrow) {
+  inward: List<Point> = if is_last { @points.reversed() } else { @points }
+  tip = inward[0]
+  behind = inward.first_where(point => distance(point, tip) >= F64(units_per_mm))
+    else inward.max_by(point => distance(point, tip))
+    else panic("a mark has points")
+  (tip, arrow(behind, tip).unit())
+}
+
 // The box around each straight piece of the mark. A dot is one piece.
 pub fn Mark.segment_boxes(self) -> List<Box> {
-  if @points.size == 1 { return [@box] }
+  if @is_dot() { return [@box] }
   List.filled_by(@points.size - 1, at => Box.around(@points[at..at + 2]))
 }
 
@@ -39,6 +51,23 @@ pub fn box_around(marks: [Mark]) -> Box {
 // The ends of the mark at index n are numbered 2n and 2n + 1.
 pub fn index_ends(marks: [Mark]) -> PointIndex {
   PointIndex(marks.flat_map(mark => [mark.first(), mark.last()]))
+}
+
+// Point number `of` is near `place`, on the segment that ends at point `segment` of mark `mark`.
+pub data Contact { of: Size, mark: Size, segment: Size, place: Point }
+
+// Visits each segment that comes within `reach` of each point.
+pub fn each_contact(all: [Mark], points: [Point], reach: Int, visit: fn(Contact)) {
+  index = PointIndex(points)
+  for mark in 0..all.size {
+    for segment in 1..all[mark].points.size {
+      (from, to) = (all[mark].points[segment - 1], all[mark].points[segment])
+      for of in index.inside(Box.around([from, to]).grown(reach, reach)) {
+        place = closest_on(from, to, points[of])
+        if distance(points[of], place) <= F64(reach) { visit(Contact { of, mark, segment, place }) }
+      }
+    }
+  }
 }
 
 // Sorts marks into groups. Two are linked if one ends in the other's `reach`, and `may_link`

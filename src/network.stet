@@ -25,11 +25,20 @@ pub fn length(path: [Segment]) -> F64 {
   total
 }
 
+pub fn is_ruled(mark: Mark, center: CenterLine) -> Bool {
+  mark.box.is_level() and mark.box.left - max_gap <= center.x <= mark.box.right + max_gap
+}
+
 pub fn segments_of(mark: Mark, center: CenterLine) -> List<Segment> {
-  is_ruled = mark.box.is_level() and mark.box.left - max_gap <= center.x <= mark.box.right + max_gap
   List.filled_by(mark.points.size - 1, at => {
     (from, to) = (mark.points[at], mark.points[at + 1])
-    Segment { from, to, line: mark.line, is_dashed: mark.is_dashed, is_ruled }
+    Segment {
+      from,
+      to,
+      line: mark.line,
+      is_dashed: mark.is_dashed,
+      is_ruled: is_ruled(mark, center),
+    }
   })
 }
 

@@ -83,6 +83,19 @@ fn split_at_rim(path: [Segment], center_x: Coordinate, side: Side) -> Section? {
   Section { center_x, side, inner: path[..end], outer: path[end..] }
 }
 
+// If the real floor can't be joined, a ridge line mustn't be taken for it. That shows as another
+// floor inside the base, or a base that's thicker than the pot is deep.
+fn Section.starts_on_ridge(self, paths: Network, feet: [Point]) -> Bool {
+  floor = @inner[0].from.y
+  base = @outer.last()?.to.y else panic("a path ends below its rim")
+  has_lower_floor = feet.any(foot => {
+    base + touch < foot.y < floor - touch
+      and paths.leaving(foot).any(step => 2.0 * step.span().y.abs() < step.span().x.abs())
+  })
+
+  @inner[0].is_ruled and (has_lower_floor or floor - base > @rim().y - floor)
+}
+
 pub fn find(all: [Mark], center: CenterLine) -> Section? {
   welded = joints.weld(all, center.x)
   segments =
@@ -94,7 +107,7 @@ pub fn find(all: [Mark], center: CenterLine) -> Section? {
     for floor in feet {
       path = trace(paths, floor, feet, side) else continue
       section = split_at_rim(gaps.with_dashes_marked(path), center.x, side) else continue
-      if section.area() > 0.0 { found.push(section) }
+      if section.area() > 0.0 and not section.starts_on_ridge(paths, feet) { found.push(section) }
     }
   }
 

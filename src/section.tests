@@ -82,3 +82,61 @@ test "a gap over 3 mm isn't bridged, and nor is the open top of a wall" {
   expect inner_wall([outer, "0,60 379,60", "500,60 700,500 900,1000"]) is none
   expect inner_wall(["0,60 500,60 500,1000", "0,0 560,0 560,1000"]) is none
 }
+
+test "a ridge line doesn't stand in for a floor that can't be joined" {
+  upper_wall = "600,200 640,300 760,600 900,1000"
+  expect inner_wall([outer, upper_wall, "0,300 640,300", "0,60 300,60"]) is none
+  expect inner_wall([outer, upper_wall, "0,600 760,600"]) is none
+}
+
+test "a stroke that starts just behind a sherd's edge doesn't lead along it" {
+  lower = "0,60 500,60 832,976 831,981 829,987"
+  upper = "831,981 828,993 826,1005 800,1400 870,1400 870,996 560,0 0,0"
+  expect inner_wall([lower, upper, "829,987 870,996"])?.ends_with(" 800,1400") == true
+}
+
+test "a dash with a shaky start isn't aimed at the other face" {
+  sherds = ["0,60 500,60 500,400 540,400 540,0 0,0", "500,580 500,1200 540,1200 540,580 500,580"]
+  dashes = ["494,458 500,474 500,530", "534,449 540,462 540,520"]
+  expect inner_wall(sherds[..] + dashes)?.ends_with("~500,530 ~500,580 500,1200") == true
+}
+
+test "a ridge line that stops in a gap doesn't break the row of dashes" {
+  lower = ["0,60 500,60 984,333", "1017,368 1084,433", "1119,467 1162,535", "1200,602 1358,962"]
+  expect inner_wall(lower[..] + ["1358,962 1500,500 900,0 0,0", "0,462 1108,462"])
+      ?.ends_with("1358,962")
+    == true
+}
+
+test "a dash that's only a dot or a speck still links its neighbors" {
+  speck = each("500,480", "500,476 500,484", "510,470 500,484")
+  expect inner_wall(["0,60 500,60 500,400", speck, "500,560 500,1000 560,0 0,0"])
+      ?.ends_with("500,1000")
+    == true
+}
+
+test "a dotted line is followed to a sherd's corner" {
+  upper = "500,640 500,1000 560,1000 560,640 500,640"
+  expect inner_wall(["0,60 500,60 500,400", "500,480", "500,560", upper, "560,640 560,0 0,0"])
+    == "0,60 500,60 500,400 ~500,480 ~500,560 ~500,640 500,1000"
+}
+
+test "a piece of solid wall beside a gap isn't a dash, unless it's as short as one" {
+  rest = ["0,60 500,60 500,300", "500,360 500,600", "500,880 500,1000 560,0 0,0"]
+  expect inner_wall(rest[..] + ["500,660 500,880"])?.ends_with("~500,600 ~500,660 500,880 500,1000")
+    == true
+  expect inner_wall(rest[..] + ["500,720 500,880"])?.ends_with("~500,720 ~500,880 500,1000") == true
+}
+
+test "specks on both faces don't lead to each other" {
+  lower = "1253,216 1000,60 0,60 0,0 1000,0 1267,178"
+  upper = "1371,284 1700,470 1391,250 1371,284"
+  expect inner_wall([lower, upper, "1302,251 1323,257", "1338,212 1347,224"])?.ends_with("1700,470")
+    == true
+}
+
+test "a dash that a ridge line touches still leads on to a speck" {
+  lower = "982,354 500,95 0,95 0,0 500,0 1500,500 1358,983 1196,621 1091,477"
+  strokes = [lower, "1024,399 1044,415", "0,479 1100,479"]
+  expect inner_wall(strokes)?.ends_with("1358,983") == true
+}

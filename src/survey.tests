@@ -1,3 +1,7 @@
+import math { pi }
+import random
+import ./geometry { closest_on, distance }
+import ./potter { Style }
 import ./sketch
 
 // Checks the kind that each stroke is given.
@@ -29,4 +33,118 @@ test "a section is found though none of its strokes quite meet" {
     (:outer_wall, "905,996 960,990 560,0 -6,0"),
     (:unknown, "792,751 866,750"),
   ])
+}
+
+// Returns what's wrong with the pot's measurements, allowing a pen's width of error.
+fn wrong_measurement(style: Style) -> Text? {
+  truth = potter.truth(style)
+  :measured(found) = measure(potter.draw(style).0) else return "refused"
+  (vessel, pen) = (found.vessel, F64(touch))
+  slack = pen * pi * (truth.rim_width / 2.0).powi(2)
+  if found.scale
+      is not :known(Ratio { bar_width: 1000, length: Length { micrometers: 100_000 }, .. }) {
+    return "scale"
+  }
+
+  if found.profile.headroom > touch { return "headroom" }
+  if (F64(vessel.depth) - truth.depth).abs() > pen { return "depth" }
+  if (F64(vessel.rim_width) - truth.rim_width).abs() > 2.0 * pen { return "rim width" }
+  if (vessel.capacity.total() - truth.capacity).abs() > slack { return "capacity" }
+  if (vessel.capacity.reconstructed - truth.reconstructed).abs() > slack { return "reconstructed" }
+  if vessel.portions.size != (if style.dashes == :no_dashes { 0 } else { 1 }) { return "portions" }
+  none
+}
+
+// Whether a stroke lies within a pen's width of one that was meant as something else.
+fn is_overdrawn(drawing: Drawing, meant: [Kind], index: Size) -> Bool {
+  for other, stroke in drawing.strokes {
+    ink = stroke.points
+    is_covered = drawing.strokes[index].points.all(point => {
+      any at in 1..ink.size {
+        distance(point, closest_on(ink[at - 1], ink[at], point)) <= F64(touch)
+      }
+    })
+
+    if is_covered and meant[other] != meant[index] { return true }
+  }
+
+  false
+}
+
+// Returns a stroke that was taken for something else. A speck has no direction, and hatching that
+// runs between two joints may be a sherd's edge, so those may be unknown.
+fn wrong_kind(style: Style) -> Text? {
+  (drawing, meant) = potter.draw(style)
+  for index, kind in classify(drawing) {
+    box = Box.around(drawing.strokes[index].points)
+    is_doubtful = meant[index] == :hatching or max(box.width(), box.height()) <= 2 * touch
+    if kind == meant[index] or (kind == :unknown and is_doubtful) { continue }
+    if not is_overdrawn(drawing, meant, index) { return "{meant[index].title} as {kind.title}" }
+  }
+
+  none
+}
+
+// Recognition goes by rules of thumb, so this is a fixed sample. The test of a shaky dash has the
+// one miss in the first 20,000 pots of the same series.
+test "drawn pots are measured and classified as they were drawn" {
+  set_time_limit(120s)
+  var rng = random.new(1)
+  for _ in 0..1500 {
+    style = potter.random_style(edit rng)
+    expect (wrong_measurement(style) else wrong_kind(style)).map(why => (why, style)) is none
+  }
+}
+
+test "a pot measures the same anywhere on the paper" {
+  style = Style {
+    shape: each(potter.Shape.all),
+    dashes: :lifted_pen,
+    origin: (each(-8_000_000, 8_000_000), each(-8_000_000, 8_000_000)),
+  }
+
+  expect wrong_measurement(style) is none
+}
+
+test "a short, shaky dash that points at the other face gets a refusal, and no wrong figures" {
+  style = Style {
+    shape: :bowl,
+    dashes: :lifted_pen,
+    thickness: 40,
+    step: 20,
+    is_shaky: true,
+    is_chopped: true,
+    is_mirrored: true,
+    origin: (0, 0),
+    seed: 47,
+  }
+
+  expect measure(potter.draw(style).0) == :refused(:stops_short)
+}
+
+test "shuffling and reversing a pot's strokes changes nothing" (style: Style, seed: u8) {
+  drawing = potter.draw(style).0
+  var rng = random.new(seed), order = List.filled_by(drawing.strokes.size, index => index)
+  rng.shuffle(edit order)
+  strokes = order.map(index => {
+    stroke = drawing.strokes[index]
+    if rng.below(2) == 0 { stroke } else { Stroke { ..stroke, points: stroke.points.reversed() } }
+  })
+
+  redrawn = Drawing { ..drawing, strokes }
+  kinds = classify(drawing)
+  expect measure(redrawn) == measure(drawing)
+  expect classify(redrawn) == order.map(index => kinds[index])
+}
+
+test "a pot whose scale bar is rubbed out has no scale, whatever its label or the user says" (
+  style: Style,
+) {
+  (drawing, meant) = potter.draw(style)
+  strokes = drawing.strokes[..meant.size - meant.count(kind => kind == :scale_bar)]
+  match (measure(drawing), measure(Drawing { ..drawing, strokes }, Length.parse("10cm"))) {
+    (:measured(before), :measured(after)) =>
+      expect after.scale == :no_bar and after.vessel == before.vessel
+    (before, after) => expect after == before
+  }
 }
