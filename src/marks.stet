@@ -7,7 +7,7 @@ import ./sheet { Line }
 // `line` is its index on the sheet. No point is the same as the one before it.
 pub data Mark { line: Size, points: Points, is_dashed: Bool, box: Box }
 
-fn Mark.new(line: Size, take points: List<Point>, is_dashed: Bool) -> Mark {
+pub fn Mark.new(line: Size, take points: List<Point>, is_dashed: Bool) -> Mark {
   points.dedup()
   box = Box.around(points)
   Mark { line, points, is_dashed, box }

@@ -198,8 +198,8 @@ pub fn draw(style: Style) -> (Drawing, List<Kind>) {
     )
   }
 
-  pad.solid(:unknown, faces.outer.map(at => Arrow { x: -at.x, y: at.y }))
-  pad.rule(:unknown, (-crest.x, crest.y), (crest.x, crest.y))
+  pad.solid(:outline, faces.outer.map(at => Arrow { x: -at.x, y: at.y }))
+  pad.rule(:rim_line, (-crest.x, crest.y), (crest.x, crest.y))
   ridge = faces.inner[faces.wall_size * 7 / 10]
   pad.rule(:unknown, (0.0, ridge.y), (ridge.x, ridge.y))
 

@@ -1,5 +1,6 @@
 // Works out what each stroke of a drawing is, and measures the pot.
 import ./center_line { CenterLine }
+import ./elevation
 import ./geometry { Box, max_gap, touch }
 import ./hatching
 import ./marks { Mark }
@@ -13,6 +14,8 @@ pub table Kind | title: Str {
   inner_wall   | "inner wall"
   outer_wall   | "outer wall"
   both_walls   | "inner and outer wall"
+  outline      | "outline"
+  rim_line     | "rim line"
   center_line  | "center line"
   scale_bar    | "scale bar"
   hatching     | "hatching"
@@ -44,6 +47,8 @@ fn Survey.claim_section(edit self, found: Section) {
   @claim_lines(inner.difference(outer).keys(), :inner_wall)
   @claim_lines(outer.difference(inner).keys(), :outer_wall)
   @claim_lines(inner.intersection(outer).keys(), :both_walls)
+  @claim_lines(elevation.outline(@unclaimed, found), :outline)
+  @claim_lines(elevation.rim_line(@unclaimed, found), :rim_line)
 }
 
 // A path that turns back at a break in the wall looks like a lower pot, but has strokes above it.

@@ -18,6 +18,10 @@ test "the section's strokes are told apart" {
     (:outer_wall, "760,500 560,0 560,-150 500,-150 480,0 0,0"),
     (:unknown, "0,-150 500,-150"),
     (:unknown, "700,500 760,500"),
+    (:outline, "-900,1000 -765,500 -560,0"),
+    (:rim_line, "-900,1000 900,1000"),
+    (:unknown, "0,500 -760,500"),
+    (:unknown, "0,0 -760,500"),
   ])
 }
 
@@ -142,9 +146,11 @@ test "a pot whose scale bar is rubbed out has no scale, whatever its label or th
 ) {
   (drawing, meant) = potter.draw(style)
   strokes = drawing.strokes[..meant.size - meant.count(kind => kind == :scale_bar)]
-  match (measure(drawing), measure(Drawing { ..drawing, strokes }, Length.parse("10cm"))) {
-    (:measured(before), :measured(after)) =>
-      expect after.scale == :no_bar and after.vessel == before.vessel
-    (before, after) => expect after == before
-  }
+  before = measurement_of(measure(drawing))
+  after = measurement_of(measure(Drawing { ..drawing, strokes }, Length.parse("10cm")))
+  expect after?.vessel == before?.vessel and after?.scale == before.map(_ => Scale.no_bar)
+}
+
+fn measurement_of(outcome: Outcome) -> Measurement? {
+  if outcome is :measured(found) { found } else { none }
 }
