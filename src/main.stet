@@ -5,6 +5,7 @@ import cli
 import io
 import system
 import ./compare
+import ./legacy { Legacy }
 import ./plot
 import ./reader
 import ./report
@@ -17,6 +18,7 @@ data Options { command: Command }
 type Command =
   | measure(file: cli.File, Measure)  // give the rim width, depth and capacity
   | classify(file: cli.File)  // say what each stroke is
+  | profile(file: cli.File)  // print the joined inner wall as a plotter file
   | compare(file: cli.File)  // check that the new reader and the C reader find the same strokes
 
 data Measure {
@@ -39,6 +41,10 @@ fn output_of(command: Command) -> List<u8> {
   match command {
     :measure(file, options) => report.measurements(measured(file, options.bar_length)).into_bytes()
     :classify(file) => report.strokes(load(file)).into_bytes()
+    :profile(file) => {
+      wall = measured(file, bar_length: none).profile.cut.inner_strokes()
+      Legacy.record(plot.Drawing { strokes: wall })
+    }
     :compare(file) => {
       drawing = compare.read_with_both(io.read(file.path()))
       "Both readers found the same {drawing.contents()}.\n".into_bytes()

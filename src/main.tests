@@ -19,7 +19,7 @@ test "compare says what both readers found" with scenarios {
 }
 
 test "a missing or damaged file is refused" with scenarios {
-  command = each("measure", "classify", "compare")
+  command = each("measure", "classify", "profile", "compare")
   expect_result("{command} x", "", refusal(2, `"x": no such file or folder`))
   expect_result(
     "{command} in",
@@ -128,4 +128,10 @@ test "a length needs a unit, and has to be above zero" with scenarios {
     refused = run_command("measure in --bar-length {length}")
     expect refused.exit_code == 2 and refused.stderr.contains("must be a length such as 10cm")
   })
+}
+
+test "profile records the inner wall from the floor up, with its dashed part" with scenarios {
+  stdout = "IN;SP1;\nPU0,50;PD;PA400,50;PA400,800;\nPU400,800;LT2;PD;PA400,1050;\nPU;SP0;\n"
+  expect_result("profile in", beaker, CommandResult { stdout })
+  expect_result("profile in", "", refusal(1, "no center line was found"))
 }

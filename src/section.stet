@@ -8,7 +8,7 @@ import ./geometry { Arrow, Box, touch }
 import ./joints
 import ./marks { Mark }
 import ./network { Network, Segment, Side }
-import ./plot { Coordinate, Point }
+import ./plot { Coordinate, Point, Stroke }
 
 // `inner` runs from the center of the floor to the rim, and `outer` goes on from there.
 pub data Section { center_x: Coordinate, side: Side, inner: List<Segment>, outer: List<Segment> }
@@ -17,6 +17,13 @@ pub data Section { center_x: Coordinate, side: Side, inner: List<Segment>, outer
 pub fn Section.rim(self) -> Point { @inner[@inner.size - 1].to }
 
 pub fn Section.radius(self, point: Point) -> Int { (point.x - @center_x).abs() }
+
+// The joined inner wall, from the floor to the rim, with a stroke for each solid or dashed run.
+pub fn Section.inner_strokes(self) -> List<Stroke> {
+  @inner.chunks_by(step => step.is_dashed).map(run => {
+    Stroke { points: [run[0].from] + run.map(step => step.to), is_dashed: run[0].is_dashed }
+  })
+}
 
 // The box around the whole pot, on both sides of the center line.
 pub fn Section.box(self) -> Box {

@@ -15,6 +15,11 @@ pub data Volume { surviving: F64, reconstructed: F64 }
 
 pub fn Volume.total(self) -> F64 { @surviving + @reconstructed }
 
+// Only a wall that crosses itself can take away more room than it encloses.
+pub fn Volume.is_possible(self) -> Bool {
+  @surviving >= 0.0 and @reconstructed >= 0.0 and @total() > 0.0
+}
+
 pub data Vessel {
   rim_width: Int,
   depth: Int,

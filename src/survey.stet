@@ -26,6 +26,7 @@ pub table NoProfile | message: Str {
   no_center_line    | "no center line was found"
   no_section        | "no section was found whose walls run from the center line to the rim and back"
   stops_short       | "the wall can only be joined to well below the top of the pot"
+  tangled           | "the inner wall crosses itself"
 }
 
 // `headroom` is how far the drawing of the pot rises above the rim that was found.
@@ -130,8 +131,9 @@ fn measure_sheet(paper: Sheet, bar_length: Length?) -> Outcome {
   survey = Survey(paper)
   match survey.wall {
     :found(profile) => {
-      scale = scale_of(survey.bar, bar_length)
-      :measured(Measurement { profile, vessel: spin.vessel_of(profile.cut), scale })
+      vessel = spin.vessel_of(profile.cut)
+      if not vessel.capacity.is_possible() { return :refused(:tangled) }
+      :measured(Measurement { profile, vessel, scale: scale_of(survey.bar, bar_length) })
     }
     :missing(reason) => :refused(reason)
   }

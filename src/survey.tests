@@ -1,6 +1,7 @@
 import math { pi }
 import random
 import ./geometry { closest_on, distance }
+import ./plot { Point }
 import ./potter { Style }
 import ./sketch
 
@@ -153,4 +154,39 @@ test "a pot whose scale bar is rubbed out has no scale, whatever its label or th
 
 fn measurement_of(outcome: Outcome) -> Measurement? {
   if outcome is :measured(found) { found } else { none }
+}
+
+// Few enough places that strokes often meet, nearly meet, cross and double back.
+type Place = Int where 0 <= it <= 11
+const places = [-900, -60, 0, 8, 50, 60, 110, 300, 310, 500, 900, 1000]
+
+test "a scribble gets a refusal or figures that make sense" (
+  scribbles: List<(Place, Place, List<(Place, Place)>, Bool)>,
+  has_pot: Bool,
+) {
+  var strokes = scribbles.map(((x, y, rest, is_dashed)) => {
+    points = ([(x, y)] + rest.first_items(4)).map(((a, b)) => Point { x: places[a], y: places[b] })
+    Stroke { points, is_dashed }
+  })
+
+  strokes.push(sketch.stroke("0,-1500 0,1500"))
+  if has_pot {
+    strokes.push(sketch.stroke("0,60 300,60 900,1000 1000,1000 500,0 0,0"))
+  }
+
+  found = measurement_of(measure(Drawing { strokes })) else return
+  expect found.vessel.depth > 0 and found.vessel.rim_width > 0
+  expect found.vessel.capacity.total() > 0.0
+  expect found.vessel.capacity.surviving >= 0.0 and found.vessel.capacity.reconstructed >= 0.0
+}
+
+test "a wall that crosses itself doesn't get a negative capacity" {
+  strokes = [
+    "0,-1500 0,1500",
+    "-900,-900 50,-900 50,-60",
+    "-900,-900 -900,900 900,8 -60,-60",
+    "-900,-900 300,900",
+    "-900,-900 50,-900 300,900",
+  ]
+  expect measure(Drawing { strokes: strokes.map(sketch.stroke) }) == :refused(:tangled)
 }
