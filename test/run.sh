@@ -18,9 +18,25 @@ expect_text() {
   grep -qF -- "$2" "$1" || { echo "expected '$2' in $1, but got: $(cat "$1")"; exit 1; }
 }
 
-printf 'IN;PU0,0;PD40,40;PU;' > line.plt
-expect_exit 0 "$PROGRAM" compare line.plt
-expect_text out 'the same 1 stroke and 0 labels'
+# The jar was drawn to hold 2,824 mL.
+jar=$(dirname "$0")/../samples/jar.plt
+expect_exit 0 "$PROGRAM" measure "$jar"
+expect_text out 'Capacity         2827.3 mL'
+mv out forward
+
+# Each stroke is on its own line, between the first line and the last two.
+{ sed -n '2,$p' "$jar" | sed '$d' | sed '$d' | sort -r; tail -n 2 "$jar"; } > reordered.plt
+expect_exit 0 "$PROGRAM" measure reordered.plt
+diff forward out
+
+expect_exit 0 "$PROGRAM" compare "$jar"
+expect_text out 'the same 81 strokes and 1 label'
+
+expect_exit 0 "$PROGRAM" profile "$jar"
+mv out wall.plt
+expect_exit 0 "$PROGRAM" compare wall.plt
+expect_text out 'the same 3 strokes and 0 labels'
+expect_exit 1 "$PROGRAM" measure wall.plt
 
 expect_exit 2 "$PROGRAM" compare missing
 expect_text err 'no such file or folder'

@@ -1,0 +1,26 @@
+#!/bin/sh
+# Runs each command on a hemispherical bowl of a million points, across the plotter's whole range.
+set -eu
+
+awk 'BEGIN {
+  steps = 500000; quarter = atan2(1, 0)
+  print "IN;PU0,-8000100;PD0,100;PU8000000,0;PD8000080,0;"
+  for (radius = 8000000; radius <= 8000080; radius += 80) {
+    for (i = 0; i <= steps; i++) {
+      x = radius * sin(quarter * i / steps); y = -radius * cos(quarter * i / steps)
+      if (i > 0) printf "PD%.0f,%.0f;", x, y
+      if (i % 10 == 0) printf "\nPU%.0f,%.0f;", x, y
+    }
+  }
+  print "PU0,-8100000;PD0,-8100100,8000000,-8100100,8000000,-8100000;PU;"
+}' > bowl.plt
+
+# The radius is as long as the bar, so the bowl holds 2/3 pi liters.
+"$PROGRAM" measure bowl.plt --bar-length 10cm > out
+grep -q '^Rim width  *20.0 cm$' out
+grep -q '^Capacity  *2094.4 mL$' out
+
+test "$("$PROGRAM" compare bowl.plt)" = 'Both readers found the same 100,003 strokes and 0 labels.'
+test "$("$PROGRAM" classify bowl.plt | grep -c 'inner wall')" = 50000
+"$PROGRAM" profile bowl.plt > wall.plt
+test "$("$PROGRAM" compare wall.plt)" = 'Both readers found the same 1 stroke and 0 labels.'
