@@ -12,3 +12,28 @@
 4. A dashed, reconstructed part of the wall is never reported as surviving pottery.
 5. The new reader finds the same strokes as the C reader, and refuses the same files at the same byte.
 6. A damaged file, or a wall that can't be joined, gets a reason and no measurements.
+
+## Other rules
+Sizes are on the paper. A plotter unit is 0.025 mm.
+
+**Reading**
+- IN, DF, SP, LT, PU, PD, PA, PR and LB are followed. VS, FS, AS, PW, SI, SR, SL, DI, DR, LO, CS, CA, SS and SA are ignored. Any other instruction, such as scaling or an arc, gets the file refused, since skipping it could change the pot.
+- Coordinates are whole numbers, no further than 8,388,607 from zero. A file that ends inside an instruction is refused.
+- A stroke ends when the pen is lifted, or the pen or line type changes. Pen 1 is in hand at the start, and pen 0 draws nothing.
+- After a label, the pen has to be lifted and moved to an absolute position before it draws. Until then, another label continues the first.
+
+**Recognizing**
+- A stroke that's drawn twice gets the same classification both times. Pen numbers play no part.
+- The center line is the tallest upright line, solid or dashed, or the middle one of several that are about as tall. It may lean by 0.3 mm at most. With two pots on a sheet, only the plainly taller one can be measured.
+- Hatching is three or more straight, slanted strokes side by side, up to 5 mm apart.
+- Strokes within 0.3 mm of each other are joined. A frame, ridge lines, ornament and the broken edges of sherds are unknown.
+- The section has to run from the center line along the floor, over the rim and back along the outer wall. So a rim sherd, or a wall that's drawn as one line, isn't measured.
+- A gap of up to 3 mm in the wall is bridged, and counts as reconstructed. So does any dashed line type, a stroke of up to 8 mm between two gaps, and one of up to 4 mm between a gap and a longer stroke. A solid stroke over a dashed one makes it surviving.
+- A scale bar is outside the pot, at least 10 mm long, at most 5 mm high, and has a tick or a box's side at each end. Of several, only a single labeled one counts.
+- Its label is a length in mm, cm or m, in ASCII, within 10 mm of it. One label gives the whole bar's length. Several have to run from 0 at the left end to a length at the right end.
+
+**Measuring**
+- The rim is the section's highest point, or the inner edge of a flat lip. Rim width is the diameter there, depth is down to the floor's lowest point, and capacity is to the brim.
+- What's held at a height counts as reconstructed if any of the inner wall is dashed at that height. A flat dashed floor adds nothing to that, but marks the depth as reconstructed.
+- Strokes that rise above the rim get a warning. If they rise by more than a tenth of the pot's height, as a lid or an unjoined sherd would, the pot isn't measured.
+- Without a bar, or without its length, sizes are in plotter units.
