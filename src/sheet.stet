@@ -45,12 +45,6 @@ pub spec fn is_redrawing(redrawn: Drawing, original: Drawing, shuffled: [Stroke]
     and is_permutation(redrawn.labels, original.labels)
 }
 
-proof fn direction_is_ignored(a: Stroke, b: Stroke) {
-  require is_same_either_way(a, b)
-  claim identical(line_of(a), line_of(b))
-  prove b.points.reversed().reversed() == b.points
-}
-
 proof fn lines_sort_alike(a: [Line], b: [Line]) {
   require is_permutation(a, b)
   claim identical(a.sorted(), b.sorted())
@@ -61,18 +55,12 @@ proof fn lines_sort_alike(a: [Line], b: [Line]) {
 proof fn labels_sort_alike(a: [Label], b: [Label]) {
   require is_permutation(a, b)
   claim identical(a.sorted(), b.sorted())
-
-  permutation_sorted(a.sorted(), b.sorted(), (x, y) => x < y)
 }
 
 pub proof fn redrawing_gives_same_sheet(redrawn: Drawing, original: Drawing, shuffled: [Stroke]) {
   require is_redrawing(redrawn, original, shuffled)
   claim identical(Sheet(redrawn), Sheet(original))
-  prove every i in 0..shuffled.size {
-    identical(line_of(redrawn.strokes[i]), line_of(shuffled[i]))
-  } by {
-    direction_is_ignored(redrawn.strokes[i], shuffled[i])
-  }
+  prove every i in 0..shuffled.size { identical(line_of(redrawn.strokes[i]), line_of(shuffled[i])) }
 
   prove identical(redrawn.strokes.map(line_of), shuffled.map(line_of))
 
