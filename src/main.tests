@@ -68,9 +68,10 @@ test "measure reports the dashed part separately" with scenarios {
   })
 }
 
+const no_section = "no section was found whose walls run from the center line to the rim and back"
+
 test "a wall that can't be joined gets a reason and no measurements" with scenarios {
   expect_result("measure in", "", refusal(1, "no center line was found"))
-  no_section = "no section was found whose walls run from the center line to the rim and back"
   expect_result("measure in", "PD0,1000;PU0,0;PD400,0,500,1000;", refusal(1, no_section))
   two_sherds =
     "PD0,1000;PU0,50;PD400,50,400,400,450,400,450,0,0,0;PU400,700;PD400,1000,450,1000,450,700;"
@@ -134,4 +135,40 @@ test "profile records the inner wall from the floor up, with its dashed part" wi
   stdout = "IN;SP1;\nPU0,50;PD;PA400,50;PA400,800;\nPU400,800;LT2;PD;PA400,1050;\nPU;SP0;\n"
   expect_result("profile in", beaker, CommandResult { stdout })
   expect_result("profile in", "", refusal(1, "no center line was found"))
+}
+
+// Returns a whole file of these strokes, with a scale bar for 10 cm.
+fn with_scale(strokes: Str) -> Text {
+  "IN;SP1;\n{strokes}\n{bar}PU;\nPU400,-650;LB10cm\u{3}\nPU;SP0;\n"
+}
+
+const sherd = """
+  PU0,400;PD0,800;PU;
+  PU600,430;PD800,800,860,800,660,420,600,430;PU;
+  PU-860,800;PD800,800;PU;
+  PU-860,800;PD-660,420;PU;
+  PU0,504;PD640,504;PU;
+  PU0,615;PD700,615;PU;
+  """
+
+const baseless_jar = """
+  PU0,0;PD0,1600;PU;
+  PU500,0;PD900,800,700,1300,850,1600,900,1580,760,1300,960,800,560,0,500,0;PU;
+  PU-850,1600;PD850,1600;PU;
+  PU0,1300;PD700,1300;PU;
+  PU0,800;PD900,800;PU;
+  PU0,400;PD700,400;PU;
+  """
+
+const holed_bowl = """
+  PU0,-100;PD0,900;PU;
+  PU200,60;PD400,60,800,800,860,800,440,0,200,0,200,60;PU;
+  PU-440,0;PD200,0;PU;
+  PU-860,800;PD800,800;PU;
+  PU0,245;PD500,245;PU;
+  """
+
+test "a pot with no floor gets no capacity from its ridge lines" with scenarios {
+  file = with_scale(each(sherd, baseless_jar, holed_bowl))
+  expect_result(each("measure in", "profile in"), file, refusal(1, no_section))
 }
