@@ -172,3 +172,72 @@ test "a pot with no floor gets no capacity from its ridge lines" with scenarios 
   file = with_scale(each(sherd, baseless_jar, holed_bowl))
   expect_result(each("measure in", "profile in"), file, refusal(1, no_section))
 }
+
+const dish = """
+  PU0,-100;PD0,450;PU;
+  PU0,60;PD500,60;PU;
+  PU0,0;PD500,0;PU;
+  PU500,0;PD500,60;PU;
+  LT2;PU500,60;PD700,60,780,140;PU;
+  PU500,0;PD730,0,830,100;PU;
+  LT;PU780,140;PD830,100;PU;
+  PU780,140;PD1000,360,1050,320,830,100;PU;
+  PU0,260;PD900,260;PU;
+  PU0,280;PD920,280;PU;
+  """
+
+test "ridge lines aren't a dish's floor and base" with scenarios {
+  stdout = """
+    Scale            1:4.00, from a bar of 10 cm as labeled
+    Rim width        20.0 cm
+    Depth            3.0 cm (reconstructed)
+    Capacity         688.0 mL
+      surviving      550.2 mL
+      reconstructed  137.8 mL
+    Inner wall       11.2 cm
+      reconstructed  3.1 cm, from 0.0 cm to 0.8 cm above the floor
+
+    """
+  expect_result("measure in", with_scale(dish), CommandResult { stdout })
+}
+
+test "ridge lines are classified as unknown" with scenarios {
+  stdout = """
+    stroke\tkind\tfrom\tto
+    1\tcenter line\t0,-100\t0,450
+    2\tinner wall\t0,60\t500,60
+    3\touter wall\t0,0\t500,0
+    4\tunknown\t500,0\t500,60
+    5\tinner wall\t500,60\t780,140
+    6\touter wall\t500,0\t830,100
+    7\tunknown\t780,140\t830,100
+    8\tinner and outer wall\t780,140\t830,100
+    9\tunknown\t0,260\t900,260
+    10\tunknown\t0,280\t920,280
+    11\tscale bar\t0,-450\t1000,-450
+
+    """
+  expect_result("classify in", with_scale(dish), CommandResult { stdout })
+}
+
+const cracked_bowl = """
+  PU0,-100;PD0,900;PU;
+  PU0,60;PD400,60;PU;
+  PU400,60;PD800,800,860,800,440,0;PU;
+  PU0,0;PD440,0;PU;
+  PU400,60;PD440,0;PU;
+  """
+
+test "a floor with a broken edge at its corner isn't a ridge line" with scenarios {
+  stdout = """
+    Scale            1:4.00, from a bar of 10 cm as labeled
+    Rim width        16.0 cm
+    Depth            7.4 cm
+    Capacity         867.9 mL
+      surviving      867.9 mL
+      reconstructed  0.0 mL
+    Inner wall       12.4 cm
+
+    """
+  expect_result("measure in", with_scale(cracked_bowl), CommandResult { stdout })
+}
