@@ -31,16 +31,21 @@ pub fn Arrow.unit(self) -> Arrow {
 
 pub fn distance(a: Point, b: Point) -> F64 { arrow(a, b).length() }
 
-// Returns the point of a segment that's closest to `point`, to the nearest plotter unit.
-pub fn closest_on(from: Point, to: Point, point: Point) -> Point {
-  if from == to { return from }
-  span = arrow(from, to)
-  shift = span * (span.dot(arrow(from, point)) / span.dot(span)).clamp(0.0, 1.0)
+// Returns the point that's a share of the way along a segment, to the nearest plotter unit.
+pub fn partway(from: Point, to: Point, share: F64) -> Point {
+  shift = arrow(from, to) * share
   (some(x), some(y)) = (shift.x.round().to_int(), shift.y.round().to_int()) else {
     panic("the shift is no longer than the segment")
   }
 
   Point { x: from.x + x, y: from.y + y }
+}
+
+// Returns the point of a segment that's closest to `point`, to the nearest plotter unit.
+pub fn closest_on(from: Point, to: Point, point: Point) -> Point {
+  if from == to { return from }
+  span = arrow(from, to)
+  partway(from, to, (span.dot(arrow(from, point)) / span.dot(span)).clamp(0.0, 1.0))
 }
 
 pub data Box { left: Int, right: Int, bottom: Int, top: Int }

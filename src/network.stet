@@ -1,4 +1,5 @@
 // The strokes on one side of the center line, as segments that meet at their ends.
+import math { pi }
 import ./center_line { CenterLine }
 import ./geometry { Arrow, arrow, max_gap }
 import ./marks { Mark }
@@ -18,6 +19,14 @@ pub data Segment {
 }
 
 pub fn Segment.span(self) -> Arrow { arrow(@from, @to) }
+
+pub fn Segment.reversed(self) -> Segment { Segment { ..self, from: @to, to: @from } }
+
+// How sharply a step turns away from the clay. Doubling back is the last resort.
+pub fn Segment.turn(self, heading: Arrow, side: Side) -> F64 {
+  (across, along) = (F64(side.sign) * heading.cross(@span()), heading.dot(@span()))
+  if across == 0.0 and along < 0.0 { -pi } else { across.atan2(along) }
+}
 
 pub fn length(path: [Segment]) -> F64 {
   var total = 0.0
@@ -58,8 +67,7 @@ pub fn Network.new(segments: [Segment], center_x: Coordinate, side: Side) -> Net
   for whole in segments {
     segment = whole.clipped(center_x, side) else continue
     exits.get_or_insert(segment.from, []).push(segment)
-    exits.get_or_insert(segment.to, [])
-      .push(Segment { ..segment, from: segment.to, to: segment.from })
+    exits.get_or_insert(segment.to, []).push(segment.reversed())
   }
 
   Network { exits }

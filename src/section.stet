@@ -1,7 +1,6 @@
 // Traces the pot's cut section: out from the center line along the floor, up the inner wall, over
 // the rim, and down the outer wall to the center line again. The side that shows the pot's surface
 // has no such path, since it has only one outline.
-import math { pi }
 import ./center_line { CenterLine }
 import ./gaps
 import ./geometry { Arrow, Box, touch }
@@ -41,12 +40,6 @@ fn Section.area(self) -> F64 {
   area
 }
 
-// How sharply a step turns away from the clay. Doubling back is the last resort.
-fn turn(heading: Arrow, step: Segment, side: Side) -> F64 {
-  (across, along) = (F64(side.sign) * heading.cross(step.span()), heading.dot(step.span()))
-  if across == 0.0 and along < 0.0 { -pi } else { across.atan2(along) }
-}
-
 // Returns the steps that leave a point, with the one to try first at the end. Keeping to the edge
 // of the clay passes by hatching and the broken edges of sherds.
 fn choices(steps: [Segment], heading: Arrow, floor: Point, side: Side) -> List<Segment> {
@@ -54,7 +47,7 @@ fn choices(steps: [Segment], heading: Arrow, floor: Point, side: Side) -> List<S
   // only the ground if there's a foot ring to follow.
   steps.filter(step => not (step.is_ruled and step.from.y > floor.y + touch)).sorted_by(step => {
     may_be_ground = step.is_ruled and step.from.y < floor.y - touch
-    (not may_be_ground, turn(heading, step, side), not step.is_dashed)
+    (not may_be_ground, step.turn(heading, side), not step.is_dashed)
   })
 }
 
