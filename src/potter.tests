@@ -1,7 +1,8 @@
 // Draws whole pots as a draftsman would, and knows their true sizes without the program's help.
 import math { pi }
 import random
-import ./geometry { Arrow }
+import ./angular
+import ./geometry { Arrow, Box }
 import ./plot { Drawing, Label, Point, Stroke }
 import ./survey { Kind }
 
@@ -216,4 +217,41 @@ pub fn draw(style: Style) -> (Drawing, List<Kind>) {
     Label { at: pad.point(Arrow { x: 600.0, y: -650.0 }), text: copy "10 cm".bytes },
   ]
   (Drawing { strokes: pad.strokes.map(each => each.1), labels }, pad.strokes.map(each => each.0))
+}
+
+// Returns a pot's drawing without its ridge line, and some to add that end anywhere on the inner
+// wall, clear of its ends. Of a sherd, the strokes near the floor's center are lost, so its bottom
+// is open.
+pub fn with_ridges_apart(
+  style: Style,
+  is_sherd: Bool,
+  edit rng: random.Rng,
+) -> (Drawing, List<Stroke>) {
+  (drawn, meant) = draw(style)
+  var strokes = List<Stroke>(), inner = List<Point>()
+  for at, stroke in drawn.strokes {
+    is_lost = is_sherd
+      and meant[at] is not :center_line | :rim_line | :scale_bar
+      and stroke.points.any(point => (point.x - style.origin.0).abs() <= 350)
+    if is_lost or meant.find_last(:unknown) == at { continue }
+    strokes.push(stroke)
+    if meant[at] == :inner_wall { inner.extend(stroke.points) }
+  }
+
+  wall = Box.around(inner)
+  pad = Pad { style, rng: random.new(0) }
+  ends = faces_of(style).inner
+    .map(at => pad.point(at))
+    .filter(end => wall.bottom + 30 < end.y < wall.top - 30)
+  var ridges = List<Stroke>()
+  for _ in 0..1 + rng.below(4) {
+    end = ends[rng.below(ends.size)]
+    ridges += angular.line(
+      Point { x: style.origin.0, y: end.y },
+      end,
+      angular.Pen.all[rng.below(4)],
+    )
+  }
+
+  (Drawing { ..drawn, strokes }, ridges)
 }

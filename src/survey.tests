@@ -1,5 +1,6 @@
 import math { pi }
 import random
+import ./angular
 import ./geometry { closest_on, distance }
 import ./plot { Point }
 import ./potter { Style }
@@ -189,4 +190,61 @@ test "a wall that crosses itself doesn't get a negative capacity" {
     "-900,-900 50,-900 300,900",
   ]
   expect measure(Drawing { strokes: strokes.map(sketch.stroke) }) == :refused(:tangled)
+}
+
+test "a pot whose floor isn't drawn gets no capacity, whatever its ridge lines" {
+  set_time_limit(120s)
+  var rng = random.new(1)
+  for _ in 0..3000 {
+    pot = angular.random_pot(edit rng)
+    if pot.loss.has_floor() { continue }
+    drawing = Drawing { strokes: pot.drawing().strokes + pot.random_ridges(edit rng) }
+    expect measurement_of(measure(drawing)).map(_ => drawing) is none
+  }
+}
+
+// Returns what ridge lines changed, beyond moving the wall by `shift`.
+fn changed_by(ridges: [Stroke], plain: Drawing, shift: Int) -> Text? {
+  ridged = Drawing { ..plain, strokes: plain.strokes + ridges }
+  if classify(ridged)[plain.strokes.size..].any(kind => kind != :unknown) {
+    return "their own kind"
+  }
+
+  (before, after) = (measure(plain), measure(ridged))
+  (:measured(was), :measured(now)) = (before, after) else {
+    return if before == after { none } else { "the refusal" }
+  }
+
+  (a, b) = (was.vessel, now.vessel)
+  slack = F64(shift) * pi * (F64(a.rim_width) / 2.0).powi(2)
+  if (a.depth - b.depth).abs() > shift { return "depth" }
+  if (a.rim_width - b.rim_width).abs() > 2 * shift { return "rim width" }
+  if (a.capacity.total() - b.capacity.total()).abs() > slack { return "capacity" }
+  if (a.capacity.reconstructed - b.capacity.reconstructed).abs() > slack { return "reconstructed" }
+  if a.portions.size != b.portions.size { return "portions" }
+  if shift == 0 and was.profile.cut.inner_strokes() != now.profile.cut.inner_strokes() {
+    return "profile"
+  }
+
+  none
+}
+
+test "ridge lines are unknown, and change nothing about a plainly drawn pot" {
+  set_time_limit(120s)
+  var rng = random.new(2)
+  for _ in 0..3000 {
+    pot = angular.random_pot(edit rng)
+    ridges = pot.random_ridges(edit rng)
+    expect changed_by(ridges, pot.drawing(), shift: 0).map(what => (what, pot, ridges)) is none
+  }
+}
+
+test "ridge lines move a hatched, shaky pot or sherd by no more than a pen's width" {
+  set_time_limit(120s)
+  var rng = random.new(1)
+  for _ in 0..600 {
+    style = potter.random_style(edit rng)
+    (plain, ridges) = potter.with_ridges_apart(style, is_sherd: rng.below(3) == 0, edit rng)
+    expect changed_by(ridges, plain, shift: touch).map(what => (what, style, ridges)) is none
+  }
 }
