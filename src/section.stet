@@ -8,12 +8,15 @@ import ./joints
 import ./marks { Mark }
 import ./network { Network, Segment, Side }
 import ./plot { Coordinate, Point, Stroke }
+import ./ridges
 
 // `inner` runs from the center of the floor to the rim, and `outer` goes on from there.
 pub data Section { center_x: Coordinate, side: Side, inner: List<Segment>, outer: List<Segment> }
   where inner.size > 0
 
+pub fn Section.floor(self) -> Point { @inner[0].from }
 pub fn Section.rim(self) -> Point { @inner[@inner.size - 1].to }
+pub fn Section.base(self) -> Point { @outer.last()?.to else panic("a path ends below its rim") }
 
 pub fn Section.radius(self, point: Point) -> Int { (point.x - @center_x).abs() }
 
@@ -83,19 +86,6 @@ fn split_at_rim(path: [Segment], center_x: Coordinate, side: Side) -> Section? {
   Section { center_x, side, inner: path[..end], outer: path[end..] }
 }
 
-// If the real floor can't be joined, a ridge line mustn't be taken for it. That shows as another
-// floor inside the base, or a base that's thicker than the pot is deep.
-fn Section.starts_on_ridge(self, paths: Network, feet: [Point]) -> Bool {
-  floor = @inner[0].from.y
-  base = @outer.last()?.to.y else panic("a path ends below its rim")
-  has_lower_floor = feet.any(foot => {
-    base + touch < foot.y < floor - touch
-      and paths.leaving(foot).any(step => 2.0 * step.span().y.abs() < step.span().x.abs())
-  })
-
-  @inner[0].is_ruled and (has_lower_floor or floor - base > @rim().y - floor)
-}
-
 pub fn find(all: [Mark], center: CenterLine) -> Section? {
   welded = joints.weld(all, center.x)
   segments =
@@ -107,11 +97,13 @@ pub fn find(all: [Mark], center: CenterLine) -> Section? {
     for floor in feet {
       path = trace(paths, floor, feet, side) else continue
       section = split_at_rim(gaps.with_dashes_marked(path), center.x, side) else continue
-      if section.area() > 0.0 and not section.starts_on_ridge(paths, feet) { found.push(section) }
+      if section.area() > 0.0 and not ridges.is_built_on_one(section, paths, feet) {
+        found.push(section)
+      }
     }
   }
 
-  // A path that starts along a ridge line reaches the rim too, but encloses air as well as clay.
+  // A path along a ridge line that went unnoticed encloses air as well as clay.
   top = try found.map(section => section.rim().y).max()
   found.filter(section => section.rim().y >= top - touch).min_by(section => section.area())
 }

@@ -1,0 +1,183 @@
+// Tells a ridge line from the floor and the base. All run level from the center line, but the inner
+// wall carries on below a ridge line. All that goes down from the floor is a sherd's broken edge.
+import ./geometry { closest_on, distance, max_gap, partway, touch }
+import ./network { Network, Segment }
+import ./plot { Point }
+import ./section { Section }
+
+// Whether a step is ink that leads away from a height. Its joints may have tilted a level line.
+fn leaves_level(step: Segment, height: Int) -> Bool {
+  step.line is not none and (step.to.y - height).abs() > 2 * touch
+}
+
+// Returns the steps that follow a stroke's end on the level line that a path starts with. A shallow
+// wall touches such a line some way before its end, so the steps near there count too.
+fn joints_on_level(path: [Segment], paths: Network) -> List<Segment> {
+  end = path.find_where(step => leaves_level(step, path[0].from.y)) else return []
+  var found = List<Segment>(), joint: Point? = none
+  for at in reverse 1..=end {
+    (before, after) = (path[at - 1], path[at])
+    meets_ledge = paths.leaving(after.from).count(step => step.to == after.to) > 1
+    if before.line is none or before.line != after.line or meets_ledge { joint = after.from }
+    if joint is some(next) and distance(after.from, next) <= F64(max_gap) { found.push(after) }
+  }
+
+  found
+}
+
+// This is 1 for steps that go the same way, and -1 for opposite ones.
+fn cosine(a: Segment, b: Segment) -> F64 { a.span().unit().dot(b.span().unit()) }
+
+// Whether one stroke runs straight through the point that both steps leave.
+fn runs_through(a: Segment, b: Segment) -> Bool {
+  a.line is not none and a.line == b.line and cosine(a, b) < -0.995
+}
+
+fn distance_to(path: [Segment], point: Point) -> F64 {
+  path.map(step => distance(point, closest_on(step.from, step.to, point))).min()
+    else panic("a path has steps")
+}
+
+// Returns the step by which the outer wall first gets down to a height.
+fn passing(outer: [Segment], height: Int) -> Segment {
+  outer.first_where(step => step.to.y <= height) else panic("the outer wall gets that low")
+}
+
+// The inner wall runs along beside the outer one. A broken edge goes fairly straight to the outside
+// of the clay: it's well on its way by halfway, or it's a stroke of its own that sets off at an
+// angle.
+fn is_broken_edge(branch: [Segment], up: Segment, outer: [Segment]) -> Bool {
+  whole = Segment { ..branch[0], to: branch[branch.size - 1].to }
+  middle = partway(whole.from, whole.to, 0.5)
+  thickness = distance_to(outer, whole.from)
+  is_askew = branch.all(step => step.line == whole.line and step.line != up.line)
+    and cosine(whole, passing(outer, max(middle.y, outer[outer.size - 1].to.y))) < 0.98
+  branch.all(step => distance_to([whole], step.to) <= F64(touch) + thickness / 6.0)
+    and distance_to(outer, whole.to) <= thickness / 3.0
+    and (distance_to(outer, middle) <= 0.75 * thickness or is_askew)
+}
+
+// A section that's in doubt, and the strokes that it was traced among.
+type Traced {
+  cut: read Section,
+  paths: read Network,
+  inner: Set<Point>,
+  outer: Set<Point>,
+  from_base: List<Segment>,  // The steps that leave the joints of a level base, toward the rim.
+  is_hollow: Bool,           // The outer wall reaches below the base, as a foot ring does.
+}
+
+fn Traced.new(cut: Section, paths: Network) -> Traced {
+  Traced {
+    cut,
+    paths,
+    inner: Set.of(cut.inner.map(step => step.to)),
+    outer: Set.of(cut.outer.map(step => step.to)),
+    from_base: joints_on_level(cut.outer.reversed().map(step => step.reversed()), paths),
+    is_hollow: cut.outer.any(step => step.to.y < cut.base().y - touch),
+  }
+}
+
+// Follows the strokes that lead on from a step, keeping toward the center line, until they end or
+// reach it or the section. A second line that's ruled at the floor's level is the last resort.
+fn Traced.follow(self, first: Segment) -> List<Segment> {
+  var steps: List<Segment> = [first], seen = Set.of([first.from])
+  loop {
+    last = steps[steps.size - 1]
+    if last.to.x == @cut.center_x or @inner.has(last.to) or @outer.has(last.to) { return steps }
+    seen.add(last.to)
+    onward = @paths.leaving(last.to).filter(step => not seen.has(step.to))
+    next = onward.min_by(step => {
+      is_level_line = step.is_ruled or step.to.x == @cut.center_x
+      (is_level_line and step.to.y >= @cut.floor().y - touch, step.turn(last.span(), @cut.side))
+    })
+
+    steps.push(next else return steps)
+  }
+}
+
+// The step is down the inside of a foot ring, or down the inner wall if the base is a ridge line.
+fn Traced.hangs_from_base(self, step: Segment) -> Bool { @is_hollow and step.to.y < step.from.y }
+
+// Whether a branch off the supposed floor is more of the wall that goes on from there by `up`.
+fn Traced.is_wall(self, branch: [Segment], up: Segment) -> Bool {
+  end = branch[branch.size - 1].to
+  last_inked = branch.find_last_where(step => step.line is not none)
+  at_end = @from_base.filter(step => distance(step.from, end) <= F64(touch))
+  if at_end.first_where(step => @hangs_from_base(step)) is some(down) {
+    // The wall goes on past a lower ridge line. The space between a floor and its foot ring looks
+    // like a gap in such a wall, but isn't among dashes.
+    is_among_dashes = down.is_dashed
+      or @cut.inner.any(step => step.line is none and distance(step.from, end) <= F64(2 * max_gap))
+    return last_inked is not none or (is_among_dashes and cosine(branch[0], down) > 0.9)
+  }
+
+  last = last_inked else return false
+  if @inner.has(end) or branch.all(step => step.to.y >= @cut.floor().y - touch) { return false }
+  reaches_floor = end.x == @cut.center_x and not @outer.has(end)
+  reaches_floor
+    or runs_through(branch[0], up)
+    or not is_broken_edge(branch[..last + 1], up, @cut.outer)
+}
+
+fn Traced.starts_on_ridge(self) -> Bool {
+  floor = @cut.floor().y
+
+  // The path turned back in the gap where a ridge line ends.
+  if @cut.inner.all(step => step.line is none or step.to.y <= floor + touch) { return true }
+
+  // If this touches the line, the path went up the outer wall and came down the inner one.
+  beside = passing(@cut.outer, floor)
+  joints_on_level(@cut.inner, @paths).any(up => {
+    distance_to([beside], up.from) <= F64(touch)
+      or @paths.leaving(up.from).any(first => @is_wall(@follow(first), up))
+  })
+}
+
+// Whether the outer wall, or a stroke that it leads to, gets lower than a point and further out.
+fn Traced.reaches_below(self, place: Point) -> Bool {
+  var waiting = @outer.keys().filter(point => @cut.radius(point) > @cut.radius(place) + touch)
+  var seen = @inner.union(@outer)
+  while waiting.pop() is some(point) {
+    if point.y < place.y - touch { return true }
+    for step in @paths.leaving(point) {
+      if seen.has(step.to) or step.to.x == @cut.center_x { continue }
+      seen.add(step.to)
+      waiting.push(step.to)
+    }
+  }
+
+  false
+}
+
+// A path may reach a ridge line from under a sherd, or by crossing the wall above it. Either way,
+// the inner wall goes on past the end of the line.
+fn Traced.ends_on_ridge(self) -> Bool {
+  @from_base.any(step => {
+    others =
+      @paths.leaving(step.from).filter(other => other.line is not none and not @outer.has(other.to))
+    if @hangs_from_base(step) { return others.any(up => runs_through(step, up)) }
+    step.to.y > step.from.y
+      and others.flat_map(first => @follow(first)).any(down => down.to.y < step.from.y - touch)
+      and @reaches_below(step.from)
+  })
+}
+
+// Where the wall is broken just below a ridge line, that shows as another floor inside the base, or
+// a base that's thicker than the pot is deep.
+fn Traced.has_lower_floor(self, feet: [Point]) -> Bool {
+  (floor, base) = (@cut.floor().y, @cut.base().y)
+  inside_base = feet.filter(foot => base + touch < foot.y < floor - touch)
+  floor - base > @cut.rim().y - floor
+    or inside_base
+      .flat_map(foot => @paths.leaving(foot))
+      .any(first => 2.0 * first.span().y.abs() < first.span().x.abs())
+}
+
+// Whether a ridge line has been taken for a section's floor or its base.
+pub fn is_built_on_one(cut: Section, paths: Network, feet: [Point]) -> Bool {
+  traced = Traced(cut, paths)
+  traced.starts_on_ridge()
+    or traced.ends_on_ridge()
+    or (cut.inner[0].is_ruled and traced.has_lower_floor(feet))
+}

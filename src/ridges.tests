@@ -1,0 +1,78 @@
+import ./center_line
+import ./section
+import ./sketch
+
+// Returns the height of the floor, in a drawing that has a center line at x = 0.
+fn floor_of(strokes: [Str]) -> Int? {
+  center = center_line.find(sketch.marks_of(["0,-600 0,1400"])) else panic("it's a center line")
+  section.find(sketch.marks_of(strokes), center)?.floor().y
+}
+
+const bowl = ["0,60 400,60", "400,60 800,800 860,800 440,0", "0,0 440,0"]
+
+test "a broken edge may leave the floor's corner at any angle, and be jagged or miss its mark" {
+  edge = each(
+    "400,60 490,95",
+    "400,60 471,60",
+    "400,60 400,0",
+    "400,60 368,0",
+    "400,60 200,0",
+    "400,60 430,40 410,20 440,0",
+    "400,60 428,18",
+    "400,60 450,-15",
+  )
+
+  expect floor_of(bowl + [edge]) == 60
+}
+
+test "a broken edge may be part of a sherd's outline" {
+  expect floor_of(["800,800 860,800 440,0 400,0 400,60 800,800", "0,60 400,60", "0,0 400,0"]) == 60
+}
+
+test "a ridge line may be just above the floor" {
+  expect floor_of(bowl + ["0,85 414,85", each("400,60 440,0", "400,60 368,0")]) == 60
+}
+
+test "a ridge line may end at either side of a ledge" {
+  sherd = [
+    "450,200 600,400",
+    "600,400 800,400",
+    "800,400 860,700 920,690 850,340 630,340 500,165 450,200",
+  ]
+  expect floor_of(sherd + ["0,165 500,165", each("0,400 600,400", "0,400 800,400")]) is none
+}
+
+test "a ridge line above one at a sherd's broken edge isn't a floor" {
+  sherd = ["600,430 800,800 860,800 660,420 600,430", "0,430 600,430"]
+  expect floor_of(sherd + [each("0,455 614,455", "0,615 700,615", "0,625 700,615")]) is none
+}
+
+test "a ridge line isn't the base, though a path can cross the wall to it" {
+  open_sherd = ["500,300 500,900 560,900 560,300", "560,600 500,600"]
+  expect floor_of(open_sherd + ["0,400 500,400", "0,600 500,600"]) is none
+  expect floor_of([
+    "500,700 500,900 560,900 560,300",
+    "560,600 500,600 500,300",
+    "0,400 500,400",
+    "0,700 500,700",
+  ]) is none
+}
+
+test "a foot ring isn't more of the inner wall, even if it's in line with it or broken off" {
+  beaker = ["0,60 400,60", "400,60 400,900 460,900 460,-150 400,-150 400,0", "0,0 400,0"]
+  expect floor_of(beaker) == 60
+  expect floor_of(bowl + ["440,0 440,-100", "380,0 380,-100"]) == 60
+}
+
+test "a level line that ends just where the wall is broken is the floor, unless there's a lower one" {
+  strokes = ["0,300 640,300", "640,300 900,1000 960,1000 560,0 0,0"]
+  expect floor_of(strokes) == 300
+  expect floor_of(strokes + ["0,60 300,60"]) is none
+}
+
+test "a broken edge that could be more of the inner wall gets a refusal" {
+  expect floor_of(["0,300 400,300", "400,300 400,900 460,900 460,0 0,0", "400,300 400,0"]) is none
+  footed = ["0,60 500,60", "500,60 900,1000 560,0 560,-150 500,-150 480,0", "0,0 480,0"]
+  expect floor_of(footed) == 60
+  expect floor_of(footed + ["500,60 480,0"]) is none
+}
