@@ -14,9 +14,9 @@ table max_dash(gaps_beside: Int) -> Int {
 }
 
 // The end of a stroke that touches nothing. `heading` points on past it.
-type LooseEnd { point: Point, heading: Arrow, line: Size }
+type LooseEnd { point: Point, heading: Arrow, line: Size, may_be_ridge: Bool = false }
 
-type Bridge { to: Point, cost: F64 }
+type Bridge { to: Point, cost: F64, is_last_resort: Bool = false }
 
 // A dash that's little more than a dot has no heading to go by.
 fn is_speck(mark: Mark) -> Bool { max(mark.box.width(), mark.box.height()) <= 2 * touch }
@@ -31,7 +31,11 @@ fn between_ends(a: LooseEnd, b: LooseEnd) -> Bridge? {
   if a_facing + b_facing < 0.5 or min(a_facing, b_facing) < -0.2 { return none }
   (a_miss, b_miss) = (a.heading.cross(span), b.heading.cross(span))
   (curve, sidestep) = ((a_miss + b_miss).abs(), (a_miss - b_miss).abs())
-  Bridge { to: b.point, cost: 3.0 * span.length() + 3.0 * curve + 5.0 * sidestep }
+  Bridge {
+    to: b.point,
+    cost: 3.0 * span.length() + 3.0 * curve + 5.0 * sidestep,
+    is_last_resort: b.may_be_ridge,
+  }
 }
 
 // A dashed line may also stop short of a dot, a corner or the center line, if it points there.
@@ -74,7 +78,12 @@ fn Targets.new(welded: [Mark], center: CenterLine) -> Targets {
     for end in 0..2 {
       (point, heading) = mark.tip(is_last: end == 1)
       if is_loose[end] {
-        ends.push(LooseEnd { point, heading, line: mark.line })
+        ends.push(LooseEnd {
+          point,
+          heading,
+          line: mark.line,
+          may_be_ridge: may_be_ridge(mark, center),
+        })
       } else if not may_be_ridge(mark, center) {
         anchors.push(point)
       }
@@ -92,7 +101,7 @@ fn Targets.best_from(self, end: LooseEnd, center: CenterLine) -> Point? {
     @anchor_index.inside(reach).map(at => @anchors[at]) + [Point { x: center.x, y: end.point.y }]
   options = @end_index.inside(reach).filter_map(at => between_ends(end, @ends[at]))
     + anchors.filter_map(anchor => to_anchor(end, anchor))
-  options.min_by(bridge => bridge.cost)?.to
+  options.min_by(bridge => (bridge.is_last_resort, bridge.cost))?.to
 }
 
 // Returns a segment across the gap at each loose end. Ends choose independently, so that a ridge

@@ -5,6 +5,7 @@ import ./center_line { CenterLine }
 import ./gaps
 import ./geometry { Arrow, Box, touch }
 import ./joints
+import ./level_lines { without }
 import ./marks { Mark }
 import ./network { Network, Segment, Side }
 import ./plot { Coordinate, Point, Stroke }
@@ -86,7 +87,7 @@ fn split_at_rim(path: [Segment], center_x: Coordinate, side: Side) -> Section? {
   Section { center_x, side, inner: path[..end], outer: path[end..] }
 }
 
-pub fn find(all: [Mark], center: CenterLine) -> Section? {
+fn search(all: [Mark], center: CenterLine) -> Section? {
   welded = joints.weld(all, center.x)
   segments =
     welded.flat_map(mark => network.segments_of(mark, center)) + gaps.bridges(welded, center)
@@ -106,4 +107,24 @@ pub fn find(all: [Mark], center: CenterLine) -> Section? {
   // A path along a ridge line that went unnoticed encloses air as well as clay.
   top = try found.map(section => section.rim().y).max()
   found.filter(section => section.rim().y >= top - touch).min_by(section => section.area())
+}
+
+// Ridge lines shift joints and draw dashes to them, so the section that counts is traced without
+// them. A first search says where the floor is, with each level line drawn in one stroke.
+pub fn find(all: [Mark], center: CenterLine) -> Section? {
+  level = level_lines.find(all, center)
+  rows = level.filter(line => line.lines.size > 1)
+  rough = try if rows.is_empty() {
+    search(all, center)
+  } else {
+    search(without(all, rows) + rows.map(row => row.whole), center)
+  }
+
+  above_floor = level.filter(line => {
+    height = line.whole.box.top
+    height > rough.floor().y + touch and (height - rough.rim().y).abs() > touch
+  })
+
+  if rows.is_empty() and above_floor.is_empty() { return rough }
+  search(without(all, above_floor), center)
 }

@@ -140,3 +140,9 @@ test "a dash that a ridge line touches still leads on to a speck" {
   strokes = [lower, "1024,399 1044,415", "0,479 1100,479"]
   expect inner_wall(strokes)?.ends_with("1358,983") == true
 }
+
+test "a ridge line that stops in a gap doesn't keep a dash from the sherd's corner" {
+  lower = "0,44 573,44 573,578 617,578 617,0 0,0"
+  upper = "573,629 573,1340 617,1340 617,578"
+  expect inner_wall([lower, upper, "0,616 570,616"]) == "0,44 573,44 573,578 ~573,629 573,1340"
+}

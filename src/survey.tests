@@ -91,8 +91,7 @@ fn wrong_kind(style: Style) -> Text? {
   none
 }
 
-// Recognition goes by rules of thumb, so this is a fixed sample. The test of a shaky dash has the
-// one miss in the first 20,000 pots of the same series.
+// Recognition goes by rules of thumb, so this is a fixed sample.
 test "drawn pots are measured and classified as they were drawn" {
   set_time_limit(120s)
   var rng = random.new(1)
@@ -112,7 +111,7 @@ test "a pot measures the same anywhere on the paper" {
   expect wrong_measurement(style) is none
 }
 
-test "a short, shaky dash that points at the other face gets a refusal, and no wrong figures" {
+test "a ridge line beside a short, shaky dash doesn't keep a pot from being measured" {
   style = Style {
     shape: :bowl,
     dashes: :lifted_pen,
@@ -125,7 +124,7 @@ test "a short, shaky dash that points at the other face gets a refusal, and no w
     seed: 47,
   }
 
-  expect measure(potter.draw(style).0) == :refused(:stops_short)
+  expect wrong_measurement(style) is none
 }
 
 test "shuffling and reversing a pot's strokes changes nothing" (style: Style, seed: u8) {
