@@ -1,6 +1,6 @@
 // Tells a ridge line from the floor and the base. All run level from the center line, but the inner
 // wall carries on below a ridge line. All that goes down from the floor is a sherd's broken edge.
-import ./geometry { closest_on, distance, max_gap, partway, touch }
+import ./geometry { arrow, closest_on, distance, max_gap, partway, touch, units_per_mm }
 import ./network { Network, Segment }
 import ./plot { Point }
 import ./section { Section }
@@ -8,6 +8,18 @@ import ./section { Section }
 // Whether a step is ink that leads away from a height. Its joints may have tilted a level line.
 fn leaves_level(step: Segment, height: Int) -> Bool {
   step.line is not none and (step.to.y - height).abs() > 2 * touch
+}
+
+// Returns a path's first step, carried on along its stroke for a millimeter, since a shorter step
+// is mostly the shake of the hand.
+fn lead(path: [Segment]) -> Segment {
+  var step = path[0]
+  for next in path[1..] {
+    if next.line != step.line or step.span().length() >= F64(units_per_mm) { break }
+    step.to = next.to
+  }
+
+  step
 }
 
 // Returns the steps that follow a stroke's end on the level line that a path starts with. A shallow
@@ -19,7 +31,9 @@ fn joints_on_level(path: [Segment], paths: Network) -> List<Segment> {
     (before, after) = (path[at - 1], path[at])
     meets_ledge = paths.leaving(after.from).count(step => step.to == after.to) > 1
     if before.line is none or before.line != after.line or meets_ledge { joint = after.from }
-    if joint is some(next) and distance(after.from, next) <= F64(max_gap) { found.push(after) }
+    if joint is some(next) and distance(after.from, next) <= F64(max_gap) {
+      found.push(lead(path[at..]))
+    }
   }
 
   found
@@ -57,25 +71,25 @@ fn is_broken_edge(branch: [Segment], up: Segment, outer: [Segment]) -> Bool {
     and (distance_to(outer, middle) <= 0.75 * thickness or is_askew)
 }
 
-// A section that's in doubt, and the strokes that it was traced among.
+// A section that's in doubt, and the strokes that it was traced among. `from_base` has the steps
+// toward the rim from the joints of a level base. Those that are `hanging` go down the inside of a
+// foot ring, or down the inner wall if the base is a ridge line.
 type Traced {
   cut: read Section,
   paths: read Network,
   inner: Set<Point>,
   outer: Set<Point>,
-  from_base: List<Segment>,  // The steps that leave the joints of a level base, toward the rim.
-  is_hollow: Bool,           // The outer wall reaches below the base, as a foot ring does.
+  from_base: List<Segment>,
+  hanging: List<Segment>,
 }
 
 fn Traced.new(cut: Section, paths: Network) -> Traced {
-  Traced {
-    cut,
-    paths,
-    inner: Set.of(cut.inner.map(step => step.to)),
-    outer: Set.of(cut.outer.map(step => step.to)),
-    from_base: joints_on_level(cut.outer.reversed().map(step => step.reversed()), paths),
-    is_hollow: cut.outer.any(step => step.to.y < cut.base().y - touch),
-  }
+  from_base = joints_on_level(cut.outer.reversed().map(step => step.reversed()), paths)
+  is_hollow = cut.outer.any(step => step.to.y < cut.base().y - touch)
+  hanging = from_base.filter(step => is_hollow and step.to.y < step.from.y)
+  inner = Set.of(cut.inner.map(step => step.to))
+  outer = Set.of(cut.outer.map(step => step.to))
+  Traced { cut, paths, inner, outer, from_base, hanging }
 }
 
 // Follows the strokes that lead on from a step, keeping toward the center line, until they end or
@@ -96,28 +110,36 @@ fn Traced.follow(self, first: Segment) -> List<Segment> {
   }
 }
 
-// The step is down the inside of a foot ring, or down the inner wall if the base is a ridge line.
-fn Traced.hangs_from_base(self, step: Segment) -> Bool { @is_hollow and step.to.y < step.from.y }
-
 // Whether a branch off the supposed floor is more of the wall that goes on from there by `up`.
 fn Traced.is_wall(self, branch: [Segment], up: Segment) -> Bool {
   end = branch[branch.size - 1].to
-  last_inked = branch.find_last_where(step => step.line is not none)
-  at_end = @from_base.filter(step => distance(step.from, end) <= F64(touch))
-  if at_end.first_where(step => @hangs_from_base(step)) is some(down) {
-    // The wall goes on past a lower ridge line. The space between a floor and its foot ring looks
-    // like a gap in such a wall, but isn't among dashes.
-    is_among_dashes = down.is_dashed
-      or @cut.inner.any(step => step.line is none and distance(step.from, end) <= F64(2 * max_gap))
-    return last_inked is not none or (is_among_dashes and cosine(branch[0], down) > 0.9)
-  }
+  last = branch.find_last_where(step => step.line is not none) else return false
 
-  last = last_inked else return false
+  // The wall goes on past a lower ridge line.
+  if @hanging.any(step => distance(step.from, end) <= F64(touch)) { return true }
+
   if @inner.has(end) or branch.all(step => step.to.y >= @cut.floor().y - touch) { return false }
   reaches_floor = end.x == @cut.center_x and not @outer.has(end)
   reaches_floor
-    or runs_through(branch[0], up)
+    or runs_through(lead(branch), up)
     or not is_broken_edge(branch[..last + 1], up, @cut.outer)
+}
+
+// Two ridge lines may end on either side of a gap, which the wall below them points across. So may
+// the inside of a foot ring, but that neither slopes inward nor lines up with a row of dashes.
+fn Traced.spans_gap(self, up: Segment) -> Bool {
+  reach = F64(2 * max_gap)
+  @hanging.filter(step => distance(step.from, up.from) <= reach).any(step => {
+    across = arrow(up.from, step.from)
+    is_among_dashes = step.is_dashed
+      or @cut.inner.any(other => other.line is none and distance(other.from, up.from) <= reach)
+    @paths.leaving(step.from).any(down => {
+      heading = down.span().unit()
+      points_across = heading.y < 0.0 and heading.dot(across) > 0.9 * across.length()
+      slopes_inward = F64(@cut.side.sign) * heading.x < -0.3
+      points_across and (slopes_inward or (is_among_dashes and cosine(up, down) < -0.98))
+    })
+  })
 }
 
 fn Traced.starts_on_ridge(self) -> Bool {
@@ -130,6 +152,7 @@ fn Traced.starts_on_ridge(self) -> Bool {
   beside = passing(@cut.outer, floor)
   joints_on_level(@cut.inner, @paths).any(up => {
     distance_to([beside], up.from) <= F64(touch)
+      or @spans_gap(up)
       or @paths.leaving(up.from).any(first => @is_wall(@follow(first), up))
   })
 }
@@ -156,7 +179,7 @@ fn Traced.ends_on_ridge(self) -> Bool {
   @from_base.any(step => {
     others =
       @paths.leaving(step.from).filter(other => other.line is not none and not @outer.has(other.to))
-    if @hangs_from_base(step) { return others.any(up => runs_through(step, up)) }
+    if @hanging.has(step) { return others.any(up => runs_through(step, up)) }
     step.to.y > step.from.y
       and others.flat_map(first => @follow(first)).any(down => down.to.y < step.from.y - touch)
       and @reaches_below(step.from)

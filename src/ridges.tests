@@ -76,3 +76,19 @@ test "a broken edge that could be more of the inner wall gets a refusal" {
   expect floor_of(footed) == 60
   expect floor_of(footed + ["500,60 480,0"]) is none
 }
+
+test "two ridge lines on either side of a gap aren't a floor and a base" {
+  flaring = [
+    "770,72 800,80 1000,300 1051,254 837,19 582,-50 560,16",
+    "619,32 668,45",
+    "692,51 741,64",
+  ]
+  expect floor_of(flaring + ["0,61 730,61", "0,80 800,80"]) is none
+  upright = ["400,300 400,388", "400,431 400,900 462,900 462,180 400,180 400,270"]
+  expect floor_of(upright + ["0,268 404,268", "0,294 399,294"]) is none
+}
+
+test "a ridge line may end just short of a point of the wall's stroke" {
+  sherd = "400,100 400,199 401,201 400,230 400,900 480,900 480,100 400,100"
+  expect floor_of([sherd, "0,200 401,200", "0,229 400,229"]) is none
+}
