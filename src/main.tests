@@ -241,3 +241,46 @@ test "a floor with a broken edge at its corner isn't a ridge line" with scenario
     """
   expect_result("measure in", with_scale(cracked_bowl), CommandResult { stdout })
 }
+
+const saucer = """
+  PU0,-100;PD0,400;PU;
+  PU0,120;PD300,120;PU;
+  PU300,120;PD450,220;PU;
+  PU450,220;PD490,200,320,60,320,0;PU;
+  PU0,0;PD320,0;PU;
+  """
+
+test "a saucer on a thick base is measured" with scenarios {
+  stdout = """
+    Scale            1:4.00, from a bar of 10 cm as labeled
+    Rim width        9.0 cm
+    Depth            1.0 cm
+    Capacity         44.8 mL
+      surviving      44.8 mL
+      reconstructed  0.0 mL
+    Inner wall       4.8 cm
+
+    """
+  expect_result("measure in", with_scale(saucer), CommandResult { stdout })
+}
+
+const stemmed_dish = """
+  PU0,0;PD0,1300;PU;
+  PU0,860;PD400,860;PU;
+  PU400,860;PD900,1300,950,1280,420,820,130,780,140,300,600,30,580,0,0,100;PU;
+  PU-900,1300;PD900,1300;PU;
+  """
+
+test "a dish on a solid stem is measured" with scenarios {
+  stdout = """
+    Scale            1:4.00, from a bar of 10 cm as labeled
+    Rim width        18.0 cm
+    Depth            4.4 cm
+    Capacity         612.8 mL
+      surviving      612.8 mL
+      reconstructed  0.0 mL
+    Inner wall       10.7 cm
+
+    """
+  expect_result("measure in", with_scale(stemmed_dish), CommandResult { stdout })
+}
