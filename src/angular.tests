@@ -1,4 +1,5 @@
 // Draws pots whose walls are a few straight pieces, whole or broken, and ridge lines to go on them.
+import math { pi }
 import random
 import ./geometry { Arrow, distance, partway }
 import ./plot { Drawing, Point, Stroke }
@@ -69,6 +70,18 @@ fn Pot.outer(self) -> List<Arrow> {
     swell = if @shape == :thick_lipped and n > 0 { 2.5 } else { 1.0 }
     inner[n] + at(miter.y, -miter.x) * F64(@thickness) * swell
   })
+}
+
+// What the whole pot holds, as a stack of cones.
+pub fn Pot.capacity(self) -> F64 {
+  inner = @inner()
+  var total = 0.0
+  for n in 1..inner.size {
+    (a, b) = (inner[n - 1], inner[n])
+    total += pi * (a.x * a.x + a.x * b.x + b.x * b.x) * (b.y - a.y) / 3.0
+  }
+
+  total
 }
 
 fn Pot.point(self, place: Arrow) -> Point {

@@ -92,3 +92,9 @@ test "a ridge line may end just short of a point of the wall's stroke" {
   sherd = "400,100 400,199 401,201 400,230 400,900 480,900 480,100 400,100"
   expect floor_of([sherd, "0,200 401,200", "0,229 400,229"]) is none
 }
+
+test "a thick base may be broken, across or from the floor's corner" {
+  saucer = ["0,120 300,120", "300,120 450,220 490,200 320,60 320,0", "0,0 320,0"]
+  edge = each("0,60 320,60", "300,120 320,60", "300,120 320,0", "300,120 300,0", "300,120 250,0")
+  expect floor_of(saucer + [edge]) == 120
+}

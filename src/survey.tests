@@ -247,3 +247,15 @@ test "ridge lines move a hatched, shaky pot or sherd by no more than a pen's wid
     expect changed_by(ridges, plain, shift: touch).map(what => (what, style, ridges)) is none
   }
 }
+
+test "a complete pot holds what it was drawn to hold, however thick its base" {
+  set_time_limit(120s)
+  var rng = random.new(3)
+  for _ in 0..6000 {
+    pot = angular.random_pot(edit rng)
+    if not pot.loss.has_floor() { continue }
+    held = measurement_of(measure(pot.drawing()))?.vessel.capacity.total()
+    is_right = held is some(volume) and (volume / pot.capacity() - 1.0).abs() < 0.01
+    expect (if is_right { none } else { some((pot, held)) }) is none
+  }
+}
