@@ -186,15 +186,16 @@ fn Traced.ends_on_ridge(self) -> Bool {
   })
 }
 
-// Where the wall is broken just below a ridge line, that shows as another floor inside the base, or
-// a base that's thicker than the pot is deep.
+// Where the wall is broken just below a ridge line, the real floor may still show inside the base.
+// A level line right across to the outer wall is only a break in the base.
 fn Traced.has_lower_floor(self, feet: [Point]) -> Bool {
-  (floor, base) = (@cut.floor().y, @cut.base().y)
-  inside_base = feet.filter(foot => base + touch < foot.y < floor - touch)
-  floor - base > @cut.rim().y - floor
-    or inside_base
-      .flat_map(foot => @paths.leaving(foot))
-      .any(first => 2.0 * first.span().y.abs() < first.span().x.abs())
+  inside_base = feet.filter(foot => @cut.base().y + touch < foot.y < @cut.floor().y - touch)
+  inside_base.flat_map(foot => @paths.leaving(foot)).any(first => {
+    branch = @follow(first)
+    is_break = @outer.has(branch[branch.size - 1].to)
+      and not branch.any(step => leaves_level(step, first.from.y))
+    2.0 * first.span().y.abs() < first.span().x.abs() and not is_break
+  })
 }
 
 // Whether a ridge line has been taken for a section's floor or its base.
