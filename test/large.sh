@@ -24,3 +24,7 @@ test "$("$PROGRAM" compare bowl.plt)" = 'Both readers found the same 100,003 str
 test "$("$PROGRAM" classify bowl.plt | grep -c 'inner wall')" = 50000
 "$PROGRAM" profile bowl.plt > wall.plt
 test "$("$PROGRAM" compare wall.plt)" = 'Both readers found the same 1 stroke and 0 labels.'
+
+# Ridge lines change nothing.
+echo 'PU0,-4800000;PD6400000,-4800000;PU0,-6400000;PD4800000,-6400000;PU;' >> bowl.plt
+"$PROGRAM" measure bowl.plt --bar-length 10cm | diff out -
