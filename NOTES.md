@@ -1,9 +1,7 @@
 # Notes
 
 ## Open questions
-- **What format are the center's files in?** The spec names none, and gives no sample. The C module records and reads the pen movements of HP-GL, the usual language of pen plotters. Nothing has been tried on the center's own drawings.
-- **How long is a scale bar?** Pen movements alone don't say. The length comes from the bar's label, or else from the person who runs the command. It's never guessed.
-- **What does "compares the strokes" compare?** Both readings are built: the new reader's strokes with the C reader's, and a drawing's strokes with one another, to find repeats, hatching and joins.
+- **Is refusing right where a broken edge looks just like more of the inner wall?** Such a pot may be complete, but the same strokes can be a floorless one with ridge lines. Rule 7 is put first. README.md lists these drawings.
 
 ## Rules that must always hold
 1. Every stroke gets exactly one classification, which may be unknown.
@@ -12,11 +10,15 @@
 4. A dashed, reconstructed part of the wall is never reported as surviving pottery.
 5. The new reader finds the same strokes as the C reader, and refuses the same files at the same byte.
 6. A damaged file, or a wall that can't be joined, gets a reason and no measurements.
+7. A pot whose floor isn't drawn never gets a capacity from its ridge lines.
+8. Ridge lines that end partway along the inner wall never change what a pot measures.
+9. A complete pot isn't refused for having a thick base.
 
 ## Other rules
 Sizes are on the paper. A plotter unit is 0.025 mm.
 
 **Reading**
+- The files are HP-GL.
 - IN, DF, SP, LT, PU, PD, PA, PR and LB are followed. VS, FS, AS, PW, SI, SR, SL, DI, DR, LO, CS, CA, SS and SA are ignored. Any other instruction, such as scaling or an arc, gets the file refused, since skipping it could change the pot.
 - Coordinates are whole numbers, no further than 8,388,607 from zero. A file that ends inside an instruction is refused.
 - A stroke ends when the pen is lifted, or the pen or line type changes. Pen 1 is in hand at the start, and pen 0 draws nothing.
@@ -27,6 +29,8 @@ Sizes are on the paper. A plotter unit is 0.025 mm.
 - The center line is the tallest upright line, solid or dashed, or the middle one of several that are about as tall. It may lean by 0.3 mm at most. With two pots on a sheet, only the plainly taller one can be measured.
 - Hatching is three or more straight, slanted strokes side by side, up to 5 mm apart.
 - Strokes within 0.3 mm of each other are joined. A frame, ridge lines, ornament and the broken edges of sherds are unknown.
+- A ridge line is a level line from the center line that ends on the inner wall, where that wall carries on below it. It may be solid, dashed or in pieces, and it's never the floor or the base. One within 0.3 mm of the rim's height is the rim line.
+- A stroke that goes down from the floor is a broken edge if it runs fairly straight to the outside of the clay, and not along beside the outer wall. A level line right across a base is a break too.
 - The section has to run from the center line along the floor, over the rim and back along the outer wall. So a rim sherd, or a wall that's drawn as one line, isn't measured.
 - A gap of up to 3 mm in the wall is bridged, and counts as reconstructed. So does any dashed line type, a stroke of up to 8 mm between two gaps, and one of up to 4 mm between a gap and a longer stroke. A solid stroke over a dashed one makes it surviving.
 - A scale bar is outside the pot, at least 10 mm long, at most 5 mm high, and has a tick or a box's side at each end. Of several, only a single labeled one counts.
@@ -36,4 +40,4 @@ Sizes are on the paper. A plotter unit is 0.025 mm.
 - The rim is the section's highest point, or the inner edge of a flat lip. Rim width is the diameter there, depth is down to the floor's lowest point, and capacity is to the brim.
 - What's held at a height counts as reconstructed if any of the inner wall is dashed at that height. A flat dashed floor adds nothing to that, but marks the depth as reconstructed.
 - Strokes that rise above the rim get a warning. If they rise by more than a tenth of the pot's height, as a lid or an unjoined sherd would, the pot isn't measured.
-- Without a bar, or without its length, sizes are in plotter units.
+- A bar's length is never guessed. Without a bar, or without its length, sizes are in plotter units.
