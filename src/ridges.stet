@@ -23,9 +23,10 @@ fn lead(path: [Segment]) -> Segment {
 }
 
 // Returns the steps that follow a stroke's end on the level line that a path starts with. A shallow
-// wall touches such a line some way before its end, so the steps near there count too.
+// wall touches such a line some way before its end, so the steps near there count too. From a line
+// that's just below the rim, the path ends before it has left that level.
 fn joints_on_level(path: [Segment], paths: Network) -> List<Segment> {
-  end = path.find_where(step => leaves_level(step, path[0].from.y)) else return []
+  end = path.find_where(step => leaves_level(step, path[0].from.y)) else (path.size - 1)
   var found = List<Segment>(), joint: Point? = none
   for at in reverse 1..=end {
     (before, after) = (path[at - 1], path[at])

@@ -98,3 +98,8 @@ test "a thick base may be broken, across or from the floor's corner" {
   edge = each("0,60 320,60", "300,120 320,60", "300,120 320,0", "300,120 300,0", "300,120 250,0")
   expect floor_of(saucer + [edge]) == 120
 }
+
+test "a ridge line just below the rim isn't a floor" {
+  sherd = ["900,30 1200,170 1350,280 1400,220 925,-45 900,30", "0,170 1200,170"]
+  expect floor_of(sherd + [each("0,267 1332,267", "0,256 1317,256")]) is none
+}

@@ -4,6 +4,7 @@ import ./angular
 import ./geometry { closest_on, distance }
 import ./plot { Point }
 import ./potter { Style }
+import ./shallow
 import ./sketch
 
 // Checks the kind that each stroke is given.
@@ -257,5 +258,28 @@ test "a complete pot holds what it was drawn to hold, however thick its base" {
     held = measurement_of(measure(pot.drawing()))?.vessel.capacity.total()
     is_right = held is some(volume) and (volume / pot.capacity() - 1.0).abs() < 0.01
     expect (if is_right { none } else { some((pot, held)) }) is none
+  }
+}
+
+test "a shallow dish holds what it was drawn to hold" {
+  set_time_limit(120s)
+  var rng = random.new(4)
+  for _ in 0..500 {
+    dish = shallow.random_dish(edit rng)
+    held = measurement_of(measure(dish.drawing()))?.vessel.capacity.total()
+    is_right = held is some(volume) and (volume / dish.capacity() - 1.0).abs() < 0.01
+    expect (if is_right { none } else { some((dish, held)) }) is none
+  }
+}
+
+test "a shallow sherd gets no capacity from ridge lines, even just below its rim" {
+  set_time_limit(120s)
+  var rng = random.new(5)
+  for _ in 0..1000 {
+    dish = shallow.random_dish(edit rng)
+    bottom = if rng.below(4) == 0 { dish.depth - 80 } else { dish.sherd_bottom() }
+    ridges = dish.crowded_ridges(bottom, closest: touch + 1, edit rng)
+    drawing = Drawing { strokes: dish.sherd().strokes + ridges }
+    expect measurement_of(measure(drawing)).map(_ => (dish, ridges)) is none
   }
 }
