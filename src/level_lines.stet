@@ -6,15 +6,14 @@ import ./network
 import ./plot { Point }
 
 // `whole` is the line as if it had been ruled in one stroke.
-pub data LevelLine { lines: List<Size>, whole: Mark }
+pub data LevelLine { strokes: List<Mark>, whole: Mark }
+
+pub fn LevelLine.height(self) -> Int { @whole.box.bottom }
 
 fn of_row(row: [Mark]) -> LevelLine {
-  if row is [only] { return LevelLine { lines: [only.line], whole: only } }
+  if row is [only] { return LevelLine { strokes: row, whole: only } }
   points = row.flat_map(mark => [mark.first(), mark.last()]).sorted()
-  LevelLine {
-    lines: row.map(mark => mark.line),
-    whole: row[0].through([points[0], points[points.size - 1]]),
-  }
+  LevelLine { strokes: row, whole: row[0].through([points[0], points[points.size - 1]]) }
 }
 
 // The end of a stroke, and the direction on past it.
@@ -25,26 +24,28 @@ fn tip_of(mark: Mark, is_right: Bool) -> Tip {
   Tip { point, heading }
 }
 
-// How far two ends are from lining up, if they face each other across a joint or a gap.
-fn misfit(a: Tip, b: Tip) -> F64? {
+// How far two ends are from lining up. They have to face each other, across a joint or a gap.
+fn misfit(a: Tip, b: Tip) -> F64 {
   span = arrow(a.point, b.point)
-  if a.heading.dot(b.heading) > -0.9 or a.heading.dot(span) < -F64(touch) { return none }
+  if a.heading.dot(b.heading) > -0.9 or a.heading.dot(span) < -F64(touch) { return F64.infinity() }
   bend = a.heading.cross(b.heading).abs() * F64(max_gap)
   a.heading.cross(span).abs() + b.heading.cross(span).abs() + bend
 }
 
-// What else is near the level strokes' ends. `walls` has the sloping segments that each touches.
-type Surroundings { tips: List<Tip>, index: PointIndex, walls: Map<Point, List<(Point, Point)>> }
+// A segment of some stroke, which the end of a level stroke touches.
+type Touched { line: Size, from: Point, to: Point, is_level: Bool }
+
+// What else is near the level strokes' ends.
+type Surroundings { tips: List<Tip>, index: PointIndex, touched: Map<Point, List<Touched>> }
 
 fn Surroundings.new(all: [Mark], level: [Mark]) -> Surroundings {
   ends = level.flat_map(mark => [mark.first(), mark.last()])
-  var walls = Map<Point, List<(Point, Point)>>()
+  var touched = Map<Point, List<Touched>>()
   marks.each_contact(all, ends, touch, contact => {
     mark = all[contact.mark]
-    if not mark.box.is_level() {
-      segment = (mark.points[contact.segment - 1], mark.points[contact.segment])
-      walls.get_or_insert(ends[contact.of], []).push(segment)
-    }
+    (from, to) = (mark.points[contact.segment - 1], mark.points[contact.segment])
+    segment = Touched { line: mark.line, from, to, is_level: mark.box.is_level() }
+    touched.get_or_insert(ends[contact.of], []).push(segment)
   })
 
   var tips = List<Tip>()
@@ -54,26 +55,48 @@ fn Surroundings.new(all: [Mark], level: [Mark]) -> Surroundings {
     }
   }
 
-  Surroundings { tips, index: PointIndex(tips.map(tip => tip.point)), walls }
+  Surroundings { tips, index: PointIndex(tips.map(tip => tip.point)), touched }
 }
 
-// A row stops at the wall, since a ledge or a sherd's edge may go on from there. A shallow wall
-// touches the row long before that, but doesn't come between its strokes.
-fn Surroundings.is_wall_between(self, a: Mark, b: Mark, end: Point) -> Bool {
-  walls = @walls.get(end) else return false
+fn Touched.is_between(self, a: Mark, b: Mark) -> Bool {
   (a_middle, b_middle) = (partway(a.first(), a.last(), 0.5), partway(b.first(), b.last(), 0.5))
-  walls.any(((from, to)) => {
-    wall = arrow(from, to)
-    wall.cross(arrow(from, a_middle)) * wall.cross(arrow(from, b_middle)) < 0.0
+  span = arrow(@from, @to)
+  not @is_level and span.cross(arrow(@from, a_middle)) * span.cross(arrow(@from, b_middle)) < 0.0
+}
+
+// A row stops at the wall, since a ledge or a sherd's edge may go on from there. Long before that,
+// it may touch a shallow wall that passes under it, and the top of a broken edge in that wall.
+fn Surroundings.is_wall_between(self, a: Mark, b: Mark, end: Point) -> Bool {
+  touched = @touched.get(end) else panic("an end touches its own stroke")
+  others = touched.filter(segment => segment.line != a.line and segment.line != b.line)
+  between = others.filter(segment => segment.is_between(a, b))
+  between.any(segment => {
+    between.size == others.size or (segment.from.y - end.y) * (segment.to.y - end.y) <= 0
   })
 }
 
-// Whether some other stroke lines up with `tip` twice as well as one that misses by `miss`. Those
-// that start past that one's far end don't count, since they may be more of its row.
-fn Surroundings.has_better_fit(self, tip: Tip, miss: F64, far_x: Int) -> Bool {
-  reach = min((far_x - tip.point.x).abs() - touch - 1, max_gap)
-  @index.inside(Box.at(tip.point).grown(reach, max_gap))
-    .any(at => { misfit(tip, @tips[at]) is some(other) and other < 0.5 * miss })
+fn Surroundings.has_tip_near(self, tip: Tip, is_wanted: fn(Tip) -> Bool) -> Bool {
+  @index.inside(Box.at(tip.point).grown(max_gap, max_gap)).any(at => is_wanted(@tips[at]))
+}
+
+// Whether `tip` is likelier to lead to some other stroke than to the one from `near` to `far`.
+fn Surroundings.has_rival(self, tip: Tip, near: Tip, far: Tip) -> Bool {
+  miss = misfit(tip, near)
+  if miss == 0.0 { return false }
+  if miss == F64.infinity() {
+    return @has_tip_near(tip, other => misfit(tip, other) < miss)
+  }
+
+  // A line that's been ruled dead level gives way to anything that could be the wall.
+  reach = (far.point.x - tip.point.x).abs()
+  is_ruled = near.point.y == far.point.y
+    and (reach > 2 * max_gap or @has_tip_near(far, other => misfit(far, other) == 0.0))
+  @has_tip_near(tip, other => if is_ruled {
+    misfit(tip, other) < 2.0 * miss and (other.point.y, other.heading.y) != (near.point.y, 0.0)
+  } else {
+    // A shaky one doesn't, and least of all to a stroke past `far` that may be more of it.
+    misfit(tip, other) < miss / 2.0 and (other.point.x - tip.point.x).abs() < reach - touch
+  })
 }
 
 // The dashes of a shallow wall are nearly level too, and so is a ridge line just above this one.
@@ -86,8 +109,8 @@ fn Surroundings.are_in_row(self, a: Mark, b: Mark) -> Bool {
   (end, next) = (tip_of(left, is_right: true), tip_of(right, is_right: false))
   if @is_wall_between(a, b, end.point) or @is_wall_between(a, b, next.point) { return false }
 
-  miss = misfit(end, next) else F64.infinity()
-  not @has_better_fit(end, miss, right.box.right) and not @has_better_fit(next, miss, left.box.left)
+  not @has_rival(end, next, tip_of(right, is_right: true))
+    and not @has_rival(next, end, tip_of(left, is_right: false))
 }
 
 pub fn find(all: [Mark], center: CenterLine) -> List<LevelLine> {
@@ -103,6 +126,6 @@ pub fn find(all: [Mark], center: CenterLine) -> List<LevelLine> {
 }
 
 pub fn without(all: [Mark], left_out: [LevelLine]) -> List<Mark> {
-  lines = Set.of(left_out.flat_map(each => each.lines))
+  lines = Set.of(left_out.flat_map(each => each.strokes.map(mark => mark.line)))
   all.filter(mark => not lines.has(mark.line))
 }

@@ -4,7 +4,7 @@ import ./sketch
 // Returns the strokes of each level line, in a drawing that has a center line at x = 0.
 fn found_in(strokes: [Str]) -> List<List<Size>> {
   center = center_line.find(sketch.marks_of(["0,-200 0,1100"])) else panic("it's a center line")
-  find(sketch.marks_of(strokes), center).map(line => line.lines)
+  find(sketch.marks_of(strokes), center).map(line => line.strokes.map(mark => mark.line))
 }
 
 test "a level line is one stroke or a row of them, and starts at the center line" {
@@ -40,4 +40,9 @@ test "rows that are closer than a pen's width are kept apart" {
 
 test "the strokes of a row may overlap" {
   expect found_in(["0,60 300,60", "250,60 500,61"]) == [[0, 1]]
+}
+
+test "a row isn't stopped by a broken edge that it passes over" {
+  row = ["0,5 211,5", "211,5 316,5", "316,5 421,5"]
+  expect found_in(row + ["0,0 320,0", "320,0 321,-71"]) == [[0, 1, 2], [3]]
 }

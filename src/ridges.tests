@@ -1,12 +1,7 @@
-import ./center_line
-import ./section
 import ./sketch
 
 // Returns the height of the floor, in a drawing that has a center line at x = 0.
-fn floor_of(strokes: [Str]) -> Int? {
-  center = center_line.find(sketch.marks_of(["0,-600 0,1400"])) else panic("it's a center line")
-  section.find(sketch.marks_of(strokes), center)?.floor().y
-}
+fn floor_of(strokes: [Str]) -> Int? { sketch.section_of(strokes)?.floor().y }
 
 const bowl = ["0,60 400,60", "400,60 800,800 860,800 440,0", "0,0 440,0"]
 

@@ -3,9 +3,8 @@
 // has no such path, since it has only one outline.
 import ./center_line { CenterLine }
 import ./gaps
-import ./geometry { Arrow, Box, touch }
+import ./geometry { Arrow, Box, max_gap, touch }
 import ./joints
-import ./level_lines { without }
 import ./marks { Mark }
 import ./network { Network, Segment, Side }
 import ./plot { Coordinate, Point, Stroke }
@@ -33,6 +32,20 @@ pub fn Section.box(self) -> Box {
   half = Box.around([@inner[0].from] + (@inner + @outer).map(step => step.to))
   Box { ..half, left: @center_x - half.width(), right: @center_x + half.width() }
 }
+
+// How far the drawing of the pot rises above this rim.
+pub fn Section.headroom(self, all: [Mark], center: CenterLine) -> Int {
+  column = Box { ..@box().grown(max_gap, 0), top: center.box.top + touch }
+  var top: Int = @rim().y
+  for mark in all {
+    if mark.box.overlaps(column) { top = max(top, mark.box.top) }
+  }
+
+  top - @rim().y
+}
+
+// A path that turns back at a break in the wall looks like a lower pot, but has strokes above it.
+pub fn Section.stops_short(self, headroom: Int) -> Bool { headroom > touch + @box().height() / 10 }
 
 // This is negative if the path went up the outside and down the inside.
 fn Section.area(self) -> F64 {
@@ -87,7 +100,7 @@ fn split_at_rim(path: [Segment], center_x: Coordinate, side: Side) -> Section? {
   Section { center_x, side, inner: path[..end], outer: path[end..] }
 }
 
-fn search(all: [Mark], center: CenterLine) -> Section? {
+pub fn find(all: [Mark], center: CenterLine) -> Section? {
   welded = joints.weld(all, center.x)
   segments =
     welded.flat_map(mark => network.segments_of(mark, center)) + gaps.bridges(welded, center)
@@ -107,24 +120,4 @@ fn search(all: [Mark], center: CenterLine) -> Section? {
   // A path along a ridge line that went unnoticed encloses air as well as clay.
   top = try found.map(section => section.rim().y).max()
   found.filter(section => section.rim().y >= top - touch).min_by(section => section.area())
-}
-
-// Ridge lines shift joints and draw dashes to them, so the section that counts is traced without
-// them. A first search says where the floor is, with each level line drawn in one stroke.
-pub fn find(all: [Mark], center: CenterLine) -> Section? {
-  level = level_lines.find(all, center)
-  rows = level.filter(line => line.lines.size > 1)
-  rough = try if rows.is_empty() {
-    search(all, center)
-  } else {
-    search(without(all, rows) + rows.map(row => row.whole), center)
-  }
-
-  above_floor = level.filter(line => {
-    height = line.whole.box.top
-    height > rough.floor().y + touch and (height - rough.rim().y).abs() > touch
-  })
-
-  if rows.is_empty() and above_floor.is_empty() { return rough }
-  search(without(all, above_floor), center)
 }

@@ -1,11 +1,9 @@
-import ./center_line
 import ./sketch
 
 // Returns the points of the inner wall, in a drawing that has a center line at x = 0. A ~ comes
 // before the end of each dashed step.
 fn inner_wall(strokes: [Str]) -> Text? {
-  center = center_line.find(sketch.marks_of(["0,-200 0,1100"])) else panic("it's a center line")
-  section = try find(sketch.marks_of(strokes), center)
+  section = try sketch.section_of(strokes)
   var text = "{section.inner[0].from.x},{section.inner[0].from.y}"
   for step in section.inner {
     text.add(" {if step.is_dashed { "~" } else { "" }}{step.to.x},{step.to.y}")

@@ -1,6 +1,10 @@
 // Helpers for writing small drawings in tests.
+import ./center_line { CenterLine }
+import ./floor
+import ./geometry { Box }
 import ./marks { Mark }
 import ./plot { Point, Stroke }
+import ./section { Section }
 import ./sheet { Line }
 
 // Reads points that are written as in "0,0 40,-5".
@@ -20,4 +24,11 @@ pub fn stroke(text: Str) -> Stroke {
 pub fn marks_of(strokes: [Str]) -> List<Mark> {
   lines = strokes.map(stroke).map(each => Line { points: each.points, is_dashed: each.is_dashed })
   marks.of_lines(lines)
+}
+
+// Returns the section of a drawing that has these strokes and a center line at x = 0.
+pub fn section_of(strokes: [Str]) -> Section? {
+  center = CenterLine { x: 0, box: Box.around(points("0,-600 0,1400")), lines: [] }
+  all = marks_of(strokes)
+  floor.find_section(all, all, center)
 }

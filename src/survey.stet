@@ -1,7 +1,7 @@
 // Works out what each stroke of a drawing is, and measures the pot.
-import ./center_line { CenterLine }
+import ./center_line
 import ./elevation
-import ./geometry { Box, max_gap, touch }
+import ./floor
 import ./hatching
 import ./marks { Mark }
 import ./plot { Drawing, Label, Stroke }
@@ -52,23 +52,12 @@ fn Survey.claim_section(edit self, found: Section) {
   @claim_lines(elevation.rim_line(@unclaimed, found), :rim_line)
 }
 
-// A path that turns back at a break in the wall looks like a lower pot, but has strokes above it.
-fn headroom_of(cut: Section, all: [Mark], center: CenterLine) -> Int {
-  column = Box { ..cut.box().grown(max_gap, 0), top: center.box.top + touch }
-  var top: Int = cut.rim().y
-  for mark in all {
-    if mark.box.overlaps(column) { top = max(top, mark.box.top) }
-  }
-
-  top - cut.rim().y
-}
-
-fn Survey.find_wall(edit self) -> Wall {
+fn Survey.find_wall(edit self, all: [Mark]) -> Wall {
   center = center_line.find(@unclaimed) else return :missing(:no_center_line)
   @claim_lines(center.lines, :center_line)
-  cut = section.find(@unclaimed, center) else return :missing(:no_section)
-  headroom = headroom_of(cut, @unclaimed, center)
-  if headroom > touch + cut.box().height() / 10 { return :missing(:stops_short) }
+  cut = floor.find_section(all, @unclaimed, center) else return :missing(:no_section)
+  headroom = cut.headroom(@unclaimed, center)
+  if cut.stops_short(headroom) { return :missing(:stops_short) }
   @claim_section(cut)
   :found(Profile { cut, headroom })
 }
@@ -90,14 +79,15 @@ fn Survey.find_bar(edit self, labels: [Label]) {
 fn Survey.new(paper: Sheet) -> Survey {
   claim if result.bar is not none { result.kinds.has(:scale_bar) }
 
+  all = marks.without_frame(marks.of_lines(paper.lines))
   var survey = Survey {
     kinds: List.filled(paper.lines.size, Kind.unknown),
-    unclaimed: marks.without_frame(marks.of_lines(paper.lines)),
+    unclaimed: all,
     wall: :missing(:no_center_line),
   }
 
-  survey.claim_lines(hatching.find(survey.unclaimed).keys(), :hatching)
-  survey.wall = survey.find_wall()
+  survey.claim_lines(hatching.find(all).keys(), :hatching)
+  survey.wall = survey.find_wall(all)
   survey.find_bar(paper.labels)
   survey
 }

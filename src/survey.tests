@@ -1,7 +1,7 @@
 import math { pi }
 import random
 import ./angular
-import ./geometry { closest_on, distance }
+import ./geometry { Box, closest_on, distance, touch }
 import ./plot { Point }
 import ./potter { Style }
 import ./shallow
@@ -203,8 +203,8 @@ test "a pot whose floor isn't drawn gets no capacity, whatever its ridge lines" 
   }
 }
 
-// Returns what ridge lines changed, beyond moving the wall by `shift`.
-fn changed_by(ridges: [Stroke], plain: Drawing, shift: Int) -> Text? {
+// Returns what ridge lines changed.
+fn changed_by(ridges: [Stroke], plain: Drawing) -> Text? {
   ridged = Drawing { ..plain, strokes: plain.strokes + ridges }
   if classify(ridged)[plain.strokes.size..].any(kind => kind != :unknown) {
     return "their own kind"
@@ -215,17 +215,10 @@ fn changed_by(ridges: [Stroke], plain: Drawing, shift: Int) -> Text? {
     return if before == after { none } else { "the refusal" }
   }
 
-  (a, b) = (was.vessel, now.vessel)
-  slack = F64(shift) * pi * (F64(a.rim_width) / 2.0).powi(2)
-  if (a.depth - b.depth).abs() > shift { return "depth" }
-  if (a.rim_width - b.rim_width).abs() > 2 * shift { return "rim width" }
-  if (a.capacity.total() - b.capacity.total()).abs() > slack { return "capacity" }
-  if (a.capacity.reconstructed - b.capacity.reconstructed).abs() > slack { return "reconstructed" }
-  if a.portions.size != b.portions.size { return "portions" }
-  if shift == 0 and was.profile.cut.inner_strokes() != now.profile.cut.inner_strokes() {
-    return "profile"
-  }
-
+  if was.vessel != now.vessel { return "the figures" }
+  if was.scale != now.scale { return "the scale" }
+  if was.profile.headroom != now.profile.headroom { return "the warning" }
+  if was.profile.cut.inner_strokes() != now.profile.cut.inner_strokes() { return "the profile" }
   none
 }
 
@@ -235,17 +228,17 @@ test "ridge lines are unknown, and change nothing about a plainly drawn pot" {
   for _ in 0..3000 {
     pot = angular.random_pot(edit rng)
     ridges = pot.random_ridges(edit rng)
-    expect changed_by(ridges, pot.drawing(), shift: 0).map(what => (what, pot, ridges)) is none
+    expect changed_by(ridges, pot.drawing()).map(what => (what, pot, ridges)) is none
   }
 }
 
-test "ridge lines move a hatched, shaky pot or sherd by no more than a pen's width" {
+test "ridge lines change nothing about a hatched, shaky pot or sherd" {
   set_time_limit(120s)
   var rng = random.new(1)
   for _ in 0..600 {
     style = potter.random_style(edit rng)
     (plain, ridges) = potter.with_ridges_apart(style, is_sherd: rng.below(3) == 0, edit rng)
-    expect changed_by(ridges, plain, shift: touch).map(what => (what, style, ridges)) is none
+    expect changed_by(ridges, plain).map(what => (what, style, ridges)) is none
   }
 }
 
@@ -281,5 +274,40 @@ test "a shallow sherd gets no capacity from ridge lines, even just below its rim
     ridges = dish.crowded_ridges(bottom, closest: touch + 1, edit rng)
     drawing = Drawing { strokes: dish.sherd().strokes + ridges }
     expect measurement_of(measure(drawing)).map(_ => (dish, ridges)) is none
+  }
+}
+
+test "ridge lines that crowd a shallow dish's floor, or each other, change nothing" {
+  set_time_limit(120s)
+  var rng = random.new(6)
+  for _ in 0..1500 {
+    dish = shallow.random_dish(edit rng)
+    ridges = dish.crowded_ridges(bottom: touch, closest: 1, edit rng)
+    expect changed_by(ridges, dish.drawing()).map(what => (what, dish, ridges)) is none
+  }
+}
+
+test "a ridge line changes nothing at any height, even just above a gap in a shallow wall" {
+  set_time_limit(120s)
+  dish = shallow.Dish {
+    floor: 500,
+    run: 800,
+    depth: 200,
+    thickness: 60,
+    step: 60,
+    division: each(:unbroken, :floor_apart),
+    lost: each(:line_type, :lifted_pen, :gap),
+    lost_from: each(500, 700),
+    has_broken_edges: true,
+    has_far_side: false,
+    is_mirrored: false,
+  }
+
+  expect measure(dish.drawing()) is :measured(_)
+  for height in 1..dish.depth - touch {
+    for pen in [angular.Pen.solid, :lifted] {
+      expect changed_by(dish.ridge(height, pen), dish.drawing()).map(what => (what, height, pen))
+        is none
+    }
   }
 }

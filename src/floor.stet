@@ -1,0 +1,91 @@
+// Finds the section without letting ridge lines near it, since they shift joints, draw dashes to
+// them and pass for the floor. The level lines are taken off the drawing, and put back from the
+// lowest up until there's a floor. Those that are left over are never traced.
+import ./center_line { CenterLine }
+import ./geometry { Box, max_gap, touch }
+import ./hatching
+import ./level_lines { LevelLine, without }
+import ./marks { Mark }
+import ./section { Section }
+
+// Each line that's put back costs a trace. This allows for the ground, the top of a foot ring, the
+// base, a break in it and the floor.
+const max_put_back = 5
+
+// A drawing without its level lines. `outlines` also leaves out the hatching and the center line,
+// and `near_center` has its pieces that could be the middle of a floor or a base.
+type Bare { all: List<Mark>, outlines: List<Mark>, near_center: List<Box>, center: CenterLine }
+
+// Hatching is found afresh, since it's told from the wall by what its ends touch.
+fn Bare.trace_with(self, put_back: [Mark]) -> Section? {
+  var all = @all + put_back
+  all.sort_by(mark => mark.line)
+  var left_out = hatching.find(all)
+  left_out.extend(@center.lines)
+  all.retain(mark => not left_out.has(mark.line))
+  section.find(all, @center)
+}
+
+// This saves tracing a drawing that has only got its base back.
+fn Bare.meets_center_twice(self, lowest: [LevelLine]) -> Bool {
+  pieces = @near_center + lowest.map(line => line.whole.box)
+  pieces.any(box => box.joined(pieces[0]).height() > touch / 2)
+}
+
+// Returns the section that stands on these level lines, if none of them is above its floor. A ridge
+// line is only told from a floor when it's one stroke, so a row of dashes is tried that way first.
+fn Bare.section_on(self, lowest: [LevelLine]) -> Section? {
+  if not @meets_center_twice(lowest) { return none }
+  if lowest.any(line => line.strokes.size > 1) {
+    _ = try @trace_with(lowest.map(line => line.whole))
+  }
+
+  cut = try @trace_with(lowest.flat_map(line => line.strokes))
+  if lowest.all(line => line.height() <= cut.floor().y + touch) { cut } else { none }
+}
+
+// Ornament or a broken edge can lead up from a line that's below the real floor. Such a path turns
+// off before the end of that line, or doesn't get to the rim.
+fn Bare.is_convincing(self, cut: Section, lowest: [LevelLine]) -> Bool {
+  floor = cut.floor().y
+  corner = cut.inner.first_where(step => (step.to.y - floor).abs() > touch)?.from else cut.rim()
+  runs_on = lowest.any(line => {
+    ends = [line.whole.first(), line.whole.last()]
+    line.height() >= floor - touch
+      and ends.any(end => cut.side.sign * (end.x - corner.x) > 2 * touch)
+  })
+
+  not runs_on and not cut.stops_short(cut.headroom(@outlines, @center))
+}
+
+// Puts back one line after another. `level` is sorted by height.
+fn Bare.climb(self, level: [LevelLine]) -> Section? {
+  for count in 0..min(level.size, max_put_back) + 1 {
+    cut = @section_on(level[..count]) else continue
+    if level.get(count) is some(next) and next.height() <= cut.floor().y { continue }
+    if @is_convincing(cut, level[..count]) { return cut }
+  }
+
+  none
+}
+
+// As a last resort, a trace with every line in place says which ones are above the floor.
+fn Bare.descend(self, level: [LevelLine]) -> Section? {
+  rough = try @trace_with(level.map(line => line.whole))
+  @section_on(level.filter(line => line.height() <= rough.floor().y + touch))
+}
+
+// `outlines` is `all` without the hatching and the center line. The rim line is never taken off,
+// since its row may include the lip.
+pub fn find_section(all: [Mark], outlines: [Mark], center: CenterLine) -> Section? {
+  found = level_lines.find(outlines, center)
+  top = try without(outlines, found).map(mark => mark.box.top).max()
+  level = found.filter(line => line.whole.box.top < top - touch).sorted_by(line => line.height())
+  rest = without(outlines, level)
+  middle = Box { ..center.box.grown(max_gap + 2 * touch, 2 * max_gap), top: top - touch - 1 }
+  near_center = rest
+    .filter(mark => mark.box.overlaps(middle))
+    .flat_map(mark => mark.segment_boxes().filter(box => box.overlaps(middle)))
+  bare = Bare { all: without(all, level), outlines: rest, near_center, center }
+  bare.climb(level) else bare.descend(level)
+}
