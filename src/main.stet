@@ -28,6 +28,10 @@ data Measure {
 Options is cli.Cli { command as "COMMAND" }
 Measure is cli.Cli { bar_length as "--bar-length LENGTH" }
 
+// All that's printed is the whole output of a command that succeeded.
+claim before io.write_stdout(printed) { last output_of returned output and printed == output }
+claim never uses Stdout except [io.write_stdout, cli.read, cli.report]  // Those two print help.
+
 fn load(file: cli.File) -> plot.Drawing { reader.read(io.read(file.path())) }
 
 fn measured(file: cli.File, bar_length: Length?) -> survey.Measurement {
@@ -38,6 +42,13 @@ fn measured(file: cli.File, bar_length: Length?) -> survey.Measurement {
 }
 
 fn output_of(command: Command) -> List<u8> {
+  // Nothing is given in mL unless one of the file's strokes is classified as the scale bar.
+  claim if succeeds and command is :measure(_, _) and result.has('L') {
+    any reader.read(_) returned drawing {
+      if survey.classify(drawing) returns kinds { kinds.has(:scale_bar) }
+    }
+  }
+
   match command {
     :measure(file, options) => report.measurements(measured(file, options.bar_length)).into_bytes()
     :classify(file) => report.strokes(load(file)).into_bytes()

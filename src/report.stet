@@ -18,6 +18,8 @@ pub fn strokes(drawing: Drawing) -> Text {
 fn cm_per_unit(ratio: Ratio) -> F64 { F64(ratio.length.micrometers) / 1e4 / F64(ratio.bar_width) }
 
 fn length(units: F64, scale: Scale) -> Text {
+  claim if scale is not :known(_) { not result.has('L') }
+
   match scale {
     :known(ratio) => "{(units * cm_per_unit(ratio)).to_fixed(1)} cm"
     :no_bar | :no_length => "{units.to_fixed(0)} units"
@@ -25,6 +27,8 @@ fn length(units: F64, scale: Scale) -> Text {
 }
 
 fn volume(cubic_units: F64, scale: Scale) -> Text {
+  claim if scale is not :known(_) { result.ends_with(" cubic units") and not result.has('L') }
+
   match scale {
     :known(ratio) => "{(cubic_units * cm_per_unit(ratio).powi(3)).to_fixed(1)} mL"
     :no_bar | :no_length => "{cubic_units.to_fixed(0)} cubic units"
@@ -32,6 +36,8 @@ fn volume(cubic_units: F64, scale: Scale) -> Text {
 }
 
 fn origin_of(scale: Scale) -> Text {
+  claim if scale is not :known(_) { not result.has('L') }
+
   match scale {
     :known(ratio) => {
       source = if ratio.is_from_label { "as labeled" } else { "as given" }
@@ -44,10 +50,16 @@ fn origin_of(scale: Scale) -> Text {
 }
 
 fn row(title: Str, value: Str, is_reconstructed: Bool = false) -> Text {
+  claim if result.has('L') { title.has('L') or value.has('L') }
+
   "{title.pad_end(17)}{value}{if is_reconstructed { " (reconstructed)" } else { "" }}\n"
 }
 
 pub fn measurements(measured: Measurement) -> Text {
+  // Without a scale, there isn't so much as the L of "mL".
+  claim if measured.scale is not :known(_) { not result.has('L') }
+  claim result.contains(row("Capacity", volume(measured.vessel.capacity.total(), measured.scale)))
+
   (vessel, scale) = (measured.vessel, measured.scale)
   is_depth_dashed = vessel.is_rim_dashed or vessel.is_floor_dashed
   var text = row("Scale", origin_of(scale))
@@ -58,6 +70,8 @@ pub fn measurements(measured: Measurement) -> Text {
   text += row("  reconstructed", volume(vessel.capacity.reconstructed, scale))
   text += row("Inner wall", length(vessel.wall_length, scale))
   for portion in vessel.portions {
+    invariant if scale is not :known(_) { not text.has('L') }
+
     low = length(F64(portion.heights.low), scale)
     high = length(F64(portion.heights.high), scale)
     text += row(

@@ -9,6 +9,13 @@ pub Line is Ordered
 
 // Both lists are sorted. A stroke that was drawn several times is one line.
 pub type Sheet { pub readonly lines: List<Line>, pub readonly labels: List<Label> }
+  claim is_rising(@lines)
+
+spec fn is_rising(lines: [Line]) -> Bool {
+  every i in 0..lines.size {
+    every j in 0..i { lines[j] < lines[i] }
+  }
+}
 
 pub fn line_of(stroke: Stroke) -> Line {
   backward = stroke.points.reversed()
@@ -16,18 +23,49 @@ pub fn line_of(stroke: Stroke) -> Line {
   Line { points, is_dashed: stroke.is_dashed }
 }
 
+proof fn lines_never_tie(a: Line, b: Line) { claim a < b or b < a or identical(a, b) }
+
+proof fn rises_without_repeats(lines: [Line]) {
+  require lines.sorted((a, b) => a < b), every i in 1..lines.size { lines[i] != lines[i - 1] }
+  claim is_rising(lines)
+
+  prove every i in 1..lines.size { lines[i - 1] < lines[i] } by {
+    lines_never_tie(lines[i - 1], lines[i])
+  }
+
+  prove every i in 0..lines.size {
+    every j in 0..i { lines[j] < lines[i] }
+  } by {
+    lines_never_tie(lines[j], lines[i])
+    prove lines[j] < lines[j + 1]
+  }
+}
+
 fn without_repeats(take lines: List<Line>) -> List<Line> {
+  proved require lines.sorted((a, b) => a < b)
+  claim is_rising(result)
+  claim every line in result { (old lines).has(line) }
+
   lines.dedup()
+  proof rises_without_repeats(lines)
   lines
 }
 
 pub fn Sheet.new(drawing: Drawing) -> Sheet {
+  claim every line in result.lines {
+    any stroke in drawing.strokes { line == line_of(stroke) }
+  }
+
   lines = drawing.strokes.map(line_of).sorted()
   Sheet { lines: without_repeats(lines), labels: drawing.labels.sorted() }
 }
 
 // Returns the index of the line that one of the drawing's strokes left.
 pub fn Sheet.index_of(self, stroke: Stroke) -> Size {
+  claim every at, line in @lines {
+    if line == line_of(stroke) { result == at }
+  }
+
   line = line_of(stroke)
   @lines.partition_point(other => other < line)
 }

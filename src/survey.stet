@@ -77,6 +77,7 @@ fn Survey.find_bar(edit self, labels: [Label]) {
 }
 
 fn Survey.new(paper: Sheet) -> Survey {
+  claim result.kinds.size == paper.lines.size
   claim if result.bar is not none { result.kinds.has(:scale_bar) }
 
   all = marks.without_frame(marks.of_lines(paper.lines))
@@ -95,10 +96,19 @@ fn Survey.new(paper: Sheet) -> Survey {
 // Returns the kind of each stroke, in the file's order.
 pub fn classify(drawing: Drawing) -> List<Kind> {
   claim result.size == drawing.strokes.size
+  claim result.has(:scale_bar) == Survey(Sheet(drawing)).kinds.has(:scale_bar)
 
   paper = Sheet(drawing)
   survey = Survey(paper)
-  drawing.strokes.map(stroke => survey.kinds[paper.index_of(stroke)])
+  kinds = drawing.strokes.map(stroke => survey.kinds[paper.index_of(stroke)])
+  prove every line in 0..paper.lines.size { kinds.has(survey.kinds[line]) } by {
+    if drawing.strokes.find_where(stroke => paper.lines[line] == sheet.line_of(stroke))
+        is some(at) {
+      prove kinds[at] == survey.kinds[line]
+    }
+  }
+
+  kinds
 }
 
 // `bar_width` plotter units stand for `length`.
@@ -118,6 +128,10 @@ pub data Measurement { profile: Profile, vessel: Vessel, scale: Scale }
 pub type Outcome = measured(Measurement) | refused(NoProfile)
 
 fn measure_sheet(paper: Sheet, bar_length: Length?) -> Outcome {
+  claim if result is :measured(measured) and measured.scale is :known(_) {
+    Survey(paper).kinds.has(:scale_bar)
+  }
+
   survey = Survey(paper)
   match survey.wall {
     :found(profile) => {
@@ -130,9 +144,9 @@ fn measure_sheet(paper: Sheet, bar_length: Length?) -> Outcome {
 }
 
 pub fn measure(drawing: Drawing, bar_length: Length? = none) -> Outcome {
-  // There are no real units unless some line is classified as the scale bar.
+  // There are no real units unless some stroke is classified as the scale bar.
   claim if result is :measured(measured) and measured.scale is :known(_) {
-    Survey(Sheet(drawing)).kinds.has(:scale_bar)
+    if classify(drawing) returns kinds { kinds.has(:scale_bar) }
   }
 
   measure_sheet(Sheet(drawing), bar_length)
