@@ -16,8 +16,18 @@ const max_put_back = 5
 // and `near_center` has its pieces that could be the middle of a floor or a base.
 type Bare { all: List<Mark>, outlines: List<Mark>, near_center: List<Box>, center: CenterLine }
 
+spec fn Bare.keeps_dashes(self, cut: Section, level: [LevelLine]) -> Bool {
+  every step in cut.inner {
+    step.keeps_dashes_of(@all) or any line in level { step.keeps_dashes_of(line.strokes) }
+  }
+}
+
 // Hatching is found afresh, since it's told from the wall by what its ends touch.
 fn Bare.trace_with(self, put_back: [Mark]) -> Section? {
+  claim if result is some(cut) {
+    every step in cut.inner { step.keeps_dashes_of(@all) or step.keeps_dashes_of(put_back) }
+  }
+
   var all = @all + put_back
   all.sort_by(mark => mark.line)
   var left_out = hatching.find(all)
@@ -35,6 +45,8 @@ fn Bare.meets_center_twice(self, lowest: [LevelLine]) -> Bool {
 // Returns the section that stands on these level lines, if none of them is above its floor. A ridge
 // line is only told from a floor when it's one stroke, so a row of dashes is tried that way first.
 fn Bare.section_on(self, lowest: [LevelLine]) -> Section? {
+  claim if result is some(cut) { @keeps_dashes(cut, lowest) }
+
   if not @meets_center_twice(lowest) { return none }
   if lowest.any(line => line.strokes.size > 1) {
     _ = try @trace_with(lowest.map(line => line.whole))
@@ -60,6 +72,8 @@ fn Bare.is_convincing(self, cut: Section, lowest: [LevelLine]) -> Bool {
 
 // Puts back one line after another. `level` is sorted by height.
 fn Bare.climb(self, level: [LevelLine]) -> Section? {
+  claim if result is some(cut) { @keeps_dashes(cut, level) }
+
   for count in 0..min(level.size, max_put_back) + 1 {
     cut = @section_on(level[..count]) else continue
     if level.get(count) is some(next) and next.height() <= cut.floor().y { continue }
@@ -71,6 +85,8 @@ fn Bare.climb(self, level: [LevelLine]) -> Section? {
 
 // As a last resort, a trace with every line in place says which ones are above the floor.
 fn Bare.descend(self, level: [LevelLine]) -> Section? {
+  claim if result is some(cut) { @keeps_dashes(cut, level) }
+
   rough = try @trace_with(level.map(line => line.whole))
   @section_on(level.filter(line => line.height() <= rough.floor().y + touch))
 }
@@ -78,6 +94,8 @@ fn Bare.descend(self, level: [LevelLine]) -> Section? {
 // `outlines` is `all` without the hatching and the center line. The rim line is never taken off,
 // since its row may include the lip.
 pub fn find_section(all: [Mark], outlines: [Mark], center: CenterLine) -> Section? {
+  claim if result is some(cut) and marks.keeps_dashes(outlines, all) { cut.keeps_dashes_of(all) }
+
   found = level_lines.find(outlines, center)
   top = try without(outlines, found).map(mark => mark.box.top).max()
   level = found.filter(line => line.whole.box.top < top - touch).sorted_by(line => line.height())

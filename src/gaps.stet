@@ -107,6 +107,8 @@ fn Targets.best_from(self, end: LooseEnd, center: CenterLine) -> Point? {
 // Returns a segment across the gap at each loose end. Ends choose independently, so that a ridge
 // line that stops beside a dash can't take the place of the next dash.
 pub fn bridges(welded: [Mark], center: CenterLine) -> List<Segment> {
+  claim every bridge in result { bridge.is_dashed }
+
   var beyond_speck = Map<Point, (Point, Size)>()
   for mark in welded.filter(is_speck) {
     beyond_speck[mark.first()] = (mark.last(), mark.line)
@@ -116,6 +118,8 @@ pub fn bridges(welded: [Mark], center: CenterLine) -> List<Segment> {
   targets = Targets(welded, center)
   var waiting = copy targets.ends, found = List<Segment>(), crossed = Set<(Point, Point)>()
   while waiting.pop() is some(end) {
+    invariant every bridge in found { bridge.is_dashed }
+
     to = targets.best_from(end, center) else continue
     if crossed.has((end.point, to)) { continue }
     crossed.add((end.point, to))
@@ -132,11 +136,26 @@ pub fn bridges(welded: [Mark], center: CenterLine) -> List<Segment> {
   found
 }
 
+// Whether `marked` is the same path, with all of its dashes and perhaps some more.
+pub spec fn only_adds_dashes(marked: [Segment], path: [Segment]) -> Bool {
+  marked.size == path.size and every at in 0..path.size {
+    marked[at].from == path[at].from
+      and marked[at].to == path[at].to
+      and marked[at].line == path[at].line
+      and marked[at].is_ruled == path[at].is_ruled
+      and (marked[at].is_dashed or not path[at].is_dashed)
+  }
+}
+
 // Marks as dashed each short run of steps with the same key, if there's a gap next to it.
 fn mark_short_runs<K: Equal>(path: [Segment], key: fn(Segment) -> K) -> List<Segment> {
+  claim only_adds_dashes(result, path)
+
   runs = path.chunks_by(key)
-  var marked = List<Segment>()
+  var marked = copy path, start = 0
   for at, run in runs {
+    invariant only_adds_dashes(marked, path)
+
     beside = [at - 1, at + 1].filter_map(other => runs.get(other))
     gaps_beside = beside.count(steps => steps[0].line is none)
 
@@ -144,7 +163,15 @@ fn mark_short_runs<K: Equal>(path: [Segment], key: fn(Segment) -> K) -> List<Seg
     is_chopped =
       beside.any(steps => not steps[0].is_dashed and network.length(steps) <= F64(max_dash(1)))
     is_dash = not is_chopped and network.length(run) <= F64(max_dash(gaps_beside))
-    marked.append(run.map(step => Segment { ..step, is_dashed: step.is_dashed or is_dash }))
+    if is_dash {
+      for step in start..start + run.size {
+        invariant only_adds_dashes(marked, path)
+
+        marked[step].is_dashed = true
+      }
+    }
+
+    start += run.size
   }
 
   marked
@@ -152,5 +179,7 @@ fn mark_short_runs<K: Equal>(path: [Segment], key: fn(Segment) -> K) -> List<Seg
 
 // A dash is a short stroke beside a gap, or several that together are short.
 pub fn with_dashes_marked(path: [Segment]) -> List<Segment> {
+  claim only_adds_dashes(result, path)
+
   mark_short_runs(mark_short_runs(path, step => step.line), step => step.line is none)
 }

@@ -2,7 +2,7 @@
 // the next begins. It moves points and adds no links, as a link back from a stroke that overshoots
 // would look like a turn in the wall.
 import ./geometry { Box, PointIndex, arrow, distance, touch }
-import ./marks { Contact, Mark }
+import ./marks { Contact, Mark, keeps_dashes }
 import ./plot { Coordinate, Point }
 
 // The cosine of the widest angle that counts as a corner, about 135 degrees.
@@ -50,6 +50,8 @@ fn unhooked(points: [Point], destinations: Set<Point>) -> [Point] {
 }
 
 fn moved(all: [Mark], moves: Map<Point, Point>) -> List<Mark> {
+  claim keeps_dashes(result, all)
+
   destinations = Set.of(moves.values())
   all.map(mark => {
     var points = mark.points.map(point => moves.get(point) else point)
@@ -65,6 +67,8 @@ fn moved(all: [Mark], moves: Map<Point, Point>) -> List<Mark> {
 // Moves each loose end or corner onto the nearest other one that it touches, or to where that one
 // went. A point that others have moved onto stays put, so a row of them can't shrink to a point.
 fn join_ends_and_corners(all: [Mark]) -> List<Mark> {
+  claim keeps_dashes(result, all)
+
   neighbors = neighbors_in(all)
   ends = neighbors.filter_map((point, others) => if others.size == 1 { point } else { none })
   points = ends + corners(neighbors)
@@ -112,6 +116,8 @@ fn landings(all: [Mark]) -> Map<Point, Contact> {
 }
 
 fn join_ends_to_middles(all: [Mark]) -> List<Mark> {
+  claim keeps_dashes(result, all)
+
   found = landings(all)
   var points: List<List<Point>> = all.map(mark => mark.points)
 
@@ -128,17 +134,23 @@ fn join_ends_to_middles(all: [Mark]) -> List<Mark> {
 
 // Steps shorter than a pen's width would let strokes cross each other inside a joint.
 fn with_plain_ends(mark: Mark) -> Mark {
+  claim result.line == mark.line and result.is_dashed == mark.is_dashed
+
   ahead = unhooked(mark.points, Set()) + [mark.last()]
   mark.through((unhooked(ahead.reversed(), Set()) + [mark.first()]).reversed())
 }
 
 fn centered(mark: Mark, center_x: Coordinate) -> Mark {
+  claim result.line == mark.line and result.is_dashed == mark.is_dashed
+
   mark.through(mark.points.map(point => {
     if (point.x - center_x).abs() <= touch { Point { x: center_x, y: point.y } } else { point }
   }))
 }
 
 pub fn weld(all: [Mark], center_x: Coordinate) -> List<Mark> {
+  claim keeps_dashes(result, all)
+
   prepared = all.map(mark => centered(with_plain_ends(mark), center_x))
   joined = join_ends_and_corners(prepared)
   join_ends_to_middles(joined.filter(mark => not mark.is_dot()))

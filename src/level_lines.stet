@@ -11,6 +11,8 @@ pub data LevelLine { strokes: List<Mark>, whole: Mark }
 pub fn LevelLine.height(self) -> Int { @whole.box.bottom }
 
 fn of_row(row: [Mark]) -> LevelLine {
+  claim result.strokes == row
+
   if row is [only] { return LevelLine { strokes: row, whole: only } }
   points = row.flat_map(mark => [mark.first(), mark.last()]).sorted()
   LevelLine { strokes: row, whole: row[0].through([points[0], points[points.size - 1]]) }
@@ -114,18 +116,29 @@ fn Surroundings.are_in_row(self, a: Mark, b: Mark) -> Bool {
 }
 
 pub fn find(all: [Mark], center: CenterLine) -> List<LevelLine> {
+  claim every line in result { marks.keeps_dashes(line.strokes, all) }
+
   level = all.filter(mark => mark.box.is_level() and not mark.is_dot())
   around = Surroundings(all, level)
   rows =
     marks.groups(level, box => box.grown(max_gap, touch / 2), (a, b) => around.are_in_row(a, b))
 
-  rows
-    .filter(row => marks.box_around(row).is_level())
-    .map(row => of_row(row))
-    .filter(line => network.is_ruled(line.whole, center))
+  var found = List<LevelLine>()
+  for row in rows {
+    invariant every line in found { marks.keeps_dashes(line.strokes, all) }
+
+    if not marks.box_around(row).is_level() { continue }
+    line = of_row(row)
+    prove every mark in row { all.has(mark) }
+    if network.is_ruled(line.whole, center) { found.push(line) }
+  }
+
+  found
 }
 
 pub fn without(all: [Mark], left_out: [LevelLine]) -> List<Mark> {
+  claim every mark in result { all.has(mark) }
+
   lines = Set.of(left_out.flat_map(each => each.strokes.map(mark => mark.line)))
   all.filter(mark => not lines.has(mark.line))
 }

@@ -8,12 +8,28 @@ import ./sheet { Line }
 pub data Mark { line: Size, points: Points, is_dashed: Bool, box: Box }
 
 pub fn Mark.new(line: Size, take points: List<Point>, is_dashed: Bool) -> Mark {
+  claim result.line == line and result.is_dashed == is_dashed
+
   points.dedup()
   box = Box.around(points)
   Mark { line, points, is_dashed, box }
 }
 
+// Whether a line has a solid line type.
+pub spec fn has_solid(all: [Mark], line: Size) -> Bool {
+  any mark in all { mark.line == line and not mark.is_dashed }
+}
+
+// Whether each solid mark of `made` is on a line that was solid in `all`.
+pub spec fn keeps_dashes(made: [Mark], all: [Mark]) -> Bool {
+  every mark in made { mark.is_dashed or has_solid(all, mark.line) }
+}
+
 pub fn of_lines(lines: [Line]) -> List<Mark> {
+  claim every mark in result {
+    mark.line < lines.size and mark.is_dashed == lines[mark.line].is_dashed
+  }
+
   List.filled_by(lines.size, line => Mark(line, lines[line].points, lines[line].is_dashed))
 }
 
@@ -77,6 +93,10 @@ pub fn groups(
   reach: fn(Box) -> Box,
   may_link: fn(Mark, Mark) -> Bool,
 ) -> List<List<Mark>> {
+  claim every group in result {
+    every mark in group { marks.has(mark) }
+  }
+
   ends = index_ends(marks)
   var sets = graph.UnionFind.new()
   for index, mark in marks {
@@ -92,6 +112,8 @@ pub fn groups(
 
 // Leaves out a border that's ruled around the whole drawing, clear of everything else.
 pub fn without_frame(take marks: List<Mark>) -> List<Mark> {
+  claim keeps_dashes(result, old marks)
+
   if marks.is_empty() { return marks }
   inside = box_around(marks).grown(-touch, -touch)
   framed = marks.filter(mark => mark.segment_boxes().any(piece => piece.overlaps(inside)))

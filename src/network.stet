@@ -18,6 +18,16 @@ pub data Segment {
   is_ruled: Bool,  // It's on a level stroke from the center line, such as the rim line.
 }
 
+// Whether a step is dashed, or else is on one of these solid strokes. A gap is on no stroke.
+pub spec fn Segment.keeps_dashes_of(self, all: [Mark]) -> Bool {
+  @is_dashed or (@line is some(line) and marks.has_solid(all, line))
+}
+
+// Whether a step is on the same stroke as one of these segments, and is dashed if that is.
+pub spec fn Segment.is_from(self, segments: [Segment]) -> Bool {
+  any whole in segments { whole.line == @line and whole.is_dashed == @is_dashed }
+}
+
 pub fn Segment.span(self) -> Arrow { arrow(@from, @to) }
 
 pub fn Segment.reversed(self) -> Segment { Segment { ..self, from: @to, to: @from } }
@@ -39,6 +49,8 @@ pub fn is_ruled(mark: Mark, center: CenterLine) -> Bool {
 }
 
 pub fn segments_of(mark: Mark, center: CenterLine) -> List<Segment> {
+  claim every step in result { step.line == mark.line and step.is_dashed == mark.is_dashed }
+
   List.filled_by(mark.points.size - 1, at => {
     (from, to) = (mark.points[at], mark.points[at + 1])
     Segment {
@@ -53,6 +65,8 @@ pub fn segments_of(mark: Mark, center: CenterLine) -> List<Segment> {
 
 // Returns the part of a segment that's on one side of the center line.
 fn Segment.clipped(self, center_x: Coordinate, side: Side) -> Segment? {
+  claim if result is some(part) { part.line == @line and part.is_dashed == @is_dashed }
+
   (start, end) = (side.sign * (@from.x - center_x), side.sign * (@to.x - center_x))
   if start <= 0 and end <= 0 { return none }
   if start >= 0 and end >= 0 { return self }
@@ -60,26 +74,52 @@ fn Segment.clipped(self, center_x: Coordinate, side: Side) -> Segment? {
   if start < 0 { Segment { ..self, from: crossing } } else { Segment { ..self, to: crossing } }
 }
 
-pub type Network { exits: Map<Point, List<Segment>> }
+pub type Network { exits: Map<Point, List<Segment>>, pub readonly source: ProofOnly<List<Segment>> }
+  claim are_exits_of(@exits, @source)
+
+spec fn are_exits_of(exits: Map<Point, List<Segment>>, segments: [Segment]) -> Bool {
+  every point, steps in exits {
+    every step in steps { step.from == point and step.is_from(segments) }
+  }
+}
+
+fn add_exit(
+  edit exits: Map<Point, List<Segment>>,
+  step: Segment,
+  source: ProofOnly<List<Segment>>,
+) {
+  proved require are_exits_of(exits, source) and step.is_from(source)
+  claim are_exits_of(exits, source)
+
+  exits.get_or_insert(step.from, []).push(step)
+}
 
 pub fn Network.new(segments: [Segment], center_x: Coordinate, side: Side) -> Network {
+  claim result.source == segments
+
   var exits = Map<Point, List<Segment>>()
   for whole in segments {
+    invariant are_exits_of(exits, segments)
+
     segment = whole.clipped(center_x, side) else continue
-    exits.get_or_insert(segment.from, []).push(segment)
-    exits.get_or_insert(segment.to, []).push(segment.reversed())
+    add_exit(edit exits, segment, proof_only(segments))
+    add_exit(edit exits, segment.reversed(), proof_only(segments))
   }
 
-  Network { exits }
+  Network { exits, source: proof_only(segments) }
 }
 
 // Returns the segments that meet at a point of the network, each turned to start there.
 pub fn Network.leaving(self, point: Point) -> [Segment] {
+  claim every step in result { step.from == point and step.is_from(@source) }
+
   @exits.get(point) else panic("the point is the end of a segment")
 }
 
 // Returns the points where strokes meet the center line.
 pub fn Network.feet(self, center: CenterLine) -> List<Point> {
+  claim every foot in result { foot.x == center.x }
+
   reach = center.box.grown(0, max_gap)
   @exits.keys().filter(point => point.x == center.x and reach.holds(point)).sorted()
 }

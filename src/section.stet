@@ -20,6 +20,11 @@ pub fn Section.base(self) -> Point { @outer.last()?.to else panic("a path ends b
 
 pub fn Section.radius(self, point: Point) -> Int { (point.x - @center_x).abs() }
 
+// Whether all of the inner wall that counts as surviving is on solid strokes.
+pub spec fn Section.keeps_dashes_of(self, all: [Mark]) -> Bool {
+  every step in @inner { step.keeps_dashes_of(all) }
+}
+
 // The joined inner wall, from the floor to the rim, with a stroke for each solid or dashed run.
 pub fn Section.inner_strokes(self) -> List<Stroke> {
   @inner.chunks_by(step => step.is_dashed).map(run => {
@@ -60,6 +65,8 @@ fn Section.area(self) -> F64 {
 // Returns the steps that leave a point, with the one to try first at the end. Keeping to the edge
 // of the clay passes by hatching and the broken edges of sherds.
 fn choices(steps: [Segment], heading: Arrow, floor: Point, side: Side) -> List<Segment> {
+  claim every step in result { steps.has(step) }
+
   // Above the floor, a ruled line marks the rim or a ridge. Below it, one may be the base, but it's
   // only the ground if there's a foot ring to follow.
   steps.filter(step => not (step.is_ruled and step.from.y > floor.y + touch)).sorted_by(step => {
@@ -70,10 +77,19 @@ fn choices(steps: [Segment], heading: Arrow, floor: Point, side: Side) -> List<S
 
 // Searches depth first for a path from one foot on the center line to a lower one.
 fn trace(paths: Network, floor: Point, feet: [Point], side: Side) -> List<Segment>? {
+  claim if result is some(found) {
+    every step in found { step.is_from(paths.source) }
+  }
+
   outward = Arrow { x: F64(side.sign), y: 0.0 }
   var path = List<Segment>(), seen = Set<Point>()
   var untried: List<List<Segment>> = [choices(paths.leaving(floor), outward, floor, side)]
   while not untried.is_empty() {
+    invariant every step in path { step.is_from(paths.source) }
+    invariant every steps in untried {
+      every step in steps { step.is_from(paths.source) }
+    }
+
     step = untried[untried.size - 1].pop() else {
       _ = untried.pop()
       _ = path.pop()
@@ -94,30 +110,55 @@ fn trace(paths: Network, floor: Point, feet: [Point], side: Side) -> List<Segmen
 
 // The rim is where the path first reaches its highest.
 fn split_at_rim(path: [Segment], center_x: Coordinate, side: Side) -> Section? {
+  claim if result is some(cut) { cut.inner + cut.outer == path }
+
   top = try path.map(step => step.to.y).max()
   if top <= path[0].from.y + touch { return none }
   end = 1 + (try path.find_where(step => step.to.y == top))
   Section { center_x, side, inner: path[..end], outer: path[end..] }
 }
 
-pub fn find(all: [Mark], center: CenterLine) -> Section? {
+fn section_from(paths: Network, floor: Point, feet: [Point], side: Side) -> Section? {
+  claim if result is some(cut) {
+    every step in cut.inner { step.is_dashed or step.is_from(paths.source) }
+  }
+
+  path = try trace(paths, floor, feet, side)
+  cut = try split_at_rim(gaps.with_dashes_marked(path), floor.x, side)
+  if cut.area() > 0.0 and not ridges.is_built_on_one(cut, paths, feet) { cut } else { none }
+}
+
+fn joined_segments(all: [Mark], center: CenterLine) -> List<Segment> {
+  claim every step in result { step.keeps_dashes_of(all) }
+
   welded = joints.weld(all, center.x)
-  segments =
-    welded.flat_map(mark => network.segments_of(mark, center)) + gaps.bridges(welded, center)
+  welded.flat_map(mark => network.segments_of(mark, center)) + gaps.bridges(welded, center)
+}
+
+// A path along a ridge line that went unnoticed encloses air as well as clay.
+fn best_of(found: [Section]) -> Section? {
+  claim if result is some(cut) { found.has(cut) } else { found.is_empty() }
+
+  top = try found.map(section => section.rim().y).max()
+  found.filter(section => section.rim().y >= top - touch).min_by(section => section.area())
+}
+
+pub fn find(all: [Mark], center: CenterLine) -> Section? {
+  claim if result is some(cut) { cut.keeps_dashes_of(all) }
+
+  segments = joined_segments(all, center)
   var found = List<Section>()
   for side in Side.all {
+    invariant every cut in found { cut.keeps_dashes_of(all) }
+
     paths = Network(segments, center.x, side)
     feet = paths.feet(center)
     for floor in feet {
-      path = trace(paths, floor, feet, side) else continue
-      section = split_at_rim(gaps.with_dashes_marked(path), center.x, side) else continue
-      if section.area() > 0.0 and not ridges.is_built_on_one(section, paths, feet) {
-        found.push(section)
-      }
+      invariant every cut in found { cut.keeps_dashes_of(all) }
+
+      found.push(section_from(paths, floor, feet, side) else continue)
     }
   }
 
-  // A path along a ridge line that went unnoticed encloses air as well as clay.
-  top = try found.map(section => section.rim().y).max()
-  found.filter(section => section.rim().y >= top - touch).min_by(section => section.area())
+  best_of(found)
 }

@@ -18,6 +18,8 @@ spec fn is_rising(lines: [Line]) -> Bool {
 }
 
 pub fn line_of(stroke: Stroke) -> Line {
+  claim result.is_dashed == stroke.is_dashed
+
   backward = stroke.points.reversed()
   points = if backward < stroke.points { backward } else { stroke.points }
   Line { points, is_dashed: stroke.is_dashed }

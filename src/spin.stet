@@ -62,39 +62,102 @@ fn swept(cut: Section, step: Segment, band: Band) -> F64 {
   pi * (a * a + a * b + b * b) * F64(end - start) / 3.0
 }
 
+fn held_by(cut: Section, step: Segment, dashed: [Band]) -> Volume {
+  claim if step.is_dashed { result.surviving == 0.0 }
+
+  whole = heights_of([step])
+  if step.is_dashed {
+    return Volume { surviving: 0.0, reconstructed: swept(cut, step, whole) }
+  }
+
+  var reconstructed = 0.0
+  for band in dashed[dashed.partition_point(band => band.high <= whole.low)..] {
+    if band.low >= whole.high { break }
+    reconstructed += swept(cut, step, band)
+  }
+
+  Volume { surviving: swept(cut, step, whole) - reconstructed, reconstructed }
+}
+
 fn capacity_of(cut: Section, dashed: [Band]) -> Volume {
+  claim if cut.inner.all(step => step.is_dashed) { result.surviving == 0.0 }
+
   var volume = Volume { surviving: 0.0, reconstructed: 0.0 }
   for step in cut.inner {
-    whole = heights_of([step])
-    var reconstructed = 0.0
-    for band in dashed[dashed.partition_point(band => band.high <= whole.low)..] {
-      if band.low >= whole.high { break }
-      reconstructed += swept(cut, step, band)
-    }
+    invariant if cut.inner.all(each => each.is_dashed) { volume.surviving == 0.0 }
 
-    volume.reconstructed += reconstructed
-    volume.surviving += swept(cut, step, whole) - reconstructed
+    held = held_by(cut, step, dashed)
+    volume.reconstructed += held.reconstructed
+    volume.surviving += held.surviving
   }
 
   volume
 }
 
+// Whether a portion takes in all of a step's heights.
+spec fn Portion.covers(self, step: Segment, floor: Int) -> Bool {
+  @heights.low + floor <= min(step.from.y, step.to.y)
+    and max(step.from.y, step.to.y) <= @heights.high + floor
+}
+
+spec fn is_listed(step: Segment, portions: [Portion], floor: Int) -> Bool {
+  any portion in portions { portion.covers(step, floor) }
+}
+
+// Returns a portion for each dashed run of a path.
+fn portions_of(path: [Segment], floor: Int) -> List<Portion> {
+  claim every step in path {
+    if step.is_dashed { is_listed(step, result, floor) }
+  }
+
+  var portions = List<Portion>(), open: Portion? = none
+  for at, step in path {
+    invariant every done in path[..at] {
+      if done.is_dashed {
+        is_listed(done, portions, floor) or (open is some(run) and run.covers(done, floor))
+      }
+    }
+
+    if step.is_dashed {
+      (low, high) = (min(step.from.y, step.to.y) - floor, max(step.from.y, step.to.y) - floor)
+      run = open else Portion { heights: Band { low, high }, length: 0.0 }
+      open = Portion {
+        heights: Band { low: min(run.heights.low, low), high: max(run.heights.high, high) },
+        length: run.length + step.span().length(),
+      }
+    } else if open.take() is some(run) {
+      portions.push(run)
+    }
+  }
+
+  if open is some(run) { portions.push(run) }
+  portions
+}
+
+// Whether the figures own up to each dashed step of the wall.
+pub spec fn Vessel.reports_dashes_of(self, cut: Section) -> Bool {
+  rim = cut.inner[cut.inner.size - 1]
+  (every step in cut.inner {
+    if step.is_dashed { is_listed(step, @portions, rim.to.y - @depth) }
+  })
+    and @is_rim_dashed == rim.is_dashed
+    and (@capacity.surviving == 0.0 or not cut.inner.all(step => step.is_dashed))
+}
+
 pub fn vessel_of(cut: Section) -> Vessel {
+  claim result.reports_dashes_of(cut)
+
   floor = heights_of(cut.inner).low
-  dashed = cut.inner.chunks_by(step => step.is_dashed).filter(run => run[0].is_dashed)
+  portions = portions_of(cut.inner, floor)
+  dashed =
+    portions.map(run => Band { low: run.heights.low + floor, high: run.heights.high + floor })
   Vessel {
     rim_width: 2 * cut.radius(cut.rim()),
     depth: cut.rim().y - floor,
-    capacity: capacity_of(cut, merged(dashed.map(heights_of))),
+    capacity: capacity_of(cut, merged(dashed)),
     wall_length: network.length(cut.inner),
-    portions: dashed.map(run => {
-      band = heights_of(run)
-      Portion {
-        heights: Band { low: band.low - floor, high: band.high - floor },
-        length: network.length(run),
-      }
-    }),
     is_rim_dashed: cut.inner[cut.inner.size - 1].is_dashed,
-    is_floor_dashed: dashed.any(run => heights_of(run).low == floor),
+    is_floor_dashed: portions.any(run => run.heights.low == 0),
+    portions,
   }
 }

@@ -38,6 +38,8 @@ type Wall = found(Profile) | missing(NoProfile)
 
 // A line that's been claimed is hidden from the searches that follow.
 fn Survey.claim_lines(edit self, lines: [Size], kind: Kind) {
+  claim every mark in @unclaimed { (old @unclaimed).has(mark) }
+
   for line in lines { @kinds[line] = kind }
   @unclaimed.retain(mark => @kinds[mark.line] == :unknown)
 }
@@ -53,6 +55,10 @@ fn Survey.claim_section(edit self, found: Section) {
 }
 
 fn Survey.find_wall(edit self, all: [Mark]) -> Wall {
+  claim if result is :found(profile) and marks.keeps_dashes(old @unclaimed, all) {
+    profile.cut.keeps_dashes_of(all)
+  }
+
   center = center_line.find(@unclaimed) else return :missing(:no_center_line)
   @claim_lines(center.lines, :center_line)
   cut = floor.find_section(all, @unclaimed, center) else return :missing(:no_section)
@@ -76,7 +82,16 @@ fn Survey.find_bar(edit self, labels: [Label]) {
   if @bar is some(bar) { @claim_lines(bar.lines, :scale_bar) }
 }
 
+// Whether each step of the inner wall that counts as surviving is on a line with a solid line type.
+spec fn survives_only_where_solid(cut: Section, paper: Sheet) -> Bool {
+  every step in cut.inner {
+    step.is_dashed
+      or (step.line is some(line) and line < paper.lines.size and not paper.lines[line].is_dashed)
+  }
+}
+
 fn Survey.new(paper: Sheet) -> Survey {
+  claim if result.wall is :found(profile) { survives_only_where_solid(profile.cut, paper) }
   claim result.kinds.size == paper.lines.size
   claim if result.bar is not none { result.kinds.has(:scale_bar) }
 
@@ -128,6 +143,8 @@ pub data Measurement { profile: Profile, vessel: Vessel, scale: Scale }
 pub type Outcome = measured(Measurement) | refused(NoProfile)
 
 fn measure_sheet(paper: Sheet, bar_length: Length?) -> Outcome {
+  claim if result is :measured(measured) { measured.vessel.reports_dashes_of(measured.profile.cut) }
+  claim if result is :measured(measured) { survives_only_where_solid(measured.profile.cut, paper) }
   claim if result is :measured(measured) and measured.scale is :known(_) {
     Survey(paper).kinds.has(:scale_bar)
   }
@@ -148,6 +165,13 @@ pub fn measure(drawing: Drawing, bar_length: Length? = none) -> Outcome {
   claim if result is :measured(measured) and measured.scale is :known(_) {
     if classify(drawing) returns kinds { kinds.has(:scale_bar) }
   }
+
+  // Neither a dashed line type nor a gap ever counts as surviving.
+  claim if result is :measured(measured) {
+    survives_only_where_solid(measured.profile.cut, Sheet(drawing))
+  }
+
+  claim if result is :measured(measured) { measured.vessel.reports_dashes_of(measured.profile.cut) }
 
   measure_sheet(Sheet(drawing), bar_length)
 }
