@@ -24,6 +24,7 @@ spec fn Bare.keeps_dashes(self, cut: Section, level: [LevelLine]) -> Bool {
 
 // Hatching is found afresh, since it's told from the wall by what its ends touch.
 fn Bare.trace_with(self, put_back: [Mark]) -> Section? {
+  claim if result is some(cut) { cut.is_joined() }
   claim if result is some(cut) {
     every step in cut.inner { step.keeps_dashes_of(@all) or step.keeps_dashes_of(put_back) }
   }
@@ -45,6 +46,7 @@ fn Bare.meets_center_twice(self, lowest: [LevelLine]) -> Bool {
 // Returns the section that stands on these level lines, if none of them is above its floor. A ridge
 // line is only told from a floor when it's one stroke, so a row of dashes is tried that way first.
 fn Bare.section_on(self, lowest: [LevelLine]) -> Section? {
+  claim if result is some(cut) { cut.is_joined() }
   claim if result is some(cut) { @keeps_dashes(cut, lowest) }
 
   if not @meets_center_twice(lowest) { return none }
@@ -72,6 +74,7 @@ fn Bare.is_convincing(self, cut: Section, lowest: [LevelLine]) -> Bool {
 
 // Puts back one line after another. `level` is sorted by height.
 fn Bare.climb(self, level: [LevelLine]) -> Section? {
+  claim if result is some(cut) { cut.is_joined() }
   claim if result is some(cut) { @keeps_dashes(cut, level) }
 
   for count in 0..min(level.size, max_put_back) + 1 {
@@ -85,6 +88,7 @@ fn Bare.climb(self, level: [LevelLine]) -> Section? {
 
 // As a last resort, a trace with every line in place says which ones are above the floor.
 fn Bare.descend(self, level: [LevelLine]) -> Section? {
+  claim if result is some(cut) { cut.is_joined() }
   claim if result is some(cut) { @keeps_dashes(cut, level) }
 
   rough = try @trace_with(level.map(line => line.whole))
@@ -94,6 +98,7 @@ fn Bare.descend(self, level: [LevelLine]) -> Section? {
 // `outlines` is `all` without the hatching and the center line. The rim line is never taken off,
 // since its row may include the lip.
 pub fn find_section(all: [Mark], outlines: [Mark], center: CenterLine) -> Section? {
+  claim if result is some(cut) { cut.is_joined() }
   claim if result is some(cut) and marks.keeps_dashes(outlines, all) { cut.keeps_dashes_of(all) }
 
   found = level_lines.find(outlines, center)

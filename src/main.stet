@@ -68,6 +68,15 @@ fn report_error(exit_code: u8, message: Str) -> u8 {
 }
 
 fn main() -> u8 {
+  // A damaged file, or a pot that's refused, gets a reason and no measurements.
+  claim before io.write_stdout(_) {
+    not (reader.read failed _) and not (survey.measure returned :refused(_))
+  }
+
+  claim if survey.measure returned :refused(_) { result == 1 }
+  claim if reader.read failed _ { result != 0 }
+  claim result == 0 or io.report called or cli.report called
+
   options = cli.read<Options>("potplot") catch e { return cli.report(e) }
   output = output_of(options.command) catch e {
     return match e {

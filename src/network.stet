@@ -38,6 +38,11 @@ pub fn Segment.turn(self, heading: Arrow, side: Side) -> F64 {
   if across == 0.0 and along < 0.0 { -pi } else { across.atan2(along) }
 }
 
+// Whether each step starts where the one before it ended.
+pub spec fn is_unbroken(path: [Segment]) -> Bool {
+  every at in 1..path.size { path[at].from == path[at - 1].to }
+}
+
 pub fn length(path: [Segment]) -> F64 {
   var total = 0.0
   for step in path { total += step.span().length() }

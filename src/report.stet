@@ -1,6 +1,7 @@
 // The text that the commands print.
 import ./geometry { touch, units_per_mm }
 import ./plot { Drawing }
+import ./spin { Portion }
 import ./survey { Measurement, Ratio, Scale }
 
 // A table with tabs between its columns, and a row for each stroke.
@@ -55,10 +56,26 @@ fn row(title: Str, value: Str, is_reconstructed: Bool = false) -> Text {
   "{title.pad_end(17)}{value}{if is_reconstructed { " (reconstructed)" } else { "" }}\n"
 }
 
+fn portion_row(portion: Portion, scale: Scale) -> Text {
+  claim if scale is not :known(_) { not result.has('L') }
+
+  low = length(F64(portion.heights.low), scale)
+  high = length(F64(portion.heights.high), scale)
+  row("  reconstructed", "{length(portion.length, scale)}, from {low} to {high} above the floor")
+}
+
 pub fn measurements(measured: Measurement) -> Text {
   // Without a scale, there isn't so much as the L of "mL".
   claim if measured.scale is not :known(_) { not result.has('L') }
   claim result.contains(row("Capacity", volume(measured.vessel.capacity.total(), measured.scale)))
+
+  // The two parts of the capacity aren't mixed up.
+  claim result.contains(
+    row("  surviving", volume(measured.vessel.capacity.surviving, measured.scale))
+  )
+  claim result.contains(
+    row("  reconstructed", volume(measured.vessel.capacity.reconstructed, measured.scale))
+  )
 
   (vessel, scale) = (measured.vessel, measured.scale)
   is_depth_dashed = vessel.is_rim_dashed or vessel.is_floor_dashed
@@ -72,12 +89,7 @@ pub fn measurements(measured: Measurement) -> Text {
   for portion in vessel.portions {
     invariant if scale is not :known(_) { not text.has('L') }
 
-    low = length(F64(portion.heights.low), scale)
-    high = length(F64(portion.heights.high), scale)
-    text += row(
-      "  reconstructed",
-      "{length(portion.length, scale)}, from {low} to {high} above the floor",
-    )
+    text += portion_row(portion, scale)
   }
 
   if measured.profile.headroom > touch {

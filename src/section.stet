@@ -20,6 +20,22 @@ pub fn Section.base(self) -> Point { @outer.last()?.to else panic("a path ends b
 
 pub fn Section.radius(self, point: Point) -> Int { (point.x - @center_x).abs() }
 
+// Whether a path runs without a break from the center line to a lower point on it.
+spec fn goes_around(path: [Segment], center_x: Int) -> Bool {
+  path.size > 0
+    and network.is_unbroken(path)
+    and path[0].from.x == center_x
+    and path[path.size - 1].to.x == center_x
+    and path[path.size - 1].to.y < path[0].from.y
+}
+
+// Whether the walls are joined from the floor, over a rim that's above it, to the base.
+pub spec fn Section.is_joined(self) -> Bool {
+  opaque
+  goes_around(@inner + @outer, @center_x)
+    and @inner[@inner.size - 1].to.y > @inner[0].from.y + touch
+}
+
 // Whether all of the inner wall that counts as surviving is on solid strokes.
 pub spec fn Section.keeps_dashes_of(self, all: [Mark]) -> Bool {
   every step in @inner { step.keeps_dashes_of(all) }
@@ -77,6 +93,7 @@ fn choices(steps: [Segment], heading: Arrow, floor: Point, side: Side) -> List<S
 
 // Searches depth first for a path from one foot on the center line to a lower one.
 fn trace(paths: Network, floor: Point, feet: [Point], side: Side) -> List<Segment>? {
+  claim if result is some(found) { goes_around(found, floor.x) }
   claim if result is some(found) {
     every step in found { step.is_from(paths.source) }
   }
@@ -85,6 +102,14 @@ fn trace(paths: Network, floor: Point, feet: [Point], side: Side) -> List<Segmen
   var path = List<Segment>(), seen = Set<Point>()
   var untried: List<List<Segment>> = [choices(paths.leaving(floor), outward, floor, side)]
   while not untried.is_empty() {
+    invariant untried.is_empty() or untried.size == path.size + 1
+    invariant network.is_unbroken(path) and (path.is_empty() or path[0].from == floor)
+    invariant every at, steps in untried {
+      every step in steps {
+        step.from == if at == 0 { floor } else { path[at - 1].to }
+      }
+    }
+
     invariant every step in path { step.is_from(paths.source) }
     invariant every steps in untried {
       every step in steps { step.is_from(paths.source) }
@@ -110,7 +135,11 @@ fn trace(paths: Network, floor: Point, feet: [Point], side: Side) -> List<Segmen
 
 // The rim is where the path first reaches its highest.
 fn split_at_rim(path: [Segment], center_x: Coordinate, side: Side) -> Section? {
-  claim if result is some(cut) { cut.inner + cut.outer == path }
+  claim if result is some(cut) {
+    cut.inner + cut.outer == path
+      and cut.center_x == center_x
+      and cut.rim().y > cut.floor().y + touch
+  }
 
   top = try path.map(step => step.to.y).max()
   if top <= path[0].from.y + touch { return none }
@@ -119,6 +148,7 @@ fn split_at_rim(path: [Segment], center_x: Coordinate, side: Side) -> Section? {
 }
 
 fn section_from(paths: Network, floor: Point, feet: [Point], side: Side) -> Section? {
+  claim if result is some(cut) { cut.is_joined() }
   claim if result is some(cut) {
     every step in cut.inner { step.is_dashed or step.is_from(paths.source) }
   }
@@ -144,17 +174,17 @@ fn best_of(found: [Section]) -> Section? {
 }
 
 pub fn find(all: [Mark], center: CenterLine) -> Section? {
-  claim if result is some(cut) { cut.keeps_dashes_of(all) }
+  claim if result is some(cut) { cut.is_joined() and cut.keeps_dashes_of(all) }
 
   segments = joined_segments(all, center)
   var found = List<Section>()
   for side in Side.all {
-    invariant every cut in found { cut.keeps_dashes_of(all) }
+    invariant every cut in found { cut.is_joined() and cut.keeps_dashes_of(all) }
 
     paths = Network(segments, center.x, side)
     feet = paths.feet(center)
     for floor in feet {
-      invariant every cut in found { cut.keeps_dashes_of(all) }
+      invariant every cut in found { cut.is_joined() and cut.keeps_dashes_of(all) }
 
       found.push(section_from(paths, floor, feet, side) else continue)
     }

@@ -55,6 +55,7 @@ fn Survey.claim_section(edit self, found: Section) {
 }
 
 fn Survey.find_wall(edit self, all: [Mark]) -> Wall {
+  claim if result is :found(profile) { profile.cut.is_joined() }
   claim if result is :found(profile) and marks.keeps_dashes(old @unclaimed, all) {
     profile.cut.keeps_dashes_of(all)
   }
@@ -91,6 +92,7 @@ spec fn survives_only_where_solid(cut: Section, paper: Sheet) -> Bool {
 }
 
 fn Survey.new(paper: Sheet) -> Survey {
+  claim if result.wall is :found(profile) { profile.cut.is_joined() }
   claim if result.wall is :found(profile) { survives_only_where_solid(profile.cut, paper) }
   claim result.kinds.size == paper.lines.size
   claim if result.bar is not none { result.kinds.has(:scale_bar) }
@@ -143,6 +145,7 @@ pub data Measurement { profile: Profile, vessel: Vessel, scale: Scale }
 pub type Outcome = measured(Measurement) | refused(NoProfile)
 
 fn measure_sheet(paper: Sheet, bar_length: Length?) -> Outcome {
+  claim if result is :measured(measured) { measured.profile.cut.is_joined() }
   claim if result is :measured(measured) { measured.vessel.reports_dashes_of(measured.profile.cut) }
   claim if result is :measured(measured) { survives_only_where_solid(measured.profile.cut, paper) }
   claim if result is :measured(measured) and measured.scale is :known(_) {
@@ -172,6 +175,9 @@ pub fn measure(drawing: Drawing, bar_length: Length? = none) -> Outcome {
   }
 
   claim if result is :measured(measured) { measured.vessel.reports_dashes_of(measured.profile.cut) }
+
+  // A wall that can't be joined isn't measured.
+  claim if result is :measured(measured) { measured.profile.cut.is_joined() }
 
   measure_sheet(Sheet(drawing), bar_length)
 }
