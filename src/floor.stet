@@ -14,7 +14,7 @@ const max_put_back = 5
 
 // A drawing without its level lines. `outlines` also leaves out the hatching and the center line,
 // and `near_center` has its pieces that could be the middle of a floor or a base.
-type Bare { all: List<Mark>, outlines: List<Mark>, near_center: List<Box>, center: CenterLine }
+pub type Bare { all: List<Mark>, outlines: List<Mark>, near_center: List<Box>, center: CenterLine }
 
 spec fn Bare.keeps_dashes(self, cut: Section, level: [LevelLine]) -> Bool {
   every step in cut.inner {
@@ -48,6 +48,9 @@ fn Bare.meets_center_twice(self, lowest: [LevelLine]) -> Bool {
 fn Bare.section_on(self, lowest: [LevelLine]) -> Section? {
   claim if result is some(cut) { cut.is_joined() }
   claim if result is some(cut) { @keeps_dashes(cut, lowest) }
+  claim if result is some(cut) {
+    every line in lowest { line.height() <= cut.floor().y + touch }
+  }
 
   if not @meets_center_twice(lowest) { return none }
   if lowest.any(line => line.strokes.size > 1) {
@@ -72,18 +75,89 @@ fn Bare.is_convincing(self, cut: Section, lowest: [LevelLine]) -> Bool {
   not runs_on and not cut.stops_short(cut.headroom(@outlines, @center))
 }
 
-// Puts back one line after another. `level` is sorted by height.
+fn Bare.convincing_on(self, lowest: [LevelLine]) -> Section? {
+  claim if result is some(cut) { cut.is_joined() and @keeps_dashes(cut, lowest) }
+
+  cut = try @section_on(lowest)
+  if @is_convincing(cut, lowest) { cut } else { none }
+}
+
+// Whether the lowest `count` lines give a convincing section, whose floor is below the next one.
+spec fn Bare.settles_at(self, level: [LevelLine], count: Int) -> Bool {
+  0 <= count <= min(level.size, max_put_back)
+    and @convincing_on(level[..count]) is some(cut)
+    and (count == level.size or level[count].whole.box.bottom > cut.inner[0].from.y)
+}
+
+// Puts back one line after another, and stops as soon as it can. `level` is sorted by height.
 fn Bare.climb(self, level: [LevelLine]) -> Section? {
-  claim if result is some(cut) { cut.is_joined() }
-  claim if result is some(cut) { @keeps_dashes(cut, level) }
+  claim if result is some(cut) { cut.is_joined() and @keeps_dashes(cut, level) }
+  claim @is_first_to_settle(result, level)
 
   for count in 0..min(level.size, max_put_back) + 1 {
-    cut = @section_on(level[..count]) else continue
-    if level.get(count) is some(next) and next.height() <= cut.floor().y { continue }
-    if @is_convincing(cut, level[..count]) { return cut }
+    invariant every fewer in 0..count { not @settles_at(level, fewer) }
+
+    cut = @convincing_on(level[..count]) else continue
+    if count == level.size or level[count].height() > cut.floor().y {
+      prove @settles_at(level, count)
+      return cut
+    }
   }
 
   none
+}
+
+spec fn Bare.is_first_to_settle(self, found: Section?, level: [LevelLine]) -> Bool {
+  (found is none or any count in 0..=max_put_back { @settles_at(level, count) })
+    and every count in 0..=max_put_back {
+      if @settles_at(level, count) and (every fewer in 0..count { not @settles_at(level, fewer) }) {
+        identical(found, @convincing_on(level[..count]))
+      }
+    }
+}
+
+// Once a floor has been found, no lines above it change the section or get it refused, however many
+// they are and wherever they end.
+pub proof fn ridge_lines_change_nothing(
+  bare: Bare,
+  plain: [LevelLine],
+  ridged: [LevelLine],
+  cut: Section,
+) {
+  require plain.size <= ridged.size, identical(ridged[..plain.size], plain)
+  require every ridge in ridged[plain.size..] { ridge.height() > cut.floor().y }
+  claim if bare.climb(plain) returns some(before) and identical(before, cut) {
+    if bare.climb(ridged) returns after { after is some(same) and identical(same, cut) }
+  }
+
+  if bare.is_first_to_settle(cut, plain) { settles_alike(bare, plain, ridged, cut, 0) }
+}
+
+proof fn settles_alike(
+  bare: Bare,
+  plain: [LevelLine],
+  ridged: [LevelLine],
+  cut: Section,
+  count: Int,
+) {
+  require plain.size <= ridged.size, identical(ridged[..plain.size], plain)
+  require plain.size == ridged.size or ridged[plain.size].whole.box.bottom > cut.inner[0].from.y
+  require bare.is_first_to_settle(cut, plain), 0 <= count <= max_put_back + 1
+  require every fewer in 0..count {
+    not bare.settles_at(plain, fewer) and not bare.settles_at(ridged, fewer)
+  }
+
+  decreases max_put_back + 1 - count
+  claim every found: Section? {
+    if bare.is_first_to_settle(found, ridged) { found is some(same) and identical(same, cut) }
+  }
+
+  prove count <= min(plain.size, max_put_back)
+  prove identical(ridged[..count], plain[..count])
+  prove count == plain.size or identical(ridged[count], plain[count])
+  prove bare.settles_at(ridged, count) == bare.settles_at(plain, count)
+
+  if not bare.settles_at(plain, count) { settles_alike(bare, plain, ridged, cut, count + 1) }
 }
 
 // As a last resort, a trace with every line in place says which ones are above the floor.
@@ -98,6 +172,8 @@ fn Bare.descend(self, level: [LevelLine]) -> Section? {
 // `outlines` is `all` without the hatching and the center line. The rim line is never taken off,
 // since its row may include the lip.
 pub fn find_section(all: [Mark], outlines: [Mark], center: CenterLine) -> Section? {
+  claim result is none or Bare.climb called
+  claim every Bare.climb(_, _) returned climbed { climbed is none or identical(result, climbed) }
   claim if result is some(cut) { cut.is_joined() }
   claim if result is some(cut) and marks.keeps_dashes(outlines, all) { cut.keeps_dashes_of(all) }
 
