@@ -10,29 +10,51 @@ fn leaves_level(step: Segment, height: Int) -> Bool {
   step.line is not none and (step.to.y - height).abs() > 2 * touch
 }
 
+fn is_long(step: Segment) -> Bool { step.span().length() >= F64(units_per_mm) }
+
 // Returns a path's first step, carried on along its stroke for a millimeter, since a shorter step
 // is mostly the shake of the hand.
 fn lead(path: [Segment]) -> Segment {
+  claim result.from == path[0].from
+  claim if is_long(path[0]) { result == path[0] }
+
   var step = path[0]
   for next in path[1..] {
-    if next.line != step.line or step.span().length() >= F64(units_per_mm) { break }
+    invariant step.from == path[0].from and (step == path[0] or not is_long(path[0]))
+
+    if next.line != step.line or is_long(step) { break }
     step.to = next.to
   }
 
   step
 }
 
+// Whether a path is level for one step, and then climbs steeply on another stroke.
+spec fn turns_up_at_once(path: [Segment]) -> Bool {
+  path.size >= 2
+    and path[0].line != path[1].line
+    and path[1].line is not none
+    and (path[0].to.y - path[0].from.y).abs() <= touch
+    and path[1].to.y > path[0].from.y + 2 * touch
+}
+
 // Returns the steps that follow a stroke's end on the level line that a path starts with. A shallow
 // wall touches such a line some way before its end, so the steps near there count too. From a line
 // that's just below the rim, the path ends before it has left that level.
 fn joints_on_level(path: [Segment], paths: Network) -> List<Segment> {
+  claim if turns_up_at_once(path) and is_long(path[1]) { result.has(path[1]) }
+
   end = path.find_where(step => leaves_level(step, path[0].from.y)) else (path.size - 1)
   var found = List<Segment>(), joint: Point? = none
-  for at in reverse 1..=end {
+  prove if turns_up_at_once(path) { end == 1 }
+  for at in reverse 1..end + 1 {
+    invariant if turns_up_at_once(path) and is_long(path[1]) and at <= 1 { found.has(path[1]) }
+
     (before, after) = (path[at - 1], path[at])
     meets_ledge = paths.leaving(after.from).count(step => step.to == after.to) > 1
-    if before.line is none or before.line != after.line or meets_ledge { joint = after.from }
-    if joint is some(next) and distance(after.from, next) <= F64(max_gap) {
+    is_joint = before.line is none or before.line != after.line or meets_ledge
+    if is_joint { joint = after.from }
+    if is_joint or (joint is some(next) and distance(after.from, next) <= F64(max_gap)) {
       found.push(lead(path[at..]))
     }
   }
@@ -96,8 +118,12 @@ fn Traced.new(cut: Section, paths: Network) -> Traced {
 // Follows the strokes that lead on from a step, keeping toward the center line, until they end or
 // reach it or the section. A second line that's ruled at the floor's level is the last resort.
 fn Traced.follow(self, first: Segment) -> List<Segment> {
+  claim result.size > 0 and result[0] == first
+
   var steps: List<Segment> = [first], seen = Set.of([first.from])
   loop {
+    invariant steps.size > 0 and steps[0] == first
+
     last = steps[steps.size - 1]
     if last.to.x == @cut.center_x or @inner.has(last.to) or @outer.has(last.to) { return steps }
     seen.add(last.to)
@@ -111,8 +137,22 @@ fn Traced.follow(self, first: Segment) -> List<Segment> {
   }
 }
 
+// Whether the stroke that leads `up` from the end of a section's floor also runs straight on down.
+spec fn goes_on_down(down: Segment, up: Segment, cut: Section) -> Bool {
+  is_long(down)
+    and is_long(up)
+    and runs_through(down, up)
+    and down.to.y < cut.inner[0].from.y - touch
+}
+
 // Whether a branch off the supposed floor is more of the wall that goes on from there by `up`.
 fn Traced.is_wall(self, branch: [Segment], up: Segment) -> Bool {
+  claim if branch.size > 0
+      and goes_on_down(branch[0], up, @cut)
+      and not @inner.has(branch[branch.size - 1].to) {
+    result
+  }
+
   end = branch[branch.size - 1].to
   last = branch.find_last_where(step => step.line is not none) else return false
 
@@ -143,7 +183,38 @@ fn Traced.spans_gap(self, up: Segment) -> Bool {
   })
 }
 
+fn Traced.has_wall_below(self, up: Segment) -> Bool {
+  claim every down in @paths.leaving(up.from) {
+    if goes_on_down(down, up, @cut) and @follow(down) returns below {
+      result or @inner.has(below[below.size - 1].to)
+    }
+  }
+
+  exits = @paths.leaving(up.from)
+  for at, first in exits {
+    invariant every down in exits[..at] {
+      if goes_on_down(down, up, @cut) and @follow(down) returns below {
+        @inner.has(below[below.size - 1].to)
+      }
+    }
+
+    if @is_wall(@follow(first), up) { return true }
+  }
+
+  false
+}
+
 fn Traced.starts_on_ridge(self) -> Bool {
+  // A line that ends partway along a stroke of the wall is never the floor, unless what's below it
+  // only loops back to the wall above.
+  claim if turns_up_at_once(@cut.inner) {
+    every down in @paths.leaving(@cut.inner[1].from) {
+      if goes_on_down(down, @cut.inner[1], @cut) and @follow(down) returns below {
+        result or @inner.has(below[below.size - 1].to)
+      }
+    }
+  }
+
   floor = @cut.floor().y
 
   // The path turned back in the gap where a ridge line ends.
@@ -151,11 +222,16 @@ fn Traced.starts_on_ridge(self) -> Bool {
 
   // If this touches the line, the path went up the outer wall and came down the inner one.
   beside = passing(@cut.outer, floor)
-  joints_on_level(@cut.inner, @paths).any(up => {
-    distance_to([beside], up.from) <= F64(touch)
-      or @spans_gap(up)
-      or @paths.leaving(up.from).any(first => @is_wall(@follow(first), up))
-  })
+  joints = joints_on_level(@cut.inner, @paths)
+  for at, up in joints {
+    invariant every done in joints[..at] { not @has_wall_below(done) }
+
+    if distance_to([beside], up.from) <= F64(touch) or @spans_gap(up) or @has_wall_below(up) {
+      return true
+    }
+  }
+
+  false
 }
 
 // Whether the outer wall, or a stroke that it leads to, gets lower than a point and further out.
@@ -201,6 +277,8 @@ fn Traced.has_lower_floor(self, feet: [Point]) -> Bool {
 
 // Whether a ridge line has been taken for a section's floor or its base.
 pub fn is_built_on_one(cut: Section, paths: Network, feet: [Point]) -> Bool {
+  claim result or Traced.starts_on_ridge returned false
+
   traced = Traced(cut, paths)
   traced.starts_on_ridge()
     or traced.ends_on_ridge()

@@ -148,6 +148,7 @@ fn split_at_rim(path: [Segment], center_x: Coordinate, side: Side) -> Section? {
 }
 
 fn section_from(paths: Network, floor: Point, feet: [Point], side: Side) -> Section? {
+  claim if result is some(cut) { not ridges.is_built_on_one(cut, paths, feet) }
   claim if result is some(cut) { cut.is_joined() }
   claim if result is some(cut) {
     every step in cut.inner { step.is_dashed or step.is_from(paths.source) }
