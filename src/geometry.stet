@@ -56,9 +56,15 @@ pub fn Box.at(point: Point) -> Box {
 
 pub fn Box.around(points: [Point]) -> Box {
   require points.size > 0
+  claim every point in points { result.holds(point) }
 
   var box = Box.at(points[0])
-  for point in points { box = box.joined(Box.at(point)) }
+  for at, point in points {
+    invariant every done in points[..at] { box.holds(done) }
+
+    box = box.joined(Box.at(point))
+  }
+
   box
 }
 

@@ -42,12 +42,20 @@ spec fn turns_up_at_once(path: [Segment]) -> Bool {
 // wall touches such a line some way before its end, so the steps near there count too. From a line
 // that's just below the rim, the path ends before it has left that level.
 fn joints_on_level(path: [Segment], paths: Network) -> List<Segment> {
+  claim every up in result {
+    any step in path[1..] { step.from == up.from }
+  }
+
   claim if turns_up_at_once(path) and is_long(path[1]) { result.has(path[1]) }
 
   end = path.find_where(step => leaves_level(step, path[0].from.y)) else (path.size - 1)
   var found = List<Segment>(), joint: Point? = none
   prove if turns_up_at_once(path) { end == 1 }
   for at in reverse 1..end + 1 {
+    invariant every up in found {
+      any step in path[1..] { step.from == up.from }
+    }
+
     invariant if turns_up_at_once(path) and is_long(path[1]) and at <= 1 { found.has(path[1]) }
 
     (before, after) = (path[at - 1], path[at])
@@ -55,6 +63,7 @@ fn joints_on_level(path: [Segment], paths: Network) -> List<Segment> {
     is_joint = before.line is none or before.line != after.line or meets_ledge
     if is_joint { joint = after.from }
     if is_joint or (joint is some(next) and distance(after.from, next) <= F64(max_gap)) {
+      prove path[1..][at - 1] == path[at]
       found.push(lead(path[at..]))
     }
   }
@@ -104,25 +113,31 @@ type Traced {
   outer: Set<Point>,
   from_base: List<Segment>,
   hanging: List<Segment>,
+  beside_floor: Segment,  // where the outer wall passes the floor
 }
 
 fn Traced.new(cut: Section, paths: Network) -> Traced {
+  claim result.cut == cut
+
   from_base = joints_on_level(cut.outer.reversed().map(step => step.reversed()), paths)
   is_hollow = cut.outer.any(step => step.to.y < cut.base().y - touch)
   hanging = from_base.filter(step => is_hollow and step.to.y < step.from.y)
   inner = Set.of(cut.inner.map(step => step.to))
   outer = Set.of(cut.outer.map(step => step.to))
-  Traced { cut, paths, inner, outer, from_base, hanging }
+  beside_floor = passing(cut.outer, cut.floor().y)
+  Traced { cut, paths, inner, outer, from_base, hanging, beside_floor }
 }
 
 // Follows the strokes that lead on from a step, keeping toward the center line, until they end or
 // reach it or the section. A second line that's ruled at the floor's level is the last resort.
 fn Traced.follow(self, first: Segment) -> List<Segment> {
   claim result.size > 0 and result[0] == first
+  claim if first.to.x == @cut.center_x or @inner.has(first.to) { result.size == 1 }
 
   var steps: List<Segment> = [first], seen = Set.of([first.from])
   loop {
     invariant steps.size > 0 and steps[0] == first
+    invariant if first.to.x == @cut.center_x or @inner.has(first.to) { steps.size == 1 }
 
     last = steps[steps.size - 1]
     if last.to.x == @cut.center_x or @inner.has(last.to) or @outer.has(last.to) { return steps }
@@ -145,8 +160,14 @@ spec fn goes_on_down(down: Segment, up: Segment, cut: Section) -> Bool {
     and down.to.y < cut.inner[0].from.y - touch
 }
 
+// Whether a step leads to a point of the inner wall, or back to the middle of the floor.
+spec fn Traced.stays_inside(self, step: Segment) -> Bool {
+  @inner.has(step.to) or (step.to.x == @cut.center_x and step.to.y == @cut.inner[0].from.y)
+}
+
 // Whether a branch off the supposed floor is more of the wall that goes on from there by `up`.
 fn Traced.is_wall(self, branch: [Segment], up: Segment) -> Bool {
+  claim if @hanging.is_empty() and branch.size == 1 and @stays_inside(branch[0]) { not result }
   claim if branch.size > 0
       and goes_on_down(branch[0], up, @cut)
       and not @inner.has(branch[branch.size - 1].to) {
@@ -169,6 +190,8 @@ fn Traced.is_wall(self, branch: [Segment], up: Segment) -> Bool {
 // Two ridge lines may end on either side of a gap, which the wall below them points across. So may
 // the inside of a foot ring, but that neither slopes inward nor lines up with a row of dashes.
 fn Traced.spans_gap(self, up: Segment) -> Bool {
+  claim if @hanging.is_empty() { not result }
+
   reach = F64(2 * max_gap)
   @hanging.filter(step => distance(step.from, up.from) <= reach).any(step => {
     across = arrow(up.from, step.from)
@@ -184,6 +207,10 @@ fn Traced.spans_gap(self, up: Segment) -> Bool {
 }
 
 fn Traced.has_wall_below(self, up: Segment) -> Bool {
+  claim if result and @hanging.is_empty() {
+    any exit in @paths.leaving(up.from) { not @stays_inside(exit) }
+  }
+
   claim every down in @paths.leaving(up.from) {
     if goes_on_down(down, up, @cut) and @follow(down) returns below {
       result or @inner.has(below[below.size - 1].to)
@@ -204,7 +231,27 @@ fn Traced.has_wall_below(self, up: Segment) -> Bool {
   false
 }
 
+// Whether there's no foot ring, and the inner wall rises from the floor with nothing branching off
+// it, clear of where the outer wall passes the floor. How far down the base is plays no part.
+spec fn Traced.has_plain_inner_wall(self) -> Bool {
+  floor = @cut.inner[0].from.y
+  @hanging.is_empty()
+    and (any step in @cut.inner { step.line is not none and step.to.y > floor + touch })
+    and every step in @cut.inner[1..] {
+      not @touches_outer_wall(step.from)
+        and every exit in @paths.leaving(step.from) { @stays_inside(exit) }
+    }
+}
+
+// If the outer wall touches the floor's line, the path went up the outside and came down the
+// inside.
+fn Traced.touches_outer_wall(self, joint: Point) -> Bool {
+  distance_to([@beside_floor], joint) <= F64(touch)
+}
+
 fn Traced.starts_on_ridge(self) -> Bool {
+  claim if @has_plain_inner_wall() { not result }
+
   // A line that ends partway along a stroke of the wall is never the floor, unless what's below it
   // only loops back to the wall above.
   claim if turns_up_at_once(@cut.inner) {
@@ -220,15 +267,11 @@ fn Traced.starts_on_ridge(self) -> Bool {
   // The path turned back in the gap where a ridge line ends.
   if @cut.inner.all(step => step.line is none or step.to.y <= floor + touch) { return true }
 
-  // If this touches the line, the path went up the outer wall and came down the inner one.
-  beside = passing(@cut.outer, floor)
   joints = joints_on_level(@cut.inner, @paths)
   for at, up in joints {
     invariant every done in joints[..at] { not @has_wall_below(done) }
 
-    if distance_to([beside], up.from) <= F64(touch) or @spans_gap(up) or @has_wall_below(up) {
-      return true
-    }
+    if @touches_outer_wall(up.from) or @spans_gap(up) or @has_wall_below(up) { return true }
   }
 
   false
@@ -250,9 +293,18 @@ fn Traced.reaches_below(self, place: Point) -> Bool {
   false
 }
 
+// Whether nothing but the outer wall leaves the joints of the base.
+spec fn Traced.has_plain_base(self) -> Bool {
+  every step in @from_base {
+    every exit in @paths.leaving(step.from) { @outer.has(exit.to) }
+  }
+}
+
 // A path may reach a ridge line from under a sherd, or by crossing the wall above it. Either way,
 // the inner wall goes on past the end of the line.
 fn Traced.ends_on_ridge(self) -> Bool {
+  claim if @has_plain_base() { not result }
+
   @from_base.any(step => {
     others =
       @paths.leaving(step.from).filter(other => other.line is not none and not @outer.has(other.to))
@@ -263,9 +315,15 @@ fn Traced.ends_on_ridge(self) -> Bool {
   })
 }
 
+spec fn has_solid_base(cut: Section, feet: [Point]) -> Bool {
+  every foot in feet { foot.y <= cut.base().y or foot.y >= cut.floor().y }
+}
+
 // Where the wall is broken just below a ridge line, the real floor may still show inside the base.
 // A level line right across to the outer wall is only a break in the base.
 fn Traced.has_lower_floor(self, feet: [Point]) -> Bool {
+  claim if has_solid_base(@cut, feet) { not result }
+
   inside_base = feet.filter(foot => @cut.base().y + touch < foot.y < @cut.floor().y - touch)
   inside_base.flat_map(foot => @paths.leaving(foot)).any(first => {
     branch = @follow(first)
@@ -278,6 +336,11 @@ fn Traced.has_lower_floor(self, feet: [Point]) -> Bool {
 // Whether a ridge line has been taken for a section's floor or its base.
 pub fn is_built_on_one(cut: Section, paths: Network, feet: [Point]) -> Bool {
   claim result or Traced.starts_on_ridge returned false
+
+  // A plainly drawn pot passes, however thick its base.
+  claim if Traced(cut, paths) returns plain and has_solid_base(cut, feet) {
+    if plain.has_plain_inner_wall() and plain.has_plain_base() { not result }
+  }
 
   traced = Traced(cut, paths)
   traced.starts_on_ridge()

@@ -1,3 +1,4 @@
+import ./center_line { CenterLine }
 import ./sketch
 
 // Returns the height of the floor, in a drawing that has a center line at x = 0.
@@ -97,4 +98,25 @@ test "a thick base may be broken, across or from the floor's corner" {
 test "a ridge line just below the rim isn't a floor" {
   sherd = ["900,30 1200,170 1350,280 1400,220 925,-45 900,30", "0,170 1200,170"]
   expect floor_of(sherd + [each("0,267 1332,267", "0,256 1317,256")]) is none
+}
+
+fn network_of(strokes: [Str]) -> Network {
+  center = CenterLine { x: 0, box: geometry.Box.at(Point { x: 0, y: 0 }), lines: [] }
+  Network(sketch.marks_of(strokes).flat_map(mark => network.segments_of(mark, center)), 0, :right)
+}
+
+// The claims would say nothing if no drawing met their conditions.
+test "a saucer on a thick base is one of the plain pots that are proved to pass" {
+  saucer = ["0,120 300,120", "300,120 450,220 490,200 320,60 320,-500", "0,-500 320,-500"]
+  cut = sketch.section_of(saucer) else panic("it's measured")
+  paths = network_of(saucer)
+  claim Traced(cut, paths).has_plain_inner_wall() and Traced(cut, paths).has_plain_base()
+}
+
+test "a line on a straight wall is one of those that are proved not to be the floor" {
+  cut = sketch.section_of(["0,300 500,300", "500,300 700,700 760,700 400,0 0,0"])
+    else panic("it's measured")
+  paths = network_of(["0,300 500,300", "400,100 500,300 700,700 760,700 400,0 0,0"])
+  down = paths.leaving(cut.inner[1].from).min_by(step => step.to.y) else panic("it's a joint")
+  claim turns_up_at_once(cut.inner) and goes_on_down(down, cut.inner[1], cut)
 }

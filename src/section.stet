@@ -50,7 +50,11 @@ pub fn Section.inner_strokes(self) -> List<Stroke> {
 
 // The box around the whole pot, on both sides of the center line.
 pub fn Section.box(self) -> Box {
-  half = Box.around([@inner[0].from] + (@inner + @outer).map(step => step.to))
+  claim result.bottom <= @floor().y and @rim().y <= result.top
+
+  points = [@inner[0].from] + (@inner + @outer).map(step => step.to)
+  prove points[0] == @floor() and points[@inner.size] == @rim()
+  half = Box.around(points)
   Box { ..half, left: @center_x - half.width(), right: @center_x + half.width() }
 }
 
@@ -66,7 +70,13 @@ pub fn Section.headroom(self, all: [Mark], center: CenterLine) -> Int {
 }
 
 // A path that turns back at a break in the wall looks like a lower pot, but has strokes above it.
-pub fn Section.stops_short(self, headroom: Int) -> Bool { headroom > touch + @box().height() / 10 }
+pub fn Section.stops_short(self, headroom: Int) -> Bool {
+  claim if @rim().y >= @floor().y and headroom <= touch + (@rim().y - @floor().y) / 10 {
+    not result
+  }
+
+  headroom > touch + @box().height() / 10
+}
 
 // This is negative if the path went up the outside and down the inside.
 fn Section.area(self) -> F64 {
@@ -135,6 +145,7 @@ fn trace(paths: Network, floor: Point, feet: [Point], side: Side) -> List<Segmen
 
 // The rim is where the path first reaches its highest.
 fn split_at_rim(path: [Segment], center_x: Coordinate, side: Side) -> Section? {
+  claim result is not none or every step in path { step.to.y <= path[0].from.y + touch }
   claim if result is some(cut) {
     cut.inner + cut.outer == path
       and cut.center_x == center_x
@@ -153,6 +164,13 @@ fn section_from(paths: Network, floor: Point, feet: [Point], side: Side) -> Sect
   claim if result is some(cut) {
     every step in cut.inner { step.is_dashed or step.is_from(paths.source) }
   }
+
+  // There's no other reason to turn a path down, such as its proportions.
+  claim result is not none
+    or trace returned none
+    or split_at_rim returned none
+    or (any Section.area(_) returned area { not area > 0.0 })
+    or ridges.is_built_on_one returned true
 
   path = try trace(paths, floor, feet, side)
   cut = try split_at_rim(gaps.with_dashes_marked(path), floor.x, side)
@@ -175,16 +193,19 @@ fn best_of(found: [Section]) -> Section? {
 }
 
 pub fn find(all: [Mark], center: CenterLine) -> Section? {
+  claim if section_from returned some(_) { result is not none }
   claim if result is some(cut) { cut.is_joined() and cut.keeps_dashes_of(all) }
 
   segments = joined_segments(all, center)
   var found = List<Section>()
   for side in Side.all {
+    invariant if section_from returned some(_) { not found.is_empty() }
     invariant every cut in found { cut.is_joined() and cut.keeps_dashes_of(all) }
 
     paths = Network(segments, center.x, side)
     feet = paths.feet(center)
     for floor in feet {
+      invariant if section_from returned some(_) { not found.is_empty() }
       invariant every cut in found { cut.is_joined() and cut.keeps_dashes_of(all) }
 
       found.push(section_from(paths, floor, feet, side) else continue)

@@ -311,3 +311,20 @@ test "a ridge line changes nothing at any height, even just above a gap in a sha
     }
   }
 }
+
+test "a base may be as thick as the paper allows" {
+  pot = angular.Pot {
+    shape: each(angular.Shape.all),
+    loss: :whole,
+    thickness: 60,
+    base: 100,
+    has_foot_ring: each(false, true),
+    is_in_pieces: each(false, true),
+    wall_pen: :solid,
+    is_mirrored: false,
+  }
+
+  thin = measurement_of(measure(pot.drawing()))?.vessel
+  thick = angular.Pot { ..pot, base: each(30_000, 8_000_000) }
+  expect thin is not none and measurement_of(measure(thick.drawing()))?.vessel == thin
+}
