@@ -50,6 +50,11 @@ fn Dish.lost_to(self) -> Int {
   @lost_from + if @lost == :gap { 80 } else { 370 }
 }
 
+// Whether more than a pen's width of the inner wall between two points is in the part that's lost.
+pub fn Dish.is_lost(self, from: Point, to: Point) -> Bool {
+  @lost != :nothing and min(to.x.abs(), @lost_to()) - max(from.x.abs(), @lost_from) > 12
+}
+
 // Returns the point that's `into` the clay from the inner wall, where that's `x` from the center.
 fn Dish.point(self, x: Int, into: Int = 0) -> Point {
   share = F64(max(x - @floor, 0)) / F64(@run)

@@ -328,3 +328,16 @@ test "a base may be as thick as the paper allows" {
   thick = angular.Pot { ..pot, base: each(30_000, 8_000_000) }
   expect thin is not none and measurement_of(measure(thick.drawing()))?.vessel == thin
 }
+
+test "however a dish's lost part is shown, none of it counts as surviving" {
+  set_time_limit(120s)
+  var rng = random.new(7)
+  for _ in 0..1000 {
+    dish = shallow.random_dish(edit rng)
+    ridges = dish.crowded_ridges(bottom: touch, closest: 1, edit rng)
+    found = measurement_of(measure(Drawing { strokes: dish.drawing().strokes + ridges }))
+    is_honest = found is some(pot)
+      and pot.profile.cut.inner.all(step => step.is_dashed or not dish.is_lost(step.from, step.to))
+    expect (if is_honest { none } else { some((dish, ridges)) }) is none
+  }
+}
