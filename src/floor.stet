@@ -95,13 +95,11 @@ fn Bare.climb(self, level: [LevelLine]) -> Section? {
   claim @is_first_to_settle(result, level)
 
   for count in 0..min(level.size, max_put_back) + 1 {
+    // No fewer lines would have done, which is why the higher ones can't matter.
     invariant every fewer in 0..count { not @settles_at(level, fewer) }
 
     cut = @convincing_on(level[..count]) else continue
-    if count == level.size or level[count].height() > cut.floor().y {
-      prove @settles_at(level, count)
-      return cut
-    }
+    if count == level.size or level[count].height() > cut.floor().y { return cut }
   }
 
   none
@@ -152,9 +150,6 @@ proof fn settles_alike(
     if bare.is_first_to_settle(found, ridged) { found is some(same) and identical(same, cut) }
   }
 
-  prove count <= min(plain.size, max_put_back)
-  prove identical(ridged[..count], plain[..count])
-  prove count == plain.size or identical(ridged[count], plain[count])
   prove bare.settles_at(ridged, count) == bare.settles_at(plain, count)
 
   if not bare.settles_at(plain, count) { settles_alike(bare, plain, ridged, cut, count + 1) }

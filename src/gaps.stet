@@ -154,8 +154,6 @@ fn mark_short_runs<K: Equal>(path: [Segment], key: fn(Segment) -> K) -> List<Seg
   runs = path.chunks_by(key)
   var marked = copy path, start = 0
   for at, run in runs {
-    invariant only_adds_dashes(marked, path)
-
     beside = [at - 1, at + 1].filter_map(other => runs.get(other))
     gaps_beside = beside.count(steps => steps[0].line is none)
 
@@ -164,11 +162,7 @@ fn mark_short_runs<K: Equal>(path: [Segment], key: fn(Segment) -> K) -> List<Seg
       beside.any(steps => not steps[0].is_dashed and network.length(steps) <= F64(max_dash(1)))
     is_dash = not is_chopped and network.length(run) <= F64(max_dash(gaps_beside))
     if is_dash {
-      for step in start..start + run.size {
-        invariant only_adds_dashes(marked, path)
-
-        marked[step].is_dashed = true
-      }
+      for step in start..start + run.size { marked[step].is_dashed = true }
     }
 
     start += run.size

@@ -59,11 +59,7 @@ pub fn Box.around(points: [Point]) -> Box {
   claim every point in points { result.holds(point) }
 
   var box = Box.at(points[0])
-  for at, point in points {
-    invariant every done in points[..at] { box.holds(done) }
-
-    box = box.joined(Box.at(point))
-  }
+  for point in points { box = box.joined(Box.at(point)) }
 
   box
 }

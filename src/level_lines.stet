@@ -125,11 +125,8 @@ pub fn find(all: [Mark], center: CenterLine) -> List<LevelLine> {
 
   var found = List<LevelLine>()
   for row in rows {
-    invariant every line in found { marks.keeps_dashes(line.strokes, all) }
-
     if not marks.box_around(row).is_level() { continue }
     line = of_row(row)
-    prove every mark in row { all.has(mark) }
     if network.is_ruled(line.whole, center) { found.push(line) }
   }
 

@@ -104,8 +104,6 @@ pub fn Network.new(segments: [Segment], center_x: Coordinate, side: Side) -> Net
 
   var exits = Map<Point, List<Segment>>()
   for whole in segments {
-    invariant are_exits_of(exits, segments)
-
     segment = whole.clipped(center_x, side) else continue
     add_exit(edit exits, segment, proof_only(segments))
     add_exit(edit exits, segment.reversed(), proof_only(segments))

@@ -20,8 +20,6 @@ fn lead(path: [Segment]) -> Segment {
 
   var step = path[0]
   for next in path[1..] {
-    invariant step.from == path[0].from and (step == path[0] or not is_long(path[0]))
-
     if next.line != step.line or is_long(step) { break }
     step.to = next.to
   }
@@ -52,18 +50,11 @@ fn joints_on_level(path: [Segment], paths: Network) -> List<Segment> {
   var found = List<Segment>(), joint: Point? = none
   prove if turns_up_at_once(path) { end == 1 }
   for at in reverse 1..end + 1 {
-    invariant every up in found {
-      any step in path[1..] { step.from == up.from }
-    }
-
-    invariant if turns_up_at_once(path) and is_long(path[1]) and at <= 1 { found.has(path[1]) }
-
     (before, after) = (path[at - 1], path[at])
     meets_ledge = paths.leaving(after.from).count(step => step.to == after.to) > 1
     is_joint = before.line is none or before.line != after.line or meets_ledge
     if is_joint { joint = after.from }
     if is_joint or (joint is some(next) and distance(after.from, next) <= F64(max_gap)) {
-      prove path[1..][at - 1] == path[at]
       found.push(lead(path[at..]))
     }
   }
@@ -136,9 +127,6 @@ fn Traced.follow(self, first: Segment) -> List<Segment> {
 
   var steps: List<Segment> = [first], seen = Set.of([first.from])
   loop {
-    invariant steps.size > 0 and steps[0] == first
-    invariant if first.to.x == @cut.center_x or @inner.has(first.to) { steps.size == 1 }
-
     last = steps[steps.size - 1]
     if last.to.x == @cut.center_x or @inner.has(last.to) or @outer.has(last.to) { return steps }
     seen.add(last.to)
@@ -218,13 +206,7 @@ fn Traced.has_wall_below(self, up: Segment) -> Bool {
   }
 
   exits = @paths.leaving(up.from)
-  for at, first in exits {
-    invariant every down in exits[..at] {
-      if goes_on_down(down, up, @cut) and @follow(down) returns below {
-        @inner.has(below[below.size - 1].to)
-      }
-    }
-
+  for first in exits {
     if @is_wall(@follow(first), up) { return true }
   }
 

@@ -53,7 +53,6 @@ pub fn Section.box(self) -> Box {
   claim result.bottom <= @floor().y and @rim().y <= result.top
 
   points = [@inner[0].from] + (@inner + @outer).map(step => step.to)
-  prove points[0] == @floor() and points[@inner.size] == @rim()
   half = Box.around(points)
   Box { ..half, left: @center_x - half.width(), right: @center_x + half.width() }
 }

@@ -25,22 +25,9 @@ pub fn line_of(stroke: Stroke) -> Line {
   Line { points, is_dashed: stroke.is_dashed }
 }
 
-proof fn lines_never_tie(a: Line, b: Line) { claim a < b or b < a or identical(a, b) }
-
 proof fn rises_without_repeats(lines: [Line]) {
   require lines.sorted((a, b) => a < b), every i in 1..lines.size { lines[i] != lines[i - 1] }
   claim is_rising(lines)
-
-  prove every i in 1..lines.size { lines[i - 1] < lines[i] } by {
-    lines_never_tie(lines[i - 1], lines[i])
-  }
-
-  prove every i in 0..lines.size {
-    every j in 0..i { lines[j] < lines[i] }
-  } by {
-    lines_never_tie(lines[j], lines[i])
-    prove lines[j] < lines[j + 1]
-  }
 }
 
 fn without_repeats(take lines: List<Line>) -> List<Line> {

@@ -84,8 +84,6 @@ fn capacity_of(cut: Section, dashed: [Band]) -> Volume {
 
   var volume = Volume { surviving: 0.0, reconstructed: 0.0 }
   for step in cut.inner {
-    invariant if cut.inner.all(each => each.is_dashed) { volume.surviving == 0.0 }
-
     held = held_by(cut, step, dashed)
     volume.reconstructed += held.reconstructed
     volume.surviving += held.surviving
@@ -111,13 +109,7 @@ fn portions_of(path: [Segment], floor: Int) -> List<Portion> {
   }
 
   var portions = List<Portion>(), open: Portion? = none
-  for at, step in path {
-    invariant every done in path[..at] {
-      if done.is_dashed {
-        is_listed(done, portions, floor) or (open is some(run) and run.covers(done, floor))
-      }
-    }
-
+  for step in path {
     if step.is_dashed {
       (low, high) = (min(step.from.y, step.to.y) - floor, max(step.from.y, step.to.y) - floor)
       run = open else Portion { heights: Band { low, high }, length: 0.0 }

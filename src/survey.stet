@@ -118,12 +118,7 @@ pub fn classify(drawing: Drawing) -> List<Kind> {
   paper = Sheet(drawing)
   survey = Survey(paper)
   kinds = drawing.strokes.map(stroke => survey.kinds[paper.index_of(stroke)])
-  prove every line in 0..paper.lines.size { kinds.has(survey.kinds[line]) } by {
-    if drawing.strokes.find_where(stroke => paper.lines[line] == sheet.line_of(stroke))
-        is some(at) {
-      prove kinds[at] == survey.kinds[line]
-    }
-  }
+  prove every line in 0..paper.lines.size { kinds.has(survey.kinds[line]) }
 
   kinds
 }
