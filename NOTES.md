@@ -2,6 +2,7 @@
 
 ## Open questions
 - **Is refusing right where a broken edge looks just like more of the inner wall?** Such a pot may be complete, but the same strokes can be a floorless one with ridge lines. Rule 7 is put first. README.md lists these drawings.
+- **Should a level line be the floor when only a short, straight piece of wall stands below it, on another line?** The same strokes can be a floor with a broken edge, so it's measured. If it's a sherd with a ridge line, that breaks rule 7.
 
 ## Rules that must always hold
 1. Every stroke gets exactly one classification, which may be unknown.
