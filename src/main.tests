@@ -284,3 +284,22 @@ test "a dish on a solid stem is measured" with scenarios {
     """
   expect_result("measure in", with_scale(stemmed_dish), CommandResult { stdout })
 }
+
+// It holds 867.9 mL, if 1,000 units stand for 10 cm.
+const bowl = "PU0,60;PD400,60;PU400,60;PD800,800,860,800,440,0;PU0,0;PD440,0;"
+const center_line = "PU0,-100;PD0,900;"
+
+test "half of a scale bar isn't given the whole bar's length" with scenarios {
+  partly_under_wall = """
+    PU700,20;PD1200,20,1200,80,700,80,700,20;
+    PU1200,20;PD1700,20,1700,80,1200,80,1200,20;
+    PU1300,100;LB10cm\u{3}
+    """
+  with_leaning_side = """
+    PU0,-500;PD500,-500,500,-440,8,-440,0,-500;
+    PU500,-500;PD1000,-500,1000,-440,500,-440,500,-500;
+    PU400,-650;LB10cm\u{3}
+    """
+  output = measure_output("", "{center_line}{bowl}{each(partly_under_wall, with_leaning_side)}")
+  expect output.contains("Capacity         867917330 cubic units\n")
+}
