@@ -1,0 +1,72 @@
+// Draws scale bars, well or badly, and checks the scale that a pot gets from them.
+import random
+import ./geometry { touch }
+import ./plot { Drawing, Label, Point, Stroke }
+import ./scale_bar { Length }
+import ./sketch
+import ./survey { Ratio }
+
+const bowl = ["0,-100 0,900", "0,60 400,60", "400,60 800,800 860,800 440,0", "0,0 440,0"]
+
+// Returns the scale that the bowl gets from these strokes and labels.
+fn ratio_from(bar: [Text], labels: [Label], given: Length? = none) -> Ratio? {
+  strokes = bowl[..].map(sketch.stroke) + bar.map(text => sketch.stroke(text))
+  :measured(found) = survey.measure(Drawing { strokes, labels }, given) else {
+    panic("the bowl is whole")
+  }
+
+  if found.scale is :known(ratio) { ratio } else { none }
+}
+
+fn label(x: Int, y: Int, text: Str) -> Label { Label { at: Point { x, y }, text: copy text.bytes } }
+
+// What's wrong with one of a bar's boxes.
+type Flaw = nothing | leaning_side | diagonal | tall_side | set_apart
+
+// A row of boxes, each of which is one stroke.
+type Boxes { left: Int, bottom: Int, count: Int, width: Int, flaw: Flaw, flawed: Int }
+
+fn random_boxes(edit rng: random.Rng) -> Boxes {
+  count = 2 + rng.below(9)
+  is_beside_pot = rng.below(2) == 0
+  Boxes {
+    left: if is_beside_pot { 600 + rng.below(500) } else { rng.below(3000) - 2000 },
+    bottom: if is_beside_pot { rng.below(40) } else { -500 },
+    count,
+    width: (1000 + rng.below(1500)) / count,
+    flaw: Flaw.all[rng.below(Flaw.all.size)],
+    flawed: rng.below(count),
+  }
+}
+
+fn Boxes.strokes(self) -> List<Text> {
+  (low, high) = (@bottom, @bottom + 60)
+  List.filled_by(@count, n => {
+    (left, right) = (@left + n * @width, @left + (n + 1) * @width)
+    flaw = if n == @flawed { @flaw } else { Flaw.nothing }
+    start = if flaw == :set_apart and n > 0 { left + 20 } else { left }
+    corner = if flaw == :leaning_side { start + 8 } else { start }
+    box = "{start},{low} {right},{low} {right},{high} {corner},{high} {start},{low}"
+    match flaw {
+      :diagonal => "{box} {right},{high}"
+      :tall_side => "{box} {start},{low - 200}"
+      :nothing | :leaning_side | :set_apart => box
+    }
+  })
+}
+
+test "a bar gives the scale that it was drawn to, or none if it's flawed or overlaps the pot" {
+  var rng = random.new(1)
+  for _ in 0..2000 {
+    bar = random_boxes(edit rng)
+    width = bar.count * bar.width
+    labels = [label(bar.left + rng.below(width), bar.bottom - 150, "10cm")]
+    given = if rng.below(2) == 0 { Length.parse("10cm") } else { none }
+    is_right = match ratio_from(bar.strokes(), labels, given) {
+      some(ratio) => (ratio.bar_width - width).abs() <= touch
+      none => bar.flaw != :nothing or (bar.bottom >= 0 and bar.left <= 860)
+    }
+
+    expect (if is_right { none } else { some(bar) }) is none
+  }
+}
