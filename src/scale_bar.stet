@@ -1,5 +1,5 @@
 // Finds the scale bar, and reads its length from its labels.
-import ./geometry { Box, touch, units_per_mm }
+import ./geometry { Box, max_gap, touch, units_per_mm }
 import ./marks { Mark }
 import ./plot { Label }
 
@@ -44,7 +44,7 @@ pub Length is FromText {
 }
 
 // `width` is in plotter units, from the first tick to the last.
-pub data ScaleBar { lines: List<Size>, width: Int, labeled: Length? }
+pub data ScaleBar { lines: List<Size>, box: Box, width: Int, labeled: Length? }
   where lines.size > 0 and width > 0
 
 // Whether a label is a number with or without a unit, as those along a bar are.
@@ -82,15 +82,27 @@ fn bar_of(group: [Mark], labels: [Label]) -> ScaleBar? {
   if first > box.left + touch or last < box.right - touch { return none }
   ScaleBar {
     lines: group.map(mark => mark.line),
+    box,
     width: last - first,
     labeled: labeled_length(box, labels),
   }
 }
 
-// Returns the one bar among these marks, or else the one that's labeled.
-pub fn find(all: [Mark], labels: [Label]) -> ScaleBar? {
+// Whether a piece of ink carries on from one of the bar's ends. Only a long one may do so across a
+// gap, since a short one there is likelier to be part of a numeral.
+fn ScaleBar.is_continued_by(self, piece: Box) -> Bool {
+  gap = (piece.width() / 4).clamp(touch, max_gap)
+  piece.width() > piece.height()
+    and piece.overlaps(@box.grown(gap, touch))
+    and (piece.left < @box.left - touch or piece.right > @box.right + touch)
+}
+
+// Returns the one bar among these marks, or else the one that's labeled. Ornament can look like a
+// bar, so nothing that overlaps the pot counts as one.
+pub fn find(all: [Mark], labels: [Label], pot: Box? = none) -> ScaleBar? {
   ruled = all.filter(mark => {
     mark.box.height() <= max_height
+      and not (pot is some(taken) and mark.box.overlaps(taken))
       and mark.segment_boxes().all(piece => piece.is_level() or piece.is_upright())
   })
 
@@ -101,5 +113,9 @@ pub fn find(all: [Mark], labels: [Label]) -> ScaleBar? {
   )
   bars = groups.filter_map(group => bar_of(group, labels))
   likely = if bars.size > 1 { bars.filter(bar => bar.labeled is not none) } else { bars }
-  if likely is [only] { only } else { none }
+  [bar] = likely else return none
+
+  // Part of a bar would get the length of all of it.
+  is_partial = all.any(mark => mark.segment_boxes().any(piece => bar.is_continued_by(piece)))
+  if is_partial { none } else { bar }
 }

@@ -13,7 +13,8 @@ const comb = "0,50 0,0 1000,0 1000,50"
 
 test "a bar may be a line with ticks, one stroke or a row of boxes" {
   ticked = ["-5,0 1008,0", "0,-40 0,40", "500,0 500,30", "1000,-40 1000,40", "0,900 700,900"]
-  expect bar_in(ticked) == ScaleBar { lines: [0, 1, 2, 3], width: 1000, labeled: none }
+  box = Box { left: -5, right: 1008, bottom: -40, top: 40 }
+  expect bar_in(ticked) == ScaleBar { lines: [0, 1, 2, 3], box, width: 1000, labeled: none }
   expect bar_in([comb])?.width == 1000
   expect bar_in(["0,0 500,0 500,60 0,60 0,0", "500,0 1000,0 1000,60 500,60 500,0"])?.width == 1000
 }
@@ -23,6 +24,12 @@ test "a plain line, a half-ticked one, a letter and a title box aren't bars" {
   expect bar_in(["0,50 0,0 1000,0", "500,0 500,50"]) is none
   expect bar_in(["0,90 0,0 70,0 70,90"]) is none
   expect bar_in(["0,0 1000,0 1000,300 0,300 0,0"]) is none
+}
+
+test "numerals that are drawn beside a bar aren't more of it" {
+  zero = "-100,0 -40,0 -40,90 -100,90 -100,0"
+  five = "1040,0 1100,0 1100,50 1040,50 1040,90 1100,90"
+  expect bar_in([comb, zero, five])?.width == 1000
 }
 
 test "of two bars, only a labeled one is trusted" {

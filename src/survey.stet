@@ -69,17 +69,9 @@ fn Survey.find_wall(edit self, all: [Mark]) -> Wall {
   :found(Profile { cut, headroom })
 }
 
-// Ornament can look like a scale bar, so nothing that overlaps the pot counts as one.
 fn Survey.find_bar(edit self, labels: [Label]) {
-  outside = match @wall {
-    :found(profile) => {
-      pot = profile.cut.box()
-      @unclaimed.filter(mark => not mark.box.overlaps(pot))
-    }
-    :missing(_) => @unclaimed
-  }
-
-  @bar = scale_bar.find(outside, labels)
+  pot = if @wall is :found(profile) { some(profile.cut.box()) } else { none }
+  @bar = scale_bar.find(@unclaimed, labels, pot)
   if @bar is some(bar) { @claim_lines(bar.lines, :scale_bar) }
 }
 
