@@ -54,3 +54,10 @@ test "labels that leave the length in doubt give none" {
   expect length_from([(160, "0"), (900, "10cm")]) is none
   expect length_from([(-20, "2"), (160, "0"), (900, "10cm")]) is none
 }
+
+test "a zero that's at the second tick isn't at the left end" {
+  extended = ["-100,50 -100,0 1000,0 1000,50", "0,0 0,50", "500,0 500,50"]
+  expect (bar_in(extended, [(-40, "0"), (460, "5"), (900, "10cm")])
+      else panic("it's a bar")).labeled
+    is none
+}
