@@ -70,3 +70,19 @@ test "a bar gives the scale that it was drawn to, or none if it's flawed or over
     expect (if is_right { none } else { some(bar) }) is none
   }
 }
+
+test "a bar that goes on to the left of its zero never gives a wrong scale" {
+  var rng = random.new(2)
+  for _ in 0..1000 {
+    extension = if rng.below(2) == 0 { 0 } else { 80 + rng.below(200) }
+    ticks = List.filled_by(11, n => 100 * n) + [-extension]
+    bar = ticks.map(x => "{x},-500 {x},-450") + ["{-extension},-500 1000,-500"]
+
+    // Each label is centered on its tick, or starts there.
+    half_letter = rng.below(61)
+    labels = [label(-half_letter, -650, "0"), label(1000 - 4 * half_letter, -650, "10cm")]
+    width = ratio_from(bar, labels)?.bar_width
+    is_right = width == 1000 or (width is none and extension > 0)
+    expect (if is_right { none } else { some((extension, half_letter, width)) }) is none
+  }
+}
