@@ -52,9 +52,17 @@ fn is_numeral(text: Str) -> Bool {
   number_and_unit(text) is some((_, unit)) and (unit.is_empty() or micrometers_in(unit) is not none)
 }
 
+// A zero starts at its tick or just before it, so one that starts past the bar's end may belong to
+// the next tick.
+fn is_at_left_end(zero_x: Int, bar: Box, ticks: [Int]) -> Bool {
+  leeway = 2 * units_per_mm
+  has_rival = ticks.any(x => x > bar.left + touch and (x - zero_x).abs() <= leeway)
+  zero_x <= bar.left + if has_rival { touch } else { leeway }
+}
+
 // One label gives the whole bar's length. Several have to run from a zero at the left end to a
 // length at the right end, since a bar may go on past either.
-fn labeled_length(bar: Box, labels: [Label]) -> Length? {
+fn labeled_length(bar: Box, ticks: [Int], labels: [Label]) -> Length? {
   reach = bar.grown(label_reach, label_reach)
   numerals = labels
     .filter_map(label => {
@@ -66,8 +74,8 @@ fn labeled_length(bar: Box, labels: [Label]) -> Length? {
   if numerals is [(_, only)] { return Length.parse(only) }
   [(first_x, first), .., (last_x, last)] = numerals else return none
   starts_at_zero = number_and_unit(first) is some((number, _)) and number == 0.0
-  is_at_ends = first_x <= bar.left + 2 * units_per_mm
-    and last_x >= bar.right - min(bar.width() / 4, label_reach)
+  is_at_ends =
+    is_at_left_end(first_x, bar, ticks) and last_x >= bar.right - min(bar.width() / 4, label_reach)
   if starts_at_zero and is_at_ends { Length.parse(last) } else { none }
 }
 
@@ -84,7 +92,7 @@ fn bar_of(group: [Mark], labels: [Label]) -> ScaleBar? {
     lines: group.map(mark => mark.line),
     box,
     width: last - first,
-    labeled: labeled_length(box, labels),
+    labeled: labeled_length(box, middles, labels),
   }
 }
 

@@ -57,7 +57,6 @@ test "labels that leave the length in doubt give none" {
 
 test "a zero that's at the second tick isn't at the left end" {
   extended = ["-100,50 -100,0 1000,0 1000,50", "0,0 0,50", "500,0 500,50"]
-  expect (bar_in(extended, [(-40, "0"), (460, "5"), (900, "10cm")])
-      else panic("it's a bar")).labeled
-    is none
+  bar = bar_in(extended, [(-40, "0"), (460, "5"), (900, "10cm")]) else panic("it's a bar")
+  expect bar.labeled is none
 }
