@@ -303,3 +303,8 @@ test "half of a scale bar isn't given the whole bar's length" with scenarios {
   output = measure_output("", "{center_line}{bowl}{each(partly_under_wall, with_leaning_side)}")
   expect output.contains("Capacity         867917330 cubic units\n")
 }
+
+test "a drawing that's plotted twice keeps its scale" with scenarios {
+  file = with_scale(center_line + bowl)
+  expect measure_output("", file + file).contains("Capacity         867.9 mL\n")
+}
