@@ -1,7 +1,8 @@
 test "order, direction and repeats leave no trace" (drawing: Drawing) {
   backward =
     drawing.strokes.reversed().map(stroke => Stroke { ..stroke, points: stroke.points.reversed() })
-  redrawn = Drawing { strokes: backward + drawing.strokes, labels: drawing.labels.reversed() }
+  labels = drawing.labels.reversed() + drawing.labels
+  redrawn = Drawing { strokes: backward + drawing.strokes, labels }
   expect Sheet(redrawn) == Sheet(drawing)
 }
 
