@@ -26,7 +26,7 @@ Sizes are on the paper. A plotter unit is 0.025 mm.
 - After a label, the pen has to be lifted and moved to an absolute position before it draws. Until then, another label continues the first.
 
 **Recognizing**
-- A stroke that's drawn twice gets the same classification both times. Pen numbers play no part.
+- A stroke that's drawn twice gets the same classification both times, and a label that's written twice counts once. Pen numbers play no part.
 - The center line is the tallest upright line, solid or dashed, or the middle one of several that are about as tall. It may lean by 0.3 mm at most. With two pots on a sheet, only the plainly taller one can be measured.
 - Hatching is three or more straight, slanted strokes side by side, up to 5 mm apart.
 - Strokes within 0.3 mm of each other are joined. A frame, ridge lines, ornament and the broken edges of sherds are unknown.

@@ -7,7 +7,7 @@ pub data Line { points: Points, is_dashed: Bool = false }
 
 pub Line is Ordered
 
-// Both lists are sorted. A stroke that was drawn several times is one line.
+// Both lists are sorted. A stroke or a label that was drawn several times is there once.
 pub type Sheet { pub readonly lines: List<Line>, pub readonly labels: List<Label> }
   claim is_rising(@lines)
 
@@ -46,7 +46,9 @@ pub fn Sheet.new(drawing: Drawing) -> Sheet {
   }
 
   lines = drawing.strokes.map(line_of).sorted()
-  Sheet { lines: without_repeats(lines), labels: drawing.labels.sorted() }
+  var labels = drawing.labels.sorted()
+  labels.dedup()
+  Sheet { lines: without_repeats(lines), labels }
 }
 
 // Returns the index of the line that one of the drawing's strokes left.
