@@ -308,3 +308,9 @@ test "a drawing that's plotted twice keeps its scale" with scenarios {
   file = with_scale(center_line + bowl)
   expect measure_output("", file + file).contains("Capacity         867.9 mL\n")
 }
+
+test "the hollow of a lid's knob isn't measured as the pot" with scenarios {
+  lid = "PU0,1160;PD200,1160,220,1300,260,1300,260,1150,860,830,800,830,240,1100,0,1100;"
+  reason = "there's one vessel above another on the center line, as with a pot and its lid"
+  expect_result("measure in", with_scale("PU0,-100;PD0,1400;{bowl}{lid}"), refusal(1, reason))
+}
