@@ -1,0 +1,57 @@
+// Adds what else a real sheet has to the drawings of pots, and checks that it gives no wrong
+// figures.
+import random
+import ./angular { Pot }
+import ./geometry { Box }
+import ./plot { Drawing, Point, Stroke }
+import ./sketch
+import ./spin { Vessel }
+import ./survey
+
+fn vessel_in(strokes: [Stroke]) -> Vessel? {
+  if survey.measure(Drawing { strokes }) is :measured(found) { found.vessel } else { none }
+}
+
+fn complete_pot(edit rng: random.Rng) -> Pot {
+  Pot { ..angular.random_pot(edit rng), loss: if rng.below(2) == 0 { :whole } else { :cracked } }
+}
+
+fn box_around(strokes: [Stroke]) -> Box { Box.around(strokes.flat_map(stroke => stroke.points)) }
+
+fn raised(stroke: Stroke, by: Int) -> Stroke {
+  Stroke { ..stroke, points: stroke.points.map(point => Point { x: point.x, y: point.y + by }) }
+}
+
+// Returns a lid's section, from its edge at height 0. Its knob may be hollow.
+fn random_lid(radius: Int, edit rng: random.Rng) -> List<Stroke> {
+  (dome, hollow) = (150 + rng.below(300), rng.below(3) * 70)
+  top = dome + 60 + hollow
+  knob = "200,{dome + 60} 220,{top} 260,{top} 260,{dome + 50} {radius},0"
+  strokes = if rng.below(2) == 0 {
+    ["0,{dome + 60} {knob} {radius - 60},0 240,{dome} 0,{dome}"][..]
+  } else {
+    ["0,{dome + 60} 200,{dome + 60}", "{knob} {radius - 60},0 240,{dome}", "0,{dome} 240,{dome}"]
+  }
+
+  strokes.map(text => sketch.stroke(text))
+}
+
+test "a pot with a lid or another pot above it gets its own figures or none" {
+  set_time_limit(120s)
+  var rng = random.new(1)
+  for _ in 0..1000 {
+    pot = complete_pot(edit rng).drawing().strokes
+    box = box_around(pot)
+    upper = if rng.below(2) == 0 {
+      random_lid(box.right, edit rng)
+    } else {
+      complete_pot(edit rng).drawing().strokes[1..]
+    }
+
+    above = upper.map(stroke => raised(stroke, box.top - 70 - box_around(upper).bottom))
+    center = sketch.stroke("0,{box.bottom} 0,{box_around(above).top + 100}")
+    found = vessel_in(pot[1..] + above + [center])
+    expect (if found is none or found == vessel_in(pot) { none } else { some((pot, above)) })
+      is none
+  }
+}
