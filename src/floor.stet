@@ -183,3 +183,12 @@ pub fn find_section(all: [Mark], outlines: [Mark], center: CenterLine) -> Sectio
   bare = Bare { all: without(all, level), outlines: rest, near_center, center }
   bare.climb(level) else bare.descend(level)
 }
+
+// Whether there's a second section whose floor is below all of this one. The highest rim is the one
+// that's found first, and it may only be that of a lid's knob.
+pub fn has_vessel_below(cut: Section, all: [Mark], outlines: [Mark], center: CenterLine) -> Bool {
+  // A floor may be a gap's length past the end of its center line.
+  box = Box { ..center.box, top: cut.box().bottom - touch - max_gap }
+  outlines.any(mark => mark.box.overlaps(box.grown(max_gap, max_gap)))
+    and find_section(all, outlines, CenterLine { ..center, box }) is not none
+}

@@ -26,6 +26,7 @@ pub table NoProfile | message: Str {
   no_center_line    | "no center line was found"
   no_section        | "no section was found whose walls run from the center line to the rim and back"
   stops_short       | "the wall can only be joined to well below the top of the pot"
+  stacked           | "there's one vessel above another on the center line, as with a pot and its lid"
   tangled           | "the inner wall crosses itself"
 }
 
@@ -65,6 +66,7 @@ fn Survey.find_wall(edit self, all: [Mark]) -> Wall {
   cut = floor.find_section(all, @unclaimed, center) else return :missing(:no_section)
   headroom = cut.headroom(@unclaimed, center)
   if cut.stops_short(headroom) { return :missing(:stops_short) }
+  if floor.has_vessel_below(cut, all, @unclaimed, center) { return :missing(:stacked) }
   @claim_section(cut)
   :found(Profile { cut, headroom })
 }
