@@ -314,3 +314,10 @@ test "the hollow of a lid's knob isn't measured as the pot" with scenarios {
   reason = "there's one vessel above another on the center line, as with a pot and its lid"
   expect_result("measure in", with_scale("PU0,-100;PD0,1400;{bowl}{lid}"), refusal(1, reason))
 }
+
+test "a flaring bowl isn't measured without the sherd that has its rim" with scenarios {
+  lower = "PU0,60;PD400,60,550,200,590,160,440,0,0,0;"
+  upper = "PU760,400;PD1100,720,1140,680,800,360,760,400;"
+  reason = "the wall can only be joined to well below the top of the pot"
+  expect_result("measure in", with_scale(center_line + lower + upper), refusal(1, reason))
+}
