@@ -1,5 +1,6 @@
 // Adds what else a real sheet has to the drawings of pots, and checks that it gives no wrong
 // figures.
+import arrays
 import random
 import ./angular { Pot }
 import ./geometry { Box }
@@ -53,5 +54,27 @@ test "a pot with a lid or another pot above it gets its own figures or none" {
     found = vessel_in(pot[1..] + above + [center])
     expect (if found is none or found == vessel_in(pot) { none } else { some((pot, above)) })
       is none
+  }
+}
+
+// Returns the section of a base, and of a rim sherd that's further up the same straight wall.
+fn unjoined_sherds(edit rng: random.Rng) -> List<Stroke> {
+  (flare, low) = (rng.below(60), 100 + rng.below(200))  // The flare is in tenths.
+  heights = [low, low + 130 + rng.below(200), low + 400 + rng.below(200)]
+  [top, edge, rim] = arrays.map(heights, y => "{400 + y * flare / 10},{y}")
+  [top_outside, edge_outside, rim_outside] =
+    arrays.map(heights, y => "{450 + y * flare / 10},{y - 50}")
+  [
+    "0,-100 0,{heights[2] + rng.below(100)}",
+    "0,0 400,0 {top} {top_outside} 450,-50 0,-50",
+    "{edge} {rim} {rim_outside} {edge_outside} {edge}",
+  ].map(text => sketch.stroke(text))
+}
+
+test "a base isn't measured as a pot while its rim sherd is above it, however the wall flares" {
+  var rng = random.new(2)
+  for _ in 0..500 {
+    strokes = unjoined_sherds(edit rng)
+    expect vessel_in(strokes).map(_ => strokes.map(stroke => stroke.points)) is none
   }
 }
