@@ -78,3 +78,13 @@ test "a base isn't measured as a pot while its rim sherd is above it, however th
     expect vessel_in(strokes).map(_ => strokes.map(stroke => stroke.points)) is none
   }
 }
+
+test "a smaller pot beside this one, with its rim at the same height, isn't one of its sherds" {
+  bowl = ["0,-100 0,900", "0,60 400,60 800,800 860,800 440,0 0,0"][..].map(sketch.stroke)
+  cup = ["1300,400 1300,900", "1300,560 1500,560 1600,800 1650,800 1530,500 1300,500"][..]
+  :measured(found) = survey.measure(Drawing { strokes: bowl + cup.map(sketch.stroke) }) else {
+    panic("the bowl is plainly taller")
+  }
+
+  expect found.vessel == vessel_in(bowl) and found.profile.headroom == 0
+}

@@ -62,7 +62,12 @@ pub fn Section.headroom(self, all: [Mark], center: CenterLine) -> Int {
   column = Box { ..@box().grown(max_gap, 0), top: center.box.top + touch }
   var top: Int = @rim().y
   for mark in all {
-    if mark.box.overlaps(column) { top = max(top, mark.box.top) }
+    // An unjoined sherd of a flaring wall is further out, but no higher than the center line. The
+    // center line of the next pot on the sheet may be there too.
+    rise = mark.box.top - @rim().y
+    may_be_sherd = rise > 0 and mark.box.top <= column.top and not mark.box.is_upright()
+    flare = if may_be_sherd { 10 * rise } else { 0 }
+    if mark.box.overlaps(column.grown(flare, 0)) { top = max(top, mark.box.top) }
   }
 
   top - @rim().y
