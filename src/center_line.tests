@@ -34,3 +34,9 @@ test "a tick, a dot or a leaning line isn't a center line" {
   expect found_in([bowl, each("0,-500 0,-400", "5,5", "0,0 40,1000")]) is none
   expect found_in([]) is none
 }
+
+test "ornament that comes up to the center line doesn't hide it" {
+  stipple: List<Str> = ["-5,300", "-10,340", "-15,390"]
+  brush_marks: List<Str> = ["-5,300 -8,400", "-13,420 -14,520"]
+  expect found_in([bowl, "0,0 0,1000"][..] + each(stipple, brush_marks))?.0 == 0
+}
