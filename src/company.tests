@@ -88,3 +88,25 @@ test "a smaller pot beside this one, with its rim at the same height, isn't one 
 
   expect found.vessel == vessel_in(bowl) and found.profile.headroom == 0
 }
+
+// Returns dots or short, upright brush marks on the side that shows the pot's surface.
+fn random_ornament(pot: Pot, depth: Int, edit rng: random.Rng) -> List<Stroke> {
+  (sign, length) = (if pot.is_mirrored { 1 } else { -1 }, rng.below(2) * 60)
+  List.filled_by(rng.below(400), _ => {
+    (x, y) = (sign * (1 + rng.below(250)), 20 + rng.below(depth - 100))
+    Stroke { points: [Point { x, y }, Point { x, y: y + length }] }
+  })
+}
+
+test "stippling and brush marks on the far side change no figures" {
+  set_time_limit(120s)
+  var rng = random.new(3)
+  for _ in 0..500 {
+    pot = complete_pot(edit rng)
+    plain = pot.drawing().strokes
+    vessel = vessel_in(plain) else panic("the pot is complete")
+    ornament = random_ornament(pot, vessel.depth, edit rng)
+    expect (if vessel_in(plain + ornament) == vessel { none } else { some((pot, ornament)) })
+      is none
+  }
+}
