@@ -5,10 +5,34 @@ import ./plot { Coordinate }
 
 pub data CenterLine { x: Coordinate, box: Box, lines: List<Size> }
 
+fn columns_of(uprights: [Mark]) -> List<List<Mark>> {
+  marks.groups(uprights, box => box.grown(touch / 2, max_gap), (_, _) => true)
+}
+
+fn longest_in(column: [Mark]) -> read Mark {
+  column.max_by(mark => mark.box.height()) else panic("a group has a mark")
+}
+
 fn of_column(column: [Mark]) -> CenterLine {
-  longest = column.max_by(mark => mark.box.height()) else panic("a group has a mark")
+  longest = longest_in(column)
   x = (longest.first().x + longest.last().x).floor_div(2)
   CenterLine { x, box: marks.box_around(column), lines: column.map(mark => mark.line) }
+}
+
+// Stippling or brush marks beside a line widen its column. The marks that are in line with the
+// longest one then have to run about the whole height by themselves.
+fn line_in(column: [Mark]) -> CenterLine? {
+  whole = of_column(column)
+  if whole.box.is_upright() { return whole }
+  longest = longest_in(column).box
+  lane = longest.grown((touch - longest.width()) / 2, 0)
+  in_lane = column.filter(mark => lane.left <= mark.box.left and mark.box.right <= lane.right)
+  line = try columns_of(in_lane).map(part => of_column(part)).max_by(line => line.box.height())
+  if line.box.is_upright() and 10 * line.box.height() >= 9 * whole.box.height() {
+    line
+  } else {
+    none
+  }
 }
 
 // The walls of a straight-sided pot are about as tall as its center line, which is the one midway
@@ -27,8 +51,7 @@ fn choose(candidates: [CenterLine]) -> CenterLine? {
 
 pub fn find(all: [Mark]) -> CenterLine? {
   uprights = all.filter(mark => mark.box.is_upright())
-  columns = marks.groups(uprights, box => box.grown(touch / 2, max_gap), (_, _) => true)
-  found = try choose(columns.map(column => of_column(column)).filter(line => line.box.is_upright()))
+  found = try choose(columns_of(uprights).filter_map(column => line_in(column)))
 
   // A center line runs the height of its pot, unlike a tick or a stroke of the ornament.
   height = found.box.height()
