@@ -144,3 +144,8 @@ test "a ridge line that stops in a gap doesn't keep a dash from the sherd's corn
   upper = "573,629 573,1340 617,1340 617,578"
   expect inner_wall([lower, upper, "0,616 570,616"]) == "0,44 573,44 573,578 ~573,629 573,1340"
 }
+
+test "a flat lip's inner edge is the rim, though its outer edge is a hair higher" {
+  expect inner_wall(["0,60 400,60 700,800 1100,801 1100,760 750,760 440,0 0,0"])
+    == "0,60 400,60 700,800"
+}
