@@ -38,7 +38,7 @@ Sizes are on the paper. A plotter unit is 0.025 mm.
 - Its label is a length in mm, cm or m, in ASCII, within 10 mm of it. One label gives the whole bar's length. Several have to run from 0 at the left end to a length at the right end. A 0 that could belong to the second tick gives no length.
 
 **Measuring**
-- The rim is the section's highest point, or the inner edge of a flat lip. Rim width is the diameter there, depth is down to the floor's lowest point, and capacity is to the brim.
+- The rim is the section's highest point, or the inner edge of a flat lip, which may rise outward by up to 0.3 mm. Rim width is the diameter there, depth is down to the floor's lowest point, and capacity is to the brim.
 - What's held at a height counts as reconstructed if any of the inner wall is dashed at that height. A flat dashed floor adds nothing to that, but marks the depth as reconstructed.
 - Strokes that rise above the rim get a warning. If they rise by more than a tenth of the pot's height, as a lid or an unjoined sherd would, the pot isn't measured. Up to the top of the center line, that includes strokes off to the side, where a flaring wall could have led.
 - Where one vessel is above another on the same center line, as a lid with a hollow knob is, neither is measured.
