@@ -44,3 +44,11 @@ test "a floor is found above more level lines than are put back one by one" {
   strokes = bowl[..] + [far_side, "0,430 600,430"] + grooves.map(groove => groove[..])
   expect grooves.size > max_put_back and side_and_floor(strokes) == (:right, 60)
 }
+
+test "the lines that fill a scale bar below the pot aren't put back in place of its own" {
+  dish = ["0,60 500,60 700,70", "800,85 1000,160 1100,360 1150,320 1030,100 700,0 0,0"]
+  filling = [-950, -940, -930, -920, -910, -900].map(y => "-500,{y} 0,{y}")
+  ridged: List<Str> = dish[..] + ["0,70 700,70"]
+  expect side_and_floor(ridged) == (:right, 60)
+  expect side_and_floor(ridged + filling.map(line => line[..])) == (:right, 60)
+}
