@@ -5,6 +5,7 @@ import random
 import ./angular { Pot }
 import ./geometry { Box }
 import ./plot { Drawing, Point, Stroke }
+import ./shallow
 import ./sketch
 import ./spin { Vessel }
 import ./survey
@@ -108,5 +109,20 @@ test "stippling and brush marks on the far side change no figures" {
     ornament = random_ornament(pot, vessel.depth, edit rng)
     expect (if vessel_in(plain + ornament) == vessel { none } else { some((pot, ornament)) })
       is none
+  }
+}
+
+test "a filled scale bar below a dish changes no figures, whatever its ridge lines" {
+  set_time_limit(120s)
+  var rng = random.new(4)
+  for _ in 0..1500 {
+    dish = shallow.random_dish(edit rng)
+    ridged = dish.drawing().strokes + dish.crowded_ridges(bottom: 0, closest: 1, edit rng)
+    left = -rng.below(1000)
+    bar = List.filled_by(4 + rng.below(7), n => {
+      sketch.stroke("{left},{-500 - 8 * n} {left + 1000},{-500 - 8 * n}")
+    })
+
+    expect (if vessel_in(ridged + bar) == vessel_in(ridged) { none } else { some(dish) }) is none
   }
 }
