@@ -127,7 +127,10 @@ pub fn find(all: [Mark], center: CenterLine) -> List<LevelLine> {
   for row in rows {
     if not marks.box_around(row).is_level() { continue }
     line = of_row(row)
-    if network.is_ruled(line.whole, center) { found.push(line) }
+
+    // A scale bar may pass under the center line's end.
+    is_below = line.whole.box.top < center.box.bottom - max_gap - touch
+    if network.is_ruled(line.whole, center) and not is_below { found.push(line) }
   }
 
   found
