@@ -321,3 +321,20 @@ test "a flaring bowl isn't measured without the sherd that has its rim" with sce
   reason = "the wall can only be joined to well below the top of the pot"
   expect_result("measure in", with_scale(center_line + lower + upper), refusal(1, reason))
 }
+
+test "a rim line that slants or waves isn't the floor" with scenarios {
+  far_side = "PU-860,830;PD-440,0,0,0;"
+  rim_line = each("PU-860,830;PD800,800;", "PU0,780;PD-300,810,-600,790,-860,830;")
+  output = measure_output("", with_scale("{center_line}{bowl}{far_side}{rim_line}"))
+  expect output.contains("Capacity         867.9 mL\n")
+}
+
+test "a sherd gets no capacity from a rim line that slants" with scenarios {
+  file = with_scale("""
+    PU0,300;PD0,900;
+    PU600,430;PD800,800,860,800,660,420,600,430;
+    PU800,800;PD-860,830;PU;PD-660,420;
+    PU0,600;PD-748,600;
+    """)
+  expect_result("measure in", file, refusal(1, no_section))
+}
