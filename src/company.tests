@@ -126,3 +126,29 @@ test "a filled scale bar below a dish changes no figures, whatever its ridge lin
     expect (if vessel_in(ridged + bar) == vessel_in(ridged) { none } else { some(dish) }) is none
   }
 }
+
+// Returns the far side of a pot whose rim is higher there, with the line that's drawn along it.
+fn uneven_far_side(pot: Pot, is_wavy: Bool, edit rng: random.Rng) -> List<Stroke> {
+  drawn = pot.drawing().strokes
+  (far, near) = (drawn[1].points[0], drawn[1].points[1])
+  peak = far.y + 13 + rng.below(far.y / 10 + 1)
+  waves = if is_wavy { "{far.x / 2},{peak - 5} 0,{near.y - rng.below(20)}" } else { "" }
+  [
+    "{far.x},{peak} {waves} {near.x},{near.y}",
+    "{far.x},{peak} {far.x / 2},{-pot.base} 0,{-pot.base}",
+  ].map(text => sketch.stroke(text))
+}
+
+test "a rim line that slants or waves changes no figures" {
+  set_time_limit(120s)
+  var rng = random.new(5)
+  for _ in 0..2000 {
+    pot = angular.random_pot(edit rng)
+    plain = pot.drawing().strokes
+
+    // A sherd under a wavy line has the same strokes as a shallow dish on a thick base.
+    far_side = uneven_far_side(pot, is_wavy: pot.loss.has_floor() and rng.below(2) == 0, edit rng)
+    found = vessel_in(plain[..1] + plain[2..] + far_side)
+    expect (if found == vessel_in(plain) { none } else { some((pot, far_side, found)) }) is none
+  }
+}
