@@ -2,7 +2,7 @@
 // them and pass for the floor. The level lines are taken off the drawing, and put back from the
 // lowest up until there's a floor. Those that are left over are never traced.
 import ./center_line { CenterLine }
-import ./geometry { Box, max_gap, touch }
+import ./geometry { Box, closest_on, distance, max_gap, touch }
 import ./hatching
 import ./level_lines { LevelLine, without }
 import ./marks { Mark }
@@ -164,6 +164,18 @@ fn Bare.descend(self, level: [LevelLine]) -> Section? {
   @section_on(level.filter(line => line.height() <= rough.floor().y + touch))
 }
 
+// Where one side of a rim is higher, a line slants across the mouth. A floor that's spun around the
+// center line can't slant through it, unless it's drawn askew, and then it has walls above it.
+fn is_slanted_rim_line(mark: Mark, outlines: [Mark], center: CenterLine) -> Bool {
+  above = Box { ..mark.box, bottom: mark.box.top + touch + 1, top: center.box.top + touch }
+  mark.box.left + max_gap < center.x < mark.box.right - max_gap
+    and touch < mark.box.height() <= mark.box.width() / 4
+    and mark.points.all(point => {
+      distance(point, closest_on(mark.first(), mark.last(), point)) <= F64(touch)
+    })
+    and not outlines.any(other => other.box.overlaps(above))
+}
+
 // `outlines` is `all` without the hatching and the center line. The rim line is never taken off,
 // since its row may include the lip.
 pub fn find_section(all: [Mark], outlines: [Mark], center: CenterLine) -> Section? {
@@ -180,7 +192,8 @@ pub fn find_section(all: [Mark], outlines: [Mark], center: CenterLine) -> Sectio
   near_center = rest
     .filter(mark => mark.box.overlaps(middle))
     .flat_map(mark => mark.segment_boxes().filter(box => box.overlaps(middle)))
-  bare = Bare { all: without(all, level), outlines: rest, near_center, center }
+  traced = without(all, level).filter(mark => not is_slanted_rim_line(mark, outlines, center))
+  bare = Bare { all: traced, outlines: rest, near_center, center }
   bare.climb(level) else bare.descend(level)
 }
 

@@ -212,12 +212,24 @@ fn joined_segments(all: [Mark], center: CenterLine) -> List<Segment> {
   welded.flat_map(mark => network.segments_of(mark, center)) + gaps.bridges(welded, center)
 }
 
+// Whether this path runs along an uneven rim line of the other section, and down its far side. It
+// rises a little higher, but the real floor would be buried deep in its base.
+fn Section.is_across_mouth_of(self, other: Section) -> Bool {
+  rise = @rim().y - other.rim().y
+  @base().y < other.floor().y
+    and 2 * @floor().y > other.floor().y + other.rim().y
+    and rise > touch
+    and not other.stops_short(rise)
+}
+
 // A path along a ridge line that went unnoticed encloses air as well as clay.
 fn best_of(found: [Section]) -> Section? {
   claim if result is some(cut) { found.has(cut) } else { found.is_empty() }
 
   top = try found.map(section => section.rim().y).max()
-  found.filter(section => section.rim().y >= top - touch).min_by(section => section.area())
+  highest = found.filter(section => section.rim().y >= top - touch)
+  best = try highest.min_by(section => section.area())
+  found.filter(other => best.is_across_mouth_of(other)).min_by(section => section.area()) else best
 }
 
 pub fn find(all: [Mark], center: CenterLine) -> Section? {
