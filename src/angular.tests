@@ -182,3 +182,11 @@ pub fn Pot.random_ridges(self, edit rng: random.Rng) -> List<Stroke> {
   for _ in 0..1 + rng.below(4) { strokes += @random_ridge(edit rng) }
   strokes
 }
+
+// Returns a ridge line in one stroke, which rises or falls toward the wall by less than 1 in 10.
+pub fn Pot.slanted_ridge(self, edit rng: random.Rng) -> Stroke {
+  ridge = @random_ridge(edit rng)
+  end = ridge[ridge.size - 1].points[1]
+  rise = end.x * (rng.below(19) - 9) / 100
+  Stroke { points: [Point { x: 0, y: end.y - rise }, end] }
+}

@@ -354,3 +354,14 @@ test "a shaky flat lip has its rim at the inner edge" {
     expect (if rim_width == 2 * edge { none } else { some((wall, rim_width)) }) is none
   }
 }
+
+test "a pot whose floor isn't drawn gets no capacity from a ridge line that's askew" {
+  set_time_limit(120s)
+  var rng = random.new(9)
+  for _ in 0..3000 {
+    pot = angular.random_pot(edit rng)
+    if pot.loss.has_floor() { continue }
+    drawing = Drawing { strokes: pot.drawing().strokes + [pot.slanted_ridge(edit rng)] }
+    expect measurement_of(measure(drawing)).map(_ => (pot, drawing.strokes.last())) is none
+  }
+}
