@@ -30,7 +30,7 @@ Sizes are on the paper. A plotter unit is 0.025 mm.
 - The center line is the tallest upright line, solid or dashed, or the middle one of several that are about as tall. It may lean by 0.3 mm at most. With two pots on a sheet, only the plainly taller one can be measured.
 - Hatching is three or more straight, slanted strokes side by side, up to 5 mm apart.
 - Strokes within 0.3 mm of each other are joined. A frame, ridge lines, ornament and the broken edges of sherds are unknown.
-- A ridge line is a level line from the center line that ends on the inner wall, where that wall carries on below it. It may be solid, dashed or in pieces, and it's never the floor or the base. One within 0.3 mm of the rim's height is the rim line.
+- A ridge line is a level line from the center line that ends on the inner wall, where that wall carries on below it. It may be solid, dashed or in pieces, and it's never the floor or the base. One within 0.3 mm of the rim's height is the rim line. A straight one that slants by up to 1 in 10 is judged as if it were level, before it's accepted as the floor.
 - Where the far side of the rim is higher, a straight line across the mouth is unknown, and is never the floor or the lip. A wavy one gives way to the real floor, if it rises by no more than a tenth of the pot's height.
 - A stroke that goes down from the floor is a broken edge if it runs fairly straight to the outside of the clay, and not along beside the outer wall. A level line right across a base is a break too.
 - The section has to run from the center line along the floor, over the rim and back along the outer wall. So a rim sherd, or a wall that's drawn as one line, isn't measured.

@@ -1,8 +1,9 @@
 // Finds the section without letting ridge lines near it, since they shift joints, draw dashes to
 // them and pass for the floor. The level lines are taken off the drawing, and put back from the
 // lowest up until there's a floor. Those that are left over are never traced.
+import ./askew
 import ./center_line { CenterLine }
-import ./geometry { Box, closest_on, distance, max_gap, touch }
+import ./geometry { Box, max_gap, touch }
 import ./hatching
 import ./level_lines { LevelLine, without }
 import ./marks { Mark }
@@ -164,18 +165,6 @@ fn Bare.descend(self, level: [LevelLine]) -> Section? {
   @section_on(level.filter(line => line.height() <= rough.floor().y + touch))
 }
 
-// Where one side of a rim is higher, a line slants across the mouth. A floor that's spun around the
-// center line can't slant through it, unless it's drawn askew, and then it has walls above it.
-fn is_slanted_rim_line(mark: Mark, outlines: [Mark], center: CenterLine) -> Bool {
-  above = Box { ..mark.box, bottom: mark.box.top + touch + 1, top: center.box.top + touch }
-  mark.box.left + max_gap < center.x < mark.box.right - max_gap
-    and touch < mark.box.height() <= mark.box.width() / 4
-    and mark.points.all(point => {
-      distance(point, closest_on(mark.first(), mark.last(), point)) <= F64(touch)
-    })
-    and not outlines.any(other => other.box.overlaps(above))
-}
-
 // `outlines` is `all` without the hatching and the center line. The rim line is never taken off,
 // since its row may include the lip.
 pub fn find_section(all: [Mark], outlines: [Mark], center: CenterLine) -> Section? {
@@ -192,7 +181,7 @@ pub fn find_section(all: [Mark], outlines: [Mark], center: CenterLine) -> Sectio
   near_center = rest
     .filter(mark => mark.box.overlaps(middle))
     .flat_map(mark => mark.segment_boxes().filter(box => box.overlaps(middle)))
-  traced = without(all, level).filter(mark => not is_slanted_rim_line(mark, outlines, center))
+  traced = without(all, level).filter(mark => not askew.is_rim_line(mark, outlines, center))
   bare = Bare { all: traced, outlines: rest, near_center, center }
   bare.climb(level) else bare.descend(level)
 }
@@ -204,4 +193,27 @@ pub fn has_vessel_below(cut: Section, all: [Mark], outlines: [Mark], center: Cen
   box = Box { ..center.box, top: cut.box().bottom - touch - max_gap }
   outlines.any(mark => mark.box.overlaps(box.grown(max_gap, max_gap)))
     and find_section(all, outlines, CenterLine { ..center, box }) is not none
+}
+
+// Whether a section's floor is a ridge line that was drawn askew. Those are only recognized when
+// they're level, so the search is made again with them leveled.
+pub fn is_ridge_askew(cut: Section, all: [Mark], outlines: [Mark], center: CenterLine) -> Bool {
+  leveled = askew.leveled(outlines, center, cut.side)
+  floor_line = cut.inner.first_where(step => step.line is not none)?.line else return false
+  floor = leveled.get(floor_line) else return false
+
+  // A floor that's raised in the middle may end below the middle of its base.
+  if floor.box.top <= cut.base().y + touch { return false }
+
+  // Ridge lines that end on a sloping floor would be buried under a level one.
+  on_floor = level_lines.find(outlines, center)
+    .filter(line => { cut.floor().y < line.height() <= floor.box.top + touch })
+
+  again = find_section(
+    without(all, on_floor).map(mark => leveled.get(mark.line) else mark),
+    without(outlines, on_floor).map(mark => leveled.get(mark.line) else mark),
+    center,
+  )
+
+  not (again is some(found) and found.floor().y >= floor.box.top - touch)
 }

@@ -120,8 +120,3 @@ test "a line on a straight wall is one of those that are proved not to be the fl
   down = paths.leaving(cut.inner[1].from).min_by(step => step.to.y) else panic("it's a joint")
   claim turns_up_at_once(cut.inner) and goes_on_down(down, cut.inner[1], cut)
 }
-
-test "a ridge line that's drawn a little askew isn't a floor" {
-  unfloored = "500,245 800,800 860,800 440,0 0,0"
-  expect floor_of([unfloored, each("0,645 700,615", "0,585 700,615")]) is none
-}

@@ -64,6 +64,7 @@ fn Survey.find_wall(edit self, all: [Mark]) -> Wall {
   center = center_line.find(@unclaimed) else return :missing(:no_center_line)
   @claim_lines(center.lines, :center_line)
   cut = floor.find_section(all, @unclaimed, center) else return :missing(:no_section)
+  if floor.is_ridge_askew(cut, all, @unclaimed, center) { return :missing(:no_section) }
   headroom = cut.headroom(@unclaimed, center)
   if cut.stops_short(headroom) { return :missing(:stops_short) }
   if floor.has_vessel_below(cut, all, @unclaimed, center) { return :missing(:stacked) }

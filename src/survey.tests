@@ -365,3 +365,29 @@ test "a pot whose floor isn't drawn gets no capacity from a ridge line that's as
     expect measurement_of(measure(drawing)).map(_ => (pot, drawing.strokes.last())) is none
   }
 }
+
+fn outcome_of(strokes: [Str]) -> Outcome {
+  measure(Drawing { strokes: strokes.map(sketch.stroke) })
+}
+
+test "a ridge line that's drawn a little askew isn't a floor" {
+  unfloored = ["0,-100 0,900", "500,245 800,800 860,800 440,0 0,0"]
+  expect outcome_of(unfloored + [each("0,645 700,615", "0,585 700,615")]) == :refused(:no_section)
+}
+
+test "a floor that really slopes is measured" {
+  strokes = each(
+    ["0,30 400,60", "400,60 800,800 860,800 440,0 0,0"],
+    ["0,90 400,60", "400,60 800,800 860,800 440,0 0,0"],
+    ["0,98 400,60", "400,60 800,800 860,800 440,0 0,70"],
+    ["0,60 1000,140", "1000,140 1010,90 0,0"],
+  )
+
+  expect outcome_of(strokes + ["0,-100 0,900"]) is :measured(_)
+}
+
+test "a ridge line may end on a floor that slopes" {
+  dish = ["0,-300 0,400", "0,0 832,73", "832,73 880,294 951,294 903,2 0,-71"]
+  ridged = measurement_of(outcome_of(dish + ["0,26 296,26"]))
+  expect ridged is not none and ridged?.vessel == measurement_of(outcome_of(dish))?.vessel
+}
