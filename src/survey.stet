@@ -73,6 +73,8 @@ fn Survey.find_wall(edit self, all: [Mark]) -> Wall {
 }
 
 fn Survey.find_bar(edit self, labels: [Label]) {
+  claim if @bar is not none { @kinds.has(:scale_bar) }
+
   pot = if @wall is :found(profile) { some(profile.cut.box()) } else { none }
   @bar = scale_bar.find(@unclaimed, labels, pot)
   if @bar is some(bar) { @claim_lines(bar.lines, :scale_bar) }
