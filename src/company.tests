@@ -1,6 +1,4 @@
-// Adds what else a real sheet has to the drawings of pots, and checks that it gives no wrong
-// figures.
-import arrays
+// Draws pots with what else a real sheet has, and checks that none of it gives wrong figures.
 import random
 import ./angular { Pot }
 import ./geometry { Box }
@@ -61,14 +59,13 @@ test "a pot with a lid or another pot above it gets its own figures or none" {
 // Returns the section of a base, and of a rim sherd that's further up the same straight wall.
 fn unjoined_sherds(edit rng: random.Rng) -> List<Stroke> {
   (flare, low) = (rng.below(60), 100 + rng.below(200))  // The flare is in tenths.
-  heights = [low, low + 130 + rng.below(200), low + 400 + rng.below(200)]
-  [top, edge, rim] = arrays.map(heights, y => "{400 + y * flare / 10},{y}")
-  [top_outside, edge_outside, rim_outside] =
-    arrays.map(heights, y => "{450 + y * flare / 10},{y - 50}")
+  (edge, rim) = (low + 130 + rng.below(200), low + 400 + rng.below(200))
+  inner = [low, edge, rim].map(y => "{400 + y * flare / 10},{y}")
+  outer = [low, edge, rim].map(y => "{450 + y * flare / 10},{y - 50}")
   [
-    "0,-100 0,{heights[2] + rng.below(100)}",
-    "0,0 400,0 {top} {top_outside} 450,-50 0,-50",
-    "{edge} {rim} {rim_outside} {edge_outside} {edge}",
+    "0,-100 0,{rim + rng.below(100)}",
+    "0,0 400,0 {inner[0]} {outer[0]} 450,-50 0,-50",
+    "{inner[1]} {inner[2]} {outer[2]} {outer[1]} {inner[1]}",
   ].map(text => sketch.stroke(text))
 }
 

@@ -207,7 +207,7 @@ pub fn is_ridge_askew(cut: Section, all: [Mark], outlines: [Mark], center: Cente
 
   // Ridge lines that end on a sloping floor would be buried under a level one.
   on_floor = level_lines.find(outlines, center)
-    .filter(line => { cut.floor().y < line.height() <= floor.box.top + touch })
+    .filter(line => cut.floor().y < line.height() <= floor.box.top + touch)
 
   again = find_section(
     without(all, on_floor).map(mark => leveled.get(mark.line) else mark),
