@@ -338,3 +338,24 @@ test "a sherd gets no capacity from a rim line that slants" with scenarios {
     """)
   expect_result("measure in", file, refusal(1, no_section))
 }
+
+const no_rim_line = "Warning          no rim line was found, so this may not be the pot's rim\n"
+
+test "a base that has lost its rim gets its figures and a warning" with scenarios {
+  file = with_scale("""
+    PU0,-100;PD0,500;PU;
+    PU0,60;PD400,60,600,430,660,420,440,0,0,0;PU;
+    PU-660,420;PD-440,0,0,0;PU;
+    """)
+  stdout = """
+    Scale            1:4.00, from a bar of 10 cm as labeled
+    Rim width        12.0 cm
+    Depth            3.7 cm
+    Capacity         294.5 mL
+      surviving      294.5 mL
+      reconstructed  0.0 mL
+    Inner wall       8.2 cm
+
+    """
+  expect_result("measure in", file, CommandResult { stdout: stdout + no_rim_line })
+}
