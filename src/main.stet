@@ -49,6 +49,15 @@ fn output_of(command: Command) -> List<u8> {
     }
   }
 
+  // A report ends by doubting its rim exactly when no stroke is classified as the rim line.
+  claim if succeeds and command is :measure(_, _) {
+    any reader.read(_) returned drawing {
+      if survey.classify(drawing) returns kinds {
+        result.ends_with("this may not be the pot's rim\n") != kinds.has(:rim_line)
+      }
+    }
+  }
+
   match command {
     :measure(file, options) => report.measurements(measured(file, options.bar_length)).into_bytes()
     :classify(file) => report.strokes(load(file)).into_bytes()
