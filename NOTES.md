@@ -25,6 +25,7 @@
 7. A pot whose floor isn't drawn never gets a capacity from its ridge lines.
 8. Ridge lines that end partway along the inner wall never change what a pot measures.
 9. A complete pot isn't refused for having a thick base.
+10. A report warns that no rim line was found exactly when no stroke is classified as the rim line.
 
 ## Other rules
 Sizes are on the paper. A plotter unit is 0.025 mm.
@@ -53,5 +54,6 @@ Sizes are on the paper. A plotter unit is 0.025 mm.
 - The rim is the section's highest point, or the inner edge of a flat lip, which may rise outward by up to 0.3 mm. Rim width is the diameter there, depth is down to the floor's lowest point, and capacity is to the brim.
 - What's held at a height counts as reconstructed if any of the inner wall is dashed at that height. A flat dashed floor adds nothing to that, but marks the depth as reconstructed.
 - Strokes that rise above the rim get a warning. If they rise by more than a tenth of the pot's height, as a lid or an unjoined sherd would, the pot isn't measured. Up to the top of the center line, that includes strokes off to the side, where a flaring wall could have led.
+- The rim line is any level stroke across the mouth, within 0.3 mm of the rim's height. A pot that has none is still measured, and the warning about it is the report's last line.
 - Where one vessel is above another on the same center line, as a lid with a hollow knob is, neither is measured.
 - A bar's length is never guessed. Without a bar, or without its length, sizes are in plotter units.

@@ -48,6 +48,8 @@ test "classify has a row for each stroke, even a repeated one" with scenarios {
 const beaker =
   "PU0,0;PD0,1050;PU0,50;PD400,50,400,800;LT2;PD400,1050,450,1050,450,800;LT;PD450,0,0,0;"
 
+const no_rim_line = "Warning          no rim line was found, so this may not be the pot's rim\n"
+
 test "measure reports the dashed part separately" with scenarios {
   stdout = """
     Scale            none, so sizes are in plotter units: no scale bar was identified
@@ -60,11 +62,15 @@ test "measure reports the dashed part separately" with scenarios {
       reconstructed  250 units, from 750 units to 1000 units above the floor
 
     """
-  expect_result("measure in", beaker, CommandResult { stdout })
-  expect_result("measure in --bar-length 10cm", beaker, CommandResult { stdout })
+  expect_result("measure in", "{beaker}PU-400,1050;PD400,1050;", CommandResult { stdout })
+  expect_result("measure in", beaker, CommandResult { stdout: stdout + no_rim_line })
+  expect_result("measure in --bar-length 10cm", beaker, CommandResult {
+    stdout: stdout + no_rim_line,
+  })
+
   warning = "Warning          strokes rise 60 units above this rim, so the wall may be incomplete\n"
   expect_result("measure in", "{beaker}PU-450,900;PD-400,1110;", CommandResult {
-    stdout: stdout + warning,
+    stdout: stdout + warning + no_rim_line,
   })
 }
 
@@ -106,7 +112,9 @@ test "a labeled scale bar gives real units" with scenarios {
       reconstructed  2.5 cm, from 7.5 cm to 10.0 cm above the floor
 
     """
-  expect_result("measure in", "{beaker}{bar}PU;LB10cm\u{3}", CommandResult { stdout })
+  expect_result("measure in", "{beaker}{bar}PU;LB10cm\u{3}", CommandResult {
+    stdout: stdout + no_rim_line,
+  })
 }
 
 test "a given length overrides the label" with scenarios {
@@ -198,7 +206,7 @@ test "ridge lines aren't a dish's floor and base" with scenarios {
       reconstructed  3.1 cm, from 0.0 cm to 0.8 cm above the floor
 
     """
-  expect_result("measure in", with_scale(dish), CommandResult { stdout })
+  expect_result("measure in", with_scale(dish), CommandResult { stdout: stdout + no_rim_line })
 }
 
 test "ridge lines are classified as unknown" with scenarios {
@@ -239,7 +247,9 @@ test "a floor with a broken edge at its corner isn't a ridge line" with scenario
     Inner wall       12.4 cm
 
     """
-  expect_result("measure in", with_scale(cracked_bowl), CommandResult { stdout })
+  expect_result("measure in", with_scale(cracked_bowl), CommandResult {
+    stdout: stdout + no_rim_line,
+  })
 }
 
 const saucer = """
@@ -261,7 +271,7 @@ test "a saucer on a thick base is measured" with scenarios {
     Inner wall       4.8 cm
 
     """
-  expect_result("measure in", with_scale(saucer), CommandResult { stdout })
+  expect_result("measure in", with_scale(saucer), CommandResult { stdout: stdout + no_rim_line })
 }
 
 const stemmed_dish = """
@@ -338,8 +348,6 @@ test "a sherd gets no capacity from a rim line that slants" with scenarios {
     """)
   expect_result("measure in", file, refusal(1, no_section))
 }
-
-const no_rim_line = "Warning          no rim line was found, so this may not be the pot's rim\n"
 
 test "a base that has lost its rim gets its figures and a warning" with scenarios {
   file = with_scale("""

@@ -1,7 +1,7 @@
 // The text that the commands print.
 import ./geometry { touch, units_per_mm }
 import ./plot { Drawing }
-import ./spin { Portion }
+import ./spin { Portion, Vessel }
 import ./survey { Measurement, Ratio, Scale }
 
 // A table with tabs between its columns, and a row for each stroke.
@@ -64,6 +64,36 @@ fn portion_row(portion: Portion, scale: Scale) -> Text {
   row("  reconstructed", "{length(portion.length, scale)}, from {low} to {high} above the floor")
 }
 
+fn wall_rows(vessel: Vessel, scale: Scale) -> Text {
+  claim if scale is not :known(_) { not result.has('L') }
+  claim result.size >= 4 and not result.ends_with("rim\n")
+
+  var text = row("Inner wall", length(vessel.wall_length, scale))
+  for portion in vessel.portions { text += portion_row(portion, scale) }
+  text
+}
+
+fn warnings(measured: Measurement) -> Text {
+  claim if measured.scale is not :known(_) { not result.has('L') }
+  claim if measured.has_rim_line {
+    result.is_empty() or result.ends_with("incomplete\n")
+  } else {
+    result.ends_with("this may not be the pot's rim\n")
+  }
+
+  var text = ""
+  if measured.profile.headroom > touch {
+    rise = length(F64(measured.profile.headroom), measured.scale)
+    text += row("Warning", "strokes rise {rise} above this rim, so the wall may be incomplete")
+  }
+
+  if not measured.has_rim_line {
+    text += row("Warning", "no rim line was found, so this may not be the pot's rim")
+  }
+
+  text
+}
+
 pub fn measurements(measured: Measurement) -> Text {
   // Without a scale, there isn't so much as the L of "mL".
   claim if measured.scale is not :known(_) { not result.has('L') }
@@ -77,6 +107,8 @@ pub fn measurements(measured: Measurement) -> Text {
     row("  reconstructed", volume(measured.vessel.capacity.reconstructed, measured.scale))
   )
 
+  claim result.ends_with("this may not be the pot's rim\n") != measured.has_rim_line
+
   (vessel, scale) = (measured.vessel, measured.scale)
   is_depth_dashed = vessel.is_rim_dashed or vessel.is_floor_dashed
   var text = row("Scale", origin_of(scale))
@@ -85,17 +117,5 @@ pub fn measurements(measured: Measurement) -> Text {
   text += row("Capacity", volume(vessel.capacity.total(), scale))
   text += row("  surviving", volume(vessel.capacity.surviving, scale))
   text += row("  reconstructed", volume(vessel.capacity.reconstructed, scale))
-  text += row("Inner wall", length(vessel.wall_length, scale))
-  for portion in vessel.portions {
-    invariant if scale is not :known(_) { not text.has('L') }
-
-    text += portion_row(portion, scale)
-  }
-
-  if measured.profile.headroom > touch {
-    rise = length(F64(measured.profile.headroom), scale)
-    text += row("Warning", "strokes rise {rise} above this rim, so the wall may be incomplete")
-  }
-
-  text
+  text + wall_rows(vessel, scale) + warnings(measured)
 }

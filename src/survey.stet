@@ -111,6 +111,7 @@ fn Survey.new(paper: Sheet) -> Survey {
 pub fn classify(drawing: Drawing) -> List<Kind> {
   claim result.size == drawing.strokes.size
   claim result.has(:scale_bar) == Survey(Sheet(drawing)).kinds.has(:scale_bar)
+  claim result.has(:rim_line) == Survey(Sheet(drawing)).kinds.has(:rim_line)
 
   paper = Sheet(drawing)
   survey = Survey(paper)
@@ -132,7 +133,7 @@ fn scale_of(bar: ScaleBar?, given: Length?) -> Scale {
   :known(Ratio { bar_width: found.width, length, is_from_label: given is none })
 }
 
-pub data Measurement { profile: Profile, vessel: Vessel, scale: Scale }
+pub data Measurement { profile: Profile, vessel: Vessel, scale: Scale, has_rim_line: Bool }
 
 pub type Outcome = measured(Measurement) | refused(NoProfile)
 
@@ -144,12 +145,17 @@ fn measure_sheet(paper: Sheet, bar_length: Length?) -> Outcome {
     Survey(paper).kinds.has(:scale_bar)
   }
 
+  claim if result is :measured(measured) {
+    measured.has_rim_line == Survey(paper).kinds.has(:rim_line)
+  }
+
   survey = Survey(paper)
   match survey.wall {
     :found(profile) => {
       vessel = spin.vessel_of(profile.cut)
       if not vessel.capacity.is_possible() { return :refused(:tangled) }
-      :measured(Measurement { profile, vessel, scale: scale_of(survey.bar, bar_length) })
+      scale = scale_of(survey.bar, bar_length)
+      :measured(Measurement { profile, vessel, scale, has_rim_line: survey.kinds.has(:rim_line) })
     }
     :missing(reason) => :refused(reason)
   }
@@ -159,6 +165,10 @@ pub fn measure(drawing: Drawing, bar_length: Length? = none) -> Outcome {
   // There are no real units unless some stroke is classified as the scale bar.
   claim if result is :measured(measured) and measured.scale is :known(_) {
     if classify(drawing) returns kinds { kinds.has(:scale_bar) }
+  }
+
+  claim if result is :measured(measured) {
+    if classify(drawing) returns kinds { measured.has_rim_line == kinds.has(:rim_line) }
   }
 
   // Neither a dashed line type nor a gap ever counts as surviving.
