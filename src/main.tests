@@ -367,3 +367,14 @@ test "a base that has lost its rim gets its figures and a warning" with scenario
     """
   expect_result("measure in", file, CommandResult { stdout: stdout + no_rim_line })
 }
+
+const cover = """
+  PU0,-100;PD0,600;PU;
+  PU0,400;PD100,400,130,500,160,500,130,340,700,60,700,0,650,0,650,30,120,290,0,290;PU;
+  PU-160,500;PD130,500;PU;
+  """
+
+test "a lid by itself isn't measured as a cup" with scenarios {
+  reason = "this looks like a lid, since it hangs down far outside the hollow on top of it"
+  expect_result(each("measure in", "profile in"), with_scale(cover), refusal(1, reason))
+}
