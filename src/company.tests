@@ -56,6 +56,42 @@ test "a pot with a lid or another pot above it gets its own figures or none" {
   }
 }
 
+test "a lid by itself gets no figures, whatever its size and the lines that are ruled on it" {
+  var rng = random.new(6)
+  for _ in 0..1000 {
+    radius = 510 + rng.below(1500)
+    lid = random_lid(radius, edit rng)
+    top = box_around(lid).top
+    ruled = ["-260,{top} 220,{top}", "0,0 {radius - 60},0"].filter(_ => rng.below(2) == 0)
+    strokes = lid + (ruled + ["0,-100 0,{top + 100}"]).map(text => sketch.stroke(text))
+    expect vessel_in(strokes).map(_ => strokes.map(stroke => stroke.points)) is none
+  }
+}
+
+// Whether the straight line from one point to another gets below `low` further out than `far`. It
+// tries a thousand places along it.
+fn passes_beyond(from: Point, to: Point, far: Int, low: Int) -> Bool {
+  any share in 0..=1000 {
+    from.x * (1000 - share) + to.x * share > 1000 * far
+      and from.y * (1000 - share) + to.y * share < 1000 * low
+  }
+}
+
+test "a cup on any foot is measured, unless that hangs over 1 mm down, twice as far out as its belly" {
+  var rng = random.new(7)
+  for _ in 0..2000 {
+    belly = 200 + rng.below(100)
+    flange = Point { x: 2 * belly + 20 * rng.below(10), y: -20 * rng.below(6) }
+    toe = Point { x: flange.x - 20 * rng.below(10), y: flange.y - 20 - rng.below(60) }
+    cup = "0,200 150,200 {belly},400 160,600 210,600 {belly + 50},400 200,150"
+    foot = "{flange.x},{flange.y + 30} {flange.x},{flange.y} {toe.x},{toe.y} 100,0 0,0"
+    sign = if rng.below(2) == 0 { 1 } else { -1 }
+    points = sketch.points("{cup} {foot}").map(point => Point { x: sign * point.x, y: point.y })
+    is_measured = vessel_in([sketch.stroke("0,-200 0,700"), Stroke { points }]) is not none
+    expect (is_measured, points) == (not passes_beyond(flange, toe, 2 * belly, -40), points)
+  }
+}
+
 // Returns the section of a base, and of a rim sherd that's further up the same straight wall.
 fn unjoined_sherds(edit rng: random.Rng) -> List<Stroke> {
   (flare, low) = (rng.below(60), 100 + rng.below(200))  // The flare is in tenths.
