@@ -56,4 +56,5 @@ Sizes are on the paper. A plotter unit is 0.025 mm.
 - Strokes that rise above the rim get a warning. If they rise by more than a tenth of the pot's height, as a lid or an unjoined sherd would, the pot isn't measured. Up to the top of the center line, that includes strokes off to the side, where a flaring wall could have led.
 - The rim line is any level stroke across the mouth, within 0.3 mm of the rim's height. A pot that has none is still measured, and the warning about it is the report's last line.
 - Where one vessel is above another on the same center line, as a lid with a hollow knob is, neither is measured.
+- A section that hangs over 1 mm below the middle of its underside, anywhere more than twice as far from the center line as its inner wall reaches, is refused as a lid. So is a small cup on a hollow foot that wide. Its strokes are still classified.
 - A bar's length is never guessed. Without a bar, or without its length, sizes are in plotter units.

@@ -378,3 +378,14 @@ test "a lid by itself isn't measured as a cup" with scenarios {
   reason = "this looks like a lid, since it hangs down far outside the hollow on top of it"
   expect_result(each("measure in", "profile in"), with_scale(cover), refusal(1, reason))
 }
+
+test "a lid's strokes are still classified" with scenarios {
+  stdout = """
+    stroke\tkind\tfrom\tto
+    1\tcenter line\t0,-100\t0,600
+    2\tinner and outer wall\t0,400\t0,290
+    3\trim line\t-160,500\t130,500
+
+    """
+  expect_result("classify in", cover, CommandResult { stdout })
+}

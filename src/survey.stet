@@ -3,6 +3,7 @@ import ./center_line
 import ./elevation
 import ./floor
 import ./hatching
+import ./lid
 import ./marks { Mark }
 import ./plot { Drawing, Label, Stroke }
 import ./scale_bar { Length, ScaleBar }
@@ -28,6 +29,7 @@ pub table NoProfile | message: Str {
   stops_short       | "the wall can only be joined to well below the top of the pot"
   stacked           | "there's one vessel above another on the center line, as with a pot and its lid"
   tangled           | "the inner wall crosses itself"
+  lid               | "this looks like a lid, since it hangs down far outside the hollow on top of it"
 }
 
 // `headroom` is how far the drawing of the pot rises above the rim that was found.
@@ -154,6 +156,7 @@ fn measure_sheet(paper: Sheet, bar_length: Length?) -> Outcome {
     :found(profile) => {
       vessel = spin.vessel_of(profile.cut)
       if not vessel.capacity.is_possible() { return :refused(:tangled) }
+      if lid.is_lid(profile.cut) { return :refused(:lid) }
       scale = scale_of(survey.bar, bar_length)
       :measured(Measurement { profile, vessel, scale, has_rim_line: survey.kinds.has(:rim_line) })
     }
