@@ -389,3 +389,42 @@ test "a lid's strokes are still classified" with scenarios {
     """
   expect_result("classify in", cover, CommandResult { stdout })
 }
+
+const rimmed_bowl = """
+  PU0,-100;PD0,900;PU;
+  PU0,60;PD400,60,800,800,860,800,440,0,0,0;PU;
+  PU-860,800;PD800,800;PU;
+  """
+
+const bowl_in_real_units = """
+  Scale            1:4.00, from a bar of 10 cm as labeled
+  Rim width        16.0 cm
+  Depth            7.4 cm
+  Capacity         867.9 mL
+    surviving      867.9 mL
+    reconstructed  0.0 mL
+  Inner wall       12.4 cm
+
+  """
+
+const bowl_in_plotter_units = """
+  Scale            none, so sizes are in plotter units: no scale bar was identified
+  Rim width        1600 units
+  Depth            740 units
+  Capacity         867917330 cubic units
+    surviving      867917330 cubic units
+    reconstructed  0 cubic units
+  Inner wall       1241 units
+
+  """
+
+test "a caption's box isn't the scale bar" with scenarios {
+  caption = "PU0,-600;PD1400,-600,1400,-420,0,-420,0,-600;PU;PU100,-560;LB8cm\u{3}"
+  command = each("measure in", "measure in --bar-length 10cm")
+  expect_result(command, rimmed_bowl + caption, CommandResult { stdout: bowl_in_plotter_units })
+}
+
+test "a single box with its length written outside it is a scale bar" with scenarios {
+  box = "PU0,-500;PD1000,-500,1000,-440,0,-440,0,-500;PU;PU400,-650;LB10cm\u{3}"
+  expect_result("measure in", rimmed_bowl + box, CommandResult { stdout: bowl_in_real_units })
+}
