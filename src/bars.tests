@@ -86,3 +86,57 @@ test "a bar that goes on to the left of its zero never gives a wrong scale" {
     expect (if is_right { none } else { some((extension, half_letter, width)) }) is none
   }
 }
+
+// Returns a box with its lower left corner at 0,`low`. It's one stroke or several, its corners may
+// not quite meet, and it may have a letter drawn inside it.
+fn random_box(width: Int, low: Int, height: Int, edit rng: random.Rng) -> List<Text> {
+  (high, middle, miss) = (low + height, 1 + rng.below(width - 1), rng.below(7))
+  outline = match rng.below(4) {
+    0 => ["0,{low} {width},{low} {width},{high} 0,{high} 0,{low + miss}"][..]
+    1 => ["{middle},{low} {width},{low} {width},{high} 0,{high} 0,{low} {middle},{low}"]
+    2 => ["0,{high} 0,{low} {width},{low} {width},{high}", "{miss},{high} {width},{high}"]
+    else => [
+      "0,{low} {width},{low}",
+      "0,{high} {width},{high}",
+      "0,{low - miss} 0,{high + miss}",
+      "{width},{low} {width},{high}",
+    ]
+  }
+
+  has_letter = height >= 80 and rng.below(2) == 0
+  letter = "100,{high - 20} 100,{low + 20} 140,{low + 20}"
+  if has_letter { outline + [letter] } else { outline }
+}
+
+test "a plain box gives a scale just when its length is written outside it, and nothing inside" {
+  var rng = random.new(3)
+  for _ in 0..2000 {
+    (width, height) = (400 + rng.below(1600), 30 + rng.below(159))
+    box = random_box(width, -700, height, edit rng)
+    inside = ["", "", "Fig. 3", "8cm"][rng.below(4)]
+    outside = ["", "Fig. 3", "10", "10cm"][rng.below(4)]
+    labels = [
+      label(1 + rng.below(width - 1), -699 + rng.below(height - 1), inside),
+      label(rng.below(width), -850, outside),
+    ].filter(each => not each.text.is_empty())
+
+    given = if rng.below(2) == 0 { Length.parse("10cm") } else { none }
+    found = ratio_from(box, labels, given)?.bar_width
+    is_right = found == if inside == "" and outside == "10cm" { some(width) } else { none }
+    expect (if is_right { none } else { some((box, inside, outside, given)) }) is none
+  }
+}
+
+test "a caption in a box changes nothing about the real bar beside it" {
+  var rng = random.new(4)
+  bar: List<Text> = ["0,-450 0,-500 1000,-500 1000,-450"]
+  for _ in 0..1000 {
+    low = -850 - rng.below(600)
+    box = random_box(400 + rng.below(1600), low, 30 + rng.below(159), edit rng)
+    caption = label(20, low + 15, ["Fig. 3", "8cm"][rng.below(2)])
+    labels = [label(400, -600, "10cm")].filter(_ => rng.below(2) == 0)
+    given = if rng.below(2) == 0 { Length.parse("20cm") } else { none }
+    is_same = ratio_from(bar + box, labels + [caption], given) == ratio_from(bar, labels, given)
+    expect (if is_same { none } else { some((box, caption, labels, given)) }) is none
+  }
+}
