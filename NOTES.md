@@ -48,7 +48,8 @@ Sizes are on the paper. A plotter unit is 0.025 mm.
 - The section has to run from the center line along the floor, over the rim and back along the outer wall. So a rim sherd, or a wall that's drawn as one line, isn't measured.
 - A gap of up to 3 mm in the wall is bridged, and counts as reconstructed. So does any dashed line type, a stroke of up to 8 mm between two gaps, and one of up to 4 mm between a gap and a longer stroke. A solid stroke over a dashed one makes it surviving, if it goes through the same points.
 - A scale bar is outside the box around the pot, at least 10 mm long, at most 5 mm high, and has a tick or a box's side at each end. Of several, only a single labeled one counts. One that other ink carries on from, touching it or across a small gap, may be only part of a bar, so it doesn't count.
-- Its label is a length in mm, cm or m, in ASCII, within 10 mm of it. One label gives the whole bar's length. Several have to run from 0 at the left end to a length at the right end. A 0 that could belong to the second tick gives no length.
+- A single box with no divisions or ticks is a bar only if its labels give it a length, and no label starts inside it or on its edge. Otherwise it's unknown, whatever `--bar-length` says. A level or upright line that touches the box is a division or a tick, and one that floats inside it isn't. A label in such a box gives no length to a bar nearby.
+- A bar's label is a length in mm, cm or m, in ASCII, within 10 mm of it. One label gives the whole bar's length. Several have to run from 0 at the left end to a length at the right end. A 0 that could belong to the second tick gives no length.
 
 **Measuring**
 - The rim is the section's highest point, or the inner edge of a flat lip, which may rise outward by up to 0.3 mm. Rim width is the diameter there, depth is down to the floor's lowest point, and capacity is to the brim.

@@ -84,6 +84,8 @@ pub fn Box.holds(self, point: Point) -> Bool {
   @left <= point.x <= @right and @bottom <= point.y <= @top
 }
 
+pub fn Box.encloses(self, other: Box) -> Bool { @joined(other) == self }
+
 pub fn Box.overlaps(self, other: Box) -> Bool {
   @left <= other.right and other.left <= @right and @bottom <= other.top and other.bottom <= @top
 }

@@ -96,6 +96,50 @@ fn bar_of(group: [Mark], labels: [Label]) -> ScaleBar? {
   }
 }
 
+// Whether a group is a single box, with no division or tick that touches it. What floats inside
+// it is lettering.
+fn is_plain_box(group: [Mark]) -> Bool {
+  pieces = group.flat_map(mark => mark.segment_boxes())
+  level = pieces.filter(piece => piece.width() > piece.height())
+  if level.is_empty() { return false }
+  var box = level[0]
+  for piece in level { box = box.joined(piece) }
+
+  ends = [Box { ..box, right: box.left }, Box { ..box, left: box.right }]
+  sides = [Box { ..box, top: box.bottom }, Box { ..box, bottom: box.top }]
+  is_closed = box.height() > touch and sides.all(side => {
+    2 * level.filter(piece => is_along(piece, side)).sum(piece => piece.width()) > box.width()
+  })
+
+  is_closed and pieces.all(piece => {
+    ends.any(end => is_along(piece, end))
+      or (piece.height() <= touch and sides.any(side => is_along(piece, side)))
+      or box.grown(-touch - 1, -touch - 1).encloses(piece)
+  })
+}
+
+fn is_along(piece: Box, edge: Box) -> Bool { edge.grown(touch, touch).encloses(piece) }
+
+// A plain box is only a bar if it has a length, and nothing is written in it. What is written in
+// one is a caption, which says nothing about a bar nearby either.
+fn bars_among(groups: [List<Mark>], labels: [Label]) -> List<ScaleBar> {
+  var candidates = List<(List<Mark>, Bool)>(), outside = copy labels
+  for group in groups {
+    box = (bar_of(group, []) else continue).box
+    is_plain = is_plain_box(group)
+    if is_plain and labels.any(label => box.holds(label.at)) {
+      outside.retain(label => not box.holds(label.at))
+    } else {
+      candidates.push((group, is_plain))
+    }
+  }
+
+  candidates.filter_map(((group, is_plain)) => {
+    bar = try bar_of(group, outside)
+    if is_plain and bar.labeled is none { none } else { bar }
+  })
+}
+
 // Whether a piece of ink carries on from one of the bar's ends. Only a long one may do so across a
 // gap, since a short one there is likelier to be part of a numeral.
 fn ScaleBar.is_continued_by(self, piece: Box) -> Bool {
@@ -119,7 +163,7 @@ pub fn find(all: [Mark], labels: [Label], pot: Box? = none) -> ScaleBar? {
     box => box.grown(touch, max_height),
     (a, b) => a.box.grown(touch, touch).overlaps(b.box),
   )
-  bars = groups.filter_map(group => bar_of(group, labels))
+  bars = bars_among(groups, labels)
   likely = if bars.size > 1 { bars.filter(bar => bar.labeled is not none) } else { bars }
   [bar] = likely else return none
 

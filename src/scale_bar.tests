@@ -26,6 +26,17 @@ test "a plain line, a half-ticked one, a letter and a title box aren't bars" {
   expect bar_in(["0,0 1000,0 1000,300 0,300 0,0"]) is none
 }
 
+test "a box with a division or a tick is a bar, whatever its labels" {
+  box = "0,0 1000,0 1000,120 0,120 0,0"
+  part = each("500,0 500,120", "500,0 500,30", "500,-10 500,10", "0,120 0,150", "0,60 1000,60")
+  expect bar_in([box]) is none and bar_in([box, part])?.width == 1000
+  expect bar_in([box], [(400, "5cm")]) is none and bar_in([box, part], [(400, "5cm")]) is not none
+}
+
+test "ticks with serifs don't make a box of a bar" {
+  expect bar_in(["30,50 0,50 0,0 1000,0 1000,50 970,50"])?.width == 1000
+}
+
 test "numerals that are drawn beside a bar aren't more of it" {
   zero = "-100,0 -40,0 -40,90 -100,90 -100,0"
   five = "1040,0 1100,0 1100,50 1040,50 1040,90 1100,90"
