@@ -428,3 +428,29 @@ test "a single box with its length written outside it is a scale bar" with scena
   box = "PU0,-500;PD1000,-500,1000,-440,0,-440,0,-500;PU;PU400,-650;LB10cm\u{3}"
   expect_result("measure in", rimmed_bowl + box, CommandResult { stdout: bowl_in_real_units })
 }
+
+test "dashes of 7 mm that were drawn by lifting the pen are reconstructed" with scenarios {
+  file = with_scale("""
+    PU0,-100;PD0,2100;PU;
+    PU0,60;PD600,60,600,400;PU;
+    PU600,480;PD600,760;PU;
+    PU600,840;PD600,1120;PU;
+    PU600,1200;PD600,2000,660,2000,660,1200;PU;
+    PU660,1120;PD660,840;PU;
+    PU660,760;PD660,480;PU;
+    PU660,400;PD660,0,0,0;PU;
+    PU-660,2000;PD600,2000;PU;
+    """)
+  stdout = """
+    Scale            1:4.00, from a bar of 10 cm as labeled
+    Rim width        12.0 cm
+    Depth            19.4 cm
+    Capacity         2194.1 mL
+      surviving      1289.3 mL
+      reconstructed  904.8 mL
+    Inner wall       25.4 cm
+      reconstructed  8.0 cm, from 3.4 cm to 11.4 cm above the floor
+
+    """
+  expect_result("measure in", file, CommandResult { stdout })
+}

@@ -149,3 +149,15 @@ test "a flat lip's inner edge is the rim, though its outer edge is a hair higher
   expect inner_wall(["0,60 400,60 700,800 1100,801 1100,760 750,760 440,0 0,0"])
     == "0,60 400,60 700,800"
 }
+
+test "a stroke between two gaps is a dash up to 8 mm, and one beside a single gap up to 4 mm" {
+  for length in 30..=400 {
+    (end, next) = (480 + length, 560 + length)
+    lower = "0,60 500,60 500,400"
+    middle = "500,480 500,{end}"
+    between_gaps = inner_wall([lower, middle, "500,{next} 500,1300 560,1300 560,0 0,0"])
+    beside_gap = inner_wall([lower, middle, "500,{end} 500,1300 560,1300 560,0 0,0"])
+    expect (length, between_gaps?.contains("~500,{end} ")) == (length, some(length <= 320))
+    expect (length, beside_gap?.contains("~500,{end} ")) == (length, some(length <= 160))
+  }
+}
