@@ -454,3 +454,11 @@ test "dashes of 7 mm that were drawn by lifting the pen are reconstructed" with 
     """
   expect_result("measure in", file, CommandResult { stdout })
 }
+
+test "a zigzag or a title block gives no real units, whatever the user says" with scenarios {
+  zigzag = "PU0,-420;PD0,-500,250,-420,500,-500,750,-420,1000,-500,1000,-420;PU;"
+  title = "PU0,-700;PD1400,-700,1400,-420,0,-420,0,-700;PU;PU400,-700;PD400,-420;PU;"
+  expect_result("measure in --bar-length 10cm", rimmed_bowl + each(zigzag, title), CommandResult {
+    stdout: bowl_in_plotter_units,
+  })
+}

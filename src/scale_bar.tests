@@ -71,3 +71,22 @@ test "a zero that's at the second tick isn't at the left end" {
   bar = bar_in(extended, [(-40, "0"), (460, "5"), (900, "10cm")]) else panic("it's a bar")
   expect bar.labeled is none
 }
+
+test "a bar may be 5 mm high and no more, in one stroke or in several" {
+  for height in 20..=400 {
+    divided = ["0,0 1000,0 1000,{height} 0,{height} 0,0", "400,0 400,{height}"]
+    low = height / 2 - height
+    staggered = ["0,0 1000,0", "0,0 0,{height / 2 + 13}", "1000,0 1000,{low - 13}"]
+    expect (height, bar_in(divided.map(text => text[..])) is not none) == (height, height <= 200)
+    expect (height, bar_in(staggered.map(text => text[..])) is not none)
+      == (height, height + 26 <= 200)
+  }
+}
+
+test "ornament that slants or waves between two ticks isn't a bar" {
+  teeth = each(1..=12)
+  height = each(30, 80, 200)
+  wave = List.filled_by(2 * teeth + 1, n => "{250 * n},{n % 2 * height}")
+  end = 500 * teeth
+  expect bar_in(["0,{height} {wave.join(" ")} {end},{height}"], [(400, "10cm")]) is none
+}
