@@ -462,3 +462,20 @@ test "a zigzag or a title block gives no real units, whatever the user says" wit
     stdout: bowl_in_plotter_units,
   })
 }
+
+const mark = "PU500,245;PD400,330,380,470,460,590,700,615;PU;"
+
+test "a mark on the inside isn't taken for the wall" with scenarios {
+  file = with_scale(rimmed_bowl + mark)
+  expect_result("measure in", file, CommandResult { stdout: bowl_in_real_units })
+  stdout = """
+    stroke\tkind\tfrom\tto
+    1\tcenter line\t0,-100\t0,900
+    2\tinner and outer wall\t0,60\t0,0
+    3\trim line\t-860,800\t800,800
+    4\tunknown\t500,245\t700,615
+    5\tscale bar\t0,-450\t1000,-450
+
+    """
+  expect_result("classify in", file, CommandResult { stdout })
+}
