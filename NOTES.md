@@ -26,6 +26,7 @@
 8. Ridge lines that end partway along the inner wall never change what a pot measures.
 9. A complete pot isn't refused for having a thick base.
 10. A report warns that no rim line was found exactly when no stroke is classified as the rim line.
+11. A mark in the pot's hollow that leaves the inner wall and rejoins it is never measured as the wall.
 
 ## Other rules
 Sizes are on the paper. A plotter unit is 0.025 mm.
@@ -46,6 +47,8 @@ Sizes are on the paper. A plotter unit is 0.025 mm.
 - Where the far side of the rim is higher, a straight line across the mouth is unknown, and is never the floor or the lip. A wavy one gives way to the real floor, if it rises by no more than a tenth of the pot's height.
 - A stroke that goes down from the floor is a broken edge if it runs fairly straight to the outside of the clay, and not along beside the outer wall. A level line right across a base is a break too.
 - The section has to run from the center line along the floor, over the rim and back along the outer wall. So a rim sherd, or a wall that's drawn as one line, isn't measured.
+- Where the inner wall forks and joins again, and neither branch meets the outer wall, the branch nearer the outer wall is the wall. The other is unknown, and adds nothing that's reconstructed. A branch may be several strokes, with gaps. Hatching is never one. So a crack that touches the inner wall at both ends is followed.
+- A branch meets the outer wall if it comes within 0.3 mm of it, other than by ending at the rim, or if it runs along part of a straight broken edge. A broken edge that only starts from a branch doesn't count. The wall under a handle is outer wall. Two strokes that stay within 0.3 mm of each other aren't a fork, and a gap alone isn't a branch.
 - A gap of up to 3 mm in the wall is bridged, and counts as reconstructed. So does any dashed line type, a stroke of up to 8 mm between two gaps, and one of up to 4 mm between a gap and a longer stroke. A solid stroke over a dashed one makes it surviving, if it goes through the same points.
 - A scale bar is outside the box around the pot, at least 10 mm long, at most 5 mm high, and has a tick or a box's side at each end. Of several, only a single labeled one counts. One that other ink carries on from, touching it or across a small gap, may be only part of a bar, so it doesn't count.
 - A single box with no divisions or ticks is a bar only if its labels give it a length, and no label starts inside it or on its edge. Otherwise it's unknown, whatever `--bar-length` says. A level or upright line that touches the box is a division or a tick, and one that floats inside it isn't. A label in such a box gives no length to a bar nearby.

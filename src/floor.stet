@@ -186,6 +186,23 @@ pub fn find_section(all: [Mark], outlines: [Mark], center: CenterLine) -> Sectio
   bare.climb(level) else bare.descend(level)
 }
 
+// Marks on the inner wall shift the joints where they end, so the search is made again without
+// them.
+pub fn find_unmarked(all: [Mark], outlines: [Mark], center: CenterLine) -> Section? {
+  claim if result is some(cut) { cut.is_joined() }
+  claim if result is some(cut) and marks.keeps_dashes(outlines, all) { cut.keeps_dashes_of(all) }
+
+  marked = try find_section(all, outlines, center)
+  if marked.marks.is_empty() { return marked }
+  cut = try find_section(
+    all.filter(mark => not marked.marks.has(mark.line)),
+    outlines.filter(mark => not marked.marks.has(mark.line)),
+    center,
+  )
+
+  Section { ..cut, marks: cut.marks.union(marked.marks) }
+}
+
 // Whether there's a second section whose floor is below all of this one. The highest rim is the one
 // that's found first, and it may only be that of a lid's knob.
 pub fn has_vessel_below(cut: Section, all: [Mark], outlines: [Mark], center: CenterLine) -> Bool {

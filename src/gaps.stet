@@ -14,7 +14,7 @@ table max_dash(gaps_beside: Int) -> Int {
 }
 
 // The end of a stroke that touches nothing. `heading` points on past it.
-type LooseEnd { point: Point, heading: Arrow, line: Size, may_be_ridge: Bool = false }
+type LooseEnd { point: Point, heading: Arrow, line: Size?, may_be_ridge: Bool = false }
 
 type Bridge { to: Point, cost: F64, is_last_resort: Bool = false }
 
@@ -45,10 +45,12 @@ fn to_anchor(end: LooseEnd, anchor: Point) -> Bridge? {
   Bridge { to: anchor, cost: 3.0 * span.length() + 10.0 * end.heading.cross(span).abs() }
 }
 
-// All that a gap can lead to.
+// All that a gap can lead to. `tied` has the ends where a stroke stops, but another turns off it.
 type Targets {
   ends: List<LooseEnd>,
   end_index: PointIndex,
+  tied: List<LooseEnd>,
+  neighbors: Map<Point, Set<Point>>,
   anchors: List<Point>,
   anchor_index: PointIndex,
 }
@@ -57,11 +59,19 @@ fn may_be_ridge(mark: Mark, center: CenterLine) -> Bool {
   network.is_ruled(mark, center) and mark.box.width() > max_dash(2)
 }
 
+// Whether a line comes to a point where there's no fork, and no stroke carries it on ahead.
+fn stops_at(end: LooseEnd, neighbors: Map<Point, Set<Point>>, center: CenterLine) -> Bool {
+  around = neighbors.get(end.point) else return false
+  end.point.x != center.x
+    and around.size <= 2
+    and around.all(next => end.heading.dot(arrow(end.point, next).unit()) < 0.94)
+}
+
 fn Targets.new(welded: [Mark], center: CenterLine) -> Targets {
   // A ridge line that happens to touch a dash neither ties up its end nor makes a corner of it.
   with_ridges = joints.neighbors_in(welded)
   without_ridges = joints.neighbors_in(welded.filter(mark => not may_be_ridge(mark, center)))
-  var ends = List<LooseEnd>(), anchors = joints.corners(without_ridges)
+  var ends = List<LooseEnd>(), tied = List<LooseEnd>(), anchors = joints.corners(without_ridges)
   for mark in welded {
     is_loose = [mark.first(), mark.last()].map(point => {
       neighbors = if may_be_ridge(mark, center) {
@@ -87,12 +97,15 @@ fn Targets.new(welded: [Mark], center: CenterLine) -> Targets {
       } else if not may_be_ridge(mark, center) {
         anchors.push(point)
       }
+
+      joint = LooseEnd { point, heading, line: mark.line }
+      if not is_loose[end] and stops_at(joint, with_ridges, center) { tied.push(joint) }
     }
   }
 
   end_index = PointIndex(ends.map(end => end.point))
   anchor_index = PointIndex(anchors)
-  Targets { ends, end_index, anchors, anchor_index }
+  Targets { ends, end_index, tied, neighbors: with_ridges, anchors, anchor_index }
 }
 
 fn Targets.best_from(self, end: LooseEnd, center: CenterLine) -> Point? {
@@ -104,23 +117,21 @@ fn Targets.best_from(self, end: LooseEnd, center: CenterLine) -> Point? {
   options.min_by(bridge => (bridge.is_last_resort, bridge.cost))?.to
 }
 
-// Returns a segment across the gap at each loose end. Ends choose independently, so that a ridge
-// line that stops beside a dash can't take the place of the next dash.
-pub fn bridges(welded: [Mark], center: CenterLine) -> List<Segment> {
+// Returns a segment across the gap at each of these ends. They choose independently, so that a
+// ridge line that stops beside a dash can't take the place of the next dash.
+fn Targets.cross_from(
+  self,
+  ends: [LooseEnd],
+  beyond_speck: Map<Point, (Point, Size)>,
+  center: CenterLine,
+) -> List<Segment> {
   claim every bridge in result { bridge.is_dashed }
 
-  var beyond_speck = Map<Point, (Point, Size)>()
-  for mark in welded.filter(is_speck) {
-    beyond_speck[mark.first()] = (mark.last(), mark.line)
-    beyond_speck[mark.last()] = (mark.first(), mark.line)
-  }
-
-  targets = Targets(welded, center)
-  var waiting = copy targets.ends, found = List<Segment>(), crossed = Set<(Point, Point)>()
+  var waiting = copy ends, found = List<Segment>(), crossed = Set<(Point, Point)>()
   while waiting.pop() is some(end) {
     invariant every bridge in found { bridge.is_dashed }
 
-    to = targets.best_from(end, center) else continue
+    to = @best_from(end, center) else continue
     if crossed.has((end.point, to)) { continue }
     crossed.add((end.point, to))
     found.push(Segment { from: end.point, to, line: none, is_dashed: true, is_ruled: false })
@@ -134,6 +145,33 @@ pub fn bridges(welded: [Mark], center: CenterLine) -> List<Segment> {
   }
 
   found
+}
+
+// Returns the ends of these bridges from which no stroke carries on the same way.
+fn Targets.stranded(self, crossed: [Segment], center: CenterLine) -> List<LooseEnd> {
+  (crossed + network.backward(crossed))
+    .map(bridge => LooseEnd { point: bridge.to, heading: bridge.span().unit(), line: none })
+    .filter(end => stops_at(end, @neighbors, center))
+}
+
+// A mark that ends on the tip of a dash, or in the gap beside one, hides that gap. The `hidden`
+// bridges go where such a line would have gone on, and only serve to find the marks.
+pub data Bridges { plain: List<Segment>, hidden: List<Segment> }
+
+pub fn bridges(welded: [Mark], center: CenterLine) -> Bridges {
+  claim every bridge in result.plain + result.hidden { bridge.is_dashed }
+
+  var beyond_speck = Map<Point, (Point, Size)>()
+  for mark in welded.filter(is_speck) {
+    beyond_speck[mark.first()] = (mark.last(), mark.line)
+    beyond_speck[mark.last()] = (mark.first(), mark.line)
+  }
+
+  targets = Targets(welded, center)
+  plain = targets.cross_from(targets.ends, beyond_speck, center)
+  hidden = targets.cross_from(targets.tied + targets.stranded(plain, center), beyond_speck, center)
+  further = targets.cross_from(targets.stranded(hidden, center), beyond_speck, center)
+  Bridges { plain, hidden: hidden + further }
 }
 
 // Whether `marked` is the same path, with all of its dashes and perhaps some more.

@@ -1,13 +1,17 @@
 // The strokes on one side of the center line, as segments that meet at their ends.
 import math { pi }
 import ./center_line { CenterLine }
-import ./geometry { Arrow, arrow, max_gap }
+import ./geometry { Arrow, arrow, max_gap, touch }
 import ./marks { Mark }
 import ./plot { Coordinate, Point }
 
 pub table Side | sign: Int {
   right        | 1
   left         | -1
+}
+
+pub fn Side.opposite(self) -> Side {
+  if self == :right { :left } else { :right }
 }
 
 pub data Segment {
@@ -32,6 +36,14 @@ pub fn Segment.span(self) -> Arrow { arrow(@from, @to) }
 
 pub fn Segment.reversed(self) -> Segment { Segment { ..self, from: @to, to: @from } }
 
+// Above the floor, a ruled line marks the rim or a ridge.
+pub fn Segment.is_ruled_above(self, floor: Point) -> Bool {
+  @is_ruled and @from.y > floor.y + touch
+}
+
+// This is 1 for steps that go the same way, and -1 for opposite ones.
+pub fn Segment.cosine(self, other: Segment) -> F64 { @span().unit().dot(other.span().unit()) }
+
 // How sharply a step turns away from the clay. Doubling back is the last resort.
 pub fn Segment.turn(self, heading: Arrow, side: Side) -> F64 {
   (across, along) = (F64(side.sign) * heading.cross(@span()), heading.dot(@span()))
@@ -42,6 +54,24 @@ pub fn Segment.turn(self, heading: Arrow, side: Side) -> F64 {
 pub spec fn is_unbroken(path: [Segment]) -> Bool {
   every at in 1..path.size { path[at].from == path[at - 1].to }
 }
+
+// Whether a path runs without a break from one point to another.
+pub spec fn runs_between(path: [Segment], from: Point, to: Point) -> Bool {
+  path.size > 0 and is_unbroken(path) and path[0].from == from and path[path.size - 1].to == to
+}
+
+pub fn points_of(path: [Segment]) -> List<Point> { [path[0].from] + path.map(step => step.to) }
+
+// For each point that a path leads to, how many steps it takes to get there.
+pub fn places_on(path: [Segment]) -> Map<Point, Size> {
+  claim every point, place in result { 0 < place <= path.size and path[place - 1].to == point }
+
+  var places = Map<Point, Size>()
+  for at, step in path { places[step.to] = at + 1 }
+  places
+}
+
+pub fn backward(path: [Segment]) -> List<Segment> { path.reversed().map(step => step.reversed()) }
 
 pub fn length(path: [Segment]) -> F64 {
   var total = 0.0
@@ -112,12 +142,15 @@ pub fn Network.new(segments: [Segment], center_x: Coordinate, side: Side) -> Net
   Network { exits, source: proof_only(segments) }
 }
 
-// Returns the segments that meet at a point of the network, each turned to start there.
+// Returns the segments that meet at a point, each turned to start there. A dot that only hidden
+// gaps lead to has none.
 pub fn Network.leaving(self, point: Point) -> [Segment] {
   claim every step in result { step.from == point and step.is_from(@source) }
 
-  @exits.get(point) else panic("the point is the end of a segment")
+  @exits.get(point) else []
 }
+
+pub fn Network.forks_at(self, point: Point) -> Bool { @leaving(point).size > 2 }
 
 // Returns the points where strokes meet the center line.
 pub fn Network.feet(self, center: CenterLine) -> List<Point> {
@@ -125,4 +158,58 @@ pub fn Network.feet(self, center: CenterLine) -> List<Point> {
 
   reach = center.box.grown(0, max_gap)
   @exits.keys().filter(point => point.x == center.x and reach.holds(point)).sorted()
+}
+
+// Searches depth first for a path from a foot on the center line to a goal. Given the steps that
+// leave a point and the heading there, `choose` returns those to try, with the first at the end.
+pub fn Network.search(
+  self,
+  start: Point,
+  side: Side,
+  choose: fn([Segment], Arrow) -> List<Segment>,
+  is_goal: fn(Point) -> Bool,
+) -> List<Segment>? {
+  claim if result is some(found) {
+    found.size > 0
+      and is_unbroken(found)
+      and found[0].from == start
+      and is_goal(found[found.size - 1].to)
+  }
+
+  claim if result is some(found) {
+    every step in found { step.is_from(@source) }
+  }
+
+  outward = Arrow { x: F64(side.sign), y: 0.0 }
+  var path = List<Segment>(), seen = Set<Point>()
+  var untried: List<List<Segment>> = [choose(@leaving(start), outward)]
+  while not untried.is_empty() {
+    invariant untried.is_empty() or untried.size == path.size + 1
+    invariant is_unbroken(path) and (path.is_empty() or path[0].from == start)
+    invariant every at, steps in untried {
+      every step in steps {
+        step.from == if at == 0 { start } else { path[at - 1].to }
+      }
+    }
+
+    invariant every step in path { step.is_from(@source) }
+    invariant every steps in untried {
+      every step in steps { step.is_from(@source) }
+    }
+
+    step = untried[untried.size - 1].pop() else {
+      _ = untried.pop()
+      _ = path.pop()
+      continue
+    }
+
+    if is_goal(step.to) { return path + [step] }
+    if step.to.x != start.x and not seen.has(step.to) {
+      seen.add(step.to)
+      path.push(step)
+      untried.push(choose(@leaving(step.to), step.span()))
+    }
+  }
+
+  none
 }

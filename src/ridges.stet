@@ -62,12 +62,9 @@ fn joints_on_level(path: [Segment], paths: Network) -> List<Segment> {
   found
 }
 
-// This is 1 for steps that go the same way, and -1 for opposite ones.
-fn cosine(a: Segment, b: Segment) -> F64 { a.span().unit().dot(b.span().unit()) }
-
 // Whether one stroke runs straight through the point that both steps leave.
 fn runs_through(a: Segment, b: Segment) -> Bool {
-  a.line is not none and a.line == b.line and cosine(a, b) < -0.995
+  a.line is not none and a.line == b.line and a.cosine(b) < -0.995
 }
 
 fn distance_to(path: [Segment], point: Point) -> F64 {
@@ -88,7 +85,7 @@ fn is_broken_edge(branch: [Segment], up: Segment, outer: [Segment]) -> Bool {
   middle = partway(whole.from, whole.to, 0.5)
   thickness = distance_to(outer, whole.from)
   is_askew = branch.all(step => step.line == whole.line and step.line != up.line)
-    and cosine(whole, passing(outer, max(middle.y, outer[outer.size - 1].to.y))) < 0.98
+    and whole.cosine(passing(outer, max(middle.y, outer[outer.size - 1].to.y))) < 0.98
   branch.all(step => distance_to([whole], step.to) <= F64(touch) + thickness / 6.0)
     and distance_to(outer, whole.to) <= thickness / 3.0
     and (distance_to(outer, middle) <= 0.75 * thickness or is_askew)
@@ -110,7 +107,7 @@ type Traced {
 fn Traced.new(cut: Section, paths: Network) -> Traced {
   claim result.cut == cut
 
-  from_base = joints_on_level(cut.outer.reversed().map(step => step.reversed()), paths)
+  from_base = joints_on_level(network.backward(cut.outer), paths)
   is_hollow = cut.outer.any(step => step.to.y < cut.base().y - touch)
   hanging = from_base.filter(step => is_hollow and step.to.y < step.from.y)
   inner = Set.of(cut.inner.map(step => step.to))
@@ -189,7 +186,7 @@ fn Traced.spans_gap(self, up: Segment) -> Bool {
       heading = down.span().unit()
       points_across = heading.y < 0.0 and heading.dot(across) > 0.9 * across.length()
       slopes_inward = F64(@cut.side.sign) * heading.x < -0.3
-      points_across and (slopes_inward or (is_among_dashes and cosine(up, down) < -0.98))
+      points_across and (slopes_inward or (is_among_dashes and up.cosine(down) < -0.98))
     })
   })
 }

@@ -2,6 +2,7 @@
 // the rim, and down the outer wall to the center line again. The side that shows the pot's surface
 // has no such path, since it has only one outline.
 import ./center_line { CenterLine }
+import ./forks
 import ./gaps
 import ./geometry { Arrow, Box, arrow, distance, max_gap, touch, units_per_mm }
 import ./joints
@@ -10,9 +11,15 @@ import ./network { Network, Segment, Side }
 import ./plot { Coordinate, Point, Stroke }
 import ./ridges
 
-// `inner` runs from the center of the floor to the rim, and `outer` goes on from there.
-pub data Section { center_x: Coordinate, side: Side, inner: List<Segment>, outer: List<Segment> }
-  where inner.size > 0
+// `inner` runs from the center of the floor to the rim, and `outer` goes on from there. `marks`
+// has the lines that fork off the inner wall, if the trace had to be taken off any.
+pub data Section {
+  center_x: Coordinate,
+  side: Side,
+  inner: List<Segment>,
+  outer: List<Segment>,
+  marks: Set<Size> = Set(),
+} where inner.size > 0
 
 pub fn Section.floor(self) -> Point { @inner[0].from }
 pub fn Section.rim(self) -> Point { @inner[@inner.size - 1].to }
@@ -82,69 +89,45 @@ pub fn Section.stops_short(self, headroom: Int) -> Bool {
   headroom > touch + @box().height() / 10
 }
 
-// This is negative if the path went up the outside and down the inside.
-fn Section.area(self) -> F64 {
+// The area between the center line and a path. It's negative for one that goes down.
+pub fn Section.area_inside(self, path: [Segment]) -> F64 {
   var area = 0.0
-  for step in @inner + @outer {
-    area -= F64(@radius(step.from) + @radius(step.to)) * step.span().y / 2.0
+  for step in path {
+    area += F64(@radius(step.from) + @radius(step.to)) * step.span().y / 2.0
   }
 
   area
 }
+
+// This is negative if the path went up the outside and down the inside.
+fn Section.area(self) -> F64 { -@area_inside(@inner + @outer) }
 
 // Returns the steps that leave a point, with the one to try first at the end. Keeping to the edge
 // of the clay passes by hatching and the broken edges of sherds.
 fn choices(steps: [Segment], heading: Arrow, floor: Point, side: Side) -> List<Segment> {
   claim every step in result { steps.has(step) }
 
-  // Above the floor, a ruled line marks the rim or a ridge. Below it, one may be the base, but it's
-  // only the ground if there's a foot ring to follow.
-  steps.filter(step => not (step.is_ruled and step.from.y > floor.y + touch)).sorted_by(step => {
+  // A ruled line below the floor may be the base, but it's only the ground if there's a foot ring
+  // to follow.
+  steps.filter(step => not step.is_ruled_above(floor)).sorted_by(step => {
     may_be_ground = step.is_ruled and step.from.y < floor.y - touch
     (not may_be_ground, step.turn(heading, side), not step.is_dashed)
   })
 }
 
-// Searches depth first for a path from one foot on the center line to a lower one.
+// Returns a path from one foot on the center line to a lower one.
 fn trace(paths: Network, floor: Point, feet: [Point], side: Side) -> List<Segment>? {
   claim if result is some(found) { goes_around(found, floor.x) }
   claim if result is some(found) {
     every step in found { step.is_from(paths.source) }
   }
 
-  outward = Arrow { x: F64(side.sign), y: 0.0 }
-  var path = List<Segment>(), seen = Set<Point>()
-  var untried: List<List<Segment>> = [choices(paths.leaving(floor), outward, floor, side)]
-  while not untried.is_empty() {
-    invariant untried.is_empty() or untried.size == path.size + 1
-    invariant network.is_unbroken(path) and (path.is_empty() or path[0].from == floor)
-    invariant every at, steps in untried {
-      every step in steps {
-        step.from == if at == 0 { floor } else { path[at - 1].to }
-      }
-    }
-
-    invariant every step in path { step.is_from(paths.source) }
-    invariant every steps in untried {
-      every step in steps { step.is_from(paths.source) }
-    }
-
-    step = untried[untried.size - 1].pop() else {
-      _ = untried.pop()
-      _ = path.pop()
-      continue
-    }
-
-    if step.to.x == floor.x {
-      if step.to.y < floor.y and feet.has(step.to) { return path + [step] }
-    } else if not seen.has(step.to) {
-      seen.add(step.to)
-      path.push(step)
-      untried.push(choices(paths.leaving(step.to), step.span(), floor, side))
-    }
-  }
-
-  none
+  paths.search(
+    floor,
+    side,
+    (steps, heading) => choices(steps, heading, floor, side),
+    point => { point.x == floor.x and point.y < floor.y and feet.has(point) },
+  )
 }
 
 // Whether a path climbs to its end, and turns there onto a flat lip that leads out to `crest`.
@@ -172,7 +155,7 @@ fn step_to_rim(path: [Segment], highest: Size, side: Side) -> Size {
 }
 
 // The rim is where the path first reaches its highest, or the inner edge of a flat lip.
-fn split_at_rim(path: [Segment], center_x: Coordinate, side: Side) -> Section? {
+pub fn split_at_rim(path: [Segment], center_x: Coordinate, side: Side) -> Section? {
   claim result is not none or every step in path { step.to.y <= path[0].from.y + touch }
   claim if result is some(cut) {
     cut.inner + cut.outer == path
@@ -186,11 +169,19 @@ fn split_at_rim(path: [Segment], center_x: Coordinate, side: Side) -> Section? {
   Section { center_x, side, inner: path[..end], outer: path[end..] }
 }
 
-fn section_from(paths: Network, floor: Point, feet: [Point], side: Side) -> Section? {
+fn section_from(
+  paths: Network,
+  mended: Network,
+  floor: Point,
+  feet: [Point],
+  side: Side,
+) -> Section? {
   claim if result is some(cut) { not ridges.is_built_on_one(cut, paths, feet) }
   claim if result is some(cut) { cut.is_joined() }
   claim if result is some(cut) {
-    every step in cut.inner { step.is_dashed or step.is_from(paths.source) }
+    every step in cut.inner {
+      step.is_dashed or step.is_from(paths.source) or step.is_from(mended.source)
+    }
   }
 
   // There's no other reason to turn a path down, such as its proportions.
@@ -201,15 +192,29 @@ fn section_from(paths: Network, floor: Point, feet: [Point], side: Side) -> Sect
     or ridges.is_built_on_one returned true
 
   path = try trace(paths, floor, feet, side)
-  cut = try split_at_rim(gaps.with_dashes_marked(path), floor.x, side)
+  rough = try split_at_rim(path, floor.x, side)
+  found = forks.unmarked(rough, paths, mended) else forks.Unmarked { path, marks: Set() }
+  var cut = try split_at_rim(gaps.with_dashes_marked(found.path), floor.x, side)
+  cut.marks = found.marks
+
+  // A branch that dips below a ridge line would use up the wall that gives that line away.
+  dips = found.path != path and cut.inner.any(step => step.to.y < floor.y - touch)
+  if dips and ridges.is_built_on_one(rough, paths, feet) { return none }
   if cut.area() > 0.0 and not ridges.is_built_on_one(cut, paths, feet) { cut } else { none }
 }
 
-fn joined_segments(all: [Mark], center: CenterLine) -> List<Segment> {
-  claim every step in result { step.keeps_dashes_of(all) }
+// Returns the segments to trace, and the same with the gaps bridged that marks may have hidden.
+fn joined_segments(all: [Mark], center: CenterLine) -> (List<Segment>, List<Segment>?) {
+  claim every step in result.0 { step.keeps_dashes_of(all) }
+  claim if result.1 is some(mended) {
+    every step in mended { step.keeps_dashes_of(all) }
+  }
 
   welded = joints.weld(all, center.x)
-  welded.flat_map(mark => network.segments_of(mark, center)) + gaps.bridges(welded, center)
+  bridges = gaps.bridges(welded, center)
+  segments = welded.flat_map(mark => network.segments_of(mark, center)) + bridges.plain
+  mended = if bridges.hidden.is_empty() { none } else { some(segments + bridges.hidden) }
+  (segments, mended)
 }
 
 // Whether this path runs along an uneven rim line of the other section, and down its far side. It
@@ -236,19 +241,20 @@ pub fn find(all: [Mark], center: CenterLine) -> Section? {
   claim if section_from returned some(_) { result is not none }
   claim if result is some(cut) { cut.is_joined() and cut.keeps_dashes_of(all) }
 
-  segments = joined_segments(all, center)
+  (segments, with_hidden) = joined_segments(all, center)
   var found = List<Section>()
   for side in Side.all {
     invariant if section_from returned some(_) { not found.is_empty() }
     invariant every cut in found { cut.is_joined() and cut.keeps_dashes_of(all) }
 
     paths = Network(segments, center.x, side)
+    mended = with_hidden.map(more => Network(more, center.x, side))
     feet = paths.feet(center)
     for floor in feet {
       invariant if section_from returned some(_) { not found.is_empty() }
       invariant every cut in found { cut.is_joined() and cut.keeps_dashes_of(all) }
 
-      found.push(section_from(paths, floor, feet, side) else continue)
+      found.push(section_from(paths, mended else paths, floor, feet, side) else continue)
     }
   }
 

@@ -53,6 +53,7 @@ fn Survey.claim_section(edit self, found: Section) {
   @claim_lines(inner.difference(outer).keys(), :inner_wall)
   @claim_lines(outer.difference(inner).keys(), :outer_wall)
   @claim_lines(inner.intersection(outer).keys(), :both_walls)
+  @unclaimed.retain(mark => not found.marks.has(mark.line))
   @claim_lines(elevation.outline(@unclaimed, found), :outline)
   @claim_lines(elevation.rim_line(@unclaimed, found), :rim_line)
 }
@@ -65,7 +66,7 @@ fn Survey.find_wall(edit self, all: [Mark]) -> Wall {
 
   center = center_line.find(@unclaimed) else return :missing(:no_center_line)
   @claim_lines(center.lines, :center_line)
-  cut = floor.find_section(all, @unclaimed, center) else return :missing(:no_section)
+  cut = floor.find_unmarked(all, @unclaimed, center) else return :missing(:no_section)
   if floor.is_ridge_askew(cut, all, @unclaimed, center) { return :missing(:no_section) }
   headroom = cut.headroom(@unclaimed, center)
   if cut.stops_short(headroom) { return :missing(:stops_short) }
