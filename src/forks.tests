@@ -139,3 +139,9 @@ test "a crack below the end of a ridge line doesn't make a floor of it" {
   sherd = ["500,100 500,900 600,900 600,100 500,100", "0,400 500,400", "0,100 500,100"]
   expect vessel_of(sherd + ["500,300 550,400 500,500"]) is none
 }
+
+test "a mark across the end of a ridge line doesn't make a floor of it" {
+  unfloored = ["450,152 800,800 860,800 440,0 0,0", "0,430 600,430"]
+  expect vessel_of(unfloored) is none
+  expect vessel_of(unfloored + [paddle_mark]) is none
+}
