@@ -159,3 +159,20 @@ test "marks that cross, or end among dashes or hatching, are never measured as t
   // A mark that ends in a gap can keep it from being bridged, but that's rare.
   expect refused <= if has_gaps { 12 } else { 3 }
 }
+
+test "a sherd gets no capacity from its ridge lines, whatever marks are on its wall" {
+  set_time_limit(120s)
+  var rng = random.new(3)
+  for _ in 0..1500 {
+    pot = angular.random_pot(edit rng)
+    if pot.loss.has_floor() { continue }
+    whole = measurement_of(Pot { ..pot, loss: :whole }.drawing().strokes)
+      else panic("the pot is complete")
+
+    // The floor is lost, and so is the lowest fifth of the wall's first piece.
+    marks = random_marks(whole.profile.cut, most: 1, edit rng)
+    if marks.any(mark => mark.points.any(point => point.y <= 180)) { continue }
+    strokes = pot.drawing().strokes + pot.random_ridges(edit rng)
+    expect measurement_of(strokes + marks).map(_ => (strokes, marks)) is none
+  }
+}
