@@ -46,6 +46,7 @@ Sizes are on the paper. A plotter unit is 0.025 mm.
 - A ridge line is a level line from the center line that ends on the inner wall, where that wall carries on below it. It may be solid, dashed or in pieces, and it's never the floor or the base. One within 0.3 mm of the rim's height is the rim line. A straight one that slants by up to 1 in 10 is judged as if it were level, before it's accepted as the floor.
 - Where the far side of the rim is higher, a straight line across the mouth is unknown, and is never the floor or the lip. A wavy one gives way to the real floor, if it rises by no more than a tenth of the pot's height.
 - A stroke that goes down from the floor is a broken edge if it runs fairly straight to the outside of the clay, and not along beside the outer wall. A level line right across a base is a break too.
+- A mark that spans the end of a ridge line doesn't hide the wall below it. A section that passes through its own floor or base is refused.
 - The section has to run from the center line along the floor, over the rim and back along the outer wall. So a rim sherd, or a wall that's drawn as one line, isn't measured.
 - Where the inner wall forks and joins again, and neither branch meets the outer wall, the branch nearer the outer wall is the wall. The other is unknown, and adds nothing that's reconstructed. A branch may be several strokes, with gaps. Hatching is never one. So a crack that touches the inner wall at both ends is followed.
 - A branch meets the outer wall if it comes within 0.3 mm of it, other than by ending at the rim, or if it runs along part of a straight broken edge. A broken edge that only starts from a branch doesn't count. The wall under a handle is outer wall. Two strokes that stay within 0.3 mm of each other aren't a fork, and a gap alone isn't a branch.

@@ -144,4 +144,9 @@ test "a mark across the end of a ridge line doesn't make a floor of it" {
   unfloored = ["450,152 800,800 860,800 440,0 0,0", "0,430 600,430"]
   expect vessel_of(unfloored) is none
   expect vessel_of(unfloored + [paddle_mark]) is none
+  necked = [
+    "580,160 900,800 700,1000 850,1200 880,1185 746,1000 946,800 530,0 0,0",
+    "0,1000 700,1000",
+  ]
+  expect vessel_of(necked + ["850,850 720,880 680,930 724,1032"]) is none
 }

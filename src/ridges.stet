@@ -150,6 +150,21 @@ spec fn Traced.stays_inside(self, step: Segment) -> Bool {
   @inner.has(step.to) or (step.to.x == @cut.center_x and step.to.y == @cut.inner[0].from.y)
 }
 
+// Whether a branch goes below the floor, and comes back up past it on the side toward the center
+// line. A mark on the wall below a ridge line leads that way, but a crack stays in the clay.
+fn Traced.returns_by_hollow(self, branch: [Segment]) -> Bool {
+  floor = @cut.floor().y
+  below = branch.map(step => Segment {
+    ..step,
+    from: Point { x: step.from.x, y: min(step.from.y, floor) },
+    to: Point { x: step.to.x, y: min(step.to.y, floor) },
+  })
+
+  branch.any(step => step.to.y < floor - touch)
+    and branch[branch.size - 1].to.y > floor + touch
+    and @cut.area_inside(below) < 0.0
+}
+
 // Whether a branch off the supposed floor is more of the wall that goes on from there by `up`.
 fn Traced.is_wall(self, branch: [Segment], up: Segment) -> Bool {
   claim if @hanging.is_empty() and branch.size == 1 and @stays_inside(branch[0]) { not result }
@@ -165,7 +180,8 @@ fn Traced.is_wall(self, branch: [Segment], up: Segment) -> Bool {
   // The wall goes on past a lower ridge line.
   if @hanging.any(step => distance(step.from, end) <= F64(touch)) { return true }
 
-  if @inner.has(end) or branch.all(step => step.to.y >= @cut.floor().y - touch) { return false }
+  if @inner.has(end) { return @returns_by_hollow(branch) }
+  if branch.all(step => step.to.y >= @cut.floor().y - touch) { return false }
   reaches_floor = end.x == @cut.center_x and not @outer.has(end)
   reaches_floor
     or runs_through(lead(branch), up)
@@ -325,4 +341,23 @@ pub fn is_built_on_one(cut: Section, paths: Network, feet: [Point]) -> Bool {
   traced.starts_on_ridge()
     or traced.ends_on_ridge()
     or (cut.inner[0].is_ruled and traced.has_lower_floor(feet))
+}
+
+// Whether one of these steps passes a height within `reach` of the center line.
+fn passes_through(steps: [Segment], height: Int, reach: Int, cut: Section) -> Bool {
+  steps.any(step => {
+    (step.from.y > height) != (step.to.y > height)
+      and cut.radius(partway(step.from, step.to, F64(height - step.from.y) / step.span().y)) < reach
+  })
+}
+
+// Whether a section passes through its own floor or base, as one does that's been led by a mark
+// from the wall above a ridge line to the wall below it.
+pub fn crosses_itself(cut: Section) -> Bool {
+  [cut.inner + cut.outer, network.backward(cut.inner + cut.outer)].any(path => {
+    turn = path.find_where(step => (step.to.y - path[0].from.y).abs() > touch)
+      else panic("the rim is above both")
+    corner = path[turn].from
+    passes_through(path[turn + 1..], corner.y, cut.radius(corner) - touch, cut)
+  })
 }

@@ -6,6 +6,7 @@ import ./hatching
 import ./lid
 import ./marks { Mark }
 import ./plot { Drawing, Label, Stroke }
+import ./ridges
 import ./scale_bar { Length, ScaleBar }
 import ./section { Section }
 import ./sheet { Sheet }
@@ -156,7 +157,10 @@ fn measure_sheet(paper: Sheet, bar_length: Length?) -> Outcome {
   match survey.wall {
     :found(profile) => {
       vessel = spin.vessel_of(profile.cut)
-      if not vessel.capacity.is_possible() { return :refused(:tangled) }
+      if not vessel.capacity.is_possible() or ridges.crosses_itself(profile.cut) {
+        return :refused(:tangled)
+      }
+
       if lid.is_lid(profile.cut) { return :refused(:lid) }
       scale = scale_of(survey.bar, bar_length)
       :measured(Measurement { profile, vessel, scale, has_rim_line: survey.kinds.has(:rim_line) })
