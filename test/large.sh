@@ -25,6 +25,10 @@ test "$("$PROGRAM" classify bowl.plt | grep -c 'inner wall')" = 50000
 "$PROGRAM" profile bowl.plt > wall.plt
 test "$("$PROGRAM" compare wall.plt)" = 'Both readers found the same 1 stroke and 0 labels.'
 
+# A mark that spans most of the inner wall changes nothing.
+{ cat bowl.plt; echo 'PU2240000,-7680000;PD3000000,-3000000,7680000,-2240000;PU;'; } > marked.plt
+"$PROGRAM" measure marked.plt --bar-length 10cm | diff out -
+
 # Ridge lines change nothing.
 echo 'PU0,-4800000;PD6400000,-4800000;PU0,-6400000;PD4800000,-6400000;PU;' >> bowl.plt
 "$PROGRAM" measure bowl.plt --bar-length 10cm | diff out -
