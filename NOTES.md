@@ -1,19 +1,7 @@
 # Notes
 
 ## Open questions
-- **Is refusing right where a broken edge looks just like more of the inner wall?** Such a pot may be complete, but the same strokes can be a floorless one with ridge lines. Rule 7 is put first. README.md lists these drawings.
-- **Should a level line be the floor when only a short, straight piece of wall stands below it, on another line?** The same strokes can be a floor with a broken edge, so it's measured. If it's a sherd with a ridge line, that breaks rule 7. The same goes for the other level lines that README.md says are taken for the floor.
-- **Should a pot only be measured if a level rim line ends at its rim?** None is needed today, so these get figures with no warning. Asking for one would refuse most of them, along with every pot that's drawn without it.
-  - A lid by itself, whose hollow knob is measured as a cup on a pedestal.
-  - A sherd under a wavy rim line, which is measured as a shallow dish on a thick base. That breaks rule 7.
-  - A cup whose handle is joined to the wall and rises above the rim, which is measured to the top of the handle.
-  - The bottom of a pot whose rim is lost, or is drawn on a separate piece of center line.
-- **Does ornament ever touch the inner wall at both ends?** It's taken for the wall, and the wall for a crack in the clay, so the capacity is too small. The alternative is to refuse any section that has two such paths.
-- **Do the drawings have bars that run on past their last label, or small boxes around captions?** A bar's last label may start up to a quarter of its width before its end, and still give the whole length. With no bar on the sheet, a caption's box of up to 5 mm high passes for one, and `--bar-length` then gives mL. The alternative is to ask for a tick under each label, and for more than a plain box.
-- **Should a solid stroke count as surviving when it's only near a dashed one?** Today it may be reported as reconstructed, since rule 4 is put first. The alternative is to let it cover anything within 0.3 mm.
-- **Are hand-drawn dashes ever longer than 8 mm?** They count as surviving, as small sherds would, and only their gaps are reconstructed. That would break rule 4.
-- **Can a sheet lack a center line, or hold several pots side by side?** An upright wall may then be taken for the center line, and the middle one of three like pots is measured without a word about the others. The alternative is to refuse them.
-- **Should these be measured?** A drawing with a double frame or a title block on its frame, and a pot whose lip is closed only by the rim line, are refused. So is a file with a page feed (PG) or a plotter's escape codes.
+None. README.md lists the drawings that can still mislead.
 
 ## Rules that must always hold
 1. Every stroke gets exactly one classification, which may be unknown.
@@ -33,7 +21,7 @@ Sizes are on the paper. A plotter unit is 0.025 mm.
 
 **Reading**
 - The files are HP-GL.
-- IN, DF, SP, LT, PU, PD, PA, PR and LB are followed. VS, FS, AS, PW, SI, SR, SL, DI, DR, LO, CS, CA, SS and SA are ignored. Any other instruction, such as scaling or an arc, gets the file refused, since skipping it could change the pot.
+- IN, DF, SP, LT, PU, PD, PA, PR and LB are followed. VS, FS, AS, PW, SI, SR, SL, DI, DR, LO, CS, CA, SS and SA are ignored. Any other instruction, such as scaling or an arc, gets the file refused, since skipping it could change the pot. So does a page feed (PG) or a plotter's escape code.
 - Coordinates are whole numbers, no further than 8,388,607 from zero. A file that ends inside an instruction is refused.
 - A stroke ends when the pen is lifted, or the pen or line type changes. Pen 1 is in hand at the start, and pen 0 draws nothing.
 - After a label, the pen has to be lifted and moved to an absolute position before it draws. Until then, another label continues the first.
@@ -47,6 +35,7 @@ Sizes are on the paper. A plotter unit is 0.025 mm.
 - Where the far side of the rim is higher, a straight line across the mouth is unknown, and is never the floor or the lip. A wavy one gives way to the real floor, if it rises by no more than a tenth of the pot's height.
 - A stroke that goes down from the floor is a broken edge if it runs fairly straight to the outside of the clay, and not along beside the outer wall. A level line right across a base is a break too.
 - A mark that spans the end of a ridge line doesn't hide the wall below it. A section that passes through its own floor or base is refused.
+- Where a broken edge looks just like more of the inner wall, the pot is refused. So is a drawing with a double frame or a title block on its frame, and a pot whose lip is closed only by the rim line.
 - The section has to run from the center line along the floor, over the rim and back along the outer wall. So a rim sherd, or a wall that's drawn as one line, isn't measured.
 - Where the inner wall forks and joins again, and neither branch meets the outer wall, the branch nearer the outer wall is the wall. The other is unknown, and adds nothing that's reconstructed. A branch may be several strokes, with gaps. Hatching is never one. So a crack that touches the inner wall at both ends is followed.
 - A branch meets the outer wall if it comes within 0.3 mm of it, other than by ending at the rim, or if it runs along part of a straight broken edge. A broken edge that only starts from a branch doesn't count. The wall under a handle is outer wall. Two strokes that stay within 0.3 mm of each other aren't a fork, and a gap alone isn't a branch.
