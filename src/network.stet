@@ -192,6 +192,7 @@ pub fn Network.search(
       }
     }
 
+    // All that has been tried, or is left to try, is on the drawing.
     invariant every step in path { step.is_from(@source) }
     invariant every steps in untried {
       every step in steps { step.is_from(@source) }
