@@ -1,11 +1,13 @@
 # Notes
 
 ## Open questions
-None. README.md lists the drawings that can still mislead.
+- On a plate, a bar within 3 mm of a pot is part of that pot. Should it count as a bar of the plate? For now it doesn't: it's classified as it would be with that pot alone, but gives no pot a scale, and doesn't stop another bar from serving them all.
+
+README.md lists the drawings that can still mislead.
 
 ## Rules that must always hold
 1. Every stroke gets exactly one classification, which may be unknown.
-2. Reordering the strokes, or reversing the pen's direction, never changes the measurements.
+2. Reordering the strokes, or reversing the pen's direction, never changes the measurements. Neither that nor reordering the labels changes the catalog's table.
 3. A drawing without an identifiable scale bar never gets a capacity in real units.
 4. A dashed, reconstructed part of the wall is never reported as surviving pottery.
 5. The new reader finds the same strokes as the C reader, and refuses the same files at the same byte.
@@ -13,8 +15,9 @@ None. README.md lists the drawings that can still mislead.
 7. A pot whose floor isn't drawn never gets a capacity from its ridge lines.
 8. Ridge lines that end partway along the inner wall never change what a pot measures.
 9. A complete pot isn't refused for having a thick base.
-10. A report warns that no rim line was found exactly when no stroke is classified as the rim line.
+10. A report warns that no rim line was found exactly when no stroke of its pot is classified as the rim line.
 11. A mark in the pot's hollow that leaves the inner wall and rejoins it is never measured as the wall.
+12. Apart from its name and scale, a pot on a plate gets the same answer as when it's drawn alone.
 
 ## Other rules
 Sizes are on the paper. A plotter unit is 0.025 mm.
@@ -26,9 +29,21 @@ Sizes are on the paper. A plotter unit is 0.025 mm.
 - A stroke ends when the pen is lifted, or the pen or line type changes. Pen 1 is in hand at the start, and pen 0 draws nothing.
 - After a label, the pen has to be lifted and moved to an absolute position before it draws. Until then, another label continues the first.
 
+**Plates**
+- Leaving out a frame, strokes or groups of strokes become one group if their boxes are within 3 mm, both across and up, until no more join. A pot's box is its group's.
+- A group at least 10 mm wide is a pot. One that's all level and upright lines is a pot only if it can be measured.
+- A sheet is a plate if two or more of its pots, each taken alone, have a center line that runs at least half their height. Any other sheet is one pot, named `u1` whatever its labels say.
+- Each pot on a plate is classified and measured as if its strokes were alone on the sheet, with no labels.
+- One scale bar outside the pots serves them all. If there are several, labeled or not, they're unknown and no pot has a scale. Other strokes outside the pots are unknown.
+- A label that's just a positive whole number belongs to the nearest pot or bar within 10 mm, in a straight line from its start to their boxes. On a tie, no pot gets it. A bar reads the labels near it as on any sheet, but never a pot's numbers.
+- A number is ASCII digits, of any length. Spaces around it and zeros before it are dropped, so `07` names pot `7`. A pot that has the same number in two places has one number.
+- Each of several bars keeps its numbers from the pots, and so does what may be only part of a bar. A caption's box doesn't, and nor does a plain box that the numbers nearest to it leave without a length.
+- A pot with exactly one number, which no other pot has, is named by it. The rest are `u1`, `u2` and so on, highest top first, then leftmost.
+- In the catalog, a tab, a line feed or a carriage return in a file's name is written as `\t`, `\n` or `\r`, so that the row keeps its seven cells.
+
 **Recognizing**
 - A stroke that's drawn twice gets the same classification both times, and a label that's written twice counts once. Pen numbers play no part.
-- The center line is the tallest upright line, solid or dashed, or the middle one of several that are about as tall. It may lean by 0.3 mm at most. With two pots on a sheet, only the plainly taller one can be measured.
+- The center line is the tallest upright line, solid or dashed, or the middle one of several that are about as tall. It may lean by 0.3 mm at most. With two pots in one group, or on a sheet that isn't a plate, only the plainly taller one can be measured.
 - Hatching is three or more straight, slanted strokes side by side, up to 5 mm apart.
 - Strokes within 0.3 mm of each other are joined. A frame, ridge lines, ornament and the broken edges of sherds are unknown.
 - A ridge line is a level line from the center line that ends on the inner wall, where that wall carries on below it. It may be solid, dashed or in pieces, and it's never the floor or the base. One within 0.3 mm of the rim's height is the rim line. A straight one that slants by up to 1 in 10 is judged as if it were level, before it's accepted as the floor.
@@ -40,7 +55,7 @@ Sizes are on the paper. A plotter unit is 0.025 mm.
 - Where the inner wall forks and joins again, and neither branch meets the outer wall, the branch nearer the outer wall is the wall. The other is unknown, and adds nothing that's reconstructed. A branch may be several strokes, with gaps. Hatching is never one. So a crack that touches the inner wall at both ends is followed.
 - A branch meets the outer wall if it comes within 0.3 mm of it, other than by ending at the rim, or if it runs along part of a straight broken edge. A broken edge that only starts from a branch doesn't count. The wall under a handle is outer wall. Two strokes that stay within 0.3 mm of each other aren't a fork, and a gap alone isn't a branch.
 - A gap of up to 3 mm in the wall is bridged, and counts as reconstructed. So does any dashed line type, a stroke of up to 8 mm between two gaps, and one of up to 4 mm between a gap and a longer stroke. A solid stroke over a dashed one makes it surviving, if it goes through the same points.
-- A scale bar is outside the box around the pot, at least 10 mm long, at most 5 mm high, and has a tick or a box's side at each end. Of several, only a single labeled one counts. One that other ink carries on from, touching it or across a small gap, may be only part of a bar, so it doesn't count.
+- A scale bar is outside the box around the pot, at least 10 mm long, at most 5 mm high, and has a tick or a box's side at each end. Of several on a sheet that isn't a plate, only a single labeled one counts. One that other ink carries on from, touching it or across a small gap, may be only part of a bar, so it doesn't count.
 - A single box with no divisions or ticks is a bar only if its labels give it a length, and no label starts inside it or on its edge. Otherwise it's unknown, whatever `--bar-length` says. A level or upright line that touches the box is a division or a tick, and one that floats inside it isn't. A label in such a box gives no length to a bar nearby.
 - A bar's label is a length in mm, cm or m, in ASCII, within 10 mm of it. One label gives the whole bar's length. Several have to run from 0 at the left end to a length at the right end. A 0 that could belong to the second tick gives no length.
 
