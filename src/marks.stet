@@ -56,6 +56,11 @@ pub fn Mark.segment_boxes(self) -> List<Box> {
   List.filled_by(@points.size - 1, at => Box.around(@points[at..at + 2]))
 }
 
+// Whether a mark is all level and upright lines.
+pub fn Mark.is_ruled(self) -> Bool {
+  @segment_boxes().all(piece => piece.is_level() or piece.is_upright())
+}
+
 pub fn box_around(marks: [Mark]) -> Box {
   require marks.size > 0
 

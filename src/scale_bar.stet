@@ -155,7 +155,7 @@ pub fn find(all: [Mark], labels: [Label], pot: Box? = none) -> ScaleBar? {
   ruled = all.filter(mark => {
     mark.box.height() <= max_height
       and not (pot is some(taken) and mark.box.overlaps(taken))
-      and mark.segment_boxes().all(piece => piece.is_level() or piece.is_upright())
+      and mark.is_ruled()
   })
 
   groups = marks.groups(

@@ -61,6 +61,13 @@ pub fn Sheet.index_of(self, stroke: Stroke) -> Size {
   @lines.partition_point(other => other < line)
 }
 
+// Returns a drawing that has just these lines, and no labels.
+pub fn Sheet.part(self, lines: [Size]) -> Drawing {
+  Drawing {
+    strokes: lines.map(at => Stroke { points: @lines[at].points, is_dashed: @lines[at].is_dashed }),
+  }
+}
+
 spec fn is_same_either_way(a: Stroke, b: Stroke) -> Bool {
   a.is_dashed == b.is_dashed and (a.points == b.points or a.points == b.points.reversed())
 }

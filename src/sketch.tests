@@ -20,6 +20,12 @@ pub fn stroke(text: Str) -> Stroke {
   Stroke { points: points(text.trim_prefix("dashed")), is_dashed: text.starts_with("dashed") }
 }
 
+pub fn moved(strokes: [Stroke], x: Int, y: Int) -> List<Stroke> {
+  strokes.map(each => {
+    Stroke { ..each, points: each.points.map(point => Point { x: point.x + x, y: point.y + y }) }
+  })
+}
+
 // Each mark's `line` is its place in `strokes`.
 pub fn marks_of(strokes: [Str]) -> List<Mark> {
   lines = strokes.map(stroke).map(each => Line { points: each.points, is_dashed: each.is_dashed })

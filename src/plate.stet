@@ -1,0 +1,57 @@
+// Finds the pots on a plate, which is a sheet that shows several.
+import ./center_line
+import ./clusters
+import ./geometry { units_per_mm }
+import ./hatching
+import ./marks { Mark }
+import ./sheet { Sheet }
+import ./survey
+
+const min_pot_width = 10 * units_per_mm
+
+// `pots` has each pot's lines on the sheet, by its name and in the catalog's order.
+pub data Plate { pots: Map<Text, List<Size>> }
+
+fn lines_of(group: [Mark]) -> List<Size> { group.map(mark => mark.line) }
+
+// A bar or a title block is as wide as a pot, but it's all ruled and can't be measured.
+fn is_pot(group: [Mark], paper: Sheet) -> Bool {
+  if marks.box_around(group).width() < min_pot_width { return false }
+  not group.all(mark => mark.is_ruled())
+    or survey.measure(paper.part(lines_of(group))) is :measured(_)
+}
+
+// Whether a group, taken alone, has a center line that runs at least half its height.
+fn has_center_line(group: [Mark]) -> Bool {
+  all = marks.without_frame(group)
+  hatched = hatching.find(all)
+  center = center_line.find(all.filter(mark => not hatched.has(mark.line))) else return false
+  2 * center.box.height() >= marks.box_around(group).height()
+}
+
+// Whether two of the groups are pots with center lines. The largest is tried last, so that a sheet
+// with one pot doesn't pay for looking at it twice.
+fn is_plate(groups: [List<Mark>], paper: Sheet) -> Bool {
+  largest = groups.find_max_by(group => group.sum(mark => mark.points.size)) else return false
+  var count = 0
+  for at, group in groups {
+    if at != largest and is_pot(group, paper) and has_center_line(group) { count += 1 }
+    if count == 2 { return true }
+  }
+
+  count == 1 and is_pot(groups[largest], paper) and has_center_line(groups[largest])
+}
+
+// Returns none for a sheet that isn't a plate.
+pub fn find(paper: Sheet) -> Plate? {
+  groups = clusters.of(marks.without_frame(marks.of_lines(paper.lines)))
+  if not is_plate(groups, paper) { return none }
+  pots = groups.filter(group => is_pot(group, paper)).sorted_by(pot => {
+    box = marks.box_around(pot)
+    (-box.top, box.left)
+  })
+
+  var named = Map<Text, List<Size>>()
+  for at, pot in pots { named["u{at + 1}"] = lines_of(pot) }
+  Plate { pots: named }
+}
