@@ -4,13 +4,15 @@ import ./clusters
 import ./geometry { units_per_mm }
 import ./hatching
 import ./marks { Mark }
+import ./scale_bar { ScaleBar }
 import ./sheet { Sheet }
 import ./survey
 
 const min_pot_width = 10 * units_per_mm
 
-// `pots` has each pot's lines on the sheet, by its name and in the catalog's order.
-pub data Plate { pots: Map<Text, List<Size>> }
+// `pots` has each pot's lines on the sheet, by its name and in the catalog's order. `bar` serves
+// them all.
+pub data Plate { pots: Map<Text, List<Size>>, bar: ScaleBar? }
 
 fn lines_of(group: [Mark]) -> List<Size> { group.map(mark => mark.line) }
 
@@ -46,12 +48,19 @@ fn is_plate(groups: [List<Mark>], paper: Sheet) -> Bool {
 pub fn find(paper: Sheet) -> Plate? {
   groups = clusters.of(marks.without_frame(marks.of_lines(paper.lines)))
   if not is_plate(groups, paper) { return none }
-  pots = groups.filter(group => is_pot(group, paper)).sorted_by(pot => {
+  var pots = List<List<Mark>>(), outside = List<Mark>()
+  for group in take groups {
+    if is_pot(group, paper) { pots.push(group) } else { outside += group }
+  }
+
+  pots.sort_by(pot => {
     box = marks.box_around(pot)
     (-box.top, box.left)
   })
 
+  (candidates, labels) = scale_bar.candidates_in(outside, paper.labels)
+  bars = candidates.filter_map(candidate => candidate.as_bar(labels))
   var named = Map<Text, List<Size>>()
   for at, pot in pots { named["u{at + 1}"] = lines_of(pot) }
-  Plate { pots: named }
+  Plate { pots: named, bar: scale_bar.only_one(bars, outside) }
 }

@@ -1,5 +1,5 @@
 import ./geometry { Box }
-import ./plot { Drawing, Stroke }
+import ./plot { Drawing, Label, Stroke }
 import ./sketch
 
 fn drawn(strokes: [Str], x: Int = 0, y: Int = 0) -> List<Stroke> {
@@ -57,4 +57,39 @@ test "two of a plate's pots have a center line that runs half their height" {
   expect pots_in(bowl(0) + drawn(steps + ["0,0 0,399"], x: 2000)) is none
   expect pots_in(drawn([wall]) + drawn(["0,0 0,800", "0,0 500,300"], x: 2000)) is none
   expect pots_in(bowl(0) + drawn([wall], x: 2000) + bowl(4000))?.size == 3
+}
+
+const comb = "0,50 0,0 1000,0 1000,50"
+const plain_box = "0,0 1000,0 1000,60 0,60 0,0"
+
+// Returns the plate that has these strokes and labels, and bowls at x = 0 and 2000.
+fn two_bowls_with(strokes: [Stroke], labels: [Str] = []) -> Plate {
+  drawing = Drawing { strokes: bowl(0) + bowl(2000) + strokes, labels: labels.map(sketch.label) }
+  find(Sheet(drawing)) else panic("two bowls make a plate")
+}
+
+test "a plate's bar is outside the pots, and has its label's length" {
+  bar = two_bowls_with(drawn([each(comb, plain_box)], y: -500), ["400,-650 10cm"]).bar
+  expect bar?.width == 1000 and bar?.labeled?.micrometers == 100_000
+  expect two_bowls_with([], ["400,-650 10cm"]).bar is none
+}
+
+test "a bar within 3 mm of a pot isn't the plate's, and doesn't rival it" {
+  expect two_bowls_with(drawn([comb], y: -171)).bar is not none
+  expect two_bowls_with(drawn([comb], y: -170)).bar is none
+  expect two_bowls_with(drawn([comb], y: -170) + drawn([comb], 2000, -500)).bar?.box.left == 2000
+}
+
+test "of several bars on a plate, not even a labeled one counts" {
+  bars = drawn([comb], y: -500) + drawn([comb], 2000, -500)
+  expect two_bowls_with(bars, ["400,-650 10cm", "2400,-650 10cm"][..each(0..=2)]).bar is none
+}
+
+test "a caption's box, or an empty one, isn't a second bar" {
+  strokes = drawn([comb], y: -500) + drawn([plain_box], 2000, -500)
+  expect two_bowls_with(strokes, ["2100,-470 8cm"][..each(0..=1)]).bar?.box.left == 0
+}
+
+test "part of a bar doesn't serve a plate" {
+  expect two_bowls_with(drawn([comb, "1020,0 1500,0"], y: -500), ["400,-650 10cm"]).bar is none
 }

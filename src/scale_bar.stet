@@ -120,38 +120,23 @@ fn is_plain_box(group: [Mark]) -> Bool {
 
 fn is_along(piece: Box, edge: Box) -> Bool { edge.grown(touch, touch).encloses(piece) }
 
-// A plain box is only a bar if it has a length, and nothing is written in it. What is written in
-// one is a caption, which says nothing about a bar nearby either.
-fn bars_among(groups: [List<Mark>], labels: [Label]) -> List<ScaleBar> {
-  var candidates = List<(List<Mark>, Bool)>(), outside = copy labels
-  for group in groups {
-    box = (bar_of(group, []) else continue).box
-    is_plain = is_plain_box(group)
-    if is_plain and labels.any(label => box.holds(label.at)) {
-      outside.retain(label => not box.holds(label.at))
-    } else {
-      candidates.push((group, is_plain))
-    }
-  }
+// A group of marks that has a bar's shape.
+pub type Candidate { group: List<Mark>, pub readonly box: Box, is_plain: Bool }
 
-  candidates.filter_map(((group, is_plain)) => {
-    bar = try bar_of(group, outside)
-    if is_plain and bar.labeled is none { none } else { bar }
-  })
+// A plain box is only a bar if it has a length.
+pub fn Candidate.as_bar(self, labels: [Label]) -> ScaleBar? {
+  bar = try bar_of(@group, labels)
+  if @is_plain and bar.labeled is none { none } else { bar }
 }
 
-// Whether a piece of ink carries on from one of the bar's ends. Only a long one may do so across a
-// gap, since a short one there is likelier to be part of a numeral.
-fn ScaleBar.is_continued_by(self, piece: Box) -> Bool {
-  gap = (piece.width() / 4).clamp(touch, max_gap)
-  piece.width() > piece.height()
-    and piece.overlaps(@box.grown(gap, touch))
-    and (piece.left < @box.left - touch or piece.right > @box.right + touch)
-}
-
-// Returns the one bar among these marks, or else the one that's labeled. Ornament can look like a
-// bar, so nothing that overlaps the pot counts as one.
-pub fn find(all: [Mark], labels: [Label], pot: Box? = none) -> ScaleBar? {
+// Returns what may be bars, and the labels that they may read. What's written in a plain box is a
+// caption, so that box is no bar, and its text says nothing about a bar nearby either. Ornament can
+// look like a bar, so nothing that overlaps the pot counts as one.
+pub fn candidates_in(
+  all: [Mark],
+  labels: [Label],
+  pot: Box? = none,
+) -> (List<Candidate>, List<Label>) {
   ruled = all.filter(mark => {
     mark.box.height() <= max_height
       and not (pot is some(taken) and mark.box.overlaps(taken))
@@ -163,11 +148,41 @@ pub fn find(all: [Mark], labels: [Label], pot: Box? = none) -> ScaleBar? {
     box => box.grown(touch, max_height),
     (a, b) => a.box.grown(touch, touch).overlaps(b.box),
   )
-  bars = bars_among(groups, labels)
-  likely = if bars.size > 1 { bars.filter(bar => bar.labeled is not none) } else { bars }
-  [bar] = likely else return none
 
-  // Part of a bar would get the length of all of it.
+  var candidates = List<Candidate>(), outside = copy labels
+  for group in groups {
+    box = (bar_of(group, []) else continue).box
+    is_plain = is_plain_box(group)
+    if is_plain and labels.any(label => box.holds(label.at)) {
+      outside.retain(label => not box.holds(label.at))
+    } else {
+      candidates.push(Candidate { group, box, is_plain })
+    }
+  }
+
+  (candidates, outside)
+}
+
+// Whether a piece of ink carries on from one of the bar's ends. Only a long one may do so across a
+// gap, since a short one there is likelier to be part of a numeral.
+fn ScaleBar.is_continued_by(self, piece: Box) -> Bool {
+  gap = (piece.width() / 4).clamp(touch, max_gap)
+  piece.width() > piece.height()
+    and piece.overlaps(@box.grown(gap, touch))
+    and (piece.left < @box.left - touch or piece.right > @box.right + touch)
+}
+
+// Returns the bar if there's just one, and none of the marks carries on from it. Part of a bar
+// would get the length of all of it.
+pub fn only_one(bars: [ScaleBar], all: [Mark]) -> ScaleBar? {
+  [bar] = bars else return none
   is_partial = all.any(mark => mark.segment_boxes().any(piece => bar.is_continued_by(piece)))
   if is_partial { none } else { bar }
+}
+
+// Returns the one bar among these marks, or else the one that's labeled.
+pub fn find(all: [Mark], labels: [Label], pot: Box? = none) -> ScaleBar? {
+  (candidates, outside) = candidates_in(all, labels, pot)
+  bars = candidates.filter_map(candidate => candidate.as_bar(outside))
+  only_one(if bars.size > 1 { bars.filter(bar => bar.labeled is not none) } else { bars }, all)
 }

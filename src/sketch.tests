@@ -3,7 +3,7 @@ import ./center_line { CenterLine }
 import ./floor
 import ./geometry { Box }
 import ./marks { Mark }
-import ./plot { Point, Stroke }
+import ./plot { Label, Point, Stroke }
 import ./section { Section }
 import ./sheet { Line }
 
@@ -18,6 +18,12 @@ pub fn points(text: Str) -> List<Point> {
 // A stroke that begins with "dashed" has a dashed line type.
 pub fn stroke(text: Str) -> Stroke {
   Stroke { points: points(text.trim_prefix("dashed")), is_dashed: text.starts_with("dashed") }
+}
+
+// Reads a label that's written as in "40,-5 10cm".
+pub fn label(text: Str) -> Label {
+  (at, some(words)) = text.cut(' ') else panic("a label has a place and a text")
+  Label { at: points(at)[0], text: copy words.bytes }
 }
 
 pub fn moved(strokes: [Stroke], x: Int, y: Int) -> List<Stroke> {
