@@ -1,9 +1,11 @@
 // Finds the pots on a plate, which is a sheet that shows several.
 import ./center_line
 import ./clusters
-import ./geometry { units_per_mm }
+import ./geometry { Box, units_per_mm }
 import ./hatching
 import ./marks { Mark }
+import ./numbering
+import ./plot { Label }
 import ./scale_bar { ScaleBar }
 import ./sheet { Sheet }
 import ./survey
@@ -44,6 +46,19 @@ fn is_plate(groups: [List<Mark>], paper: Sheet) -> Bool {
   count == 1 and is_pot(groups[largest], paper) and has_center_line(groups[largest])
 }
 
+// Returns the bars among the marks outside the pots. A plain box may turn out to be no bar, and its
+// numbers are then shared out again, so that the others don't read any that go to a pot.
+fn bars_in(outside: [Mark], labels: [Label], pots: [Box]) -> List<ScaleBar> {
+  (found, readable) = scale_bar.candidates_in(outside, labels)
+  var candidates = found
+  loop {
+    unowned = numbering.without_pot_numbers(readable, pots, candidates.map(each => each.box))
+    bars = candidates.filter_map(each => each.as_bar(unowned))
+    if bars.size == candidates.size { return bars }
+    candidates.retain(each => each.as_bar(unowned) is not none)
+  }
+}
+
 // Returns none for a sheet that isn't a plate.
 pub fn find(paper: Sheet) -> Plate? {
   groups = clusters.of(marks.without_frame(marks.of_lines(paper.lines)))
@@ -53,14 +68,12 @@ pub fn find(paper: Sheet) -> Plate? {
     if is_pot(group, paper) { pots.push(group) } else { outside += group }
   }
 
-  pots.sort_by(pot => {
-    box = marks.box_around(pot)
-    (-box.top, box.left)
-  })
-
-  (candidates, labels) = scale_bar.candidates_in(outside, paper.labels)
-  bars = candidates.filter_map(candidate => candidate.as_bar(labels))
+  boxes = pots.map(pot => marks.box_around(pot))
+  bars = bars_in(outside, paper.labels, boxes)
   var named = Map<Text, List<Size>>()
-  for at, pot in pots { named["u{at + 1}"] = lines_of(pot) }
+  for (name, pot) in numbering.names(paper.labels, boxes, bars.map(bar => bar.box)) {
+    named[name] = lines_of(pots[pot])
+  }
+
   Plate { pots: named, bar: scale_bar.only_one(bars, outside) }
 }

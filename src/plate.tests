@@ -93,3 +93,26 @@ test "a caption's box, or an empty one, isn't a second bar" {
 test "part of a bar doesn't serve a plate" {
   expect two_bowls_with(drawn([comb, "1020,0 1500,0"], y: -500), ["400,-650 10cm"]).bar is none
 }
+
+test "a pot's number isn't read as the bar's, nor the bar's as a pot's" {
+  numerals: List<Str> = ["-30,-400 0", "480,-400 5", "900,-400 10cm"]
+  labels = each(numerals, ["400,-650 10cm"]) + ["950,-150 12"]
+  plate = two_bowls_with(drawn([each(comb, plain_box)], y: -500), labels)
+  expect plate.pots.keys() == ["12", "u1"] and plate.bar?.labeled?.micrometers == 100_000
+}
+
+test "each of several bars keeps its numbers from the pots" {
+  bars = drawn([comb], y: -500) + drawn([comb], 2000, -500)
+  expect two_bowls_with(bars, ["480,-400 5", "2480,-400 6"]).pots.keys() == ["u1", "u2"]
+}
+
+test "a box that isn't a bar takes no number from a pot, and the real bar doesn't read it" {
+  strokes = drawn([comb], -1200, -500) + drawn([plain_box], y: -300)
+  plate = two_bowls_with(strokes, ["-900,-650 10cm", each("50,-200 3", "50,-270 3")])
+  expect plate.pots.keys() == ["3", "u1"] and plate.bar?.labeled?.micrometers == 100_000
+}
+
+test "a box with a pot's number in it is a caption, whatever is written beside it" {
+  plate = two_bowls_with(drawn([plain_box], y: -300), ["50,-270 3", "400,-450 10cm"])
+  expect plate.pots.keys() == ["3", "u1"] and plate.bar is none
+}
