@@ -479,3 +479,134 @@ test "a mark on the inside isn't taken for the wall" with scenarios {
     """
   expect_result("classify in", file, CommandResult { stdout })
 }
+
+const plate = """
+  IN;SP1;
+  PU-1300,-1300;PD3300,-1300,3300,2900,-1300,2900,-1300,-1300;PU;
+  PU0,-100;PD0,900;PU;
+  PU0,60;PD400,60,800,800,860,800,440,0,0,0;PU;
+  PU-860,800;PD800,800;PU;
+  PU2200,-100;PD2200,1300;PU;
+  PU2200,60;PD2700,60,2700,900;PU;
+  PU2760,900;PD2760,0,2200,0;PU;
+  PU1640,1200;PD2700,1200;PU;
+  LT2;PU2700,900;PD2700,1200,2760,1200,2760,900;PU;
+  LT;PU0,2000;PD0,2400;PU;
+  PU600,2030;PD800,2400,860,2400,660,2020,600,2030;PU;
+  PU-860,2400;PD800,2400;PU;
+  PU-860,2400;PD-660,2020;PU;
+  PU2200,1900;PD2200,2500;PU;
+  PU2200,2060;PD2600,2060,2800,2430,2860,2420,2640,2000,2200,2000;PU;
+  PU1540,2420;PD1760,2000,2200,2000;PU;
+  PU0,-450;PD0,-500,1000,-500,1000,-450;PU;
+  PU1700,-1000;PD2900,-1000,2900,-720,1700,-720,1700,-1000;PU;
+  PU2300,-1000;PD2300,-720;PU;
+  PU-30,-400;LB0\u{3}
+  PU900,-400;LB10cm\u{3}
+  PU700,-200;LB10\u{3}
+  PU2700,-200;LB2\u{3}
+  PU700,1900;LB3\u{3}
+  PU;SP0;
+  """
+
+test "measure gives the pot that's chosen on a plate" with scenarios {
+  stdout = """
+    Scale            1:4.00, from a bar of 10 cm as labeled
+    Rim width        10.0 cm (reconstructed)
+    Depth            11.4 cm (reconstructed)
+    Capacity         895.4 mL
+      surviving      659.7 mL
+      reconstructed  235.6 mL
+    Inner wall       16.4 cm
+      reconstructed  3.0 cm, from 8.4 cm to 11.4 cm above the floor
+
+    """
+  expect_result("measure in --pot 2", plate, CommandResult { stdout })
+  expect_result("measure in --pot 10", plate, CommandResult { stdout: bowl_in_real_units })
+  expect_result("measure in --pot 3", plate, refusal(1, no_section))
+  output = measure_output("--pot 10 --bar-length 20cm", plate)
+  expect output.starts_with("Scale            1:8.00, from a bar of 20 cm as given\n")
+}
+
+test "profile gives the pot that's chosen, where it is on the plate" with scenarios {
+  stdout = "IN;SP1;\nPU2200,2060;PD;PA2600,2060;PA2800,2430;\nPU;SP0;\n"
+  expect_result("profile in --pot u1", plate, CommandResult { stdout })
+}
+
+test "a plate needs the name of one of its pots" with scenarios {
+  command = each("measure in", "profile in")
+  choice = "so choose one with --pot: 2, 3, 10, u1"
+  expect_result(command, plate, refusal(1, "this plate has several pots, {choice}"))
+  expect_result(
+    "{command} --pot 7",
+    plate,
+    refusal(2, "no pot on this sheet has that name, {choice}"),
+  )
+}
+
+test "a sheet that isn't a plate is the pot u1, whatever its number" with scenarios {
+  file = with_scale(rimmed_bowl + "PU900,400;LB7\u{3}")
+  expect_result("measure in --pot u1", file, CommandResult { stdout: bowl_in_real_units })
+  message = "no pot on this sheet has that name, so choose one with --pot: u1"
+  expect_result(each("measure in --pot 7", "profile in --pot u2"), file, refusal(2, message))
+}
+
+test "classify names each stroke's pot on a plate" with scenarios {
+  file = """
+    IN;SP1;
+    PU0,1200;PD0,1900;PU;
+    PU0,1700;PD100,1700,130,1800,160,1800,130,1640,700,1360,700,1300,650,1300,650,1330,120,1590,0,1590;PU;
+    PU-160,1800;PD130,1800;PU;
+    PU0,-100;PD0,900;PU;
+    PU0,60;PD400,60,800,800,860,800,440,0,0,0;PU;
+    PU-860,800;PD800,800;PU;
+    PU0,-450;PD0,-500,1000,-500,1000,-450;PU;
+    PU1500,300;PD1600,500;PU;
+    PU-30,-400;LB0\u{3}
+    PU900,-400;LB10cm\u{3}
+    PU800,1250;LB1\u{3}
+    PU960,100;LB2\u{3}
+    PU;SP0;
+    """
+  stdout = """
+    stroke\tkind\tfrom\tto\tpot
+    1\tcenter line\t0,1200\t0,1900\t1
+    2\tinner and outer wall\t0,1700\t0,1590\t1
+    3\trim line\t-160,1800\t130,1800\t1
+    4\tcenter line\t0,-100\t0,900\t2
+    5\tinner and outer wall\t0,60\t0,0\t2
+    6\trim line\t-860,800\t800,800\t2
+    7\tscale bar\t0,-450\t1000,-450\t
+    8\tunknown\t1500,300\t1600,500\t
+
+    """
+  expect_result("classify in", file, CommandResult { stdout })
+}
+
+test "on a plate, a frame and rival bars are unknown, and a pot's own bar is no scale"
+    with scenarios {
+  file = """
+    PU-2000,-2000;PD4000,-2000,4000,2000,-2000,2000,-2000,-2000;
+    PU0,-100;PD0,900;PU0,60;PD400,60,800,800,860,800,440,0,0,0;
+    PU2000,0;PD2000,800;PU2000,0;PD2500,700;
+    PU0,-150;PD0,-200,1000,-200,1000,-150;
+    PU0,-950;PD0,-1000,1000,-1000,1000,-950;PU400,-1100;LB10cm\u{3}
+    PU2000,-950;PD2000,-1000,3000,-1000,3000,-950;
+    """
+  stdout = """
+    stroke\tkind\tfrom\tto\tpot
+    1\tunknown\t-2000,-2000\t-2000,-2000\t
+    2\tcenter line\t0,-100\t0,900\tu1
+    3\tinner and outer wall\t0,60\t0,0\tu1
+    4\tcenter line\t2000,0\t2000,800\tu2
+    5\tunknown\t2000,0\t2500,700\tu2
+    6\tscale bar\t0,-150\t1000,-150\tu1
+    7\tunknown\t0,-950\t1000,-950\t
+    8\tunknown\t2000,-950\t3000,-950\t
+
+    """
+  expect_result("classify in", file, CommandResult { stdout })
+  expect_result("measure in --pot u1 --bar-length 10cm", file, CommandResult {
+    stdout: bowl_in_plotter_units + no_rim_line,
+  })
+}

@@ -1,16 +1,20 @@
 // The text that the commands print.
 import ./geometry { touch, units_per_mm }
 import ./plot { Drawing }
+import ./pots
 import ./spin { Portion, Vessel }
 import ./survey { Measurement, Ratio, Scale }
 
-// A table with tabs between its columns, and a row for each stroke.
+// A table with tabs between its columns, and a row for each stroke. A plate's has one more column.
 pub fn strokes(drawing: Drawing) -> Text {
-  var text = "stroke\tkind\tfrom\tto\n"
-  for index, kind in survey.classify(drawing) {
+  found = pots.classify(drawing)
+  var text = "stroke\tkind\tfrom\tto{if found.is_plate { "\tpot" } else { "" }}\n"
+  for index, finding in found.strokes {
     points = drawing.strokes[index].points
     (from, to) = (points[0], points[points.size - 1])
-    text.add("{index + 1}\t{kind.title}\t{from.x},{from.y}\t{to.x},{to.y}\n")
+    text.add("{index + 1}\t{finding.kind.title}\t{from.x},{from.y}\t{to.x},{to.y}")
+    if found.is_plate { text.add("\t{finding.pot else ""}") }
+    text.add("\n")
   }
 
   text

@@ -131,7 +131,7 @@ pub data Ratio { bar_width: Int, length: Length, is_from_label: Bool }
 pub type Scale = known(Ratio) | no_bar | no_length
 
 // A length that the user gives overrides the bar's label, but can't stand in for the bar.
-fn scale_of(bar: ScaleBar?, given: Length?) -> Scale {
+pub fn scale_of(bar: ScaleBar?, given: Length?) -> Scale {
   found = bar else return :no_bar
   length = given else found.labeled else return :no_length
   :known(Ratio { bar_width: found.width, length, is_from_label: given is none })
