@@ -1,9 +1,10 @@
-// potplot COMMAND FILE
+// potplot COMMAND FILE...
 //
 // Recovers a pot's profile and capacity from a pen plotter file.
 import cli
 import io
 import system
+import ./catalog
 import ./compare
 import ./legacy { Legacy }
 import ./plot
@@ -20,7 +21,10 @@ type Command =
   | measure(file: cli.File, Measure)  // give the rim width, depth and capacity
   | classify(file: cli.File)  // say what each stroke is
   | profile(file: cli.File, Profile)  // print the joined inner wall as a plotter file
+  | catalog(files: Files, Catalog)  // print one table of all the pots in these files
   | compare(file: cli.File)  // check that the new reader and the C reader find the same strokes
+
+type Files = List<cli.File> where it.size > 0
 
 data Measure {
   bar_length: Length?,  // the scale bar's real length, such as 10cm, in place of its label
@@ -31,9 +35,14 @@ data Profile {
   pot: Text?,  // the pot to print, on a plate that has several
 }
 
+data Catalog {
+  bar_length: Length?,  // the real length of every file's scale bar, in place of its label
+}
+
 Options is cli.Cli { command as "COMMAND" }
 Measure is cli.Cli { bar_length as "--bar-length LENGTH", pot as "--pot NAME" }
 Profile is cli.Cli { pot as "--pot NAME" }
+Catalog is cli.Cli { bar_length as "--bar-length LENGTH" }
 
 // All that's printed is the whole output of a command that succeeded.
 claim before io.write_stdout(printed) { last output_of returned output and printed == output }
@@ -48,7 +57,27 @@ fn measured(file: cli.File, pot: Text?, bar_length: Length?) -> survey.Measureme
   }
 }
 
-fn output_of(command: Command) -> List<u8> {
+// A file that can't be read gets a row that says so, and its name and the reason go in `problems`.
+fn catalog_of(files: [cli.File], bar_length: Length?, edit problems: List<Text>) -> List<u8> {
+  var text: Text = catalog.heading
+  for file in files {
+    drawing = load(file) catch e {
+      problems.push(match e {
+        plot.Damaged(damaged) => "\"{file.text()}\": {damaged.explanation()}"
+        io.Error(error) => "{error}"
+      })
+
+      text += catalog.unreadable_row(file.text())
+      continue
+    }
+
+    text += catalog.rows(file.text(), drawing, bar_length)
+  }
+
+  system.raw_name_bytes(text)  // A name that isn't UTF-8 is printed as it was given.
+}
+
+fn output_of(command: Command, edit problems: List<Text>) -> List<u8> {
   // Nothing is given in mL unless one of the file's strokes is classified as the scale bar.
   claim if succeeds and command is :measure(_, _) and result.has('L') {
     any reader.read(_) returned drawing {
@@ -76,6 +105,7 @@ fn output_of(command: Command) -> List<u8> {
       wall = measured(file, options.pot, bar_length: none).profile.cut.inner_strokes()
       Legacy.record(plot.Drawing { strokes: wall })
     }
+    :catalog(files, options) => catalog_of(files, options.bar_length, edit problems)
     :compare(file) => {
       drawing = compare.read_with_both(io.read(file.path()))
       "Both readers found the same {drawing.contents()}.\n".into_bytes()
@@ -99,9 +129,10 @@ fn ask_for_pot(which: pots.WhichPot) -> u8 {
 }
 
 fn main() -> u8 {
-  // A damaged file, or a pot that's refused, gets a reason and no measurements.
+  // A damaged file, or a pot that's refused, gets a reason and no measurements. Only a catalog
+  // is still printed, since it has a row to say so.
   claim before io.write_stdout(_) {
-    not (reader.read failed _) and not (pots.measure returned :refused(_))
+    (catalog_of called or not (reader.read failed _)) and not (pots.measure returned :refused(_))
   }
 
   claim if pots.measure returned :refused(_) { result == 1 }
@@ -109,7 +140,8 @@ fn main() -> u8 {
   claim result == 0 or io.report called or cli.report called
 
   options = cli.read<Options>("potplot") catch e { return cli.report(e) }
-  output = output_of(options.command) catch e {
+  var problems = List<Text>()
+  output = output_of(options.command, edit problems) catch e {
     return match e {
       survey.NoProfile(reason) => report_error(1, reason.message)
       pots.WhichPot(which) => ask_for_pot(which)
@@ -119,6 +151,8 @@ fn main() -> u8 {
     }
   }
 
+  var exit_code: u8 = 0
+  for problem in problems { exit_code = report_error(2, problem) }
   io.write_stdout(output) catch e { return report_error(3, "the output is incomplete: {e}") }
-  0
+  exit_code
 }

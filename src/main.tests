@@ -610,3 +610,140 @@ test "on a plate, a frame and rival bars are unknown, and a pot's own bar is no 
     stdout: bowl_in_plotter_units + no_rim_line,
   })
 }
+
+const heading = "file\tpot\trim_cm\tdepth_cm\tcapacity_ml\treconstructed_ml\tnotes\n"
+
+fn expect_catalog(name: Str, options: Str, file: Str, rows: Str) {
+  scenarios.run(main, autostart: false, () => {
+    write_file(name, file)
+    expect run_command("catalog {name} {options}") == CommandResult { stdout: heading + rows }
+  })
+}
+
+test "the catalog has a row for each pot on a plate, even one that's refused" with scenarios {
+  rows = """
+    plate.plt\t2\t10.0\t11.4\t895.4\t235.6\trim reconstructed; depth reconstructed
+    plate.plt\t3\t\t\t\t\tno section was found whose walls run from the center line to the rim and back
+    plate.plt\t10\t16.0\t7.4\t867.9\t0.0\t
+    plate.plt\tu1\t12.0\t3.7\t294.5\t0.0\tno rim line
+
+    """
+  expect_catalog("plate.plt", "", plate, rows)
+}
+
+test "the catalog names the pots whose numbers are in doubt by their places" with scenarios {
+  file = """
+    IN;SP1;
+    PU0,300;PD0,1300;PU;
+    PU0,460;PD400,460,800,1200,860,1200,440,400,0,400;PU;
+    PU-860,1200;PD800,1200;PU;
+    PU2200,-100;PD2200,1300;PU;
+    PU2200,60;PD2700,60,2700,900;PU;
+    PU2760,900;PD2760,0,2200,0;PU;
+    PU1640,1200;PD2700,1200;PU;
+    LT2;PU2700,900;PD2700,1200,2760,1200,2760,900;PU;
+    LT;PU0,2100;PD0,2800;PU;
+    PU0,2600;PD100,2600,130,2700,160,2700,130,2540,700,2260,700,2200,650,2200,650,2230,120,2490,0,2490;PU;
+    PU-160,2700;PD130,2700;PU;
+    PU1960,2060;PD2360,2060,2760,2800,2820,2800,2400,2000,1960,2000;PU;
+    PU1100,2800;PD2760,2800;PU;
+    PU4400,-100;PD4400,500;PU;
+    PU4400,60;PD4800,60,5000,430,5060,420,4840,0,4400,0;PU;
+    PU3740,420;PD3960,0,4400,0;PU;
+    PU0,-450;PD0,-500,1000,-500,1000,-450;PU;
+    PU900,300;LB4\u{3}
+    PU2800,0;LB4\u{3}
+    PU900,2400;LB5\u{3}
+    PU5100,0;LB6\u{3}
+    PU;SP0;
+    """
+  rows = """
+    muddled.plt\t6\t24.0\t7.4\t2355.8\t0.0\tno rim line
+    muddled.plt\tu1\t\t\t\t\tthis looks like a lid, since it hangs down far outside the hollow on top of it
+    muddled.plt\tu2\t\t\t\t\tno center line was found
+    muddled.plt\tu3\t32.0\t14.8\t6943.3\t0.0\t
+    muddled.plt\tu4\t20.0\t22.8\t7162.8\t1885.0\trim reconstructed; depth reconstructed
+
+    """
+  expect_catalog("muddled.plt", "--bar-length 20cm", file, rows)
+}
+
+test "a plate with two bars gets no figures in the catalog, whatever the user says" with scenarios {
+  file = """
+    IN;SP1;
+    PU0,-100;PD0,900;PU;
+    PU0,60;PD400,60,800,800,860,800,440,0,0,0;PU;
+    PU-860,800;PD800,800;PU;
+    PU2200,-100;PD2200,1300;PU;
+    PU2200,60;PD2700,60,2700,900;PU;
+    PU2760,900;PD2760,0,2200,0;PU;
+    PU1640,1200;PD2700,1200;PU;
+    LT2;PU2700,900;PD2700,1200,2760,1200,2760,900;PU;
+    LT;PU0,-450;PD0,-500,1000,-500,1000,-450;PU;
+    PU2200,-450;PD2200,-500,3200,-500,3200,-450;PU;
+    PU400,-650;LB10cm\u{3}
+    PU900,0;LB1\u{3}
+    PU2800,0;LB2\u{3}
+    PU;SP0;
+    """
+  rows = """
+    twobars.plt\t1\t\t\t\t\tno scale
+    twobars.plt\t2\t\t\t\t\tno scale; rim reconstructed; depth reconstructed
+
+    """
+  expect_catalog("twobars.plt", each("", "--bar-length 10cm"), file, rows)
+}
+
+test "the catalog's notes come in order, and match the report's marks and warnings" with scenarios {
+  notes = "no scale; rim reconstructed; depth reconstructed; strokes above rim; no rim line"
+  expect_catalog("in", "", "{beaker}PU-450,900;PD-400,1110;{bar}", "in\tu1\t\t\t\t\t{notes}\n")
+  row = "in\tu1\t20.0\t3.0\t688.0\t137.8\tdepth reconstructed; no rim line\n"
+  expect_catalog("in", "", with_scale(dish), row)
+  expect_catalog("in", "", "", "in\tu1\t\t\t\t\tno center line was found\n")
+}
+
+test "a missing or damaged file gets a row, and the others still get theirs" with scenarios {
+  whole = """
+    IN;SP1;
+    PU0,-100;PD0,900;PU;
+    PU0,60;PD400,60,800,800,860,800,440,0,0,0;PU;
+    PU-860,800;PD800,800;PU;
+    PU0,-450;PD0,-500,1000,-500,1000,-450;PU;
+    PU-30,-400;LB0\u{3}
+    PU900,-400;LB10cm\u{3}
+    PU;SP0;
+    """
+  base = """
+    IN;SP1;
+    PU0,-100;PD0,500;PU;
+    PU0,60;PD400,60,600,430,660,420,440,0,0,0;PU;
+    PU-660,420;PD-440,0,0,0;PU;
+    PU;SP0;
+    """
+  rows = """
+    site/bowl.plt\tu1\t16.0\t7.4\t867.9\t0.0\t
+    cut.plt\t\t\t\t\t\tunreadable
+    gone.plt\t\t\t\t\t\tunreadable
+    base.plt\tu1\t\t\t\t\tno scale; no rim line
+
+    """
+  stderr = """
+    potplot: "cut.plt": byte 17: the file ends inside this instruction
+    potplot: "gone.plt": no such file or folder
+
+    """
+  scenarios.run(main, autostart: false, () => {
+    write_file("site/bowl.plt", whole)
+    write_file("cut.plt", "IN;SP1;\nPU0,-100;PD0,")
+    write_file("base.plt", base)
+    expect run_command("catalog site/bowl.plt cut.plt gone.plt base.plt")
+      == CommandResult { exit_code: 2, stdout: heading + rows, stderr }
+  })
+}
+
+test "a catalog needs a file" with scenarios {
+  scenarios.run(main, autostart: false, () => {
+    refused = run_command("catalog")
+    expect refused.exit_code == 2 and refused.stdout.is_empty()
+  })
+}

@@ -35,6 +35,13 @@ pub fn measure(drawing: Drawing, name: Text?, bar_length: Length? = none) -> Out
   measure_on(found, paper, lines, bar_length)
 }
 
+// Returns each pot's name and outcome, in the catalog's order.
+pub fn measure_all(drawing: Drawing, bar_length: Length?) -> List<(Text, Outcome)> {
+  paper = Sheet(drawing)
+  found = plate.find(paper) else return [(only_name, survey.measure(drawing, bar_length))]
+  found.pots.map((name, lines) => (name, measure_on(found, paper, lines, bar_length)))
+}
+
 // What a stroke is, and on a plate, the name of its pot.
 pub data Finding { kind: Kind, pot: Text? = none }
 

@@ -1,5 +1,5 @@
 // The text that the commands print.
-import ./geometry { touch, units_per_mm }
+import ./geometry { units_per_mm }
 import ./plot { Drawing }
 import ./pots
 import ./spin { Portion, Vessel }
@@ -22,11 +22,17 @@ pub fn strokes(drawing: Drawing) -> Text {
 
 fn cm_per_unit(ratio: Ratio) -> F64 { F64(ratio.length.micrometers) / 1e4 / F64(ratio.bar_width) }
 
+pub fn in_cm(units: F64, ratio: Ratio) -> Text { (units * cm_per_unit(ratio)).to_fixed(1) }
+
+pub fn in_ml(cubic_units: F64, ratio: Ratio) -> Text {
+  (cubic_units * cm_per_unit(ratio).powi(3)).to_fixed(1)
+}
+
 fn length(units: F64, scale: Scale) -> Text {
   claim if scale is not :known(_) { not result.has('L') }
 
   match scale {
-    :known(ratio) => "{(units * cm_per_unit(ratio)).to_fixed(1)} cm"
+    :known(ratio) => "{in_cm(units, ratio)} cm"
     :no_bar | :no_length => "{units.to_fixed(0)} units"
   }
 }
@@ -35,7 +41,7 @@ fn volume(cubic_units: F64, scale: Scale) -> Text {
   claim if scale is not :known(_) { result.ends_with(" cubic units") and not result.has('L') }
 
   match scale {
-    :known(ratio) => "{(cubic_units * cm_per_unit(ratio).powi(3)).to_fixed(1)} mL"
+    :known(ratio) => "{in_ml(cubic_units, ratio)} mL"
     :no_bar | :no_length => "{cubic_units.to_fixed(0)} cubic units"
   }
 }
@@ -86,7 +92,7 @@ fn warnings(measured: Measurement) -> Text {
   }
 
   var text = ""
-  if measured.profile.headroom > touch {
+  if measured.has_strokes_above_rim() {
     rise = length(F64(measured.profile.headroom), measured.scale)
     text += row("Warning", "strokes rise {rise} above this rim, so the wall may be incomplete")
   }
@@ -114,10 +120,9 @@ pub fn measurements(measured: Measurement) -> Text {
   claim result.ends_with("this may not be the pot's rim\n") != measured.has_rim_line
 
   (vessel, scale) = (measured.vessel, measured.scale)
-  is_depth_dashed = vessel.is_rim_dashed or vessel.is_floor_dashed
   var text = row("Scale", origin_of(scale))
   text += row("Rim width", length(F64(vessel.rim_width), scale), vessel.is_rim_dashed)
-  text += row("Depth", length(F64(vessel.depth), scale), is_depth_dashed)
+  text += row("Depth", length(F64(vessel.depth), scale), vessel.is_depth_dashed())
   text += row("Capacity", volume(vessel.capacity.total(), scale))
   text += row("  surviving", volume(vessel.capacity.surviving, scale))
   text += row("  reconstructed", volume(vessel.capacity.reconstructed, scale))

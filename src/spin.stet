@@ -30,6 +30,8 @@ pub data Vessel {
   is_floor_dashed: Bool,
 }
 
+pub fn Vessel.is_depth_dashed(self) -> Bool { @is_rim_dashed or @is_floor_dashed }
+
 fn heights_of(path: [Segment]) -> Band {
   require path.size > 0
 

@@ -2,6 +2,7 @@
 import ./center_line
 import ./elevation
 import ./floor
+import ./geometry { touch }
 import ./hatching
 import ./lid
 import ./marks { Mark }
@@ -138,6 +139,8 @@ pub fn scale_of(bar: ScaleBar?, given: Length?) -> Scale {
 }
 
 pub data Measurement { profile: Profile, vessel: Vessel, scale: Scale, has_rim_line: Bool }
+
+pub fn Measurement.has_strokes_above_rim(self) -> Bool { @profile.headroom > touch }
 
 pub type Outcome = measured(Measurement) | refused(NoProfile)
 

@@ -1,7 +1,7 @@
 import math { pi }
 import random
 import ./angular
-import ./geometry { Box, closest_on, distance, touch }
+import ./geometry { Box, closest_on, distance }
 import ./plot { Point }
 import ./potter { Style }
 import ./shallow

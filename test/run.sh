@@ -41,5 +41,21 @@ expect_exit 1 "$PROGRAM" measure wall.plt
 expect_exit 2 "$PROGRAM" compare missing
 expect_text err 'no such file or folder'
 
+# A name keeps its bytes, unless they would end its cell. A folder can't be read.
+odd=$(printf 'a\tb\nc\r\223y.plt')
+cp "$jar" "$odd"
+mkdir folder
+expect_exit 2 "$PROGRAM" catalog "$odd" folder gone/missing
+expect_text err '"folder": '
+expect_text err '"gone/missing": no such file or folder'
+{
+  printf 'a\\tb\\nc\\r\223y.plt\tu1\t11.5\t19.0\t2827.3\t743.0\t\n'
+  printf '%s\t\t\t\t\t\tunreadable\n' folder gone/missing
+} > rows
+sed 1d out | cmp rows -
+
+# Lost output outranks a missing file.
+expect_exit 3 sh -c '"$PROGRAM" catalog "$1" missing > /dev/full' sh "$jar"
+
 expect_exit 0 "$PROGRAM" --help
 expect_text out usage
