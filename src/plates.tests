@@ -1,0 +1,173 @@
+// Lays out generated pots on plates, and checks each against the same pot drawn alone.
+import random
+import ./angular
+import ./catalog
+import ./geometry { Box }
+import ./plot { Drawing, Label, Stroke }
+import ./pots { Finding }
+import ./potter
+import ./scale_bar { Length }
+import ./shallow
+import ./sketch
+import ./survey { Measurement, Outcome, Ratio, Scale }
+
+fn box_around(strokes: [Stroke]) -> Box { Box.around(strokes.flat_map(stroke => stroke.points)) }
+
+// Returns a pot or a sherd, without a scale bar.
+fn random_pot(edit rng: random.Rng) -> List<Stroke> {
+  match rng.below(4) {
+    0 => {
+      (drawing, meant) = potter.draw(potter.random_style(edit rng))
+      drawing.strokes[..meant.size - meant.count(kind => kind == :scale_bar)]
+    }
+    1 => shallow.random_dish(edit rng).drawing().strokes
+    else => {
+      pot = angular.random_pot(edit rng)
+      pot.drawing().strokes + pot.random_ridges(edit rng)
+    }
+  }
+}
+
+// A beaker's sherd may be all level and upright lines, and is then no more a pot than a title
+// block.
+fn counts_as_pot(strokes: [Stroke]) -> Bool {
+  is_ruled = strokes.all(stroke => {
+    every at in 1..stroke.points.size {
+      stroke.points[at].x == stroke.points[at - 1].x
+        or stroke.points[at].y == stroke.points[at - 1].y
+    }
+  })
+
+  not is_ruled or survey.measure(Drawing { strokes }) is :measured(_)
+}
+
+// `pots` has each pot's name and strokes, and `others` has the strokes that are in no pot.
+type Layout { pots: List<(Text, List<Stroke>)>, others: List<Stroke>, labels: List<Label> }
+
+fn Layout.drawing(self) -> Drawing {
+  Drawing { strokes: @pots.flat_map(pot => pot.1) + @others, labels: @labels }
+}
+
+// Sets two to six pots in rows, which are often as close as they may be. The bars come first among
+// the other strokes, and the first is labeled 10 cm, with a pot's number close enough to be read.
+fn random_layout(bar_count: Int, edit rng: random.Rng) -> Layout {
+  var layout = Layout { pots: [], others: [], labels: [] }
+  var left = 0, bottom = 0, top = 0, number = 0
+  for n in 0..bar_count {
+    layout.others += sketch.moved([sketch.stroke("0,50 0,0 1000,0 1000,50")], 2000 * n, -300)
+  }
+
+  pot_count = 2 + rng.below(5)
+  while layout.pots.size < pot_count {
+    gap = 121 + rng.below(2) * rng.below(600)
+    if left > 0 and rng.below(3) == 0 {
+      left = 0
+      bottom = top + gap
+    }
+
+    pot = random_pot(edit rng)
+    box = box_around(pot)
+    placed = sketch.moved(pot, left - box.left, bottom - box.bottom)
+    if counts_as_pot(pot) {
+      number += 1 + rng.below(8)
+      layout.pots.push(("{number}", placed))
+      layout.labels.push(sketch.label("{left + 100},{bottom - rng.below(60)} {number}"))
+    } else {
+      layout.others += placed
+    }
+
+    left += box.width() + gap
+    top = max(top, bottom + box.height())
+  }
+
+  layout.labels.push(sketch.label("400,-450 10cm"))
+  layout.others.push(sketch.stroke("-600,0 -300,{top}"))
+  if rng.below(2) == 0 {
+    all = box_around(layout.drawing().strokes).grown(50, 50)
+    (x, y, right, high) = (all.left, all.bottom, all.right, all.top)
+    layout.others.push(sketch.stroke("{x},{y} {right},{y} {right},{high} {x},{high} {x},{y}"))
+  }
+
+  layout
+}
+
+fn with_scale(outcome: Outcome, scale: Scale) -> Outcome {
+  if outcome is :measured(found) { :measured(Measurement { ..found, scale }) } else { outcome }
+}
+
+test "a pot on a plate is measured as it is alone, with a scale just when there's one bar" {
+  set_time_limit(120s)
+  var rng = random.new(1)
+  ratio = Ratio { bar_width: 1000, length: Length { micrometers: 100_000 }, is_from_label: true }
+  for _ in 0..300 {
+    bar_count = rng.below(3)
+    layout = random_layout(bar_count, edit rng)
+    scale = if bar_count == 1 { Scale.known(ratio) } else { Scale.no_bar }
+    alone = layout.pots.map(((name, strokes)) => {
+      (name, with_scale(survey.measure(Drawing { strokes }), scale))
+    })
+
+    expect pots.measure_all(layout.drawing(), bar_length: none) == alone
+    (name, outcome) = alone[rng.below(alone.size)]
+    expect pots.measure(layout.drawing(), name) == outcome
+  }
+}
+
+test "a pot on a plate is classified as it is alone, and all else but a single bar is unknown" {
+  set_time_limit(120s)
+  var rng = random.new(2)
+  for _ in 0..300 {
+    bar_count = rng.below(3)
+    layout = random_layout(bar_count, edit rng)
+    in_pots = layout.pots.flat_map(((name, strokes)) => {
+      survey.classify(Drawing { strokes }).map(kind => Finding { kind, pot: name })
+    })
+
+    var others = List.filled(layout.others.size, Finding { kind: :unknown })
+    if bar_count == 1 { others[0].kind = :scale_bar }
+    expect pots.classify(layout.drawing()).strokes == in_pots + others
+  }
+}
+
+test "without one bar, a plate's table has no figures, whatever the user says" {
+  set_time_limit(120s)
+  var rng = random.new(3)
+  for _ in 0..100 {
+    layout = random_layout(bar_count: 2 * rng.below(2), edit rng)
+    rows = catalog.rows("in", layout.drawing(), Length.parse("10cm"))
+    expect rows.lines().size == layout.pots.size
+    for row in rows.lines() { expect row.split('\t').list() is [_, _, "", "", "", "", _] }
+  }
+}
+
+test "shuffling a plate's strokes and labels, and reversing the pen, leaves its table the same" {
+  set_time_limit(120s)
+  var rng = random.new(4)
+  for _ in 0..150 {
+    var drawing = random_layout(bar_count: 1, edit rng).drawing()
+    drawing.labels.retain(_ => rng.below(4) > 0)
+    before = catalog.rows("in", drawing, bar_length: none)
+    rng.shuffle(edit drawing.strokes)
+    rng.shuffle(edit drawing.labels)
+    for edit stroke in drawing.strokes {
+      if rng.below(2) == 0 { stroke.points = stroke.points.reversed() }
+    }
+
+    expect catalog.rows("in", drawing, bar_length: none) == before
+  }
+}
+
+test "one pot with its bar isn't a plate, and keeps its answers" {
+  set_time_limit(120s)
+  var rng = random.new(5)
+  for _ in 0..300 {
+    pot = random_pot(edit rng)
+    bar = ["0,0 1000,0", "0,0 0,50", "500,0 500,50", "1000,0 1000,50"][..].map(sketch.stroke)
+    drawing = Drawing {
+      strokes: pot + sketch.moved(bar, 0, box_around(pot).bottom - 100 - rng.below(200)),
+    }
+
+    expect pots.measure_all(drawing, bar_length: none) == [("u1", survey.measure(drawing))]
+    expect pots.classify(drawing).strokes == survey.classify(drawing).map(kind => Finding { kind })
+  }
+}
