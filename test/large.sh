@@ -32,3 +32,22 @@ test "$("$PROGRAM" compare wall.plt)" = 'Both readers found the same 1 stroke an
 # Ridge lines change nothing.
 echo 'PU0,-4800000;PD6400000,-4800000;PU0,-6400000;PD4800000,-6400000;PU;' >> bowl.plt
 "$PROGRAM" measure bowl.plt --bar-length 10cm | diff out -
+
+# A small pot beside the bowl makes a plate.
+small='PU-5000,-100;PD-5000,900;PU-5000,60;PD-4600,60,-4200,800,-4140,800,-4560,0,-5000,0;PU;'
+echo "$small" >> bowl.plt
+"$PROGRAM" measure bowl.plt --pot u2 --bar-length 10cm | diff out -
+
+# A plate of 100,000 numbered bowls has a million points too.
+awk 'BEGIN {
+  for (n = 0; n < 100000; n++) {
+    printf "PA;PU%d,%d;LB%d\003", n % 300 * 2000, int(n / 300) * 2000, n + 1
+    printf "PU%d,%d;PR;PD0,1000;", n % 300 * 2000, int(n / 300) * 2000
+    print "PU0,-840;PD400,0,400,740,60,0,-420,-800,-440,0;PU-860,800;PD1660,0;PU;"
+  }
+  print "PA;PU0,-450;PD0,-500,1000,-500,1000,-450;PU;"
+}' > plate.plt
+
+"$PROGRAM" catalog plate.plt --bar-length 10cm | sed 1d > rows
+awk 'BEGIN { for (n = 1; n <= 100000; n++) print "plate.plt\t" n "\t16.0\t7.4\t867.9\t0.0\t" }' | cmp rows -
+test "$("$PROGRAM" classify plate.plt | grep -c 'rim line')" = 100000

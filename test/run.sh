@@ -41,6 +41,14 @@ expect_exit 1 "$PROGRAM" measure wall.plt
 expect_exit 2 "$PROGRAM" compare missing
 expect_text err 'no such file or folder'
 
+# The sample plate has the same jar.
+plate=$(dirname "$0")/../samples/plate.plt
+expect_exit 0 "$PROGRAM" measure "$plate" --pot 1
+diff forward out
+expect_exit 0 "$PROGRAM" catalog "$plate"
+test "$(cut -f 2,5 out | tr '\t\n' '= ')" = 'pot=capacity_ml 1=2827.3 2=983.7 3= u1=294.5 '
+expect_exit 0 "$PROGRAM" compare "$plate"
+
 # A name keeps its bytes, unless they would end its cell. A folder can't be read.
 odd=$(printf 'a\tb\nc\r\223y.plt')
 cp "$jar" "$odd"
