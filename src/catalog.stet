@@ -1,8 +1,9 @@
 // One table of all the pots in a collection of files, with tabs between its columns.
-import ./plot { Drawing }
+import ./plot { Drawing, Stroke }
 import ./pots
 import ./report
 import ./scale_bar { Length }
+import ./sheet
 import ./survey { Measurement, Outcome }
 
 pub const heading = "file\tpot\trim_cm\tdepth_cm\tcapacity_ml\treconstructed_ml\tnotes\n"
@@ -36,6 +37,10 @@ fn notes(measured: Measurement) -> Text {
 }
 
 fn row(file: Str, pot: Str, outcome: Outcome) -> Text {
+  // A pot that's refused, or has no scale, has nothing in the four cells after its name.
+  claim (outcome is :measured(measured) and measured.scale is :known(_))
+    or result.starts_with("{file_cell(file)}\t{pot}\t\t\t\t\t")
+
   match outcome {
     :measured(measured) => "{file_cell(file)}\t{pot}\t{figures(measured)}\t{notes(measured)}\n"
     :refused(reason) => "{file_cell(file)}\t{pot}\t{no_figures}\t{reason.message}\n"
@@ -48,3 +53,19 @@ pub fn rows(file: Str, drawing: Drawing, bar_length: Length?) -> Text {
 }
 
 pub fn unreadable_row(file: Str) -> Text { "{file_cell(file)}\t\t{no_figures}\tunreadable\n" }
+
+pub proof fn redrawing_changes_no_row(
+  redrawn: Drawing,
+  original: Drawing,
+  shuffled: [Stroke],
+  file: Str,
+  bar_length: Length?,
+) {
+  require sheet.is_redrawing(redrawn, original, shuffled)
+  claim if rows(file, original, bar_length) returns before {
+    if rows(file, redrawn, bar_length) returns after { after == before }
+  }
+
+  sheet.redrawing_gives_same_sheet(redrawn, original, shuffled)
+  survey.redrawing_changes_no_measurement(redrawn, original, shuffled, bar_length)
+}

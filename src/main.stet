@@ -44,8 +44,11 @@ Measure is cli.Cli { bar_length as "--bar-length LENGTH", pot as "--pot NAME" }
 Profile is cli.Cli { pot as "--pot NAME" }
 Catalog is cli.Cli { bar_length as "--bar-length LENGTH" }
 
+// `problems` has the name of each file that a catalog couldn't read, with the reason.
+type Output { bytes: List<u8>, problems: List<Text> = [] }
+
 // All that's printed is the whole output of a command that succeeded.
-claim before io.write_stdout(printed) { last output_of returned output and printed == output }
+claim before io.write_stdout(printed) { last output_of returned output and printed == output.bytes }
 claim never uses Stdout except [io.write_stdout, cli.read, cli.report]  // Those two print help.
 
 fn load(file: cli.File) -> plot.Drawing { reader.read(io.read(file.path())) }
@@ -57,10 +60,13 @@ fn measured(file: cli.File, pot: Text?, bar_length: Length?) -> survey.Measureme
   }
 }
 
-// A file that can't be read gets a row that says so, and its name and the reason go in `problems`.
-fn catalog_of(files: [cli.File], bar_length: Length?, edit problems: List<Text>) -> List<u8> {
-  var text: Text = catalog.heading
+fn catalog_of(files: [cli.File], bar_length: Length?) -> Output {
+  claim if reader.read failed _ { not result.problems.is_empty() }
+
+  var text: Text = catalog.heading, problems = List<Text>()
   for file in files {
+    invariant if reader.read failed _ { not problems.is_empty() }
+
     drawing = load(file) catch e {
       problems.push(match e {
         plot.Damaged(damaged) => "\"{file.text()}\": {damaged.explanation()}"
@@ -74,16 +80,15 @@ fn catalog_of(files: [cli.File], bar_length: Length?, edit problems: List<Text>)
     text += catalog.rows(file.text(), drawing, bar_length)
   }
 
-  system.raw_name_bytes(text)  // A name that isn't UTF-8 is printed as it was given.
+  // A name that isn't UTF-8 is printed as it was given.
+  Output { bytes: system.raw_name_bytes(text), problems }
 }
 
-fn output_of(command: Command, edit problems: List<Text>) -> List<u8> {
+fn output_of(command: Command) -> Output {
   // Nothing is given in mL unless one of the file's strokes is classified as the scale bar.
-  claim if succeeds and command is :measure(_, _) and result.has('L') {
+  claim if succeeds and command is :measure(_, _) and result.bytes.has('L') {
     any reader.read(_) returned drawing {
-      if pots.classify(drawing) returns found {
-        found.strokes.has(pots.Finding { kind: :scale_bar })
-      }
+      if pots.classify(drawing) returns found { found.has_bar() }
     }
   }
 
@@ -92,12 +97,15 @@ fn output_of(command: Command, edit problems: List<Text>) -> List<u8> {
   claim if succeeds and command is :measure(_, options) {
     any reader.read(_) returned drawing {
       if pots.classify(drawing) returns found {
-        result.ends_with("this may not be the pot's rim\n") != found.has_rim_line_of(options.pot)
+        result.bytes.ends_with("this may not be the pot's rim\n")
+          != found.has_rim_line_of(options.pot)
       }
     }
   }
 
-  match command {
+  claim if succeeds and reader.read failed _ { not result.problems.is_empty() }
+
+  bytes = match command {
     :measure(file, options) =>
       report.measurements(measured(file, options.pot, options.bar_length)).into_bytes()
     :classify(file) => report.strokes(load(file)).into_bytes()
@@ -105,12 +113,14 @@ fn output_of(command: Command, edit problems: List<Text>) -> List<u8> {
       wall = measured(file, options.pot, bar_length: none).profile.cut.inner_strokes()
       Legacy.record(plot.Drawing { strokes: wall })
     }
-    :catalog(files, options) => catalog_of(files, options.bar_length, edit problems)
+    :catalog(files, options) => return catalog_of(files, options.bar_length)
     :compare(file) => {
       drawing = compare.read_with_both(io.read(file.path()))
       "Both readers found the same {drawing.contents()}.\n".into_bytes()
     }
   }
+
+  Output { bytes }
 }
 
 fn report_error(exit_code: u8, message: Str) -> u8 {
@@ -140,8 +150,7 @@ fn main() -> u8 {
   claim result == 0 or io.report called or cli.report called
 
   options = cli.read<Options>("potplot") catch e { return cli.report(e) }
-  var problems = List<Text>()
-  output = output_of(options.command, edit problems) catch e {
+  output = output_of(options.command) catch e {
     return match e {
       survey.NoProfile(reason) => report_error(1, reason.message)
       pots.WhichPot(which) => ask_for_pot(which)
@@ -151,8 +160,12 @@ fn main() -> u8 {
     }
   }
 
-  var exit_code: u8 = 0
-  for problem in problems { exit_code = report_error(2, problem) }
-  io.write_stdout(output) catch e { return report_error(3, "the output is incomplete: {e}") }
-  exit_code
+  for at, problem in output.problems {
+    invariant at == 0 or io.report called
+
+    _ = report_error(2, problem)
+  }
+
+  io.write_stdout(output.bytes) catch e { return report_error(3, "the output is incomplete: {e}") }
+  if output.problems.is_empty() { 0 } else { 2 }
 }

@@ -1,6 +1,6 @@
 // Measures and classifies the pots on any sheet. One that isn't a plate is a single pot.
 import ./plate { Plate }
-import ./plot { Drawing }
+import ./plot { Drawing, Stroke }
 import ./scale_bar { Length }
 import ./sheet { Sheet }
 import ./survey { Kind, Measurement, Outcome }
@@ -10,8 +10,25 @@ const only_name = "u1"
 // No pot was chosen on a plate, or the sheet has none of the name that was given.
 pub data WhichPot { names: List<Text>, was_named: Bool }
 
+// Whether two outcomes are the same refusal, or the same measurement but for its scale.
+spec fn is_same_but_for_scale(outcome: Outcome, alone: Outcome) -> Bool {
+  match alone {
+    :measured(was) =>
+      outcome is :measured(now) and identical(Measurement { ..now, scale: was.scale }, was)
+    :refused(was) => outcome is :refused(now) and now == was
+  }
+}
+
 // Measures the pot that has these lines as if it were alone, and gives it the plate's scale.
 fn measure_on(found: Plate, paper: Sheet, lines: [Size], bar_length: Length?) -> Outcome {
+  claim if survey.measure(paper.part(lines)) returns alone { is_same_but_for_scale(result, alone) }
+  claim if result is :measured(measured) and measured.scale is :known(_) { found.bar is not none }
+  claim if result is :measured(measured) {
+    if survey.classify(paper.part(lines)) returns kinds {
+      measured.has_rim_line == kinds.has(:rim_line)
+    }
+  }
+
   match take survey.measure(paper.part(lines)) {
     :measured(alone) =>
       :measured(Measurement { ..alone, scale: survey.scale_of(found.bar, bar_length) })
@@ -21,6 +38,38 @@ fn measure_on(found: Plate, paper: Sheet, lines: [Size], bar_length: Length?) ->
 
 // A sheet that isn't a plate needs no name.
 pub fn measure(drawing: Drawing, name: Text?, bar_length: Length? = none) -> Outcome {
+  // Only a name that's missing or wrong is turned down.
+  claim if plate.find(Sheet(drawing)) returns layout {
+    succeeds == match layout {
+      some(found) => name is some(given) and found.pots.has(given)
+      none => name is none or name == only_name
+    }
+  }
+
+  // A sheet that isn't a plate is measured whole.
+  claim if succeeds and plate.find(Sheet(drawing)) returns none {
+    if survey.measure(drawing, bar_length) returns whole { identical(result, whole) }
+  }
+
+  // Apart from its scale, a pot on a plate gets the same answer as when it's drawn alone.
+  claim if succeeds
+      and plate.find(Sheet(drawing)) returns some(found)
+      and name is some(given)
+      and found.pots.get(given) is some(lines) {
+    if survey.measure(Sheet(drawing).part(lines)) returns alone {
+      is_same_but_for_scale(result, alone)
+    }
+  }
+
+  // There are no real units without a scale bar, and on a plate that's part of no pot.
+  claim if succeeds and result is :measured(measured) and measured.scale is :known(_) {
+    if classify(drawing) returns found { found.has_bar() }
+  }
+
+  claim if succeeds and result is :measured(measured) {
+    if classify(drawing) returns found { measured.has_rim_line == found.has_rim_line_of(name) }
+  }
+
   paper = Sheet(drawing)
   found = plate.find(paper) else {
     if name is some(given) and given != only_name {
@@ -37,6 +86,21 @@ pub fn measure(drawing: Drawing, name: Text?, bar_length: Length? = none) -> Out
 
 // Returns each pot's name and outcome, in the catalog's order.
 pub fn measure_all(drawing: Drawing, bar_length: Length?) -> List<(Text, Outcome)> {
+  claim if plate.find(Sheet(drawing)) returns layout {
+    result.map(each => each.0)
+      == if layout is some(found) { found.pots.keys() } else { [only_name] }
+  }
+
+  claim every each in result {
+    if measure(drawing, each.0, bar_length) returns outcome { identical(each.1, outcome) }
+  }
+
+  claim every each in result {
+    if each.1 is :measured(measured) and measured.scale is :known(_) {
+      if classify(drawing) returns found { found.has_bar() }
+    }
+  }
+
   paper = Sheet(drawing)
   found = plate.find(paper) else return [(only_name, survey.measure(drawing, bar_length))]
   found.pots.map((name, lines) => (name, measure_on(found, paper, lines, bar_length)))
@@ -48,37 +112,152 @@ pub data Finding { kind: Kind, pot: Text? = none }
 // `strokes` is in the file's order.
 pub data Findings { strokes: List<Finding>, is_plate: Bool }
 
+pub spec fn Findings.has_bar(self) -> Bool { @strokes.has(Finding { kind: :scale_bar }) }
+
 // Whether a stroke of this pot is the rim line. A sheet that isn't a plate has only one pot.
 pub spec fn Findings.has_rim_line_of(self, name: Text?) -> Bool {
   @strokes.has(Finding { kind: :rim_line, pot: if @is_plate { name } else { none } })
 }
 
-// Returns a finding for each of the sheet's lines.
-fn classify_lines(found: Plate, paper: Sheet) -> List<Finding> {
-  var findings = List.filled(paper.lines.size, Finding { kind: :unknown })
-  for name, lines in found.pots {
-    for at, kind in survey.classify(paper.part(lines)) {
-      findings[lines[at]] = Finding { kind, pot: name }
-    }
+const stray = Finding { kind: :unknown }
+
+// No line is in two pots, or in a pot and the bar.
+fn record(edit findings: List<Finding>, line: Size, finding: Finding) {
+  require line < findings.size and findings[line] == stray
+  claim findings.size == (old findings).size
+  claim every other: Finding {
+    other == stray or findings.has(other) == (other == finding or (old findings).has(other))
   }
 
-  if found.bar is some(bar) {
-    for line in bar.lines { findings[line] = Finding { kind: :scale_bar } }
+  findings[line] = finding
+}
+
+fn record_pot(edit findings: List<Finding>, name: Text, lines: [Size], kinds: [Kind]) {
+  claim findings.size == (old findings).size
+  claim every pot: Text {
+    findings.has(Finding { kind: :rim_line, pot })
+      == ((old findings).has(Finding { kind: :rim_line, pot })
+        or (pot == name and kinds.has(:rim_line)))
   }
+
+  for at, kind in kinds {
+    invariant every pot: Text {
+      findings.has(Finding { kind: :rim_line, pot })
+        == ((old findings).has(Finding { kind: :rim_line, pot })
+          or (pot == name and kinds[..at].has(:rim_line)))
+    }
+
+    record(edit findings, lines[at], Finding { kind, pot: name })
+  }
+}
+
+fn record_bar(edit findings: List<Finding>, lines: [Size]) {
+  claim findings.size == (old findings).size
+  claim lines.is_empty() or findings.has(Finding { kind: :scale_bar })
+  claim every pot: Text {
+    findings.has(Finding { kind: :rim_line, pot })
+      == (old findings).has(Finding { kind: :rim_line, pot })
+  }
+
+  for at, line in lines {
+    invariant at == 0 or findings.has(Finding { kind: :scale_bar })
+    invariant every pot: Text {
+      findings.has(Finding { kind: :rim_line, pot })
+        == (old findings).has(Finding { kind: :rim_line, pot })
+    }
+
+    record(edit findings, line, Finding { kind: :scale_bar })
+  }
+}
+
+// Returns a finding for each of the sheet's lines.
+fn classify_lines(found: Plate, paper: Sheet) -> List<Finding> {
+  claim result.size == paper.lines.size
+  claim if found.bar is not none { result.has(Finding { kind: :scale_bar }) }
+  claim every pot, lines in found.pots {
+    survey.classify(paper.part(lines)) returns _
+      and result.has(Finding { kind: :rim_line, pot })
+        == survey.classify(paper.part(lines)).has(:rim_line)
+  }
+
+  var findings = List.filled(paper.lines.size, stray)
+  for name, lines in found.pots {
+    invariant every pot, own in found.pots {
+      if _rest.has(pot) {
+        not findings.has(Finding { kind: :rim_line, pot })
+      } else {
+        survey.classify(paper.part(own)) returns _
+          and findings.has(Finding { kind: :rim_line, pot })
+            == survey.classify(paper.part(own)).has(:rim_line)
+      }
+    }
+
+    record_pot(edit findings, name, lines, survey.classify(paper.part(lines)))
+  }
+
+  if found.bar is some(bar) { record_bar(edit findings, bar.lines) }
+
+  findings
+}
+
+fn by_stroke(by_line: [Finding], paper: Sheet, drawing: Drawing) -> List<Finding> {
+  proved require by_line.size == paper.lines.size
+  proved require every line in paper.lines {
+    any stroke in drawing.strokes { line == sheet.line_of(stroke) }
+  }
+
+  claim result.size == drawing.strokes.size
+  claim every finding: Finding { result.has(finding) == by_line.has(finding) }
+
+  findings = drawing.strokes.map(stroke => by_line[paper.index_of(stroke)])
+  prove every line in 0..paper.lines.size { findings.has(by_line[line]) }
 
   findings
 }
 
 pub fn classify(drawing: Drawing) -> Findings {
+  claim result.strokes.size == drawing.strokes.size
+  claim if plate.find(Sheet(drawing)) returns none {
+    if survey.classify(drawing) returns kinds {
+      result.has_bar() == kinds.has(:scale_bar)
+        and not result.is_plate
+        and result.has_rim_line_of(none) == kinds.has(:rim_line)
+    }
+  }
+
+  claim if plate.find(Sheet(drawing)) returns some(found) and found.bar is not none {
+    result.has_bar()
+  }
+
+  claim if plate.find(Sheet(drawing)) returns some(found) {
+    every pot, lines in found.pots {
+      survey.classify(Sheet(drawing).part(lines)) returns _
+        and result.has_rim_line_of(pot)
+          == survey.classify(Sheet(drawing).part(lines)).has(:rim_line)
+    }
+  }
+
   paper = Sheet(drawing)
   found = plate.find(paper) else return Findings {
     strokes: survey.classify(drawing).map(kind => Finding { kind }),
     is_plate: false,
   }
 
-  by_line = classify_lines(found, paper)
-  Findings {
-    strokes: drawing.strokes.map(stroke => by_line[paper.index_of(stroke)]),
-    is_plate: true,
+  Findings { strokes: by_stroke(classify_lines(found, paper), paper, drawing), is_plate: true }
+}
+
+pub proof fn redrawing_changes_no_pot(
+  redrawn: Drawing,
+  original: Drawing,
+  shuffled: [Stroke],
+  name: Text?,
+  bar_length: Length?,
+) {
+  require sheet.is_redrawing(redrawn, original, shuffled)
+  claim if measure(original, name, bar_length) returns before {
+    if measure(redrawn, name, bar_length) returns after { identical(after, before) }
   }
+
+  sheet.redrawing_gives_same_sheet(redrawn, original, shuffled)
+  survey.redrawing_changes_no_measurement(redrawn, original, shuffled, bar_length)
 }

@@ -63,6 +63,11 @@ pub fn Sheet.index_of(self, stroke: Stroke) -> Size {
 
 // Returns a drawing that has just these lines, and no labels.
 pub fn Sheet.part(self, lines: [Size]) -> Drawing {
+  claim result.strokes.size == lines.size and result.labels.is_empty()
+  claim every at, stroke in result.strokes {
+    stroke.points == @lines[lines[at]].points and stroke.is_dashed == @lines[lines[at]].is_dashed
+  }
+
   Drawing {
     strokes: lines.map(at => Stroke { points: @lines[at].points, is_dashed: @lines[at].is_dashed }),
   }
