@@ -65,8 +65,6 @@ fn catalog_of(files: [cli.File], bar_length: Length?) -> Output {
 
   var text: Text = catalog.heading, problems = List<Text>()
   for file in files {
-    invariant if reader.read failed _ { not problems.is_empty() }
-
     drawing = load(file) catch e {
       problems.push(match e {
         plot.Damaged(damaged) => "\"{file.text()}\": {damaged.explanation()}"

@@ -141,12 +141,6 @@ fn record_pot(edit findings: List<Finding>, name: Text, lines: [Size], kinds: [K
   }
 
   for at, kind in kinds {
-    invariant every pot: Text {
-      findings.has(Finding { kind: :rim_line, pot })
-        == ((old findings).has(Finding { kind: :rim_line, pot })
-          or (pot == name and kinds[..at].has(:rim_line)))
-    }
-
     record(edit findings, lines[at], Finding { kind, pot: name })
   }
 }
@@ -159,15 +153,7 @@ fn record_bar(edit findings: List<Finding>, lines: [Size]) {
       == (old findings).has(Finding { kind: :rim_line, pot })
   }
 
-  for at, line in lines {
-    invariant at == 0 or findings.has(Finding { kind: :scale_bar })
-    invariant every pot: Text {
-      findings.has(Finding { kind: :rim_line, pot })
-        == (old findings).has(Finding { kind: :rim_line, pot })
-    }
-
-    record(edit findings, line, Finding { kind: :scale_bar })
-  }
+  for line in lines { record(edit findings, line, Finding { kind: :scale_bar }) }
 }
 
 // Returns a finding for each of the sheet's lines.
@@ -182,6 +168,7 @@ fn classify_lines(found: Plate, paper: Sheet) -> List<Finding> {
 
   var findings = List.filled(paper.lines.size, stray)
   for name, lines in found.pots {
+    // Only a pot's own turn can give it a rim line.
     invariant every pot, own in found.pots {
       if _rest.has(pot) {
         not findings.has(Finding { kind: :rim_line, pot })
@@ -209,10 +196,7 @@ fn by_stroke(by_line: [Finding], paper: Sheet, drawing: Drawing) -> List<Finding
   claim result.size == drawing.strokes.size
   claim every finding: Finding { result.has(finding) == by_line.has(finding) }
 
-  findings = drawing.strokes.map(stroke => by_line[paper.index_of(stroke)])
-  prove every line in 0..paper.lines.size { findings.has(by_line[line]) }
-
-  findings
+  drawing.strokes.map(stroke => by_line[paper.index_of(stroke)])
 }
 
 pub fn classify(drawing: Drawing) -> Findings {
