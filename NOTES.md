@@ -2,6 +2,7 @@
 
 ## Open questions
 - On a plate, a bar within 3 mm of a pot is part of that pot. Should it count as a bar of the plate? For now it doesn't: it's classified as it would be with that pot alone, but gives no pot a scale, and doesn't stop another bar from serving them all.
+- A bar with slanted or curved strokes within 3 mm, such as drawn numerals, is a pot by the rules for plates. If its middle tick passes for a center line, a sheet with one real pot becomes a plate and loses its scale. Should a group that holds a bar, and can't be measured, be no pot? For now the rules are followed as written.
 
 README.md lists the drawings that can still mislead.
 
