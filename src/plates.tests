@@ -5,6 +5,7 @@ import ./catalog
 import ./geometry { Box }
 import ./plot { Drawing, Label, Stroke }
 import ./pots { Finding }
+import ./penman
 import ./potter
 import ./scale_bar { Length }
 import ./shallow
@@ -50,6 +51,7 @@ fn Layout.drawing(self) -> Drawing {
 
 // Sets two to six pots in rows, which are often as close as they may be. The bars come first among
 // the other strokes, and the first is labeled 10 cm, with a pot's number close enough to be read.
+// Half of the plates have drawn lettering too.
 fn random_layout(bar_count: Int, edit rng: random.Rng) -> Layout {
   var layout = Layout { pots: [], others: [], labels: [] }
   var left = 0, bottom = 0, top = 0, number = 0
@@ -82,6 +84,14 @@ fn random_layout(bar_count: Int, edit rng: random.Rng) -> Layout {
 
   layout.labels.push(sketch.label("400,-450 10cm"))
   layout.others.push(sketch.stroke("-600,0 -300,{top}"))
+  if rng.below(2) == 0 {
+    for n in 0..bar_count {
+      layout.others += sketch.moved(penman.numerals(edit rng), 2000 * n, -300)
+    }
+
+    layout.others += sketch.moved(penman.title(edit rng), rng.below(3000), -1200)
+  }
+
   if rng.below(2) == 0 {
     all = box_around(layout.drawing().strokes).grown(50, 50)
     (x, y, right, high) = (all.left, all.bottom, all.right, all.top)
@@ -168,6 +178,24 @@ test "one pot with its bar isn't a plate, and keeps its answers" {
     }
 
     expect pots.measure_all(drawing, bar_length: none) == [("u1", survey.measure(drawing))]
+    expect pots.classify(drawing).strokes == survey.classify(drawing).map(kind => Finding { kind })
+  }
+}
+
+test "one pot with drawn numerals, captions and title blocks isn't a plate either" {
+  set_time_limit(120s)
+  var rng = random.new(6)
+  given = Length.parse("10cm")
+  for _ in 0..300 {
+    pot = random_pot(edit rng)
+    var below = ["0,0 1000,0", "0,0 0,50", "500,0 500,180", "1000,0 1000,50"][..].map(sketch.stroke)
+    if rng.below(3) > 0 { below += penman.numerals(edit rng) }
+    for n in 0..rng.below(3) {
+      below += sketch.moved(penman.title(edit rng), 0, -900 - 600 * n)
+    }
+
+    drawing = Drawing { strokes: pot + sketch.moved(below, 0, box_around(pot).bottom - 400) }
+    expect pots.measure_all(drawing, given) == [("u1", survey.measure(drawing, given))]
     expect pots.classify(drawing).strokes == survey.classify(drawing).map(kind => Finding { kind })
   }
 }
