@@ -48,6 +48,29 @@ pub fn closest_on(from: Point, to: Point, point: Point) -> Point {
   partway(from, to, (span.dot(arrow(from, point)) / span.dot(span)).clamp(0.0, 1.0))
 }
 
+// Unlike `closest_on`, this doesn't round to a plotter unit.
+fn touches_point(from: Point, to: Point, point: Point) -> Bool {
+  (span, offset) = (arrow(from, to), arrow(from, point))
+  if span.dot(offset) <= 0.0 { return offset.length() <= F64(touch) }
+  if span.dot(offset) >= span.dot(span) { return distance(to, point) <= F64(touch) }
+  span.cross(offset).abs() <= F64(touch) * span.length()
+}
+
+// Whether `a` and `b` are on opposite sides of the line through `from` and `to`.
+fn separates(from: Point, to: Point, a: Point, b: Point) -> Bool {
+  span = arrow(from, to)
+  span.cross(arrow(from, a)) * span.cross(arrow(from, b)) < 0.0
+}
+
+// Whether the segment from `a` to `b` crosses or touches the one from `c` to `d`.
+pub fn segments_touch(a: Point, b: Point, c: Point, d: Point) -> Bool {
+  (separates(a, b, c, d) and separates(c, d, a, b))
+    or touches_point(a, b, c)
+    or touches_point(a, b, d)
+    or touches_point(c, d, a)
+    or touches_point(c, d, b)
+}
+
 pub data Box { left: Int, right: Int, bottom: Int, top: Int }
 
 pub fn Box.at(point: Point) -> Box {
