@@ -1,8 +1,8 @@
 # Notes
 
 ## Open questions
+- Lettering can now and then be measured by chance, as when the stem of a K passes for a center line and its arms for a wall. It's then a pot, gets a row with figures, and can make a plate. That happened on 1 of 9,000 generated sheets. Should such a group need a rim line too? For now it doesn't, since a real pot that's drawn in short strokes could lose its row.
 - On a plate, a bar within 3 mm of a pot is part of that pot. Should it count as a bar of the plate? For now it doesn't: it's classified as it would be with that pot alone, but gives no pot a scale, and doesn't stop another bar from serving them all.
-- A bar with slanted or curved strokes within 3 mm, such as drawn numerals, is a pot by the rules for plates. If its middle tick passes for a center line, a sheet with one real pot becomes a plate and loses its scale. Should a group that holds a bar, and can't be measured, be no pot? For now the rules are followed as written.
 
 README.md lists the drawings that can still mislead.
 
@@ -19,6 +19,7 @@ README.md lists the drawings that can still mislead.
 10. A report warns that no rim line was found exactly when no stroke of its pot is classified as the rim line.
 11. A mark in the pot's hollow that leaves the inner wall and rejoins it is never measured as the wall.
 12. Apart from its name and scale, a pot on a plate gets the same answer as when it's drawn alone.
+13. A group of nothing but lettering and level and upright lines is never a pot unless it can be measured.
 
 ## Other rules
 Sizes are on the paper. A plotter unit is 0.025 mm.
@@ -32,7 +33,8 @@ Sizes are on the paper. A plotter unit is 0.025 mm.
 
 **Plates**
 - Leaving out a frame, strokes or groups of strokes become one group if their boxes are within 3 mm, both across and up, until no more join. A pot's box is its group's.
-- A group at least 10 mm wide is a pot. One that's all level and upright lines is a pot only if it can be measured.
+- A group at least 10 mm wide is a pot. One that has nothing but lettering and level and upright lines is a pot only if it can be measured. Otherwise it takes no number, and its strokes are outside the pots.
+- Lettering is any stroke that's at most 5 mm wide and 5 mm high, and doesn't come within 0.3 mm of a stroke that's wider or higher, other than a frame. That's measured in a straight line between any parts of the two, and a dashed line type counts as unbroken. Lettering joins groups as any stroke does, and is never read.
 - A sheet is a plate if two or more of its pots, each taken alone, have a center line that runs at least half their height. Any other sheet is one pot, named `u1` whatever its labels say.
 - Each pot on a plate is classified and measured as if its strokes were alone on the sheet, with no labels.
 - One scale bar outside the pots serves them all. If there are several, labeled or not, they're unknown and no pot has a scale. Other strokes outside the pots are unknown.

@@ -1,5 +1,6 @@
-// Draws lettering with the pen, as the files that have no labels do.
+// Draws lettering with the pen, as the files that have no labels do, and has a slow model of it.
 import random
+import ./geometry { Box }
 import ./plot { Point, Stroke }
 import ./sketch
 
@@ -58,4 +59,21 @@ pub fn title(edit rng: random.Rng) -> List<Stroke> {
   block[..].map(text => sketch.stroke(text))
     + sketch.moved(word(count, size, edit rng), margin, margin)
     + sketch.moved(word(count, size, edit rng), half + margin, margin)
+}
+
+// Compares every piece of a stroke with every piece of the larger ones, as the rule is worded.
+pub fn is_lettering(stroke: Stroke, all: [Stroke]) -> Bool {
+  larger = all.filter(other => {
+    box = Box.around(other.points)
+    box.width() > 200 or box.height() > 200
+  })
+
+  not larger.has(stroke) and larger.all(other => {
+    every i, end in stroke.points {
+      every j in 1..other.points.size {
+        start = stroke.points[max(i - 1, 0)]
+        not geometry.segments_touch(start, end, other.points[j - 1], other.points[j])
+      }
+    }
+  })
 }

@@ -3,6 +3,7 @@ import ./center_line
 import ./clusters
 import ./geometry { Box, units_per_mm }
 import ./hatching
+import ./lettering
 import ./marks { Mark }
 import ./numbering
 import ./plot { Label }
@@ -18,10 +19,15 @@ pub data Plate { pots: Map<Text, List<Size>>, bar: ScaleBar? }
 
 fn lines_of(group: [Mark]) -> List<Size> { group.map(mark => mark.line) }
 
-// A bar or a title block is as wide as a pot, but it's all ruled and can't be measured.
+// A bar, a caption or a title block is as wide as a pot, but can't be measured.
 fn is_pot(group: [Mark], paper: Sheet) -> Bool {
+  claim if result
+      and every mark in group { mark.is_ruled() or lettering.is_lettering(mark, group) } {
+    if survey.measure(paper.part(lines_of(group))) returns outcome { outcome is :measured(_) }
+  }
+
   if marks.box_around(group).width() < min_pot_width { return false }
-  not group.all(mark => mark.is_ruled())
+  not lettering.is_lettering_or_ruled(group)
     or survey.measure(paper.part(lines_of(group))) is :measured(_)
 }
 

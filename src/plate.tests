@@ -51,6 +51,35 @@ test "a group of level and upright lines is a pot only if it can be measured" {
   expect pots_in(bowl(0) + beaker + title + bar) == ["u1 at 0,0", "u2 at 4000,0"]
 }
 
+test "a pot whose strokes are all as small as lettering is still a pot if it can be measured" {
+  inner = ["0,60 200,60", "200,60 400,160", "400,160 500,300 560,300"][..]
+  outer = ["560,300 440,110", "440,110 240,10", "240,10 200,0", "200,0 0,0"][..]
+  expect pots_in(bowl(0) + drawn(inner + outer + ["0,0 0,150", "0,150 0,300"], x: 2000))?.size == 2
+  expect pots_in(bowl(0) + drawn(outer + ["0,0 0,150", "0,150 0,300"], x: 2000)) is none
+}
+
+test "a caption that happens to be measurable is a pot" {
+  k = ["0,0 0,89", "64,89 0,44 64,0"][..]
+  five = ["64,89 0,89 0,44 48,44 64,22 48,0 0,0"][..]
+  left = [
+    "-540,66 -524,89 -492,89 -476,66 -540,0 -476,0",
+    "-432,0 -432,89",
+    "-368,89 -432,44 -368,0",
+    "-292,0 -292,89",
+    "-184,0",
+    "-44,0 -108,0 -108,89 -44,89",
+    "-108,44 -60,44",
+  ][..]
+  right = ["388,0 324,0 324,89 388,89", "324,44 372,44"][..]
+  caption = drawn(left + k + right) + drawn(five, x: 108) + drawn(five, x: 216) + drawn(k, x: 432)
+  expect pots_in(bowl(0) + sketch.moved(caption, 2000, 0))?.size == 2
+}
+
+test "lettering still joins groups" {
+  expect pots_in(bowl(0) + bowl(1200))?.size == 2
+  expect pots_in(bowl(0) + bowl(1200) + drawn(["980,0 1030,100 1080,0"])) is none
+}
+
 test "two of a plate's pots have a center line that runs half their height" {
   steps = ["0,0 500,300", "500,300 600,600", "600,600 700,800"]
   expect pots_in(bowl(0) + drawn(steps + ["0,0 0,400"], x: 2000))?.size == 2
@@ -115,4 +144,9 @@ test "a box that isn't a bar takes no number from a pot, and the real bar doesn'
 test "a box with a pot's number in it is a caption, whatever is written beside it" {
   plate = two_bowls_with(drawn([plain_box], y: -300), ["50,-270 3", "400,-450 10cm"])
   expect plate.pots.keys() == ["3", "u1"] and plate.bar is none
+}
+
+test "a drawn caption takes no number from a pot" {
+  caption = drawn(["0,0 100,150 200,0", "250,150 350,0 450,150"], y: -400)
+  expect two_bowls_with(caption, ["200,-240 3"]).pots.keys() == ["3", "u1"]
 }

@@ -2,13 +2,16 @@
 import random
 import ./angular
 import ./catalog
+import ./clusters
 import ./geometry { Box }
+import ./marks
 import ./plot { Drawing, Label, Stroke }
 import ./pots { Finding }
 import ./penman
 import ./potter
 import ./scale_bar { Length }
 import ./shallow
+import ./sheet
 import ./sketch
 import ./survey { Measurement, Outcome, Ratio, Scale }
 
@@ -29,17 +32,17 @@ fn random_pot(edit rng: random.Rng) -> List<Stroke> {
   }
 }
 
-// A beaker's sherd may be all level and upright lines, and is then no more a pot than a title
-// block.
-fn counts_as_pot(strokes: [Stroke]) -> Bool {
-  is_ruled = strokes.all(stroke => {
-    every at in 1..stroke.points.size {
-      stroke.points[at].x == stroke.points[at - 1].x
-        or stroke.points[at].y == stroke.points[at - 1].y
-    }
-  })
+fn is_ruled(stroke: Stroke) -> Bool {
+  every at in 1..stroke.points.size {
+    stroke.points[at].x == stroke.points[at - 1].x or stroke.points[at].y == stroke.points[at - 1].y
+  }
+}
 
-  not is_ruled or survey.measure(Drawing { strokes }) is :measured(_)
+// A beaker's sherd may be all level and upright lines, but for a slant that passes for lettering.
+// It's then no more a pot than a title block.
+fn counts_as_pot(strokes: [Stroke]) -> Bool {
+  strokes.any(stroke => not is_ruled(stroke) and not penman.is_lettering(stroke, strokes))
+    or survey.measure(Drawing { strokes }) is :measured(_)
 }
 
 // `pots` has each pot's name and strokes, and `others` has the strokes that are in no pot.
@@ -47,6 +50,19 @@ type Layout { pots: List<(Text, List<Stroke>)>, others: List<Stroke>, labels: Li
 
 fn Layout.drawing(self) -> Drawing {
   Drawing { strokes: @pots.flat_map(pot => pot.1) + @others, labels: @labels }
+}
+
+// Now and then a word can be measured, and is then a pot with no number.
+fn Layout.add_title(edit self, title: [Stroke]) {
+  numbered = @pots.size
+  for word in clusters.of(marks.of_lines(title.map(sheet.line_of))) {
+    strokes = word.map(mark => title[mark.line])
+    if box_around(strokes).width() >= 400 and counts_as_pot(strokes) {
+      @pots.push(("u{@pots.size - numbered + 1}", strokes))
+    } else {
+      @others += strokes
+    }
+  }
 }
 
 // Sets two to six pots in rows, which are often as close as they may be. The bars come first among
@@ -89,7 +105,7 @@ fn random_layout(bar_count: Int, edit rng: random.Rng) -> Layout {
       layout.others += sketch.moved(penman.numerals(edit rng), 2000 * n, -300)
     }
 
-    layout.others += sketch.moved(penman.title(edit rng), rng.below(3000), -1200)
+    layout.add_title(sketch.moved(penman.title(edit rng), rng.below(3000), -1200))
   }
 
   if rng.below(2) == 0 {
