@@ -830,3 +830,47 @@ test "a small rim sherd keeps its row, and so do letters over 5 mm high" with sc
   rows = "{two_pots_rows}in\t3\t\t\t\t\t{no_section}\nin\tu1\t\t\t\t\t{no_section}\n"
   expect_catalog("in", "", with_scale(two_pots + rim_sherd + captions), rows)
 }
+
+const unscaled_rows = "in\t1\t\t\t\t\tno scale\nin\t2\t\t\t\t\tno scale\n"
+
+test "no pot on a plate has a scale while a measured pot has a bar of its own" with scenarios {
+  own_bar = "PU1900,-150;PD1900,-200,2400,-200,2400,-150;PU;PU2100,-330;LB10cm\u{3}"
+  file = with_scale(two_pots + own_bar)
+  expect_catalog("in", each("", "--bar-length 10cm"), file, unscaled_rows)
+  expect_result("measure in --pot 1", file, CommandResult { stdout: bowl_in_plotter_units })
+  stdout = """
+    stroke\tkind\tfrom\tto\tpot
+    1\tcenter line\t0,-100\t0,900\t1
+    2\tinner and outer wall\t0,60\t0,0\t1
+    3\trim line\t-860,800\t800,800\t1
+    4\tcenter line\t2200,-100\t2200,1300\t2
+    5\tinner and outer wall\t2200,60\t2200,0\t2
+    6\trim line\t1590,1200\t2750,1200\t2
+    7\tscale bar\t1900,-150\t2400,-150\t2
+    8\tunknown\t0,-450\t1000,-450\t
+
+    """
+  expect_result("classify in", file, CommandResult { stdout })
+}
+
+test "a pot's own bar isn't overruled when it's a labeled box, or one of two" with scenarios {
+  own_bar = each(
+    "PU1900,-200;PD2400,-200,2400,-150,1900,-150,1900,-200;PU;PU2100,-330;LB10cm\u{3}",
+    "PU1650,-150;PD1650,-200,2150,-200,2150,-150;PU2250,-150;PD2250,-200,2700,-200,2700,-150;",
+  )
+  expect_catalog("in", "", with_scale(two_pots + own_bar), unscaled_rows)
+}
+
+test "a bar that's part of a refused pot counts for nothing" with scenarios {
+  rim_sherd = """
+    PU0,2000;PD0,2400;PU;
+    PU600,2030;PD800,2400,860,2400,660,2020,600,2030;PU;
+    PU-860,2400;PD800,2400;PU;
+    PU-860,2400;PD-660,2020;PU;
+    PU-300,1950;PD-300,1900,200,1900,200,1950;PU;
+    PU900,2100;LB3\u{3}
+    PU-100,1770;LB10cm\u{3}
+    """
+  rows = "{two_pots_rows}in\t3\t\t\t\t\t{no_section}\n"
+  expect_catalog("in", "", with_scale(two_pots + rim_sherd), rows)
+}
