@@ -45,8 +45,27 @@ fn counts_as_pot(strokes: [Stroke]) -> Bool {
     or survey.measure(Drawing { strokes }) is :measured(_)
 }
 
+// Returns a bar with ticks, a plain box, two bars or part of one, within 3 mm below a pot.
+fn bar_below(pot: Box, edit rng: random.Rng) -> List<Stroke> {
+  comb = "0,0 0,-50 500,-50 500,0"
+  bar = match rng.below(4) {
+    0 => [comb][..]
+    1 => ["0,0 0,-50 500,-50 500,0 0,0"]
+    2 => [comb, "600,0 600,-50 1000,-50 1000,0"]
+    else => [comb, "520,-50 900,-50"]
+  }
+
+  sketch.moved(bar.map(sketch.stroke), pot.left, pot.bottom - 40 - rng.below(81))
+}
+
 // `pots` has each pot's name and strokes, and `others` has the strokes that are in no pot.
-type Layout { pots: List<(Text, List<Stroke>)>, others: List<Stroke>, labels: List<Label> }
+// `has_own_bar` is whether a pot that can be measured has one.
+type Layout {
+  pots: List<(Text, List<Stroke>)>,
+  others: List<Stroke>,
+  labels: List<Label>,
+  has_own_bar: Bool = false,
+}
 
 fn Layout.drawing(self) -> Drawing {
   Drawing { strokes: @pots.flat_map(pot => pot.1) + @others, labels: @labels }
@@ -67,7 +86,7 @@ fn Layout.add_title(edit self, title: [Stroke]) {
 
 // Sets two to six pots in rows, which are often as close as they may be. The bars come first among
 // the other strokes, and the first is labeled 10 cm, with a pot's number close enough to be read.
-// Half of the plates have drawn lettering too.
+// Some pots have a bar of their own, and half of the plates have drawn lettering.
 fn random_layout(bar_count: Int, edit rng: random.Rng) -> Layout {
   var layout = Layout { pots: [], others: [], labels: [] }
   var left = 0, bottom = 0, top = 0, number = 0
@@ -83,13 +102,19 @@ fn random_layout(bar_count: Int, edit rng: random.Rng) -> Layout {
       bottom = top + gap
     }
 
-    pot = random_pot(edit rng)
+    var pot = random_pot(edit rng)
+    has_bar = rng.below(8) == 0 and counts_as_pot(pot)
+    if has_bar { pot += bar_below(box_around(pot), edit rng) }
     box = box_around(pot)
     placed = sketch.moved(pot, left - box.left, bottom - box.bottom)
     if counts_as_pot(pot) {
       number += 1 + rng.below(8)
       layout.pots.push(("{number}", placed))
       layout.labels.push(sketch.label("{left + 100},{bottom - rng.below(60)} {number}"))
+      if has_bar {
+        layout.labels.push(sketch.label("{left + 200},{bottom + 300} 10cm"))
+        if survey.measure(Drawing { strokes: pot }) is :measured(_) { layout.has_own_bar = true }
+      }
     } else {
       layout.others += placed
     }
@@ -128,7 +153,12 @@ test "a pot on a plate is measured as it is alone, with a scale just when there'
   for _ in 0..300 {
     bar_count = rng.below(3)
     layout = random_layout(bar_count, edit rng)
-    scale = if bar_count == 1 { Scale.known(ratio) } else { Scale.no_bar }
+    scale = if bar_count == 1 and not layout.has_own_bar {
+      Scale.known(ratio)
+    } else {
+      Scale.no_bar
+    }
+
     alone = layout.pots.map(((name, strokes)) => {
       (name, with_scale(survey.measure(Drawing { strokes }), scale))
     })
@@ -150,7 +180,7 @@ test "a pot on a plate is classified as it is alone, and all else but a single b
     })
 
     var others = List.filled(layout.others.size, Finding { kind: :unknown })
-    if bar_count == 1 { others[0].kind = :scale_bar }
+    if bar_count == 1 and not layout.has_own_bar { others[0].kind = :scale_bar }
     expect pots.classify(layout.drawing()).strokes == in_pots + others
   }
 }

@@ -101,6 +101,15 @@ pub fn measure_all(drawing: Drawing, bar_length: Length?) -> List<(Text, Outcome
     }
   }
 
+  // No pot has a scale while a measured pot has a bar of its own.
+  claim if any each in result { each.1 is :measured(measured) and measured.scale is :known(_) } {
+    every (name, outcome) in result {
+      if outcome is :measured(_) and classify(drawing) returns found {
+        not found.strokes.has(Finding { kind: :scale_bar, pot: name })
+      }
+    }
+  }
+
   paper = Sheet(drawing)
   found = plate.find(paper) else return [(only_name, survey.measure(drawing, bar_length))]
   found.pots.map((name, lines) => (name, measure_on(found, paper, lines, bar_length)))
