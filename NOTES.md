@@ -1,8 +1,8 @@
 # Notes
 
 ## Open questions
-- Lettering can now and then be measured by chance, as when the stem of a K passes for a center line and its arms for a wall. It's then a pot, gets a row with figures, and can make a plate. That happened on 1 of 9,000 generated sheets. Should such a group need a rim line too? For now it doesn't, since a real pot that's drawn in short strokes could lose its row.
-- On a plate, a bar within 3 mm of a pot is part of that pot. Should it count as a bar of the plate? For now it doesn't: it's classified as it would be with that pot alone, but gives no pot a scale, and doesn't stop another bar from serving them all.
+- Lettering can now and then be measured by chance, as when the stem of a K passes for a center line and its arms for a wall. It's then a pot, gets a row with figures, and can make a plate. That happened to up to 3 in 1,000 generated captions and title blocks, depending on their letters. Should such a group need a rim line too? For now it doesn't, since a real pot that's drawn in short strokes could lose its row.
+- A pot's own bar is classified as unknown if it's a labeled plain box, one of two, or only part of a bar. Should it still stop the plate's bar from serving? For now it does, since rule 14 speaks of any bar of a pot's own, and the pot would otherwise get another bar's scale with no note.
 
 README.md lists the drawings that can still mislead.
 
@@ -20,6 +20,7 @@ README.md lists the drawings that can still mislead.
 11. A mark in the pot's hollow that leaves the inner wall and rejoins it is never measured as the wall.
 12. Apart from its name and scale, a pot on a plate gets the same answer as when it's drawn alone.
 13. A group of nothing but lettering and level and upright lines is never a pot unless it can be measured.
+14. No pot on a plate gets a scale while a measured pot there has a bar of its own.
 
 ## Other rules
 Sizes are on the paper. A plotter unit is 0.025 mm.
@@ -38,6 +39,7 @@ Sizes are on the paper. A plotter unit is 0.025 mm.
 - A sheet is a plate if two or more of its pots, each taken alone, have a center line that runs at least half their height. Any other sheet is one pot, named `u1` whatever its labels say.
 - Each pot on a plate is classified and measured as if its strokes were alone on the sheet, with no labels.
 - One scale bar outside the pots serves them all. If there are several, labeled or not, they're unknown and no pot has a scale. Other strokes outside the pots are unknown.
+- A bar that's part of a pot gives no scale. If that pot can be measured, it counts as one of several bars, and otherwise it counts for nothing. A plain box there is a bar if any label within 10 mm is a length, and none starts in it or on its edge. A pot's own bar keeps no numbers from the pot, so its numerals can leave the pot unnamed.
 - A label that's just a positive whole number belongs to the nearest pot or bar within 10 mm, in a straight line from its start to their boxes. On a tie, no pot gets it. A bar reads the labels near it as on any sheet, but never a pot's numbers.
 - A number is ASCII digits, of any length. Spaces around it and zeros before it are dropped, so `07` names pot `7`. A pot that has the same number in two places has one number.
 - Each of several bars keeps its numbers from the pots, and so does what may be only part of a bar. A caption's box doesn't, and nor does a plain box that the numbers nearest to it leave without a length.

@@ -63,6 +63,9 @@ pub fn Mark.is_ruled(self) -> Bool {
 
 pub fn box_around(marks: [Mark]) -> Box {
   require marks.size > 0
+  claim every mark in marks {
+    result.bottom <= mark.box.bottom and mark.box.top <= result.top
+  }
 
   var box = marks[0].box
   for mark in marks { box = box.joined(mark.box) }
@@ -118,6 +121,7 @@ pub fn groups(
 // Leaves out a border that's ruled around the whole drawing, clear of everything else.
 pub fn without_frame(take marks: List<Mark>) -> List<Mark> {
   claim keeps_dashes(result, old marks)
+  claim every mark in result { (old marks).has(mark) }
 
   if marks.is_empty() { return marks }
   inside = box_around(marks).grown(-touch, -touch)

@@ -1,13 +1,13 @@
 // Finds the pots on a plate, which is a sheet that shows several.
 import ./center_line
 import ./clusters
-import ./geometry { Box, units_per_mm }
+import ./geometry { Box, PointIndex, units_per_mm }
 import ./hatching
 import ./lettering
 import ./marks { Mark }
 import ./numbering
 import ./plot { Label }
-import ./scale_bar { ScaleBar }
+import ./scale_bar { ScaleBar, label_reach }
 import ./sheet { Sheet }
 import ./survey
 
@@ -65,8 +65,25 @@ fn bars_in(outside: [Mark], labels: [Label], pots: [Box]) -> List<ScaleBar> {
   }
 }
 
+// A measured pot's own bar is a rival to the plate's. A refused pot's may be a sherd's ornament.
+fn has_own_bar(pots: Map<Text, List<Size>>, paper: Sheet) -> Bool {
+  claim result or every _, lines in pots { survey.lacks_own_bar(paper.part(lines)) }
+
+  starts = PointIndex(paper.labels.map(label => label.at))
+  pots.any((_, lines) => {
+    pot = paper.part(lines)
+    reach =
+      Box.around(pot.strokes.flat_map(stroke => stroke.points)).grown(label_reach, label_reach)
+    survey.has_own_bar(pot, starts.inside(reach).map(at => paper.labels[at]))
+  })
+}
+
 // Returns none for a sheet that isn't a plate.
 pub fn find(paper: Sheet) -> Plate? {
+  claim if result is some(found) and found.bar is not none {
+    every _, lines in found.pots { survey.lacks_own_bar(paper.part(lines)) }
+  }
+
   groups = clusters.of(marks.without_frame(marks.of_lines(paper.lines)))
   if not is_plate(groups, paper) { return none }
   var pots = List<List<Mark>>(), outside = List<Mark>()
@@ -81,5 +98,7 @@ pub fn find(paper: Sheet) -> Plate? {
     named[name] = lines_of(pots[pot])
   }
 
-  Plate { pots: named, bar: scale_bar.only_one(bars, outside) }
+  var bar = scale_bar.only_one(bars, outside)
+  if bar is not none and has_own_bar(named, paper) { bar = none }
+  Plate { pots: named, bar }
 }

@@ -103,10 +103,27 @@ test "a plate's bar is outside the pots, and has its label's length" {
   expect two_bowls_with([], ["400,-650 10cm"]).bar is none
 }
 
-test "a bar within 3 mm of a pot isn't the plate's, and doesn't rival it" {
+test "a bar within 3 mm of a pot isn't the plate's, but does rival it" {
   expect two_bowls_with(drawn([comb], y: -171)).bar is not none
   expect two_bowls_with(drawn([comb], y: -170)).bar is none
-  expect two_bowls_with(drawn([comb], y: -170) + drawn([comb], 2000, -500)).bar?.box.left == 2000
+  expect two_bowls_with(drawn([comb], y: -170) + drawn([comb], 2000, -500)).bar is none
+}
+
+test "a plain box by a pot is a rival just when it has a length, and isn't a caption" {
+  strokes = drawn([plain_box], y: -170) + drawn([comb], 2000, -500)
+  expect two_bowls_with(strokes, ["400,-570 10cm", "400,-250 7"][..each(1..=2)]).bar is none
+  expect two_bowls_with(strokes, [each("400,-571 10cm", "400,-250 7", "400,-150 8cm")]).bar
+    is not none
+  expect two_bowls_with(strokes, ["400,-300 10cm", "400,-150 7"]).bar is not none
+}
+
+test "ornament inside a pot's box, or a bar by a lid, is no rival" {
+  lid = [
+    "0,0 0,700",
+    "0,500 100,500 130,600 160,600 130,440 700,160 700,100 650,100 650,130 120,390 0,390",
+  ]
+  other = each(drawn(["-700,550 -700,500 -100,500 -100,550"]), drawn(lid + [comb], 4000))
+  expect two_bowls_with(other + drawn([comb], 2000, -500)).bar?.box.left == 2000
 }
 
 test "of several bars on a plate, not even a labeled one counts" {

@@ -110,10 +110,16 @@ fn random_layout(bar_count: Int, edit rng: random.Rng) -> Layout {
     if counts_as_pot(pot) {
       number += 1 + rng.below(8)
       layout.pots.push(("{number}", placed))
-      layout.labels.push(sketch.label("{left + 100},{bottom - rng.below(60)} {number}"))
+      drop = rng.below(60)
+      layout.labels.push(sketch.label("{left + 100},{bottom - drop} {number}"))
       if has_bar {
         layout.labels.push(sketch.label("{left + 200},{bottom + 300} 10cm"))
-        if survey.measure(Drawing { strokes: pot }) is :measured(_) { layout.has_own_bar = true }
+
+        // A plain box with the pot's number on its edge is a caption.
+        is_caption = drop == 0 and pot.last()?.points.size == 5
+        if not is_caption and survey.measure(Drawing { strokes: pot }) is :measured(_) {
+          layout.has_own_bar = true
+        }
       }
     } else {
       layout.others += placed

@@ -102,7 +102,9 @@ pub fn measure_all(drawing: Drawing, bar_length: Length?) -> List<(Text, Outcome
   }
 
   // No pot has a scale while a measured pot has a bar of its own.
-  claim if any each in result { each.1 is :measured(measured) and measured.scale is :known(_) } {
+  claim if any each in result {
+    each.1 is :measured(measured) and measured.scale is :known(_)
+  } {
     every (name, outcome) in result {
       if outcome is :measured(_) and classify(drawing) returns found {
         not found.strokes.has(Finding { kind: :scale_bar, pot: name })
@@ -143,10 +145,9 @@ fn record(edit findings: List<Finding>, line: Size, finding: Finding) {
 
 fn record_pot(edit findings: List<Finding>, name: Text, lines: [Size], kinds: [Kind]) {
   claim findings.size == (old findings).size
-  claim every pot: Text {
-    findings.has(Finding { kind: :rim_line, pot })
-      == ((old findings).has(Finding { kind: :rim_line, pot })
-        or (pot == name and kinds.has(:rim_line)))
+  claim every pot: Text, kind: Kind {
+    findings.has(Finding { kind, pot })
+      == ((old findings).has(Finding { kind, pot }) or (pot == name and kinds.has(kind)))
   }
 
   for at, kind in kinds {
@@ -157,9 +158,8 @@ fn record_pot(edit findings: List<Finding>, name: Text, lines: [Size], kinds: [K
 fn record_bar(edit findings: List<Finding>, lines: [Size]) {
   claim findings.size == (old findings).size
   claim lines.is_empty() or findings.has(Finding { kind: :scale_bar })
-  claim every pot: Text {
-    findings.has(Finding { kind: :rim_line, pot })
-      == (old findings).has(Finding { kind: :rim_line, pot })
+  claim every pot: Text, kind: Kind {
+    findings.has(Finding { kind, pot }) == (old findings).has(Finding { kind, pot })
   }
 
   for line in lines { record(edit findings, line, Finding { kind: :scale_bar }) }
@@ -170,21 +170,21 @@ fn classify_lines(found: Plate, paper: Sheet) -> List<Finding> {
   claim result.size == paper.lines.size
   claim if found.bar is not none { result.has(Finding { kind: :scale_bar }) }
   claim every pot, lines in found.pots {
-    survey.classify(paper.part(lines)) returns _
-      and result.has(Finding { kind: :rim_line, pot })
-        == survey.classify(paper.part(lines)).has(:rim_line)
+    survey.classify(paper.part(lines)) returns _ and every kind: Kind {
+      result.has(Finding { kind, pot }) == survey.classify(paper.part(lines)).has(kind)
+    }
   }
 
   var findings = List.filled(paper.lines.size, stray)
   for name, lines in found.pots {
-    // Only a pot's own turn can give it a rim line.
+    // Only a pot's own turn can give it a stroke.
     invariant every pot, own in found.pots {
       if _rest.has(pot) {
-        not findings.has(Finding { kind: :rim_line, pot })
+        every kind: Kind { not findings.has(Finding { kind, pot }) }
       } else {
-        survey.classify(paper.part(own)) returns _
-          and findings.has(Finding { kind: :rim_line, pot })
-            == survey.classify(paper.part(own)).has(:rim_line)
+        survey.classify(paper.part(own)) returns _ and every kind: Kind {
+          findings.has(Finding { kind, pot }) == survey.classify(paper.part(own)).has(kind)
+        }
       }
     }
 
@@ -214,6 +214,7 @@ pub fn classify(drawing: Drawing) -> Findings {
     if survey.classify(drawing) returns kinds {
       result.has_bar() == kinds.has(:scale_bar)
         and not result.is_plate
+        and result.strokes.all(finding => finding.pot is none)
         and result.has_rim_line_of(none) == kinds.has(:rim_line)
     }
   }
@@ -227,6 +228,8 @@ pub fn classify(drawing: Drawing) -> Findings {
       survey.classify(Sheet(drawing).part(lines)) returns _
         and result.has_rim_line_of(pot)
           == survey.classify(Sheet(drawing).part(lines)).has(:rim_line)
+        and result.strokes.has(Finding { kind: :scale_bar, pot })
+          == survey.classify(Sheet(drawing).part(lines)).has(:scale_bar)
     }
   }
 

@@ -5,7 +5,7 @@ import ./plot { Label }
 
 const min_width = 10 * units_per_mm
 const max_height = 5 * units_per_mm
-const label_reach = 10 * units_per_mm
+pub const label_reach = 10 * units_per_mm
 
 pub type Micrometers = Int where it > 0
 
@@ -79,12 +79,27 @@ fn labeled_length(bar: Box, ticks: [Int], labels: [Label]) -> Length? {
   if starts_at_zero and is_at_ends { Length.parse(last) } else { none }
 }
 
+fn is_tick(piece: Box) -> Bool { piece.is_upright() and piece.height() > touch }
+
+// Every bar has such a mark, and it's quick to see that a drawing has none.
+pub fn is_low_with_tick(mark: Mark) -> Bool {
+  mark.box.height() <= max_height and mark.segment_boxes().any(is_tick)
+}
+
+pub spec fn lacks_ticks(all: [Mark]) -> Bool {
+  every mark in all {
+    is_low_with_tick(mark) returns _ and not is_low_with_tick(mark)
+  }
+}
+
 // A bar is long and low, with a tick or a box's side at each end.
 fn bar_of(group: [Mark], labels: [Label]) -> ScaleBar? {
+  claim if lacks_ticks(group) { result is none }
+
   box = marks.box_around(group)
   if box.width() < min_width or box.height() > max_height { return none }
   pieces = group.flat_map(mark => mark.segment_boxes())
-  ticks = pieces.filter(piece => piece.is_upright() and piece.height() > touch)
+  ticks = pieces.filter(is_tick)
   middles = ticks.map(tick => (tick.left + tick.right).floor_div(2))
   (first, last) = (try middles.min(), try middles.max())
   if first > box.left + touch or last < box.right - touch { return none }
@@ -137,6 +152,10 @@ pub fn candidates_in(
   labels: [Label],
   pot: Box? = none,
 ) -> (List<Candidate>, List<Label>) {
+  claim every candidate in result.0 {
+    every mark in candidate.group { all.has(mark) }
+  }
+
   ruled = all.filter(mark => {
     mark.box.height() <= max_height
       and not (pot is some(taken) and mark.box.overlaps(taken))
@@ -180,8 +199,19 @@ pub fn only_one(bars: [ScaleBar], all: [Mark]) -> ScaleBar? {
   if is_partial { none } else { bar }
 }
 
+// Whether there's any bar beside a pot, even one of several or only part of one. A plain box needs
+// just one label that's a length, since a number near it may be the pot's.
+pub fn is_any_beside(pot: Box, all: [Mark], labels: [Label]) -> Bool {
+  (candidates, outside) = candidates_in(all, labels, pot)
+  candidates.any(
+    each => not each.is_plain or outside.any(label => each.as_bar([label]) is not none)
+  )
+}
+
 // Returns the one bar among these marks, or else the one that's labeled.
 pub fn find(all: [Mark], labels: [Label], pot: Box? = none) -> ScaleBar? {
+  claim if lacks_ticks(all) { result is none }
+
   (candidates, outside) = candidates_in(all, labels, pot)
   bars = candidates.filter_map(candidate => candidate.as_bar(outside))
   only_one(if bars.size > 1 { bars.filter(bar => bar.labeled is not none) } else { bars }, all)

@@ -44,12 +44,15 @@ type Wall = found(Profile) | missing(NoProfile)
 // A line that's been claimed is hidden from the searches that follow.
 fn Survey.claim_lines(edit self, lines: [Size], kind: Kind) {
   claim every mark in @unclaimed { (old @unclaimed).has(mark) }
+  claim if @kinds.has(:scale_bar) { kind == :scale_bar or (old @kinds).has(:scale_bar) }
 
   for line in lines { @kinds[line] = kind }
   @unclaimed.retain(mark => @kinds[mark.line] == :unknown)
 }
 
 fn Survey.claim_section(edit self, found: Section) {
+  claim every mark in @unclaimed { (old @unclaimed).has(mark) }
+
   inner = Set.of(found.inner.filter_map(step => step.line))
   outer = Set.of(found.outer.filter_map(step => step.line))
   @claim_lines(inner.difference(outer).keys(), :inner_wall)
@@ -61,6 +64,8 @@ fn Survey.claim_section(edit self, found: Section) {
 }
 
 fn Survey.find_wall(edit self, all: [Mark]) -> Wall {
+  claim every mark in @unclaimed { (old @unclaimed).has(mark) }
+  claim if @kinds.has(:scale_bar) { (old @kinds).has(:scale_bar) }
   claim if result is :found(profile) { profile.cut.is_joined() }
   claim if result is :found(profile) and marks.keeps_dashes(old @unclaimed, all) {
     profile.cut.keeps_dashes_of(all)
@@ -79,6 +84,7 @@ fn Survey.find_wall(edit self, all: [Mark]) -> Wall {
 
 fn Survey.find_bar(edit self, labels: [Label]) {
   claim if @bar is not none { @kinds.has(:scale_bar) }
+  claim if scale_bar.lacks_ticks(old @unclaimed) { @kinds == old @kinds }
 
   pot = if @wall is :found(profile) { some(profile.cut.box()) } else { none }
   @bar = scale_bar.find(@unclaimed, labels, pot)
@@ -98,6 +104,7 @@ fn Survey.new(paper: Sheet) -> Survey {
   claim if result.wall is :found(profile) { survives_only_where_solid(profile.cut, paper) }
   claim result.kinds.size == paper.lines.size
   claim if result.bar is not none { result.kinds.has(:scale_bar) }
+  claim if scale_bar.lacks_ticks(marks.of_lines(paper.lines)) { not result.kinds.has(:scale_bar) }
 
   all = marks.without_frame(marks.of_lines(paper.lines))
   var survey = Survey {
@@ -193,6 +200,27 @@ pub fn measure(drawing: Drawing, bar_length: Length? = none) -> Outcome {
   claim if result is :measured(measured) { measured.profile.cut.is_joined() }
 
   measure_sheet(Sheet(drawing), bar_length)
+}
+
+// Whether a pot is refused, or has no stroke that's classified as a scale bar.
+pub spec fn lacks_own_bar(pot: Drawing) -> Bool {
+  if measure(pot) returns outcome and classify(pot) returns kinds {
+    outcome is :refused(_) or not kinds.has(:scale_bar)
+  }
+}
+
+// Whether a pot can be measured, and has a bar beside it. The labels only tell whether a plain box
+// is one.
+pub fn has_own_bar(pot: Drawing, labels: [Label]) -> Bool {
+  claim result or lacks_own_bar(pot)
+
+  paper = Sheet(pot)
+  if not marks.of_lines(paper.lines).any(scale_bar.is_low_with_tick) { return false }
+  survey = Survey(paper)
+  :found(profile) = survey.wall else return false
+  has_bar = survey.kinds.has(:scale_bar)
+    or scale_bar.is_any_beside(profile.cut.box(), survey.unclaimed, labels)
+  has_bar and measure_sheet(paper, bar_length: none) is :measured(_)
 }
 
 pub proof fn redrawing_changes_no_measurement(
