@@ -19,6 +19,8 @@ pub data Plate { pots: Map<Text, List<Size>>, bar: ScaleBar? }
 
 fn lines_of(group: [Mark]) -> List<Size> { group.map(mark => mark.line) }
 
+fn is_wide_enough(group: [Mark]) -> Bool { marks.box_around(group).width() >= min_pot_width }
+
 // A bar, a caption or a title block is as wide as a pot, but can't be measured.
 fn is_pot(group: [Mark], paper: Sheet) -> Bool {
   claim if result
@@ -26,7 +28,7 @@ fn is_pot(group: [Mark], paper: Sheet) -> Bool {
     if survey.measure(paper.part(lines_of(group))) returns outcome { outcome is :measured(_) }
   }
 
-  if marks.box_around(group).width() < min_pot_width { return false }
+  if not is_wide_enough(group) { return false }
   not lettering.is_lettering_or_ruled(group)
     or survey.measure(paper.part(lines_of(group))) is :measured(_)
 }
@@ -39,17 +41,22 @@ fn has_center_line(group: [Mark]) -> Bool {
   2 * center.box.height() >= marks.box_around(group).height()
 }
 
+// The quicker tests come first, since it takes long to try measuring a block of lettering.
+fn is_centered_pot(group: [Mark], paper: Sheet) -> Bool {
+  is_wide_enough(group) and has_center_line(group) and is_pot(group, paper)
+}
+
 // Whether two of the groups are pots with center lines. The largest is tried last, so that a sheet
 // with one pot doesn't pay for looking at it twice.
 fn is_plate(groups: [List<Mark>], paper: Sheet) -> Bool {
   largest = groups.find_max_by(group => group.sum(mark => mark.points.size)) else return false
   var count = 0
   for at, group in groups {
-    if at != largest and is_pot(group, paper) and has_center_line(group) { count += 1 }
+    if at != largest and is_centered_pot(group, paper) { count += 1 }
     if count == 2 { return true }
   }
 
-  count == 1 and is_pot(groups[largest], paper) and has_center_line(groups[largest])
+  count == 1 and is_centered_pot(groups[largest], paper)
 }
 
 // Returns the bars among the marks outside the pots. A plain box may turn out to be no bar, and its

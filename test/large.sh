@@ -51,3 +51,18 @@ awk 'BEGIN {
 "$PROGRAM" catalog plate.plt --bar-length 10cm | sed 1d > rows
 awk 'BEGIN { for (n = 1; n <= 100000; n++) print "plate.plt\t" n "\t16.0\t7.4\t867.9\t0.0\t" }' | cmp rows -
 test "$("$PROGRAM" classify plate.plt | grep -c 'rim line')" = 100000
+
+# A title block with 100,000 drawn letters gets no row.
+awk 'BEGIN {
+  print "PU0,-2000;PD600000,-2000,600000,-9000,0,-9000,0,-2000;"
+  for (n = 0; n < 100000; n++) {
+    printf "PA;PU%d,%d;PR;PD40,120,40,-120;PU;", 100 + n % 4000 * 140, -8900 + int(n / 4000) * 250
+  }
+  print "PA;"
+}' >> plate.plt
+
+"$PROGRAM" catalog plate.plt --bar-length 10cm | sed 1d | cmp rows -
+
+# A bar that's part of the last pot leaves them all without a scale.
+echo 'PU198000,665950;PD198000,665900,198500,665900,198500,665950;PU;' >> plate.plt
+test "$("$PROGRAM" catalog plate.plt --bar-length 10cm | grep -c 'no scale$')" = 100000
