@@ -67,5 +67,4 @@ pub proof fn redrawing_changes_no_row(
   }
 
   sheet.redrawing_gives_same_sheet(redrawn, original, shuffled)
-  survey.redrawing_changes_no_measurement(redrawn, original, shuffled, bar_length)
 }

@@ -255,5 +255,4 @@ pub proof fn redrawing_changes_no_pot(
   }
 
   sheet.redrawing_gives_same_sheet(redrawn, original, shuffled)
-  survey.redrawing_changes_no_measurement(redrawn, original, shuffled, bar_length)
 }
