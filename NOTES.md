@@ -1,8 +1,7 @@
 # Notes
 
 ## Open questions
-- Lettering can now and then be measured by chance, as when the stem of a K passes for a center line and its arms for a wall. It's then a pot, gets a row with figures, and can make a plate. That happened to up to 3 in 1,000 generated captions and title blocks, depending on their letters. Should such a group need a rim line too? For now it doesn't, since a real pot that's drawn in short strokes could lose its row.
-- A pot's own bar is classified as unknown if it's a labeled plain box, one of two, or only part of a bar. Should it still stop the plate's bar from serving? For now it does, since rule 14 speaks of any bar of a pot's own, and the pot would otherwise get another bar's scale with no note.
+- Should `--scale` serve a drawing that has no usable bar? The ticket says that it applies to every file, but SPEC.md says that a drawing without an identifiable scale bar never gets a capacity in real units (rule 3). For now the spec wins, and so does rule 14. So `--scale` replaces only a bar's label, and gives no scale where `--bar-length` gives none: with no bar, with a plain box whose length is only drawn, or on a plate with several bars.
 
 README.md lists the drawings that can still mislead.
 
@@ -21,6 +20,8 @@ README.md lists the drawings that can still mislead.
 12. Apart from its name and scale, a pot on a plate gets the same answer as when it's drawn alone.
 13. A group of nothing but lettering and level and upright lines is never a pot unless it can be measured.
 14. No pot on a plate gets a scale while a measured pot there has a bar of its own.
+15. `--scale 1:N` gives the figures that `--bar-length` would, if it were given N times the bar's length on the paper.
+16. `--scale` never changes which pots are found, what they're named, or why one is refused.
 
 ## Other rules
 Sizes are on the paper. A plotter unit is 0.025 mm.
@@ -34,12 +35,12 @@ Sizes are on the paper. A plotter unit is 0.025 mm.
 
 **Plates**
 - Leaving out a frame, strokes or groups of strokes become one group if their boxes are within 3 mm, both across and up, until no more join. A pot's box is its group's.
-- A group at least 10 mm wide is a pot. One that has nothing but lettering and level and upright lines is a pot only if it can be measured. Otherwise it takes no number, and its strokes are outside the pots.
+- A group at least 10 mm wide is a pot. One that has nothing but lettering and level and upright lines is a pot only if it can be measured, with or without a rim line. Otherwise it takes no number, and its strokes are outside the pots.
 - Lettering is any stroke that's at most 5 mm wide and 5 mm high, and doesn't come within 0.3 mm of a stroke that's wider or higher, other than a frame. That's measured in a straight line between any parts of the two, and a dashed line type counts as unbroken. Lettering joins groups as any stroke does, and is never read.
 - A sheet is a plate if two or more of its pots, each taken alone, have a center line that runs at least half their height. Any other sheet is one pot, named `u1` whatever its labels say.
 - Each pot on a plate is classified and measured as if its strokes were alone on the sheet, with no labels.
 - One scale bar outside the pots serves them all. If there are several, labeled or not, they're unknown and no pot has a scale. Other strokes outside the pots are unknown.
-- A bar that's part of a pot gives no scale. If that pot can be measured, it counts as one of several bars, and otherwise it counts for nothing. A plain box there is a bar if any label within 10 mm is a length, and none starts in it or on its edge. A pot's own bar keeps no numbers from the pot, so its numerals can leave the pot unnamed.
+- A bar that's part of a pot gives no scale. If that pot can be measured, it counts as one of several bars, even if it's a labeled box, one of two or only part of a bar. Otherwise it counts for nothing. A plain box there is a bar if any label within 10 mm is a length, and none starts in it or on its edge. A pot's own bar keeps no numbers from the pot, so its numerals can leave the pot unnamed.
 - A label that's just a positive whole number belongs to the nearest pot or bar within 10 mm, in a straight line from its start to their boxes. On a tie, no pot gets it. A bar reads the labels near it as on any sheet, but never a pot's numbers.
 - A number is ASCII digits, of any length. Spaces around it and zeros before it are dropped, so `07` names pot `7`. A pot that has the same number in two places has one number.
 - Each of several bars keeps its numbers from the pots, and so does what may be only part of a bar. A caption's box doesn't, and nor does a plain box that the numbers nearest to it leave without a length.
@@ -61,7 +62,7 @@ Sizes are on the paper. A plotter unit is 0.025 mm.
 - A branch meets the outer wall if it comes within 0.3 mm of it, other than by ending at the rim, or if it runs along part of a straight broken edge. A broken edge that only starts from a branch doesn't count. The wall under a handle is outer wall. Two strokes that stay within 0.3 mm of each other aren't a fork, and a gap alone isn't a branch.
 - A gap of up to 3 mm in the wall is bridged, and counts as reconstructed. So does any dashed line type, a stroke of up to 8 mm between two gaps, and one of up to 4 mm between a gap and a longer stroke. A solid stroke over a dashed one makes it surviving, if it goes through the same points.
 - A scale bar is outside the box around the pot, at least 10 mm long, at most 5 mm high, and has a tick or a box's side at each end. Of several on a sheet that isn't a plate, only a single labeled one counts. One that other ink carries on from, touching it or across a small gap, may be only part of a bar, so it doesn't count.
-- A single box with no divisions or ticks is a bar only if its labels give it a length, and no label starts inside it or on its edge. Otherwise it's unknown, whatever `--bar-length` says. A level or upright line that touches the box is a division or a tick, and one that floats inside it isn't. A label in such a box gives no length to a bar nearby.
+- A single box with no divisions or ticks is a bar only if its labels give it a length, and no label starts inside it or on its edge. Otherwise it's unknown, whatever `--bar-length` or `--scale` says. A level or upright line that touches the box is a division or a tick, and one that floats inside it isn't. A label in such a box gives no length to a bar nearby.
 - A bar's label is a length in mm, cm or m, in ASCII, within 10 mm of it. One label gives the whole bar's length. Several have to run from 0 at the left end to a length at the right end. A 0 that could belong to the second tick gives no length.
 
 **Measuring**
@@ -72,3 +73,5 @@ Sizes are on the paper. A plotter unit is 0.025 mm.
 - Where one vessel is above another on the same center line, as a lid with a hollow knob is, neither is measured.
 - A section that hangs over 1 mm below the middle of its underside, anywhere more than twice as far from the center line as its inner wall reaches, is refused as a lid. So is a small cup on a hollow foot that wide. Its strokes are still classified.
 - A bar's length is never guessed. Without a bar, or without its length, sizes are in plotter units.
+- A bar's real length is rounded to a thousandth of a millimeter. With `--scale 1:N`, it's N times the distance from the bar's first tick to its last, and is rounded just as if that had been given to `--bar-length` in mm.
+- N may have zeros before it, as in `1:04`. If `--scale` is given twice, only the last value is read, so a wrong one before it isn't reported. The same goes for `--bar-length`.
