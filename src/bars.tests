@@ -2,16 +2,16 @@
 import random
 import ./geometry { touch }
 import ./plot { Drawing, Label, Point, Stroke }
-import ./scale_bar { Length }
+import ./scale_bar { LengthSource }
 import ./sketch
 import ./survey { Ratio }
 
 const bowl = ["0,-100 0,900", "0,60 400,60", "400,60 800,800 860,800 440,0", "0,0 440,0"]
 
 // Returns the scale that the bowl gets from these strokes and labels.
-fn ratio_from(bar: [Text], labels: [Label], given: Length? = none) -> Ratio? {
+fn ratio_from(bar: [Text], labels: [Label], source: LengthSource = :label) -> Ratio? {
   strokes = bowl[..].map(sketch.stroke) + bar.map(text => sketch.stroke(text))
-  :measured(found) = survey.measure(Drawing { strokes, labels }, given) else {
+  :measured(found) = survey.measure(Drawing { strokes, labels }, source) else {
     panic("the bowl is whole")
   }
 
@@ -61,8 +61,8 @@ test "a bar gives the scale that it was drawn to, or none if it's flawed or over
     bar = random_boxes(edit rng)
     width = bar.count * bar.width
     labels = [label(bar.left + rng.below(width), bar.bottom - 150, "10cm")]
-    given = if rng.below(2) == 0 { Length.parse("10cm") } else { none }
-    is_right = match ratio_from(bar.strokes(), labels, given) {
+    source = if rng.below(2) == 0 { sketch.bar_length("10cm") } else { :label }
+    is_right = match ratio_from(bar.strokes(), labels, source) {
       some(ratio) => (ratio.bar_width - width).abs() <= touch
       none => bar.flaw != :nothing or (bar.bottom >= 0 and bar.left <= 860)
     }
@@ -120,10 +120,10 @@ test "a plain box gives a scale just when its length is written outside it, and 
       label(rng.below(width), -850, outside),
     ].filter(each => not each.text.is_empty())
 
-    given = if rng.below(2) == 0 { Length.parse("10cm") } else { none }
-    found = ratio_from(box, labels, given)?.bar_width
+    source = if rng.below(2) == 0 { sketch.bar_length("10cm") } else { :label }
+    found = ratio_from(box, labels, source)?.bar_width
     is_right = found == if inside == "" and outside == "10cm" { some(width) } else { none }
-    expect (if is_right { none } else { some((box, inside, outside, given)) }) is none
+    expect (if is_right { none } else { some((box, inside, outside, source)) }) is none
   }
 }
 
@@ -135,8 +135,8 @@ test "a caption in a box changes nothing about the real bar beside it" {
     box = random_box(400 + rng.below(1600), low, 30 + rng.below(159), edit rng)
     caption = label(20, low + 15, ["Fig. 3", "8cm"][rng.below(2)])
     labels = [label(400, -600, "10cm")].filter(_ => rng.below(2) == 0)
-    given = if rng.below(2) == 0 { Length.parse("20cm") } else { none }
-    is_same = ratio_from(bar + box, labels + [caption], given) == ratio_from(bar, labels, given)
-    expect (if is_same { none } else { some((box, caption, labels, given)) }) is none
+    source = if rng.below(2) == 0 { sketch.bar_length("20cm") } else { :label }
+    is_same = ratio_from(bar + box, labels + [caption], source) == ratio_from(bar, labels, source)
+    expect (if is_same { none } else { some((box, caption, labels, source)) }) is none
   }
 }

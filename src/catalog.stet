@@ -2,7 +2,7 @@
 import ./plot { Drawing, Stroke }
 import ./pots
 import ./report
-import ./scale_bar { Length }
+import ./scale_bar { LengthSource }
 import ./sheet
 import ./survey { Measurement, Outcome }
 
@@ -48,8 +48,8 @@ fn row(file: Str, pot: Str, outcome: Outcome) -> Text {
 }
 
 // Returns a row for each of a drawing's pots.
-pub fn rows(file: Str, drawing: Drawing, bar_length: Length?) -> Text {
-  pots.measure_all(drawing, bar_length).map(((pot, outcome)) => row(file, pot, outcome)).join("")
+pub fn rows(file: Str, drawing: Drawing, source: LengthSource) -> Text {
+  pots.measure_all(drawing, source).map(((pot, outcome)) => row(file, pot, outcome)).join("")
 }
 
 pub fn unreadable_row(file: Str) -> Text { "{file_cell(file)}\t\t{no_figures}\tunreadable\n" }
@@ -59,11 +59,11 @@ pub proof fn redrawing_changes_no_row(
   original: Drawing,
   shuffled: [Stroke],
   file: Str,
-  bar_length: Length?,
+  source: LengthSource,
 ) {
   require sheet.is_redrawing(redrawn, original, shuffled)
-  claim if rows(file, original, bar_length) returns before {
-    if rows(file, redrawn, bar_length) returns after { after == before }
+  claim if rows(file, original, source) returns before {
+    if rows(file, redrawn, source) returns after { after == before }
   }
 
   sheet.redrawing_gives_same_sheet(redrawn, original, shuffled)

@@ -11,7 +11,7 @@ import ./plot
 import ./pots
 import ./reader
 import ./report
-import ./scale_bar { Length }
+import ./scale_bar { Length, LengthSource }
 import ./survey
 
 // Recovers a pot's profile and capacity from a pen plotter (HP-GL) file.
@@ -51,16 +51,20 @@ type Output { bytes: List<u8>, problems: List<Text> = [] }
 claim before io.write_stdout(printed) { last output_of returned output and printed == output.bytes }
 claim never uses Stdout except [io.write_stdout, cli.read, cli.report]  // Those two print help.
 
+fn source_of(bar_length: Length?) -> LengthSource {
+  if bar_length is some(length) { :bar_length(length) } else { :label }
+}
+
 fn load(file: cli.File) -> plot.Drawing { reader.read(io.read(file.path())) }
 
-fn measured(file: cli.File, pot: Text?, bar_length: Length?) -> survey.Measurement {
-  match pots.measure(load(file), pot, bar_length) {
+fn measured(file: cli.File, pot: Text?, source: LengthSource) -> survey.Measurement {
+  match pots.measure(load(file), pot, source) {
     :measured(measurement) => measurement
     :refused(reason) => fail reason
   }
 }
 
-fn catalog_of(files: [cli.File], bar_length: Length?) -> Output {
+fn catalog_of(files: [cli.File], source: LengthSource) -> Output {
   claim if reader.read failed _ { not result.problems.is_empty() }
 
   var text: Text = catalog.heading, problems = List<Text>()
@@ -75,7 +79,7 @@ fn catalog_of(files: [cli.File], bar_length: Length?) -> Output {
       continue
     }
 
-    text += catalog.rows(file.text(), drawing, bar_length)
+    text += catalog.rows(file.text(), drawing, source)
   }
 
   // A name that isn't UTF-8 is printed as it was given.
@@ -105,13 +109,13 @@ fn output_of(command: Command) -> Output {
 
   bytes = match command {
     :measure(file, options) =>
-      report.measurements(measured(file, options.pot, options.bar_length)).into_bytes()
+      report.measurements(measured(file, options.pot, source_of(options.bar_length))).into_bytes()
     :classify(file) => report.strokes(load(file)).into_bytes()
     :profile(file, options) => {
-      wall = measured(file, options.pot, bar_length: none).profile.cut.inner_strokes()
+      wall = measured(file, options.pot, source: :label).profile.cut.inner_strokes()
       Legacy.record(plot.Drawing { strokes: wall })
     }
-    :catalog(files, options) => return catalog_of(files, options.bar_length)
+    :catalog(files, options) => return catalog_of(files, source_of(options.bar_length))
     :compare(file) => {
       drawing = compare.read_with_both(io.read(file.path()))
       "Both readers found the same {drawing.contents()}.\n".into_bytes()

@@ -155,7 +155,7 @@ fn with_scale(outcome: Outcome, scale: Scale) -> Outcome {
 test "a pot on a plate is measured as it is alone, with a scale just when there's one bar" {
   set_time_limit(120s)
   var rng = random.new(1)
-  ratio = Ratio { bar_width: 1000, length: Length { micrometers: 100_000 }, is_from_label: true }
+  ratio = Ratio { bar_width: 1000, length: Length { micrometers: 100_000 }, source: :label }
   for _ in 0..300 {
     bar_count = rng.below(3)
     layout = random_layout(bar_count, edit rng)
@@ -169,7 +169,7 @@ test "a pot on a plate is measured as it is alone, with a scale just when there'
       (name, with_scale(survey.measure(Drawing { strokes }), scale))
     })
 
-    expect pots.measure_all(layout.drawing(), bar_length: none) == alone
+    expect pots.measure_all(layout.drawing(), source: :label) == alone
     (name, outcome) = alone[rng.below(alone.size)]
     expect pots.measure(layout.drawing(), name) == outcome
   }
@@ -196,7 +196,7 @@ test "without one bar, a plate's table has no figures, whatever the user says" {
   var rng = random.new(3)
   for _ in 0..100 {
     layout = random_layout(bar_count: 2 * rng.below(2), edit rng)
-    rows = catalog.rows("in", layout.drawing(), Length.parse("10cm"))
+    rows = catalog.rows("in", layout.drawing(), sketch.bar_length("10cm"))
     expect rows.lines().size == layout.pots.size
     for row in rows.lines() { expect row.split('\t').list() is [_, _, "", "", "", "", _] }
   }
@@ -208,14 +208,14 @@ test "shuffling a plate's strokes and labels, and reversing the pen, leaves its 
   for _ in 0..150 {
     var drawing = random_layout(bar_count: 1, edit rng).drawing()
     drawing.labels.retain(_ => rng.below(4) > 0)
-    before = catalog.rows("in", drawing, bar_length: none)
+    before = catalog.rows("in", drawing, source: :label)
     rng.shuffle(edit drawing.strokes)
     rng.shuffle(edit drawing.labels)
     for edit stroke in drawing.strokes {
       if rng.below(2) == 0 { stroke.points = stroke.points.reversed() }
     }
 
-    expect catalog.rows("in", drawing, bar_length: none) == before
+    expect catalog.rows("in", drawing, source: :label) == before
   }
 }
 
@@ -229,7 +229,7 @@ test "one pot with its bar isn't a plate, and keeps its answers" {
       strokes: pot + sketch.moved(bar, 0, box_around(pot).bottom - 100 - rng.below(200)),
     }
 
-    expect pots.measure_all(drawing, bar_length: none) == [("u1", survey.measure(drawing))]
+    expect pots.measure_all(drawing, source: :label) == [("u1", survey.measure(drawing))]
     expect pots.classify(drawing).strokes == survey.classify(drawing).map(kind => Finding { kind })
   }
 }
@@ -237,7 +237,7 @@ test "one pot with its bar isn't a plate, and keeps its answers" {
 test "one pot with drawn numerals, captions and title blocks isn't a plate either" {
   set_time_limit(120s)
   var rng = random.new(6)
-  given = Length.parse("10cm")
+  given = sketch.bar_length("10cm")
   for _ in 0..300 {
     pot = random_pot(edit rng)
     var below = ["0,0 1000,0", "0,0 0,50", "500,0 500,180", "1000,0 1000,50"][..].map(sketch.stroke)

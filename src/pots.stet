@@ -1,7 +1,7 @@
 // Measures and classifies the pots on any sheet. One that isn't a plate is a single pot.
 import ./plate { Plate }
 import ./plot { Drawing, Stroke }
-import ./scale_bar { Length }
+import ./scale_bar { LengthSource }
 import ./sheet { Sheet }
 import ./survey { Kind, Measurement, Outcome }
 
@@ -20,7 +20,7 @@ spec fn is_same_but_for_scale(outcome: Outcome, alone: Outcome) -> Bool {
 }
 
 // Measures the pot that has these lines as if it were alone, and gives it the plate's scale.
-fn measure_on(found: Plate, paper: Sheet, lines: [Size], bar_length: Length?) -> Outcome {
+fn measure_on(found: Plate, paper: Sheet, lines: [Size], source: LengthSource) -> Outcome {
   claim if survey.measure(paper.part(lines)) returns alone { is_same_but_for_scale(result, alone) }
   claim if result is :measured(measured) and measured.scale is :known(_) { found.bar is not none }
   claim if result is :measured(measured) {
@@ -31,13 +31,13 @@ fn measure_on(found: Plate, paper: Sheet, lines: [Size], bar_length: Length?) ->
 
   match take survey.measure(paper.part(lines)) {
     :measured(alone) =>
-      :measured(Measurement { ..alone, scale: survey.scale_of(found.bar, bar_length) })
+      :measured(Measurement { ..alone, scale: survey.scale_of(found.bar, source) })
     :refused(reason) => :refused(reason)
   }
 }
 
 // A sheet that isn't a plate needs no name.
-pub fn measure(drawing: Drawing, name: Text?, bar_length: Length? = none) -> Outcome {
+pub fn measure(drawing: Drawing, name: Text?, source: LengthSource = :label) -> Outcome {
   // Only a name that's missing or wrong is turned down.
   claim if plate.find(Sheet(drawing)) returns layout {
     succeeds == match layout {
@@ -48,7 +48,7 @@ pub fn measure(drawing: Drawing, name: Text?, bar_length: Length? = none) -> Out
 
   // A sheet that isn't a plate is measured whole.
   claim if succeeds and plate.find(Sheet(drawing)) returns none {
-    if survey.measure(drawing, bar_length) returns whole { identical(result, whole) }
+    if survey.measure(drawing, source) returns whole { identical(result, whole) }
   }
 
   // Apart from its scale, a pot on a plate gets the same answer as when it's drawn alone.
@@ -76,23 +76,23 @@ pub fn measure(drawing: Drawing, name: Text?, bar_length: Length? = none) -> Out
       fail WhichPot { names: [only_name], was_named: true }
     }
 
-    return survey.measure(drawing, bar_length)
+    return survey.measure(drawing, source)
   }
 
   given = name else fail WhichPot { names: found.pots.keys(), was_named: false }
   lines = found.pots.get(given) else fail WhichPot { names: found.pots.keys(), was_named: true }
-  measure_on(found, paper, lines, bar_length)
+  measure_on(found, paper, lines, source)
 }
 
 // Returns each pot's name and outcome, in the catalog's order.
-pub fn measure_all(drawing: Drawing, bar_length: Length?) -> List<(Text, Outcome)> {
+pub fn measure_all(drawing: Drawing, source: LengthSource) -> List<(Text, Outcome)> {
   claim if plate.find(Sheet(drawing)) returns layout {
     result.map(each => each.0)
       == if layout is some(found) { found.pots.keys() } else { [only_name] }
   }
 
   claim every each in result {
-    if measure(drawing, each.0, bar_length) returns outcome { identical(each.1, outcome) }
+    if measure(drawing, each.0, source) returns outcome { identical(each.1, outcome) }
   }
 
   claim every each in result {
@@ -113,8 +113,8 @@ pub fn measure_all(drawing: Drawing, bar_length: Length?) -> List<(Text, Outcome
   }
 
   paper = Sheet(drawing)
-  found = plate.find(paper) else return [(only_name, survey.measure(drawing, bar_length))]
-  found.pots.map((name, lines) => (name, measure_on(found, paper, lines, bar_length)))
+  found = plate.find(paper) else return [(only_name, survey.measure(drawing, source))]
+  found.pots.map((name, lines) => (name, measure_on(found, paper, lines, source)))
 }
 
 // What a stroke is, and on a plate, the name of its pot.
@@ -247,11 +247,11 @@ pub proof fn redrawing_changes_no_pot(
   original: Drawing,
   shuffled: [Stroke],
   name: Text?,
-  bar_length: Length?,
+  source: LengthSource,
 ) {
   require sheet.is_redrawing(redrawn, original, shuffled)
-  claim if measure(original, name, bar_length) returns before {
-    if measure(redrawn, name, bar_length) returns after { identical(after, before) }
+  claim if measure(original, name, source) returns before {
+    if measure(redrawn, name, source) returns after { identical(after, before) }
   }
 
   sheet.redrawing_gives_same_sheet(redrawn, original, shuffled)

@@ -51,7 +51,7 @@ fn origin_of(scale: Scale) -> Text {
 
   match scale {
     :known(ratio) => {
-      source = if ratio.is_from_label { "as labeled" } else { "as given" }
+      source = if ratio.source is :label { "as labeled" } else { "as given" }
       reduction = cm_per_unit(ratio) * 10.0 * F64(units_per_mm)
       "1:{reduction.to_fixed(2)}, from a bar of {ratio.length} {source}"
     }

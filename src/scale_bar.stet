@@ -43,6 +43,9 @@ pub Length is FromText {
   fn read(text: Str) -> Length? { Length.parse(text) }
 }
 
+// Where a bar's real length comes from.
+pub type LengthSource = label | bar_length(Length)
+
 // `width` is in plotter units, from the first tick to the last.
 pub data ScaleBar { lines: List<Size>, box: Box, width: Int, labeled: Length? }
   where lines.size > 0 and width > 0

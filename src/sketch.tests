@@ -4,6 +4,7 @@ import ./floor
 import ./geometry { Box }
 import ./marks { Mark }
 import ./plot { Label, Point, Stroke }
+import ./scale_bar { Length, LengthSource }
 import ./section { Section }
 import ./sheet { Line }
 
@@ -24,6 +25,11 @@ pub fn stroke(text: Str) -> Stroke {
 pub fn label(text: Str) -> Label {
   (at, some(words)) = text.cut(' ') else panic("a label has a place and a text")
   Label { at: points(at)[0], text: copy words.bytes }
+}
+
+// What `--bar-length` gives for text such as "10cm".
+pub fn bar_length(text: Str) -> LengthSource {
+  :bar_length(Length.parse(text) else panic("that's a length"))
 }
 
 pub fn moved(strokes: [Stroke], x: Int, y: Int) -> List<Stroke> {

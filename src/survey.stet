@@ -8,7 +8,7 @@ import ./lid
 import ./marks { Mark }
 import ./plot { Drawing, Label, Stroke }
 import ./ridges
-import ./scale_bar { Length, ScaleBar }
+import ./scale_bar { Length, LengthSource, ScaleBar }
 import ./section { Section }
 import ./sheet { Sheet }
 import ./spin { Vessel }
@@ -134,15 +134,19 @@ pub fn classify(drawing: Drawing) -> List<Kind> {
 }
 
 // `bar_width` plotter units stand for `length`.
-pub data Ratio { bar_width: Int, length: Length, is_from_label: Bool }
+pub data Ratio { bar_width: Int, length: Length, source: LengthSource }
 
 pub type Scale = known(Ratio) | no_bar | no_length
 
 // A length that the user gives overrides the bar's label, but can't stand in for the bar.
-pub fn scale_of(bar: ScaleBar?, given: Length?) -> Scale {
+pub fn scale_of(bar: ScaleBar?, source: LengthSource) -> Scale {
   found = bar else return :no_bar
-  length = given else found.labeled else return :no_length
-  :known(Ratio { bar_width: found.width, length, is_from_label: given is none })
+  length = match source {
+    :label => found.labeled else return :no_length
+    :bar_length(given) => given
+  }
+
+  :known(Ratio { bar_width: found.width, length, source })
 }
 
 pub data Measurement { profile: Profile, vessel: Vessel, scale: Scale, has_rim_line: Bool }
@@ -151,7 +155,7 @@ pub fn Measurement.has_strokes_above_rim(self) -> Bool { @profile.headroom > tou
 
 pub type Outcome = measured(Measurement) | refused(NoProfile)
 
-fn measure_sheet(paper: Sheet, bar_length: Length?) -> Outcome {
+fn measure_sheet(paper: Sheet, source: LengthSource) -> Outcome {
   claim if result is :measured(measured) { measured.profile.cut.is_joined() }
   claim if result is :measured(measured) { measured.vessel.reports_dashes_of(measured.profile.cut) }
   claim if result is :measured(measured) { survives_only_where_solid(measured.profile.cut, paper) }
@@ -172,14 +176,14 @@ fn measure_sheet(paper: Sheet, bar_length: Length?) -> Outcome {
       }
 
       if lid.is_lid(profile.cut) { return :refused(:lid) }
-      scale = scale_of(survey.bar, bar_length)
+      scale = scale_of(survey.bar, source)
       :measured(Measurement { profile, vessel, scale, has_rim_line: survey.kinds.has(:rim_line) })
     }
     :missing(reason) => :refused(reason)
   }
 }
 
-pub fn measure(drawing: Drawing, bar_length: Length? = none) -> Outcome {
+pub fn measure(drawing: Drawing, source: LengthSource = :label) -> Outcome {
   // There are no real units unless some stroke is classified as the scale bar.
   claim if result is :measured(measured) and measured.scale is :known(_) {
     if classify(drawing) returns kinds { kinds.has(:scale_bar) }
@@ -199,7 +203,7 @@ pub fn measure(drawing: Drawing, bar_length: Length? = none) -> Outcome {
   // A wall that can't be joined isn't measured.
   claim if result is :measured(measured) { measured.profile.cut.is_joined() }
 
-  measure_sheet(Sheet(drawing), bar_length)
+  measure_sheet(Sheet(drawing), source)
 }
 
 // Whether a pot is refused, or has no stroke that's classified as a scale bar.
@@ -220,18 +224,18 @@ pub fn has_own_bar(pot: Drawing, labels: [Label]) -> Bool {
   :found(profile) = survey.wall else return false
   has_bar = survey.kinds.has(:scale_bar)
     or scale_bar.is_any_beside(profile.cut.box(), survey.unclaimed, labels)
-  has_bar and measure_sheet(paper, bar_length: none) is :measured(_)
+  has_bar and measure_sheet(paper, source: :label) is :measured(_)
 }
 
 pub proof fn redrawing_changes_no_measurement(
   redrawn: Drawing,
   original: Drawing,
   shuffled: [Stroke],
-  bar_length: Length?,
+  source: LengthSource,
 ) {
   require sheet.is_redrawing(redrawn, original, shuffled)
-  claim if measure(original, bar_length) returns before {
-    if measure(redrawn, bar_length) returns after { identical(after, before) }
+  claim if measure(original, source) returns before {
+    if measure(redrawn, source) returns after { identical(after, before) }
   }
 
   sheet.redrawing_gives_same_sheet(redrawn, original, shuffled)

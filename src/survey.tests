@@ -149,7 +149,7 @@ test "a pot whose scale bar is rubbed out has no scale, whatever its label or th
   (drawing, meant) = potter.draw(style)
   strokes = drawing.strokes[..meant.size - meant.count(kind => kind == :scale_bar)]
   before = measurement_of(measure(drawing))
-  after = measurement_of(measure(Drawing { ..drawing, strokes }, Length.parse("10cm")))
+  after = measurement_of(measure(Drawing { ..drawing, strokes }, sketch.bar_length("10cm")))
   expect after?.vessel == before?.vessel and after?.scale == before.map(_ => Scale.no_bar)
 }
 
