@@ -10,6 +10,7 @@ import ./legacy { Legacy }
 import ./plot
 import ./pots
 import ./reader
+import ./reduction { Reduction }
 import ./report
 import ./scale_bar { Length, LengthSource }
 import ./survey
@@ -28,8 +29,9 @@ type Files = List<cli.File> where it.size > 0
 
 data Measure {
   bar_length: Length?,  // the scale bar's real length, such as 10cm, in place of its label
+  scale: Reduction?,    // the drawing's scale, such as 1:4, in place of its bar's label
   pot: Text?,           // the pot to measure, on a plate that has several
-}
+} where bar_length is none or scale is none, "give --scale or --bar-length, but not both"
 
 data Profile {
   pot: Text?,  // the pot to print, on a plate that has several
@@ -37,12 +39,17 @@ data Profile {
 
 data Catalog {
   bar_length: Length?,  // the real length of every file's scale bar, in place of its label
-}
+  scale: Reduction?,    // every file's scale, such as 1:4, in place of its bar's label
+} where bar_length is none or scale is none, "give --scale or --bar-length, but not both"
 
 Options is cli.Cli { command as "COMMAND" }
-Measure is cli.Cli { bar_length as "--bar-length LENGTH", pot as "--pot NAME" }
+
+Measure is cli.Cli {
+  bar_length as "--bar-length LENGTH", scale as "--scale 1:N", pot as "--pot NAME"
+}
+
 Profile is cli.Cli { pot as "--pot NAME" }
-Catalog is cli.Cli { bar_length as "--bar-length LENGTH" }
+Catalog is cli.Cli { bar_length as "--bar-length LENGTH", scale as "--scale 1:N" }
 
 // `problems` has the name of each file that a catalog couldn't read, with the reason.
 type Output { bytes: List<u8>, problems: List<Text> = [] }
@@ -51,7 +58,8 @@ type Output { bytes: List<u8>, problems: List<Text> = [] }
 claim before io.write_stdout(printed) { last output_of returned output and printed == output.bytes }
 claim never uses Stdout except [io.write_stdout, cli.read, cli.report]  // Those two print help.
 
-fn source_of(bar_length: Length?) -> LengthSource {
+fn source_of(bar_length: Length?, scale: Reduction?) -> LengthSource {
+  if scale is some(reduction) { return :scale(reduction) }
   if bar_length is some(length) { :bar_length(length) } else { :label }
 }
 
@@ -108,14 +116,17 @@ fn output_of(command: Command) -> Output {
   claim if succeeds and reader.read failed _ { not result.problems.is_empty() }
 
   bytes = match command {
-    :measure(file, options) =>
-      report.measurements(measured(file, options.pot, source_of(options.bar_length))).into_bytes()
+    :measure(file, options) => {
+      source = source_of(options.bar_length, options.scale)
+      report.measurements(measured(file, options.pot, source)).into_bytes()
+    }
     :classify(file) => report.strokes(load(file)).into_bytes()
     :profile(file, options) => {
       wall = measured(file, options.pot, source: :label).profile.cut.inner_strokes()
       Legacy.record(plot.Drawing { strokes: wall })
     }
-    :catalog(files, options) => return catalog_of(files, source_of(options.bar_length))
+    :catalog(files, options) =>
+      return catalog_of(files, source_of(options.bar_length, options.scale))
     :compare(file) => {
       drawing = compare.read_with_both(io.read(file.path()))
       "Both readers found the same {drawing.contents()}.\n".into_bytes()

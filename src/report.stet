@@ -50,6 +50,7 @@ fn origin_of(scale: Scale) -> Text {
   claim if scale is not :known(_) { not result.has('L') }
 
   match scale {
+    :known(Ratio { source: :scale(given), .. }) => "{given}, as given"
     :known(ratio) => {
       source = if ratio.source is :label { "as labeled" } else { "as given" }
       reduction = cm_per_unit(ratio) * 10.0 * F64(units_per_mm)

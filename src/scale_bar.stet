@@ -2,6 +2,7 @@
 import ./geometry { Box, max_gap, touch, units_per_mm }
 import ./marks { Mark }
 import ./plot { Label }
+import ./reduction { Reduction }
 
 const min_width = 10 * units_per_mm
 const max_height = 5 * units_per_mm
@@ -28,10 +29,14 @@ fn number_and_unit(text: Str) -> (F64, Text)? {
   (try trimmed[..end].to_float(), trimmed[end..].trim().lower_ascii())
 }
 
-pub fn Length.parse(text: Str) -> Length? {
-  (number, unit) = try number_and_unit(text)
+fn rounded_length(number: F64, unit: Str) -> Length? {
   micrometers = try (number * (try micrometers_in(unit))).round().to_int()
   Length { micrometers: try Micrometers.of(micrometers) }
+}
+
+pub fn Length.parse(text: Str) -> Length? {
+  (number, unit) = try number_and_unit(text)
+  rounded_length(number, unit)
 }
 
 pub Length is Shown {
@@ -44,11 +49,16 @@ pub Length is FromText {
 }
 
 // Where a bar's real length comes from.
-pub type LengthSource = label | bar_length(Length)
+pub type LengthSource = label | bar_length(Length) | scale(Reduction)
 
 // `width` is in plotter units, from the first tick to the last.
 pub data ScaleBar { lines: List<Size>, box: Box, width: Int, labeled: Length? }
   where lines.size > 0 and width > 0
+
+// It's rounded as a typed length is, so that the two give the same figures.
+pub fn ScaleBar.length_at(self, scale: Reduction) -> Length {
+  rounded_length(scale.real_mm(@width), "mm") else panic("a bar is within the plotter's range")
+}
 
 // Whether a label is a number with or without a unit, as those along a bar are.
 fn is_numeral(text: Str) -> Bool {

@@ -138,12 +138,14 @@ pub data Ratio { bar_width: Int, length: Length, source: LengthSource }
 
 pub type Scale = known(Ratio) | no_bar | no_length
 
-// A length that the user gives overrides the bar's label, but can't stand in for the bar.
+// A length or a scale that the user gives overrides the bar's label, but can't stand in for the
+// bar.
 pub fn scale_of(bar: ScaleBar?, source: LengthSource) -> Scale {
   found = bar else return :no_bar
   length = match source {
     :label => found.labeled else return :no_length
     :bar_length(given) => given
+    :scale(given) => found.length_at(given)
   }
 
   :known(Ratio { bar_width: found.width, length, source })
