@@ -1030,3 +1030,17 @@ test "the help describes --scale, with an example" with scenarios {
     expect help.lines().any(line => line.contains("--scale 1:N") and line.contains("such as 1:4"))
   })
 }
+
+test "a given scale has the figures of --bar-length, even where that's rounded" with scenarios {
+  // The bar is 25.025 mm long on the paper.
+  file = "{mended_jar}PU0,-450;PD0,-500,1001,-500,1001,-450;"
+  (scale, length) = each(
+    ("1:0.10", "2.5025mm"),
+    ("1:12.50", "31.28125cm"),
+    ("1:99.99", "2502.24975mm"),
+    ("1:100.00", "2.5025m"),
+  )
+  (first, figures) = measure_output("--scale {scale}", file).cut('\n')
+  expect first == "Scale            {scale}, as given"
+  expect figures == measure_output("--bar-length {length}", file).cut('\n').1
+}

@@ -197,8 +197,23 @@ test "without one bar, a plate's table has no figures, whatever the user says" {
   for _ in 0..100 {
     layout = random_layout(bar_count: 2 * rng.below(2), edit rng)
     rows = catalog.rows("in", layout.drawing(), sketch.bar_length("10cm"))
+    expect catalog.rows("in", layout.drawing(), sketch.scale("1:4")) == rows
     expect rows.lines().size == layout.pots.size
     for row in rows.lines() { expect row.split('\t').list() is [_, _, "", "", "", "", _] }
+  }
+}
+
+test "a given scale makes the same table as the bar's length at that scale" {
+  set_time_limit(120s)
+  var rng = random.new(7)
+  for _ in 0..100 {
+    var drawing = random_layout(bar_count: 1, edit rng).drawing()
+    drawing.labels.retain(_ => rng.below(4) > 0)
+    n = F64(10 + rng.below(9991)) / 100.0
+    by_scale = catalog.rows("in", drawing, sketch.scale("1:{n.to_fixed(2)}"))
+
+    // The bar is 25 mm long on the paper.
+    expect by_scale == catalog.rows("in", drawing, sketch.bar_length("{(25.0 * n).to_fixed(2)}mm"))
   }
 }
 

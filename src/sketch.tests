@@ -4,6 +4,7 @@ import ./floor
 import ./geometry { Box }
 import ./marks { Mark }
 import ./plot { Label, Point, Stroke }
+import ./reduction { Reduction }
 import ./scale_bar { Length, LengthSource }
 import ./section { Section }
 import ./sheet { Line }
@@ -30,6 +31,11 @@ pub fn label(text: Str) -> Label {
 // What `--bar-length` gives for text such as "10cm".
 pub fn bar_length(text: Str) -> LengthSource {
   :bar_length(Length.parse(text) else panic("that's a length"))
+}
+
+// What `--scale` gives for text such as "1:4".
+pub fn scale(text: Str) -> LengthSource {
+  :scale(Reduction.parse(text) else panic("that's a scale"))
 }
 
 pub fn moved(strokes: [Stroke], x: Int, y: Int) -> List<Stroke> {

@@ -20,6 +20,10 @@ awk 'BEGIN {
 grep -q '^Rim width  *20.0 cm$' out
 grep -q '^Capacity  *2094.4 mL$' out
 
+# On the paper, the bar is 200 m long.
+"$PROGRAM" measure bowl.plt --scale 1:100 > scaled
+grep -q '^Rim width  *4000000.0 cm$' scaled
+
 test "$("$PROGRAM" compare bowl.plt)" = 'Both readers found the same 100,003 strokes and 0 labels.'
 test "$("$PROGRAM" classify bowl.plt | grep -c 'inner wall')" = 50000
 "$PROGRAM" profile bowl.plt > wall.plt
@@ -50,6 +54,7 @@ awk 'BEGIN {
 
 "$PROGRAM" catalog plate.plt --bar-length 10cm | sed 1d > rows
 awk 'BEGIN { for (n = 1; n <= 100000; n++) print "plate.plt\t" n "\t16.0\t7.4\t867.9\t0.0\t" }' | cmp rows -
+"$PROGRAM" catalog plate.plt --scale 1:4 | sed 1d | cmp rows -
 test "$("$PROGRAM" classify plate.plt | grep -c 'rim line')" = 100000
 
 # A title block with 100,000 drawn letters gets no row.
