@@ -1,7 +1,8 @@
 // Measures and classifies the pots on any sheet. One that isn't a plate is a single pot.
 import ./plate { Plate }
 import ./plot { Drawing, Stroke }
-import ./scale_bar { LengthSource }
+import ./reduction { Reduction }
+import ./scale_bar { Length, LengthSource }
 import ./sheet { Sheet }
 import ./survey { Kind, Measurement, Outcome }
 
@@ -255,4 +256,37 @@ pub proof fn redrawing_changes_no_pot(
   }
 
   sheet.redrawing_gives_same_sheet(redrawn, original, shuffled)
+}
+
+// Whatever gives the bar its length, the same pots are found under the same names, and each has the
+// same refusal, or the same measurements in plotter units.
+pub proof fn source_changes_only_scales(drawing: Drawing, source: LengthSource) {
+  claim if measure_all(drawing, :label) returns before {
+    if measure_all(drawing, source) returns after {
+      after.size == before.size and every at in 0..after.size {
+        after[at].0 == before[at].0 and is_same_but_for_scale(after[at].1, before[at].1)
+      }
+    }
+  }
+}
+
+// A given scale serves just the pots that a given length serves, and by the same bar. If that's the
+// bar's length at that scale, their figures come from the same ratio.
+pub proof fn scale_serves_as_length_does(
+  drawing: Drawing,
+  name: Text?,
+  scale: Reduction,
+  length: Length,
+) {
+  claim if measure(drawing, name, :bar_length(length)) returns :measured(by_length) {
+    if measure(drawing, name, :scale(scale)) returns outcome {
+      outcome is :measured(by_scale) and match by_length.scale {
+        :known(ratio) => by_scale.scale is :known(given)
+          and given.bar_width == ratio.bar_width
+          and (given.length == ratio.length)
+            == (length == scale_bar.length_at(scale, ratio.bar_width))
+        :no_bar | :no_length => by_scale.scale is :no_bar
+      }
+    }
+  }
 }

@@ -56,8 +56,8 @@ pub data ScaleBar { lines: List<Size>, box: Box, width: Int, labeled: Length? }
   where lines.size > 0 and width > 0
 
 // It's rounded as a typed length is, so that the two give the same figures.
-pub fn ScaleBar.length_at(self, scale: Reduction) -> Length {
-  rounded_length(scale.real_mm(@width), "mm") else panic("a bar is within the plotter's range")
+pub fn length_at(scale: Reduction, bar_width: Int) -> Length {
+  rounded_length(scale.real_mm(bar_width), "mm") else panic("a bar is within the plotter's range")
 }
 
 // Whether a label is a number with or without a unit, as those along a bar are.

@@ -145,7 +145,7 @@ pub fn scale_of(bar: ScaleBar?, source: LengthSource) -> Scale {
   length = match source {
     :label => found.labeled else return :no_length
     :bar_length(given) => given
-    :scale(given) => found.length_at(given)
+    :scale(given) => scale_bar.length_at(given, found.width)
   }
 
   :known(Ratio { bar_width: found.width, length, source })
