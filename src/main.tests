@@ -1044,3 +1044,53 @@ test "a given scale has the figures of --bar-length, even where that's rounded" 
   expect first == "Scale            {scale}, as given"
   expect figures == measure_output("--bar-length {length}", file).cut('\n').1
 }
+
+// The center line, rim line and bar of a pot that's 20 mm high on the paper.
+const ruled_lines = "{center_line}PU-860,800;PD800,800;{bar}"
+
+test "a rim that's restored in hand-drawn dashes is reconstructed" with scenarios {
+  file = """
+    {ruled_lines}
+    PU0,60;PD800,60,800,200,860,200,860,0,0,0;
+    PU800,260;PD800,500;PU860,260;PD860,500;
+    PU800,560;PD830,800;PU860,560;PD830,800;
+    """
+  stdout = """
+    Scale            1:4.00, as given
+    Rim width        16.6 cm (reconstructed)
+    Depth            7.4 cm (reconstructed)
+    Capacity         1506.2 mL
+      surviving      281.5 mL
+      reconstructed  1224.7 mL
+    Inner wall       15.4 cm
+      reconstructed  6.0 cm, from 1.4 cm to 7.4 cm above the floor
+
+    """
+  expect_result("measure in --scale 1:4", file, CommandResult { stdout })
+}
+
+test "a base that's restored in hand-drawn dashes is reconstructed" with scenarios {
+  file = """
+    {ruled_lines}
+    PU0,60;PD230,120;PU280,150;PD450,300;
+    PU0,0;PD240,60;PU300,90;PD480,250;
+    PU490,350;PD800,800,860,800,530,310,490,350;
+    """
+  expect_catalog(
+    "in",
+    "--scale 1:4",
+    file,
+    "in\tu1\t16.0\t7.4\t707.6\t108.1\tdepth reconstructed\n",
+  )
+}
+
+test "small sherds at the rim and the center line survive, by their broken edges" with scenarios {
+  file = """
+    {ruled_lines}
+    PU0,60;PD230,120;PU0,0;PD240,60;PU230,120;PD240,60;
+    PU280,150;PD450,300;PU300,90;PD480,250;
+    PU490,350;PD620,540;PU530,310;PD670,510;
+    PU660,600;PD800,800;PU800,800;PD860,800;PU860,800;PD710,570;PU660,600;PD710,570;
+    """
+  expect_catalog("in", "--scale 1:4", file, "in\tu1\t16.0\t7.4\t705.9\t366.7\t\n")
+}
