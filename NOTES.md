@@ -22,6 +22,7 @@ README.md lists the drawings that can still mislead.
 14. No pot on a plate gets a scale while a measured pot there has a bar of its own.
 15. `--scale 1:N` gives the figures that `--bar-length` would, if it were given N times the bar's length on the paper.
 16. `--scale` never changes which pots are found, what they're named, or why one is refused.
+17. A hand-drawn dash of up to 8 mm is never reported as surviving, even at the rim or the center line.
 
 ## Other rules
 Sizes are on the paper. A plotter unit is 0.025 mm.
@@ -61,6 +62,7 @@ Sizes are on the paper. A plotter unit is 0.025 mm.
 - Where the inner wall forks and joins again, and neither branch meets the outer wall, the branch nearer the outer wall is the wall. The other is unknown, and adds nothing that's reconstructed. A branch may be several strokes, with gaps. Hatching is never one. So a crack that touches the inner wall at both ends is followed.
 - A branch meets the outer wall if it comes within 0.3 mm of it, other than by ending at the rim, or if it runs along part of a straight broken edge. A broken edge that only starts from a branch doesn't count. The wall under a handle is outer wall. Two strokes that stay within 0.3 mm of each other aren't a fork, and a gap alone isn't a branch.
 - A gap of up to 3 mm in the wall is bridged, and counts as reconstructed. So does any dashed line type, a stroke of up to 8 mm between two gaps, and one of up to 4 mm between a gap and a longer stroke. A solid stroke over a dashed one makes it surviving, if it goes through the same points.
+- Strokes that run from a gap to the center line, or to within 0.3 mm of the rim's height, are a dash if they're up to 8 mm long in all. That includes any part of them that goes on over the rim or across the center line. They're a small sherd instead, however short, if solid ink leads to the outer wall from within 1 mm of that gap.
 - A scale bar is outside the box around the pot, at least 10 mm long, at most 5 mm high, and has a tick or a box's side at each end. Of several on a sheet that isn't a plate, only a single labeled one counts. One that other ink carries on from, touching it or across a small gap, may be only part of a bar, so it doesn't count.
 - A single box with no divisions or ticks is a bar only if its labels give it a length, and no label starts inside it or on its edge. Otherwise it's unknown, whatever `--bar-length` or `--scale` says. A level or upright line that touches the box is a division or a tick, and one that floats inside it isn't. A label in such a box gives no length to a bar nearby.
 - A bar's label is a length in mm, cm or m, in ASCII, within 10 mm of it. One label gives the whole bar's length. Several have to run from 0 at the left end to a length at the right end. A 0 that could belong to the second tick gives no length.

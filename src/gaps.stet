@@ -7,7 +7,7 @@ import ./network { Segment }
 import ./plot { Point }
 
 // A stroke with a gap at only one end is likelier to be the last piece of a solid line.
-table max_dash(gaps_beside: Int) -> Int {
+pub table max_dash(gaps_beside: Int) -> Int {
   2    => 8 * units_per_mm
   1    => 4 * units_per_mm
   else => 0

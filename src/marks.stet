@@ -39,6 +39,12 @@ pub fn Mark.is_dot(self) -> Bool { @points.size == 1 }
 pub fn Mark.first(self) -> Point { @points[0] }
 pub fn Mark.last(self) -> Point { @points[@points.size - 1] }
 
+pub fn Mark.length(self) -> F64 {
+  var total = 0.0
+  for at in 1..@points.size { total += distance(@points[at - 1], @points[at]) }
+  total
+}
+
 // Returns an end of a mark that isn't a dot, and the direction on past it. That's taken over a
 // millimeter, since a shorter step is mostly the shake of the hand.
 pub fn Mark.tip(self, is_last: Bool) -> (Point, Arrow) {

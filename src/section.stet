@@ -2,6 +2,7 @@
 // the rim, and down the outer wall to the center line again. The side that shows the pot's surface
 // has no such path, since it has only one outline.
 import ./center_line { CenterLine }
+import ./end_pieces
 import ./forks
 import ./gaps
 import ./geometry { Arrow, Box, arrow, distance, max_gap, touch, units_per_mm }
@@ -170,6 +171,7 @@ pub fn split_at_rim(path: [Segment], center_x: Coordinate, side: Side) -> Sectio
 }
 
 fn section_from(
+  all: [Mark],
   paths: Network,
   mended: Network,
   floor: Point,
@@ -194,7 +196,8 @@ fn section_from(
   path = try trace(paths, floor, feet, side)
   rough = try split_at_rim(path, floor.x, side)
   found = forks.unmarked(rough, paths, mended) else forks.Unmarked { path, marks: Set() }
-  var cut = try split_at_rim(gaps.with_dashes_marked(found.path), floor.x, side)
+  joined = try split_at_rim(found.path, floor.x, side)
+  var cut = try split_at_rim(end_pieces.with_dashes_marked(joined, paths, all), floor.x, side)
   cut.marks = found.marks
 
   // A branch that dips below a ridge line would use up the wall that gives that line away.
@@ -254,7 +257,7 @@ pub fn find(all: [Mark], center: CenterLine) -> Section? {
       invariant if section_from returned some(_) { not found.is_empty() }
       invariant every cut in found { cut.is_joined() and cut.keeps_dashes_of(all) }
 
-      found.push(section_from(paths, mended else paths, floor, feet, side) else continue)
+      found.push(section_from(all, paths, mended else paths, floor, feet, side) else continue)
     }
   }
 

@@ -161,3 +161,23 @@ test "a stroke between two gaps is a dash up to 8 mm, and one beside a single ga
     expect (length, beside_gap?.contains("~500,{end} ")) == (length, some(length <= 160))
   }
 }
+
+test "a stroke of over 8 mm isn't a dash for having little of itself on the inner wall" {
+  over_rim = ["0,60 500,60 500,700", "500,760 500,1000 560,1000 560,0 0,0"]
+  expect inner_wall(over_rim) == "0,60 500,60 500,700 ~500,760 500,1000"
+  across_center = ["-400,60 240,60", "300,60 500,60 500,1000 560,1000 560,0 0,0"]
+  expect inner_wall(across_center) == "0,60 240,60 ~300,60 500,60 500,1000"
+}
+
+test "a dash gets to the rim if it's within a pen's width of that height" {
+  strokes = ["0,60 500,60 500,620", "500,680 500,990", "500,990 560,1000", "560,1000 560,0 0,0"]
+  expect inner_wall(strokes) == "0,60 500,60 500,620 ~500,680 ~500,990 ~560,1000"
+}
+
+test "only solid ink from the gap to the other face is a broken edge" {
+  strokes = ["0,60 500,60 500,700", "500,760 500,1000", "500,1000 560,1000 560,0 0,0"]
+  expect inner_wall(strokes + [each("500,760 560,760", "500,780 560,780")])?.ends_with(" 500,1000")
+    == true
+  no_edge = each("500,760 530,760", "dashed 500,760 560,760", "500,880 560,880", "500,700 560,700")
+  expect inner_wall(strokes + [no_edge])?.ends_with("~500,1000") == true
+}
