@@ -1094,3 +1094,39 @@ test "small sherds at the rim and the center line survive, by their broken edges
     """
   expect_catalog("in", "--scale 1:4", file, "in\tu1\t16.0\t7.4\t705.9\t366.7\t\n")
 }
+
+const plain_bowl = "{ruled_lines}PU0,60;PD400,60,800,800,860,800,440,0,0,0;"
+const bar_labels = "PU0,-400;LB0\u{3}PU950,-400;LB10cm\u{3}"
+
+test "a note just past the bar doesn't overrule its label" with scenarios {
+  file = "{plain_bowl}{bar_labels}PU1300,-100;LB16cm\u{3}"
+  stdout = bowl_in_plotter_units.replace(
+    "no scale bar was identified",
+    "give the bar's length with --bar-length",
+  )
+
+  expect_result("measure in", file, CommandResult { stdout })
+  expect_catalog("in", "", file, "in\tu1\t\t\t\t\tno scale\n")
+  given = each("--bar-length 10cm", "--scale 1:4")
+  expect_catalog("in", given, file, "in\tu1\t16.0\t7.4\t867.9\t0.0\t\n")
+}
+
+test "a note just past a plate's bar leaves every pot without a scale" with scenarios {
+  expect_catalog(
+    "in",
+    "",
+    "{plate}SP1;PU1100,-600;LB16cm\u{3}",
+    """
+      in\t2\t\t\t\t\tno scale; rim reconstructed; depth reconstructed
+      in\t3\t\t\t\t\t{no_section}
+      in\t10\t\t\t\t\tno scale
+      in\tu1\t\t\t\t\tno scale; no rim line
+
+      """,
+  )
+}
+
+test "an equal length, or one halfway along, doesn't disagree with a bar's label" with scenarios {
+  more = each("PU1300,-100;LB100mm\u{3}", "PU500,-500;PD500,-450;PU450,-400;LB5cm\u{3}")
+  expect_catalog("in", "", plain_bowl + bar_labels + more, "in\tu1\t16.0\t7.4\t867.9\t0.0\t\n")
+}
