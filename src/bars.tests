@@ -154,3 +154,24 @@ test "a scale of 1:N gives a bar just the length that N times its width does, ty
     expect ratio_from(bar, [], scale) == Ratio { ..by_length, source: scale }
   }
 }
+
+test "a note anywhere near a labeled bar leaves it its own length, or none if they disagree" {
+  var rng = random.new(5)
+  for _ in 0..2000 {
+    width = 400 + rng.below(2400)
+    is_box = rng.below(2) == 0
+    ends = "0,-450 0,-500 {width},-500 {width},-450"
+    bar: List<Text> = [if is_box { "{ends} 0,-450" } else { ends }]
+    (x, y) = (1 + rng.below(width + 600), [-1000, -440][rng.below(2)] + rng.below(490))
+    note = ["16cm", "5 cm", "10.1cm", "10cm", "100mm", "0.1m", "Fig. 3"][rng.below(7)]
+    labels = [label(0, -600, "0"), label(width - rng.below(100), -600, "10cm"), label(x, y, note)]
+    is_at_end = max(width - 400, width - width / 4) <= x <= width + 400 and -900 <= y <= -50
+    disagrees = is_at_end and note is "16cm" | "5 cm" | "10.1cm"
+    expect (ratio_from(bar, labels)?.length.micrometers, width, x, y, note)
+      == (if disagrees { none } else { some(100_000) }, width, x, y, note)
+
+    // A plain box with no length isn't a bar.
+    given = ratio_from(bar, labels, sketch.scale("1:4"))
+    expect (given is none, width, x, y, note) == (is_box and disagrees, width, x, y, note)
+  }
+}

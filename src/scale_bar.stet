@@ -105,9 +105,27 @@ pub spec fn lacks_ticks(all: [Mark]) -> Bool {
   }
 }
 
+// Whether a label starts where the one at a bar's right end may: within reach of the bar, and no
+// further back from that end than the reach or a quarter of the bar.
+spec fn may_end(label: Label, bar: Box) -> Bool {
+  back = bar.right - label.at.x
+  -label_reach <= back <= label_reach
+    and 4 * back <= bar.right - bar.left
+    and bar.bottom - label_reach <= label.at.y <= bar.top + label_reach
+}
+
 // A bar is long and low, with a tick or a box's side at each end.
 fn bar_of(group: [Mark], labels: [Label]) -> ScaleBar? {
   claim if lacks_ticks(group) { result is none }
+
+  // No other length is written at the right end of a bar that has one.
+  claim if result is some(bar) and bar.labeled is some(length) {
+    every label in labels {
+      if may_end(label, bar.box) and label.text.utf8() is some(text) {
+        if Length.parse(text) returns some(written) { written == length }
+      }
+    }
+  }
 
   box = marks.box_around(group)
   if box.width() < min_width or box.height() > max_height { return none }
