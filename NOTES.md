@@ -23,6 +23,7 @@ README.md lists the drawings that can still mislead.
 15. `--scale 1:N` gives the figures that `--bar-length` would, if it were given N times the bar's length on the paper.
 16. `--scale` never changes which pots are found, what they're named, or why one is refused.
 17. A hand-drawn dash of up to 8 mm is never reported as surviving, even at the rim or the center line.
+18. A bar never takes its length from labels that disagree at its right end.
 
 ## Other rules
 Sizes are on the paper. A plotter unit is 0.025 mm.
@@ -66,6 +67,7 @@ Sizes are on the paper. A plotter unit is 0.025 mm.
 - A scale bar is outside the box around the pot, at least 10 mm long, at most 5 mm high, and has a tick or a box's side at each end. Of several on a sheet that isn't a plate, only a single labeled one counts. One that other ink carries on from, touching it or across a small gap, may be only part of a bar, so it doesn't count.
 - A single box with no divisions or ticks is a bar only if its labels give it a length, and no label starts inside it or on its edge. Otherwise it's unknown, whatever `--bar-length` or `--scale` says. A level or upright line that touches the box is a division or a tick, and one that floats inside it isn't. A label in such a box gives no length to a bar nearby.
 - A bar's label is a length in mm, cm or m, in ASCII, within 10 mm of it. One label gives the whole bar's length. Several have to run from 0 at the left end to a length at the right end. A 0 that could belong to the second tick gives no length.
+- A label is at a bar's right end if it starts within 10 mm of the bar, and no further back from that end than 10 mm or a quarter of the bar. If two different lengths are there, the bar is treated as if it had no labels. Equal lengths agree, and a bare number isn't a length.
 
 **Measuring**
 - The rim is the section's highest point, or the inner edge of a flat lip, which may rise outward by up to 0.3 mm. Rim width is the diameter there, depth is down to the floor's lowest point, and capacity is to the brim.

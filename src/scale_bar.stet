@@ -73,9 +73,14 @@ fn is_at_left_end(zero_x: Int, bar: Box, ticks: [Int]) -> Bool {
   zero_x <= bar.left + if has_rival { touch } else { leeway }
 }
 
+// Where the label at a bar's right end may start.
+fn right_end(bar: Box) -> Box {
+  Box { ..bar.grown(label_reach, label_reach), left: bar.right - min(bar.width() / 4, label_reach) }
+}
+
 // One label gives the whole bar's length. Several have to run from a zero at the left end to a
 // length at the right end, since a bar may go on past either.
-fn labeled_length(bar: Box, ticks: [Int], labels: [Label]) -> Length? {
+fn length_along(bar: Box, ticks: [Int], labels: [Label]) -> Length? {
   reach = bar.grown(label_reach, label_reach)
   numerals = labels
     .filter_map(label => {
@@ -87,9 +92,21 @@ fn labeled_length(bar: Box, ticks: [Int], labels: [Label]) -> Length? {
   if numerals is [(_, only)] { return Length.parse(only) }
   [(first_x, first), .., (last_x, last)] = numerals else return none
   starts_at_zero = number_and_unit(first) is some((number, _)) and number == 0.0
-  is_at_ends =
-    is_at_left_end(first_x, bar, ticks) and last_x >= bar.right - min(bar.width() / 4, label_reach)
+  is_at_ends = is_at_left_end(first_x, bar, ticks) and last_x >= right_end(bar).left
   if starts_at_zero and is_at_ends { Length.parse(last) } else { none }
+}
+
+// A note, such as the pot's width, can't be told from the label that it's beside.
+fn labeled_length(bar: Box, ticks: [Int], labels: [Label]) -> Length? {
+  length = try length_along(bar, ticks, labels)
+  has_rival = labels.any(label => {
+    right_end(bar).holds(label.at)
+      and label.text.utf8() is some(text)
+      and Length.parse(text) is some(other)
+      and other != length
+  })
+
+  if has_rival { none } else { length }
 }
 
 fn is_tick(piece: Box) -> Bool { piece.is_upright() and piece.height() > touch }
