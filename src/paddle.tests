@@ -12,7 +12,7 @@ import ./spin { Vessel }
 import ./survey { Measurement }
 
 // Returns the point that's this far along a wall.
-fn point_at(wall: [Segment], along: F64) -> Point {
+pub fn point_at(wall: [Segment], along: F64) -> Point {
   var left = along
   for step in wall {
     length = step.span().length()
@@ -82,14 +82,14 @@ fn random_marks(cut: Section, most: Int, edit rng: random.Rng) -> List<Stroke> {
   strokes
 }
 
-fn measurement_of(strokes: [Stroke]) -> Measurement? {
+pub fn measurement_of(strokes: [Stroke]) -> Measurement? {
   if survey.measure(Drawing { strokes }) is :measured(found) { found } else { none }
 }
 
-type Family = straight_sided | shallow | hatched
+pub type Family = straight_sided | shallow | hatched
 
 // Returns a complete pot. If it has gaps, part of its wall is dashed by lifting the pen.
-fn random_pot(family: Family, has_gaps: Bool, edit rng: random.Rng) -> List<Stroke> {
+pub fn random_pot(family: Family, has_gaps: Bool, edit rng: random.Rng) -> List<Stroke> {
   drawing = match family {
     :straight_sided => {
       pot = angular.random_pot(edit rng)

@@ -163,12 +163,13 @@ fn Pad.face(edit self, kind: Kind, along: [Arrow], missing: (Int, Int)) {
   }
 }
 
-// Rules lines at 45 degrees across a sherd, whose outline is `around`.
-fn Pad.hatch(edit self, around: [Arrow]) {
+// Rules lines across a sherd, whose outline is `around`. They're at right angles to `across`, which
+// is 1 long if they're 60 apart.
+fn Pad.hatch(edit self, around: [Arrow], across: Arrow) {
   var crossings = List<(Int, F64, F64)>()
   for at, point in around {
     next = around[(at + 1) % around.size]
-    (a, b) = ((point.x + point.y) / 60.0, (next.x + next.y) / 60.0)
+    (a, b) = (point.dot(across) / 60.0, next.dot(across) / 60.0)
     for line in min(a, b).floor().to_int_clamped(-99, 99) + 1
         ..=max(a, b).floor().to_int_clamped(-99, 99) {
       crossing = point + (next - point) * ((F64(line) - a) / (b - a))
@@ -181,6 +182,12 @@ fn Pad.hatch(edit self, around: [Arrow]) {
   }
 }
 
+fn Pad.hatch_sherds(edit self, faces: Faces, across: Arrow) {
+  (from, to) = faces.missing()
+  @hatch(faces.inner[..from + 1] + faces.outer[..from + 1].reversed(), across)
+  @hatch(faces.inner[to..] + faces.outer[to..].reversed(), across)
+}
+
 // Returns the drawing, whose scale bar is 1,000 units for 10 cm, and what each stroke was meant as.
 pub fn draw(style: Style) -> (Drawing, List<Kind>) {
   faces = faces_of(style)
@@ -189,8 +196,7 @@ pub fn draw(style: Style) -> (Drawing, List<Kind>) {
   var pad = Pad { style, rng: random.new(style.seed) }
   pad.face(:inner_wall, faces.inner, faces.missing())
   pad.face(:outer_wall, faces.outer, faces.missing())
-  pad.hatch(faces.inner[..from + 1] + faces.outer[..from + 1].reversed())
-  pad.hatch(faces.inner[to..] + faces.outer[to..].reversed())
+  pad.hatch_sherds(faces, across: Arrow { x: 1.0, y: 1.0 })
   for edge in [from, to] {
     pad.rule(
       :unknown,
@@ -254,4 +260,24 @@ pub fn with_ridges_apart(
   }
 
   (Drawing { ..drawn, strokes }, ridges)
+}
+
+// Returns a pot's strokes without its hatching, broken edges or ridge line.
+pub fn unfilled(style: Style) -> List<Stroke> {
+  (drawn, meant) = draw(style)
+  var strokes = List<Stroke>()
+  for at, stroke in drawn.strokes {
+    if meant[at] is not :hatching | :unknown { strokes.push(stroke) }
+  }
+
+  strokes
+}
+
+// Returns hatching for a pot's sherds, 1 to 2 mm apart, that slants by 30 to 60 degrees either way.
+pub fn random_hatching(style: Style, edit rng: random.Rng) -> List<Stroke> {
+  degrees = 30 + rng.below(31) + 90 * rng.below(2)
+  across = toward(F64(degrees).to_radians()) * (60.0 / F64(40 + rng.below(41)))
+  var pad = Pad { style, rng: random.new(0) }
+  pad.hatch_sherds(faces_of(style), across)
+  pad.strokes.map(each => each.1)
 }

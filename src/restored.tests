@@ -9,9 +9,11 @@ import ./survey
 
 type End = rim | center
 
-// What's drawn across the clay, where the piece beyond the gap begins. An `outline` is one stroke
-// with the faces.
-type Edge = nothing | straight | in_pieces | outline
+// What's drawn across the clay, where the piece beyond the gap begins. A `tick` only gets halfway,
+// and an `outline` is one stroke with the faces.
+type Edge = nothing | tick | straight | in_pieces | outline
+
+fn Edge.joins_faces(self) -> Bool { self is :straight | :in_pieces | :outline }
 
 // `length` is that of the inner face beyond the gap.
 data Piece {
@@ -29,11 +31,14 @@ data Piece {
 }
 
 fn random_piece(edit rng: random.Rng) -> Piece {
+  end = End.all[rng.below(2)]
+  edge = if rng.below(2) == 0 { Edge.nothing } else { Edge.all[rng.below(Edge.all.size)] }
   Piece {
-    end: End.all[rng.below(2)],
+    // A tick that goes down from the end of a floor could be more wall, so that pot is refused.
+    end: if edge == :tick { :rim } else { end },
     length: if rng.below(4) == 0 { 318 + rng.below(6) } else { 60 + rng.below(400) },
     gap: 40 + rng.below(70),
-    edge: if rng.below(2) == 0 { :nothing } else { Edge.all[rng.below(Edge.all.size)] },
+    edge,
     is_chopped: rng.below(3) == 0,
     is_rest_closed: rng.below(2) == 0,
     flare: rng.below(3) * 400,
@@ -79,6 +84,7 @@ fn Piece.drawing(self) -> Drawing {
 
   middle = partway(inner.tip, outer.tip, 0.5)
   match @edge {
+    :tick => lines.push([inner.tip, middle])
     :straight => lines.push([inner.tip, outer.tip])
     :in_pieces => lines += [[inner.tip, middle], [middle, outer.tip]]
     :nothing | :outline => {}
@@ -103,7 +109,7 @@ test "a piece between a gap and the rim or the center line is a dash up to 8 mm,
     inner = piece.faces().0
     drawn = angular.line(inner.end, inner.tip, if piece.is_chopped { :chopped } else { :solid })
     length = drawn.sum(stroke => distance(stroke.points[0], stroke.points[1]))
-    is_dash = length <= 320.0 and piece.edge == :nothing
+    is_dash = length <= 320.0 and not piece.edge.joins_faces()
     is_right = survey.measure(piece.drawing()) is :measured(found)
       and found.vessel.is_rim_dashed == (is_dash and piece.end == :rim)
       and found.profile.cut.inner[0].is_dashed == (is_dash and piece.end == :center)
