@@ -24,6 +24,7 @@ README.md lists the drawings that can still mislead.
 16. `--scale` never changes which pots are found, what they're named, or why one is refused.
 17. A hand-drawn dash of up to 8 mm is never reported as surviving, even at the rim or the center line.
 18. A bar never takes its length from labels that disagree at its right end.
+19. Stippling in the clay never changes what a pot with an unbroken inner wall measures.
 
 ## Other rules
 Sizes are on the paper. A plotter unit is 0.025 mm.
@@ -52,7 +53,8 @@ Sizes are on the paper. A plotter unit is 0.025 mm.
 **Recognizing**
 - A stroke that's drawn twice gets the same classification both times, and a label that's written twice counts once. Pen numbers play no part.
 - The center line is the tallest upright line, solid or dashed, or the middle one of several that are about as tall. It may lean by 0.3 mm at most. With two pots in one group, or on a sheet that isn't a plate, only the plainly taller one can be measured.
-- Hatching is three or more straight, slanted strokes side by side, up to 5 mm apart.
+- Hatching is three or more straight, slanted strokes side by side, up to 5 mm apart. A parallel stroke nearby is hatching too if both its ends are on ink, or if it's beside one of them and starts on a wall that runs on past it.
+- Stippling is dots and flecks, at most 0.6 mm wide and high, in the clay or on its edge. The pot is measured as if they weren't there. Those that a dotted wall runs through aren't stippling, and nor are the short pieces of a solid line. Stippling is unknown, unless it passes for hatching or is on the center line.
 - Strokes within 0.3 mm of each other are joined. A frame, ridge lines, ornament and the broken edges of sherds are unknown.
 - A ridge line is a level line from the center line that ends on the inner wall, where that wall carries on below it. It may be solid, dashed or in pieces, and it's never the floor or the base. One within 0.3 mm of the rim's height is the rim line. A straight one that slants by up to 1 in 10 is judged as if it were level, before it's accepted as the floor.
 - Where the far side of the rim is higher, a straight line across the mouth is unknown, and is never the floor or the lip. A wavy one gives way to the real floor, if it rises by no more than a tenth of the pot's height.
@@ -61,6 +63,7 @@ Sizes are on the paper. A plotter unit is 0.025 mm.
 - Where a broken edge looks just like more of the inner wall, the pot is refused. So is a drawing with a double frame or a title block on its frame, and a pot whose lip is closed only by the rim line.
 - The section has to run from the center line along the floor, over the rim and back along the outer wall. So a rim sherd, or a wall that's drawn as one line, isn't measured.
 - Where the inner wall forks and joins again, and neither branch meets the outer wall, the branch nearer the outer wall is the wall. The other is unknown, and adds nothing that's reconstructed. A branch may be several strokes, with gaps. Hatching is never one. So a crack that touches the inner wall at both ends is followed.
+- A branch is only filling if the wall runs on past both of its ends, and it starts or ends with a gap, or has a piece of up to 1 mm between two gaps.
 - A branch meets the outer wall if it comes within 0.3 mm of it, other than by ending at the rim, or if it runs along part of a straight broken edge. A broken edge that only starts from a branch doesn't count. The wall under a handle is outer wall. Two strokes that stay within 0.3 mm of each other aren't a fork, and a gap alone isn't a branch.
 - A gap of up to 3 mm in the wall is bridged, and counts as reconstructed. So does any dashed line type, a stroke of up to 8 mm between two gaps, and one of up to 4 mm between a gap and a longer stroke. A solid stroke over a dashed one makes it surviving, if it goes through the same points.
 - Strokes that run from a gap to the center line, or to within 0.3 mm of the rim's height, are a dash if they're up to 8 mm long in all. That includes any part of them that goes on over the rim or across the center line. They're a small sherd instead, however short, if solid ink leads to the outer wall from within 1 mm of that gap.

@@ -49,11 +49,16 @@ fn choose(candidates: [CenterLine]) -> CenterLine? {
   if rivals.count(line => line.box.height() >= height - touch) == 1 { tallest } else { none }
 }
 
-pub fn find(all: [Mark]) -> CenterLine? {
+fn among(all: [Mark]) -> CenterLine? {
   uprights = all.filter(mark => mark.box.is_upright())
   found = try choose(columns_of(uprights).filter_map(column => line_in(column)))
 
   // A center line runs the height of its pot, unlike a tick or a stroke of the ornament.
   height = found.box.height()
   if height > touch and all.all(mark => 3 * mark.box.height() <= 4 * height) { found } else { none }
+}
+
+// The dots of an upright wall's stippling may line up as a rival to the real center line.
+pub fn find(all: [Mark]) -> CenterLine? {
+  among(all) else among(all.filter(mark => not mark.is_speck()))
 }

@@ -61,6 +61,29 @@ fn is_wall(branch: [Segment], traced: [Segment], cut: Section) -> Bool {
     and not (clear_of(branch, traced).is_empty() and clear_of(traced, branch).is_empty())
 }
 
+// Whether a branch only gets back to the wall across a gap, or by way of dots, as no crack does.
+fn is_loose(branch: [Segment]) -> Bool {
+  gaps = branch.filter(step => step.line is none)
+  branch[0].line is none or branch[branch.size - 1].line is none or any at in 1..gaps.size {
+    distance(gaps[at - 1].to, gaps[at].from) <= F64(units_per_mm)
+  }
+}
+
+// Whether `step` is more in line with the wall's `next` step than its rival is, or else is a smooth
+// part of the same stroke.
+fn runs_on(next: Segment, step: Segment, rival: Segment) -> Bool {
+  next.cosine(step) > next.cosine(rival) or (next.line == step.line and next.cosine(step) > 0.97)
+}
+
+// Whether a branch is only the filling of the clay, such as a stroke of hatching or a row of dots.
+// The steps `from..to` of the wall run on past both of its ends, which those of a mark don't.
+fn is_filling(branch: [Segment], inner: [Segment], from: Size, to: Size) -> Bool {
+  (some(before), some(after)) = (inner.get(from - 1), inner.get(to)) else return false
+  is_loose(branch)
+    and runs_on(before, inner[from], branch[0])
+    and runs_on(after, inner[to - 1], branch[branch.size - 1])
+}
+
 // Returns `inner`, with the branch of `deep` wherever they part and that one is the wall.
 fn with_nearer_branches(inner: [Segment], deep: [Segment], cut: Section) -> List<Segment> {
   proved require inner.size > 0 and deep.size > 0 and inner[0].from == deep[0].from
@@ -82,7 +105,8 @@ fn with_nearer_branches(inner: [Segment], deep: [Segment], cut: Section) -> List
     place = places.get(step.to) else continue
     if place <= done { continue }
     (traced, branch) = (inner[done..place], deep[start..at + 1])
-    wall.extend(if is_wall(branch, traced, cut) { branch } else { traced })
+    is_taken = is_wall(branch, traced, cut) and not is_filling(branch, inner, done, place)
+    wall.extend(if is_taken { branch } else { traced })
     done = place
     start = at + 1
   }

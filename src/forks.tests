@@ -150,3 +150,9 @@ test "a mark across the end of a ridge line doesn't make a floor of it" {
   ]
   expect vessel_of(necked + ["850,850 720,880 680,930 724,1032"]) is none
 }
+
+test "a crack with a gap in it is followed, but not a tick that only points back at the wall" {
+  beaker = ["0,60 500,60 500,400", "500,400 500,1000 600,1000 600,0 0,0"]
+  expect vessel_of(beaker + ["500,200 540,300", "540,380 500,500"])?.portions.size == 1
+  expect capacity_of(beaker + ["500,250 520,300"]) == capacity_of(beaker)
+}

@@ -1,6 +1,6 @@
 // Bridges the gaps in lines that were dashed by lifting the pen.
 import ./center_line { CenterLine }
-import ./geometry { Arrow, Box, PointIndex, arrow, max_gap, touch, units_per_mm }
+import ./geometry { Arrow, Box, PointIndex, arrow, max_gap, units_per_mm }
 import ./joints
 import ./marks { Mark }
 import ./network { Segment }
@@ -17,9 +17,6 @@ pub table max_dash(gaps_beside: Int) -> Int {
 type LooseEnd { point: Point, heading: Arrow, line: Size?, may_be_ridge: Bool = false }
 
 type Bridge { to: Point, cost: F64, is_last_resort: Bool = false }
-
-// A dash that's little more than a dot has no heading to go by.
-fn is_speck(mark: Mark) -> Bool { max(mark.box.width(), mark.box.height()) <= 2 * touch }
 
 fn is_gap(span: Arrow) -> Bool { 0.0 < span.length() <= F64(max_gap) }
 
@@ -83,8 +80,8 @@ fn Targets.new(welded: [Mark], center: CenterLine) -> Targets {
       point.x != center.x and neighbors?.size == 1
     })
 
-    if is_speck(mark) { anchors.extend([mark.first(), mark.last()]) }
-    if mark.is_dot() or (is_speck(mark) and is_loose == [true, true]) { continue }
+    if mark.is_speck() { anchors.extend([mark.first(), mark.last()]) }
+    if mark.is_dot() or (mark.is_speck() and is_loose == [true, true]) { continue }
     for end in 0..2 {
       (point, heading) = mark.tip(is_last: end == 1)
       if is_loose[end] {
@@ -162,7 +159,7 @@ pub fn bridges(welded: [Mark], center: CenterLine) -> Bridges {
   claim every bridge in result.plain + result.hidden { bridge.is_dashed }
 
   var beyond_speck = Map<Point, (Point, Size)>()
-  for mark in welded.filter(is_speck) {
+  for mark in welded.filter(mark => mark.is_speck()) {
     beyond_speck[mark.first()] = (mark.last(), mark.line)
     beyond_speck[mark.last()] = (mark.first(), mark.line)
   }

@@ -83,20 +83,35 @@ fn side_by_side(slants: [Mark]) -> Set<Size> {
   found
 }
 
+// The other ink that one end of a stroke touches, and which sides of the stroke that goes off to.
+type Footing { is_on_ink: Bool = false, goes_left: Bool = false, goes_right: Bool = false }
+
 // Where the wall runs the same way as its hatching, a stroke may have no neighbor beside it. Unlike
-// a dash of that wall, it has both ends on other ink.
+// a dash of that wall, it has both ends on other ink. At a break that's left open, the last stroke
+// has one neighbor, and one end on a wall that runs on past it.
 fn stragglers(all: [Mark], hatched: [Mark], others: [Mark]) -> List<Size> {
   ends = marks.index_ends(hatched)
   alike =
     others.filter(mark => near(mark, ends).any(at => are_parallel(span(mark), span(hatched[at]))))
-  var is_on_ink = List.filled(2 * alike.size, false)
+  var footings = List.filled(2 * alike.size, Footing {})
   marks.each_contact(all, alike.flat_map(mark => [mark.first(), mark.last()]), touch, contact => {
-    if all[contact.mark].line != alike[contact.of / 2].line { is_on_ink[contact.of] = true }
+    (mark, ink) = (alike[contact.of / 2], all[contact.mark])
+    if ink.line == mark.line { return }
+    edit footing = footings[contact.of]
+    footing.is_on_ink = true
+    for point in ink.points[contact.segment - 1..contact.segment + 1] {
+      offset = span(mark).unit().cross(arrow(mark.first(), point))
+      if offset > min_spacing { footing.goes_left = true }
+      if offset < -min_spacing { footing.goes_right = true }
+    }
   })
 
   var found = List<Size>()
   for at, mark in alike {
-    if is_on_ink[2 * at] and is_on_ink[2 * at + 1] { found.push(mark.line) }
+    both = footings[2 * at..2 * at + 2]
+    is_at_break = both.any(end => end.goes_left and end.goes_right)
+      and near(mark, ends).any(other => offset_beside(mark, hatched[other]) is not none)
+    if is_at_break or both.all(end => end.is_on_ink) { found.push(mark.line) }
   }
 
   found

@@ -35,3 +35,10 @@ test "a stroke beyond the others is hatching if both its ends are on ink" {
   expect found_in(three[..] + beyond) == [0, 1, 2]
   expect found_in(three[..] + beyond + ["100,430 400,430"]) == [0, 1, 2, 3]
 }
+
+test "the last stroke at an open break is hatching if the wall runs on past its other end" {
+  // It's in line with the first stroke, and further from the middle one only by rounding.
+  strokes = ["0,50 60,110", "0,0 300,300", "50,0 300,250", "200,251 250,301"]
+  expect found_in(strokes + ["200,200 200,300"]) == [0, 1, 2, 3]
+  expect found_in(strokes + ["200,251 200,300"]) == [0, 1, 2]
+}

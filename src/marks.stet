@@ -45,6 +45,9 @@ pub fn Mark.length(self) -> F64 {
   total
 }
 
+// A mark that's little more than a dot has no heading to go by.
+pub fn Mark.is_speck(self) -> Bool { max(@box.width(), @box.height()) <= 2 * touch }
+
 // Returns an end of a mark that isn't a dot, and the direction on past it. That's taken over a
 // millimeter, since a shorter step is mostly the shake of the hand.
 pub fn Mark.tip(self, is_last: Bool) -> (Point, Arrow) {

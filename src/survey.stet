@@ -12,6 +12,7 @@ import ./scale_bar { Length, LengthSource, ScaleBar }
 import ./section { Section }
 import ./sheet { Sheet }
 import ./spin { Vessel }
+import ./stippling
 
 pub table Kind | title: Str {
   inner_wall   | "inner wall"
@@ -73,11 +74,16 @@ fn Survey.find_wall(edit self, all: [Mark]) -> Wall {
 
   center = center_line.find(@unclaimed) else return :missing(:no_center_line)
   @claim_lines(center.lines, :center_line)
-  cut = floor.find_unmarked(all, @unclaimed, center) else return :missing(:no_section)
-  if floor.is_ridge_askew(cut, all, @unclaimed, center) { return :missing(:no_section) }
+  var found = floor.find_unmarked(all, @unclaimed, center)
+  stippled = stippling.find(found, all, @unclaimed, center)
+  @unclaimed.retain(mark => not stippled.has(mark.line))
+  rest = all.filter(mark => not stippled.has(mark.line))
+  if not stippled.is_empty() { found = floor.find_unmarked(rest, @unclaimed, center) }
+  cut = found else return :missing(:no_section)
+  if floor.is_ridge_askew(cut, rest, @unclaimed, center) { return :missing(:no_section) }
   headroom = cut.headroom(@unclaimed, center)
   if cut.stops_short(headroom) { return :missing(:stops_short) }
-  if floor.has_vessel_below(cut, all, @unclaimed, center) { return :missing(:stacked) }
+  if floor.has_vessel_below(cut, rest, @unclaimed, center) { return :missing(:stacked) }
   @claim_section(cut)
   :found(Profile { cut, headroom })
 }
