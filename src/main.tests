@@ -1214,3 +1214,24 @@ test "the last stroke of hatching below a break isn't measured as the wall" with
   file = each("", broken_cup_hatching) + broken_cup
   expect_result("measure in", file, CommandResult { stdout })
 }
+
+// A shallow dish, whose wall rises 2 in 7 to a corner at 1000,260.
+fn lipped_dish(lip_rise: Int) -> Text {
+  """
+    {center_line}{bar}PU-1300,260;PD1000,260;
+    PU0,60;PD300,60,1000,260,1300,{260 + lip_rise},1300,200,1010,200,310,0,0,0;
+    """
+}
+
+test "a shallow dish's flat lip isn't counted in its rim width" with scenarios {
+  file = lipped_dish(lip_rise: each(0, 1, 12))
+  expect_catalog("in", "--scale 1:4", file, "in\tu1\t20.0\t2.0\t291.1\t0.0\t\n")
+}
+
+test "a shallow wall that runs straight to its top has its rim there" with scenarios {
+  file = """
+    {center_line}{bar}PU-1300,260;PD1300,260;
+    PU0,60;PD300,60,1200,240,1250,250,1300,260,1300,200,310,0,0,0;
+    """
+  expect_catalog("in", "--scale 1:4", file, "in\tu1\t26.0\t2.0\t454.5\t0.0\t\n")
+}
