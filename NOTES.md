@@ -73,7 +73,8 @@ Sizes are on the paper. A plotter unit is 0.025 mm.
 - A label is at a bar's right end if it starts within 10 mm of the bar, and no further back from that end than 10 mm or a quarter of the bar. If two different lengths are there, the bar is treated as if it had no labels. Equal lengths agree, and a bare number isn't a length.
 
 **Measuring**
-- The rim is the section's highest point, or the inner edge of a flat lip, which may rise outward by up to 0.3 mm. Rim width is the diameter there, depth is down to the floor's lowest point, and capacity is to the brim.
+- The rim is the section's highest point, or the inner edge of a flat lip. Rim width is the diameter there, depth is down to the floor's lowest point, and capacity is to the brim.
+- A flat lip begins at a corner, is at least 1 mm wide, and rises by no more than 0.3 mm and no more than 1 in 10. A corner is where the wall's slope is at least halved all at once. That's judged against the slope that the wall would have there if it carried on smoothly, going by its last 6 mm, or by up to 20 mm before a wide lip. A wall that rises by 2 in 5 in its last millimeter always has one.
 - What's held at a height counts as reconstructed if any of the inner wall is dashed at that height. A flat dashed floor adds nothing to that, but marks the depth as reconstructed.
 - Strokes that rise above the rim get a warning. If they rise by more than a tenth of the pot's height, as a lid or an unjoined sherd would, the pot isn't measured. Up to the top of the center line, that includes strokes off to the side, where a flaring wall could have led.
 - The rim line is any level stroke across the mouth, within 0.3 mm of the rim's height. A pot that has none is still measured, and the warning about it is the report's last line.

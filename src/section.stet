@@ -7,6 +7,7 @@ import ./forks
 import ./gaps
 import ./geometry { Arrow, Box, arrow, distance, max_gap, touch, units_per_mm }
 import ./joints
+import ./lip
 import ./marks { Mark }
 import ./network { Network, Segment, Side }
 import ./plot { Coordinate, Point, Stroke }
@@ -131,30 +132,6 @@ fn trace(paths: Network, floor: Point, feet: [Point], side: Side) -> List<Segmen
   )
 }
 
-// Whether a path climbs to its end, and turns there onto a flat lip that leads out to `crest`.
-fn ends_at_lip(path: [Segment], crest: Point, side: Side) -> Bool {
-  edge = path[path.size - 1].to
-  below = path.last_where(step => distance(step.from, edge) >= F64(units_per_mm)) else return false
-  (wall, width) = (arrow(below.from, edge), side.sign * (crest.x - edge.x))
-  3.0 * wall.y >= wall.x.abs() and width >= max(units_per_mm, 10 * (crest.y - edge.y))
-}
-
-// Returns the step that ends at the inner edge of a flat lip, which is seldom drawn dead level. If
-// there's none, that's the `highest` step.
-fn step_to_rim(path: [Segment], highest: Size, side: Side) -> Size {
-  require highest < path.size
-  claim result == highest or (result < highest and path[result].to.y > path[0].from.y + touch)
-
-  crest = path[highest].to
-  var rim = highest
-  for at in reverse 0..highest {
-    if path[at].to.y < crest.y - touch or path[at].to.y <= path[0].from.y + touch { break }
-    if ends_at_lip(path[..at + 1], crest, side) { rim = at }
-  }
-
-  rim
-}
-
 // The rim is where the path first reaches its highest, or the inner edge of a flat lip.
 pub fn split_at_rim(path: [Segment], center_x: Coordinate, side: Side) -> Section? {
   claim result is not none or every step in path { step.to.y <= path[0].from.y + touch }
@@ -166,7 +143,7 @@ pub fn split_at_rim(path: [Segment], center_x: Coordinate, side: Side) -> Sectio
 
   top = try path.map(step => step.to.y).max()
   if top <= path[0].from.y + touch { return none }
-  end = 1 + step_to_rim(path, try path.find_where(step => step.to.y == top), side)
+  end = 1 + lip.step_to_rim(path, try path.find_where(step => step.to.y == top), side)
   Section { center_x, side, inner: path[..end], outer: path[end..] }
 }
 
