@@ -1235,3 +1235,14 @@ test "a shallow wall that runs straight to its top has its rim there" with scena
     """
   expect_catalog("in", "--scale 1:4", file, "in\tu1\t26.0\t2.0\t454.5\t0.0\t\n")
 }
+
+test "a stand that's open at both ends gets no capacity from the ridge at its waist"
+    with scenarios {
+  stand = """
+    {ruled_lines}
+    PU700,0;PD300,400,800,800,860,800,380,400,760,0,700,0;
+    PU-760,0;PD700,0;
+    """
+  ridge = each("", "PU0,400;PD300,400;")
+  expect_result("measure in --scale 1:4", stand + ridge, refusal(1, no_section))
+}
