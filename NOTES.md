@@ -59,6 +59,7 @@ Sizes are on the paper. A plotter unit is 0.025 mm.
 - A ridge line is a level line from the center line that ends on the inner wall, where that wall carries on below it. It may be solid, dashed or in pieces, and it's never the floor or the base. One within 0.3 mm of the rim's height is the rim line. A straight one that slants by up to 1 in 10 is judged as if it were level, before it's accepted as the floor.
 - Where the far side of the rim is higher, a straight line across the mouth is unknown, and is never the floor or the lip. A wavy one gives way to the real floor, if it rises by no more than a tenth of the pot's height.
 - A stroke that goes down from the floor is a broken edge if it runs fairly straight to the outside of the clay, and not along beside the outer wall. A level line right across a base is a break too.
+- One that runs beside the outer wall for over two and a half times the wall's thickness is more wall, as on a stand. It's a crack if it keeps closing in on the outer wall, unless it's one stroke with the wall above and goes down to the foot.
 - A mark that spans the end of a ridge line doesn't hide the wall below it. A section that passes through its own floor or base is refused.
 - Where a broken edge looks just like more of the inner wall, the pot is refused. So is a drawing with a double frame or a title block on its frame, and a pot whose lip is closed only by the rim line.
 - The section has to run from the center line along the floor, over the rim and back along the outer wall. So a rim sherd, or a wall that's drawn as one line, isn't measured.

@@ -67,14 +67,26 @@ fn runs_through(a: Segment, b: Segment) -> Bool {
   a.line is not none and a.line == b.line and a.cosine(b) < -0.995
 }
 
-fn distance_to(path: [Segment], point: Point) -> F64 {
-  path.map(step => distance(point, closest_on(step.from, step.to, point))).min()
+fn closest_to(path: [Segment], point: Point) -> Point {
+  path.map(step => closest_on(step.from, step.to, point)).min_by(place => distance(point, place))
     else panic("a path has steps")
 }
+
+fn distance_to(path: [Segment], point: Point) -> F64 { distance(point, closest_to(path, point)) }
 
 // Returns the step by which the outer wall first gets down to a height.
 fn passing(outer: [Segment], height: Int) -> Segment {
   outer.first_where(step => step.to.y <= height) else panic("the outer wall gets that low")
+}
+
+// Whether a branch halves its distance from the outer wall over the middle half of its course.
+fn closes_in(branch: [Segment], outer: [Segment]) -> Bool {
+  gaps = [0.25, 0.75].map(share => {
+    place = partway(branch[0].from, branch[branch.size - 1].to, share)
+    distance_to(outer, closest_to(branch, place))
+  })
+
+  2.0 * gaps[1] <= gaps[0]
 }
 
 // The inner wall runs along beside the outer one. A broken edge goes fairly straight to the outside
@@ -84,11 +96,19 @@ fn is_broken_edge(branch: [Segment], up: Segment, outer: [Segment]) -> Bool {
   whole = Segment { ..branch[0], to: branch[branch.size - 1].to }
   middle = partway(whole.from, whole.to, 0.5)
   thickness = distance_to(outer, whole.from)
-  is_askew = branch.all(step => step.line == whole.line and step.line != up.line)
-    and whole.cosine(passing(outer, max(middle.y, outer[outer.size - 1].to.y))) < 0.98
+  base = outer[outer.size - 1].to.y
+  along = whole.cosine(passing(outer, max(middle.y, base)))
+  is_askew = branch.all(step => step.line == whole.line and step.line != up.line) and along < 0.98
+
+  // A stand's wall gets to the outside too, at its foot, and may be thinner than at its waist. Even
+  // if it tapers to a point, it's no crack if it's one stroke with the wall above.
+  is_drawn_to_foot = whole.line == up.line and whole.to.y <= base + touch
+  runs_beside = along > 0.9
+    and whole.span().length() > 2.5 * thickness
+    and (is_drawn_to_foot or not closes_in(branch, outer))
   branch.all(step => distance_to([whole], step.to) <= F64(touch) + thickness / 6.0)
     and distance_to(outer, whole.to) <= thickness / 3.0
-    and (distance_to(outer, middle) <= 0.75 * thickness or is_askew)
+    and (is_askew or (distance_to(outer, middle) <= 0.75 * thickness and not runs_beside))
 }
 
 // A section that's in doubt, and the strokes that it was traced among. `from_base` has the steps

@@ -120,3 +120,14 @@ test "a line on a straight wall is one of those that are proved not to be the fl
   down = paths.leaving(cut.inner[1].from).min_by(step => step.to.y) else panic("it's a joint")
   claim turns_up_at_once(cut.inner) and goes_on_down(down, cut.inner[1], cut)
 }
+
+test "a long crack may run from the floor's corner through a thick base" {
+  beaker = ["0,400 400,400", "400,400 400,900 460,900 460,0", "0,0 460,0"]
+  expect floor_of(beaker + [each("400,400 460,0", "400,400 460,100", "400,400 250,0")]) == 400
+}
+
+test "a sherd's outline may taper to a point partway down a thick base, but not at its foot" {
+  lines = ["0,400 400,400", "0,0 460,0"]
+  expect floor_of(lines + ["460,100 400,400 400,900 460,900 460,0"]) == 400
+  expect floor_of(lines + ["460,0 400,400 400,900 460,900 460,0"]) is none
+}
