@@ -121,9 +121,17 @@ fn is_led_astray(cut: Section, specks: [Mark]) -> Bool {
   has_tick and touching(gaps, specks.map(speck => speck.first())).has(true)
 }
 
+fn find_without(lines: Set<Size>, all: [Mark], outlines: [Mark], center: CenterLine) -> Section? {
+  floor.find_unmarked(
+    all.filter(mark => not lines.has(mark.line)),
+    outlines.filter(mark => not lines.has(mark.line)),
+    center,
+  )
+}
+
 // Returns the lines that are stippling. `first` is what was traced with them in place, and
 // `outlines` is `all` without the hatching and the center line.
-pub fn find(first: Section?, all: [Mark], outlines: [Mark], center: CenterLine) -> Set<Size> {
+fn find(first: Section?, all: [Mark], outlines: [Mark], center: CenterLine) -> Set<Size> {
   if not outlines.any(mark => mark.is_speck()) { return Set() }
   specks = specks_in(all)
   var found = Set<Size>()
@@ -136,12 +144,17 @@ pub fn find(first: Section?, all: [Mark], outlines: [Mark], center: CenterLine) 
     if strays.size < 3 and not is_led_astray(cut, specks) { return Set.of(strays) }
   }
 
-  lines = Set.of(specks.map(speck => speck.line))
-  bare = floor.find_unmarked(
-    all.filter(mark => not lines.has(mark.line)),
-    outlines.filter(mark => not lines.has(mark.line)),
-    center,
-  )
-
+  bare = find_without(Set.of(specks.map(speck => speck.line)), all, outlines, center)
   if bare is some(cut) { found.union(in_clay(folded(specks, cut), cut)) } else { found }
+}
+
+// Returns the section as it is without its stippling, and the lines that were left out as that.
+pub fn find_section(all: [Mark], outlines: [Mark], center: CenterLine) -> (Section?, Set<Size>) {
+  claim if result.0 is some(cut) { cut.is_joined() }
+  claim if result.0 is some(cut) and marks.keeps_dashes(outlines, all) { cut.keeps_dashes_of(all) }
+
+  first = floor.find_unmarked(all, outlines, center)
+  found = find(first, all, outlines, center)
+  if found.is_empty() { return (first, found) }
+  (find_without(found, all, outlines, center), found)
 }

@@ -74,12 +74,10 @@ fn Survey.find_wall(edit self, all: [Mark]) -> Wall {
 
   center = center_line.find(@unclaimed) else return :missing(:no_center_line)
   @claim_lines(center.lines, :center_line)
-  var found = floor.find_unmarked(all, @unclaimed, center)
-  stippled = stippling.find(found, all, @unclaimed, center)
+  (found, stippled) = stippling.find_section(all, @unclaimed, center)
   @unclaimed.retain(mark => not stippled.has(mark.line))
-  rest = all.filter(mark => not stippled.has(mark.line))
-  if not stippled.is_empty() { found = floor.find_unmarked(rest, @unclaimed, center) }
   cut = found else return :missing(:no_section)
+  rest = all.filter(mark => not stippled.has(mark.line))
   if floor.is_ridge_askew(cut, rest, @unclaimed, center) { return :missing(:no_section) }
   headroom = cut.headroom(@unclaimed, center)
   if cut.stops_short(headroom) { return :missing(:stops_short) }
