@@ -33,6 +33,15 @@ test "$("$PROGRAM" compare wall.plt)" = 'Both readers found the same 1 stroke an
 { cat bowl.plt; echo 'PU2240000,-7680000;PD3000000,-3000000,7680000,-2240000;PU;'; } > marked.plt
 "$PROGRAM" measure marked.plt --bar-length 10cm | diff out -
 
+# Nor do 100,000 dots of stippling.
+awk 'BEGIN {
+  for (i = 1; i < 100000; i++) {
+    radius = 8000020 + i * 7 % 40; angle = atan2(1, 0) * i / 100000
+    printf "PU%.0f,%.0f;PD;\n", radius * sin(angle), -radius * cos(angle)
+  }
+}' | cat bowl.plt - > stippled.plt
+"$PROGRAM" measure stippled.plt --bar-length 10cm | diff out -
+
 # Ridge lines change nothing.
 echo 'PU0,-4800000;PD6400000,-4800000;PU0,-6400000;PD4800000,-6400000;PU;' >> bowl.plt
 "$PROGRAM" measure bowl.plt --bar-length 10cm | diff out -
