@@ -1,7 +1,8 @@
 # Notes
 
 ## Open questions
-- Should `--scale` serve a drawing that has no usable bar? The ticket says that it applies to every file, but SPEC.md says that a drawing without an identifiable scale bar never gets a capacity in real units (rule 3). For now the spec wins, and so does rule 14. So `--scale` replaces only a bar's label, and gives no scale where `--bar-length` gives none: with no bar, with a plain box whose length is only drawn, or on a plate with several bars.
+- Should a stroke of 4 to 8 mm be a dash if it has a gap at one end, and a longer stroke at the other? Rule 17 says that no dash of up to 8 mm survives, but this one may as well be the last piece of a solid wall. For now it survives, as it did, unless it gets to the rim or the center line.
+- Should a bare number that's written just past a bar's last label be ignored? It isn't a length, so it disagrees with nothing. But it may be the bar's real last label, as in `0`, `8cm`, `10`. For now such a bar has no length, as before.
 
 README.md lists the drawings that can still mislead.
 
@@ -81,6 +82,7 @@ Sizes are on the paper. A plotter unit is 0.025 mm.
 - The rim line is any level stroke across the mouth, within 0.3 mm of the rim's height. A pot that has none is still measured, and the warning about it is the report's last line.
 - Where one vessel is above another on the same center line, as a lid with a hollow knob is, neither is measured.
 - A section that hangs over 1 mm below the middle of its underside, anywhere more than twice as far from the center line as its inner wall reaches, is refused as a lid. So is a small cup on a hollow foot that wide. Its strokes are still classified.
+- `--scale` needs a usable bar. It replaces only a bar's label, and gives no scale where `--bar-length` gives none.
 - A bar's length is never guessed. Without a bar, or without its length, sizes are in plotter units.
 - A bar's real length is rounded to a thousandth of a millimeter. With `--scale 1:N`, it's N times the distance from the bar's first tick to its last, and is rounded just as if that had been given to `--bar-length` in mm.
 - N may have zeros before it, as in `1:04`. If `--scale` is given twice, only the last value is read, so a wrong one before it isn't reported. The same goes for `--bar-length`.
