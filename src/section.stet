@@ -4,14 +4,14 @@
 import ./center_line { CenterLine }
 import ./end_pieces
 import ./forks
-import ./gaps
-import ./geometry { Arrow, Box, arrow, distance, max_gap, touch, units_per_mm }
+import ./geometry { Arrow, Box, max_gap, touch }
 import ./joints
 import ./lip
 import ./marks { Mark }
 import ./network { Network, Segment, Side }
 import ./plot { Coordinate, Point, Stroke }
 import ./ridges
+import ./gaps
 
 // `inner` runs from the center of the floor to the rim, and `outer` goes on from there. `marks`
 // has the lines that fork off the inner wall, if the trace had to be taken off any.
