@@ -1246,3 +1246,112 @@ test "a stand that's open at both ends gets no capacity from the ridge at its wa
   ridge = each("", "PU0,400;PD300,400;")
   expect_result("measure in --scale 1:4", stand + ridge, refusal(1, no_section))
 }
+
+test "a stroke of 6 mm that starts right on a sherd survives" with scenarios {
+  file = with_scale("""
+    PU0,-100;PD0,1500;PU-660,1400;PD600,1400;
+    PU0,60;PD600,60,600,400;PU0,0;PD660,0,660,400;
+    PU600,400;PD600,640;PU660,400;PD660,640;
+    PU600,700;PD600,940;PU660,700;PD660,940;
+    PU600,1000;PD600,1400,660,1400,660,1000;
+    """)
+  stdout = """
+    Scale            1:4.00, from a bar of 10 cm as labeled
+    Rim width        12.0 cm
+    Depth            13.4 cm
+    Capacity         1515.5 mL
+      surviving      1108.4 mL
+      reconstructed  407.2 mL
+    Inner wall       19.4 cm
+      reconstructed  3.6 cm, from 5.8 cm to 9.4 cm above the floor
+
+    """
+  expect_result("measure in", file, CommandResult { stdout })
+}
+
+test "a bare number just past a bar's last label leaves it without a length" with scenarios {
+  file = plain_bowl + bar_labels
+  expect_catalog("in", "", file, "in\tu1\t16.0\t7.4\t867.9\t0.0\t\n")
+  expect_catalog("in", "", "{file}PU1300,-400;LB7\u{3}", "in\tu1\t\t\t\t\tno scale\n")
+}
+
+test "profile goes back to a solid line above a dashed part" with scenarios {
+  file = """
+    {ruled_lines}
+    PU0,60;PD400,60,600,400;
+    LT2;PU600,400;PD700,600;PU660,380;PD760,580;
+    LT;PU700,600;PD800,800,860,800,760,580;
+    PU660,380;PD440,0,0,0;
+    """
+  stdout = """
+    IN;SP1;
+    PU0,60;PD;PA400,60;PA600,400;
+    PU600,400;LT2;PD;PA700,600;
+    PU700,600;LT;PD;PA800,800;
+    PU;SP0;
+
+    """
+  expect_result("profile in", file, CommandResult { stdout })
+}
+
+test "a section on the left may be drawn in relative moves, with another pen" with scenarios {
+  file = with_scale("""
+    VS10;PU0,-100;PD0,900;
+    SP2;PU0,0;PR;PD-440,0,-420,800,60,0,400,-740,400,0;PU;PA;
+    PU860,800;PD-800,800;
+    """)
+  expect_result("measure in", file, CommandResult { stdout: bowl_in_real_units })
+  stdout = "Both readers found the same 4 strokes and 1 label.\n"
+  expect_result("compare in", file, CommandResult { stdout })
+}
+
+test "a whole pot is refused if its file has an instruction that isn't supported" with scenarios {
+  before = "IN;SP1;\n{rimmed_bowl}"
+  message = "byte {before.size}: this instruction isn't supported"
+  expect_result("measure in", with_scale("{rimmed_bowl}CI50;"), refusal(2, message))
+}
+
+test "the catalog says what's above a pot's rim" with scenarios {
+  lid = "PU0,1160;PD200,1160,220,1300,260,1300,260,1150,860,830,800,830,240,1100,0,1100;"
+  lidded = "PU0,-100;PD0,1400;PU0,60;PD400,60,800,800,860,800,440,0,0,0;{lid}"
+  stacked = "there's one vessel above another on the center line, as with a pot and its lid"
+  expect_catalog("in", "", with_scale(lidded), "in\tu1\t\t\t\t\t{stacked}\n")
+  row = "in\tu1\t16.0\t7.4\t867.9\t0.0\tstrokes above rim\n"
+  expect_catalog("in", "", with_scale("{rimmed_bowl}PU-860,700;PD-820,860;"), row)
+}
+
+test "two closed sherds with nothing between them aren't joined, though they're 1.5 mm apart"
+    with scenarios {
+  file = with_scale("""
+    PU0,-100;PD0,900;PU-860,800;PD800,800;
+    PU0,60;PD800,60,800,400,860,400,860,0,0,0;
+    PU800,460;PD800,800,860,800,860,460,800,460;
+    """)
+  reason = "the wall can only be joined to well below the top of the pot"
+  expect_catalog("in", "", file, "in\tu1\t\t\t\t\t{reason}\n")
+}
+
+test "classify tells the walls, the outline and the hatching apart" with scenarios {
+  file = with_scale("""
+    PU0,-100;PD0,900;PU-860,800;PD800,800;
+    PU0,60;PD400,60,800,800;PU800,800;PD860,800,440,0,0,0;
+    PU-860,800;PD-440,0,0,0;
+    PU100,0;PD160,60;PU180,0;PD240,60;PU260,0;PD320,60;
+    PU600,370;PD;
+    """)
+  stdout = """
+    stroke\tkind\tfrom\tto
+    1\tcenter line\t0,-100\t0,900
+    2\trim line\t-860,800\t800,800
+    3\tinner wall\t0,60\t800,800
+    4\touter wall\t800,800\t0,0
+    5\toutline\t-860,800\t0,0
+    6\thatching\t100,0\t160,60
+    7\thatching\t180,0\t240,60
+    8\thatching\t260,0\t320,60
+    9\tunknown\t600,370\t600,370
+    10\tscale bar\t0,-450\t1000,-450
+
+    """
+  expect_result("classify in", file, CommandResult { stdout })
+}
