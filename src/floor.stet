@@ -5,21 +5,22 @@ import ./askew
 import ./center_line { CenterLine }
 import ./geometry { Box, max_gap, touch }
 import ./hatching
-import ./level_lines { LevelLine, without }
+import ./level_lines { LevelLine }
 import ./marks { Mark }
+import ./scene { Scene }
 import ./section { Section }
 
 // Each line that's put back costs a trace. This allows for the ground, the top of a foot ring, the
 // base, a break in it and the floor.
 const max_put_back = 5
 
-// A drawing without its level lines. `outlines` also leaves out the hatching and the center line,
-// and `near_center` has its pieces that could be the middle of a floor or a base.
-pub type Bare { all: List<Mark>, outlines: List<Mark>, near_center: List<Box>, center: CenterLine }
+// A scene without its level lines. `near_center` has the pieces of its unclaimed marks that could
+// be the middle of a floor or a base.
+pub type Bare { scene: Scene, near_center: List<Box> }
 
 spec fn Bare.keeps_dashes(self, cut: Section, level: [LevelLine]) -> Bool {
   every step in cut.inner {
-    step.keeps_dashes_of(@all) or any line in level { step.keeps_dashes_of(line.strokes) }
+    step.keeps_dashes_of(@scene.all) or any line in level { step.keeps_dashes_of(line.strokes) }
   }
 }
 
@@ -27,15 +28,17 @@ spec fn Bare.keeps_dashes(self, cut: Section, level: [LevelLine]) -> Bool {
 fn Bare.trace_with(self, put_back: [Mark]) -> Section? {
   claim if result is some(cut) { cut.is_joined() }
   claim if result is some(cut) {
-    every step in cut.inner { step.keeps_dashes_of(@all) or step.keeps_dashes_of(put_back) }
+    every step in cut.inner {
+      step.keeps_dashes_of(@scene.all) or step.keeps_dashes_of(put_back)
+    }
   }
 
-  var all = @all + put_back
+  var all = @scene.all + put_back
   all.sort_by(mark => mark.line)
   var left_out = hatching.find(all)
-  left_out.extend(@center.lines)
+  left_out.extend(@scene.center.lines)
   all.retain(mark => not left_out.has(mark.line))
-  section.find(all, @center)
+  section.find(all, @scene.center)
 }
 
 // This saves tracing a drawing that has only got its base back.
@@ -73,7 +76,7 @@ fn Bare.is_convincing(self, cut: Section, lowest: [LevelLine]) -> Bool {
       and ends.any(end => cut.side.sign * (end.x - corner.x) > 2 * touch)
   })
 
-  not runs_on and not cut.stops_short(cut.headroom(@outlines, @center))
+  not runs_on and not cut.stops_short(cut.headroom(@scene.unclaimed, @scene.center))
 }
 
 fn Bare.convincing_on(self, lowest: [LevelLine]) -> Section? {
@@ -165,57 +168,54 @@ fn Bare.descend(self, level: [LevelLine]) -> Section? {
   @section_on(level.filter(line => line.height() <= rough.floor().y + touch))
 }
 
-// `outlines` is `all` without the hatching and the center line. The rim line is never taken off,
-// since its row may include the lip.
-pub fn find_section(all: [Mark], outlines: [Mark], center: CenterLine) -> Section? {
+// The rim line is never taken off, since its row may include the lip.
+pub fn find_section(scene: Scene) -> Section? {
   claim result is none or Bare.climb called
   claim every Bare.climb(_, _) returned climbed { climbed is none or identical(result, climbed) }
   claim if result is some(cut) { cut.is_joined() }
-  claim if result is some(cut) and marks.keeps_dashes(outlines, all) { cut.keeps_dashes_of(all) }
+  claim if result is some(cut) and scene.is_consistent() { cut.keeps_dashes_of(scene.all) }
 
-  found = level_lines.find(outlines, center)
-  top = try without(outlines, found).map(mark => mark.box.top).max()
+  center = scene.center
+  found = level_lines.find(scene.unclaimed, center)
+  top = try marks.without(scene.unclaimed, level_lines.lines_of(found))
+    .map(mark => mark.box.top)
+    .max()
   level = found.filter(line => line.whole.box.top < top - touch).sorted_by(line => line.height())
-  rest = without(outlines, level)
+  var rest = scene.without(level_lines.lines_of(level))
+  rest.all.retain(mark => not askew.is_rim_line(mark, scene.unclaimed, center))
   middle = Box { ..center.box.grown(max_gap + 2 * touch, 2 * max_gap), top: top - touch - 1 }
-  near_center = rest
+  near_center = rest.unclaimed
     .filter(mark => mark.box.overlaps(middle))
     .flat_map(mark => mark.segment_boxes().filter(box => box.overlaps(middle)))
-  traced = without(all, level).filter(mark => not askew.is_rim_line(mark, outlines, center))
-  bare = Bare { all: traced, outlines: rest, near_center, center }
+  bare = Bare { scene: rest, near_center }
   bare.climb(level) else bare.descend(level)
 }
 
 // Marks on the inner wall shift the joints where they end, so the search is made again without
 // them.
-pub fn find_unmarked(all: [Mark], outlines: [Mark], center: CenterLine) -> Section? {
+pub fn find_unmarked(scene: Scene) -> Section? {
   claim if result is some(cut) { cut.is_joined() }
-  claim if result is some(cut) and marks.keeps_dashes(outlines, all) { cut.keeps_dashes_of(all) }
+  claim if result is some(cut) and scene.is_consistent() { cut.keeps_dashes_of(scene.all) }
 
-  marked = try find_section(all, outlines, center)
+  marked = try find_section(scene)
   if marked.marks.is_empty() { return marked }
-  cut = try find_section(
-    all.filter(mark => not marked.marks.has(mark.line)),
-    outlines.filter(mark => not marked.marks.has(mark.line)),
-    center,
-  )
-
+  cut = try find_section(scene.without(marked.marks))
   Section { ..cut, marks: cut.marks.union(marked.marks) }
 }
 
 // Whether there's a second section whose floor is below all of this one. The highest rim is the one
 // that's found first, and it may only be that of a lid's knob.
-pub fn has_vessel_below(cut: Section, all: [Mark], outlines: [Mark], center: CenterLine) -> Bool {
+pub fn has_vessel_below(cut: Section, scene: Scene) -> Bool {
   // A floor may be a gap's length past the end of its center line.
-  box = Box { ..center.box, top: cut.box().bottom - touch - max_gap }
-  outlines.any(mark => mark.box.overlaps(box.grown(max_gap, max_gap)))
-    and find_section(all, outlines, CenterLine { ..center, box }) is not none
+  box = Box { ..scene.center.box, top: cut.box().bottom - touch - max_gap }
+  scene.unclaimed.any(mark => mark.box.overlaps(box.grown(max_gap, max_gap)))
+    and find_section(Scene { ..scene, center: CenterLine { ..scene.center, box } }) is not none
 }
 
 // Whether a section's floor is a ridge line that was drawn askew. Those are only recognized when
 // they're level, so the search is made again with them leveled.
-pub fn is_ridge_askew(cut: Section, all: [Mark], outlines: [Mark], center: CenterLine) -> Bool {
-  leveled = askew.leveled(outlines, center, cut.side)
+pub fn is_ridge_askew(cut: Section, scene: Scene) -> Bool {
+  leveled = askew.leveled(scene.unclaimed, scene.center, cut.side)
   floor_line = cut.inner.first_where(step => step.line is not none)?.line else return false
   floor = leveled.get(floor_line) else return false
 
@@ -223,14 +223,10 @@ pub fn is_ridge_askew(cut: Section, all: [Mark], outlines: [Mark], center: Cente
   if floor.box.top <= cut.base().y + touch { return false }
 
   // Ridge lines that end on a sloping floor would be buried under a level one.
-  on_floor = level_lines.find(outlines, center)
+  on_floor = level_lines.find(scene.unclaimed, scene.center)
     .filter(line => cut.floor().y < line.height() <= floor.box.top + touch)
 
-  again = find_section(
-    without(all, on_floor).map(mark => leveled.get(mark.line) else mark),
-    without(outlines, on_floor).map(mark => leveled.get(mark.line) else mark),
-    center,
-  )
-
-  not (again is some(found) and found.floor().y >= floor.box.top - touch)
+  var redrawn = scene.without(level_lines.lines_of(on_floor))
+  redrawn.redraw(leveled)
+  not (find_section(redrawn) is some(found) and found.floor().y >= floor.box.top - touch)
 }

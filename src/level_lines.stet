@@ -136,9 +136,7 @@ pub fn find(all: [Mark], center: CenterLine) -> List<LevelLine> {
   found
 }
 
-pub fn without(all: [Mark], left_out: [LevelLine]) -> List<Mark> {
-  claim every mark in result { all.has(mark) }
-
-  lines = Set.of(left_out.flat_map(each => each.strokes.map(mark => mark.line)))
-  all.filter(mark => not lines.has(mark.line))
+// Returns the lines of the sheet that these are drawn with.
+pub fn lines_of(level: [LevelLine]) -> Set<Size> {
+  Set.of(level.flat_map(each => each.strokes.map(mark => mark.line)))
 }

@@ -70,6 +70,10 @@ pub fn Mark.is_ruled(self) -> Bool {
   @segment_boxes().all(piece => piece.is_level() or piece.is_upright())
 }
 
+pub fn without(all: [Mark], lines: Set<Size>) -> List<Mark> {
+  all.filter(mark => not lines.has(mark.line))
+}
+
 pub fn box_around(marks: [Mark]) -> Box {
   require marks.size > 0
   claim every mark in marks {

@@ -36,8 +36,7 @@ fn is_pot(group: [Mark], paper: Sheet) -> Bool {
 // Whether a group, taken alone, has a center line that runs at least half its height.
 fn has_center_line(group: [Mark]) -> Bool {
   all = marks.without_frame(group)
-  hatched = hatching.find(all)
-  center = center_line.find(all.filter(mark => not hatched.has(mark.line))) else return false
+  center = center_line.find(marks.without(all, hatching.find(all))) else return false
   2 * center.box.height() >= marks.box_around(group).height()
 }
 

@@ -1,11 +1,11 @@
 // Finds the stippling in a section's clay. A trace takes its dots for those of a dotted line, so a
 // section that may be stippled is traced without any dots to see where its clay is.
-import ./center_line { CenterLine }
 import ./floor
 import ./geometry { arrow, touch }
 import ./marks { Mark }
 import ./network { Segment }
 import ./plot { Coordinate, Point }
+import ./scene { Scene }
 import ./section { Section }
 
 // Returns the dots and flecks, leaving out the short pieces of a line that's plotted in many.
@@ -121,40 +121,35 @@ fn is_led_astray(cut: Section, specks: [Mark]) -> Bool {
   has_tick and touching(gaps, specks.map(speck => speck.first())).has(true)
 }
 
-fn find_without(lines: Set<Size>, all: [Mark], outlines: [Mark], center: CenterLine) -> Section? {
-  floor.find_unmarked(
-    all.filter(mark => not lines.has(mark.line)),
-    outlines.filter(mark => not lines.has(mark.line)),
-    center,
-  )
-}
-
-// Returns the lines that are stippling. `first` is what was traced with them in place, and
-// `outlines` is `all` without the hatching and the center line.
-fn find(first: Section?, all: [Mark], outlines: [Mark], center: CenterLine) -> Set<Size> {
-  if not outlines.any(mark => mark.is_speck()) { return Set() }
-  specks = specks_in(all)
+// Returns the lines that are stippling. `first` is what was traced with them in place.
+fn find(first: Section?, scene: Scene) -> Set<Size> {
+  if not scene.unclaimed.any(mark => mark.is_speck()) { return Set() }
+  specks = specks_in(scene.all)
   var found = Set<Size>()
   if first is some(cut) {
     found = in_clay(specks, cut)
 
     // Without its dots, a wall that really is dotted would give way to a mark or a ridge line. So
     // it's trusted if there's only the odd speck in the clay, as hatching leaves in a corner.
-    strays = outlines.filter(mark => found.has(mark.line)).map(mark => mark.line)
+    strays = scene.unclaimed.filter(mark => found.has(mark.line)).map(mark => mark.line)
     if strays.size < 3 and not is_led_astray(cut, specks) { return Set.of(strays) }
   }
 
-  bare = find_without(Set.of(specks.map(speck => speck.line)), all, outlines, center)
+  bare = floor.find_unmarked(scene.without(Set.of(specks.map(speck => speck.line))))
   if bare is some(cut) { found.union(in_clay(folded(specks, cut), cut)) } else { found }
 }
 
-// Returns the section as it is without its stippling, and the lines that were left out as that.
-pub fn find_section(all: [Mark], outlines: [Mark], center: CenterLine) -> (Section?, Set<Size>) {
-  claim if result.0 is some(cut) { cut.is_joined() }
-  claim if result.0 is some(cut) and marks.keeps_dashes(outlines, all) { cut.keeps_dashes_of(all) }
+// Returns the section as it is without its stippling, and leaves that out of the scene.
+pub fn find_section(edit scene: Scene) -> Section? {
+  claim every mark in scene.unclaimed { (old scene.unclaimed).has(mark) }
+  claim if result is some(cut) { cut.is_joined() }
+  claim if result is some(cut) and (old scene).is_consistent() {
+    cut.keeps_dashes_of(old scene.all)
+  }
 
-  first = floor.find_unmarked(all, outlines, center)
-  found = find(first, all, outlines, center)
-  if found.is_empty() { return (first, found) }
-  (find_without(found, all, outlines, center), found)
+  first = floor.find_unmarked(scene)
+  found = find(first, scene)
+  if found.is_empty() { return first }
+  scene = scene.without(found)
+  floor.find_unmarked(scene)
 }

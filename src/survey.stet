@@ -9,6 +9,7 @@ import ./marks { Mark }
 import ./plot { Drawing, Label, Stroke }
 import ./ridges
 import ./scale_bar { Length, LengthSource, ScaleBar }
+import ./scene { Scene }
 import ./section { Section }
 import ./sheet { Sheet }
 import ./spin { Vessel }
@@ -64,24 +65,24 @@ fn Survey.claim_section(edit self, found: Section) {
   @claim_lines(elevation.rim_line(@unclaimed, found), :rim_line)
 }
 
-fn Survey.find_wall(edit self, all: [Mark]) -> Wall {
+fn Survey.find_wall(edit self, take all: List<Mark>) -> Wall {
   claim every mark in @unclaimed { (old @unclaimed).has(mark) }
   claim if @kinds.has(:scale_bar) { (old @kinds).has(:scale_bar) }
   claim if result is :found(profile) { profile.cut.is_joined() }
-  claim if result is :found(profile) and marks.keeps_dashes(old @unclaimed, all) {
-    profile.cut.keeps_dashes_of(all)
+  claim if result is :found(profile) and marks.keeps_dashes(old @unclaimed, old all) {
+    profile.cut.keeps_dashes_of(old all)
   }
 
   center = center_line.find(@unclaimed) else return :missing(:no_center_line)
   @claim_lines(center.lines, :center_line)
-  (found, stippled) = stippling.find_section(all, @unclaimed, center)
-  @unclaimed.retain(mark => not stippled.has(mark.line))
+  var scene = Scene { all, unclaimed: replace(edit @unclaimed, []), center }
+  found = stippling.find_section(edit scene)
+  @unclaimed = scene.unclaimed
   cut = found else return :missing(:no_section)
-  rest = all.filter(mark => not stippled.has(mark.line))
-  if floor.is_ridge_askew(cut, rest, @unclaimed, center) { return :missing(:no_section) }
-  headroom = cut.headroom(@unclaimed, center)
+  if floor.is_ridge_askew(cut, scene) { return :missing(:no_section) }
+  headroom = cut.headroom(scene.unclaimed, scene.center)
   if cut.stops_short(headroom) { return :missing(:stops_short) }
-  if floor.has_vessel_below(cut, rest, @unclaimed, center) { return :missing(:stacked) }
+  if floor.has_vessel_below(cut, scene) { return :missing(:stacked) }
   @claim_section(cut)
   :found(Profile { cut, headroom })
 }
