@@ -2,7 +2,6 @@
 // them and pass for the floor. The level lines are taken off the drawing, and put back from the
 // lowest up until there's a floor. Those that are left over are never traced.
 import ./askew
-import ./center_line { CenterLine }
 import ./geometry { Box, max_gap, touch }
 import ./hatching
 import ./level_lines { LevelLine }
@@ -169,7 +168,7 @@ fn Bare.descend(self, level: [LevelLine]) -> Section? {
 }
 
 // The rim line is never taken off, since its row may include the lip.
-pub fn find_section(scene: Scene) -> Section? {
+pub fn trace_below_ridges(scene: Scene) -> Section? {
   claim result is none or Bare.climb called
   claim every Bare.climb(_, _) returned climbed { climbed is none or identical(result, climbed) }
   claim if result is some(cut) { cut.is_joined() }
@@ -189,44 +188,4 @@ pub fn find_section(scene: Scene) -> Section? {
     .flat_map(mark => mark.segment_boxes().filter(box => box.overlaps(middle)))
   bare = Bare { scene: rest, near_center }
   bare.climb(level) else bare.descend(level)
-}
-
-// Marks on the inner wall shift the joints where they end, so the search is made again without
-// them.
-pub fn find_unmarked(scene: Scene) -> Section? {
-  claim if result is some(cut) { cut.is_joined() }
-  claim if result is some(cut) and scene.is_consistent() { cut.keeps_dashes_of(scene.all) }
-
-  marked = try find_section(scene)
-  if marked.marks.is_empty() { return marked }
-  cut = try find_section(scene.without(marked.marks))
-  Section { ..cut, marks: cut.marks.union(marked.marks) }
-}
-
-// Whether there's a second section whose floor is below all of this one. The highest rim is the one
-// that's found first, and it may only be that of a lid's knob.
-pub fn has_vessel_below(cut: Section, scene: Scene) -> Bool {
-  // A floor may be a gap's length past the end of its center line.
-  box = Box { ..scene.center.box, top: cut.box().bottom - touch - max_gap }
-  scene.unclaimed.any(mark => mark.box.overlaps(box.grown(max_gap, max_gap)))
-    and find_section(Scene { ..scene, center: CenterLine { ..scene.center, box } }) is not none
-}
-
-// Whether a section's floor is a ridge line that was drawn askew. Those are only recognized when
-// they're level, so the search is made again with them leveled.
-pub fn is_ridge_askew(cut: Section, scene: Scene) -> Bool {
-  leveled = askew.leveled(scene.unclaimed, scene.center, cut.side)
-  floor_line = cut.inner.first_where(step => step.line is not none)?.line else return false
-  floor = leveled.get(floor_line) else return false
-
-  // A floor that's raised in the middle may end below the middle of its base.
-  if floor.box.top <= cut.base().y + touch { return false }
-
-  // Ridge lines that end on a sloping floor would be buried under a level one.
-  on_floor = level_lines.find(scene.unclaimed, scene.center)
-    .filter(line => cut.floor().y < line.height() <= floor.box.top + touch)
-
-  var redrawn = scene.without(level_lines.lines_of(on_floor))
-  redrawn.redraw(leveled)
-  not (find_section(redrawn) is some(found) and found.floor().y >= floor.box.top - touch)
 }

@@ -13,6 +13,7 @@ import ./reader
 import ./reduction { Reduction }
 import ./report
 import ./scale_bar { Length, LengthSource }
+import ./search
 import ./survey
 
 // Recovers a pot's profile and capacity from a pen plotter (HP-GL) file.
@@ -165,7 +166,7 @@ fn main() -> u8 {
   options = cli.read<Options>("potplot") catch e { return cli.report(e) }
   output = output_of(options.command) catch e {
     return match e {
-      survey.NoProfile(reason) => report_error(1, reason.message)
+      search.NoProfile(reason) => report_error(1, reason.message)
       pots.WhichPot(which) => ask_for_pot(which)
       compare.ReadersDiffer(differ) => report_error(1, "the readers differ: {differ.how}")
       plot.Damaged(damaged) => report_error(2, damaged.explanation())

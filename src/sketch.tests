@@ -55,5 +55,5 @@ pub fn marks_of(strokes: [Str]) -> List<Mark> {
 pub fn section_of(strokes: [Str]) -> Section? {
   center = CenterLine { x: 0, box: Box.around(points("0,-600 0,1400")), lines: [] }
   all = marks_of(strokes)
-  floor.find_section(Scene { all, unclaimed: all, center })
+  floor.trace_below_ridges(Scene { all, unclaimed: all, center })
 }

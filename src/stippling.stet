@@ -1,15 +1,12 @@
-// Finds the stippling in a section's clay. A trace takes its dots for those of a dotted line, so a
-// section that may be stippled is traced without any dots to see where its clay is.
-import ./floor
+// Tells the stippling in a section's clay from the dots of a dotted wall.
 import ./geometry { arrow, touch }
 import ./marks { Mark }
 import ./network { Segment }
 import ./plot { Coordinate, Point }
-import ./scene { Scene }
 import ./section { Section }
 
 // Returns the dots and flecks, leaving out the short pieces of a line that's plotted in many.
-fn specks_in(all: [Mark]) -> List<Mark> {
+pub fn specks_in(all: [Mark]) -> List<Mark> {
   specks = all.filter(mark => mark.is_speck())
   var ends = Map.of(specks.flat_map(speck => [speck.first(), speck.last()]), end => (end, 0))
   for mark in all {
@@ -67,7 +64,7 @@ fn along(gaps: [Segment], specks: [Mark]) -> Set<Size> {
 }
 
 // Returns the specks that are in a section's clay or on its edge, and no part of its walls.
-fn in_clay(specks: [Mark], cut: Section) -> Set<Size> {
+pub fn in_clay(specks: [Mark], cut: Section) -> Set<Size> {
   (path, points) = (cut.inner + cut.outer, specks.map(speck => speck.first()))
   lines = Set.of(specks.map(speck => speck.line))
   gaps = path.filter(step => step.line is none)
@@ -92,7 +89,7 @@ fn in_clay(specks: [Mark], cut: Section) -> Set<Size> {
 }
 
 // Returns the specks where they'd be on the section's side, since it may be drawn on both.
-fn folded(specks: [Mark], cut: Section) -> List<Mark> {
+pub fn folded(specks: [Mark], cut: Section) -> List<Mark> {
   specks.filter_map(speck => {
     var points = List<Point>()
     for point in speck.points {
@@ -121,35 +118,9 @@ fn is_led_astray(cut: Section, specks: [Mark]) -> Bool {
   has_tick and touching(gaps, specks.map(speck => speck.first())).has(true)
 }
 
-// Returns the lines that are stippling. `first` is what was traced with them in place.
-fn find(first: Section?, scene: Scene) -> Set<Size> {
-  if not scene.unclaimed.any(mark => mark.is_speck()) { return Set() }
-  specks = specks_in(scene.all)
-  var found = Set<Size>()
-  if first is some(cut) {
-    found = in_clay(specks, cut)
-
-    // Without its dots, a wall that really is dotted would give way to a mark or a ridge line. So
-    // it's trusted if there's only the odd speck in the clay, as hatching leaves in a corner.
-    strays = scene.unclaimed.filter(mark => found.has(mark.line)).map(mark => mark.line)
-    if strays.size < 3 and not is_led_astray(cut, specks) { return Set.of(strays) }
-  }
-
-  bare = floor.find_unmarked(scene.without(Set.of(specks.map(speck => speck.line))))
-  if bare is some(cut) { found.union(in_clay(folded(specks, cut), cut)) } else { found }
-}
-
-// Returns the section as it is without its stippling, and leaves that out of the scene.
-pub fn find_section(edit scene: Scene) -> Section? {
-  claim every mark in scene.unclaimed { (old scene.unclaimed).has(mark) }
-  claim if result is some(cut) { cut.is_joined() }
-  claim if result is some(cut) and (old scene).is_consistent() {
-    cut.keeps_dashes_of(old scene.all)
-  }
-
-  first = floor.find_unmarked(scene)
-  found = find(first, scene)
-  if found.is_empty() { return first }
-  scene = scene.without(found)
-  floor.find_unmarked(scene)
+// Whether a section that was traced with the specks in place is right. Without its dots, a wall
+// that really is dotted would give way to a paddle mark or a ridge line. So it's trusted if there's
+// only the odd stray speck in its clay, as hatching leaves in a corner.
+pub fn can_trust(cut: Section, specks: [Mark], stray_count: Size) -> Bool {
+  stray_count < 3 and not is_led_astray(cut, specks)
 }

@@ -1,7 +1,6 @@
 // Works out what each stroke of a drawing is, and measures the pot.
 import ./center_line
 import ./elevation
-import ./floor
 import ./geometry { touch }
 import ./hatching
 import ./lid
@@ -10,10 +9,10 @@ import ./plot { Drawing, Label, Stroke }
 import ./ridges
 import ./scale_bar { Length, LengthSource, ScaleBar }
 import ./scene { Scene }
+import ./search { NoProfile, Profile, Wall }
 import ./section { Section }
 import ./sheet { Sheet }
 import ./spin { Vessel }
-import ./stippling
 
 pub table Kind | title: Str {
   inner_wall   | "inner wall"
@@ -27,21 +26,8 @@ pub table Kind | title: Str {
   unknown      | "unknown"
 }
 
-pub table NoProfile | message: Str {
-  no_center_line    | "no center line was found"
-  no_section        | "no section was found whose walls run from the center line to the rim and back"
-  stops_short       | "the wall can only be joined to well below the top of the pot"
-  stacked           | "there's one vessel above another on the center line, as with a pot and its lid"
-  tangled           | "the inner wall crosses itself"
-  lid               | "this looks like a lid, since it hangs down far outside the hollow on top of it"
-}
-
-// `headroom` is how far the drawing of the pot rises above the rim that was found.
-pub data Profile { cut: Section, headroom: Int }
-
 // What was found on a sheet. `kinds` has an entry for each of its lines.
 type Survey { kinds: List<Kind>, unclaimed: List<Mark>, wall: Wall, bar: ScaleBar? = none }
-type Wall = found(Profile) | missing(NoProfile)
 
 // A line that's been claimed is hidden from the searches that follow.
 fn Survey.claim_lines(edit self, lines: [Size], kind: Kind) {
@@ -65,7 +51,7 @@ fn Survey.claim_section(edit self, found: Section) {
   @claim_lines(elevation.rim_line(@unclaimed, found), :rim_line)
 }
 
-fn Survey.find_wall(edit self, take all: List<Mark>) -> Wall {
+fn Survey.claim_wall(edit self, take all: List<Mark>) -> Wall {
   claim every mark in @unclaimed { (old @unclaimed).has(mark) }
   claim if @kinds.has(:scale_bar) { (old @kinds).has(:scale_bar) }
   claim if result is :found(profile) { profile.cut.is_joined() }
@@ -76,18 +62,13 @@ fn Survey.find_wall(edit self, take all: List<Mark>) -> Wall {
   center = center_line.find(@unclaimed) else return :missing(:no_center_line)
   @claim_lines(center.lines, :center_line)
   var scene = Scene { all, unclaimed: replace(edit @unclaimed, []), center }
-  found = stippling.find_section(edit scene)
+  wall = search.find_wall(edit scene)
   @unclaimed = scene.unclaimed
-  cut = found else return :missing(:no_section)
-  if floor.is_ridge_askew(cut, scene) { return :missing(:no_section) }
-  headroom = cut.headroom(scene.unclaimed, scene.center)
-  if cut.stops_short(headroom) { return :missing(:stops_short) }
-  if floor.has_vessel_below(cut, scene) { return :missing(:stacked) }
-  @claim_section(cut)
-  :found(Profile { cut, headroom })
+  if wall is :found(profile) { @claim_section(profile.cut) }
+  wall
 }
 
-fn Survey.find_bar(edit self, labels: [Label]) {
+fn Survey.claim_bar(edit self, labels: [Label]) {
   claim if @bar is not none { @kinds.has(:scale_bar) }
   claim if scale_bar.lacks_ticks(old @unclaimed) { @kinds == old @kinds }
 
@@ -119,8 +100,8 @@ fn Survey.new(paper: Sheet) -> Survey {
   }
 
   survey.claim_lines(hatching.find(all).keys(), :hatching)
-  survey.wall = survey.find_wall(all)
-  survey.find_bar(paper.labels)
+  survey.wall = survey.claim_wall(all)
+  survey.claim_bar(paper.labels)
   survey
 }
 
