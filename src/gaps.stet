@@ -1,17 +1,11 @@
 // Bridges the gaps in lines that were dashed by lifting the pen.
 import ./center_line { CenterLine }
-import ./geometry { Arrow, Box, PointIndex, arrow, max_gap, units_per_mm }
+import ./dashes { max_dash }
+import ./geometry { Arrow, Box, PointIndex, arrow, max_gap }
 import ./joints
 import ./marks { Mark }
 import ./network { Segment }
 import ./plot { Point }
-
-// A stroke with a gap at only one end is likelier to be the last piece of a solid line.
-pub table max_dash(gaps_beside: Int) -> Int {
-  2    => 8 * units_per_mm
-  1    => 4 * units_per_mm
-  else => 0
-}
 
 // The end of a stroke that touches nothing. `heading` points on past it.
 type LooseEnd { point: Point, heading: Arrow, line: Size?, may_be_ridge: Bool = false }
@@ -52,8 +46,9 @@ type Targets {
   anchor_index: PointIndex,
 }
 
+// A level line from the center line may be a ridge line if it's too long for a dash of the floor.
 fn may_be_ridge(mark: Mark, center: CenterLine) -> Bool {
-  network.is_ruled(mark, center) and mark.box.width() > max_dash(2)
+  network.is_ruled(mark, center) and mark.box.width() > max_dash
 }
 
 // Whether a line comes to a point where there's no fork, and no stroke carries it on ahead.
@@ -169,46 +164,4 @@ pub fn bridges(welded: [Mark], center: CenterLine) -> Bridges {
   hidden = targets.cross_from(targets.tied + targets.stranded(plain, center), beyond_speck, center)
   further = targets.cross_from(targets.stranded(hidden, center), beyond_speck, center)
   Bridges { plain, hidden: hidden + further }
-}
-
-// Whether `marked` is the same path, with all of its dashes and perhaps some more.
-pub spec fn only_adds_dashes(marked: [Segment], path: [Segment]) -> Bool {
-  marked.size == path.size and every at in 0..path.size {
-    marked[at].from == path[at].from
-      and marked[at].to == path[at].to
-      and marked[at].line == path[at].line
-      and marked[at].is_ruled == path[at].is_ruled
-      and (marked[at].is_dashed or not path[at].is_dashed)
-  }
-}
-
-// Marks as dashed each short run of steps with the same key, if there's a gap next to it.
-fn mark_short_runs<K: Equal>(path: [Segment], key: fn(Segment) -> K) -> List<Segment> {
-  claim only_adds_dashes(result, path)
-
-  runs = path.chunks_by(key)
-  var marked = copy path, start = 0
-  for at, run in runs {
-    beside = [at - 1, at + 1].filter_map(other => runs.get(other))
-    gaps_beside = beside.count(steps => steps[0].line is none)
-
-    // Where a solid line is made of short strokes, its last one isn't a dash.
-    is_chopped =
-      beside.any(steps => not steps[0].is_dashed and network.length(steps) <= F64(max_dash(1)))
-    is_dash = not is_chopped and network.length(run) <= F64(max_dash(gaps_beside))
-    if is_dash {
-      for step in start..start + run.size { marked[step].is_dashed = true }
-    }
-
-    start += run.size
-  }
-
-  marked
-}
-
-// A dash is a short stroke beside a gap, or several that together are short.
-pub fn with_dashes_marked(path: [Segment]) -> List<Segment> {
-  claim only_adds_dashes(result, path)
-
-  mark_short_runs(mark_short_runs(path, step => step.line), step => step.line is none)
 }

@@ -1,9 +1,10 @@
 // Finds a pot's wall in a scene. `find_wall` has the steps in order, and each trace that it makes
 // goes through these modules:
 //
-// 1. floor takes the level lines off, and puts them back from the lowest up until there's a floor.
-// 2. section joins what's there, and follows it around the clay. It asks forks for the wall under
-//    any paddle marks, end_pieces for the dashes, and ridges whether the floor is a ridge line.
+// 1. `floor` takes the level lines off, and puts them back from the lowest up.
+// 2. `section` joins the marks that are there, bridges their gaps and follows them around the clay.
+// 3. `forks` moves that path off any paddle marks, and `dashes` finds its hand-drawn dashes.
+// 4. `ridges` turns it down if a ridge line was taken for its floor or its base.
 import ./askew
 import ./center_line { CenterLine }
 import ./floor

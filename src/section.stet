@@ -2,7 +2,7 @@
 // the rim, and down the outer wall to the center line again. The side that shows the pot's surface
 // has no such path, since it has only one outline.
 import ./center_line { CenterLine }
-import ./end_pieces
+import ./dashes
 import ./forks
 import ./geometry { Arrow, Box, max_gap, touch }
 import ./joints
@@ -147,6 +147,30 @@ pub fn split_at_rim(path: [Segment], center_x: Coordinate, side: Side) -> Sectio
   Section { center_x, side, inner: path[..end], outer: path[end..] }
 }
 
+// Whether `dashed` is the same path, with all of its dashes and perhaps some more.
+spec fn only_adds_dashes(dashed: [Segment], path: [Segment]) -> Bool {
+  dashed.size == path.size and every at in 0..path.size {
+    dashed[at].from == path[at].from
+      and dashed[at].to == path[at].to
+      and dashed[at].line == path[at].line
+      and dashed[at].is_ruled == path[at].is_ruled
+      and (dashed[at].is_dashed or not path[at].is_dashed)
+  }
+}
+
+// The steps are numbered along the inner wall and then the outer one.
+fn Section.add_dashes(edit self, steps: [Size]) {
+  claim only_adds_dashes(@inner, old @inner) and only_adds_dashes(@outer, old @outer)
+
+  for at in steps {
+    if at < @inner.size {
+      @inner[at].is_dashed = true
+    } else {
+      @outer[at - @inner.size].is_dashed = true
+    }
+  }
+}
+
 fn section_from(
   all: [Mark],
   paths: Network,
@@ -171,15 +195,18 @@ fn section_from(
     or ridges.is_built_on_one returned true
 
   path = try trace(paths, floor, feet, side)
-  rough = try split_at_rim(path, floor.x, side)
-  found = forks.unmarked(rough, paths, mended) else forks.Unmarked { path, marks: Set() }
-  joined = try split_at_rim(found.path, floor.x, side)
-  var cut = try split_at_rim(end_pieces.with_dashes_marked(joined, paths, all), floor.x, side)
-  cut.marks = found.marks
+  var cut = try split_at_rim(path, floor.x, side)
+  if forks.unmarked(cut, paths, mended) is some(found) {
+    // The wall under the paddle marks is another path, which may have another rim.
+    under = try split_at_rim(found.path, floor.x, side)
 
-  // A branch that dips below a ridge line would use up the wall that gives that line away.
-  dips = found.path != path and cut.inner.any(step => step.to.y < floor.y - touch)
-  if dips and ridges.is_built_on_one(rough, paths, feet) { return none }
+    // A branch that dips below a ridge line would use up the wall that gives that line away.
+    dips = found.path != path and under.inner.any(step => step.to.y < floor.y - touch)
+    if dips and ridges.is_built_on_one(cut, paths, feet) { return none }
+    cut = Section { ..under, marks: found.marks }
+  }
+
+  cut.add_dashes(dashes.find(cut, paths, all))
   if cut.area() > 0.0 and not ridges.is_built_on_one(cut, paths, feet) { cut } else { none }
 }
 
