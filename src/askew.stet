@@ -35,8 +35,8 @@ pub fn leveled(all: [Mark], center: CenterLine, side: Side) -> Map<Size, Mark> {
     is_from_center = mark.box.left - touch <= center.x <= mark.box.right + touch
 
     // A floor that curves up gently is within a pen's width of straight, so that isn't enough.
-    is_ruled = slants(mark, run: 10) and is_straight(mark, leeway: 2)
-    if is_from_center and is_ruled and has_ink_above(mark, all, center) {
+    is_straight_slant = slants(mark, run: 10) and is_straight(mark, leeway: 2)
+    if is_from_center and is_straight_slant and has_ink_above(mark, all, center) {
       (first, last) = (mark.first(), mark.last())
       (start, end) = if side.sign * (last.x - first.x) > 0 { (first, last) } else { (last, first) }
       found[mark.line] = mark.through([Point { x: start.x, y: end.y }, end])

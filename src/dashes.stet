@@ -98,7 +98,7 @@ fn EndPiece.has_broken_edge(self, cut: Section, paths: Network) -> Bool {
   var seen = Set.of(network.points_of(cut.inner))
   while waiting.pop() is some(point) {
     for step in paths.leaving(point) {
-      if step.is_dashed or step.is_ruled or seen.has(step.to) { continue }
+      if step.is_dashed or step.is_level_at_center or seen.has(step.to) { continue }
       if outer.has(step.to) { return true }
       seen.add(step.to)
       waiting.push(step.to)

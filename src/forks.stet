@@ -1,6 +1,6 @@
 // Where the inner wall forks and joins again, and neither branch meets the outer wall, the branch
-// nearer the outer wall is the wall. The other is a mark, such as a paddle leaves. A trace keeps to
-// the edge of the ink, so it runs along the marks, and the wall has to be found under them.
+// nearer the outer wall is the wall. The other is called a paddle mark, whatever left it. A trace
+// keeps to the edge of the ink, so it runs along those, and the wall has to be found under them.
 import ./geometry { Arrow, distance, partway, touch, units_per_mm }
 import ./marks { Mark }
 import ./network { Network, Segment }
@@ -8,8 +8,8 @@ import ./outer_wall { OuterWall }
 import ./plot { Point }
 import ./section { Section }
 
-// Where ink carries straight on from a point, a gap from there is only one that a mark points
-// across.
+// Where ink carries straight on from a point, a gap from there is only one that a paddle mark
+// points across.
 fn is_false_gap(step: Segment, exits: [Segment], heading: Arrow) -> Bool {
   step.line is none
     and exits.any(exit => exit.line is not none and exit.span().unit().dot(heading.unit()) > 0.99)
@@ -76,7 +76,7 @@ fn runs_on(next: Segment, step: Segment, rival: Segment) -> Bool {
 }
 
 // Whether a branch is only the filling of the clay, such as a stroke of hatching or a row of dots.
-// The steps `from..to` of the wall run on past both of its ends, which those of a mark don't.
+// The steps `from..to` of the wall run on past both of its ends, unlike those of a paddle mark.
 fn is_filling(branch: [Segment], inner: [Segment], from: Size, to: Size) -> Bool {
   (some(before), some(after)) = (inner.get(from - 1), inner.get(to)) else return false
   is_loose(branch)
@@ -161,9 +161,14 @@ fn lengths_by_line(steps: [Segment]) -> Map<Size, F64> {
   lengths
 }
 
-// Returns the lines that are marks: those of the loops off the wall, and those that were `traced`
-// in its place. The wall may have been joined to the very tip of one, but any more of it is needed.
-fn marks_on(wall: [Segment], traced: [Segment], outside: OuterWall, paths: Network) -> Set<Size> {
+// Returns the lines that are paddle marks: the loops off the wall, and what was `traced` in its
+// place. The wall may have been joined to the very tip of one, but any more of it is needed.
+fn paddle_marks_on(
+  wall: [Segment],
+  traced: [Segment],
+  outside: OuterWall,
+  paths: Network,
+) -> Set<Size> {
   places = network.places_on(wall)
   passed_by = traced.filter(step => not (places.has(step.from) and places.has(step.to)))
   branches = loops_off(wall, outside.steps, paths) + by_line(passed_by)
@@ -195,7 +200,7 @@ fn is_plain(cut: Section, paths: Network) -> Bool {
   every at in 1..=cut.inner.size {
     (before, after) = (cut.inner[at - 1], cut.inner.get(at) else cut.outer[0])
     branches = paths.leaving(after.from).filter(step => {
-      step.to != before.from and step.to != after.to and not step.is_ruled_above(cut.floor())
+      step.to != before.from and step.to != after.to and not step.is_level_line_above(cut.floor())
     })
 
     branches.is_empty()
@@ -203,12 +208,12 @@ fn is_plain(cut: Section, paths: Network) -> Bool {
   }
 }
 
-// A section's whole `path` as it runs under the marks, and the lines of the `marks` themselves.
-pub data Unmarked { path: List<Segment>, marks: Set<Size> }
+// A section's whole `path` as it runs under the paddle marks, and the lines of those.
+pub data UnderPaddleMarks { path: List<Segment>, paddle_marks: Set<Size> }
 
-// Returns none if a section wasn't traced along any marks. `mended` is `paths` with the gaps
-// bridged that marks may have hidden.
-pub fn unmarked(cut: Section, paths: Network, mended: Network) -> Unmarked? {
+// Returns none if a section wasn't traced along any paddle marks. `mended` is `paths` with the gaps
+// bridged that they may have hidden.
+pub fn look_under_paddle_marks(cut: Section, paths: Network, mended: Network) -> UnderPaddleMarks? {
   proved require network.is_unbroken(cut.inner)
   claim if result is some(found) {
     network.runs_between(found.path, cut.floor(), cut.base())
@@ -224,10 +229,10 @@ pub fn unmarked(cut: Section, paths: Network, mended: Network) -> Unmarked? {
   wall = with_nearer_branches(inner, try deepest(inner, outside, cut, mended), cut)
   if wall == inner and not lost_its_way { return none }
 
-  // What the first trace went along in the hollow is a mark too, even if it didn't rejoin the wall.
+  // What the first trace went along in the hollow counts too, even if it didn't rejoin the wall.
   strayed = by_line(cut.inner + cut.outer)
     .filter(run => lost_its_way and not run.any(step => outside.is_met_by(step)))
-  found = marks_on(wall, inner + strayed.join([]), outside, paths)
+  found = paddle_marks_on(wall, inner + strayed.join([]), outside, paths)
   if wall == inner and found.is_empty() { return none }
-  Unmarked { path: wall + outside.steps, marks: found }
+  UnderPaddleMarks { path: wall + outside.steps, paddle_marks: found }
 }

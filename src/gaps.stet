@@ -48,7 +48,7 @@ type Targets {
 
 // A level line from the center line may be a ridge line if it's too long for a dash of the floor.
 fn may_be_ridge(mark: Mark, center: CenterLine) -> Bool {
-  network.is_ruled(mark, center) and mark.box.width() > max_dash
+  network.is_level_at_center(mark, center) and mark.box.width() > max_dash
 }
 
 // Whether a line comes to a point where there's no fork, and no stroke carries it on ahead.
@@ -126,7 +126,13 @@ fn Targets.cross_from(
     to = @best_from(end, center) else continue
     if crossed.has((end.point, to)) { continue }
     crossed.add((end.point, to))
-    found.push(Segment { from: end.point, to, line: none, is_dashed: true, is_ruled: false })
+    found.push(Segment {
+      from: end.point,
+      to,
+      line: none,
+      is_dashed: true,
+      is_level_at_center: false,
+    })
 
     // A line that arrives at a speck carries on the same way.
     if beyond_speck.get(to) is some((other_end, line)) {
@@ -146,8 +152,9 @@ fn Targets.stranded(self, crossed: [Segment], center: CenterLine) -> List<LooseE
     .filter(end => stops_at(end, @neighbors, center))
 }
 
-// A mark that ends on the tip of a dash, or in the gap beside one, hides that gap. The `hidden`
-// bridges go where such a line would have gone on, and only serve to find the marks.
+// A paddle mark that ends on the tip of a dash, or in the gap beside one, hides that gap. The
+// `hidden` bridges go where such a line would have gone on, and only serve to find the paddle
+// marks.
 pub data Bridges { plain: List<Segment>, hidden: List<Segment> }
 
 pub fn bridges(welded: [Mark], center: CenterLine) -> Bridges {

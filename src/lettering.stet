@@ -25,11 +25,11 @@ pub spec fn is_lettering(mark: Mark, group: [Mark]) -> Bool {
 }
 
 // Whether a group has nothing but lettering and level and upright lines.
-pub fn is_lettering_or_ruled(group: [Mark]) -> Bool {
-  claim if every mark in group { mark.is_ruled() or is_lettering(mark, group) } { result }
+pub fn is_lettering_or_rectilinear(group: [Mark]) -> Bool {
+  claim if every mark in group { mark.is_rectilinear() or is_lettering(mark, group) } { result }
 
-  if group.any(mark => not is_small(mark) and not mark.is_ruled()) { return false }
-  letters = group.filter(mark => not mark.is_ruled())
+  if group.any(mark => not is_small(mark) and not mark.is_rectilinear()) { return false }
+  letters = group.filter(mark => not mark.is_rectilinear())
   starts = PointIndex(letters.map(letter => letter.first()))
   group.all(mark => {
     is_small(mark) or every at in 1..mark.points.size {

@@ -4,7 +4,7 @@ import ./plot { Stroke }
 import ./sketch
 
 fn passes_beside_rule(strokes: [Str]) -> Bool {
-  is_lettering_or_ruled(sketch.marks_of(strokes + ["0,0 1000,0"]))
+  is_lettering_or_rectilinear(sketch.marks_of(strokes + ["0,0 1000,0"]))
 }
 
 test "lettering is at most 5 mm wide and 5 mm high" {
@@ -25,7 +25,7 @@ test "lettering may touch other small strokes, even a tick that touches a larger
   expect not passes_beside_rule(["500,0 500,201", "500,200 600,300"])
 }
 
-// Returns a scribble of about the largest size for a letter, or a longer path that's ruled.
+// Returns a scribble of about the largest size for a letter, or a longer path that's rectilinear.
 fn random_points(edit rng: random.Rng) -> List<Point> {
   start = Point { x: rng.below(1000) - 500, y: rng.below(1000) - 500 }
   if rng.below(2) == 0 {
@@ -38,7 +38,7 @@ fn random_points(edit rng: random.Rng) -> List<Point> {
   [start, corner, Point { x: corner.x + rng.below(13), y: corner.y + rng.below(1200) - 600 }]
 }
 
-test "a group passes just when each stroke, taken by itself, is ruled or is lettering" {
+test "a group passes just when each stroke, taken by itself, is rectilinear or is lettering" {
   var rng = random.new(1), passed = 0
   for _ in 0..10_000 {
     all = List.filled_by(
@@ -47,10 +47,10 @@ test "a group passes just when each stroke, taken by itself, is ruled or is lett
     )
     strokes = all.map(mark => Stroke { points: mark.points })
     expected = every at, mark in all {
-      mark.is_ruled() or penman.is_lettering(strokes[at], strokes)
+      mark.is_rectilinear() or penman.is_lettering(strokes[at], strokes)
     }
 
-    expect is_lettering_or_ruled(all) == expected
+    expect is_lettering_or_rectilinear(all) == expected
     if expected { passed += 1 }
   }
 

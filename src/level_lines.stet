@@ -91,9 +91,9 @@ fn Surroundings.has_rival(self, tip: Tip, near: Tip, far: Tip) -> Bool {
 
   // A line that's been ruled dead level gives way to anything that could be the wall.
   reach = (far.point.x - tip.point.x).abs()
-  is_ruled = near.point.y == far.point.y
+  is_dead_level = near.point.y == far.point.y
     and (reach > 2 * max_gap or @has_tip_near(far, other => misfit(far, other) == 0.0))
-  @has_tip_near(tip, other => if is_ruled {
+  @has_tip_near(tip, other => if is_dead_level {
     misfit(tip, other) < 2.0 * miss and (other.point.y, other.heading.y) != (near.point.y, 0.0)
   } else {
     // A shaky one doesn't, and least of all to a stroke past `far` that may be more of it.
@@ -130,7 +130,7 @@ pub fn find(all: [Mark], center: CenterLine) -> List<LevelLine> {
 
     // A scale bar may pass under the center line's end.
     is_below = line.whole.box.top < center.box.bottom - max_gap - touch
-    if network.is_ruled(line.whole, center) and not is_below { found.push(line) }
+    if network.is_level_at_center(line.whole, center) and not is_below { found.push(line) }
   }
 
   found

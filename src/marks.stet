@@ -4,7 +4,7 @@ import ./geometry { Arrow, Box, PointIndex, arrow, closest_on, distance, touch, 
 import ./plot { Point, Points }
 import ./sheet { Line }
 
-// `line` is its index on the sheet. No point is the same as the one before it.
+// A mark is any stroke. `line` is its index on the sheet, and no point repeats the one before it.
 pub data Mark { line: Size, points: Points, is_dashed: Bool, box: Box }
 
 pub fn Mark.new(line: Size, take points: List<Point>, is_dashed: Bool) -> Mark {
@@ -66,7 +66,7 @@ pub fn Mark.segment_boxes(self) -> List<Box> {
 }
 
 // Whether a mark is all level and upright lines.
-pub fn Mark.is_ruled(self) -> Bool {
+pub fn Mark.is_rectilinear(self) -> Bool {
   @segment_boxes().all(piece => piece.is_level() or piece.is_upright())
 }
 

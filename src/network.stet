@@ -19,7 +19,7 @@ pub data Segment {
   to: Point,
   line: Size?,  // This is none for a gap in a dashed line.
   is_dashed: Bool,
-  is_ruled: Bool,  // It's on a level stroke from the center line, such as the rim line.
+  is_level_at_center: Bool,  // It's on a level stroke from the center line, such as the rim line.
 }
 
 // Whether a step is dashed, or else is on one of these solid strokes. A gap is on no stroke.
@@ -36,9 +36,9 @@ pub fn Segment.span(self) -> Arrow { arrow(@from, @to) }
 
 pub fn Segment.reversed(self) -> Segment { Segment { ..self, from: @to, to: @from } }
 
-// Above the floor, a ruled line marks the rim or a ridge.
-pub fn Segment.is_ruled_above(self, floor: Point) -> Bool {
-  @is_ruled and @from.y > floor.y + touch
+// Above the floor, a level line from the center line is the rim line or a ridge line.
+pub fn Segment.is_level_line_above(self, floor: Point) -> Bool {
+  @is_level_at_center and @from.y > floor.y + touch
 }
 
 // This is 1 for steps that go the same way, and -1 for opposite ones.
@@ -79,7 +79,8 @@ pub fn length(path: [Segment]) -> F64 {
   total
 }
 
-pub fn is_ruled(mark: Mark, center: CenterLine) -> Bool {
+// Whether a mark is level, and gets to within a gap of the center line.
+pub fn is_level_at_center(mark: Mark, center: CenterLine) -> Bool {
   mark.box.is_level() and mark.box.left - max_gap <= center.x <= mark.box.right + max_gap
 }
 
@@ -93,7 +94,7 @@ pub fn segments_of(mark: Mark, center: CenterLine) -> List<Segment> {
       to,
       line: mark.line,
       is_dashed: mark.is_dashed,
-      is_ruled: is_ruled(mark, center),
+      is_level_at_center: is_level_at_center(mark, center),
     }
   })
 }

@@ -1,7 +1,7 @@
 // Finds the outer wall of a section whose inner wall forks, and tells which strokes meet it. The
-// first trace can't be trusted for that, since marks that cross may lead it back down the inside
-// and out along a broken edge. Coming the other way, it has passed the outer wall before it gets to
-// them.
+// first trace can't be trusted for that, since paddle marks that cross may lead it back down the
+// inside and out along a broken edge. Coming the other way, it has passed the outer wall before it
+// gets to them.
 import ./geometry { Arrow, Box, arrow, closest_on, distance, max_gap, touch }
 import ./network { Network, Segment }
 import ./plot { Point }
@@ -26,7 +26,7 @@ fn Stretch.near(self, box: Box) -> List<Size> {
   @halves.flat_map(half => half.near(box))
 }
 
-// `inner` leads up to the wall's `steps` by the edge of the ink, marks and all.
+// `inner` leads up to the wall's `steps` by the edge of the ink, paddle marks and all.
 pub type OuterWall {
   pub readonly inner: List<Segment>,
   pub readonly steps: List<Segment>,
@@ -40,7 +40,7 @@ pub type OuterWall {
 pub fn choices(steps: [Segment], heading: Arrow, cut: Section) -> List<Segment> {
   claim every step in result { steps.has(step) }
 
-  steps.filter(step => not step.is_ruled_above(cut.floor())).sorted_by(step => {
+  steps.filter(step => not step.is_level_line_above(cut.floor())).sorted_by(step => {
     doubles_back = heading.unit().dot(step.span().unit()) < -0.98
     (not doubles_back, step.turn(heading, cut.side.opposite()), not step.is_dashed)
   })
@@ -79,9 +79,9 @@ fn bypassed_by(path: [Segment], paths: Network) -> List<Bypassed> {
   found
 }
 
-// Returns how many steps lead up to the rim if the top of `rough` is on a mark. The wall carries on
-// under such a mark, and then up to a crest of its own.
-fn steps_past_marks(path: [Segment], rough: Section, bypassed: [Bypassed]) -> Size? {
+// Returns how many steps lead up to the rim if the top of `rough` is on a paddle mark. The wall
+// carries on under that, and then up to a crest of its own.
+fn steps_past_paddle_marks(path: [Segment], rough: Section, bypassed: [Bypassed]) -> Size? {
   var size = rough.inner.size
   for line in bypassed {
     if not (line.from < size < line.to) { continue }
@@ -117,7 +117,7 @@ fn inside_broken_edges(outer: [Segment], paths: Network) -> List<Point> {
   on_wall = Set.of(network.points_of(outer))
   var found = List<Point>()
   for first in outer.flat_map(step => paths.leaving(step.to)) {
-    if first.line is none or first.is_ruled or on_wall.has(first.to) { continue }
+    if first.line is none or first.is_level_at_center or on_wall.has(first.to) { continue }
     var edge = copy first
     loop {
       onward = paths.leaving(edge.to)
@@ -131,7 +131,7 @@ fn inside_broken_edges(outer: [Segment], paths: Network) -> List<Point> {
   found
 }
 
-// `mended` is `paths` with the gaps bridged that marks may have hidden.
+// `mended` is `paths` with the gaps bridged that paddle marks may have hidden.
 pub fn find(cut: Section, paths: Network, mended: Network) -> OuterWall? {
   claim if result is some(wall) {
     wall.inner.size > 0
@@ -151,7 +151,7 @@ pub fn find(cut: Section, paths: Network, mended: Network) -> OuterWall? {
   path = network.backward(from_base)
   rough = try section.split_at_rim(path, floor.x, cut.side)
   (ahead, back) = (bypassed_by(path, paths), bypassed_by(from_base, paths))
-  size = steps_past_marks(path, rough, ahead)
+  size = steps_past_paddle_marks(path, rough, ahead)
     else steps_before_handle(path, rough, back)
     else rough.inner.size
   if size == path.size { return none }

@@ -24,12 +24,12 @@ fn is_wide_enough(group: [Mark]) -> Bool { marks.box_around(group).width() >= mi
 // A bar, a caption or a title block is as wide as a pot, but can't be measured.
 fn is_pot(group: [Mark], paper: Sheet) -> Bool {
   claim if result
-      and every mark in group { mark.is_ruled() or lettering.is_lettering(mark, group) } {
+      and every mark in group { mark.is_rectilinear() or lettering.is_lettering(mark, group) } {
     if survey.measure(paper.part(lines_of(group))) returns outcome { outcome is :measured(_) }
   }
 
   if not is_wide_enough(group) { return false }
-  not lettering.is_lettering_or_ruled(group)
+  not lettering.is_lettering_or_rectilinear(group)
     or survey.measure(paper.part(lines_of(group))) is :measured(_)
 }
 

@@ -32,7 +32,7 @@ fn random_pot(edit rng: random.Rng) -> List<Stroke> {
   }
 }
 
-fn is_ruled(stroke: Stroke) -> Bool {
+fn is_exactly_rectilinear(stroke: Stroke) -> Bool {
   every at in 1..stroke.points.size {
     stroke.points[at].x == stroke.points[at - 1].x or stroke.points[at].y == stroke.points[at - 1].y
   }
@@ -41,8 +41,9 @@ fn is_ruled(stroke: Stroke) -> Bool {
 // A beaker's sherd may be all level and upright lines, but for a slant that passes for lettering.
 // It's then no more a pot than a title block.
 fn counts_as_pot(strokes: [Stroke]) -> Bool {
-  strokes.any(stroke => not is_ruled(stroke) and not penman.is_lettering(stroke, strokes))
-    or survey.measure(Drawing { strokes }) is :measured(_)
+  strokes.any(
+    stroke => not is_exactly_rectilinear(stroke) and not penman.is_lettering(stroke, strokes)
+  ) or survey.measure(Drawing { strokes }) is :measured(_)
 }
 
 // Returns a bar with ticks, a plain box, two bars or part of one, within 3 mm below a pot.

@@ -137,7 +137,7 @@ fn Traced.new(cut: Section, paths: Network) -> Traced {
 }
 
 // Follows the strokes that lead on from a step, keeping toward the center line, until they end or
-// reach it or the section. A second line that's ruled at the floor's level is the last resort.
+// reach it or the section. A second level line at the floor's height is the last resort.
 fn Traced.follow(self, first: Segment) -> List<Segment> {
   claim result.size > 0 and result[0] == first
   claim if first.to.x == @cut.center_x or @inner.has(first.to) { result.size == 1 }
@@ -149,8 +149,8 @@ fn Traced.follow(self, first: Segment) -> List<Segment> {
     seen.add(last.to)
     onward = @paths.leaving(last.to).filter(step => not seen.has(step.to))
     next = onward.min_by(step => {
-      is_level_line = step.is_ruled or step.to.x == @cut.center_x
-      (is_level_line and step.to.y >= @cut.floor().y - touch, step.turn(last.span(), @cut.side))
+      leads_to_center = step.is_level_at_center or step.to.x == @cut.center_x
+      (leads_to_center and step.to.y >= @cut.floor().y - touch, step.turn(last.span(), @cut.side))
     })
 
     steps.push(next else return steps)
@@ -171,7 +171,7 @@ spec fn Traced.stays_inside(self, step: Segment) -> Bool {
 }
 
 // Whether a branch goes below the floor, and comes back up past it on the side toward the center
-// line. A mark on the wall below a ridge line leads that way, but a crack stays in the clay.
+// line. A paddle mark on the wall below a ridge line leads that way, but a crack stays in the clay.
 fn Traced.returns_by_hollow(self, branch: [Segment]) -> Bool {
   floor = @cut.floor().y
   below = branch.map(step => Segment {
@@ -360,7 +360,7 @@ pub fn is_built_on_one(cut: Section, paths: Network, feet: [Point]) -> Bool {
   traced = Traced(cut, paths)
   traced.starts_on_ridge()
     or traced.ends_on_ridge()
-    or (cut.inner[0].is_ruled and traced.has_lower_floor(feet))
+    or (cut.inner[0].is_level_at_center and traced.has_lower_floor(feet))
 }
 
 // Whether one of these steps passes a height within `reach` of the center line.
@@ -371,8 +371,8 @@ fn passes_through(steps: [Segment], height: Int, reach: Int, cut: Section) -> Bo
   })
 }
 
-// Whether a section passes through its own floor or base, as one does that's been led by a mark
-// from the wall above a ridge line to the wall below it.
+// Whether a section passes through its own floor or base, as one does that's been led by a paddle
+// mark from the wall above a ridge line to the wall below it.
 pub fn crosses_itself(cut: Section) -> Bool {
   [cut.inner + cut.outer, network.backward(cut.inner + cut.outer)].any(path => {
     turn = path.find_where(step => (step.to.y - path[0].from.y).abs() > touch)

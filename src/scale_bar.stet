@@ -204,14 +204,14 @@ pub fn candidates_in(
     every mark in candidate.group { all.has(mark) }
   }
 
-  ruled = all.filter(mark => {
+  bar_pieces = all.filter(mark => {
     mark.box.height() <= max_height
       and not (pot is some(taken) and mark.box.overlaps(taken))
-      and mark.is_ruled()
+      and mark.is_rectilinear()
   })
 
   groups = marks.groups(
-    ruled,
+    bar_pieces,
     box => box.grown(touch, max_height),
     (a, b) => a.box.grown(touch, touch).overlaps(b.box),
   )

@@ -60,9 +60,9 @@ fn trace_past_paddle_marks(scene: Scene) -> Section? {
   claim if result is some(cut) and scene.is_consistent() { cut.keeps_dashes_of(scene.all) }
 
   first = try floor.trace_below_ridges(scene)
-  if first.marks.is_empty() { return first }
-  cut = try floor.trace_below_ridges(scene.without(first.marks))
-  Section { ..cut, marks: cut.marks.union(first.marks) }
+  if first.paddle_marks.is_empty() { return first }
+  cut = try floor.trace_below_ridges(scene.without(first.paddle_marks))
+  Section { ..cut, paddle_marks: cut.paddle_marks.union(first.paddle_marks) }
 }
 
 // Returns the lines that are stippling. `first` is what was traced with them in place, which may

@@ -13,14 +13,14 @@ import ./plot { Coordinate, Point, Stroke }
 import ./ridges
 import ./gaps
 
-// `inner` runs from the center of the floor to the rim, and `outer` goes on from there. `marks`
-// has the lines that fork off the inner wall, if the trace had to be taken off any.
+// `inner` runs from the center of the floor to the rim, and `outer` goes on from there.
+// `paddle_marks` has the lines that fork off the inner wall, if the trace had to be taken off any.
 pub data Section {
   center_x: Coordinate,
   side: Side,
   inner: List<Segment>,
   outer: List<Segment>,
-  marks: Set<Size> = Set(),
+  paddle_marks: Set<Size> = Set(),
 } where inner.size > 0
 
 pub fn Section.floor(self) -> Point { @inner[0].from }
@@ -109,10 +109,10 @@ fn Section.area(self) -> F64 { -@area_inside(@inner + @outer) }
 fn choices(steps: [Segment], heading: Arrow, floor: Point, side: Side) -> List<Segment> {
   claim every step in result { steps.has(step) }
 
-  // A ruled line below the floor may be the base, but it's only the ground if there's a foot ring
+  // A level line below the floor may be the base, but it's only the ground if there's a foot ring
   // to follow.
-  steps.filter(step => not step.is_ruled_above(floor)).sorted_by(step => {
-    may_be_ground = step.is_ruled and step.from.y < floor.y - touch
+  steps.filter(step => not step.is_level_line_above(floor)).sorted_by(step => {
+    may_be_ground = step.is_level_at_center and step.from.y < floor.y - touch
     (not may_be_ground, step.turn(heading, side), not step.is_dashed)
   })
 }
@@ -153,7 +153,7 @@ spec fn only_adds_dashes(dashed: [Segment], path: [Segment]) -> Bool {
     dashed[at].from == path[at].from
       and dashed[at].to == path[at].to
       and dashed[at].line == path[at].line
-      and dashed[at].is_ruled == path[at].is_ruled
+      and dashed[at].is_level_at_center == path[at].is_level_at_center
       and (dashed[at].is_dashed or not path[at].is_dashed)
   }
 }
@@ -196,21 +196,22 @@ fn section_from(
 
   path = try trace(paths, floor, feet, side)
   var cut = try split_at_rim(path, floor.x, side)
-  if forks.unmarked(cut, paths, mended) is some(found) {
+  if forks.look_under_paddle_marks(cut, paths, mended) is some(found) {
     // The wall under the paddle marks is another path, which may have another rim.
     under = try split_at_rim(found.path, floor.x, side)
 
     // A branch that dips below a ridge line would use up the wall that gives that line away.
     dips = found.path != path and under.inner.any(step => step.to.y < floor.y - touch)
     if dips and ridges.is_built_on_one(cut, paths, feet) { return none }
-    cut = Section { ..under, marks: found.marks }
+    cut = Section { ..under, paddle_marks: found.paddle_marks }
   }
 
   cut.add_dashes(dashes.find(cut, paths, all))
   if cut.area() > 0.0 and not ridges.is_built_on_one(cut, paths, feet) { cut } else { none }
 }
 
-// Returns the segments to trace, and the same with the gaps bridged that marks may have hidden.
+// Returns the segments to trace, and the same with the gaps bridged that paddle marks may have
+// hidden.
 fn joined_segments(all: [Mark], center: CenterLine) -> (List<Segment>, List<Segment>?) {
   claim every step in result.0 { step.keeps_dashes_of(all) }
   claim if result.1 is some(mended) {

@@ -9,7 +9,7 @@ fn spun(wall: [Point], dashed: [Int]) -> Vessel {
       to: wall[at + 1],
       line: 0,
       is_dashed: dashed.has(at),
-      is_ruled: false,
+      is_level_at_center: false,
     }
   })
 

@@ -46,7 +46,7 @@ fn Survey.claim_section(edit self, found: Section) {
   @claim_lines(inner.difference(outer).keys(), :inner_wall)
   @claim_lines(outer.difference(inner).keys(), :outer_wall)
   @claim_lines(inner.intersection(outer).keys(), :both_walls)
-  @unclaimed.retain(mark => not found.marks.has(mark.line))
+  @unclaimed.retain(mark => not found.paddle_marks.has(mark.line))
   @claim_lines(elevation.outline(@unclaimed, found), :outline)
   @claim_lines(elevation.rim_line(@unclaimed, found), :rim_line)
 }
