@@ -57,14 +57,19 @@ fn touches_point(from: Point, to: Point, point: Point) -> Bool {
 }
 
 // Whether `a` and `b` are on opposite sides of the line through `from` and `to`.
-fn separates(from: Point, to: Point, a: Point, b: Point) -> Bool {
+pub fn separates(from: Point, to: Point, a: Point, b: Point) -> Bool {
   span = arrow(from, to)
   span.cross(arrow(from, a)) * span.cross(arrow(from, b)) < 0.0
 }
 
+// Whether the segment from `a` to `b` passes right through the one from `c` to `d`.
+pub fn segments_cross(a: Point, b: Point, c: Point, d: Point) -> Bool {
+  separates(a, b, c, d) and separates(c, d, a, b)
+}
+
 // Whether the segment from `a` to `b` crosses or touches the one from `c` to `d`.
 pub fn segments_touch(a: Point, b: Point, c: Point, d: Point) -> Bool {
-  (separates(a, b, c, d) and separates(c, d, a, b))
+  segments_cross(a, b, c, d)
     or touches_point(a, b, c)
     or touches_point(a, b, d)
     or touches_point(c, d, a)

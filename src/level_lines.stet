@@ -62,8 +62,7 @@ fn Surroundings.new(all: [Mark], level: [Mark]) -> Surroundings {
 
 fn Touched.is_between(self, a: Mark, b: Mark) -> Bool {
   (a_middle, b_middle) = (partway(a.first(), a.last(), 0.5), partway(b.first(), b.last(), 0.5))
-  span = arrow(@from, @to)
-  not @is_level and span.cross(arrow(@from, a_middle)) * span.cross(arrow(@from, b_middle)) < 0.0
+  not @is_level and geometry.separates(@from, @to, a_middle, b_middle)
 }
 
 // A row stops at the wall, since a ledge or a sherd's edge may go on from there. Long before that,

@@ -2,7 +2,7 @@
 // first trace can't be trusted for that, since paddle marks that cross may lead it back down the
 // inside and out along a broken edge. Coming the other way, it has passed the outer wall before it
 // gets to them.
-import ./geometry { Arrow, Box, arrow, closest_on, distance, max_gap, touch }
+import ./geometry { Arrow, Box, closest_on, distance, max_gap, touch }
 import ./network { Network, Segment }
 import ./plot { Point }
 import ./section { Section }
@@ -177,11 +177,6 @@ fn OuterWall.ends_on(self, step: Segment, other: Segment) -> Bool {
     and distance(step.to, @rim()) > F64(max_gap)
 }
 
-// Whether `b` has an end on each side of the line that `a` is on.
-fn straddles(a: Segment, b: Segment) -> Bool {
-  a.span().cross(arrow(a.from, b.from)) * a.span().cross(arrow(a.from, b.to)) < 0.0
-}
-
 // A step may touch or cross the outer wall without having been joined to it.
 pub fn OuterWall.is_met_by(self, step: Segment) -> Bool {
   if @has(step.to) { return true }
@@ -189,6 +184,6 @@ pub fn OuterWall.is_met_by(self, step: Segment) -> Bool {
     wall = @steps[at]
     @ends_on(step, wall)
       or @ends_on(wall, step)
-      or (straddles(step, wall) and straddles(wall, step))
+      or geometry.segments_cross(step.from, step.to, wall.from, wall.to)
   })
 }

@@ -53,7 +53,7 @@ pub spec fn Section.keeps_dashes_of(self, all: [Mark]) -> Bool {
 // The joined inner wall, from the floor to the rim, with a stroke for each solid or dashed run.
 pub fn Section.inner_strokes(self) -> List<Stroke> {
   @inner.chunks_by(step => step.is_dashed).map(run => {
-    Stroke { points: [run[0].from] + run.map(step => step.to), is_dashed: run[0].is_dashed }
+    Stroke { points: network.points_of(run), is_dashed: run[0].is_dashed }
   })
 }
 
@@ -61,8 +61,7 @@ pub fn Section.inner_strokes(self) -> List<Stroke> {
 pub fn Section.box(self) -> Box {
   claim result.bottom <= @floor().y and @rim().y <= result.top
 
-  points = [@inner[0].from] + (@inner + @outer).map(step => step.to)
-  half = Box.around(points)
+  half = Box.around(network.points_of(@inner + @outer))
   Box { ..half, left: @center_x - half.width(), right: @center_x + half.width() }
 }
 

@@ -35,7 +35,7 @@ pub fn Vessel.is_depth_dashed(self) -> Bool { @is_rim_dashed or @is_floor_dashed
 fn heights_of(path: [Segment]) -> Band {
   require path.size > 0
 
-  box = geometry.Box.around([path[0].from] + path.map(step => step.to))
+  box = geometry.Box.around(network.points_of(path))
   Band { low: box.bottom, high: box.top }
 }
 
