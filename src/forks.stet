@@ -1,7 +1,7 @@
 // Where the inner wall forks and joins again, and neither branch meets the outer wall, the branch
 // nearer the outer wall is the wall. The other is called a paddle mark, whatever left it. A trace
 // keeps to the edge of the ink, so it runs along those, and the wall has to be found under them.
-import ./geometry { Arrow, distance, partway, touch, units_per_mm }
+import ./geometry { Arrow, distance, touch, units_per_mm }
 import ./marks { Mark }
 import ./network { Network, Segment }
 import ./outer_wall { OuterWall }
@@ -39,11 +39,9 @@ fn deepest(inner: [Segment], outside: OuterWall, cut: Section, paths: Network) -
   )
 }
 
-fn middle(step: Segment) -> Point { partway(step.from, step.to, 0.5) }
-
 // Returns the middles and ends of these steps that are more than a pen's width from a path.
 fn clear_of(path: [Segment], steps: [Segment]) -> Set<Point> {
-  points = steps.flat_map(step => [middle(step), step.to])
+  points = steps.flat_map(step => [step.middle(), step.to])
   line = Mark(0, network.points_of(path), is_dashed: false)
   var found = Set.of(points)
   marks.each_contact([line], points, touch, contact => _ = found.swap_remove(points[contact.of]))
@@ -173,7 +171,8 @@ fn paddle_marks_on(
   passed_by = traced.filter(step => not (places.has(step.from) and places.has(step.to)))
   branches = loops_off(wall, outside.steps, paths) + by_line(passed_by)
   clear = clear_of(wall, branches.join([]))
-  apart = branches.filter(steps => steps.any(step => clear.has(middle(step)) or clear.has(step.to)))
+  apart =
+    branches.filter(steps => steps.any(step => clear.has(step.middle()) or clear.has(step.to)))
   in_section = lengths_by_line(wall + outside.steps)
   Set.of(lengths_by_line(apart.join([])).filter_map((line, length) => {
     is_needed = in_section.get(line) is some(used) and not (used < F64(units_per_mm) < length)

@@ -1,7 +1,7 @@
 // The strokes on one side of the center line, as segments that meet at their ends.
 import math { pi }
 import ./center_line { CenterLine }
-import ./geometry { Arrow, arrow, max_gap, touch }
+import ./geometry { Arrow, arrow, max_gap, partway, touch }
 import ./marks { Mark }
 import ./plot { Coordinate, Point }
 
@@ -33,6 +33,8 @@ pub spec fn Segment.is_from(self, segments: [Segment]) -> Bool {
 }
 
 pub fn Segment.span(self) -> Arrow { arrow(@from, @to) }
+
+pub fn Segment.middle(self) -> Point { partway(@from, @to, 0.5) }
 
 pub fn Segment.reversed(self) -> Segment { Segment { ..self, from: @to, to: @from } }
 

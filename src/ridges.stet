@@ -5,6 +5,19 @@ import ./network { Network, Segment }
 import ./plot { Point }
 import ./section { Section }
 
+// The cosine of about 6 degrees. A stroke that bends no more at a joint is running straight past
+// it.
+const straight_cosine = 0.995
+
+// The cosine of about 11 degrees. Lines that are within that of each other look parallel.
+const parallel_cosine = 0.98
+
+// The cosine of about 26 degrees, which allows for a wall that curves or tapers.
+const roughly_parallel_cosine = 0.9
+
+// The sine of about 17 degrees. A wall that leans in by more can't be the inside of a foot ring.
+const inward_sine = 0.3
+
 // Whether a step is ink that leads away from a height. Its joints may have tilted a level line.
 fn leaves_level(step: Segment, height: Int) -> Bool {
   step.line is not none and (step.to.y - height).abs() > 2 * touch
@@ -64,7 +77,7 @@ fn joints_on_level(path: [Segment], paths: Network) -> List<Segment> {
 
 // Whether one stroke runs straight through the point that both steps leave.
 fn runs_through(a: Segment, b: Segment) -> Bool {
-  a.line is not none and a.line == b.line and a.cosine(b) < -0.995
+  a.line is not none and a.line == b.line and a.cosine(b) < -straight_cosine
 }
 
 fn closest_to(path: [Segment], point: Point) -> Point {
@@ -79,36 +92,71 @@ fn passing(outer: [Segment], height: Int) -> Segment {
   outer.first_where(step => step.to.y <= height) else panic("the outer wall gets that low")
 }
 
-// Whether a branch halves its distance from the outer wall over the middle half of its course.
-fn closes_in(branch: [Segment], outer: [Segment]) -> Bool {
+// Ink that goes down from the end of a supposed floor, where the wall leads `up`. It's either a
+// broken edge, or more of the inner wall. Its sizes are judged by the wall's `thickness` there.
+type Descent {
+  steps: [Segment],
+  up: Segment,
+  outer: [Segment],
+  chord: Segment,
+  thickness: F64,
+  cosine: F64,  // of the angle between the chord and the outer wall beside its middle
+}
+
+fn Descent.new(steps: [Segment], up: Segment, outer: [Segment]) -> Descent {
+  chord = Segment { ..steps[0], to: steps[steps.size - 1].to }
+  beside = passing(outer, max(chord.middle().y, outer[outer.size - 1].to.y))
+  thickness = distance_to(outer, chord.from)
+  Descent { steps, up, outer, chord, thickness, cosine: chord.cosine(beside) }
+}
+
+// The inner wall runs along beside the outer one, but a broken edge goes fairly straight to the
+// outside of the clay.
+fn Descent.is_broken_edge(self) -> Bool {
+  @is_fairly_straight()
+    and @reaches_outside()
+    and (@sets_off_at_an_angle() or (@is_well_across_by_halfway() and not @is_wall_of_stand()))
+}
+
+fn Descent.is_fairly_straight(self) -> Bool {
+  max_jag = F64(touch) + @thickness / 6.0
+  @steps.all(step => distance_to([@chord], step.to) <= max_jag)
+}
+
+fn Descent.reaches_outside(self) -> Bool {
+  max_shortfall = @thickness / 3.0
+  distance_to(@outer, @chord.to) <= max_shortfall
+}
+
+// Whether it's a stroke of its own, which isn't parallel to the outer wall.
+fn Descent.sets_off_at_an_angle(self) -> Bool {
+  @steps.all(step => step.line == @chord.line and step.line != @up.line)
+    and @cosine < parallel_cosine
+}
+
+fn Descent.is_well_across_by_halfway(self) -> Bool {
+  max_clay_left = 0.75 * @thickness
+  distance_to(@outer, @chord.middle()) <= max_clay_left
+}
+
+// A stand's wall gets to the outside too, at its foot, and may be thinner than at its waist. Even
+// if it tapers to a point, it's no crack if it's one stroke with the wall above.
+fn Descent.is_wall_of_stand(self) -> Bool {
+  min_length = 2.5 * @thickness
+  base = @outer[@outer.size - 1].to.y
+  is_drawn_to_foot = @chord.line == @up.line and @chord.to.y <= base + touch
+  @cosine > roughly_parallel_cosine
+    and @chord.span().length() > min_length
+    and (is_drawn_to_foot or not @closes_in())
+}
+
+// Whether it halves its distance from the outer wall over the middle half of its course.
+fn Descent.closes_in(self) -> Bool {
   gaps = [0.25, 0.75].map(share => {
-    place = partway(branch[0].from, branch[branch.size - 1].to, share)
-    distance_to(outer, closest_to(branch, place))
+    distance_to(@outer, closest_to(@steps, partway(@chord.from, @chord.to, share)))
   })
 
   2.0 * gaps[1] <= gaps[0]
-}
-
-// The inner wall runs along beside the outer one. A broken edge goes fairly straight to the outside
-// of the clay: it's well on its way by halfway, or it's a stroke of its own that sets off at an
-// angle.
-fn is_broken_edge(branch: [Segment], up: Segment, outer: [Segment]) -> Bool {
-  whole = Segment { ..branch[0], to: branch[branch.size - 1].to }
-  middle = partway(whole.from, whole.to, 0.5)
-  thickness = distance_to(outer, whole.from)
-  base = outer[outer.size - 1].to.y
-  along = whole.cosine(passing(outer, max(middle.y, base)))
-  is_askew = branch.all(step => step.line == whole.line and step.line != up.line) and along < 0.98
-
-  // A stand's wall gets to the outside too, at its foot, and may be thinner than at its waist. Even
-  // if it tapers to a point, it's no crack if it's one stroke with the wall above.
-  is_drawn_to_foot = whole.line == up.line and whole.to.y <= base + touch
-  runs_beside = along > 0.9
-    and whole.span().length() > 2.5 * thickness
-    and (is_drawn_to_foot or not closes_in(branch, outer))
-  branch.all(step => distance_to([whole], step.to) <= F64(touch) + thickness / 6.0)
-    and distance_to(outer, whole.to) <= thickness / 3.0
-    and (is_askew or (distance_to(outer, middle) <= 0.75 * thickness and not runs_beside))
 }
 
 // A section that's in doubt, and the strokes that it was traced among. `from_base` has the steps
@@ -205,7 +253,7 @@ fn Traced.is_wall(self, branch: [Segment], up: Segment) -> Bool {
   reaches_floor = end.x == @cut.center_x and not @outer.has(end)
   reaches_floor
     or runs_through(lead(branch), up)
-    or not is_broken_edge(branch[..last + 1], up, @cut.outer)
+    or not Descent(branch[..last + 1], up, @cut.outer).is_broken_edge()
 }
 
 // Two ridge lines may end on either side of a gap, which the wall below them points across. So may
@@ -220,9 +268,10 @@ fn Traced.spans_gap(self, up: Segment) -> Bool {
       or @cut.inner.any(other => other.line is none and distance(other.from, up.from) <= reach)
     @paths.leaving(step.from).any(down => {
       heading = down.span().unit()
-      points_across = heading.y < 0.0 and heading.dot(across) > 0.9 * across.length()
-      slopes_inward = F64(@cut.side.sign) * heading.x < -0.3
-      points_across and (slopes_inward or (is_among_dashes and up.cosine(down) < -0.98))
+      points_across =
+        heading.y < 0.0 and heading.dot(across) > roughly_parallel_cosine * across.length()
+      slopes_inward = F64(@cut.side.sign) * heading.x < -inward_sine
+      points_across and (slopes_inward or (is_among_dashes and up.cosine(down) < -parallel_cosine))
     })
   })
 }
