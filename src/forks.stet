@@ -8,11 +8,21 @@ import ./outer_wall { OuterWall }
 import ./plot { Point }
 import ./section { Section }
 
+// The cosine of about 8 degrees. Ink that turns less is so plainly the way on that no gap rivals
+// it.
+const straight_on_cosine = 0.99
+
+// The cosine of about 14 degrees. A curved wall may turn that much between two steps, but a path
+// that turns more at a fork may have left the wall.
+const smooth_cosine = 0.97
+
 // Where ink carries straight on from a point, a gap from there is only one that a paddle mark
 // points across.
 fn is_false_gap(step: Segment, exits: [Segment], heading: Arrow) -> Bool {
   step.line is none
-    and exits.any(exit => exit.line is not none and exit.span().unit().dot(heading.unit()) > 0.99)
+    and exits.any(
+      exit => exit.line is not none and exit.span().unit().dot(heading.unit()) > straight_on_cosine
+    )
 }
 
 // Returns the path from the floor to the rim that's deepest in the clay without meeting the outer
@@ -70,7 +80,8 @@ fn is_loose(branch: [Segment]) -> Bool {
 // Whether `step` is more in line with the wall's `next` step than its rival is, or else is a smooth
 // part of the same stroke.
 fn runs_on(next: Segment, step: Segment, rival: Segment) -> Bool {
-  next.cosine(step) > next.cosine(rival) or (next.line == step.line and next.cosine(step) > 0.97)
+  next.cosine(step) > next.cosine(rival)
+    or (next.line == step.line and next.cosine(step) > smooth_cosine)
 }
 
 // Whether a branch is only the filling of the clay, such as a stroke of hatching or a row of dots.
@@ -203,7 +214,8 @@ fn is_plain(cut: Section, paths: Network) -> Bool {
     })
 
     branches.is_empty()
-      or (before.cosine(after) > 0.97 and branches.all(first => only_leads_to(outer, first, paths)))
+      or (before.cosine(after) > smooth_cosine
+        and branches.all(first => only_leads_to(outer, first, paths)))
   }
 }
 

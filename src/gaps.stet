@@ -7,6 +7,20 @@ import ./marks { Mark }
 import ./network { Segment }
 import ./plot { Point }
 
+// Two ends face each other if the cosines of their angles to the gap add up to this. So both may be
+// about 75 degrees off, as they are where a dashed line turns a tight corner.
+const min_facing_sum = 0.5
+
+// The cosine of about 102 degrees. An end that's further off than that points away from the gap.
+const min_facing_cosine = -0.2
+
+// The cosine of about 37 degrees. A dot or a corner has no heading of its own, so an end has to
+// point at one more closely than at another end.
+const points_at_cosine = 0.8
+
+// The cosine of about 20 degrees. A stroke that turns off by more isn't the same line going on.
+const carries_on_cosine = 0.94
+
 // The end of a stroke that touches nothing. `heading` points on past it.
 type LooseEnd { point: Point, heading: Arrow, line: Size?, may_be_ridge: Bool = false }
 
@@ -19,7 +33,10 @@ fn between_ends(a: LooseEnd, b: LooseEnd) -> Bridge? {
   span = arrow(a.point, b.point)
   if a.line == b.line or not is_gap(span) { return none }
   (a_facing, b_facing) = (a.heading.dot(span.unit()), -b.heading.dot(span.unit()))
-  if a_facing + b_facing < 0.5 or min(a_facing, b_facing) < -0.2 { return none }
+  if a_facing + b_facing < min_facing_sum or min(a_facing, b_facing) < min_facing_cosine {
+    return none
+  }
+
   (a_miss, b_miss) = (a.heading.cross(span), b.heading.cross(span))
   (curve, sidestep) = ((a_miss + b_miss).abs(), (a_miss - b_miss).abs())
   Bridge {
@@ -32,7 +49,7 @@ fn between_ends(a: LooseEnd, b: LooseEnd) -> Bridge? {
 // A dashed line may also stop short of a dot, a corner or the center line, if it points there.
 fn to_anchor(end: LooseEnd, anchor: Point) -> Bridge? {
   span = arrow(end.point, anchor)
-  if not is_gap(span) or end.heading.dot(span.unit()) < 0.8 { return none }
+  if not is_gap(span) or end.heading.dot(span.unit()) < points_at_cosine { return none }
   Bridge { to: anchor, cost: 3.0 * span.length() + 10.0 * end.heading.cross(span).abs() }
 }
 
@@ -56,7 +73,7 @@ fn stops_at(end: LooseEnd, neighbors: Map<Point, Set<Point>>, center: CenterLine
   around = neighbors.get(end.point) else return false
   end.point.x != center.x
     and around.size <= 2
-    and around.all(next => end.heading.dot(arrow(end.point, next).unit()) < 0.94)
+    and around.all(next => end.heading.dot(arrow(end.point, next).unit()) < carries_on_cosine)
 }
 
 fn Targets.new(welded: [Mark], center: CenterLine) -> Targets {

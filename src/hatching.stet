@@ -10,6 +10,9 @@ const max_spacing = 5 * units_per_mm
 // How far a point may stray from a ruled line, for rounding to whole plotter units.
 const wobble = 2.0
 
+// The cosine of about 26 degrees. Pieces of a curved outline meet at less of an angle than that.
+const in_line_cosine = 0.9
+
 fn span(mark: Mark) -> Arrow { arrow(mark.first(), mark.last()) }
 
 fn is_straight_and_slanted(mark: Mark) -> Bool {
@@ -39,8 +42,8 @@ fn is_link_in_chain(all: [Mark], ends: PointIndex, mark: Mark) -> Bool {
 
   direction = span(mark).unit()
   span(mark).length() > 2.0 * F64(touch)
-    and start.any(other => direction.dot(other.1) > 0.9)
-    and end.any(other => direction.dot(other.1) < -0.9)
+    and start.any(other => direction.dot(other.1) > in_line_cosine)
+    and end.any(other => direction.dot(other.1) < -in_line_cosine)
 }
 
 fn are_parallel(a: Arrow, b: Arrow) -> Bool {

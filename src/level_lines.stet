@@ -26,10 +26,16 @@ fn tip_of(mark: Mark, is_right: Bool) -> Tip {
   Tip { point, heading }
 }
 
+// The cosine of about 154 degrees. Ends whose headings are less opposed don't face each other.
+const facing_cosine = -0.9
+
 // How far two ends are from lining up. They have to face each other, across a joint or a gap.
 fn misfit(a: Tip, b: Tip) -> F64 {
   span = arrow(a.point, b.point)
-  if a.heading.dot(b.heading) > -0.9 or a.heading.dot(span) < -F64(touch) { return F64.infinity() }
+  if a.heading.dot(b.heading) > facing_cosine or a.heading.dot(span) < -F64(touch) {
+    return F64.infinity()
+  }
+
   bend = a.heading.cross(b.heading).abs() * F64(max_gap)
   a.heading.cross(span).abs() + b.heading.cross(span).abs() + bend
 }

@@ -7,6 +7,15 @@ import ./network { Network, Segment }
 import ./plot { Point }
 import ./section { Section }
 
+// The cosine of about 169 degrees. A step that turns further goes back over the same ink.
+const doubling_back_cosine = -0.98
+
+// The cosine of 60 degrees. At a junction, a sharper turn is onto another line, such as a handle.
+const sharp_turn_cosine = 0.5
+
+// The cosine of about 26 degrees. A broken edge may be that jagged, and still count as straight.
+const straight_edge_cosine = 0.9
+
 // The box around the steps `from..to` of a path, and around each half of them if they're many.
 type Stretch { box: Box, from: Size, to: Size, halves: List<Stretch> = [] }
 
@@ -41,7 +50,7 @@ pub fn choices(steps: [Segment], heading: Arrow, cut: Section) -> List<Segment> 
   claim every step in result { steps.has(step) }
 
   steps.filter(step => not step.is_level_line_above(cut.floor())).sorted_by(step => {
-    doubles_back = heading.unit().dot(step.span().unit()) < -0.98
+    doubles_back = heading.unit().dot(step.span().unit()) < doubling_back_cosine
     (not doubles_back, step.turn(heading, cut.side.opposite()), not step.is_dashed)
   })
 }
@@ -55,9 +64,9 @@ type Bypassed { from: Size, to: Size, course: List<Point> }
 fn ahead_of(step: Segment, paths: Network) -> Segment? {
   onward = paths.leaving(step.to).filter(next => next.to != step.from)
   next = try onward.max_by(
-    next => (next.line == step.line and step.cosine(next) > 0.5, step.cosine(next))
+    next => (next.line == step.line and step.cosine(next) > sharp_turn_cosine, step.cosine(next))
   )
-  if onward.size == 1 or step.cosine(next) > 0.5 { next } else { none }
+  if onward.size == 1 or step.cosine(next) > sharp_turn_cosine { next } else { none }
 }
 
 fn bypassed_by(path: [Segment], paths: Network) -> List<Bypassed> {
@@ -121,8 +130,9 @@ fn inside_broken_edges(outer: [Segment], paths: Network) -> List<Point> {
     var edge = copy first
     loop {
       onward = paths.leaving(edge.to)
-      next =
-        onward.first_where(next => next.line == edge.line and edge.cosine(next) > 0.9) else break
+      next = onward.first_where(
+        next => next.line == edge.line and edge.cosine(next) > straight_edge_cosine
+      ) else break
       found.push(edge.to)
       edge.to = next.to
     }

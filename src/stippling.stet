@@ -5,6 +5,13 @@ import ./network { Segment }
 import ./plot { Coordinate, Point }
 import ./section { Section }
 
+// The cosine of about 37 degrees. A fleck that's within that of a gap's line may be one of its
+// dashes.
+const along_cosine = 0.8
+
+// This is about 17 degrees, in radians. A wall that turns into the clay by more has met a tick.
+const tick_turn = 0.3
+
 // Returns the dots and flecks, leaving out the short pieces of a line that's plotted in many.
 pub fn specks_in(all: [Mark]) -> List<Mark> {
   specks = all.filter(mark => mark.is_speck())
@@ -55,7 +62,7 @@ fn along(gaps: [Segment], specks: [Mark]) -> Set<Size> {
   var found = Set<Size>()
   marks.each_contact(as_marks(gaps), specks.map(speck => speck.first()), touch, contact => {
     (speck, heading) = (specks[contact.of], gaps[contact.mark].span().unit())
-    if arrow(speck.first(), speck.last()).dot(heading).abs() > 0.8 * speck.length() {
+    if arrow(speck.first(), speck.last()).dot(heading).abs() > along_cosine * speck.length() {
       found.add(speck.line)
     }
   })
@@ -111,7 +118,7 @@ fn is_led_astray(cut: Section, specks: [Mark]) -> Bool {
     is_by_gap
       and before.line is not none
       and after.line is not none
-      and after.turn(before.span(), cut.side) < -0.3
+      and after.turn(before.span(), cut.side) < -tick_turn
   }
 
   gaps = cut.inner.filter(step => step.line is none)
