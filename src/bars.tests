@@ -3,8 +3,8 @@ import random
 import ./geometry { touch }
 import ./plot { Drawing, Label, Point, Stroke }
 import ./scale_bar { LengthSource }
-import ./sketch
 import ./survey { Ratio }
+import ./testing/sketch
 
 const bowl = ["0,-100 0,900", "0,60 400,60", "400,60 800,800 860,800 440,0", "0,0 440,0"]
 

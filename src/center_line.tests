@@ -1,4 +1,4 @@
-import ./sketch
+import ./testing/sketch
 
 // Returns the center line's x, and the strokes that make it up.
 fn found_in(strokes: [Str]) -> (Int, List<Size>)? {

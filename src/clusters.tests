@@ -1,6 +1,6 @@
 import random
 import ./plot { Point }
-import ./sketch
+import ./testing/sketch
 
 fn lines_in(all: [Mark]) -> List<List<Size>> { of(all).map(group => group.map(mark => mark.line)) }
 

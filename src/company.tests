@@ -1,19 +1,22 @@
 // Draws pots with what else a real sheet has, and checks that none of it gives wrong figures.
 import random
-import ./angular { Pot }
 import ./geometry { Box }
 import ./plot { Drawing, Point, Stroke }
-import ./shallow
-import ./sketch
 import ./spin { Vessel }
 import ./survey
+import ./testing/shallow_dishes
+import ./testing/sketch
+import ./testing/straight_pots { Pot }
 
 fn vessel_in(strokes: [Stroke]) -> Vessel? {
   if survey.measure(Drawing { strokes }) is :measured(found) { found.vessel } else { none }
 }
 
 fn complete_pot(edit rng: random.Rng) -> Pot {
-  Pot { ..angular.random_pot(edit rng), loss: if rng.below(2) == 0 { :whole } else { :cracked } }
+  Pot {
+    ..straight_pots.random_pot(edit rng),
+    loss: if rng.below(2) == 0 { :whole } else { :cracked },
+  }
 }
 
 fn box_around(strokes: [Stroke]) -> Box { Box.around(strokes.flat_map(stroke => stroke.points)) }
@@ -149,7 +152,7 @@ test "a filled scale bar below a dish changes no figures, whatever its ridge lin
   set_time_limit(120s)
   var rng = random.new(4)
   for _ in 0..1500 {
-    dish = shallow.random_dish(edit rng)
+    dish = shallow_dishes.random_dish(edit rng)
     ridged = dish.drawing().strokes + dish.crowded_ridges(bottom: 0, closest: 1, edit rng)
     left = -rng.below(1000)
     bar = List.filled_by(4 + rng.below(7), n => {
@@ -176,7 +179,7 @@ test "a rim line that slants or waves changes no figures" {
   set_time_limit(120s)
   var rng = random.new(5)
   for _ in 0..2000 {
-    pot = angular.random_pot(edit rng)
+    pot = straight_pots.random_pot(edit rng)
     plain = pot.drawing().strokes
 
     // A sherd under a wavy line has the same strokes as a shallow dish on a thick base.

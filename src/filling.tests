@@ -5,9 +5,9 @@ import ./geometry { Arrow, arrow, closest_on, distance, partway, touch }
 import ./network { Segment }
 import ./paddle { Family, measurement_of }
 import ./plot { Point, Stroke }
-import ./potter { Style }
 import ./section { Section }
 import ./spin { Vessel }
+import ./testing/curved_pots { Style }
 
 // Whether a point is inside a section, and clear of its lost parts.
 fn is_in_sherd(point: Point, cut: Section) -> Bool {
@@ -73,9 +73,9 @@ fn figures_of(strokes: [Stroke]) -> (Vessel, Int, Bool)? {
 
 fn random_whole_pot(family: Family, edit rng: random.Rng) -> List<Stroke> {
   if family != :hatched { return paddle.random_pot(family, has_gaps: false, edit rng) }
-  potter.unfilled(Style {
-    ..potter.random_style(edit rng),
-    dashes: potter.Dashes.all[rng.below(2)],
+  curved_pots.unfilled(Style {
+    ..curved_pots.random_style(edit rng),
+    dashes: curved_pots.Dashes.all[rng.below(2)],
   })
 }
 
@@ -99,7 +99,7 @@ test "stippling changes nothing about a pot whose inner wall is unbroken, whatev
 }
 
 fn random_broken_style(edit rng: random.Rng) -> Style {
-  Style { ..potter.random_style(edit rng), dashes: :lifted_pen }
+  Style { ..curved_pots.random_style(edit rng), dashes: :lifted_pen }
 }
 
 // Whether hatching runs within about 20 degrees of a wall's dashes, so that they look alike.
@@ -121,7 +121,7 @@ test "hatching that ends at an open break doesn't lead the inner wall into the c
   var rng = random.new(2)
   for _ in 0..600 {
     style = random_broken_style(edit rng)
-    (plain, hatching) = (potter.unfilled(style), potter.random_hatching(style, edit rng))
+    (plain, hatching) = (curved_pots.unfilled(style), curved_pots.random_hatching(style, edit rng))
     real = measurement_of(plain)?.profile.cut.inner else panic("the pot is complete")
     if runs_along(hatching, real) { continue }
     traced = measurement_of(plain + hatching)?.profile.cut.inner

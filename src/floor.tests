@@ -1,5 +1,5 @@
 import ./network { Side }
-import ./sketch
+import ./testing/sketch
 
 fn side_and_floor(strokes: [Str]) -> (Side, Int)? {
   sketch.section_of(strokes).map(cut => (cut.side, Int(cut.floor().y)))

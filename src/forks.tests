@@ -1,7 +1,7 @@
 import ./plot { Drawing }
-import ./sketch
 import ./spin { Vessel }
 import ./survey
+import ./testing/sketch
 
 fn drawing_of(strokes: [Str]) -> Drawing {
   Drawing { strokes: strokes.map(sketch.stroke) + [sketch.stroke("0,-100 0,1300")] }

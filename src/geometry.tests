@@ -1,5 +1,5 @@
 import random
-import ./sketch
+import ./testing/sketch
 
 type Small = Int where -200 <= it <= 200
 

@@ -1,4 +1,4 @@
-import ./sketch
+import ./testing/sketch
 
 fn found_in(strokes: [Str]) -> List<Size> { find(sketch.marks_of(strokes)).keys().sorted() }
 

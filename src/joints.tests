@@ -1,4 +1,4 @@
-import ./sketch
+import ./testing/sketch
 
 fn welded(strokes: [Str]) -> List<Text> {
   weld(sketch.marks_of(strokes), center_x: 0)

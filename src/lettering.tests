@@ -1,7 +1,7 @@
 import random
-import ./penman
 import ./plot { Stroke }
-import ./sketch
+import ./testing/drawn_letters
+import ./testing/sketch
 
 fn passes_beside_rule(strokes: [Str]) -> Bool {
   is_lettering_or_rectilinear(sketch.marks_of(strokes + ["0,0 1000,0"]))
@@ -47,7 +47,7 @@ test "a group passes just when each stroke, taken by itself, is rectilinear or i
     )
     strokes = all.map(mark => Stroke { points: mark.points })
     expected = every at, mark in all {
-      mark.is_rectilinear() or penman.is_lettering(strokes[at], strokes)
+      mark.is_rectilinear() or drawn_letters.is_lettering(strokes[at], strokes)
     }
 
     expect is_lettering_or_rectilinear(all) == expected

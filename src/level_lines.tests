@@ -1,5 +1,5 @@
 import ./center_line
-import ./sketch
+import ./testing/sketch
 
 // Returns the strokes of each level line, in a drawing that has a center line at x = 0.
 fn found_in(strokes: [Str]) -> List<List<Size>> {

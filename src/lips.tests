@@ -2,8 +2,8 @@
 import math { pi }
 import random
 import ./plot { Drawing, Point, Stroke }
-import ./sketch
 import ./survey
+import ./testing/sketch
 
 // A `flaring` wall levels out as it gets to its top, and a `wavy` one starts level too.
 type Curve = straight | cupped | flaring | wavy

@@ -1,4 +1,4 @@
-import ./sketch
+import ./testing/sketch
 
 const left = Box { left: 0, right: 1000, bottom: 0, top: 1000 }
 const right = Box { left: 1600, right: 2600, bottom: 0, top: 1000 }

@@ -1,15 +1,15 @@
 // Draws paddle marks in the hollows of pots, and checks that they're never measured as the wall.
 import math { pi }
 import random
-import ./angular { Pen, Pot }
 import ./geometry { Box, arrow, closest_on, distance, partway, touch }
 import ./network { Segment }
 import ./plot { Drawing, Point, Stroke }
-import ./potter
 import ./section { Section }
-import ./shallow
 import ./spin { Vessel }
 import ./survey { Measurement }
+import ./testing/curved_pots
+import ./testing/shallow_dishes
+import ./testing/straight_pots { Pen, Pot }
 
 // Returns the point that's this far along a wall.
 pub fn point_at(wall: [Segment], along: F64) -> Point {
@@ -92,7 +92,7 @@ pub type Family = straight_sided | shallow | hatched
 pub fn random_pot(family: Family, has_gaps: Bool, edit rng: random.Rng) -> List<Stroke> {
   drawing = match family {
     :straight_sided => {
-      pot = angular.random_pot(edit rng)
+      pot = straight_pots.random_pot(edit rng)
       Pot {
         ..pot,
         loss: if pot.loss.has_floor() { pot.loss } else { :whole },
@@ -106,12 +106,12 @@ pub fn random_pot(family: Family, has_gaps: Bool, edit rng: random.Rng) -> List<
       }.drawing()
     }
     :shallow => {
-      lost = shallow.Lost.all[rng.below(2) + if has_gaps { 2 } else { 0 }]
-      shallow.Dish { ..shallow.random_dish(edit rng), lost }.drawing()
+      lost = shallow_dishes.Lost.all[rng.below(2) + if has_gaps { 2 } else { 0 }]
+      shallow_dishes.Dish { ..shallow_dishes.random_dish(edit rng), lost }.drawing()
     }
     :hatched => {
-      dashes = potter.Dashes.all[if has_gaps { 2 } else { rng.below(2) }]
-      potter.draw(potter.Style { ..potter.random_style(edit rng), dashes }).0
+      dashes = curved_pots.Dashes.all[if has_gaps { 2 } else { rng.below(2) }]
+      curved_pots.draw(curved_pots.Style { ..curved_pots.random_style(edit rng), dashes }).0
     }
   }
 
@@ -164,7 +164,7 @@ test "a sherd gets no capacity from its ridge lines, whatever marks are on its w
   set_time_limit(120s)
   var rng = random.new(3)
   for _ in 0..1500 {
-    pot = angular.random_pot(edit rng)
+    pot = straight_pots.random_pot(edit rng)
     if pot.loss.has_floor() { continue }
     whole = measurement_of(Pot { ..pot, loss: :whole }.drawing().strokes)
       else panic("the pot is complete")

@@ -1,6 +1,6 @@
 import ./geometry { Box }
 import ./plot { Drawing, Label, Stroke }
-import ./sketch
+import ./testing/sketch
 
 fn drawn(strokes: [Str], x: Int = 0, y: Int = 0) -> List<Stroke> {
   sketch.moved(strokes.map(sketch.stroke), x, y)

@@ -1,19 +1,19 @@
 // Lays out generated pots on plates, and checks each against the same pot drawn alone.
 import random
-import ./angular
 import ./catalog
 import ./clusters
 import ./geometry { Box }
 import ./marks
 import ./plot { Drawing, Label, Stroke }
 import ./pots { Finding }
-import ./penman
-import ./potter
 import ./scale_bar { Length }
-import ./shallow
 import ./sheet
-import ./sketch
 import ./survey { Measurement, Outcome, Ratio, Scale }
+import ./testing/curved_pots
+import ./testing/drawn_letters
+import ./testing/shallow_dishes
+import ./testing/sketch
+import ./testing/straight_pots
 
 fn box_around(strokes: [Stroke]) -> Box { Box.around(strokes.flat_map(stroke => stroke.points)) }
 
@@ -21,12 +21,12 @@ fn box_around(strokes: [Stroke]) -> Box { Box.around(strokes.flat_map(stroke => 
 fn random_pot(edit rng: random.Rng) -> List<Stroke> {
   match rng.below(4) {
     0 => {
-      (drawing, meant) = potter.draw(potter.random_style(edit rng))
+      (drawing, meant) = curved_pots.draw(curved_pots.random_style(edit rng))
       drawing.strokes[..meant.size - meant.count(kind => kind == :scale_bar)]
     }
-    1 => shallow.random_dish(edit rng).drawing().strokes
+    1 => shallow_dishes.random_dish(edit rng).drawing().strokes
     else => {
-      pot = angular.random_pot(edit rng)
+      pot = straight_pots.random_pot(edit rng)
       pot.drawing().strokes + pot.random_ridges(edit rng)
     }
   }
@@ -42,7 +42,7 @@ fn is_exactly_rectilinear(stroke: Stroke) -> Bool {
 // It's then no more a pot than a title block.
 fn counts_as_pot(strokes: [Stroke]) -> Bool {
   strokes.any(
-    stroke => not is_exactly_rectilinear(stroke) and not penman.is_lettering(stroke, strokes)
+    stroke => not is_exactly_rectilinear(stroke) and not drawn_letters.is_lettering(stroke, strokes)
   ) or survey.measure(Drawing { strokes }) is :measured(_)
 }
 
@@ -134,10 +134,10 @@ fn random_layout(bar_count: Int, edit rng: random.Rng) -> Layout {
   layout.others.push(sketch.stroke("-600,0 -300,{top}"))
   if rng.below(2) == 0 {
     for n in 0..bar_count {
-      layout.others += sketch.moved(penman.numerals(edit rng), 2000 * n, -300)
+      layout.others += sketch.moved(drawn_letters.numerals(edit rng), 2000 * n, -300)
     }
 
-    layout.add_title(sketch.moved(penman.title(edit rng), rng.below(3000), -1200))
+    layout.add_title(sketch.moved(drawn_letters.title(edit rng), rng.below(3000), -1200))
   }
 
   if rng.below(2) == 0 {
@@ -257,9 +257,9 @@ test "one pot with drawn numerals, captions and title blocks isn't a plate eithe
   for _ in 0..300 {
     pot = random_pot(edit rng)
     var below = ["0,0 1000,0", "0,0 0,50", "500,0 500,180", "1000,0 1000,50"][..].map(sketch.stroke)
-    if rng.below(3) > 0 { below += penman.numerals(edit rng) }
+    if rng.below(3) > 0 { below += drawn_letters.numerals(edit rng) }
     for n in 0..rng.below(3) {
-      below += sketch.moved(penman.title(edit rng), 0, -900 - 600 * n)
+      below += sketch.moved(drawn_letters.title(edit rng), 0, -900 - 600 * n)
     }
 
     drawing = Drawing { strokes: pot + sketch.moved(below, 0, box_around(pot).bottom - 400) }

@@ -1,11 +1,11 @@
 // Draws pots whose wall has a gap near the rim or the center line, and checks which of the strokes
 // beyond that gap count as surviving.
 import random
-import ./angular
 import ./geometry { distance, partway }
 import ./plot { Drawing, Point, Stroke }
-import ./sketch
 import ./survey
+import ./testing/sketch
+import ./testing/straight_pots
 
 type End = rim | center
 
@@ -73,12 +73,13 @@ fn Piece.faces(self) -> (Face, Face) {
 
 fn Piece.drawing(self) -> Drawing {
   (inner, outer) = @faces()
-  pen = if @is_chopped { angular.Pen.chopped } else { :solid }
+  pen = if @is_chopped { straight_pots.Pen.chopped } else { :solid }
   var lines: List<List<Point>> = [inner.dash, inner.rest, outer.dash, outer.rest]
   if @edge == :outline {
     lines.push([inner.end, inner.tip, outer.tip, outer.end])
   } else {
-    faces = angular.line(inner.end, inner.tip, pen) + angular.line(outer.end, outer.tip, pen)
+    faces =
+      straight_pots.line(inner.end, inner.tip, pen) + straight_pots.line(outer.end, outer.tip, pen)
     lines += faces.map(stroke => stroke.points)
   }
 
@@ -107,7 +108,8 @@ test "a piece between a gap and the rim or the center line is a dash up to 8 mm,
   for _ in 0..3000 {
     piece = random_piece(edit rng)
     inner = piece.faces().0
-    drawn = angular.line(inner.end, inner.tip, if piece.is_chopped { :chopped } else { :solid })
+    drawn =
+      straight_pots.line(inner.end, inner.tip, if piece.is_chopped { :chopped } else { :solid })
     length = drawn.sum(stroke => distance(stroke.points[0], stroke.points[1]))
     is_dash = length <= 320.0 and not piece.edge.joins_faces()
     is_right = survey.measure(piece.drawing()) is :measured(found)

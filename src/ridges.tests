@@ -1,5 +1,5 @@
 import ./center_line { CenterLine }
-import ./sketch
+import ./testing/sketch
 
 // Returns the height of the floor, in a drawing that has a center line at x = 0.
 fn floor_of(strokes: [Str]) -> Int? { sketch.section_of(strokes)?.floor().y }

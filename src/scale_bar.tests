@@ -1,5 +1,5 @@
 import ./plot { Point }
-import ./sketch
+import ./testing/sketch
 
 // Each label is given by its x and its text, and sits just above y = 0.
 fn bar_in(strokes: [Str], labels: [(plot.Coordinate, Str)] = []) -> ScaleBar? {

@@ -1,4 +1,4 @@
-import ./sketch
+import ./testing/sketch
 
 // Returns the points of the inner wall, in a drawing that has a center line at x = 0. A ~ comes
 // before the end of each dashed step.

@@ -1,5 +1,5 @@
 import ./plot { Point }
-import ./sketch
+import ./testing/sketch
 
 // The wall's steps are dashed if their numbers, from 0, are in `dashed`.
 fn spun(wall: [Point], dashed: [Int]) -> Vessel {

@@ -1,8 +1,8 @@
 // Draws stands that are open at both ends, and checks that no lines on them make a floor.
 import random
-import ./angular { Pen }
 import ./plot { Drawing, Point, Stroke }
 import ./survey
+import ./testing/straight_pots { Pen }
 
 // How a section is divided into strokes.
 type Division = closed | faces | halves | chopped
@@ -71,7 +71,7 @@ fn Stand.drawing(self, edit rng: random.Rng) -> Drawing {
     (sole[rng.below(2)], Pen.solid),
     (inner_top[0], Pen.all[rng.below(Pen.all.size)]),
   ] {
-    strokes += angular.line(Point { x: -end.x * rng.below(2), y: end.y }, end, pen)
+    strokes += straight_pots.line(Point { x: -end.x * rng.below(2), y: end.y }, end, pen)
   }
 
   Drawing { strokes }

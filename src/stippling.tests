@@ -1,7 +1,7 @@
 import ./plot { Drawing }
-import ./sketch
 import ./spin { Vessel }
 import ./survey
+import ./testing/sketch
 
 fn vessel_of(strokes: [Text]) -> Vessel? {
   drawing = Drawing { strokes: (strokes + ["0,0 0,1200"]).map(text => sketch.stroke(text)) }

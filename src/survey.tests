@@ -1,11 +1,11 @@
 import math { pi }
 import random
-import ./angular
 import ./geometry { Box, closest_on, distance }
 import ./plot { Point }
-import ./potter { Style }
-import ./shallow
-import ./sketch
+import ./testing/curved_pots { Style }
+import ./testing/shallow_dishes
+import ./testing/sketch
+import ./testing/straight_pots
 
 // Checks the kind that each stroke is given.
 fn expect_kinds(strokes: [(Kind, Str)]) {
@@ -44,8 +44,8 @@ test "a section is found though none of its strokes quite meet" {
 
 // Returns what's wrong with the pot's measurements, allowing a pen's width of error.
 fn wrong_measurement(style: Style) -> Text? {
-  truth = potter.truth(style)
-  :measured(found) = measure(potter.draw(style).0) else return "refused"
+  truth = curved_pots.truth(style)
+  :measured(found) = measure(curved_pots.draw(style).0) else return "refused"
   (vessel, pen) = (found.vessel, F64(touch))
   slack = pen * pi * (truth.rim_width / 2.0).powi(2)
   if found.scale
@@ -81,7 +81,7 @@ fn is_overdrawn(drawing: Drawing, meant: [Kind], index: Size) -> Bool {
 // Returns a stroke that was taken for something else. A speck has no direction, and hatching that
 // runs between two joints may be a sherd's edge, so those may be unknown.
 fn wrong_kind(style: Style) -> Text? {
-  (drawing, meant) = potter.draw(style)
+  (drawing, meant) = curved_pots.draw(style)
   for index, kind in classify(drawing) {
     box = Box.around(drawing.strokes[index].points)
     is_doubtful = meant[index] == :hatching or max(box.width(), box.height()) <= 2 * touch
@@ -97,14 +97,14 @@ test "drawn pots are measured and classified as they were drawn" {
   set_time_limit(120s)
   var rng = random.new(1)
   for _ in 0..1500 {
-    style = potter.random_style(edit rng)
+    style = curved_pots.random_style(edit rng)
     expect (wrong_measurement(style) else wrong_kind(style)).map(why => (why, style)) is none
   }
 }
 
 test "a pot measures the same anywhere on the paper" {
   style = Style {
-    shape: each(potter.Shape.all),
+    shape: each(curved_pots.Shape.all),
     dashes: :lifted_pen,
     origin: (each(-8_000_000, 8_000_000), each(-8_000_000, 8_000_000)),
   }
@@ -129,7 +129,7 @@ test "a ridge line beside a short, shaky dash doesn't keep a pot from being meas
 }
 
 test "shuffling and reversing a pot's strokes changes nothing" (style: Style, seed: u8) {
-  drawing = potter.draw(style).0
+  drawing = curved_pots.draw(style).0
   var rng = random.new(seed), order = List.filled_by(drawing.strokes.size, index => index)
   rng.shuffle(edit order)
   strokes = order.map(index => {
@@ -146,7 +146,7 @@ test "shuffling and reversing a pot's strokes changes nothing" (style: Style, se
 test "a pot whose scale bar is rubbed out has no scale, whatever its label or the user says" (
   style: Style,
 ) {
-  (drawing, meant) = potter.draw(style)
+  (drawing, meant) = curved_pots.draw(style)
   strokes = drawing.strokes[..meant.size - meant.count(kind => kind == :scale_bar)]
   before = measurement_of(measure(drawing))
   after = measurement_of(measure(Drawing { ..drawing, strokes }, sketch.bar_length("10cm")))
@@ -196,7 +196,7 @@ test "a pot whose floor isn't drawn gets no capacity, whatever its ridge lines" 
   set_time_limit(120s)
   var rng = random.new(1)
   for _ in 0..3000 {
-    pot = angular.random_pot(edit rng)
+    pot = straight_pots.random_pot(edit rng)
     if pot.loss.has_floor() { continue }
     drawing = Drawing { strokes: pot.drawing().strokes + pot.random_ridges(edit rng) }
     expect measurement_of(measure(drawing)).map(_ => drawing) is none
@@ -226,7 +226,7 @@ test "ridge lines are unknown, and change nothing about a plainly drawn pot" {
   set_time_limit(120s)
   var rng = random.new(2)
   for _ in 0..3000 {
-    pot = angular.random_pot(edit rng)
+    pot = straight_pots.random_pot(edit rng)
     ridges = pot.random_ridges(edit rng)
     expect changed_by(ridges, pot.drawing()).map(what => (what, pot, ridges)) is none
   }
@@ -236,8 +236,8 @@ test "ridge lines change nothing about a hatched, shaky pot or sherd" {
   set_time_limit(120s)
   var rng = random.new(1)
   for _ in 0..600 {
-    style = potter.random_style(edit rng)
-    (plain, ridges) = potter.with_ridges_apart(style, is_sherd: rng.below(3) == 0, edit rng)
+    style = curved_pots.random_style(edit rng)
+    (plain, ridges) = curved_pots.with_ridges_apart(style, is_sherd: rng.below(3) == 0, edit rng)
     expect changed_by(ridges, plain).map(what => (what, style, ridges)) is none
   }
 }
@@ -246,7 +246,7 @@ test "a complete pot holds what it was drawn to hold, however thick its base" {
   set_time_limit(120s)
   var rng = random.new(3)
   for _ in 0..6000 {
-    pot = angular.random_pot(edit rng)
+    pot = straight_pots.random_pot(edit rng)
     if not pot.loss.has_floor() { continue }
     held = measurement_of(measure(pot.drawing()))?.vessel.capacity.total()
     is_right = held is some(volume) and (volume / pot.capacity() - 1.0).abs() < 0.01
@@ -258,7 +258,7 @@ test "a shallow dish holds what it was drawn to hold" {
   set_time_limit(120s)
   var rng = random.new(4)
   for _ in 0..500 {
-    dish = shallow.random_dish(edit rng)
+    dish = shallow_dishes.random_dish(edit rng)
     held = measurement_of(measure(dish.drawing()))?.vessel.capacity.total()
     is_right = held is some(volume) and (volume / dish.capacity() - 1.0).abs() < 0.01
     expect (if is_right { none } else { some((dish, held)) }) is none
@@ -269,7 +269,7 @@ test "a shallow sherd gets no capacity from ridge lines, even just below its rim
   set_time_limit(120s)
   var rng = random.new(5)
   for _ in 0..1000 {
-    dish = shallow.random_dish(edit rng)
+    dish = shallow_dishes.random_dish(edit rng)
     bottom = if rng.below(4) == 0 { dish.depth - 80 } else { dish.sherd_bottom() }
     ridges = dish.crowded_ridges(bottom, closest: touch + 1, edit rng)
     drawing = Drawing { strokes: dish.sherd().strokes + ridges }
@@ -281,7 +281,7 @@ test "ridge lines that crowd a shallow dish's floor, or each other, change nothi
   set_time_limit(120s)
   var rng = random.new(6)
   for _ in 0..1500 {
-    dish = shallow.random_dish(edit rng)
+    dish = shallow_dishes.random_dish(edit rng)
     ridges = dish.crowded_ridges(bottom: touch, closest: 1, edit rng)
     expect changed_by(ridges, dish.drawing()).map(what => (what, dish, ridges)) is none
   }
@@ -289,7 +289,7 @@ test "ridge lines that crowd a shallow dish's floor, or each other, change nothi
 
 test "a ridge line changes nothing at any height, even just above a gap in a shallow wall" {
   set_time_limit(120s)
-  dish = shallow.Dish {
+  dish = shallow_dishes.Dish {
     floor: 500,
     run: 800,
     depth: 200,
@@ -305,7 +305,7 @@ test "a ridge line changes nothing at any height, even just above a gap in a sha
 
   expect measure(dish.drawing()) is :measured(_)
   for height in 1..dish.depth - touch {
-    for pen in [angular.Pen.solid, :lifted] {
+    for pen in [straight_pots.Pen.solid, :lifted] {
       expect changed_by(dish.ridge(height, pen), dish.drawing()).map(what => (what, height, pen))
         is none
     }
@@ -313,8 +313,8 @@ test "a ridge line changes nothing at any height, even just above a gap in a sha
 }
 
 test "a base may be as thick as the paper allows" {
-  pot = angular.Pot {
-    shape: each(angular.Shape.all),
+  pot = straight_pots.Pot {
+    shape: each(straight_pots.Shape.all),
     loss: :whole,
     thickness: 60,
     base: 100,
@@ -325,7 +325,7 @@ test "a base may be as thick as the paper allows" {
   }
 
   thin = measurement_of(measure(pot.drawing()))?.vessel
-  thick = angular.Pot { ..pot, base: each(30_000, 8_000_000) }
+  thick = straight_pots.Pot { ..pot, base: each(30_000, 8_000_000) }
   expect thin is not none and measurement_of(measure(thick.drawing()))?.vessel == thin
 }
 
@@ -333,7 +333,7 @@ test "however a dish's lost part is shown, none of it counts as surviving" {
   set_time_limit(120s)
   var rng = random.new(7)
   for _ in 0..1000 {
-    dish = shallow.random_dish(edit rng)
+    dish = shallow_dishes.random_dish(edit rng)
     ridges = dish.crowded_ridges(bottom: touch, closest: 1, edit rng)
     found = measurement_of(measure(Drawing { strokes: dish.drawing().strokes + ridges }))
     is_honest = found is some(pot)
@@ -359,7 +359,7 @@ test "a pot whose floor isn't drawn gets no capacity from a ridge line that's as
   set_time_limit(120s)
   var rng = random.new(9)
   for _ in 0..3000 {
-    pot = angular.random_pot(edit rng)
+    pot = straight_pots.random_pot(edit rng)
     if pot.loss.has_floor() { continue }
     drawing = Drawing { strokes: pot.drawing().strokes + [pot.slanted_ridge(edit rng)] }
     expect measurement_of(measure(drawing)).map(_ => (pot, drawing.strokes.last())) is none

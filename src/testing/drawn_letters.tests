@@ -1,7 +1,7 @@
 // Draws lettering with the pen, as the files that have no labels do, and has a slow model of it.
 import random
-import ./geometry { Box }
-import ./plot { Point, Stroke }
+import ../geometry { Box }
+import ../plot { Point, Stroke }
 import ./sketch
 
 // Each letter's strokes, on a grid of 4 by 4: 0, 1, 2, 5, A, E, K, T, V, a period and a hyphen.

@@ -2,9 +2,9 @@
 // them. Such a line touches the wall long before it ends, and the wall's own dashes are near level.
 import math { pi }
 import random
-import ./angular { Pen }
-import ./geometry { Arrow }
-import ./plot { Drawing, Point, Stroke }
+import ../geometry { Arrow }
+import ../plot { Drawing, Point, Stroke }
+import ./straight_pots { Pen }
 
 // How the part of the wall that's lost is shown. A `gap` is one break in the inner face.
 pub type Lost = nothing | line_type | lifted_pen | gap
@@ -134,7 +134,7 @@ pub fn Dish.sherd_bottom(self) -> Int { @depth.ceil_div(9) }
 
 pub fn Dish.ridge(self, height: Int, pen: Pen) -> List<Stroke> {
   x = @floor + rounded(F64(@run) * (F64(height) / F64(@depth)).sqrt())
-  angular.line(Point { x: 0, y: height }, Point { x: @point(x).x, y: height }, pen)
+  straight_pots.line(Point { x: 0, y: height }, Point { x: @point(x).x, y: height }, pen)
 }
 
 // Returns up to four ridge lines. Each is from `closest` to 1 mm above the one before, and half of

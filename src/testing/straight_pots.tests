@@ -1,8 +1,8 @@
 // Draws pots whose walls are a few straight pieces, whole or broken, and ridge lines to go on them.
 import math { pi }
 import random
-import ./geometry { Arrow, distance, partway }
-import ./plot { Drawing, Point, Stroke }
+import ../geometry { Arrow, distance, partway }
+import ../plot { Drawing, Point, Stroke }
 
 pub type Shape = saucer | dish | bowl | beaker | jar | ledged | thick_lipped
 

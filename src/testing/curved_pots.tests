@@ -1,10 +1,10 @@
 // Draws whole pots as a draftsman would, and knows their true sizes without the program's help.
 import math { pi }
 import random
-import ./angular
-import ./geometry { Arrow, Box }
-import ./plot { Drawing, Label, Point, Stroke }
-import ./survey { Kind }
+import ../geometry { Arrow, Box }
+import ../plot { Drawing, Label, Point, Stroke }
+import ../survey { Kind }
+import ./straight_pots
 
 pub type Shape = dish | bowl | beaker | jar
 
@@ -252,10 +252,10 @@ pub fn with_ridges_apart(
   var ridges = List<Stroke>()
   for _ in 0..1 + rng.below(4) {
     end = ends[rng.below(ends.size)]
-    ridges += angular.line(
+    ridges += straight_pots.line(
       Point { x: style.origin.0, y: end.y },
       end,
-      angular.Pen.all[rng.below(4)],
+      straight_pots.Pen.all[rng.below(4)],
     )
   }
 

@@ -1,14 +1,14 @@
 // Helpers for writing small drawings in tests.
-import ./center_line { CenterLine }
-import ./floor
-import ./geometry { Box }
-import ./marks { Mark }
-import ./plot { Label, Point, Stroke }
-import ./reduction { Reduction }
-import ./scale_bar { Length, LengthSource }
-import ./scene { Scene }
-import ./section { Section }
-import ./sheet { Line }
+import ../center_line { CenterLine }
+import ../floor
+import ../geometry { Box }
+import ../marks { Mark }
+import ../plot { Label, Point, Stroke }
+import ../reduction { Reduction }
+import ../scale_bar { Length, LengthSource }
+import ../scene { Scene }
+import ../section { Section }
+import ../sheet { Line }
 
 // Reads points that are written as in "0,0 40,-5".
 pub fn points(text: Str) -> List<Point> {
