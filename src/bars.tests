@@ -1,24 +1,17 @@
 // Draws scale bars, well or badly, and checks the scale that a pot gets from them.
 import random
 import ./geometry { touch }
-import ./plot { Drawing, Label, Point, Stroke }
+import ./plot { Label }
 import ./scale_bar { LengthSource }
 import ./survey { Ratio }
-import ./testing/sketch
-
-const bowl = ["0,-100 0,900", "0,60 400,60", "400,60 800,800 860,800 440,0", "0,0 440,0"]
+import ./testing/sketch { bowl_in_pieces, centered, measurement_of, strokes_of }
 
 // Returns the scale that the bowl gets from these strokes and labels.
 fn ratio_from(bar: [Text], labels: [Label], source: LengthSource = :label) -> Ratio? {
-  strokes = bowl[..].map(sketch.stroke) + bar.map(text => sketch.stroke(text))
-  :measured(found) = survey.measure(Drawing { strokes, labels }, source) else {
-    panic("the bowl is whole")
-  }
-
+  strokes = centered(bowl_in_pieces, "0,-100 0,900") + strokes_of(bar)
+  found = measurement_of(strokes, labels, source) else panic("the bowl is whole")
   if found.scale is :known(ratio) { ratio } else { none }
 }
-
-fn label(x: Int, y: Int, text: Str) -> Label { Label { at: Point { x, y }, text: copy text.bytes } }
 
 // What's wrong with one of a bar's boxes.
 type Flaw = nothing | leaning_side | diagonal | tall_side | set_apart
@@ -60,7 +53,7 @@ test "a bar gives the scale that it was drawn to, or none if it's flawed or over
   for _ in 0..2000 {
     bar = random_boxes(edit rng)
     width = bar.count * bar.width
-    labels = [label(bar.left + rng.below(width), bar.bottom - 150, "10cm")]
+    labels = [sketch.label("{bar.left + rng.below(width)},{bar.bottom - 150} 10cm")]
     source = if rng.below(2) == 0 { sketch.bar_length("10cm") } else { :label }
     is_right = match ratio_from(bar.strokes(), labels, source) {
       some(ratio) => (ratio.bar_width - width).abs() <= touch
@@ -80,7 +73,10 @@ test "a bar that goes on to the left of its zero never gives a wrong scale" {
 
     // Each label is centered on its tick, or starts there.
     half_letter = rng.below(61)
-    labels = [label(-half_letter, -650, "0"), label(1000 - 4 * half_letter, -650, "10cm")]
+    labels = [
+      sketch.label("{-half_letter},-650 0"),
+      sketch.label("{1000 - 4 * half_letter},-650 10cm"),
+    ]
     width = ratio_from(bar, labels)?.bar_width
     is_right = width == 1000 or (width is none and extension > 0)
     expect (if is_right { none } else { some((extension, half_letter, width)) }) is none
@@ -116,8 +112,8 @@ test "a plain box gives a scale just when its length is written outside it, and 
     inside = ["", "", "Fig. 3", "8cm"][rng.below(4)]
     outside = ["", "Fig. 3", "10", "10cm"][rng.below(4)]
     labels = [
-      label(1 + rng.below(width - 1), -699 + rng.below(height - 1), inside),
-      label(rng.below(width), -850, outside),
+      sketch.label("{1 + rng.below(width - 1)},{-699 + rng.below(height - 1)} {inside}"),
+      sketch.label("{rng.below(width)},-850 {outside}"),
     ].filter(each => not each.text.is_empty())
 
     source = if rng.below(2) == 0 { sketch.bar_length("10cm") } else { :label }
@@ -133,8 +129,8 @@ test "a caption in a box changes nothing about the real bar beside it" {
   for _ in 0..1000 {
     low = -850 - rng.below(600)
     box = random_box(400 + rng.below(1600), low, 30 + rng.below(159), edit rng)
-    caption = label(20, low + 15, ["Fig. 3", "8cm"][rng.below(2)])
-    labels = [label(400, -600, "10cm")].filter(_ => rng.below(2) == 0)
+    caption = sketch.label("20,{low + 15} {["Fig. 3", "8cm"][rng.below(2)]}")
+    labels = [sketch.label("400,-600 10cm")].filter(_ => rng.below(2) == 0)
     source = if rng.below(2) == 0 { sketch.bar_length("20cm") } else { :label }
     is_same = ratio_from(bar + box, labels + [caption], source) == ratio_from(bar, labels, source)
     expect (if is_same { none } else { some((box, caption, labels, source)) }) is none
@@ -164,7 +160,11 @@ test "a note anywhere near a labeled bar leaves it its own length, or none if th
     bar: List<Text> = [if is_box { "{ends} 0,-450" } else { ends }]
     (x, y) = (1 + rng.below(width + 600), [-1000, -440][rng.below(2)] + rng.below(490))
     note = ["16cm", "5 cm", "10.1cm", "10cm", "100mm", "0.1m", "Fig. 3"][rng.below(7)]
-    labels = [label(0, -600, "0"), label(width - rng.below(100), -600, "10cm"), label(x, y, note)]
+    labels = [
+      sketch.label("0,-600 0"),
+      sketch.label("{width - rng.below(100)},-600 10cm"),
+      sketch.label("{x},{y} {note}"),
+    ]
     is_at_end = max(width - 400, width - width / 4) <= x <= width + 400 and -900 <= y <= -50
     disagrees = is_at_end and note is "16cm" | "5 cm" | "10.1cm"
     expect (ratio_from(bar, labels)?.length.micrometers, width, x, y, note)

@@ -1,28 +1,15 @@
 // Draws pots with what else a real sheet has, and checks that none of it gives wrong figures.
 import random
-import ./geometry { Box }
-import ./plot { Drawing, Point, Stroke }
-import ./spin { Vessel }
-import ./survey
+import ./plot { Point, Stroke }
 import ./testing/shallow_dishes
-import ./testing/sketch
+import ./testing/sketch { bowl, box_around, centered, measurement_of, strokes_of, vessel_of }
 import ./testing/straight_pots { Pot }
-
-fn vessel_in(strokes: [Stroke]) -> Vessel? {
-  if survey.measure(Drawing { strokes }) is :measured(found) { found.vessel } else { none }
-}
 
 fn complete_pot(edit rng: random.Rng) -> Pot {
   Pot {
     ..straight_pots.random_pot(edit rng),
     loss: if rng.below(2) == 0 { :whole } else { :cracked },
   }
-}
-
-fn box_around(strokes: [Stroke]) -> Box { Box.around(strokes.flat_map(stroke => stroke.points)) }
-
-fn raised(stroke: Stroke, by: Int) -> Stroke {
-  Stroke { ..stroke, points: stroke.points.map(point => Point { x: point.x, y: point.y + by }) }
 }
 
 // Returns a lid's section, from its edge at height 0. Its knob may be hollow.
@@ -51,10 +38,10 @@ test "a pot with a lid or another pot above it gets its own figures or none" {
       complete_pot(edit rng).drawing().strokes[1..]
     }
 
-    above = upper.map(stroke => raised(stroke, box.top - 70 - box_around(upper).bottom))
+    above = sketch.moved(upper, 0, box.top - 70 - box_around(upper).bottom)
     center = sketch.stroke("0,{box.bottom} 0,{box_around(above).top + 100}")
-    found = vessel_in(pot[1..] + above + [center])
-    expect (if found is none or found == vessel_in(pot) { none } else { some((pot, above)) })
+    found = vessel_of(pot[1..] + above + [center])
+    expect (if found is none or found == vessel_of(pot) { none } else { some((pot, above)) })
       is none
   }
 }
@@ -67,7 +54,7 @@ test "a lid by itself gets no figures, whatever its size and the lines that are 
     top = box_around(lid).top
     ruled = ["-260,{top} 220,{top}", "0,0 {radius - 60},0"].filter(_ => rng.below(2) == 0)
     strokes = lid + (ruled + ["0,-100 0,{top + 100}"]).map(text => sketch.stroke(text))
-    expect vessel_in(strokes).map(_ => strokes.map(stroke => stroke.points)) is none
+    expect vessel_of(strokes).map(_ => strokes.map(stroke => stroke.points)) is none
   }
 }
 
@@ -90,7 +77,7 @@ test "a cup on any foot is measured, unless that hangs over 1 mm down, twice as 
     foot = "{flange.x},{flange.y + 30} {flange.x},{flange.y} {toe.x},{toe.y} 100,0 0,0"
     sign = if rng.below(2) == 0 { 1 } else { -1 }
     points = sketch.points("{cup} {foot}").map(point => Point { x: sign * point.x, y: point.y })
-    is_measured = vessel_in([sketch.stroke("0,-200 0,700"), Stroke { points }]) is not none
+    is_measured = vessel_of([sketch.stroke("0,-200 0,700"), Stroke { points }]) is not none
     expect (is_measured, points) == (not passes_beyond(flange, toe, 2 * belly, -40), points)
   }
 }
@@ -112,18 +99,15 @@ test "a base isn't measured as a pot while its rim sherd is above it, however th
   var rng = random.new(2)
   for _ in 0..500 {
     strokes = unjoined_sherds(edit rng)
-    expect vessel_in(strokes).map(_ => strokes.map(stroke => stroke.points)) is none
+    expect vessel_of(strokes).map(_ => strokes.map(stroke => stroke.points)) is none
   }
 }
 
 test "a smaller pot beside this one, with its rim at the same height, isn't one of its sherds" {
-  bowl = ["0,-100 0,900", "0,60 400,60 800,800 860,800 440,0 0,0"][..].map(sketch.stroke)
-  cup = ["1300,400 1300,900", "1300,560 1500,560 1600,800 1650,800 1530,500 1300,500"][..]
-  :measured(found) = survey.measure(Drawing { strokes: bowl + cup.map(sketch.stroke) }) else {
-    panic("the bowl is plainly taller")
-  }
-
-  expect found.vessel == vessel_in(bowl) and found.profile.headroom == 0
+  alone = centered([bowl], "0,-100 0,900")
+  cup = strokes_of(["1300,400 1300,900", "1300,560 1500,560 1600,800 1650,800 1530,500 1300,500"])
+  found = measurement_of(alone + cup) else panic("the bowl is plainly taller")
+  expect found.vessel == vessel_of(alone) and found.profile.headroom == 0
 }
 
 // Returns dots or short, upright brush marks on the side that shows the pot's surface.
@@ -141,9 +125,9 @@ test "stippling and brush marks on the far side change no figures" {
   for _ in 0..500 {
     pot = complete_pot(edit rng)
     plain = pot.drawing().strokes
-    vessel = vessel_in(plain) else panic("the pot is complete")
+    vessel = vessel_of(plain) else panic("the pot is complete")
     ornament = random_ornament(pot, vessel.depth, edit rng)
-    expect (if vessel_in(plain + ornament) == vessel { none } else { some((pot, ornament)) })
+    expect (if vessel_of(plain + ornament) == vessel { none } else { some((pot, ornament)) })
       is none
   }
 }
@@ -159,7 +143,7 @@ test "a filled scale bar below a dish changes no figures, whatever its ridge lin
       sketch.stroke("{left},{-500 - 8 * n} {left + 1000},{-500 - 8 * n}")
     })
 
-    expect (if vessel_in(ridged + bar) == vessel_in(ridged) { none } else { some(dish) }) is none
+    expect (if vessel_of(ridged + bar) == vessel_of(ridged) { none } else { some(dish) }) is none
   }
 }
 
@@ -184,7 +168,7 @@ test "a rim line that slants or waves changes no figures" {
 
     // A sherd under a wavy line has the same strokes as a shallow dish on a thick base.
     far_side = uneven_far_side(pot, is_wavy: pot.loss.has_floor() and rng.below(2) == 0, edit rng)
-    found = vessel_in(plain[..1] + plain[2..] + far_side)
-    expect (if found == vessel_in(plain) { none } else { some((pot, far_side, found)) }) is none
+    found = vessel_of(plain[..1] + plain[2..] + far_side)
+    expect (if found == vessel_of(plain) { none } else { some((pot, far_side, found)) }) is none
   }
 }

@@ -3,11 +3,12 @@ import math { pi }
 import random
 import ./geometry { Arrow, arrow, closest_on, distance, partway, touch }
 import ./network { Segment }
-import ./paddle { Family, measurement_of }
 import ./plot { Point, Stroke }
 import ./section { Section }
 import ./spin { Vessel }
 import ./testing/curved_pots { Style }
+import ./testing/sketch { measurement_of }
+import ./paddle { Family }
 
 // Whether a point is inside a section, and clear of its lost parts.
 fn is_in_sherd(point: Point, cut: Section) -> Bool {

@@ -5,17 +5,17 @@ fn side_and_floor(strokes: [Str]) -> (Side, Int)? {
   sketch.section_of(strokes).map(cut => (cut.side, Int(cut.floor().y)))
 }
 
-const bowl = ["0,60 400,60", "400,60 800,800 860,800 440,0 440,-150", "0,-150 440,-150"]
+const thick_bowl = ["0,60 400,60", "400,60 800,800 860,800 440,0 440,-150", "0,-150 440,-150"]
 const far_side = "0,-150 -440,-150 -440,0 -860,800"
 
 test "ornament on the far side isn't taken for the section while the floor is off the drawing" {
   wavy_rim: List<Str> = ["0,760 -400,790 -600,770 -860,800"]
   petal: List<Str> = ["0,0 -440,0", "-200,0 -400,500 -860,800"]
-  expect side_and_floor(bowl[..] + [far_side] + each(wavy_rim, petal)) == (:right, 60)
+  expect side_and_floor(thick_bowl[..] + [far_side] + each(wavy_rim, petal)) == (:right, 60)
 }
 
 test "ornament on the inner wall isn't taken for the floor" {
-  expect side_and_floor(bowl + ["0,400 200,450 400,400 600,430"]) == (:right, 60)
+  expect side_and_floor(thick_bowl + ["0,400 200,450 400,400 600,430"]) == (:right, 60)
 }
 
 test "a crack doesn't make a floor of the base, and a base of the ground" {
@@ -29,7 +29,7 @@ test "a crack doesn't make a floor of the base, and a base of the ground" {
 }
 
 test "a floor may be ruled right through the wall" {
-  strokes = ["0,60 471,60", bowl[1], bowl[2], "0,430 600,430"]
+  strokes = ["0,60 471,60", thick_bowl[1], thick_bowl[2], "0,430 600,430"]
   expect side_and_floor(strokes) == (:right, 60)
 }
 
@@ -41,7 +41,7 @@ test "a ridge line that ends in a gap doesn't close it" {
 
 test "a floor is found above more level lines than are put back one by one" {
   grooves = [-125, -100, -75, -50, -25, 0].map(y => "0,{y} -440,{y}")
-  strokes = bowl[..] + [far_side, "0,430 600,430"] + grooves.map(groove => groove[..])
+  strokes = thick_bowl[..] + [far_side, "0,430 600,430"] + grooves.map(groove => groove[..])
   expect grooves.size > max_put_back and side_and_floor(strokes) == (:right, 60)
 }
 

@@ -1,9 +1,8 @@
 // Draws walls of any slope, with and without a flat lip, and checks where their rims are.
 import math { pi }
 import random
-import ./plot { Drawing, Point, Stroke }
-import ./survey
-import ./testing/sketch
+import ./plot { Point, Stroke }
+import ./testing/sketch { rounded, vessel_of }
 
 // A `flaring` wall levels out as it gets to its top, and a `wavy` one starts level too.
 type Curve = straight | cupped | flaring | wavy
@@ -17,8 +16,6 @@ fn Curve.rise(self, share: F64) -> F64 {
     :wavy => (1.0 - (pi * share).cos()) / 2.0
   }
 }
-
-fn rounded(number: F64) -> Int { number.round().to_int() else panic("it's on the paper") }
 
 // Returns the points after `from`, about `step` apart.
 fn drawn(curve: Curve, from: Point, run: Int, rise: Int, step: Int) -> List<Point> {
@@ -42,9 +39,8 @@ fn rim_of(wall: [Point], is_mirrored: Bool) -> Point? {
     y: point.y,
   })
 
-  drawing = Drawing { strokes: [sketch.stroke("0,-200 0,{top.y + 100}"), Stroke { points }] }
-  :measured(found) = survey.measure(drawing) else return none
-  Point { x: found.vessel.rim_width / 2, y: found.vessel.depth }
+  vessel = try vessel_of([sketch.stroke("0,-200 0,{top.y + 100}"), Stroke { points }])
+  Point { x: vessel.rim_width / 2, y: vessel.depth }
 }
 
 // Returns a wall's run and rise. Half of them rise by less than 1 in 3, down to 1 in 20.

@@ -3,12 +3,12 @@ import math { pi }
 import random
 import ./geometry { Box, arrow, closest_on, distance, partway, touch }
 import ./network { Segment }
-import ./plot { Drawing, Point, Stroke }
+import ./plot { Point, Stroke }
 import ./section { Section }
 import ./spin { Vessel }
-import ./survey { Measurement }
 import ./testing/curved_pots
 import ./testing/shallow_dishes
+import ./testing/sketch { measurement_of, vessel_of }
 import ./testing/straight_pots { Pen, Pot }
 
 // Returns the point that's this far along a wall.
@@ -82,10 +82,6 @@ fn random_marks(cut: Section, most: Int, edit rng: random.Rng) -> List<Stroke> {
   strokes
 }
 
-pub fn measurement_of(strokes: [Stroke]) -> Measurement? {
-  if survey.measure(Drawing { strokes }) is :measured(found) { found } else { none }
-}
-
 pub type Family = straight_sided | shallow | hatched
 
 // Returns a complete pot. If it has gaps, part of its wall is dashed by lifting the pen.
@@ -122,7 +118,7 @@ pub fn random_pot(family: Family, has_gaps: Bool, edit rng: random.Rng) -> List<
 type Effect = nothing | shifted | refused | misled
 
 fn effect_of(marks: [Stroke], plain: [Stroke], before: Vessel) -> Effect {
-  after = measurement_of(plain + marks)?.vessel else return :refused
+  after = vessel_of(plain + marks) else return :refused
   if after == before { return :nothing }
   (was, now) = (before.capacity, after.capacity)
   error = max((now.total() - was.total()).abs(), (now.reconstructed - was.reconstructed).abs())

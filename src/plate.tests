@@ -1,15 +1,12 @@
-import ./geometry { Box }
-import ./plot { Drawing, Label, Stroke }
-import ./testing/sketch
+import ./plot { Drawing, Stroke }
+import ./testing/sketch { bowl }
 
 fn drawn(strokes: [Str], x: Int = 0, y: Int = 0) -> List<Stroke> {
   sketch.moved(strokes.map(sketch.stroke), x, y)
 }
 
-const wall = "0,60 400,60 800,800 860,800 440,0 0,0"
-
 // Its box runs from the origin to 860,800.
-fn bowl(x: Int, y: Int = 0) -> List<Stroke> { drawn(["0,0 0,800", wall], x, y) }
+fn bowl_at(x: Int, y: Int = 0) -> List<Stroke> { drawn(["0,0 0,800", bowl], x, y) }
 
 // Returns each pot's name, and the lower left corner of its box.
 fn pots_in(strokes: [Stroke]) -> List<Text>? {
@@ -21,24 +18,24 @@ fn pots_in(strokes: [Stroke]) -> List<Text>? {
 }
 
 test "it takes two pots, over 3 mm apart, to make a plate" {
-  expect pots_in([]) is none and pots_in(bowl(0)) is none
-  expect pots_in(bowl(0) + bowl(980)) is none
-  expect pots_in(bowl(0) + bowl(981)) == ["u1 at 0,0", "u2 at 981,0"]
+  expect pots_in([]) is none and pots_in(bowl_at(0)) is none
+  expect pots_in(bowl_at(0) + bowl_at(980)) is none
+  expect pots_in(bowl_at(0) + bowl_at(981)) == ["u1 at 0,0", "u2 at 981,0"]
 }
 
 test "a frame doesn't join the pots" {
   frame = drawn(["-50,-50 2910,-50 2910,850 -50,850 -50,-50"])
-  expect pots_in(bowl(0) + bowl(2000) + frame) == ["u1 at 0,0", "u2 at 2000,0"]
+  expect pots_in(bowl_at(0) + bowl_at(2000) + frame) == ["u1 at 0,0", "u2 at 2000,0"]
 }
 
 test "pots are named from the highest top down, and then from the left" {
-  tall = drawn(["0,-900 0,801", wall], x: 6000)
-  expect pots_in(bowl(2000) + bowl(0) + bowl(-2000, -1) + tall)
+  tall = drawn(["0,-900 0,801", bowl], x: 6000)
+  expect pots_in(bowl_at(2000) + bowl_at(0) + bowl_at(-2000, -1) + tall)
     == ["u1 at 6000,-900", "u2 at 0,0", "u3 at 2000,0", "u4 at -2000,-1"]
 }
 
 test "a group is a pot from 10 mm wide, even if it can't be measured" {
-  two = bowl(0) + bowl(2000)
+  two = bowl_at(0) + bowl_at(2000)
   expect pots_in(two + drawn(["4000,0 4399,700"]))?.size == 2
   expect pots_in(two + drawn(["4000,0 4400,700"]))?.size == 3
 }
@@ -47,15 +44,16 @@ test "a group of level and upright lines is a pot only if it can be measured" {
   beaker = drawn(["0,0 0,800", "0,50 400,50 400,800 450,800 450,0 0,0"], x: 4000)
   title = drawn(["0,0 1200,0 1200,280 0,280 0,0", "600,0 600,280"], x: 6000)
   bar = drawn(["0,0 1000,0", "0,0 0,50", "500,0 500,50", "1000,0 1000,50"], y: -500)
-  expect pots_in(bowl(0) + title + bar) is none
-  expect pots_in(bowl(0) + beaker + title + bar) == ["u1 at 0,0", "u2 at 4000,0"]
+  expect pots_in(bowl_at(0) + title + bar) is none
+  expect pots_in(bowl_at(0) + beaker + title + bar) == ["u1 at 0,0", "u2 at 4000,0"]
 }
 
 test "a pot whose strokes are all as small as lettering is still a pot if it can be measured" {
   inner = ["0,60 200,60", "200,60 400,160", "400,160 500,300 560,300"][..]
   outer = ["560,300 440,110", "440,110 240,10", "240,10 200,0", "200,0 0,0"][..]
-  expect pots_in(bowl(0) + drawn(inner + outer + ["0,0 0,150", "0,150 0,300"], x: 2000))?.size == 2
-  expect pots_in(bowl(0) + drawn(outer + ["0,0 0,150", "0,150 0,300"], x: 2000)) is none
+  expect pots_in(bowl_at(0) + drawn(inner + outer + ["0,0 0,150", "0,150 0,300"], x: 2000))?.size
+    == 2
+  expect pots_in(bowl_at(0) + drawn(outer + ["0,0 0,150", "0,150 0,300"], x: 2000)) is none
 }
 
 test "a caption that happens to be measurable is a pot" {
@@ -72,20 +70,20 @@ test "a caption that happens to be measurable is a pot" {
   ][..]
   right = ["388,0 324,0 324,89 388,89", "324,44 372,44"][..]
   caption = drawn(left + k + right) + drawn(five, x: 108) + drawn(five, x: 216) + drawn(k, x: 432)
-  expect pots_in(bowl(0) + sketch.moved(caption, 2000, 0))?.size == 2
+  expect pots_in(bowl_at(0) + sketch.moved(caption, 2000, 0))?.size == 2
 }
 
 test "lettering still joins groups" {
-  expect pots_in(bowl(0) + bowl(1200))?.size == 2
-  expect pots_in(bowl(0) + bowl(1200) + drawn(["980,0 1030,100 1080,0"])) is none
+  expect pots_in(bowl_at(0) + bowl_at(1200))?.size == 2
+  expect pots_in(bowl_at(0) + bowl_at(1200) + drawn(["980,0 1030,100 1080,0"])) is none
 }
 
 test "two of a plate's pots have a center line that runs half their height" {
   steps = ["0,0 500,300", "500,300 600,600", "600,600 700,800"]
-  expect pots_in(bowl(0) + drawn(steps + ["0,0 0,400"], x: 2000))?.size == 2
-  expect pots_in(bowl(0) + drawn(steps + ["0,0 0,399"], x: 2000)) is none
-  expect pots_in(drawn([wall]) + drawn(["0,0 0,800", "0,0 500,300"], x: 2000)) is none
-  expect pots_in(bowl(0) + drawn([wall], x: 2000) + bowl(4000))?.size == 3
+  expect pots_in(bowl_at(0) + drawn(steps + ["0,0 0,400"], x: 2000))?.size == 2
+  expect pots_in(bowl_at(0) + drawn(steps + ["0,0 0,399"], x: 2000)) is none
+  expect pots_in(drawn([bowl]) + drawn(["0,0 0,800", "0,0 500,300"], x: 2000)) is none
+  expect pots_in(bowl_at(0) + drawn([bowl], x: 2000) + bowl_at(4000))?.size == 3
 }
 
 const comb = "0,50 0,0 1000,0 1000,50"
@@ -93,7 +91,11 @@ const plain_box = "0,0 1000,0 1000,60 0,60 0,0"
 
 // Returns the plate that has these strokes and labels, and bowls at x = 0 and 2000.
 fn two_bowls_with(strokes: [Stroke], labels: [Str] = []) -> Plate {
-  drawing = Drawing { strokes: bowl(0) + bowl(2000) + strokes, labels: labels.map(sketch.label) }
+  drawing = Drawing {
+    strokes: bowl_at(0) + bowl_at(2000) + strokes,
+    labels: labels.map(sketch.label),
+  }
+
   find(Sheet(drawing)) else panic("two bowls make a plate")
 }
 

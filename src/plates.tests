@@ -12,10 +12,8 @@ import ./survey { Measurement, Outcome, Ratio, Scale }
 import ./testing/curved_pots
 import ./testing/drawn_letters
 import ./testing/shallow_dishes
-import ./testing/sketch
+import ./testing/sketch { box_around }
 import ./testing/straight_pots
-
-fn box_around(strokes: [Stroke]) -> Box { Box.around(strokes.flat_map(stroke => stroke.points)) }
 
 // Returns a pot or a sherd, without a scale bar.
 fn random_pot(edit rng: random.Rng) -> List<Stroke> {

@@ -1,10 +1,8 @@
 import ./center_line { CenterLine }
-import ./testing/sketch
+import ./testing/sketch { bowl_in_pieces }
 
 // Returns the height of the floor, in a drawing that has a center line at x = 0.
 fn floor_of(strokes: [Str]) -> Int? { sketch.section_of(strokes)?.floor().y }
-
-const bowl = ["0,60 400,60", "400,60 800,800 860,800 440,0", "0,0 440,0"]
 
 test "a broken edge may leave the floor's corner at any angle, and be jagged or miss its mark" {
   edge = each(
@@ -18,7 +16,7 @@ test "a broken edge may leave the floor's corner at any angle, and be jagged or 
     "400,60 450,-15",
   )
 
-  expect floor_of(bowl + [edge]) == 60
+  expect floor_of(bowl_in_pieces + [edge]) == 60
 }
 
 test "a broken edge may be part of a sherd's outline" {
@@ -26,7 +24,7 @@ test "a broken edge may be part of a sherd's outline" {
 }
 
 test "a ridge line may be just above the floor" {
-  expect floor_of(bowl + ["0,85 414,85", each("400,60 440,0", "400,60 368,0")]) == 60
+  expect floor_of(bowl_in_pieces + ["0,85 414,85", each("400,60 440,0", "400,60 368,0")]) == 60
 }
 
 test "a ridge line may end at either side of a ledge" {
@@ -57,7 +55,7 @@ test "a ridge line isn't the base, though a path can cross the wall to it" {
 test "a foot ring isn't more of the inner wall, even if it's in line with it or broken off" {
   beaker = ["0,60 400,60", "400,60 400,900 460,900 460,-150 400,-150 400,0", "0,0 400,0"]
   expect floor_of(beaker) == 60
-  expect floor_of(bowl + ["440,0 440,-100", "380,0 380,-100"]) == 60
+  expect floor_of(bowl_in_pieces + ["440,0 440,-100", "380,0 380,-100"]) == 60
 }
 
 test "a level line that ends just where the wall is broken is the floor, unless there's a lower one" {

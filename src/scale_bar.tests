@@ -1,12 +1,8 @@
-import ./plot { Point }
 import ./testing/sketch
 
 // Each label is given by its x and its text, and sits just above y = 0.
 fn bar_in(strokes: [Str], labels: [(plot.Coordinate, Str)] = []) -> ScaleBar? {
-  find(
-    sketch.marks_of(strokes),
-    labels.map(((x, text)) => Label { at: Point { x, y: 90 }, text: copy text.bytes }),
-  )
+  find(sketch.marks_of(strokes), labels.map(((x, text)) => sketch.label("{x},90 {text}")))
 }
 
 const comb = "0,50 0,0 1000,0 1000,50"

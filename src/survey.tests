@@ -4,7 +4,7 @@ import ./geometry { Box, closest_on, distance }
 import ./plot { Point }
 import ./testing/curved_pots { Style }
 import ./testing/shallow_dishes
-import ./testing/sketch
+import ./testing/sketch { measurement_of, strokes_of, vessel_of }
 import ./testing/straight_pots
 
 // Checks the kind that each stroke is given.
@@ -148,17 +148,14 @@ test "a pot whose scale bar is rubbed out has no scale, whatever its label or th
 ) {
   (drawing, meant) = curved_pots.draw(style)
   strokes = drawing.strokes[..meant.size - meant.count(kind => kind == :scale_bar)]
-  before = measurement_of(measure(drawing))
-  after = measurement_of(measure(Drawing { ..drawing, strokes }, sketch.bar_length("10cm")))
+  before = measurement_of(drawing.strokes, drawing.labels)
+  after = measurement_of(strokes, drawing.labels, sketch.bar_length("10cm"))
   expect after?.vessel == before?.vessel and after?.scale == before.map(_ => Scale.no_bar)
-}
-
-fn measurement_of(outcome: Outcome) -> Measurement? {
-  if outcome is :measured(found) { found } else { none }
 }
 
 // Few enough places that strokes often meet, nearly meet, cross and double back.
 type Place = Int where 0 <= it <= 11
+
 const places = [-900, -60, 0, 8, 50, 60, 110, 300, 310, 500, 900, 1000]
 
 test "a scribble gets a refusal or figures that make sense" (
@@ -175,7 +172,7 @@ test "a scribble gets a refusal or figures that make sense" (
     strokes.push(sketch.stroke("0,60 300,60 900,1000 1000,1000 500,0 0,0"))
   }
 
-  found = measurement_of(measure(Drawing { strokes })) else return
+  found = measurement_of(strokes) else return
   expect found.vessel.depth > 0 and found.vessel.rim_width > 0
   expect found.vessel.capacity.total() > 0.0
   expect found.vessel.capacity.surviving >= 0.0 and found.vessel.capacity.reconstructed >= 0.0
@@ -199,7 +196,7 @@ test "a pot whose floor isn't drawn gets no capacity, whatever its ridge lines" 
     pot = straight_pots.random_pot(edit rng)
     if pot.loss.has_floor() { continue }
     drawing = Drawing { strokes: pot.drawing().strokes + pot.random_ridges(edit rng) }
-    expect measurement_of(measure(drawing)).map(_ => drawing) is none
+    expect measurement_of(drawing.strokes).map(_ => drawing) is none
   }
 }
 
@@ -248,7 +245,7 @@ test "a complete pot holds what it was drawn to hold, however thick its base" {
   for _ in 0..6000 {
     pot = straight_pots.random_pot(edit rng)
     if not pot.loss.has_floor() { continue }
-    held = measurement_of(measure(pot.drawing()))?.vessel.capacity.total()
+    held = vessel_of(pot.drawing().strokes)?.capacity.total()
     is_right = held is some(volume) and (volume / pot.capacity() - 1.0).abs() < 0.01
     expect (if is_right { none } else { some((pot, held)) }) is none
   }
@@ -259,7 +256,7 @@ test "a shallow dish holds what it was drawn to hold" {
   var rng = random.new(4)
   for _ in 0..500 {
     dish = shallow_dishes.random_dish(edit rng)
-    held = measurement_of(measure(dish.drawing()))?.vessel.capacity.total()
+    held = vessel_of(dish.drawing().strokes)?.capacity.total()
     is_right = held is some(volume) and (volume / dish.capacity() - 1.0).abs() < 0.01
     expect (if is_right { none } else { some((dish, held)) }) is none
   }
@@ -273,7 +270,7 @@ test "a shallow sherd gets no capacity from ridge lines, even just below its rim
     bottom = if rng.below(4) == 0 { dish.depth - 80 } else { dish.sherd_bottom() }
     ridges = dish.crowded_ridges(bottom, closest: touch + 1, edit rng)
     drawing = Drawing { strokes: dish.sherd().strokes + ridges }
-    expect measurement_of(measure(drawing)).map(_ => (dish, ridges)) is none
+    expect measurement_of(drawing.strokes).map(_ => (dish, ridges)) is none
   }
 }
 
@@ -324,9 +321,9 @@ test "a base may be as thick as the paper allows" {
     is_mirrored: false,
   }
 
-  thin = measurement_of(measure(pot.drawing()))?.vessel
+  thin = vessel_of(pot.drawing().strokes)
   thick = straight_pots.Pot { ..pot, base: each(30_000, 8_000_000) }
-  expect thin is not none and measurement_of(measure(thick.drawing()))?.vessel == thin
+  expect thin is not none and vessel_of(thick.drawing().strokes) == thin
 }
 
 test "however a dish's lost part is shown, none of it counts as surviving" {
@@ -335,7 +332,7 @@ test "however a dish's lost part is shown, none of it counts as surviving" {
   for _ in 0..1000 {
     dish = shallow_dishes.random_dish(edit rng)
     ridges = dish.crowded_ridges(bottom: touch, closest: 1, edit rng)
-    found = measurement_of(measure(Drawing { strokes: dish.drawing().strokes + ridges }))
+    found = measurement_of(dish.drawing().strokes + ridges)
     is_honest = found is some(pot)
       and pot.profile.cut.inner.all(step => step.is_dashed or not dish.is_lost(step.from, step.to))
     expect (if is_honest { none } else { some((dish, ridges)) }) is none
@@ -350,7 +347,7 @@ test "a shaky flat lip has its rim at the inner edge" {
     lip = List.filled_by(pieces, n => "{edge + width * (n + 1) / pieces},{797 + rng.below(7)}")
     wall = "0,60 400,60 {edge},800 {lip.join(" ")} {edge + width},750 {edge + 60},750 460,0 0,0"
     drawing = Drawing { strokes: [sketch.stroke("0,-100 0,900"), sketch.stroke(wall)] }
-    rim_width = measurement_of(measure(drawing))?.vessel.rim_width
+    rim_width = vessel_of(drawing.strokes)?.rim_width
     expect (if rim_width == 2 * edge { none } else { some((wall, rim_width)) }) is none
   }
 }
@@ -362,7 +359,7 @@ test "a pot whose floor isn't drawn gets no capacity from a ridge line that's as
     pot = straight_pots.random_pot(edit rng)
     if pot.loss.has_floor() { continue }
     drawing = Drawing { strokes: pot.drawing().strokes + [pot.slanted_ridge(edit rng)] }
-    expect measurement_of(measure(drawing)).map(_ => (pot, drawing.strokes.last())) is none
+    expect measurement_of(drawing.strokes).map(_ => (pot, drawing.strokes.last())) is none
   }
 }
 
@@ -388,6 +385,6 @@ test "a floor that really slopes is measured" {
 
 test "a ridge line may end on a floor that slopes" {
   dish = ["0,-300 0,400", "0,0 832,73", "832,73 880,294 951,294 903,2 0,-71"]
-  ridged = measurement_of(outcome_of(dish + ["0,26 296,26"]))
-  expect ridged is not none and ridged?.vessel == measurement_of(outcome_of(dish))?.vessel
+  ridged = vessel_of(strokes_of(dish[..] + ["0,26 296,26"]))
+  expect ridged is not none and ridged == vessel_of(strokes_of(dish))
 }

@@ -4,6 +4,7 @@ import math { pi }
 import random
 import ../geometry { Arrow }
 import ../plot { Drawing, Point, Stroke }
+import ./sketch { rounded }
 import ./straight_pots { Pen }
 
 // How the part of the wall that's lost is shown. A `gap` is one break in the inner face.
@@ -62,8 +63,6 @@ fn Dish.point(self, x: Int, into: Int = 0) -> Point {
   place = Arrow { x: F64(x), y: share * share * F64(@depth) } + down * F64(into)
   Point { x: rounded(if @is_mirrored { -place.x } else { place.x }), y: rounded(place.y) }
 }
-
-fn rounded(number: F64) -> Int { number.round().to_int() else panic("it's on the paper") }
 
 // What the whole dish holds, by integrating the parabola.
 pub fn Dish.capacity(self) -> F64 {
@@ -130,6 +129,7 @@ pub fn Dish.drawing(self) -> Drawing { @drawing_from(0) }
 
 // A sherd is broken off a third of the way along the wall, which is a ninth of the way up.
 pub fn Dish.sherd(self) -> Drawing { @drawing_from(@floor + @run / 3) }
+
 pub fn Dish.sherd_bottom(self) -> Int { @depth.ceil_div(9) }
 
 pub fn Dish.ridge(self, height: Int, pen: Pen) -> List<Stroke> {

@@ -1,14 +1,21 @@
-// Helpers for writing small drawings in tests.
+// Helpers for writing small drawings in tests, and for measuring them.
 import ../center_line { CenterLine }
 import ../floor
 import ../geometry { Box }
 import ../marks { Mark }
-import ../plot { Label, Point, Stroke }
+import ../plot { Drawing, Label, Point, Stroke }
 import ../reduction { Reduction }
 import ../scale_bar { Length, LengthSource }
 import ../scene { Scene }
 import ../section { Section }
 import ../sheet { Line }
+import ../spin { Vessel }
+import ../survey { Measurement }
+
+// The section of a bowl that's 20 mm high on the paper, in one stroke and in three.
+pub const bowl = "0,60 400,60 800,800 860,800 440,0 0,0"
+
+pub const bowl_in_pieces = ["0,60 400,60", "400,60 800,800 860,800 440,0", "0,0 440,0"]
 
 // Reads points that are written as in "0,0 40,-5".
 pub fn points(text: Str) -> List<Point> {
@@ -21,6 +28,15 @@ pub fn points(text: Str) -> List<Point> {
 // A stroke that begins with "dashed" has a dashed line type.
 pub fn stroke(text: Str) -> Stroke {
   Stroke { points: points(text.trim_prefix("dashed")), is_dashed: text.starts_with("dashed") }
+}
+
+pub fn strokes_of<T: Shown>(texts: [T]) -> List<Stroke> { texts.map(text => stroke("{text}")) }
+
+const tall_center_line = "0,-100 0,1300"
+
+// Returns these strokes, and then a center line.
+pub fn centered(texts: [Str], center_line: Str = tall_center_line) -> List<Stroke> {
+  strokes_of(texts) + [stroke(center_line)]
 }
 
 // Reads a label that's written as in "40,-5 10cm".
@@ -45,6 +61,12 @@ pub fn moved(strokes: [Stroke], x: Int, y: Int) -> List<Stroke> {
   })
 }
 
+pub fn box_around(strokes: [Stroke]) -> Box {
+  Box.around(strokes.flat_map(stroke => stroke.points))
+}
+
+pub fn rounded(number: F64) -> Int { number.round().to_int() else panic("it's on the paper") }
+
 // Each mark's `line` is its place in `strokes`.
 pub fn marks_of(strokes: [Str]) -> List<Mark> {
   lines = strokes.map(stroke).map(each => Line { points: each.points, is_dashed: each.is_dashed })
@@ -56,4 +78,23 @@ pub fn section_of(strokes: [Str]) -> Section? {
   center = CenterLine { x: 0, box: Box.around(points("0,-600 0,1400")), lines: [] }
   all = marks_of(strokes)
   floor.trace_below_ridges(Scene { all, unclaimed: all, center })
+}
+
+// Returns none if the pot is refused.
+pub fn measurement_of(
+  strokes: [Stroke],
+  labels: [Label] = [],
+  source: LengthSource = :label,
+) -> Measurement? {
+  if survey.measure(Drawing { strokes, labels }, source) is :measured(found) { found } else { none }
+}
+
+pub fn vessel_of(strokes: [Stroke]) -> Vessel? { measurement_of(strokes)?.vessel }
+
+// Checks that some more strokes are unknown, and change nothing about a pot's figures.
+pub fn expect_ignored<T: Shown>(more: [T], pot: [T], center_line: Str = tall_center_line) {
+  plain = strokes_of(pot) + [stroke(center_line)]
+  strokes = strokes_of(more) + plain
+  expect vessel_of(plain) is not none and vessel_of(strokes) == vessel_of(plain)
+  expect survey.classify(Drawing { strokes })[..more.size].all(kind => kind == :unknown)
 }
