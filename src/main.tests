@@ -1,16 +1,13 @@
 // These tests run the real main on a simulated machine.
 import server/scenarios { CommandResult, run_command, write_file }
-
-// Runs a command on a machine where the file `in` has these bytes.
-fn expect_result(command: Str, file: [u8], expected: CommandResult) {
-  scenarios.run(main, autostart: false, () => {
-    write_file("in", file)
-    expect run_command(command) == expected
-  })
+import ./testing/command {
+  catalog_heading, expect_catalog, expect_result, measure_output, no_rim_line, no_section, refusal,
+  stacked, stops_short,
 }
-
-fn refusal(exit_code: u8, message: Str) -> CommandResult {
-  CommandResult { exit_code, stderr: "potplot: {message}\n" }
+import ./testing/files {
+  bar, bar_with_drawn_numerals, beaker, bowl_file, bowl_in_plotter_units, bowl_in_real_units,
+  bowl_section, bowl_section_in_pieces, center_line, dish, plate_file, rim_line, two_pots,
+  two_pots_rows, with_scale,
 }
 
 test "compare says what both readers found" with scenarios {
@@ -44,12 +41,6 @@ test "classify has a row for each stroke, even a repeated one" with scenarios {
   expect_result("classify in", file, CommandResult { stdout })
 }
 
-// A beaker with a radius of 400 and a depth of 1,000 inside, whose top 250 are dashed.
-const beaker =
-  "PU0,0;PD0,1050;PU0,50;PD400,50,400,800;LT2;PD400,1050,450,1050,450,800;LT;PD450,0,0,0;"
-
-const no_rim_line = "Warning          no rim line was found, so this may not be the pot's rim\n"
-
 test "measure reports the dashed part separately" with scenarios {
   stdout = """
     Scale            none, so sizes are in plotter units: no scale bar was identified
@@ -74,30 +65,12 @@ test "measure reports the dashed part separately" with scenarios {
   })
 }
 
-const no_section = "no section was found whose walls run from the center line to the rim and back"
-
 test "a wall that can't be joined gets a reason and no measurements" with scenarios {
   expect_result("measure in", "", refusal(1, "no center line was found"))
   expect_result("measure in", "PD0,1000;PU0,0;PD400,0,500,1000;", refusal(1, no_section))
   two_sherds =
     "PD0,1000;PU0,50;PD400,50,400,400,450,400,450,0,0,0;PU400,700;PD400,1000,450,1000,450,700;"
-  expect_result(
-    "measure in",
-    two_sherds,
-    refusal(1, "the wall can only be joined to well below the top of the pot"),
-  )
-}
-
-const bar = "PU0,-450;PD0,-500,1000,-500,1000,-450;"
-
-fn measure_output(options: Str, file: Str) -> Text {
-  var output = ""
-  scenarios.run(main, autostart: false, () => {
-    write_file("in", file)
-    output = run_command("measure in {options}").stdout
-  })
-
-  output
+  expect_result("measure in", two_sherds, refusal(1, stops_short))
 }
 
 test "a labeled scale bar gives real units" with scenarios {
@@ -145,11 +118,6 @@ test "profile records the inner wall from the floor up, with its dashed part" wi
   expect_result("profile in", "", refusal(1, "no center line was found"))
 }
 
-// Returns a whole file of these strokes, with a scale bar for 10 cm.
-fn with_scale(strokes: Str) -> Text {
-  "IN;SP1;\n{strokes}\n{bar}PU;\nPU400,-650;LB10cm\u{3}\nPU;SP0;\n"
-}
-
 const sherd = """
   PU0,400;PD0,800;PU;
   PU600,430;PD800,800,860,800,660,420,600,430;PU;
@@ -180,19 +148,6 @@ test "a pot with no floor gets no capacity from its ridge lines" with scenarios 
   file = with_scale(each(sherd, baseless_jar, holed_bowl))
   expect_result(each("measure in", "profile in"), file, refusal(1, no_section))
 }
-
-const dish = """
-  PU0,-100;PD0,450;PU;
-  PU0,60;PD500,60;PU;
-  PU0,0;PD500,0;PU;
-  PU500,0;PD500,60;PU;
-  LT2;PU500,60;PD700,60,780,140;PU;
-  PU500,0;PD730,0,830,100;PU;
-  LT;PU780,140;PD830,100;PU;
-  PU780,140;PD1000,360,1050,320,830,100;PU;
-  PU0,260;PD900,260;PU;
-  PU0,280;PD920,280;PU;
-  """
 
 test "ridge lines aren't a dish's floor and base" with scenarios {
   stdout = """
@@ -228,13 +183,7 @@ test "ridge lines are classified as unknown" with scenarios {
   expect_result("classify in", with_scale(dish), CommandResult { stdout })
 }
 
-const cracked_bowl = """
-  PU0,-100;PD0,900;PU;
-  PU0,60;PD400,60;PU;
-  PU400,60;PD800,800,860,800,440,0;PU;
-  PU0,0;PD440,0;PU;
-  PU400,60;PD440,0;PU;
-  """
+const cracked_bowl = "{center_line}{bowl_section_in_pieces}PU400,60;PD440,0;"
 
 test "a floor with a broken edge at its corner isn't a ridge line" with scenarios {
   stdout = """
@@ -295,10 +244,6 @@ test "a dish on a solid stem is measured" with scenarios {
   expect_result("measure in", with_scale(stemmed_dish), CommandResult { stdout })
 }
 
-// It holds 867.9 mL, if 1,000 units stand for 10 cm.
-const bowl = "PU0,60;PD400,60;PU400,60;PD800,800,860,800,440,0;PU0,0;PD440,0;"
-const center_line = "PU0,-100;PD0,900;"
-
 test "half of a scale bar isn't given the whole bar's length" with scenarios {
   partly_under_wall = """
     PU700,20;PD1200,20,1200,80,700,80,700,20;
@@ -310,32 +255,37 @@ test "half of a scale bar isn't given the whole bar's length" with scenarios {
     PU500,-500;PD1000,-500,1000,-440,500,-440,500,-500;
     PU400,-650;LB10cm\u{3}
     """
-  output = measure_output("", "{center_line}{bowl}{each(partly_under_wall, with_leaning_side)}")
+  output = measure_output(
+    "",
+    "{center_line}{bowl_section_in_pieces}{each(partly_under_wall, with_leaning_side)}",
+  )
   expect output.contains("Capacity         867917330 cubic units\n")
 }
 
 test "a drawing that's plotted twice keeps its scale" with scenarios {
-  file = with_scale(center_line + bowl)
+  file = with_scale(center_line + bowl_section_in_pieces)
   expect measure_output("", file + file).contains("Capacity         867.9 mL\n")
 }
 
 test "the hollow of a lid's knob isn't measured as the pot" with scenarios {
   lid = "PU0,1160;PD200,1160,220,1300,260,1300,260,1150,860,830,800,830,240,1100,0,1100;"
-  reason = "there's one vessel above another on the center line, as with a pot and its lid"
-  expect_result("measure in", with_scale("PU0,-100;PD0,1400;{bowl}{lid}"), refusal(1, reason))
+  expect_result(
+    "measure in",
+    with_scale("PU0,-100;PD0,1400;{bowl_section_in_pieces}{lid}"),
+    refusal(1, stacked),
+  )
 }
 
 test "a flaring bowl isn't measured without the sherd that has its rim" with scenarios {
   lower = "PU0,60;PD400,60,550,200,590,160,440,0,0,0;"
   upper = "PU760,400;PD1100,720,1140,680,800,360,760,400;"
-  reason = "the wall can only be joined to well below the top of the pot"
-  expect_result("measure in", with_scale(center_line + lower + upper), refusal(1, reason))
+  expect_result("measure in", with_scale(center_line + lower + upper), refusal(1, stops_short))
 }
 
 test "a rim line that slants or waves isn't the floor" with scenarios {
   far_side = "PU-860,830;PD-440,0,0,0;"
-  rim_line = each("PU-860,830;PD800,800;", "PU0,780;PD-300,810,-600,790,-860,830;")
-  output = measure_output("", with_scale("{center_line}{bowl}{far_side}{rim_line}"))
+  uneven = each("PU-860,830;PD800,800;", "PU0,780;PD-300,810,-600,790,-860,830;")
+  output = measure_output("", with_scale("{center_line}{bowl_section_in_pieces}{far_side}{uneven}"))
   expect output.contains("Capacity         867.9 mL\n")
 }
 
@@ -390,43 +340,15 @@ test "a lid's strokes are still classified" with scenarios {
   expect_result("classify in", cover, CommandResult { stdout })
 }
 
-const rimmed_bowl = """
-  PU0,-100;PD0,900;PU;
-  PU0,60;PD400,60,800,800,860,800,440,0,0,0;PU;
-  PU-860,800;PD800,800;PU;
-  """
-
-const bowl_in_real_units = """
-  Scale            1:4.00, from a bar of 10 cm as labeled
-  Rim width        16.0 cm
-  Depth            7.4 cm
-  Capacity         867.9 mL
-    surviving      867.9 mL
-    reconstructed  0.0 mL
-  Inner wall       12.4 cm
-
-  """
-
-const bowl_in_plotter_units = """
-  Scale            none, so sizes are in plotter units: no scale bar was identified
-  Rim width        1600 units
-  Depth            740 units
-  Capacity         867917330 cubic units
-    surviving      867917330 cubic units
-    reconstructed  0 cubic units
-  Inner wall       1241 units
-
-  """
-
 test "a caption's box isn't the scale bar" with scenarios {
   caption = "PU0,-600;PD1400,-600,1400,-420,0,-420,0,-600;PU;PU100,-560;LB8cm\u{3}"
   command = each("measure in", "measure in --bar-length 10cm", "measure in --scale 1:4")
-  expect_result(command, rimmed_bowl + caption, CommandResult { stdout: bowl_in_plotter_units })
+  expect_result(command, bowl_file + caption, CommandResult { stdout: bowl_in_plotter_units })
 }
 
 test "a single box with its length written outside it is a scale bar" with scenarios {
   box = "PU0,-500;PD1000,-500,1000,-440,0,-440,0,-500;PU;PU400,-650;LB10cm\u{3}"
-  expect_result("measure in", rimmed_bowl + box, CommandResult { stdout: bowl_in_real_units })
+  expect_result("measure in", bowl_file + box, CommandResult { stdout: bowl_in_real_units })
 }
 
 test "dashes of 7 mm that were drawn by lifting the pen are reconstructed" with scenarios {
@@ -458,7 +380,7 @@ test "dashes of 7 mm that were drawn by lifting the pen are reconstructed" with 
 test "a zigzag or a title block gives no real units, whatever the user says" with scenarios {
   zigzag = "PU0,-420;PD0,-500,250,-420,500,-500,750,-420,1000,-500,1000,-420;PU;"
   title = "PU0,-700;PD1400,-700,1400,-420,0,-420,0,-700;PU;PU400,-700;PD400,-420;PU;"
-  expect_result("measure in --bar-length 10cm", rimmed_bowl + each(zigzag, title), CommandResult {
+  expect_result("measure in --bar-length 10cm", bowl_file + each(zigzag, title), CommandResult {
     stdout: bowl_in_plotter_units,
   })
 }
@@ -466,7 +388,7 @@ test "a zigzag or a title block gives no real units, whatever the user says" wit
 const mark = "PU500,245;PD400,330,380,470,460,590,700,615;PU;"
 
 test "a mark on the inside isn't taken for the wall" with scenarios {
-  file = with_scale(rimmed_bowl + mark)
+  file = with_scale(bowl_file + mark)
   expect_result("measure in", file, CommandResult { stdout: bowl_in_real_units })
   stdout = """
     stroke\tkind\tfrom\tto
@@ -480,35 +402,6 @@ test "a mark on the inside isn't taken for the wall" with scenarios {
   expect_result("classify in", file, CommandResult { stdout })
 }
 
-const plate = """
-  IN;SP1;
-  PU-1300,-1300;PD3300,-1300,3300,2900,-1300,2900,-1300,-1300;PU;
-  PU0,-100;PD0,900;PU;
-  PU0,60;PD400,60,800,800,860,800,440,0,0,0;PU;
-  PU-860,800;PD800,800;PU;
-  PU2200,-100;PD2200,1300;PU;
-  PU2200,60;PD2700,60,2700,900;PU;
-  PU2760,900;PD2760,0,2200,0;PU;
-  PU1640,1200;PD2700,1200;PU;
-  LT2;PU2700,900;PD2700,1200,2760,1200,2760,900;PU;
-  LT;PU0,2000;PD0,2400;PU;
-  PU600,2030;PD800,2400,860,2400,660,2020,600,2030;PU;
-  PU-860,2400;PD800,2400;PU;
-  PU-860,2400;PD-660,2020;PU;
-  PU2200,1900;PD2200,2500;PU;
-  PU2200,2060;PD2600,2060,2800,2430,2860,2420,2640,2000,2200,2000;PU;
-  PU1540,2420;PD1760,2000,2200,2000;PU;
-  PU0,-450;PD0,-500,1000,-500,1000,-450;PU;
-  PU1700,-1000;PD2900,-1000,2900,-720,1700,-720,1700,-1000;PU;
-  PU2300,-1000;PD2300,-720;PU;
-  PU-30,-400;LB0\u{3}
-  PU900,-400;LB10cm\u{3}
-  PU700,-200;LB10\u{3}
-  PU2700,-200;LB2\u{3}
-  PU700,1900;LB3\u{3}
-  PU;SP0;
-  """
-
 test "measure gives the pot that's chosen on a plate" with scenarios {
   stdout = """
     Scale            1:4.00, from a bar of 10 cm as labeled
@@ -521,31 +414,31 @@ test "measure gives the pot that's chosen on a plate" with scenarios {
       reconstructed  3.0 cm, from 8.4 cm to 11.4 cm above the floor
 
     """
-  expect_result("measure in --pot 2", plate, CommandResult { stdout })
-  expect_result("measure in --pot 10", plate, CommandResult { stdout: bowl_in_real_units })
-  expect_result("measure in --pot 3", plate, refusal(1, no_section))
-  output = measure_output("--pot 10 --bar-length 20cm", plate)
+  expect_result("measure in --pot 2", plate_file, CommandResult { stdout })
+  expect_result("measure in --pot 10", plate_file, CommandResult { stdout: bowl_in_real_units })
+  expect_result("measure in --pot 3", plate_file, refusal(1, no_section))
+  output = measure_output("--pot 10 --bar-length 20cm", plate_file)
   expect output.starts_with("Scale            1:8.00, from a bar of 20 cm as given\n")
 }
 
 test "profile gives the pot that's chosen, where it is on the plate" with scenarios {
   stdout = "IN;SP1;\nPU2200,2060;PD;PA2600,2060;PA2800,2430;\nPU;SP0;\n"
-  expect_result("profile in --pot u1", plate, CommandResult { stdout })
+  expect_result("profile in --pot u1", plate_file, CommandResult { stdout })
 }
 
 test "a plate needs the name of one of its pots" with scenarios {
   command = each("measure in", "profile in")
   choice = "so choose one with --pot: 2, 3, 10, u1"
-  expect_result(command, plate, refusal(1, "this plate has several pots, {choice}"))
+  expect_result(command, plate_file, refusal(1, "this plate has several pots, {choice}"))
   expect_result(
     "{command} --pot 7",
-    plate,
+    plate_file,
     refusal(2, "no pot on this sheet has that name, {choice}"),
   )
 }
 
 test "a sheet that isn't a plate is the pot u1, whatever its number" with scenarios {
-  file = with_scale(rimmed_bowl + "PU900,400;LB7\u{3}")
+  file = with_scale(bowl_file + "PU900,400;LB7\u{3}")
   expect_result("measure in --pot u1", file, CommandResult { stdout: bowl_in_real_units })
   message = "no pot on this sheet has that name, so choose one with --pot: u1"
   expect_result(each("measure in --pot 7", "profile in --pot u2"), file, refusal(2, message))
@@ -557,9 +450,7 @@ test "classify names each stroke's pot on a plate" with scenarios {
     PU0,1200;PD0,1900;PU;
     PU0,1700;PD100,1700,130,1800,160,1800,130,1640,700,1360,700,1300,650,1300,650,1330,120,1590,0,1590;PU;
     PU-160,1800;PD130,1800;PU;
-    PU0,-100;PD0,900;PU;
-    PU0,60;PD400,60,800,800,860,800,440,0,0,0;PU;
-    PU-860,800;PD800,800;PU;
+    {bowl_file}
     PU0,-450;PD0,-500,1000,-500,1000,-450;PU;
     PU1500,300;PD1600,500;PU;
     PU-30,-400;LB0\u{3}
@@ -587,7 +478,7 @@ test "on a plate, a frame and rival bars are unknown, and a pot's own bar is no 
     with scenarios {
   file = """
     PU-2000,-2000;PD4000,-2000,4000,2000,-2000,2000,-2000,-2000;
-    PU0,-100;PD0,900;PU0,60;PD400,60,800,800,860,800,440,0,0,0;
+    {center_line}{bowl_section}
     PU2000,0;PD2000,800;PU2000,0;PD2500,700;
     PU0,-150;PD0,-200,1000,-200,1000,-150;
     PU0,-950;PD0,-1000,1000,-1000,1000,-950;PU400,-1100;LB10cm\u{3}
@@ -611,15 +502,6 @@ test "on a plate, a frame and rival bars are unknown, and a pot's own bar is no 
   })
 }
 
-const heading = "file\tpot\trim_cm\tdepth_cm\tcapacity_ml\treconstructed_ml\tnotes\n"
-
-fn expect_catalog(name: Str, options: Str, file: Str, rows: Str) {
-  scenarios.run(main, autostart: false, () => {
-    write_file(name, file)
-    expect run_command("catalog {name} {options}") == CommandResult { stdout: heading + rows }
-  })
-}
-
 test "the catalog has a row for each pot on a plate, even one that's refused" with scenarios {
   rows = """
     plate.plt\t2\t10.0\t11.4\t895.4\t235.6\trim reconstructed; depth reconstructed
@@ -628,7 +510,7 @@ test "the catalog has a row for each pot on a plate, even one that's refused" wi
     plate.plt\tu1\t12.0\t3.7\t294.5\t0.0\tno rim line
 
     """
-  expect_catalog("plate.plt", "", plate, rows)
+  expect_catalog("plate.plt", "", plate_file, rows)
 }
 
 test "the catalog names the pots whose numbers are in doubt by their places" with scenarios {
@@ -671,9 +553,7 @@ test "the catalog names the pots whose numbers are in doubt by their places" wit
 test "a plate with two bars gets no figures in the catalog, whatever the user says" with scenarios {
   file = """
     IN;SP1;
-    PU0,-100;PD0,900;PU;
-    PU0,60;PD400,60,800,800,860,800,440,0,0,0;PU;
-    PU-860,800;PD800,800;PU;
+    {bowl_file}
     PU2200,-100;PD2200,1300;PU;
     PU2200,60;PD2700,60,2700,900;PU;
     PU2760,900;PD2760,0,2200,0;PU;
@@ -705,9 +585,7 @@ test "the catalog's notes come in order, and match the report's marks and warnin
 test "a missing or damaged file gets a row, and the others still get theirs" with scenarios {
   whole = """
     IN;SP1;
-    PU0,-100;PD0,900;PU;
-    PU0,60;PD400,60,800,800,860,800,440,0,0,0;PU;
-    PU-860,800;PD800,800;PU;
+    {bowl_file}
     PU0,-450;PD0,-500,1000,-500,1000,-450;PU;
     PU-30,-400;LB0\u{3}
     PU900,-400;LB10cm\u{3}
@@ -737,7 +615,7 @@ test "a missing or damaged file gets a row, and the others still get theirs" wit
     write_file("cut.plt", "IN;SP1;\nPU0,-100;PD0,")
     write_file("base.plt", base)
     expect run_command("catalog site/bowl.plt cut.plt gone.plt base.plt")
-      == CommandResult { exit_code: 2, stdout: heading + rows, stderr }
+      == CommandResult { exit_code: 2, stdout: catalog_heading + rows, stderr }
   })
 }
 
@@ -748,27 +626,8 @@ test "a catalog needs a file" with scenarios {
   })
 }
 
-const bar_with_drawn_numerals = """
-  PU0,-450;PD0,-500,1000,-500,1000,-450;PU;
-  PU-10,-410;PD-30,-380,-30,-340,-10,-310,10,-310,30,-340,30,-380,10,-410,-10,-410;PU;
-  PU940,-410;PD940,-310;PU;
-  PU1000,-410;PD980,-380,980,-340,1000,-310,1020,-310,1040,-340,1040,-380,1020,-410,1000,-410;PU;
-  """
-
-// A bowl that's numbered 1, and a jar that's numbered 2.
-const two_pots = """
-  {rimmed_bowl}
-  PU2200,-100;PD2200,1300;PU;
-  PU2200,60;PD2700,60,2750,1200,2810,1200,2760,0,2200,0;PU;
-  PU1590,1200;PD2750,1200;PU;
-  PU900,0;LB1\u{3}
-  PU2900,0;LB2\u{3}
-  """
-
-const two_pots_rows = "in\t1\t16.0\t7.4\t867.9\t0.0\t\nin\t2\t11.0\t11.4\t987.9\t0.0\t\n"
-
 test "a bar's drawn numerals don't make a plate, and give it no length" with scenarios {
-  file = rimmed_bowl + bar_with_drawn_numerals
+  file = bowl_file + bar_with_drawn_numerals
   stdout = bowl_in_real_units.replace("as labeled", "as given")
   expect_result("measure in --bar-length 10cm", file, CommandResult { stdout })
   expect_catalog("in", "", file, "in\tu1\t\t\t\t\tno scale\n")
@@ -785,7 +644,7 @@ test "a drawn caption and a lettered title block don't make a plate" with scenar
     PU-560,-880;PD-500,-1000,-440,-880;PU;
     PU-380,-1000;PD-320,-880,-260,-1000;PU;
     """
-  file = with_scale(rimmed_bowl + lettering)
+  file = with_scale(bowl_file + lettering)
   expect_result("measure in", file, CommandResult { stdout: bowl_in_real_units })
 }
 
@@ -878,13 +737,13 @@ test "a bar that's part of a refused pot counts for nothing" with scenarios {
 const bowl_at_1_to_4 = bowl_in_real_units.replace("from a bar of 10 cm as labeled", "as given")
 
 test "a given scale serves a bar whose label is missing, drawn or says otherwise" with scenarios {
-  file = rimmed_bowl + each(bar, bar_with_drawn_numerals, "{bar}PU;PU400,-650;LB5cm\u{3}")
+  file = bowl_file + each(bar, bar_with_drawn_numerals, "{bar}PU;PU400,-650;LB5cm\u{3}")
   expect_result("measure in --scale 1:4", file, CommandResult { stdout: bowl_at_1_to_4 })
 }
 
 test "the last scale that's given counts" with scenarios {
   command = "measure in --scale {each("1:2", "1/2")} --scale=1:4"
-  expect_result(command, rimmed_bowl + bar, CommandResult { stdout: bowl_at_1_to_4 })
+  expect_result(command, bowl_file + bar, CommandResult { stdout: bowl_at_1_to_4 })
 }
 
 const mended_jar = """
@@ -914,8 +773,7 @@ test "a given scale applies to the reconstructed parts too" with scenarios {
 
 test "a given scale may enlarge, and leaves a warning as it is" with scenarios {
   file = """
-    PU0,-100;PD0,900;PU;
-    PU0,60;PD400,60,800,800,860,800,440,0,0,0;PU;
+    {center_line}{bowl_section}
     PU0,-450;PD0,-500,800,-500,800,-450;PU;
     """
   stdout = """
@@ -987,20 +845,20 @@ test "one scale serves a catalog of files whose bars differ" with scenarios {
   scenarios.run(main, autostart: false, () => {
     for (name, file) in files { write_file(name, file) }
     expect run_command("catalog short.plt plate.plt --scale 1:4")
-      == CommandResult { stdout: heading + rows }
+      == CommandResult { stdout: catalog_heading + rows }
   })
 }
 
 test "a given scale can't stand in for a bar" with scenarios {
   plain_box = "PU0,-500;PD1000,-500,1000,-440,0,-440,0,-500;"
   two_bars = "{bar}PU1500,-450;PD1500,-500,2000,-500,2000,-450;"
-  file = rimmed_bowl + each("", plain_box, two_bars)
+  file = bowl_file + each("", plain_box, two_bars)
   expect_result("measure in --scale 1:4", file, CommandResult { stdout: bowl_in_plotter_units })
   expect_catalog("in", "--scale 1:4", file, "in\tu1\t\t\t\t\tno scale\n")
 }
 
 fn expect_wrong_command_line(command: Str, message: Str) {
-  scenarios.run(main, autostart: false, files: [("in", rimmed_bowl + bar)], () => {
+  scenarios.run(main, autostart: false, files: [("in", bowl_file + bar)], () => {
     refused = run_command(command)
     expect refused.exit_code == 2 and refused.stdout == "" and refused.stderr.contains(message)
   })
@@ -1045,12 +903,9 @@ test "a given scale has the figures of --bar-length, even where that's rounded" 
   expect figures == measure_output("--bar-length {length}", file).cut('\n').1
 }
 
-// The center line, rim line and bar of a pot that's 20 mm high on the paper.
-const ruled_lines = "{center_line}PU-860,800;PD800,800;{bar}"
-
 test "a rim that's restored in hand-drawn dashes is reconstructed" with scenarios {
   file = """
-    {ruled_lines}
+    {center_line}{rim_line}{bar}
     PU0,60;PD800,60,800,200,860,200,860,0,0,0;
     PU800,260;PD800,500;PU860,260;PD860,500;
     PU800,560;PD830,800;PU860,560;PD830,800;
@@ -1071,7 +926,7 @@ test "a rim that's restored in hand-drawn dashes is reconstructed" with scenario
 
 test "a base that's restored in hand-drawn dashes is reconstructed" with scenarios {
   file = """
-    {ruled_lines}
+    {center_line}{rim_line}{bar}
     PU0,60;PD230,120;PU280,150;PD450,300;
     PU0,0;PD240,60;PU300,90;PD480,250;
     PU490,350;PD800,800,860,800,530,310,490,350;
@@ -1086,7 +941,7 @@ test "a base that's restored in hand-drawn dashes is reconstructed" with scenari
 
 test "small sherds at the rim and the center line survive, by their broken edges" with scenarios {
   file = """
-    {ruled_lines}
+    {center_line}{rim_line}{bar}
     PU0,60;PD230,120;PU0,0;PD240,60;PU230,120;PD240,60;
     PU280,150;PD450,300;PU300,90;PD480,250;
     PU490,350;PD620,540;PU530,310;PD670,510;
@@ -1095,11 +950,10 @@ test "small sherds at the rim and the center line survive, by their broken edges
   expect_catalog("in", "--scale 1:4", file, "in\tu1\t16.0\t7.4\t705.9\t366.7\t\n")
 }
 
-const plain_bowl = "{ruled_lines}PU0,60;PD400,60,800,800,860,800,440,0,0,0;"
 const bar_labels = "PU0,-400;LB0\u{3}PU950,-400;LB10cm\u{3}"
 
 test "a note just past the bar doesn't overrule its label" with scenarios {
-  file = "{plain_bowl}{bar_labels}PU1300,-100;LB16cm\u{3}"
+  file = "{bowl_file}{bar}{bar_labels}PU1300,-100;LB16cm\u{3}"
   stdout = bowl_in_plotter_units.replace(
     "no scale bar was identified",
     "give the bar's length with --bar-length",
@@ -1115,7 +969,7 @@ test "a note just past a plate's bar leaves every pot without a scale" with scen
   expect_catalog(
     "in",
     "",
-    "{plate}SP1;PU1100,-600;LB16cm\u{3}",
+    "{plate_file}SP1;PU1100,-600;LB16cm\u{3}",
     """
       in\t2\t\t\t\t\tno scale; rim reconstructed; depth reconstructed
       in\t3\t\t\t\t\t{no_section}
@@ -1128,12 +982,12 @@ test "a note just past a plate's bar leaves every pot without a scale" with scen
 
 test "an equal length, or one halfway along, doesn't disagree with a bar's label" with scenarios {
   more = each("PU1300,-100;LB100mm\u{3}", "PU500,-500;PD500,-450;PU450,-400;LB5cm\u{3}")
-  expect_catalog("in", "", plain_bowl + bar_labels + more, "in\tu1\t16.0\t7.4\t867.9\t0.0\t\n")
+  expect_catalog("in", "", bowl_file + bar + bar_labels + more, "in\tu1\t16.0\t7.4\t867.9\t0.0\t\n")
 }
 
 test "a stippled section's dots aren't measured as its wall" with scenarios {
   jar = """
-    {ruled_lines}
+    {center_line}{rim_line}{bar}
     PU0,60;PD800,60,800,800,880,800,880,0,0,0;
     PU800,160;PD830,200;PU800,660;PD830,620;
     """
@@ -1239,7 +1093,7 @@ test "a shallow wall that runs straight to its top has its rim there" with scena
 test "a stand that's open at both ends gets no capacity from the ridge at its waist"
     with scenarios {
   stand = """
-    {ruled_lines}
+    {center_line}{rim_line}{bar}
     PU700,0;PD300,400,800,800,860,800,380,400,760,0,700,0;
     PU-760,0;PD700,0;
     """
@@ -1270,14 +1124,14 @@ test "a stroke of 6 mm that starts right on a sherd survives" with scenarios {
 }
 
 test "a bare number just past a bar's last label leaves it without a length" with scenarios {
-  file = plain_bowl + bar_labels
+  file = bowl_file + bar + bar_labels
   expect_catalog("in", "", file, "in\tu1\t16.0\t7.4\t867.9\t0.0\t\n")
   expect_catalog("in", "", "{file}PU1300,-400;LB7\u{3}", "in\tu1\t\t\t\t\tno scale\n")
 }
 
 test "profile goes back to a solid line above a dashed part" with scenarios {
   file = """
-    {ruled_lines}
+    {center_line}{rim_line}{bar}
     PU0,60;PD400,60,600,400;
     LT2;PU600,400;PD700,600;PU660,380;PD760,580;
     LT;PU700,600;PD800,800,860,800,760,580;
@@ -1306,34 +1160,32 @@ test "a section on the left may be drawn in relative moves, with another pen" wi
 }
 
 test "a whole pot is refused if its file has an instruction that isn't supported" with scenarios {
-  before = "IN;SP1;\n{rimmed_bowl}"
+  before = "IN;SP1;\n{bowl_file}"
   message = "byte {before.size}: this instruction isn't supported"
-  expect_result("measure in", with_scale("{rimmed_bowl}CI50;"), refusal(2, message))
+  expect_result("measure in", with_scale("{bowl_file}CI50;"), refusal(2, message))
 }
 
 test "the catalog says what's above a pot's rim" with scenarios {
   lid = "PU0,1160;PD200,1160,220,1300,260,1300,260,1150,860,830,800,830,240,1100,0,1100;"
-  lidded = "PU0,-100;PD0,1400;PU0,60;PD400,60,800,800,860,800,440,0,0,0;{lid}"
-  stacked = "there's one vessel above another on the center line, as with a pot and its lid"
+  lidded = "PU0,-100;PD0,1400;{bowl_section}{lid}"
   expect_catalog("in", "", with_scale(lidded), "in\tu1\t\t\t\t\t{stacked}\n")
   row = "in\tu1\t16.0\t7.4\t867.9\t0.0\tstrokes above rim\n"
-  expect_catalog("in", "", with_scale("{rimmed_bowl}PU-860,700;PD-820,860;"), row)
+  expect_catalog("in", "", with_scale("{bowl_file}PU-860,700;PD-820,860;"), row)
 }
 
 test "two closed sherds with nothing between them aren't joined, though they're 1.5 mm apart"
     with scenarios {
   file = with_scale("""
-    PU0,-100;PD0,900;PU-860,800;PD800,800;
+    {center_line}{rim_line}
     PU0,60;PD800,60,800,400,860,400,860,0,0,0;
     PU800,460;PD800,800,860,800,860,460,800,460;
     """)
-  reason = "the wall can only be joined to well below the top of the pot"
-  expect_catalog("in", "", file, "in\tu1\t\t\t\t\t{reason}\n")
+  expect_catalog("in", "", file, "in\tu1\t\t\t\t\t{stops_short}\n")
 }
 
 test "classify tells the walls, the outline and the hatching apart" with scenarios {
   file = with_scale("""
-    PU0,-100;PD0,900;PU-860,800;PD800,800;
+    {center_line}{rim_line}
     PU0,60;PD400,60,800,800;PU800,800;PD860,800,440,0,0,0;
     PU-860,800;PD-440,0,0,0;
     PU100,0;PD160,60;PU180,0;PD240,60;PU260,0;PD320,60;
