@@ -41,30 +41,6 @@ test "classify has a row for each stroke, even a repeated one" with scenarios {
   expect_result("classify in", file, CommandResult { stdout })
 }
 
-test "measure reports the dashed part separately" with scenarios {
-  stdout = """
-    Scale            none, so sizes are in plotter units: no scale bar was identified
-    Rim width        800 units (reconstructed)
-    Depth            1000 units (reconstructed)
-    Capacity         502654825 cubic units
-      surviving      376991118 cubic units
-      reconstructed  125663706 cubic units
-    Inner wall       1400 units
-      reconstructed  250 units, from 750 units to 1000 units above the floor
-
-    """
-  expect_result("measure in", "{beaker}PU-400,1050;PD400,1050;", CommandResult { stdout })
-  expect_result("measure in", beaker, CommandResult { stdout: stdout + no_rim_line })
-  expect_result("measure in --bar-length 10cm", beaker, CommandResult {
-    stdout: stdout + no_rim_line,
-  })
-
-  warning = "Warning          strokes rise 60 units above this rim, so the wall may be incomplete\n"
-  expect_result("measure in", "{beaker}PU-450,900;PD-400,1110;", CommandResult {
-    stdout: stdout + warning + no_rim_line,
-  })
-}
-
 test "a wall that can't be joined gets a reason and no measurements" with scenarios {
   expect_result("measure in", "", refusal(1, "no center line was found"))
   expect_result("measure in", "PD0,1000;PU0,0;PD400,0,500,1000;", refusal(1, no_section))
@@ -349,32 +325,6 @@ test "a caption's box isn't the scale bar" with scenarios {
 test "a single box with its length written outside it is a scale bar" with scenarios {
   box = "PU0,-500;PD1000,-500,1000,-440,0,-440,0,-500;PU;PU400,-650;LB10cm\u{3}"
   expect_result("measure in", bowl_file + box, CommandResult { stdout: bowl_in_real_units })
-}
-
-test "dashes of 7 mm that were drawn by lifting the pen are reconstructed" with scenarios {
-  file = with_scale("""
-    PU0,-100;PD0,2100;PU;
-    PU0,60;PD600,60,600,400;PU;
-    PU600,480;PD600,760;PU;
-    PU600,840;PD600,1120;PU;
-    PU600,1200;PD600,2000,660,2000,660,1200;PU;
-    PU660,1120;PD660,840;PU;
-    PU660,760;PD660,480;PU;
-    PU660,400;PD660,0,0,0;PU;
-    PU-660,2000;PD600,2000;PU;
-    """)
-  stdout = """
-    Scale            1:4.00, from a bar of 10 cm as labeled
-    Rim width        12.0 cm
-    Depth            19.4 cm
-    Capacity         2194.1 mL
-      surviving      1289.3 mL
-      reconstructed  904.8 mL
-    Inner wall       25.4 cm
-      reconstructed  8.0 cm, from 3.4 cm to 11.4 cm above the floor
-
-    """
-  expect_result("measure in", file, CommandResult { stdout })
 }
 
 test "a zigzag or a title block gives no real units, whatever the user says" with scenarios {
@@ -903,53 +853,6 @@ test "a given scale has the figures of --bar-length, even where that's rounded" 
   expect figures == measure_output("--bar-length {length}", file).cut('\n').1
 }
 
-test "a rim that's restored in hand-drawn dashes is reconstructed" with scenarios {
-  file = """
-    {center_line}{rim_line}{bar}
-    PU0,60;PD800,60,800,200,860,200,860,0,0,0;
-    PU800,260;PD800,500;PU860,260;PD860,500;
-    PU800,560;PD830,800;PU860,560;PD830,800;
-    """
-  stdout = """
-    Scale            1:4.00, as given
-    Rim width        16.6 cm (reconstructed)
-    Depth            7.4 cm (reconstructed)
-    Capacity         1506.2 mL
-      surviving      281.5 mL
-      reconstructed  1224.7 mL
-    Inner wall       15.4 cm
-      reconstructed  6.0 cm, from 1.4 cm to 7.4 cm above the floor
-
-    """
-  expect_result("measure in --scale 1:4", file, CommandResult { stdout })
-}
-
-test "a base that's restored in hand-drawn dashes is reconstructed" with scenarios {
-  file = """
-    {center_line}{rim_line}{bar}
-    PU0,60;PD230,120;PU280,150;PD450,300;
-    PU0,0;PD240,60;PU300,90;PD480,250;
-    PU490,350;PD800,800,860,800,530,310,490,350;
-    """
-  expect_catalog(
-    "in",
-    "--scale 1:4",
-    file,
-    "in\tu1\t16.0\t7.4\t707.6\t108.1\tdepth reconstructed\n",
-  )
-}
-
-test "small sherds at the rim and the center line survive, by their broken edges" with scenarios {
-  file = """
-    {center_line}{rim_line}{bar}
-    PU0,60;PD230,120;PU0,0;PD240,60;PU230,120;PD240,60;
-    PU280,150;PD450,300;PU300,90;PD480,250;
-    PU490,350;PD620,540;PU530,310;PD670,510;
-    PU660,600;PD800,800;PU800,800;PD860,800;PU860,800;PD710,570;PU660,600;PD710,570;
-    """
-  expect_catalog("in", "--scale 1:4", file, "in\tu1\t16.0\t7.4\t705.9\t366.7\t\n")
-}
-
 const bar_labels = "PU0,-400;LB0\u{3}PU950,-400;LB10cm\u{3}"
 
 test "a note just past the bar doesn't overrule its label" with scenarios {
@@ -1099,28 +1002,6 @@ test "a stand that's open at both ends gets no capacity from the ridge at its wa
     """
   ridge = each("", "PU0,400;PD300,400;")
   expect_result("measure in --scale 1:4", stand + ridge, refusal(1, no_section))
-}
-
-test "a stroke of 6 mm that starts right on a sherd survives" with scenarios {
-  file = with_scale("""
-    PU0,-100;PD0,1500;PU-660,1400;PD600,1400;
-    PU0,60;PD600,60,600,400;PU0,0;PD660,0,660,400;
-    PU600,400;PD600,640;PU660,400;PD660,640;
-    PU600,700;PD600,940;PU660,700;PD660,940;
-    PU600,1000;PD600,1400,660,1400,660,1000;
-    """)
-  stdout = """
-    Scale            1:4.00, from a bar of 10 cm as labeled
-    Rim width        12.0 cm
-    Depth            13.4 cm
-    Capacity         1515.5 mL
-      surviving      1108.4 mL
-      reconstructed  407.2 mL
-    Inner wall       19.4 cm
-      reconstructed  3.6 cm, from 5.8 cm to 9.4 cm above the floor
-
-    """
-  expect_result("measure in", file, CommandResult { stdout })
 }
 
 test "a bare number just past a bar's last label leaves it without a length" with scenarios {

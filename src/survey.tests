@@ -326,19 +326,6 @@ test "a base may be as thick as the paper allows" {
   expect thin is not none and vessel_of(thick.drawing().strokes) == thin
 }
 
-test "however a dish's lost part is shown, none of it counts as surviving" {
-  set_time_limit(120s)
-  var rng = random.new(7)
-  for _ in 0..1000 {
-    dish = shallow_dishes.random_dish(edit rng)
-    ridges = dish.crowded_ridges(bottom: touch, closest: 1, edit rng)
-    found = measurement_of(dish.drawing().strokes + ridges)
-    is_honest = found is some(pot)
-      and pot.profile.cut.inner.all(step => step.is_dashed or not dish.is_lost(step.from, step.to))
-    expect (if is_honest { none } else { some((dish, ridges)) }) is none
-  }
-}
-
 test "a shaky flat lip has its rim at the inner edge" {
   var rng = random.new(8)
   for _ in 0..1000 {

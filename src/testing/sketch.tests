@@ -80,6 +80,18 @@ pub fn section_of(strokes: [Str]) -> Section? {
   floor.trace_below_ridges(Scene { all, unclaimed: all, center })
 }
 
+// Returns the points of the inner wall, in a drawing that has a center line at x = 0. A ~ comes
+// before the end of each dashed step.
+pub fn inner_wall(strokes: [Str]) -> Text? {
+  cut = try section_of(strokes)
+  var text = "{cut.inner[0].from.x},{cut.inner[0].from.y}"
+  for step in cut.inner {
+    text.add(" {if step.is_dashed { "~" } else { "" }}{step.to.x},{step.to.y}")
+  }
+
+  text
+}
+
 // Returns none if the pot is refused.
 pub fn measurement_of(
   strokes: [Stroke],
