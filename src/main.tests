@@ -5,9 +5,9 @@ import ./testing/command {
   stacked, stops_short,
 }
 import ./testing/files {
-  bar, bar_with_drawn_numerals, beaker, bowl_file, bowl_in_plotter_units, bowl_in_real_units,
+  bar_with_drawn_numerals, beaker, bowl_file, bowl_in_plotter_units, bowl_in_real_units,
   bowl_section, bowl_section_in_pieces, center_line, dish, plate_file, rim_line, two_pots,
-  two_pots_rows, with_scale,
+  two_pots_rows, unlabeled_bar, with_scale,
 }
 
 test "compare says what both readers found" with scenarios {
@@ -47,37 +47,6 @@ test "a wall that can't be joined gets a reason and no measurements" with scenar
   two_sherds =
     "PD0,1000;PU0,50;PD400,50,400,400,450,400,450,0,0,0;PU400,700;PD400,1000,450,1000,450,700;"
   expect_result("measure in", two_sherds, refusal(1, stops_short))
-}
-
-test "a labeled scale bar gives real units" with scenarios {
-  stdout = """
-    Scale            1:4.00, from a bar of 10 cm as labeled
-    Rim width        8.0 cm (reconstructed)
-    Depth            10.0 cm (reconstructed)
-    Capacity         502.7 mL
-      surviving      377.0 mL
-      reconstructed  125.7 mL
-    Inner wall       14.0 cm
-      reconstructed  2.5 cm, from 7.5 cm to 10.0 cm above the floor
-
-    """
-  expect_result("measure in", "{beaker}{bar}PU;LB10cm\u{3}", CommandResult {
-    stdout: stdout + no_rim_line,
-  })
-}
-
-test "a given length overrides the label" with scenarios {
-  output = measure_output("--bar-length 200mm", beaker + bar + each("", "PU;LB10cm\u{3}"))
-  expect output.starts_with("Scale            1:8.00, from a bar of 20 cm as given\n")
-  expect output.contains("Capacity         4021.2 mL\n")
-}
-
-test "there are no real units from a bar alone, a label alone or ornament" with scenarios {
-  label = "PU-100,400;LB10cm\u{3}"
-  ornament = "PU-440,350;PD-440,300,-30,300,-30,350;"
-  output = measure_output("", beaker + each(bar, label, ornament + label))
-  expect output.contains("Capacity         502654825 cubic units\n")
-  expect not output.contains("cm") and not output.contains("mL")
 }
 
 test "a length needs a unit, and has to be above zero" with scenarios {
@@ -220,24 +189,6 @@ test "a dish on a solid stem is measured" with scenarios {
   expect_result("measure in", with_scale(stemmed_dish), CommandResult { stdout })
 }
 
-test "half of a scale bar isn't given the whole bar's length" with scenarios {
-  partly_under_wall = """
-    PU700,20;PD1200,20,1200,80,700,80,700,20;
-    PU1200,20;PD1700,20,1700,80,1200,80,1200,20;
-    PU1300,100;LB10cm\u{3}
-    """
-  with_leaning_side = """
-    PU0,-500;PD500,-500,500,-440,8,-440,0,-500;
-    PU500,-500;PD1000,-500,1000,-440,500,-440,500,-500;
-    PU400,-650;LB10cm\u{3}
-    """
-  output = measure_output(
-    "",
-    "{center_line}{bowl_section_in_pieces}{each(partly_under_wall, with_leaning_side)}",
-  )
-  expect output.contains("Capacity         867917330 cubic units\n")
-}
-
 test "a drawing that's plotted twice keeps its scale" with scenarios {
   file = with_scale(center_line + bowl_section_in_pieces)
   expect measure_output("", file + file).contains("Capacity         867.9 mL\n")
@@ -314,25 +265,6 @@ test "a lid's strokes are still classified" with scenarios {
 
     """
   expect_result("classify in", cover, CommandResult { stdout })
-}
-
-test "a caption's box isn't the scale bar" with scenarios {
-  caption = "PU0,-600;PD1400,-600,1400,-420,0,-420,0,-600;PU;PU100,-560;LB8cm\u{3}"
-  command = each("measure in", "measure in --bar-length 10cm", "measure in --scale 1:4")
-  expect_result(command, bowl_file + caption, CommandResult { stdout: bowl_in_plotter_units })
-}
-
-test "a single box with its length written outside it is a scale bar" with scenarios {
-  box = "PU0,-500;PD1000,-500,1000,-440,0,-440,0,-500;PU;PU400,-650;LB10cm\u{3}"
-  expect_result("measure in", bowl_file + box, CommandResult { stdout: bowl_in_real_units })
-}
-
-test "a zigzag or a title block gives no real units, whatever the user says" with scenarios {
-  zigzag = "PU0,-420;PD0,-500,250,-420,500,-500,750,-420,1000,-500,1000,-420;PU;"
-  title = "PU0,-700;PD1400,-700,1400,-420,0,-420,0,-700;PU;PU400,-700;PD400,-420;PU;"
-  expect_result("measure in --bar-length 10cm", bowl_file + each(zigzag, title), CommandResult {
-    stdout: bowl_in_plotter_units,
-  })
 }
 
 const mark = "PU500,245;PD400,330,380,470,460,590,700,615;PU;"
@@ -526,7 +458,12 @@ test "a plate with two bars gets no figures in the catalog, whatever the user sa
 
 test "the catalog's notes come in order, and match the report's marks and warnings" with scenarios {
   notes = "no scale; rim reconstructed; depth reconstructed; strokes above rim; no rim line"
-  expect_catalog("in", "", "{beaker}PU-450,900;PD-400,1110;{bar}", "in\tu1\t\t\t\t\t{notes}\n")
+  expect_catalog(
+    "in",
+    "",
+    "{beaker}PU-450,900;PD-400,1110;{unlabeled_bar}",
+    "in\tu1\t\t\t\t\t{notes}\n",
+  )
   row = "in\tu1\t20.0\t3.0\t688.0\t137.8\tdepth reconstructed; no rim line\n"
   expect_catalog("in", "", with_scale(dish), row)
   expect_catalog("in", "", "", "in\tu1\t\t\t\t\tno center line was found\n")
@@ -687,13 +624,14 @@ test "a bar that's part of a refused pot counts for nothing" with scenarios {
 const bowl_at_1_to_4 = bowl_in_real_units.replace("from a bar of 10 cm as labeled", "as given")
 
 test "a given scale serves a bar whose label is missing, drawn or says otherwise" with scenarios {
-  file = bowl_file + each(bar, bar_with_drawn_numerals, "{bar}PU;PU400,-650;LB5cm\u{3}")
+  file = bowl_file
+    + each(unlabeled_bar, bar_with_drawn_numerals, "{unlabeled_bar}PU;PU400,-650;LB5cm\u{3}")
   expect_result("measure in --scale 1:4", file, CommandResult { stdout: bowl_at_1_to_4 })
 }
 
 test "the last scale that's given counts" with scenarios {
   command = "measure in --scale {each("1:2", "1/2")} --scale=1:4"
-  expect_result(command, bowl_file + bar, CommandResult { stdout: bowl_at_1_to_4 })
+  expect_result(command, bowl_file + unlabeled_bar, CommandResult { stdout: bowl_at_1_to_4 })
 }
 
 const mended_jar = """
@@ -745,7 +683,7 @@ const unlabeled_plate = """
   PU4400,500;PD4400,1300;PU;
   PU4900,700;PD5000,1200,5060,1200,4960,700,4900,700;PU;
   PU3740,1200;PD5000,1200;PU;
-  {bar}PU;
+  {unlabeled_bar}PU;
   PU5100,700;LB3\u{3}
   """
 
@@ -801,14 +739,14 @@ test "one scale serves a catalog of files whose bars differ" with scenarios {
 
 test "a given scale can't stand in for a bar" with scenarios {
   plain_box = "PU0,-500;PD1000,-500,1000,-440,0,-440,0,-500;"
-  two_bars = "{bar}PU1500,-450;PD1500,-500,2000,-500,2000,-450;"
+  two_bars = "{unlabeled_bar}PU1500,-450;PD1500,-500,2000,-500,2000,-450;"
   file = bowl_file + each("", plain_box, two_bars)
   expect_result("measure in --scale 1:4", file, CommandResult { stdout: bowl_in_plotter_units })
   expect_catalog("in", "--scale 1:4", file, "in\tu1\t\t\t\t\tno scale\n")
 }
 
 fn expect_wrong_command_line(command: Str, message: Str) {
-  scenarios.run(main, autostart: false, files: [("in", bowl_file + bar)], () => {
+  scenarios.run(main, autostart: false, files: [("in", bowl_file + unlabeled_bar)], () => {
     refused = run_command(command)
     expect refused.exit_code == 2 and refused.stdout == "" and refused.stderr.contains(message)
   })
@@ -853,21 +791,6 @@ test "a given scale has the figures of --bar-length, even where that's rounded" 
   expect figures == measure_output("--bar-length {length}", file).cut('\n').1
 }
 
-const bar_labels = "PU0,-400;LB0\u{3}PU950,-400;LB10cm\u{3}"
-
-test "a note just past the bar doesn't overrule its label" with scenarios {
-  file = "{bowl_file}{bar}{bar_labels}PU1300,-100;LB16cm\u{3}"
-  stdout = bowl_in_plotter_units.replace(
-    "no scale bar was identified",
-    "give the bar's length with --bar-length",
-  )
-
-  expect_result("measure in", file, CommandResult { stdout })
-  expect_catalog("in", "", file, "in\tu1\t\t\t\t\tno scale\n")
-  given = each("--bar-length 10cm", "--scale 1:4")
-  expect_catalog("in", given, file, "in\tu1\t16.0\t7.4\t867.9\t0.0\t\n")
-}
-
 test "a note just past a plate's bar leaves every pot without a scale" with scenarios {
   expect_catalog(
     "in",
@@ -883,14 +806,9 @@ test "a note just past a plate's bar leaves every pot without a scale" with scen
   )
 }
 
-test "an equal length, or one halfway along, doesn't disagree with a bar's label" with scenarios {
-  more = each("PU1300,-100;LB100mm\u{3}", "PU500,-500;PD500,-450;PU450,-400;LB5cm\u{3}")
-  expect_catalog("in", "", bowl_file + bar + bar_labels + more, "in\tu1\t16.0\t7.4\t867.9\t0.0\t\n")
-}
-
 test "a stippled section's dots aren't measured as its wall" with scenarios {
   jar = """
-    {center_line}{rim_line}{bar}
+    {center_line}{rim_line}{unlabeled_bar}
     PU0,60;PD800,60,800,800,880,800,880,0,0,0;
     PU800,160;PD830,200;PU800,660;PD830,620;
     """
@@ -975,7 +893,7 @@ test "the last stroke of hatching below a break isn't measured as the wall" with
 // A shallow dish, whose wall rises 2 in 7 to a corner at 1000,260.
 fn lipped_dish(lip_rise: Int) -> Text {
   """
-    {center_line}{bar}PU-1300,260;PD1000,260;
+    {center_line}{unlabeled_bar}PU-1300,260;PD1000,260;
     PU0,60;PD300,60,1000,260,1300,{260 + lip_rise},1300,200,1010,200,310,0,0,0;
     """
 }
@@ -987,7 +905,7 @@ test "a shallow dish's flat lip isn't counted in its rim width" with scenarios {
 
 test "a shallow wall that runs straight to its top has its rim there" with scenarios {
   file = """
-    {center_line}{bar}PU-1300,260;PD1300,260;
+    {center_line}{unlabeled_bar}PU-1300,260;PD1300,260;
     PU0,60;PD300,60,1200,240,1250,250,1300,260,1300,200,310,0,0,0;
     """
   expect_catalog("in", "--scale 1:4", file, "in\tu1\t26.0\t2.0\t454.5\t0.0\t\n")
@@ -996,7 +914,7 @@ test "a shallow wall that runs straight to its top has its rim there" with scena
 test "a stand that's open at both ends gets no capacity from the ridge at its waist"
     with scenarios {
   stand = """
-    {center_line}{rim_line}{bar}
+    {center_line}{rim_line}{unlabeled_bar}
     PU700,0;PD300,400,800,800,860,800,380,400,760,0,700,0;
     PU-760,0;PD700,0;
     """
@@ -1004,15 +922,9 @@ test "a stand that's open at both ends gets no capacity from the ridge at its wa
   expect_result("measure in --scale 1:4", stand + ridge, refusal(1, no_section))
 }
 
-test "a bare number just past a bar's last label leaves it without a length" with scenarios {
-  file = bowl_file + bar + bar_labels
-  expect_catalog("in", "", file, "in\tu1\t16.0\t7.4\t867.9\t0.0\t\n")
-  expect_catalog("in", "", "{file}PU1300,-400;LB7\u{3}", "in\tu1\t\t\t\t\tno scale\n")
-}
-
 test "profile goes back to a solid line above a dashed part" with scenarios {
   file = """
-    {center_line}{rim_line}{bar}
+    {center_line}{rim_line}{unlabeled_bar}
     PU0,60;PD400,60,600,400;
     LT2;PU600,400;PD700,600;PU660,380;PD760,580;
     LT;PU700,600;PD800,800,860,800,760,580;

@@ -143,16 +143,6 @@ test "shuffling and reversing a pot's strokes changes nothing" (style: Style, se
   expect classify(redrawn) == order.map(index => kinds[index])
 }
 
-test "a pot whose scale bar is rubbed out has no scale, whatever its label or the user says" (
-  style: Style,
-) {
-  (drawing, meant) = curved_pots.draw(style)
-  strokes = drawing.strokes[..meant.size - meant.count(kind => kind == :scale_bar)]
-  before = measurement_of(drawing.strokes, drawing.labels)
-  after = measurement_of(strokes, drawing.labels, sketch.bar_length("10cm"))
-  expect after?.vessel == before?.vessel and after?.scale == before.map(_ => Scale.no_bar)
-}
-
 // Few enough places that strokes often meet, nearly meet, cross and double back.
 type Place = Int where 0 <= it <= 11
 

@@ -1,11 +1,11 @@
 // Plotter files, and parts of them, that the tests of several rules share.
 
 // It's 25 mm long on the paper, and has no label.
-pub const bar = "PU0,-450;PD0,-500,1000,-500,1000,-450;"
+pub const unlabeled_bar = "PU0,-450;PD0,-500,1000,-500,1000,-450;"
 
 // Returns a whole file of these strokes, with a scale bar for 10 cm.
 pub fn with_scale(strokes: Str) -> Text {
-  "IN;SP1;\n{strokes}\n{bar}PU;\nPU400,-650;LB10cm\u{3}\nPU;SP0;\n"
+  "IN;SP1;\n{strokes}\n{unlabeled_bar}PU;\nPU400,-650;LB10cm\u{3}\nPU;SP0;\n"
 }
 
 pub const bar_with_drawn_numerals = """

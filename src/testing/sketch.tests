@@ -10,7 +10,7 @@ import ../scene { Scene }
 import ../section { Section }
 import ../sheet { Line }
 import ../spin { Vessel }
-import ../survey { Measurement }
+import ../survey { Measurement, Ratio }
 
 // The section of a bowl that's 20 mm high on the paper, in one stroke and in three.
 pub const bowl = "0,60 400,60 800,800 860,800 440,0 0,0"
@@ -109,4 +109,11 @@ pub fn expect_ignored<T: Shown>(more: [T], pot: [T], center_line: Str = tall_cen
   strokes = strokes_of(more) + plain
   expect vessel_of(plain) is not none and vessel_of(strokes) == vessel_of(plain)
   expect survey.classify(Drawing { strokes })[..more.size].all(kind => kind == :unknown)
+}
+
+// Returns the scale that the bowl gets from these strokes and labels.
+pub fn ratio_from(bar: [Text], labels: [Label], source: LengthSource = :label) -> Ratio? {
+  strokes = centered(bowl_in_pieces, "0,-100 0,900") + strokes_of(bar)
+  found = measurement_of(strokes, labels, source) else panic("the bowl is whole")
+  if found.scale is :known(ratio) { ratio } else { none }
 }
