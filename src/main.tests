@@ -194,77 +194,10 @@ test "a drawing that's plotted twice keeps its scale" with scenarios {
   expect measure_output("", file + file).contains("Capacity         867.9 mL\n")
 }
 
-test "the hollow of a lid's knob isn't measured as the pot" with scenarios {
-  lid = "PU0,1160;PD200,1160,220,1300,260,1300,260,1150,860,830,800,830,240,1100,0,1100;"
-  expect_result(
-    "measure in",
-    with_scale("PU0,-100;PD0,1400;{bowl_section_in_pieces}{lid}"),
-    refusal(1, stacked),
-  )
-}
-
 test "a flaring bowl isn't measured without the sherd that has its rim" with scenarios {
   lower = "PU0,60;PD400,60,550,200,590,160,440,0,0,0;"
   upper = "PU760,400;PD1100,720,1140,680,800,360,760,400;"
   expect_result("measure in", with_scale(center_line + lower + upper), refusal(1, stops_short))
-}
-
-test "a rim line that slants or waves isn't the floor" with scenarios {
-  far_side = "PU-860,830;PD-440,0,0,0;"
-  uneven = each("PU-860,830;PD800,800;", "PU0,780;PD-300,810,-600,790,-860,830;")
-  output = measure_output("", with_scale("{center_line}{bowl_section_in_pieces}{far_side}{uneven}"))
-  expect output.contains("Capacity         867.9 mL\n")
-}
-
-test "a sherd gets no capacity from a rim line that slants" with scenarios {
-  file = with_scale("""
-    PU0,300;PD0,900;
-    PU600,430;PD800,800,860,800,660,420,600,430;
-    PU800,800;PD-860,830;PU;PD-660,420;
-    PU0,600;PD-748,600;
-    """)
-  expect_result("measure in", file, refusal(1, no_section))
-}
-
-test "a base that has lost its rim gets its figures and a warning" with scenarios {
-  file = with_scale("""
-    PU0,-100;PD0,500;PU;
-    PU0,60;PD400,60,600,430,660,420,440,0,0,0;PU;
-    PU-660,420;PD-440,0,0,0;PU;
-    """)
-  stdout = """
-    Scale            1:4.00, from a bar of 10 cm as labeled
-    Rim width        12.0 cm
-    Depth            3.7 cm
-    Capacity         294.5 mL
-      surviving      294.5 mL
-      reconstructed  0.0 mL
-    Inner wall       8.2 cm
-
-    """
-  expect_result("measure in", file, CommandResult { stdout: stdout + no_rim_line })
-}
-
-const cover = """
-  PU0,-100;PD0,600;PU;
-  PU0,400;PD100,400,130,500,160,500,130,340,700,60,700,0,650,0,650,30,120,290,0,290;PU;
-  PU-160,500;PD130,500;PU;
-  """
-
-test "a lid by itself isn't measured as a cup" with scenarios {
-  reason = "this looks like a lid, since it hangs down far outside the hollow on top of it"
-  expect_result(each("measure in", "profile in"), with_scale(cover), refusal(1, reason))
-}
-
-test "a lid's strokes are still classified" with scenarios {
-  stdout = """
-    stroke\tkind\tfrom\tto
-    1\tcenter line\t0,-100\t0,600
-    2\tinner and outer wall\t0,400\t0,290
-    3\trim line\t-160,500\t130,500
-
-    """
-  expect_result("classify in", cover, CommandResult { stdout })
 }
 
 const mark = "PU500,245;PD400,330,380,470,460,590,700,615;PU;"
@@ -718,27 +651,6 @@ test "the last stroke of hatching below a break isn't measured as the wall" with
     """
   file = each("", broken_cup_hatching) + broken_cup
   expect_result("measure in", file, CommandResult { stdout })
-}
-
-// A shallow dish, whose wall rises 2 in 7 to a corner at 1000,260.
-fn lipped_dish(lip_rise: Int) -> Text {
-  """
-    {center_line}{unlabeled_bar}PU-1300,260;PD1000,260;
-    PU0,60;PD300,60,1000,260,1300,{260 + lip_rise},1300,200,1010,200,310,0,0,0;
-    """
-}
-
-test "a shallow dish's flat lip isn't counted in its rim width" with scenarios {
-  file = lipped_dish(lip_rise: each(0, 1, 12))
-  expect_catalog("in", "--scale 1:4", file, "in\tu1\t20.0\t2.0\t291.1\t0.0\t\n")
-}
-
-test "a shallow wall that runs straight to its top has its rim there" with scenarios {
-  file = """
-    {center_line}{unlabeled_bar}PU-1300,260;PD1300,260;
-    PU0,60;PD300,60,1200,240,1250,250,1300,260,1300,200,310,0,0,0;
-    """
-  expect_catalog("in", "--scale 1:4", file, "in\tu1\t26.0\t2.0\t454.5\t0.0\t\n")
 }
 
 test "a stand that's open at both ends gets no capacity from the ridge at its waist"

@@ -54,8 +54,3 @@ test "a stroke that starts just behind a sherd's edge doesn't lead along it" {
   upper = "831,981 828,993 826,1005 800,1400 870,1400 870,996 560,0 0,0"
   expect inner_wall([lower, upper, "829,987 870,996"])?.ends_with(" 800,1400") == true
 }
-
-test "a flat lip's inner edge is the rim, though its outer edge is a hair higher" {
-  expect inner_wall(["0,60 400,60 700,800 1100,801 1100,760 750,760 440,0 0,0"])
-    == "0,60 400,60 700,800"
-}

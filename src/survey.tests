@@ -316,19 +316,6 @@ test "a base may be as thick as the paper allows" {
   expect thin is not none and vessel_of(thick.drawing().strokes) == thin
 }
 
-test "a shaky flat lip has its rim at the inner edge" {
-  var rng = random.new(8)
-  for _ in 0..1000 {
-    (edge, pieces) = (400 + rng.below(800), 1 + rng.below(6))
-    width = 60 * pieces + rng.below(200)
-    lip = List.filled_by(pieces, n => "{edge + width * (n + 1) / pieces},{797 + rng.below(7)}")
-    wall = "0,60 400,60 {edge},800 {lip.join(" ")} {edge + width},750 {edge + 60},750 460,0 0,0"
-    drawing = Drawing { strokes: [sketch.stroke("0,-100 0,900"), sketch.stroke(wall)] }
-    rim_width = vessel_of(drawing.strokes)?.rim_width
-    expect (if rim_width == 2 * edge { none } else { some((wall, rim_width)) }) is none
-  }
-}
-
 test "a pot whose floor isn't drawn gets no capacity from a ridge line that's askew" {
   set_time_limit(120s)
   var rng = random.new(9)

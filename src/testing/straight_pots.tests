@@ -55,6 +55,10 @@ pub fn random_pot(edit rng: random.Rng) -> Pot {
   }
 }
 
+pub fn complete_pot(edit rng: random.Rng) -> Pot {
+  Pot { ..random_pot(edit rng), loss: if rng.below(2) == 0 { :whole } else { :cracked } }
+}
+
 fn at(x: F64, y: F64) -> Arrow { Arrow { x, y } }
 
 fn between(from: Arrow, to: Arrow, share: F64) -> Arrow { from + (to - from) * share }

@@ -1,8 +1,11 @@
 // Draws walls of any slope, with and without a flat lip, and checks where their rims are.
 import math { pi }
 import random
-import ./plot { Point, Stroke }
-import ./testing/sketch { rounded, vessel_of }
+import server/scenarios
+import ./plot { Drawing, Stroke }
+import ./testing/command { expect_catalog }
+import ./testing/files { center_line, unlabeled_bar }
+import ./testing/sketch { inner_wall, rounded, vessel_of }
 
 // A `flaring` wall levels out as it gets to its top, and a `wavy` one starts level too.
 type Curve = straight | cupped | flaring | wavy
@@ -111,4 +114,43 @@ test "a rounded lip has its rim at the top, and so does one that's dead level fr
     wall = arc + [Point { x: 310 + radius + level, y: top.y }]
     expect (count, rim_of(wall, is_mirrored: false)) == (count, some(top))
   }
+}
+
+test "a flat lip's inner edge is the rim, though its outer edge is a hair higher" {
+  expect inner_wall(["0,60 400,60 700,800 1100,801 1100,760 750,760 440,0 0,0"])
+    == "0,60 400,60 700,800"
+}
+
+test "a shaky flat lip has its rim at the inner edge" {
+  var rng = random.new(8)
+  for _ in 0..1000 {
+    (edge, pieces) = (400 + rng.below(800), 1 + rng.below(6))
+    width = 60 * pieces + rng.below(200)
+    lip = List.filled_by(pieces, n => "{edge + width * (n + 1) / pieces},{797 + rng.below(7)}")
+    wall = "0,60 400,60 {edge},800 {lip.join(" ")} {edge + width},750 {edge + 60},750 460,0 0,0"
+    drawing = Drawing { strokes: [sketch.stroke("0,-100 0,900"), sketch.stroke(wall)] }
+    rim_width = vessel_of(drawing.strokes)?.rim_width
+    expect (if rim_width == 2 * edge { none } else { some((wall, rim_width)) }) is none
+  }
+}
+
+// A shallow dish, whose wall rises 2 in 7 to a corner at 1000,260.
+fn lipped_dish(lip_rise: Int) -> Text {
+  """
+    {center_line}{unlabeled_bar}PU-1300,260;PD1000,260;
+    PU0,60;PD300,60,1000,260,1300,{260 + lip_rise},1300,200,1010,200,310,0,0,0;
+    """
+}
+
+test "a shallow dish's flat lip isn't counted in its rim width" with scenarios {
+  file = lipped_dish(lip_rise: each(0, 1, 12))
+  expect_catalog("in", "--scale 1:4", file, "in\tu1\t20.0\t2.0\t291.1\t0.0\t\n")
+}
+
+test "a shallow wall that runs straight to its top has its rim there" with scenarios {
+  file = """
+    {center_line}{unlabeled_bar}PU-1300,260;PD1300,260;
+    PU0,60;PD300,60,1200,240,1250,250,1300,260,1300,200,310,0,0,0;
+    """
+  expect_catalog("in", "--scale 1:4", file, "in\tu1\t26.0\t2.0\t454.5\t0.0\t\n")
 }
