@@ -1,7 +1,6 @@
 // Draws pots with what else a real sheet has, and checks that none of it gives wrong figures.
 import random
 import ./plot { Point, Stroke }
-import ./testing/shallow_dishes
 import ./testing/sketch { bowl, centered, measurement_of, strokes_of, vessel_of }
 import ./testing/straight_pots { Pot }
 
@@ -52,20 +51,5 @@ test "stippling and brush marks on the far side change no figures" {
     ornament = random_ornament(pot, vessel.depth, edit rng)
     expect (if vessel_of(plain + ornament) == vessel { none } else { some((pot, ornament)) })
       is none
-  }
-}
-
-test "a filled scale bar below a dish changes no figures, whatever its ridge lines" {
-  set_time_limit(120s)
-  var rng = random.new(4)
-  for _ in 0..1500 {
-    dish = shallow_dishes.random_dish(edit rng)
-    ridged = dish.drawing().strokes + dish.crowded_ridges(bottom: 0, closest: 1, edit rng)
-    left = -rng.below(1000)
-    bar = List.filled_by(4 + rng.below(7), n => {
-      sketch.stroke("{left},{-500 - 8 * n} {left + 1000},{-500 - 8 * n}")
-    })
-
-    expect (if vessel_of(ridged + bar) == vessel_of(ridged) { none } else { some(dish) }) is none
   }
 }

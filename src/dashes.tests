@@ -5,7 +5,7 @@ import ./geometry { partway }
 import ./plot { Drawing, Stroke }
 import ./survey
 import ./testing/command { expect_catalog, expect_result, no_rim_line }
-import ./testing/files { beaker, center_line, rim_line, unlabeled_bar, with_scale }
+import ./testing/files { beaker_file, center_stroke, rim_stroke, unlabeled_bar, with_scale }
 import ./testing/shallow_dishes
 import ./testing/sketch { inner_wall, measurement_of }
 import ./testing/straight_pots
@@ -68,14 +68,14 @@ test "measure reports the dashed part separately" with scenarios {
       reconstructed  250 units, from 750 units to 1000 units above the floor
 
     """
-  expect_result("measure in", "{beaker}PU-400,1050;PD400,1050;", CommandResult { stdout })
-  expect_result("measure in", beaker, CommandResult { stdout: stdout + no_rim_line })
-  expect_result("measure in --bar-length 10cm", beaker, CommandResult {
+  expect_result("measure in", "{beaker_file}PU-400,1050;PD400,1050;", CommandResult { stdout })
+  expect_result("measure in", beaker_file, CommandResult { stdout: stdout + no_rim_line })
+  expect_result("measure in --bar-length 10cm", beaker_file, CommandResult {
     stdout: stdout + no_rim_line,
   })
 
   warning = "Warning          strokes rise 60 units above this rim, so the wall may be incomplete\n"
-  expect_result("measure in", "{beaker}PU-450,900;PD-400,1110;", CommandResult {
+  expect_result("measure in", "{beaker_file}PU-450,900;PD-400,1110;", CommandResult {
     stdout: stdout + warning + no_rim_line,
   })
 }
@@ -130,7 +130,7 @@ test "a stroke of 6 mm that starts right on a sherd survives" with scenarios {
 
 test "a rim that's restored in hand-drawn dashes is reconstructed" with scenarios {
   file = """
-    {center_line}{rim_line}{unlabeled_bar}
+    {center_stroke}{rim_stroke}{unlabeled_bar}
     PU0,60;PD800,60,800,200,860,200,860,0,0,0;
     PU800,260;PD800,500;PU860,260;PD860,500;
     PU800,560;PD830,800;PU860,560;PD830,800;
@@ -151,7 +151,7 @@ test "a rim that's restored in hand-drawn dashes is reconstructed" with scenario
 
 test "a base that's restored in hand-drawn dashes is reconstructed" with scenarios {
   file = """
-    {center_line}{rim_line}{unlabeled_bar}
+    {center_stroke}{rim_stroke}{unlabeled_bar}
     PU0,60;PD230,120;PU280,150;PD450,300;
     PU0,0;PD240,60;PU300,90;PD480,250;
     PU490,350;PD800,800,860,800,530,310,490,350;
@@ -166,7 +166,7 @@ test "a base that's restored in hand-drawn dashes is reconstructed" with scenari
 
 test "small sherds at the rim and the center line survive, by their broken edges" with scenarios {
   file = """
-    {center_line}{rim_line}{unlabeled_bar}
+    {center_stroke}{rim_stroke}{unlabeled_bar}
     PU0,60;PD230,120;PU0,0;PD240,60;PU230,120;PD240,60;
     PU280,150;PD450,300;PU300,90;PD480,250;
     PU490,350;PD620,540;PU530,310;PD670,510;

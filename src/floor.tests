@@ -1,5 +1,7 @@
+import random
 import ./network { Side }
-import ./testing/sketch
+import ./testing/shallow_dishes
+import ./testing/sketch { vessel_of }
 
 fn side_and_floor(strokes: [Str]) -> (Side, Int)? {
   sketch.section_of(strokes).map(cut => (cut.side, Int(cut.floor().y)))
@@ -51,4 +53,19 @@ test "the lines that fill a scale bar below the pot aren't put back in place of 
   ridged: List<Str> = dish[..] + ["0,70 700,70"]
   expect side_and_floor(ridged) == (:right, 60)
   expect side_and_floor(ridged + filling.map(line => line[..])) == (:right, 60)
+}
+
+test "a filled scale bar below a dish changes no figures, whatever its ridge lines" {
+  set_time_limit(120s)
+  var rng = random.new(4)
+  for _ in 0..1500 {
+    dish = shallow_dishes.random_dish(edit rng)
+    ridged = dish.drawing().strokes + dish.crowded_ridges(bottom: 0, closest: 1, edit rng)
+    left = -rng.below(1000)
+    bar = List.filled_by(4 + rng.below(7), n => {
+      sketch.stroke("{left},{-500 - 8 * n} {left + 1000},{-500 - 8 * n}")
+    })
+
+    expect (if vessel_of(ridged + bar) == vessel_of(ridged) { none } else { some(dish) }) is none
+  }
 }

@@ -4,7 +4,7 @@ import random
 import server/scenarios
 import ./plot { Drawing, Stroke }
 import ./testing/command { expect_catalog }
-import ./testing/files { center_line, unlabeled_bar }
+import ./testing/files { center_stroke, unlabeled_bar }
 import ./testing/sketch { inner_wall, rounded, vessel_of }
 
 // A `flaring` wall levels out as it gets to its top, and a `wavy` one starts level too.
@@ -137,7 +137,7 @@ test "a shaky flat lip has its rim at the inner edge" {
 // A shallow dish, whose wall rises 2 in 7 to a corner at 1000,260.
 fn lipped_dish(lip_rise: Int) -> Text {
   """
-    {center_line}{unlabeled_bar}PU-1300,260;PD1000,260;
+    {center_stroke}{unlabeled_bar}PU-1300,260;PD1000,260;
     PU0,60;PD300,60,1000,260,1300,{260 + lip_rise},1300,200,1010,200,310,0,0,0;
     """
 }
@@ -149,7 +149,7 @@ test "a shallow dish's flat lip isn't counted in its rim width" with scenarios {
 
 test "a shallow wall that runs straight to its top has its rim there" with scenarios {
   file = """
-    {center_line}{unlabeled_bar}PU-1300,260;PD1300,260;
+    {center_stroke}{unlabeled_bar}PU-1300,260;PD1300,260;
     PU0,60;PD300,60,1200,240,1250,250,1300,260,1300,200,310,0,0,0;
     """
   expect_catalog("in", "--scale 1:4", file, "in\tu1\t26.0\t2.0\t454.5\t0.0\t\n")

@@ -5,8 +5,8 @@ import ./testing/command {
   stacked, stops_short,
 }
 import ./testing/files {
-  bar_with_drawn_numerals, beaker, bowl_file, bowl_in_plotter_units, bowl_in_real_units,
-  bowl_section, bowl_section_in_pieces, center_line, dish, plate_file, rim_line, two_pots,
+  bar_with_drawn_numerals, beaker_file, bowl_file, bowl_in_plotter_units, bowl_in_real_units,
+  bowl_section, bowl_section_in_pieces, center_stroke, dish_file, plate_file, rim_stroke, two_pots,
   two_pots_rows, unlabeled_bar, with_scale,
 }
 
@@ -51,7 +51,7 @@ test "a wall that can't be joined gets a reason and no measurements" with scenar
 
 test "a length needs a unit, and has to be above zero" with scenarios {
   length = each("10", "0cm", "99999999999999999999m")
-  scenarios.run(main, autostart: false, files: [("in", beaker)], () => {
+  scenarios.run(main, autostart: false, files: [("in", beaker_file)], () => {
     refused = run_command("measure in --bar-length {length}")
     expect refused.exit_code == 2 and refused.stderr.contains("must be a length such as 10cm")
   })
@@ -59,145 +59,19 @@ test "a length needs a unit, and has to be above zero" with scenarios {
 
 test "profile records the inner wall from the floor up, with its dashed part" with scenarios {
   stdout = "IN;SP1;\nPU0,50;PD;PA400,50;PA400,800;\nPU400,800;LT2;PD;PA400,1050;\nPU;SP0;\n"
-  expect_result("profile in", beaker, CommandResult { stdout })
+  expect_result("profile in", beaker_file, CommandResult { stdout })
   expect_result("profile in", "", refusal(1, "no center line was found"))
 }
 
-const sherd = """
-  PU0,400;PD0,800;PU;
-  PU600,430;PD800,800,860,800,660,420,600,430;PU;
-  PU-860,800;PD800,800;PU;
-  PU-860,800;PD-660,420;PU;
-  PU0,504;PD640,504;PU;
-  PU0,615;PD700,615;PU;
-  """
-
-const baseless_jar = """
-  PU0,0;PD0,1600;PU;
-  PU500,0;PD900,800,700,1300,850,1600,900,1580,760,1300,960,800,560,0,500,0;PU;
-  PU-850,1600;PD850,1600;PU;
-  PU0,1300;PD700,1300;PU;
-  PU0,800;PD900,800;PU;
-  PU0,400;PD700,400;PU;
-  """
-
-const holed_bowl = """
-  PU0,-100;PD0,900;PU;
-  PU200,60;PD400,60,800,800,860,800,440,0,200,0,200,60;PU;
-  PU-440,0;PD200,0;PU;
-  PU-860,800;PD800,800;PU;
-  PU0,245;PD500,245;PU;
-  """
-
-test "a pot with no floor gets no capacity from its ridge lines" with scenarios {
-  file = with_scale(each(sherd, baseless_jar, holed_bowl))
-  expect_result(each("measure in", "profile in"), file, refusal(1, no_section))
-}
-
-test "ridge lines aren't a dish's floor and base" with scenarios {
-  stdout = """
-    Scale            1:4.00, from a bar of 10 cm as labeled
-    Rim width        20.0 cm
-    Depth            3.0 cm (reconstructed)
-    Capacity         688.0 mL
-      surviving      550.2 mL
-      reconstructed  137.8 mL
-    Inner wall       11.2 cm
-      reconstructed  3.1 cm, from 0.0 cm to 0.8 cm above the floor
-
-    """
-  expect_result("measure in", with_scale(dish), CommandResult { stdout: stdout + no_rim_line })
-}
-
-test "ridge lines are classified as unknown" with scenarios {
-  stdout = """
-    stroke\tkind\tfrom\tto
-    1\tcenter line\t0,-100\t0,450
-    2\tinner wall\t0,60\t500,60
-    3\touter wall\t0,0\t500,0
-    4\tunknown\t500,0\t500,60
-    5\tinner wall\t500,60\t780,140
-    6\touter wall\t500,0\t830,100
-    7\tunknown\t780,140\t830,100
-    8\tinner and outer wall\t780,140\t830,100
-    9\tunknown\t0,260\t900,260
-    10\tunknown\t0,280\t920,280
-    11\tscale bar\t0,-450\t1000,-450
-
-    """
-  expect_result("classify in", with_scale(dish), CommandResult { stdout })
-}
-
-const cracked_bowl = "{center_line}{bowl_section_in_pieces}PU400,60;PD440,0;"
-
-test "a floor with a broken edge at its corner isn't a ridge line" with scenarios {
-  stdout = """
-    Scale            1:4.00, from a bar of 10 cm as labeled
-    Rim width        16.0 cm
-    Depth            7.4 cm
-    Capacity         867.9 mL
-      surviving      867.9 mL
-      reconstructed  0.0 mL
-    Inner wall       12.4 cm
-
-    """
-  expect_result("measure in", with_scale(cracked_bowl), CommandResult {
-    stdout: stdout + no_rim_line,
-  })
-}
-
-const saucer = """
-  PU0,-100;PD0,400;PU;
-  PU0,120;PD300,120;PU;
-  PU300,120;PD450,220;PU;
-  PU450,220;PD490,200,320,60,320,0;PU;
-  PU0,0;PD320,0;PU;
-  """
-
-test "a saucer on a thick base is measured" with scenarios {
-  stdout = """
-    Scale            1:4.00, from a bar of 10 cm as labeled
-    Rim width        9.0 cm
-    Depth            1.0 cm
-    Capacity         44.8 mL
-      surviving      44.8 mL
-      reconstructed  0.0 mL
-    Inner wall       4.8 cm
-
-    """
-  expect_result("measure in", with_scale(saucer), CommandResult { stdout: stdout + no_rim_line })
-}
-
-const stemmed_dish = """
-  PU0,0;PD0,1300;PU;
-  PU0,860;PD400,860;PU;
-  PU400,860;PD900,1300,950,1280,420,820,130,780,140,300,600,30,580,0,0,100;PU;
-  PU-900,1300;PD900,1300;PU;
-  """
-
-test "a dish on a solid stem is measured" with scenarios {
-  stdout = """
-    Scale            1:4.00, from a bar of 10 cm as labeled
-    Rim width        18.0 cm
-    Depth            4.4 cm
-    Capacity         612.8 mL
-      surviving      612.8 mL
-      reconstructed  0.0 mL
-    Inner wall       10.7 cm
-
-    """
-  expect_result("measure in", with_scale(stemmed_dish), CommandResult { stdout })
-}
-
 test "a drawing that's plotted twice keeps its scale" with scenarios {
-  file = with_scale(center_line + bowl_section_in_pieces)
+  file = with_scale(center_stroke + bowl_section_in_pieces)
   expect measure_output("", file + file).contains("Capacity         867.9 mL\n")
 }
 
 test "a flaring bowl isn't measured without the sherd that has its rim" with scenarios {
   lower = "PU0,60;PD400,60,550,200,590,160,440,0,0,0;"
   upper = "PU760,400;PD1100,720,1140,680,800,360,760,400;"
-  expect_result("measure in", with_scale(center_line + lower + upper), refusal(1, stops_short))
+  expect_result("measure in", with_scale(center_stroke + lower + upper), refusal(1, stops_short))
 }
 
 const mark = "PU500,245;PD400,330,380,470,460,590,700,615;PU;"
@@ -293,7 +167,7 @@ test "on a plate, a frame and rival bars are unknown, and a pot's own bar is no 
     with scenarios {
   file = """
     PU-2000,-2000;PD4000,-2000,4000,2000,-2000,2000,-2000,-2000;
-    {center_line}{bowl_section}
+    {center_stroke}{bowl_section}
     PU2000,0;PD2000,800;PU2000,0;PD2500,700;
     PU0,-150;PD0,-200,1000,-200,1000,-150;
     PU0,-950;PD0,-1000,1000,-1000,1000,-950;PU400,-1100;LB10cm\u{3}
@@ -394,11 +268,11 @@ test "the catalog's notes come in order, and match the report's marks and warnin
   expect_catalog(
     "in",
     "",
-    "{beaker}PU-450,900;PD-400,1110;{unlabeled_bar}",
+    "{beaker_file}PU-450,900;PD-400,1110;{unlabeled_bar}",
     "in\tu1\t\t\t\t\t{notes}\n",
   )
   row = "in\tu1\t20.0\t3.0\t688.0\t137.8\tdepth reconstructed; no rim line\n"
-  expect_catalog("in", "", with_scale(dish), row)
+  expect_catalog("in", "", with_scale(dish_file), row)
   expect_catalog("in", "", "", "in\tu1\t\t\t\t\tno center line was found\n")
 }
 
@@ -571,7 +445,7 @@ test "a note just past a plate's bar leaves every pot without a scale" with scen
 
 test "a stippled section's dots aren't measured as its wall" with scenarios {
   jar = """
-    {center_line}{rim_line}{unlabeled_bar}
+    {center_stroke}{rim_stroke}{unlabeled_bar}
     PU0,60;PD800,60,800,800,880,800,880,0,0,0;
     PU800,160;PD830,200;PU800,660;PD830,620;
     """
@@ -653,20 +527,9 @@ test "the last stroke of hatching below a break isn't measured as the wall" with
   expect_result("measure in", file, CommandResult { stdout })
 }
 
-test "a stand that's open at both ends gets no capacity from the ridge at its waist"
-    with scenarios {
-  stand = """
-    {center_line}{rim_line}{unlabeled_bar}
-    PU700,0;PD300,400,800,800,860,800,380,400,760,0,700,0;
-    PU-760,0;PD700,0;
-    """
-  ridge = each("", "PU0,400;PD300,400;")
-  expect_result("measure in --scale 1:4", stand + ridge, refusal(1, no_section))
-}
-
 test "profile goes back to a solid line above a dashed part" with scenarios {
   file = """
-    {center_line}{rim_line}{unlabeled_bar}
+    {center_stroke}{rim_stroke}{unlabeled_bar}
     PU0,60;PD400,60,600,400;
     LT2;PU600,400;PD700,600;PU660,380;PD760,580;
     LT;PU700,600;PD800,800,860,800,760,580;
@@ -711,7 +574,7 @@ test "the catalog says what's above a pot's rim" with scenarios {
 test "two closed sherds with nothing between them aren't joined, though they're 1.5 mm apart"
     with scenarios {
   file = with_scale("""
-    {center_line}{rim_line}
+    {center_stroke}{rim_stroke}
     PU0,60;PD800,60,800,400,860,400,860,0,0,0;
     PU800,460;PD800,800,860,800,860,460,800,460;
     """)
@@ -720,7 +583,7 @@ test "two closed sherds with nothing between them aren't joined, though they're 
 
 test "classify tells the walls, the outline and the hatching apart" with scenarios {
   file = with_scale("""
-    {center_line}{rim_line}
+    {center_stroke}{rim_stroke}
     PU0,60;PD400,60,800,800;PU800,800;PD860,800,440,0,0,0;
     PU-860,800;PD-440,0,0,0;
     PU100,0;PD160,60;PU180,0;PD240,60;PU260,0;PD320,60;

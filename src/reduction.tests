@@ -7,7 +7,7 @@ import ./testing/command {
 }
 import ./testing/files {
   bar_with_drawn_numerals, bowl_file, bowl_in_plotter_units, bowl_in_real_units, bowl_section,
-  center_line, two_pots, unlabeled_bar, with_scale,
+  center_stroke, two_pots, unlabeled_bar, with_scale,
 }
 import ./testing/sketch { ratio_from }
 
@@ -122,7 +122,7 @@ test "a given scale applies to the reconstructed parts too" with scenarios {
 
 test "a given scale may enlarge, and leaves a warning as it is" with scenarios {
   file = """
-    {center_line}{bowl_section}
+    {center_stroke}{bowl_section}
     PU0,-450;PD0,-500,800,-500,800,-450;PU;
     """
   stdout = """

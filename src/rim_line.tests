@@ -3,7 +3,7 @@ import random
 import server/scenarios { CommandResult }
 import ./plot { Stroke }
 import ./testing/command { expect_result, measure_output, no_rim_line, no_section, refusal }
-import ./testing/files { bowl_section_in_pieces, center_line, with_scale }
+import ./testing/files { bowl_section_in_pieces, center_stroke, with_scale }
 import ./testing/sketch { vessel_of }
 import ./testing/straight_pots { Pot }
 
@@ -29,7 +29,8 @@ test "a base that has lost its rim gets its figures and a warning" with scenario
 test "a rim line that slants or waves isn't the floor" with scenarios {
   far_side = "PU-860,830;PD-440,0,0,0;"
   uneven = each("PU-860,830;PD800,800;", "PU0,780;PD-300,810,-600,790,-860,830;")
-  output = measure_output("", with_scale("{center_line}{bowl_section_in_pieces}{far_side}{uneven}"))
+  output =
+    measure_output("", with_scale("{center_stroke}{bowl_section_in_pieces}{far_side}{uneven}"))
   expect output.contains("Capacity         867.9 mL\n")
 }
 

@@ -6,8 +6,8 @@ import ./survey { Scale }
 import ./testing/command { expect_catalog, expect_result, measure_output, no_rim_line }
 import ./testing/curved_pots { Style }
 import ./testing/files {
-  beaker, bowl_file, bowl_in_plotter_units, bowl_in_real_units, bowl_section_in_pieces, center_line,
-  unlabeled_bar,
+  beaker_file, bowl_file, bowl_in_plotter_units, bowl_in_real_units, bowl_section_in_pieces,
+  center_stroke, unlabeled_bar,
 }
 import ./testing/sketch { measurement_of, ratio_from }
 
@@ -269,13 +269,14 @@ test "a labeled scale bar gives real units" with scenarios {
       reconstructed  2.5 cm, from 7.5 cm to 10.0 cm above the floor
 
     """
-  expect_result("measure in", "{beaker}{unlabeled_bar}PU;LB10cm\u{3}", CommandResult {
+  expect_result("measure in", "{beaker_file}{unlabeled_bar}PU;LB10cm\u{3}", CommandResult {
     stdout: stdout + no_rim_line,
   })
 }
 
 test "a given length overrides the label" with scenarios {
-  output = measure_output("--bar-length 200mm", beaker + unlabeled_bar + each("", "PU;LB10cm\u{3}"))
+  output =
+    measure_output("--bar-length 200mm", beaker_file + unlabeled_bar + each("", "PU;LB10cm\u{3}"))
   expect output.starts_with("Scale            1:8.00, from a bar of 20 cm as given\n")
   expect output.contains("Capacity         4021.2 mL\n")
 }
@@ -283,7 +284,7 @@ test "a given length overrides the label" with scenarios {
 test "there are no real units from a bar alone, a label alone or ornament" with scenarios {
   label = "PU-100,400;LB10cm\u{3}"
   ornament = "PU-440,350;PD-440,300,-30,300,-30,350;"
-  output = measure_output("", beaker + each(unlabeled_bar, label, ornament + label))
+  output = measure_output("", beaker_file + each(unlabeled_bar, label, ornament + label))
   expect output.contains("Capacity         502654825 cubic units\n")
   expect not output.contains("cm") and not output.contains("mL")
 }
@@ -301,7 +302,7 @@ test "half of a scale bar isn't given the whole bar's length" with scenarios {
     """
   output = measure_output(
     "",
-    "{center_line}{bowl_section_in_pieces}{each(partly_under_wall, with_leaning_side)}",
+    "{center_stroke}{bowl_section_in_pieces}{each(partly_under_wall, with_leaning_side)}",
   )
   expect output.contains("Capacity         867917330 cubic units\n")
 }

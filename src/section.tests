@@ -43,12 +43,6 @@ test "there's no section without both faces of the wall" {
   expect inner_wall([outer, "0,60 500,60", "700,500 900,1000"]) is none
 }
 
-test "a ridge line doesn't stand in for a floor that can't be joined" {
-  upper_wall = "600,200 640,300 760,600 900,1000"
-  expect inner_wall([outer, upper_wall, "0,300 640,300", "0,60 300,60"]) is none
-  expect inner_wall([outer, upper_wall, "0,600 760,600"]) is none
-}
-
 test "a stroke that starts just behind a sherd's edge doesn't lead along it" {
   lower = "0,60 500,60 832,976 831,981 829,987"
   upper = "831,981 828,993 826,1005 800,1400 870,1400 870,996 560,0 0,0"

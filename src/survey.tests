@@ -4,8 +4,7 @@ import ./geometry { Box, closest_on, distance }
 import ./plot { Point }
 import ./testing/curved_pots { Style }
 import ./testing/shallow_dishes
-import ./testing/sketch { measurement_of, strokes_of, vessel_of }
-import ./testing/straight_pots
+import ./testing/sketch { measurement_of, vessel_of }
 
 // Checks the kind that each stroke is given.
 fn expect_kinds(strokes: [(Kind, Str)]) {
@@ -179,68 +178,6 @@ test "a wall that crosses itself doesn't get a negative capacity" {
   expect measure(Drawing { strokes: strokes.map(sketch.stroke) }) == :refused(:tangled)
 }
 
-test "a pot whose floor isn't drawn gets no capacity, whatever its ridge lines" {
-  set_time_limit(120s)
-  var rng = random.new(1)
-  for _ in 0..3000 {
-    pot = straight_pots.random_pot(edit rng)
-    if pot.loss.has_floor() { continue }
-    drawing = Drawing { strokes: pot.drawing().strokes + pot.random_ridges(edit rng) }
-    expect measurement_of(drawing.strokes).map(_ => drawing) is none
-  }
-}
-
-// Returns what ridge lines changed.
-fn changed_by(ridges: [Stroke], plain: Drawing) -> Text? {
-  ridged = Drawing { ..plain, strokes: plain.strokes + ridges }
-  if classify(ridged)[plain.strokes.size..].any(kind => kind != :unknown) {
-    return "their own kind"
-  }
-
-  (before, after) = (measure(plain), measure(ridged))
-  (:measured(was), :measured(now)) = (before, after) else {
-    return if before == after { none } else { "the refusal" }
-  }
-
-  if was.vessel != now.vessel { return "the figures" }
-  if was.scale != now.scale { return "the scale" }
-  if was.profile.headroom != now.profile.headroom { return "the warning" }
-  if was.profile.cut.inner_strokes() != now.profile.cut.inner_strokes() { return "the profile" }
-  none
-}
-
-test "ridge lines are unknown, and change nothing about a plainly drawn pot" {
-  set_time_limit(120s)
-  var rng = random.new(2)
-  for _ in 0..3000 {
-    pot = straight_pots.random_pot(edit rng)
-    ridges = pot.random_ridges(edit rng)
-    expect changed_by(ridges, pot.drawing()).map(what => (what, pot, ridges)) is none
-  }
-}
-
-test "ridge lines change nothing about a hatched, shaky pot or sherd" {
-  set_time_limit(120s)
-  var rng = random.new(1)
-  for _ in 0..600 {
-    style = curved_pots.random_style(edit rng)
-    (plain, ridges) = curved_pots.with_ridges_apart(style, is_sherd: rng.below(3) == 0, edit rng)
-    expect changed_by(ridges, plain).map(what => (what, style, ridges)) is none
-  }
-}
-
-test "a complete pot holds what it was drawn to hold, however thick its base" {
-  set_time_limit(120s)
-  var rng = random.new(3)
-  for _ in 0..6000 {
-    pot = straight_pots.random_pot(edit rng)
-    if not pot.loss.has_floor() { continue }
-    held = vessel_of(pot.drawing().strokes)?.capacity.total()
-    is_right = held is some(volume) and (volume / pot.capacity() - 1.0).abs() < 0.01
-    expect (if is_right { none } else { some((pot, held)) }) is none
-  }
-}
-
 test "a shallow dish holds what it was drawn to hold" {
   set_time_limit(120s)
   var rng = random.new(4)
@@ -250,105 +187,4 @@ test "a shallow dish holds what it was drawn to hold" {
     is_right = held is some(volume) and (volume / dish.capacity() - 1.0).abs() < 0.01
     expect (if is_right { none } else { some((dish, held)) }) is none
   }
-}
-
-test "a shallow sherd gets no capacity from ridge lines, even just below its rim" {
-  set_time_limit(120s)
-  var rng = random.new(5)
-  for _ in 0..1000 {
-    dish = shallow_dishes.random_dish(edit rng)
-    bottom = if rng.below(4) == 0 { dish.depth - 80 } else { dish.sherd_bottom() }
-    ridges = dish.crowded_ridges(bottom, closest: touch + 1, edit rng)
-    drawing = Drawing { strokes: dish.sherd().strokes + ridges }
-    expect measurement_of(drawing.strokes).map(_ => (dish, ridges)) is none
-  }
-}
-
-test "ridge lines that crowd a shallow dish's floor, or each other, change nothing" {
-  set_time_limit(120s)
-  var rng = random.new(6)
-  for _ in 0..1500 {
-    dish = shallow_dishes.random_dish(edit rng)
-    ridges = dish.crowded_ridges(bottom: touch, closest: 1, edit rng)
-    expect changed_by(ridges, dish.drawing()).map(what => (what, dish, ridges)) is none
-  }
-}
-
-test "a ridge line changes nothing at any height, even just above a gap in a shallow wall" {
-  set_time_limit(120s)
-  dish = shallow_dishes.Dish {
-    floor: 500,
-    run: 800,
-    depth: 200,
-    thickness: 60,
-    step: 60,
-    division: each(:unbroken, :floor_apart),
-    lost: each(:line_type, :lifted_pen, :gap),
-    lost_from: each(500, 700),
-    has_broken_edges: true,
-    has_far_side: false,
-    is_mirrored: false,
-  }
-
-  expect measure(dish.drawing()) is :measured(_)
-  for height in 1..dish.depth - touch {
-    for pen in [straight_pots.Pen.solid, :lifted] {
-      expect changed_by(dish.ridge(height, pen), dish.drawing()).map(what => (what, height, pen))
-        is none
-    }
-  }
-}
-
-test "a base may be as thick as the paper allows" {
-  pot = straight_pots.Pot {
-    shape: each(straight_pots.Shape.all),
-    loss: :whole,
-    thickness: 60,
-    base: 100,
-    has_foot_ring: each(false, true),
-    is_in_pieces: each(false, true),
-    wall_pen: :solid,
-    is_mirrored: false,
-  }
-
-  thin = vessel_of(pot.drawing().strokes)
-  thick = straight_pots.Pot { ..pot, base: each(30_000, 8_000_000) }
-  expect thin is not none and vessel_of(thick.drawing().strokes) == thin
-}
-
-test "a pot whose floor isn't drawn gets no capacity from a ridge line that's askew" {
-  set_time_limit(120s)
-  var rng = random.new(9)
-  for _ in 0..3000 {
-    pot = straight_pots.random_pot(edit rng)
-    if pot.loss.has_floor() { continue }
-    drawing = Drawing { strokes: pot.drawing().strokes + [pot.slanted_ridge(edit rng)] }
-    expect measurement_of(drawing.strokes).map(_ => (pot, drawing.strokes.last())) is none
-  }
-}
-
-fn outcome_of(strokes: [Str]) -> Outcome {
-  measure(Drawing { strokes: strokes.map(sketch.stroke) })
-}
-
-test "a ridge line that's drawn a little askew isn't a floor" {
-  unfloored = ["0,-100 0,900", "500,245 800,800 860,800 440,0 0,0"]
-  expect outcome_of(unfloored + [each("0,645 700,615", "0,585 700,615")]) == :refused(:no_section)
-}
-
-test "a floor that really slopes is measured" {
-  strokes = each(
-    ["0,30 400,60", "400,60 800,800 860,800 440,0 0,0"],
-    ["0,90 400,60", "400,60 800,800 860,800 440,0 0,0"],
-    ["0,98 400,60", "400,60 800,800 860,800 440,0 0,70"],
-    ["0,60 1000,140", "1000,140 1010,90 0,0"],
-  )
-
-  expect outcome_of(strokes + ["0,-100 0,900"]) is :measured(_)
-}
-
-test "a ridge line may end on a floor that slopes" {
-  dish = ["0,-300 0,400", "0,0 832,73", "832,73 880,294 951,294 903,2 0,-71"]
-  ridged = vessel_of(strokes_of(dish[..] + ["0,26 296,26"]))
-  expect ridged is not none and ridged == vessel_of(strokes_of(dish))
 }

@@ -16,9 +16,9 @@ pub const bar_with_drawn_numerals = """
   """
 
 // These two suit any pot that's 20 mm high on the paper.
-pub const center_line = "PU0,-100;PD0,900;"
+pub const center_stroke = "PU0,-100;PD0,900;"
 
-pub const rim_line = "PU-860,800;PD800,800;"
+pub const rim_stroke = "PU-860,800;PD800,800;"
 
 // The bowl's section, in one stroke and in three.
 pub const bowl_section = "PU0,60;PD400,60,800,800,860,800,440,0,0,0;"
@@ -26,7 +26,7 @@ pub const bowl_section = "PU0,60;PD400,60,800,800,860,800,440,0,0,0;"
 pub const bowl_section_in_pieces = "PU0,60;PD400,60;PU400,60;PD800,800,860,800,440,0;PU0,0;PD440,0;"
 
 // It holds 867.9 mL, if 1,000 units stand for 10 cm.
-pub const bowl_file = center_line + bowl_section + rim_line
+pub const bowl_file = center_stroke + bowl_section + rim_stroke
 
 pub const bowl_in_real_units = """
   Scale            1:4.00, from a bar of 10 cm as labeled
@@ -51,11 +51,11 @@ pub const bowl_in_plotter_units = """
   """
 
 // A beaker with a radius of 400 and a depth of 1,000 inside, whose top 250 are dashed.
-pub const beaker =
+pub const beaker_file =
   "PU0,0;PD0,1050;PU0,50;PD400,50,400,800;LT2;PD400,1050,450,1050,450,800;LT;PD450,0,0,0;"
 
 // A dish with two ridge lines, whose wall is dashed just above the floor.
-pub const dish = """
+pub const dish_file = """
   PU0,-100;PD0,450;PU;
   PU0,60;PD500,60;PU;
   PU0,0;PD500,0;PU;

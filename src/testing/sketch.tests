@@ -80,6 +80,9 @@ pub fn section_of(strokes: [Str]) -> Section? {
   floor.trace_below_ridges(Scene { all, unclaimed: all, center })
 }
 
+// Returns the height of the floor, in a drawing that has a center line at x = 0.
+pub fn floor_of(strokes: [Str]) -> Int? { section_of(strokes)?.floor().y }
+
 // Returns the points of the inner wall, in a drawing that has a center line at x = 0. A ~ comes
 // before the end of each dashed step.
 pub fn inner_wall(strokes: [Str]) -> Text? {

@@ -1,14 +1,13 @@
-// Draws stands that are open at both ends, and checks that no lines on them make a floor.
+// Draws stands that are open at both ends, with lines at their rims, waists and feet.
 import random
-import ./plot { Drawing, Point, Stroke }
-import ./survey
-import ./testing/straight_pots { Pen }
+import ../plot { Drawing, Point, Stroke }
+import ./straight_pots { Pen }
 
 // How a section is divided into strokes.
-type Division = closed | faces | halves | chopped
+pub type Division = closed | faces | halves | chopped
 
 // The waist is at height 0. Each `flare` is how much further out that end is.
-data Stand {
+pub data Stand {
   waist: Int,
   top: Int,
   top_flare: Int,
@@ -22,7 +21,7 @@ data Stand {
   is_mirrored: Bool,
 }
 
-fn random_stand(edit rng: random.Rng) -> Stand {
+pub fn random_stand(edit rng: random.Rng) -> Stand {
   (top, drop, thickness) = (300 + rng.below(600), 320 + rng.below(600), 40 + rng.below(50))
   Stand {
     waist: 300 + rng.below(300),
@@ -48,7 +47,7 @@ fn Stand.half(self, from: Int, to: Int, y: Int) -> List<Point> {
   })
 }
 
-fn Stand.drawing(self, edit rng: random.Rng) -> Drawing {
+pub fn Stand.drawing(self, edit rng: random.Rng) -> Drawing {
   (rim, foot, middle) =
     (@waist + @top_flare, @waist + @foot_flare, @waist + @thickness + @waist_swell)
   (inner_top, outer_top) = (@half(@waist, rim, @top), @half(middle, rim + @thickness, @top))
@@ -75,15 +74,4 @@ fn Stand.drawing(self, edit rng: random.Rng) -> Drawing {
   }
 
   Drawing { strokes }
-}
-
-test "a stand gets no capacity from the lines at its waist and its foot" {
-  set_time_limit(120s)
-  var rng = random.new(1)
-  for _ in 0..2000 {
-    stand = random_stand(edit rng)
-    drawing = stand.drawing(edit rng)
-    expect (if survey.measure(drawing) is :refused(_) { none } else { some((stand, drawing)) })
-      is none
-  }
 }
