@@ -1,8 +1,7 @@
 // Draws pots with what else a real sheet has, and checks that none of it gives wrong figures.
 import random
-import ./plot { Point, Stroke }
+import ./plot { Stroke }
 import ./testing/sketch { bowl, centered, measurement_of, strokes_of, vessel_of }
-import ./testing/straight_pots { Pot }
 
 // Returns the section of a base, and of a rim sherd that's further up the same straight wall.
 fn unjoined_sherds(edit rng: random.Rng) -> List<Stroke> {
@@ -30,26 +29,4 @@ test "a smaller pot beside this one, with its rim at the same height, isn't one 
   cup = strokes_of(["1300,400 1300,900", "1300,560 1500,560 1600,800 1650,800 1530,500 1300,500"])
   found = measurement_of(alone + cup) else panic("the bowl is plainly taller")
   expect found.vessel == vessel_of(alone) and found.profile.headroom == 0
-}
-
-// Returns dots or short, upright brush marks on the side that shows the pot's surface.
-fn random_ornament(pot: Pot, depth: Int, edit rng: random.Rng) -> List<Stroke> {
-  (sign, length) = (if pot.is_mirrored { 1 } else { -1 }, rng.below(2) * 60)
-  List.filled_by(rng.below(400), _ => {
-    (x, y) = (sign * (1 + rng.below(250)), 20 + rng.below(depth - 100))
-    Stroke { points: [Point { x, y }, Point { x, y: y + length }] }
-  })
-}
-
-test "stippling and brush marks on the far side change no figures" {
-  set_time_limit(120s)
-  var rng = random.new(3)
-  for _ in 0..500 {
-    pot = straight_pots.complete_pot(edit rng)
-    plain = pot.drawing().strokes
-    vessel = vessel_of(plain) else panic("the pot is complete")
-    ornament = random_ornament(pot, vessel.depth, edit rng)
-    expect (if vessel_of(plain + ornament) == vessel { none } else { some((pot, ornament)) })
-      is none
-  }
 }

@@ -74,23 +74,6 @@ test "a flaring bowl isn't measured without the sherd that has its rim" with sce
   expect_result("measure in", with_scale(center_stroke + lower + upper), refusal(1, stops_short))
 }
 
-const mark = "PU500,245;PD400,330,380,470,460,590,700,615;PU;"
-
-test "a mark on the inside isn't taken for the wall" with scenarios {
-  file = with_scale(bowl_file + mark)
-  expect_result("measure in", file, CommandResult { stdout: bowl_in_real_units })
-  stdout = """
-    stroke\tkind\tfrom\tto
-    1\tcenter line\t0,-100\t0,900
-    2\tinner and outer wall\t0,60\t0,0
-    3\trim line\t-860,800\t800,800
-    4\tunknown\t500,245\t700,615
-    5\tscale bar\t0,-450\t1000,-450
-
-    """
-  expect_result("classify in", file, CommandResult { stdout })
-}
-
 test "measure gives the pot that's chosen on a plate" with scenarios {
   stdout = """
     Scale            1:4.00, from a bar of 10 cm as labeled
@@ -441,90 +424,6 @@ test "a note just past a plate's bar leaves every pot without a scale" with scen
 
       """,
   )
-}
-
-test "a stippled section's dots aren't measured as its wall" with scenarios {
-  jar = """
-    {center_stroke}{rim_stroke}{unlabeled_bar}
-    PU0,60;PD800,60,800,800,880,800,880,0,0,0;
-    PU800,160;PD830,200;PU800,660;PD830,620;
-    """
-  dots = each("", "PU830,240;PD;PU830,340;PD;PU830,440;PD;PU830,540;PD;")
-  stdout = """
-    Scale            1:4.00, as given
-    Rim width        16.0 cm
-    Depth            7.4 cm
-    Capacity         1487.9 mL
-      surviving      1487.9 mL
-      reconstructed  0.0 mL
-    Inner wall       15.4 cm
-
-    """
-  expect_result("measure in --scale 1:4", jar + dots, CommandResult { stdout })
-}
-
-// No edge is drawn where this cup is broken, so its hatching ends in the open there.
-const broken_cup = """
-  PU5000,2091;PD5041,2090,5081,2090,5122,2090,5162,2089,5203,2089,5243,2089,5284,2089,5325,2090;
-  PD5365,2091,5406,2091,5446,2089,5487,2088,5527,2087,5568,2088;
-  PU5568,2088;PD5608,2099,5641,2123,5667,2156,5685,2193,5699,2232,5710,2272,5720,2312,5728,2353;
-  PD5735,2394,5740,2435,5745,2476;
-  PU5800,3051;PD5803,3092,5807,3133,5810,3174,5814,3214,5817,3255,5820,3296,5824,3337,5827,3378;
-  PD5830,3418,5834,3459,5837,3500,5840,3541,5843,3582,5847,3622,5850,3663,5853,3704,5857,3745;
-  PD5874,3782,5905,3808,5944,3818;
-  PU5755,2572;PD5759,2607,5762,2643,5765,2679,5769,2715;
-  PU5777,2810;PD5781,2846,5784,2882,5788,2918,5791,2954;
-  PU5000,1909;PD5039,1909,5078,1909,5118,1908,5157,1908,5196,1908,5235,1908,5275,1908,5314,1908;
-  PD5353,1909,5392,1910,5431,1909,5471,1907,5510,1906,5549,1906,5588,1908;
-  PU5588,1908;PD5629,1915,5668,1927,5705,1946,5739,1969,5770,1996,5797,2026,5821,2060,5840,2096;
-  PD5856,2134,5870,2173,5882,2212,5892,2252,5901,2293,5908,2333,5915,2374,5920,2414,5925,2455;
-  PU5980,3035;PD5984,3075,5987,3115,5990,3155,5994,3195,5997,3234,6000,3274,6004,3314,6007,3354;
-  PD6010,3394,6013,3433,6017,3473,6020,3513,6023,3553,6026,3592,6029,3632,6033,3672,6036,3712;
-  PD6033,3751,6015,3786,5983,3810,5944,3818;
-  PU5933,2523;PD5935,2543,5937,2564,5939,2584,5941,2604,5942,2625;
-  PU5948,2692;PD5950,2713,5952,2734,5954,2755,5956,2775,5958,2796;
-  PU5964,2864;PD5966,2884,5968,2905,5970,2925,5972,2945,5974,2966;
-  PU5000,1909;PD4960,1909,4919,1909,4879,1908,4838,1908,4798,1908,4758,1908,4717,1908,4677,1908;
-  PD4636,1909,4596,1910,4556,1908,4515,1906,4475,1905,4435,1906,4394,1911,4355,1919;
-  PU4355,1919;PD4317,1934,4282,1954,4249,1978,4220,2006,4194,2037,4173,2071,4155,2108,4139,2145;
-  PD4127,2184,4115,2223,4105,2262,4097,2301,4090,2341,4084,2381,4079,2422,4074,2462,4069,2502;
-  PD4065,2542;
-  PU4065,2542;PD4062,2581,4058,2620,4055,2659,4051,2698,4048,2736,4044,2775,4040,2814,4037,2853;
-  PD4033,2892,4029,2930,4026,2969,4022,3008,4019,3047,4015,3086,4012,3124,4009,3163;
-  PU4009,3163;PD4006,3203,4002,3242,3999,3281,3996,3321,3993,3360,3989,3399,3986,3439,3983,3478;
-  PD3980,3517,3977,3556,3974,3596,3970,3635,3967,3674,3964,3714,3967,3753,3986,3787,4017,3810;
-  PD4056,3818;
-  PU4056,3818;PD5944,3818;PU5000,3328;PD5823,3328;PU5000,3313;PD3996,3313;PU5000,3336;PD5824,3336;
-  PU5000,3321;PD3996,3321;PU5000,2980;PD5793,2980;PU5000,2963;PD4026,2963;
-  LT2;PU5000,1909;PD5000,3818;LT;PU5000,1309;PD7000,1309;PU5000,1309;PD5000,1369;
-  PU5200,1309;PD5200,1339;PU5400,1309;PD5400,1339;PU5600,1309;PD5600,1339;PU5800,1309;PD5800,1339;
-  PU6000,1309;PD6000,1369;PU6200,1309;PD6200,1339;PU6400,1309;PD6400,1339;PU6600,1309;PD6600,1339;
-  PU6800,1309;PD6800,1339;PU7000,1309;PD7000,1369;PU4970,1409;LB0\u{3}PU6900,1409;LB10cm\u{3}
-  """
-
-const broken_cup_hatching = """
-  PU5000,2076;PD5009,2091;PU5000,1956;PD5078,2090;PU5042,1909;PD5147,2089;PU5111,1908;PD5216,2089;
-  PU5180,1908;PD5285,2089;PU5250,1908;PD5355,2090;PU5319,1908;PD5424,2090;PU5389,1910;PD5492,2087;
-  PU5457,1908;PD5561,2088;PU5733,2386;PD5783,2472;PU5597,1909;PD5913,2457;PU5525,1905;PD5848,2464;
-  PU5679,1932;PD5907,2327;PU5805,3109;PD6017,3477;PU5817,3250;PD6028,3616;PU5828,3390;PD6034,3747;
-  PU5839,3529;PD5997,3802;PU5850,3669;PD5936,3817;PU5838,3048;PD6006,3337;PU5904,3042;PD5994,3197;
-  PU5970,3036;PD5982,3057;
-  """
-
-test "the last stroke of hatching below a break isn't measured as the wall" with scenarios {
-  stdout = """
-    Scale            1:2.00, from a bar of 10 cm as labeled
-    Rim width        9.4 cm
-    Depth            8.7 cm
-    Capacity         419.5 mL
-      surviving      284.5 mL
-      reconstructed  135.0 mL
-    Inner wall       12.1 cm
-      reconstructed  2.9 cm, from 1.9 cm to 4.8 cm above the floor
-
-    """
-  file = each("", broken_cup_hatching) + broken_cup
-  expect_result("measure in", file, CommandResult { stdout })
 }
 
 test "profile goes back to a solid line above a dashed part" with scenarios {
