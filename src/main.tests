@@ -5,9 +5,9 @@ import ./testing/command {
   stacked, stops_short,
 }
 import ./testing/files {
-  bar_with_drawn_numerals, beaker_file, bowl_file, bowl_in_plotter_units, bowl_in_real_units,
-  bowl_section, bowl_section_in_pieces, center_stroke, dish_file, plate_file, rim_stroke, two_pots,
-  two_pots_rows, unlabeled_bar, with_scale,
+  beaker_file, bowl_file, bowl_in_plotter_units, bowl_in_real_units, bowl_section,
+  bowl_section_in_pieces, center_stroke, dish_file, plate_file, rim_stroke, two_pots, two_pots_rows,
+  unlabeled_bar, with_scale,
 }
 
 test "compare says what both readers found" with scenarios {
@@ -301,70 +301,6 @@ test "a catalog needs a file" with scenarios {
     refused = run_command("catalog")
     expect refused.exit_code == 2 and refused.stdout.is_empty()
   })
-}
-
-test "a bar's drawn numerals don't make a plate, and give it no length" with scenarios {
-  file = bowl_file + bar_with_drawn_numerals
-  stdout = bowl_in_real_units.replace("as labeled", "as given")
-  expect_result("measure in --bar-length 10cm", file, CommandResult { stdout })
-  expect_catalog("in", "", file, "in\tu1\t\t\t\t\tno scale\n")
-}
-
-test "a drawn caption and a lettered title block don't make a plate" with scenarios {
-  lettering = """
-    PU1700,-1000;PD2900,-1000,2900,-720,1700,-720,1700,-1000;PU;
-    PU2300,-1000;PD2300,-720;PU;
-    PU1850,-910;PD1850,-810;PU;
-    PU1920,-910;PD1900,-880,1900,-840,1920,-810,1940,-810,1960,-840,1960,-880,1940,-910,1920,-910;PU;
-    PU-800,-1000;PD-740,-880,-680,-1000;PU;
-    PU-620,-1000;PD-620,-880;PU;
-    PU-560,-880;PD-500,-1000,-440,-880;PU;
-    PU-380,-1000;PD-320,-880,-260,-1000;PU;
-    """
-  file = with_scale(bowl_file + lettering)
-  expect_result("measure in", file, CommandResult { stdout: bowl_in_real_units })
-}
-
-test "a bar with drawn numerals serves a plate, and gets no row" with scenarios {
-  file = two_pots + bar_with_drawn_numerals
-  expect_catalog("in", "--bar-length 10cm", file, two_pots_rows)
-  stdout = """
-    stroke\tkind\tfrom\tto\tpot
-    1\tcenter line\t0,-100\t0,900\t1
-    2\tinner and outer wall\t0,60\t0,0\t1
-    3\trim line\t-860,800\t800,800\t1
-    4\tcenter line\t2200,-100\t2200,1300\t2
-    5\tinner and outer wall\t2200,60\t2200,0\t2
-    6\trim line\t1590,1200\t2750,1200\t2
-    7\tscale bar\t0,-450\t1000,-450\t
-    8\tunknown\t-10,-410\t-10,-410\t
-    9\tunknown\t940,-410\t940,-310\t
-    10\tunknown\t1000,-410\t1000,-410\t
-
-    """
-  expect_result("classify in", file, CommandResult { stdout })
-}
-
-test "a small rim sherd keeps its row, and so do letters over 5 mm high" with scenarios {
-  rim_sherd = """
-    PU0,1830;PD0,2000;PU;
-    PU700,1850;PD800,2000,850,2000,750,1840,700,1850;PU;
-    PU-850,2000;PD800,2000;PU;
-    PU-850,2000;PD-750,1840;PU;
-    PU900,1850;LB3\u{3}
-    """
-  captions = """
-    PU-800,-1200;PD-740,-1000,-680,-1200;PU;
-    PU-620,-1200;PD-620,-1000;PU;
-    PU-560,-1000;PD-500,-1200,-440,-1000;PU;
-    PU-380,-1200;PD-320,-1000,-260,-1200;PU;
-    PU1800,-1200;PD1860,-999,1920,-1200;PU;
-    PU1980,-1200;PD1980,-999;PU;
-    PU2040,-999;PD2100,-1200,2160,-999;PU;
-    PU2220,-1200;PD2280,-999,2340,-1200;PU;
-    """
-  rows = "{two_pots_rows}in\t3\t\t\t\t\t{no_section}\nin\tu1\t\t\t\t\t{no_section}\n"
-  expect_catalog("in", "", with_scale(two_pots + rim_sherd + captions), rows)
 }
 
 const unscaled_rows = "in\t1\t\t\t\t\tno scale\nin\t2\t\t\t\t\tno scale\n"

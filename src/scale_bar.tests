@@ -9,14 +9,12 @@ import ./testing/files {
   beaker_file, bowl_file, bowl_in_plotter_units, bowl_in_real_units, bowl_section_in_pieces,
   center_stroke, unlabeled_bar,
 }
-import ./testing/sketch { measurement_of, ratio_from }
+import ./testing/sketch { comb, measurement_of, ratio_from }
 
 // Each label is given by its x and its text, and sits just above y = 0.
 fn bar_in(strokes: [Str], labels: [(plot.Coordinate, Str)] = []) -> ScaleBar? {
   find(sketch.marks_of(strokes), labels.map(((x, text)) => sketch.label("{x},90 {text}")))
 }
-
-const comb = "0,50 0,0 1000,0 1000,50"
 
 test "a bar may be a line with ticks, one stroke or a row of boxes" {
   ticked = ["-5,0 1008,0", "0,-40 0,40", "500,0 500,30", "1000,-40 1000,40", "0,900 700,900"]

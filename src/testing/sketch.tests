@@ -17,6 +17,9 @@ pub const bowl = "0,60 400,60 800,800 860,800 440,0 0,0"
 
 pub const bowl_in_pieces = ["0,60 400,60", "400,60 800,800 860,800 440,0", "0,0 440,0"]
 
+// A scale bar that's 25 mm long, with a tick at each end.
+pub const comb = "0,50 0,0 1000,0 1000,50"
+
 // Reads points that are written as in "0,0 40,-5".
 pub fn points(text: Str) -> List<Point> {
   text.words().map(word => {
