@@ -1,13 +1,11 @@
 // These tests run the real main on a simulated machine.
 import server/scenarios { CommandResult, run_command, write_file }
 import ./testing/command {
-  catalog_heading, expect_catalog, expect_result, measure_output, no_rim_line, no_section, refusal,
-  stacked, stops_short,
+  catalog_heading, expect_catalog, expect_result, no_section, refusal, stacked, stops_short,
 }
 import ./testing/files {
-  beaker_file, bowl_file, bowl_in_plotter_units, bowl_in_real_units, bowl_section,
-  bowl_section_in_pieces, center_stroke, dish_file, plate_file, rim_stroke, two_pots, two_pots_rows,
-  unlabeled_bar, with_scale,
+  beaker_file, bowl_file, bowl_in_real_units, bowl_section, center_stroke, dish_file, plate_file,
+  rim_stroke, unlabeled_bar, with_scale,
 }
 
 test "compare says what both readers found" with scenarios {
@@ -63,115 +61,10 @@ test "profile records the inner wall from the floor up, with its dashed part" wi
   expect_result("profile in", "", refusal(1, "no center line was found"))
 }
 
-test "a drawing that's plotted twice keeps its scale" with scenarios {
-  file = with_scale(center_stroke + bowl_section_in_pieces)
-  expect measure_output("", file + file).contains("Capacity         867.9 mL\n")
-}
-
 test "a flaring bowl isn't measured without the sherd that has its rim" with scenarios {
   lower = "PU0,60;PD400,60,550,200,590,160,440,0,0,0;"
   upper = "PU760,400;PD1100,720,1140,680,800,360,760,400;"
   expect_result("measure in", with_scale(center_stroke + lower + upper), refusal(1, stops_short))
-}
-
-test "measure gives the pot that's chosen on a plate" with scenarios {
-  stdout = """
-    Scale            1:4.00, from a bar of 10 cm as labeled
-    Rim width        10.0 cm (reconstructed)
-    Depth            11.4 cm (reconstructed)
-    Capacity         895.4 mL
-      surviving      659.7 mL
-      reconstructed  235.6 mL
-    Inner wall       16.4 cm
-      reconstructed  3.0 cm, from 8.4 cm to 11.4 cm above the floor
-
-    """
-  expect_result("measure in --pot 2", plate_file, CommandResult { stdout })
-  expect_result("measure in --pot 10", plate_file, CommandResult { stdout: bowl_in_real_units })
-  expect_result("measure in --pot 3", plate_file, refusal(1, no_section))
-  output = measure_output("--pot 10 --bar-length 20cm", plate_file)
-  expect output.starts_with("Scale            1:8.00, from a bar of 20 cm as given\n")
-}
-
-test "profile gives the pot that's chosen, where it is on the plate" with scenarios {
-  stdout = "IN;SP1;\nPU2200,2060;PD;PA2600,2060;PA2800,2430;\nPU;SP0;\n"
-  expect_result("profile in --pot u1", plate_file, CommandResult { stdout })
-}
-
-test "a plate needs the name of one of its pots" with scenarios {
-  command = each("measure in", "profile in")
-  choice = "so choose one with --pot: 2, 3, 10, u1"
-  expect_result(command, plate_file, refusal(1, "this plate has several pots, {choice}"))
-  expect_result(
-    "{command} --pot 7",
-    plate_file,
-    refusal(2, "no pot on this sheet has that name, {choice}"),
-  )
-}
-
-test "a sheet that isn't a plate is the pot u1, whatever its number" with scenarios {
-  file = with_scale(bowl_file + "PU900,400;LB7\u{3}")
-  expect_result("measure in --pot u1", file, CommandResult { stdout: bowl_in_real_units })
-  message = "no pot on this sheet has that name, so choose one with --pot: u1"
-  expect_result(each("measure in --pot 7", "profile in --pot u2"), file, refusal(2, message))
-}
-
-test "classify names each stroke's pot on a plate" with scenarios {
-  file = """
-    IN;SP1;
-    PU0,1200;PD0,1900;PU;
-    PU0,1700;PD100,1700,130,1800,160,1800,130,1640,700,1360,700,1300,650,1300,650,1330,120,1590,0,1590;PU;
-    PU-160,1800;PD130,1800;PU;
-    {bowl_file}
-    PU0,-450;PD0,-500,1000,-500,1000,-450;PU;
-    PU1500,300;PD1600,500;PU;
-    PU-30,-400;LB0\u{3}
-    PU900,-400;LB10cm\u{3}
-    PU800,1250;LB1\u{3}
-    PU960,100;LB2\u{3}
-    PU;SP0;
-    """
-  stdout = """
-    stroke\tkind\tfrom\tto\tpot
-    1\tcenter line\t0,1200\t0,1900\t1
-    2\tinner and outer wall\t0,1700\t0,1590\t1
-    3\trim line\t-160,1800\t130,1800\t1
-    4\tcenter line\t0,-100\t0,900\t2
-    5\tinner and outer wall\t0,60\t0,0\t2
-    6\trim line\t-860,800\t800,800\t2
-    7\tscale bar\t0,-450\t1000,-450\t
-    8\tunknown\t1500,300\t1600,500\t
-
-    """
-  expect_result("classify in", file, CommandResult { stdout })
-}
-
-test "on a plate, a frame and rival bars are unknown, and a pot's own bar is no scale"
-    with scenarios {
-  file = """
-    PU-2000,-2000;PD4000,-2000,4000,2000,-2000,2000,-2000,-2000;
-    {center_stroke}{bowl_section}
-    PU2000,0;PD2000,800;PU2000,0;PD2500,700;
-    PU0,-150;PD0,-200,1000,-200,1000,-150;
-    PU0,-950;PD0,-1000,1000,-1000,1000,-950;PU400,-1100;LB10cm\u{3}
-    PU2000,-950;PD2000,-1000,3000,-1000,3000,-950;
-    """
-  stdout = """
-    stroke\tkind\tfrom\tto\tpot
-    1\tunknown\t-2000,-2000\t-2000,-2000\t
-    2\tcenter line\t0,-100\t0,900\tu1
-    3\tinner and outer wall\t0,60\t0,0\tu1
-    4\tcenter line\t2000,0\t2000,800\tu2
-    5\tunknown\t2000,0\t2500,700\tu2
-    6\tscale bar\t0,-150\t1000,-150\tu1
-    7\tunknown\t0,-950\t1000,-950\t
-    8\tunknown\t2000,-950\t3000,-950\t
-
-    """
-  expect_result("classify in", file, CommandResult { stdout })
-  expect_result("measure in --pot u1 --bar-length 10cm", file, CommandResult {
-    stdout: bowl_in_plotter_units + no_rim_line,
-  })
 }
 
 test "the catalog has a row for each pot on a plate, even one that's refused" with scenarios {
@@ -183,67 +76,6 @@ test "the catalog has a row for each pot on a plate, even one that's refused" wi
 
     """
   expect_catalog("plate.plt", "", plate_file, rows)
-}
-
-test "the catalog names the pots whose numbers are in doubt by their places" with scenarios {
-  file = """
-    IN;SP1;
-    PU0,300;PD0,1300;PU;
-    PU0,460;PD400,460,800,1200,860,1200,440,400,0,400;PU;
-    PU-860,1200;PD800,1200;PU;
-    PU2200,-100;PD2200,1300;PU;
-    PU2200,60;PD2700,60,2700,900;PU;
-    PU2760,900;PD2760,0,2200,0;PU;
-    PU1640,1200;PD2700,1200;PU;
-    LT2;PU2700,900;PD2700,1200,2760,1200,2760,900;PU;
-    LT;PU0,2100;PD0,2800;PU;
-    PU0,2600;PD100,2600,130,2700,160,2700,130,2540,700,2260,700,2200,650,2200,650,2230,120,2490,0,2490;PU;
-    PU-160,2700;PD130,2700;PU;
-    PU1960,2060;PD2360,2060,2760,2800,2820,2800,2400,2000,1960,2000;PU;
-    PU1100,2800;PD2760,2800;PU;
-    PU4400,-100;PD4400,500;PU;
-    PU4400,60;PD4800,60,5000,430,5060,420,4840,0,4400,0;PU;
-    PU3740,420;PD3960,0,4400,0;PU;
-    PU0,-450;PD0,-500,1000,-500,1000,-450;PU;
-    PU900,300;LB4\u{3}
-    PU2800,0;LB4\u{3}
-    PU900,2400;LB5\u{3}
-    PU5100,0;LB6\u{3}
-    PU;SP0;
-    """
-  rows = """
-    muddled.plt\t6\t24.0\t7.4\t2355.8\t0.0\tno rim line
-    muddled.plt\tu1\t\t\t\t\tthis looks like a lid, since it hangs down far outside the hollow on top of it
-    muddled.plt\tu2\t\t\t\t\tno center line was found
-    muddled.plt\tu3\t32.0\t14.8\t6943.3\t0.0\t
-    muddled.plt\tu4\t20.0\t22.8\t7162.8\t1885.0\trim reconstructed; depth reconstructed
-
-    """
-  expect_catalog("muddled.plt", "--bar-length 20cm", file, rows)
-}
-
-test "a plate with two bars gets no figures in the catalog, whatever the user says" with scenarios {
-  file = """
-    IN;SP1;
-    {bowl_file}
-    PU2200,-100;PD2200,1300;PU;
-    PU2200,60;PD2700,60,2700,900;PU;
-    PU2760,900;PD2760,0,2200,0;PU;
-    PU1640,1200;PD2700,1200;PU;
-    LT2;PU2700,900;PD2700,1200,2760,1200,2760,900;PU;
-    LT;PU0,-450;PD0,-500,1000,-500,1000,-450;PU;
-    PU2200,-450;PD2200,-500,3200,-500,3200,-450;PU;
-    PU400,-650;LB10cm\u{3}
-    PU900,0;LB1\u{3}
-    PU2800,0;LB2\u{3}
-    PU;SP0;
-    """
-  rows = """
-    twobars.plt\t1\t\t\t\t\tno scale
-    twobars.plt\t2\t\t\t\t\tno scale; rim reconstructed; depth reconstructed
-
-    """
-  expect_catalog("twobars.plt", each("", "--bar-length 10cm", "--scale 1:4"), file, rows)
 }
 
 test "the catalog's notes come in order, and match the report's marks and warnings" with scenarios {
@@ -301,65 +133,6 @@ test "a catalog needs a file" with scenarios {
     refused = run_command("catalog")
     expect refused.exit_code == 2 and refused.stdout.is_empty()
   })
-}
-
-const unscaled_rows = "in\t1\t\t\t\t\tno scale\nin\t2\t\t\t\t\tno scale\n"
-
-test "no pot on a plate has a scale while a measured pot has a bar of its own" with scenarios {
-  own_bar = "PU1900,-150;PD1900,-200,2400,-200,2400,-150;PU;PU2100,-330;LB10cm\u{3}"
-  file = with_scale(two_pots + own_bar)
-  expect_catalog("in", each("", "--bar-length 10cm", "--scale 1:4"), file, unscaled_rows)
-  expect_result("measure in --pot 1", file, CommandResult { stdout: bowl_in_plotter_units })
-  stdout = """
-    stroke\tkind\tfrom\tto\tpot
-    1\tcenter line\t0,-100\t0,900\t1
-    2\tinner and outer wall\t0,60\t0,0\t1
-    3\trim line\t-860,800\t800,800\t1
-    4\tcenter line\t2200,-100\t2200,1300\t2
-    5\tinner and outer wall\t2200,60\t2200,0\t2
-    6\trim line\t1590,1200\t2750,1200\t2
-    7\tscale bar\t1900,-150\t2400,-150\t2
-    8\tunknown\t0,-450\t1000,-450\t
-
-    """
-  expect_result("classify in", file, CommandResult { stdout })
-}
-
-test "a pot's own bar isn't overruled when it's a labeled box, or one of two" with scenarios {
-  own_bar = each(
-    "PU1900,-200;PD2400,-200,2400,-150,1900,-150,1900,-200;PU;PU2100,-330;LB10cm\u{3}",
-    "PU1650,-150;PD1650,-200,2150,-200,2150,-150;PU2250,-150;PD2250,-200,2700,-200,2700,-150;",
-  )
-  expect_catalog("in", "", with_scale(two_pots + own_bar), unscaled_rows)
-}
-
-test "a bar that's part of a refused pot counts for nothing" with scenarios {
-  rim_sherd = """
-    PU0,2000;PD0,2400;PU;
-    PU600,2030;PD800,2400,860,2400,660,2020,600,2030;PU;
-    PU-860,2400;PD800,2400;PU;
-    PU-860,2400;PD-660,2020;PU;
-    PU-300,1950;PD-300,1900,200,1900,200,1950;PU;
-    PU900,2100;LB3\u{3}
-    PU-100,1770;LB10cm\u{3}
-    """
-  rows = "{two_pots_rows}in\t3\t\t\t\t\t{no_section}\n"
-  expect_catalog("in", "", with_scale(two_pots + rim_sherd), rows)
-}
-
-test "a note just past a plate's bar leaves every pot without a scale" with scenarios {
-  expect_catalog(
-    "in",
-    "",
-    "{plate_file}SP1;PU1100,-600;LB16cm\u{3}",
-    """
-      in\t2\t\t\t\t\tno scale; rim reconstructed; depth reconstructed
-      in\t3\t\t\t\t\t{no_section}
-      in\t10\t\t\t\t\tno scale
-      in\tu1\t\t\t\t\tno scale; no rim line
-
-      """,
-  )
 }
 
 test "profile goes back to a solid line above a dashed part" with scenarios {

@@ -1,5 +1,7 @@
 // How `--scale` is read, and the figures that it gives.
+import random
 import server/scenarios { CommandResult, run_command, write_file }
+import ./catalog
 import ./main
 import ./survey { Ratio }
 import ./testing/command {
@@ -9,6 +11,7 @@ import ./testing/files {
   bar_with_drawn_numerals, bowl_file, bowl_in_plotter_units, bowl_in_real_units, bowl_section,
   center_stroke, two_pots, unlabeled_bar, with_scale,
 }
+import ./testing/plate_layouts { random_layout }
 import ./testing/sketch { ratio_from }
 
 fn hundredths_in(text: Str) -> Int? { Reduction.parse(text)?.hundredths }
@@ -204,6 +207,20 @@ test "a given scale can't stand in for a bar" with scenarios {
   file = bowl_file + each("", plain_box, two_bars)
   expect_result("measure in --scale 1:4", file, CommandResult { stdout: bowl_in_plotter_units })
   expect_catalog("in", "--scale 1:4", file, "in\tu1\t\t\t\t\tno scale\n")
+}
+
+test "a given scale makes the same table as the bar's length at that scale" {
+  set_time_limit(120s)
+  var rng = random.new(7)
+  for _ in 0..100 {
+    var drawing = random_layout(bar_count: 1, edit rng).drawing()
+    drawing.labels.retain(_ => rng.below(4) > 0)
+    n = F64(10 + rng.below(9991)) / 100.0
+    by_scale = catalog.rows("in", drawing, sketch.scale("1:{n.to_fixed(2)}"))
+
+    // The bar is 25 mm long on the paper.
+    expect by_scale == catalog.rows("in", drawing, sketch.bar_length("{(25.0 * n).to_fixed(2)}mm"))
+  }
 }
 
 fn expect_wrong_command_line(command: Str, message: Str) {

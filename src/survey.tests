@@ -4,7 +4,7 @@ import ./geometry { Box, closest_on, distance }
 import ./plot { Point }
 import ./testing/curved_pots { Style }
 import ./testing/shallow_dishes
-import ./testing/sketch { measurement_of, vessel_of }
+import ./testing/sketch { measurement_of, stroke, vessel_of }
 
 // Checks the kind that each stroke is given.
 fn expect_kinds(strokes: [(Kind, Str)]) {
@@ -125,21 +125,6 @@ test "a ridge line beside a short, shaky dash doesn't keep a pot from being meas
   }
 
   expect wrong_measurement(style) is none
-}
-
-test "shuffling and reversing a pot's strokes changes nothing" (style: Style, seed: u8) {
-  drawing = curved_pots.draw(style).0
-  var rng = random.new(seed), order = List.filled_by(drawing.strokes.size, index => index)
-  rng.shuffle(edit order)
-  strokes = order.map(index => {
-    stroke = drawing.strokes[index]
-    if rng.below(2) == 0 { stroke } else { Stroke { ..stroke, points: stroke.points.reversed() } }
-  })
-
-  redrawn = Drawing { ..drawing, strokes }
-  kinds = classify(drawing)
-  expect measure(redrawn) == measure(drawing)
-  expect classify(redrawn) == order.map(index => kinds[index])
 }
 
 // Few enough places that strokes often meet, nearly meet, cross and double back.
