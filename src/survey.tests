@@ -1,8 +1,12 @@
+// Every stroke gets one kind, and whole pots are measured as they were drawn.
 import math { pi }
 import random
+import server/scenarios { CommandResult }
 import ./geometry { Box, closest_on, distance }
 import ./plot { Point }
+import ./testing/command { expect_result }
 import ./testing/curved_pots { Style }
+import ./testing/files { center_stroke, rim_stroke, with_scale }
 import ./testing/shallow_dishes
 import ./testing/sketch { measurement_of, stroke, vessel_of }
 
@@ -39,6 +43,47 @@ test "a section is found though none of its strokes quite meet" {
     (:outer_wall, "905,996 960,990 560,0 -6,0"),
     (:unknown, "792,751 866,750"),
   ])
+}
+
+test "classify has a row for each stroke, even a repeated one" with scenarios {
+  file =
+    "PU0,0;PD0,900;PU9,9;PD;PU0,900;PD0,0;PU100,0;PD180,80;PU100,50;PD180,130;PU100,100;PD180,180;"
+  stdout = """
+    stroke\tkind\tfrom\tto
+    1\tcenter line\t0,0\t0,900
+    2\tunknown\t9,9\t9,9
+    3\tcenter line\t0,900\t0,0
+    4\thatching\t100,0\t180,80
+    5\thatching\t100,50\t180,130
+    6\thatching\t100,100\t180,180
+
+    """
+  expect_result("classify in", file, CommandResult { stdout })
+}
+
+test "classify tells the walls, the outline and the hatching apart" with scenarios {
+  file = with_scale("""
+    {center_stroke}{rim_stroke}
+    PU0,60;PD400,60,800,800;PU800,800;PD860,800,440,0,0,0;
+    PU-860,800;PD-440,0,0,0;
+    PU100,0;PD160,60;PU180,0;PD240,60;PU260,0;PD320,60;
+    PU600,370;PD;
+    """)
+  stdout = """
+    stroke\tkind\tfrom\tto
+    1\tcenter line\t0,-100\t0,900
+    2\trim line\t-860,800\t800,800
+    3\tinner wall\t0,60\t800,800
+    4\touter wall\t800,800\t0,0
+    5\toutline\t-860,800\t0,0
+    6\thatching\t100,0\t160,60
+    7\thatching\t180,0\t240,60
+    8\thatching\t260,0\t320,60
+    9\tunknown\t600,370\t600,370
+    10\tscale bar\t0,-450\t1000,-450
+
+    """
+  expect_result("classify in", file, CommandResult { stdout })
 }
 
 // Returns what's wrong with the pot's measurements, allowing a pen's width of error.
