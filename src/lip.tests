@@ -1,4 +1,4 @@
-// Draws walls of any slope, with and without a flat lip, and checks where their rims are.
+// The rim is the inner edge of a flat lip, or else the top of the wall, whatever its slope.
 import math { pi }
 import random
 import server/scenarios

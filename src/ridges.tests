@@ -6,7 +6,7 @@ import ./center_line { CenterLine }
 import ./plot { Drawing, Stroke }
 import ./survey
 import ./testing/command { expect_result, no_rim_line, no_section, refusal }
-import ./testing/curved_pots
+import ./testing/curved_pots { Style }
 import ./testing/files {
   bowl_section_in_pieces, center_stroke, dish_file, rim_stroke, unlabeled_bar, with_scale,
 }
@@ -273,6 +273,22 @@ test "ridge lines change nothing about a hatched, shaky pot or sherd" {
     (plain, ridges) = curved_pots.with_ridges_apart(style, is_sherd: rng.below(3) == 0, edit rng)
     expect changed_by(ridges, plain).map(what => (what, style, ridges)) is none
   }
+}
+
+test "a ridge line beside a short, shaky dash doesn't keep a pot from being measured" {
+  style = Style {
+    shape: :bowl,
+    dashes: :lifted_pen,
+    thickness: 40,
+    step: 20,
+    is_shaky: true,
+    is_chopped: true,
+    is_mirrored: true,
+    origin: (0, 0),
+    seed: 47,
+  }
+
+  expect curved_pots.wrong_measurement(style) is none
 }
 
 test "a shallow sherd gets no capacity from ridge lines, even just below its rim" {

@@ -1,5 +1,4 @@
-// There are no real units without a scale bar, and a bar only gets a length that its labels agree
-// on.
+// There are no real units without a scale bar, and a bar's labels have to agree on its length.
 import random
 import server/scenarios { CommandResult }
 import ./survey { Scale }

@@ -1,5 +1,4 @@
 // Every stroke gets one kind, and whole pots are measured as they were drawn.
-import math { pi }
 import random
 import server/scenarios { CommandResult }
 import ./geometry { Box, closest_on, distance }
@@ -86,26 +85,6 @@ test "classify tells the walls, the outline and the hatching apart" with scenari
   expect_result("classify in", file, CommandResult { stdout })
 }
 
-// Returns what's wrong with the pot's measurements, allowing a pen's width of error.
-fn wrong_measurement(style: Style) -> Text? {
-  truth = curved_pots.truth(style)
-  :measured(found) = measure(curved_pots.draw(style).0) else return "refused"
-  (vessel, pen) = (found.vessel, F64(touch))
-  slack = pen * pi * (truth.rim_width / 2.0).powi(2)
-  if found.scale
-      is not :known(Ratio { bar_width: 1000, length: Length { micrometers: 100_000 }, .. }) {
-    return "scale"
-  }
-
-  if found.profile.headroom > touch { return "headroom" }
-  if (F64(vessel.depth) - truth.depth).abs() > pen { return "depth" }
-  if (F64(vessel.rim_width) - truth.rim_width).abs() > 2.0 * pen { return "rim width" }
-  if (vessel.capacity.total() - truth.capacity).abs() > slack { return "capacity" }
-  if (vessel.capacity.reconstructed - truth.reconstructed).abs() > slack { return "reconstructed" }
-  if vessel.portions.size != (if style.dashes == :no_dashes { 0 } else { 1 }) { return "portions" }
-  none
-}
-
 // Whether a stroke lies within a pen's width of one that was meant as something else.
 fn is_overdrawn(drawing: Drawing, meant: [Kind], index: Size) -> Bool {
   for other, stroke in drawing.strokes {
@@ -142,7 +121,8 @@ test "drawn pots are measured and classified as they were drawn" {
   var rng = random.new(1)
   for _ in 0..1500 {
     style = curved_pots.random_style(edit rng)
-    expect (wrong_measurement(style) else wrong_kind(style)).map(why => (why, style)) is none
+    expect (curved_pots.wrong_measurement(style) else wrong_kind(style)).map(why => (why, style))
+      is none
   }
 }
 
@@ -153,23 +133,7 @@ test "a pot measures the same anywhere on the paper" {
     origin: (each(-8_000_000, 8_000_000), each(-8_000_000, 8_000_000)),
   }
 
-  expect wrong_measurement(style) is none
-}
-
-test "a ridge line beside a short, shaky dash doesn't keep a pot from being measured" {
-  style = Style {
-    shape: :bowl,
-    dashes: :lifted_pen,
-    thickness: 40,
-    step: 20,
-    is_shaky: true,
-    is_chopped: true,
-    is_mirrored: true,
-    origin: (0, 0),
-    seed: 47,
-  }
-
-  expect wrong_measurement(style) is none
+  expect curved_pots.wrong_measurement(style) is none
 }
 
 // Few enough places that strokes often meet, nearly meet, cross and double back.

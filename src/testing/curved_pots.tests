@@ -1,9 +1,10 @@
 // Draws whole pots as a draftsman would, and knows their true sizes without the program's help.
 import math { pi }
 import random
-import ../geometry { Arrow, Box }
+import ../geometry { Arrow, Box, touch }
 import ../plot { Drawing, Label, Point, Stroke }
-import ../survey { Kind }
+import ../scale_bar { Length }
+import ../survey { Kind, Ratio }
 import ./straight_pots
 
 pub type Shape = dish | bowl | beaker | jar
@@ -223,6 +224,26 @@ pub fn draw(style: Style) -> (Drawing, List<Kind>) {
     Label { at: pad.point(Arrow { x: 600.0, y: -650.0 }), text: copy "10 cm".bytes },
   ]
   (Drawing { strokes: pad.strokes.map(each => each.1), labels }, pad.strokes.map(each => each.0))
+}
+
+// Returns what's wrong with the pot's measurements, allowing a pen's width of error.
+pub fn wrong_measurement(style: Style) -> Text? {
+  real = truth(style)
+  :measured(found) = survey.measure(draw(style).0) else return "refused"
+  (vessel, pen) = (found.vessel, F64(touch))
+  slack = pen * pi * (real.rim_width / 2.0).powi(2)
+  if found.scale
+      is not :known(Ratio { bar_width: 1000, length: Length { micrometers: 100_000 }, .. }) {
+    return "scale"
+  }
+
+  if found.profile.headroom > touch { return "headroom" }
+  if (F64(vessel.depth) - real.depth).abs() > pen { return "depth" }
+  if (F64(vessel.rim_width) - real.rim_width).abs() > 2.0 * pen { return "rim width" }
+  if (vessel.capacity.total() - real.capacity).abs() > slack { return "capacity" }
+  if (vessel.capacity.reconstructed - real.reconstructed).abs() > slack { return "reconstructed" }
+  if vessel.portions.size != (if style.dashes == :no_dashes { 0 } else { 1 }) { return "portions" }
+  none
 }
 
 // Returns a pot's drawing without its ridge line, and some to add that end anywhere on the inner

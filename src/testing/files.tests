@@ -17,12 +17,10 @@ pub const bar_with_drawn_numerals = """
 
 // These two suit any pot that's 20 mm high on the paper.
 pub const center_stroke = "PU0,-100;PD0,900;"
-
 pub const rim_stroke = "PU-860,800;PD800,800;"
 
 // The bowl's section, in one stroke and in three.
 pub const bowl_section = "PU0,60;PD400,60,800,800,860,800,440,0,0,0;"
-
 pub const bowl_section_in_pieces = "PU0,60;PD400,60;PU400,60;PD800,800,860,800,440,0;PU0,0;PD440,0;"
 
 // It holds 867.9 mL, if 1,000 units stand for 10 cm.

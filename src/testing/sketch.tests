@@ -14,7 +14,6 @@ import ../survey { Measurement, Ratio }
 
 // The section of a bowl that's 20 mm high on the paper, in one stroke and in three.
 pub const bowl = "0,60 400,60 800,800 860,800 440,0 0,0"
-
 pub const bowl_in_pieces = ["0,60 400,60", "400,60 800,800 860,800 440,0", "0,0 440,0"]
 
 // A scale bar that's 25 mm long, with a tick at each end.
