@@ -1,5 +1,5 @@
 # Notes
-Sizes are on the paper. A plotter unit is 0.025 mm. README.md explains the terms, and lists the drawings that can still mislead.
+Sizes are on the paper. A plotter unit is 0.025 mm. README.md explains the terms, and LIMITS.md lists the drawings that can still mislead.
 
 ## Rules that must always hold
 1. Every stroke gets exactly one classification, which may be unknown.
@@ -54,7 +54,7 @@ Sizes are on the paper. A plotter unit is 0.025 mm. README.md explains the terms
 - The rim is the section's highest point, or the inner edge of a flat lip. Rim width is the diameter there, depth is down to the floor's lowest point, and capacity is to the brim.
 - A flat lip begins at a corner, is at least 1 mm wide, and rises by no more than 0.3 mm and no more than 1 in 10. A corner is where the wall's slope is at least halved all at once. That's judged against the slope that the wall would have there if it carried on smoothly, going by its last 6 mm, or by up to 20 mm before a wide lip. A wall that rises by 2 in 5 in its last millimeter always has one.
 - Strokes that rise above the rim get a warning. If they rise by more than a tenth of the pot's height, as a lid or an unjoined sherd would, the pot isn't measured. Up to the top of the center line, that includes strokes off to the side, where a flaring wall could have led.
-- The rim line is any level stroke across the mouth, within 0.3 mm of the rim's height. The warning that there's none is the report's last line.
+- The rim line is any level stroke across the mouth, within 0.3 mm of the rim's height.
 - Where one vessel is above another on the same center line, as a lid with a hollow knob is, neither is measured.
 - A section that hangs over 1 mm below the middle of its underside, anywhere more than twice as far from the center line as its inner wall reaches, is refused as a lid. So is a small cup on a hollow foot that wide. Its strokes are classified all the same.
 
