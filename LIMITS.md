@@ -75,7 +75,7 @@ Check that the table has as many rows as the plate has pots.
 - Only a label that's a bare number names a pot, so `3a`, `No. 3` and drawn numerals don't. A bar's numeral names a pot if it starts nearer to that pot, and a pot's number that starts nearer to the bar can leave it without a length.
 
 ## Time and memory
-- A file of a million points is measured in 2 to 3 seconds, with about 750 MB of memory, with or without ridge lines. With paddle marks on its wall or stippling in its clay, that's up to 7 seconds and 950 MB.
+- A file of a million points is measured in 2 to 3 seconds, with about 650 MB of memory, with or without ridge lines. With paddle marks on its wall or stippling in its clay, that's up to 7 seconds and 800 MB.
 - A drawing that has no floor is traced again for each of its lowest five level lines, so refusing one of that size can take 15 seconds.
 - A scanned rubbing of over 100,000 short level strokes takes more than a minute.
 - A plate of 100,000 pots, with a million points, is cataloged in under 2 seconds, with about 200 MB of memory. A pot that has a low stroke with a tick is looked at twice, which about doubles its time.
